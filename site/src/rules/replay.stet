@@ -1,0 +1,66 @@
+// Replays reports in the order in which they were written, to find how each job stands now.
+import ./reports { Job, Report, is_outstanding }
+
+// A job is `doubted` if it was repaired, and then reported damaged by a text that gives no time.
+// That text may be old news, so the repair stands until the clerk says otherwise.
+pub type Status = unreported | open | repaired | doubted
+
+pub fn Status.after(self, report: Report) -> Status {
+  if report.is_repair { return :repaired }
+  if @is_repaired() and not report.is_timed { :doubted } else { :open }
+}
+
+pub fn Status.is_repaired(self) -> Bool { self is :repaired | :doubted }
+
+pub type Board { statuses: Map<Job, Status> }
+
+pub fn Board.status(self, job: Job) -> Status { @statuses.get(job) else :unreported }
+
+// Within a minute, damage goes first, since nothing is repaired before it breaks.
+pub fn in_written_order(reports: [Report]) -> List<Report> {
+  reports.sorted_by(report => (report.written, report.is_repair))
+}
+
+pub fn replay(reports: [Report]) -> Board {
+  claim every job: Job {
+    (result.status(job) == :open) == is_outstanding(reports, job)
+  }
+
+  claim every job: Job {
+    (result.status(job) == :unreported) == every report in reports { report.job != job }
+  }
+
+  var board = Board { statuses: Map() }
+  ordered = in_written_order(reports)
+  for at, report in ordered {
+    invariant every job: Job {
+      (board.status(job) == :open) == is_outstanding(ordered[..at], job)
+    }
+
+    invariant every job: Job {
+      (board.status(job) == :unreported) == every seen in ordered[..at] { seen.job != job }
+    }
+
+    board.statuses[report.job] = board.status(report.job).after(report)
+  }
+
+  board
+}
+
+pub proof fn a_late_text_never_reopens_a_repair(reports: [Report], late: Report, all: [Report]) {
+  require all == reports + [late]
+  require replay(reports).status(late.job).is_repaired()
+  require any repair in reports {
+    repair.job == late.job
+      and repair.is_repair
+      and (late.written <= repair.written or not late.is_timed)
+  }
+
+  claim replay(all).status(late.job).is_repaired()
+}
+
+pub proof fn neither_order_nor_repeats_matter(these: [Report], those: [Report], job: Job) {
+  require every report in these { those.has(report) }
+  require every report in those { these.has(report) }
+  claim (replay(these).status(job) == :open) == (replay(those).status(job) == :open)
+}

@@ -1,0 +1,34 @@
+// What the crews' texts come down to, and what it means for a job to be outstanding.
+
+pub table Fault | job: Str           | damage: Str {
+  down          | "Replace pole"     | "pole down"
+  leaning       | "Straighten pole"  | "pole leaning"
+  crossarm      | "Replace crossarm" | "crossarm broken"
+  wire          | "Restring wire"    | "wire down"
+}
+
+// One thing that can need doing. `at` is a position on the line, and wire runs from there to the
+// next pole. Two reports are of the same damage if they have the same Job.
+pub data Job { line: Int, at: Int, fault: Fault }
+
+// One text's word on one job.
+pub data Report {
+  job: Job,
+  is_repair: Bool,
+  // In minutes. If the text gave no time, this is the latest that it can have been written.
+  written: Int,
+  is_timed: Bool = true,
+  message_id: Int = 0,
+}
+
+// A job is outstanding if some report of the damage is known to be newer than every repair. This
+// says nothing of the order in which reports arrive, or of how many there are.
+pub spec fn is_outstanding(reports: [Report], job: Job) -> Bool {
+  any damage in reports {
+    damage.job == job and not damage.is_repair and every repair in reports {
+      if repair.job == job and repair.is_repair {
+        damage.is_timed and repair.written < damage.written
+      }
+    }
+  }
+}
