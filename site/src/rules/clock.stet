@@ -1,0 +1,115 @@
+// Dates and times as phones and crews write them. The depot and its crews share one wall clock, so
+// a time is just the minutes since 1970 on that clock, and a day is the days since then.
+import time
+
+pub const minutes_a_day = 24 * 60
+
+const gaps = ascii_set(" \t,[]|@")
+
+pub fn day_of(minute: Int) -> Int { minute.floor_div(minutes_a_day) }
+
+pub fn date_of(minute: Int) -> time.Date { time.Date.from_day_number(day_of(minute)) }
+
+pub fn clock_text(minute: Int) -> Text {
+  of_day = minute.floor_mod(minutes_a_day)
+  "{(of_day / 60).zero_pad(2)}:{(of_day % 60).zero_pad(2)}"
+}
+
+// Gives "Nov 12 09:30", which `read_stamp` reads back.
+pub fn stamp_text(minute: Int) -> Text {
+  date = date_of(minute)
+  "{time.month_names[date.month - 1].first_bytes(3)} {date.day} {clock_text(minute)}"
+}
+
+// The time at the start of a text, and the `rest` of that text. "2:30" `may_be_pm`, and "02:30"
+// can't be.
+pub data Stamp { day: Int? = none, of_day: Int, may_be_pm: Bool = false, rest: Str }
+
+// A date without a year is the one that's nearest to `today`. `allows_bare` lets "0930" be a time.
+pub fn read_stamp(text: Str, today: Int, allows_bare: Bool) -> Stamp? {
+  (day, rest) = read_day(text, today) else return read_time(text, allows_bare)
+  Stamp { ..try read_time(rest, allows_bare: true), day }
+}
+
+fn next_word(text: Str) -> (Text, Str) {
+  trimmed = text.trim_start_chars(gaps)
+  (word, _) = trimmed.cut_in(gaps)
+  (word.trim_end_chars(ascii_set(".:")).lower_ascii(), trimmed.trim_prefix(word))
+}
+
+fn read_day(text: Str, today: Int) -> (Int, Str)? {
+  (first, rest) = next_word(text)
+  if first is "kahapon" | "khapon" | "yesterday" { return (today - 1, rest) }
+  if read_numeric_day(first, today) is some(day) { return (day, rest) }
+
+  (second, after) = next_word(rest)
+  month = try (read_month(first) else read_month(second))
+  day = try (first.parse_digits(10) else second.parse_digits(10))
+  (third, after_year) = next_word(after)
+  if third.size == 4 and read_time(after_year, allows_bare: false) is not none {
+    return (try day_in(try third.parse_digits(10), month, day), after_year)
+  }
+
+  (try nearest_day(month, day, today), after)
+}
+
+// As is usual in the Philippines, the month comes before the day.
+fn read_numeric_day(word: Str, today: Int) -> Int? {
+  if time.Date.parse(word) is some(date) { return day_in(date.year, date.month, date.day) }
+  match word.split('/').list().map(part => part.parse_digits(10)) {
+    [some(month), some(day)] => nearest_day(month, day, today)
+    [some(month), some(day), some(year)] =>
+      day_in(if year < 100 { 2000 + year } else { year }, month, day)
+    else => none
+  }
+}
+
+fn read_month(word: Str) -> Int? {
+  if word.size < 3 { return none }
+  time.month_names.find_where(name => name.lower_ascii().starts_with(word)).map(index => index + 1)
+}
+
+fn day_in(year: Int, month: Int, day: Int) -> Int? {
+  if year < 1970 { return none }
+  Int((try time.Date.of(year, month, day)).day_number())
+}
+
+fn nearest_day(month: Int, day: Int, today: Int) -> Int? {
+  year = Int(date_of(today * minutes_a_day).year)
+  days = [year - 1, year, year + 1].filter_map(candidate => day_in(candidate, month, day))
+  days.min_by(candidate => (candidate - today).abs())
+}
+
+fn read_time(text: Str, allows_bare: Bool) -> Stamp? {
+  (word, after_word) = next_word(text)
+  figures = word.trim_end_chars(ascii_set("ahmprs"))
+  var unit: Text = word.trim_prefix(figures), rest = after_word
+  (following, after_unit) = next_word(after_word)
+  if unit.is_empty() and following is "am" | "pm" | "h" | "hrs" {
+    (unit, rest) = (following, after_unit)
+  }
+
+  has_colon = figures.has(':')
+  if not has_colon and unit.is_empty() and not allows_bare { return none }
+  (hour, minute) = try read_figures(figures, has_half: unit is "am" | "pm")
+  hour_of_day = match unit {
+    "am" if 1 <= hour <= 12 => hour % 12
+    "pm" if 1 <= hour <= 12 => hour % 12 + 12
+    "" | "h" | "hrs" if hour < 24 => hour
+    else => return none
+  }
+
+  if minute > 59 { return none }
+  may_be_pm = has_colon and unit.is_empty() and hour < 12 and not figures.starts_with("0")
+  Stamp { of_day: hour_of_day * 60 + minute, may_be_pm, rest }
+}
+
+// `has_half` says that "am" or "pm" follows, so that the hour can stand alone.
+fn read_figures(figures: Str, has_half: Bool) -> (Int, Int)? {
+  match figures.split(':').list().map(part => part.parse_digits(10)) {
+    [some(hour), some(minute)] | [some(hour), some(minute), some(_)] => (hour, minute)
+    [some(hour)] if has_half and figures.size <= 2 => (hour, 0)
+    [some(both)] if has_half or figures.size == 4 => (both / 100, both % 100)
+    else => none
+  }
+}
