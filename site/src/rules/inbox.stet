@@ -5,7 +5,8 @@ import json { Json }
 import unicode
 import ./clock { day_of, minutes_a_day, read_stamp, stamp_text }
 
-pub data Sms { arrived: Int, sender: Text, text: Text }
+// `paste` counts the times that the clerk had pasted before.
+pub data Sms { arrived: Int, sender: Text, text: Text, paste: Int = 0 }
 pub Sms is Json
 
 // Rows that couldn't be read are handed back, so that none is lost.

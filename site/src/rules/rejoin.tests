@@ -1,0 +1,46 @@
+fn sms(arrived: Int, text: Str, sender: Str = "Ben", paste: Int = 0) -> Sms {
+  Sms { arrived, sender, text, paste }
+}
+
+fn joined(inbox: [Sms], links: [Link] = []) -> List<Text> {
+  rejoin(inbox, links).map(message => message.pieces.map(piece => piece.words).join("|"))
+}
+
+test "pieces are joined in their own order, wherever the mark is" {
+  expect joined([sms(0, "c [3/3]"), sms(1, "whole"), sms(90, "(1/3)a"), sms(400, "2/3 b")])
+    == ["whole", "a|b|c"]
+}
+
+test "pieces from different crews, or from different days, stay apart" {
+  expect joined([sms(0, "1/2 a"), sms(0, "2/2 b", sender: "Lito")]) == ["a", "b"]
+  expect joined([sms(0, "1/2 a"), sms(minutes_a_day + 1, "2/2 b")]) == ["a", "b"]
+}
+
+test "a piece that's delivered twice is used once" {
+  expect joined([sms(0, "1/2 a"), sms(1, "1/2 a"), sms(2, "2/2 b")]) == ["a|b"]
+}
+
+test "a stray piece doesn't take the ending of a later message" {
+  expect joined([sms(0, "1/2 lost"), sms(60, "2/2 b"), sms(61, "1/2 a")]) == ["lost", "a|b"]
+}
+
+test "pieces that could go two ways wait for the clerk, and one answer settles both" {
+  inbox = [sms(0, "1/2 a"), sms(0, "1/2 x"), sms(1, "2/2 y"), sms(1, "2/2 b")]
+  messages = rejoin(inbox, [])
+  expect messages.map(message => message.first_missing()) == [some(2), some(2), some(1), some(1)]
+  expect messages[0].candidates(messages).map(piece => piece.words) == ["y", "b"]
+  expect joined(inbox, [Link { one: 0, other: 3 }]) == ["a|b", "x|y"]
+}
+
+test "a later paste never takes a message apart" (later: List<(u8, Bool)>) {
+  var inbox: List<Sms> = [sms(100, "1/2 a"), sms(130, "2/2 b")]
+  for (arrived, is_first) in later {
+    inbox.push(sms(arrived, if is_first { "1/2 x" } else { "2/2 y" }, paste: 1))
+  }
+
+  expect joined(inbox)[0] == "a|b"
+}
+
+test "a mark with nothing after it is an empty piece" {
+  expect joined([sms(0, each("(1/2", "(1/2)", "1/2"))]) == [""]
+}
