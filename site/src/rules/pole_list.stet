@@ -4,11 +4,16 @@
 import unicode
 import ./lines { Line }
 import ./pole_numbers { PoleNumber, pole_label }
+import ./shorthand { Meaning }
+import ./words { phrase_key }
 
 pub const usual_span_meters = 50
 
 // A run that's longer than this is surely a slip, and drawing it would hang the page.
 const longest_run = 2000
+
+const shorthand_keys: List<Text> =
+  Meaning.all.flat_map(meaning => meaning.spellings()).map(spelling => phrase_key(spelling))
 
 pub data Problem { row: Int, message: Text }
 pub data PoleList { lines: List<Line> = [], problems: List<Problem> = [] }
@@ -51,7 +56,11 @@ fn check_name(name: Str, earlier: [Line]) {
     fail Mistake { message: "A line's name needs a letter, as in “Line 2”." }
   }
 
-  if earlier.any(line => names_of(line).any(other => unicode.equals_no_case(name, other))) {
+  if shorthand_keys.has(phrase_key(name)) {
+    fail Mistake { message: "“{name}” is a word that crews use, so it can't name a line." }
+  }
+
+  if earlier.flat_map(names_of).map(other => phrase_key(other)).has(phrase_key(name)) {
     fail Mistake { message: "Another line is already called “{name}”." }
   }
 }

@@ -18,6 +18,8 @@ test "a row with a mistake is left out, and the mistake is named" {
   expect problems_in("Bato:") == ["1: Bato has no poles."]
   expect problems_in("2: 1-3") == ["1: A line's name needs a letter, as in “Line 2”."]
   expect problems_in("Bato: 1\nBaras (bato): 1") == ["2: Another line is already called “bato”."]
+  expect problems_in("San Andres (SA): 1")
+    == ["1: “SA” is a word that crews use, so it can't name a line."]
   expect problems_in("Bato, 0 m: 1") == ["1: “0 m” should be like “60 m” or “2 wires”."]
   expect problems_in("Bato: 1-99999") == ["1: “1-99999” is more than 2,000 poles."]
   expect problems_in("Bato: 1-4A")

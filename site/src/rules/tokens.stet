@@ -1,0 +1,103 @@
+// The start of the second stage. It looks up what each word of a message stands for.
+import json { Json }
+import ./clock { read_stamp }
+import ./lines { Line }
+import ./pole_list { names_of }
+import ./pole_numbers { pole_label }
+import ./shorthand { Meaning }
+import ./words { Extent, Word, phrase_key, words_of }
+
+pub type Kind = word(Meaning) | line(Int) | pole(Text) | comma | dash | stop | question | unknown
+pub data Token { kind: Kind, extent: Extent }
+
+// A word that the clerk has explained.
+pub data Taught { key word: Text, meaning: Meaning }
+pub Taught is Json
+
+pub type Vocabulary { phrases: Map<Text, Kind>, longest: Int, poles: Set<Text> }
+
+pub fn Vocabulary.new(lines: [Line], taught: [Taught]) -> Vocabulary {
+  poles = Set.of(lines.flat_map(line => line.poles))
+  var vocabulary = Vocabulary { phrases: Map(), longest: 1, poles }
+  for meaning in Meaning.all {
+    for spelling in meaning.spellings() { vocabulary.add(spelling, :word(meaning)) }
+  }
+
+  for entry in taught { vocabulary.add(entry.word, :word(entry.meaning)) }
+  for index, line in lines {
+    for name in names_of(line) { vocabulary.add(name, :line(index)) }
+  }
+
+  vocabulary
+}
+
+// A phrase is known both with its punctuation and without it.
+fn Vocabulary.add(edit self, phrase: Str, kind: Kind) {
+  words = words_of(phrase)
+  @phrases[key_of(words)] = kind
+  @phrases[phrase_key(phrase)] = kind
+  @longest = max(@longest, words.size)
+}
+
+fn key_of(words: [Word]) -> Text { words.map(word => word.key).join(" ") }
+
+pub fn Vocabulary.tokens_of(self, text: Str) -> List<Token> {
+  words = words_of(text).flat_map(word => @pull_apart(word, text))
+  var tokens = List<Token>(), at = 0
+  while at < words.size {
+    (kind, size) = @longest_phrase(words[at..]) else (@kind_of(words[at].key), 1)
+    extent = Extent { start: words[at].extent.start, end: words[at + size - 1].extent.end }
+    tokens.push(Token { kind, extent })
+    at += size
+  }
+
+  tokens
+}
+
+fn Vocabulary.longest_phrase(self, words: [Word]) -> (Kind, Int)? {
+  for size in reverse 1..=min(@longest, words.size) {
+    if @phrases.get(key_of(words[..size])) is some(kind) { return (kind, size) }
+  }
+
+  none
+}
+
+fn Vocabulary.kind_of(self, key: Str) -> Kind {
+  match key {
+    "," => :comma
+    "-" | "–" | "—" => :dash
+    "." | ";" | "!" => :stop
+    "?" => :question
+    "/" | "&" | "+" => :word(:also)
+    // A time in the middle of a text could be anything, such as when the crew will be back.
+    _ if not @is_listed(key) and read_stamp(key, 0, allows_bare: false) is not none =>
+      :word(:filler)
+    else => pole_label(key).map(label => Kind.pole(label)) else :unknown
+  }
+}
+
+fn Vocabulary.is_listed(self, word: Str) -> Bool {
+  pole_label(word) is some(label) and @poles.has(label)
+}
+
+pub fn Vocabulary.knows(self, word: Str) -> Bool { @phrases.has(phrase_key(word)) }
+
+// Separates a known word from a number that it's stuck to, as in "bato12" and "12tumba".
+fn Vocabulary.pull_apart(self, word: Word, text: Str) -> List<Word> {
+  if @phrases.has(word.key) or @is_listed(word.key) { return [word] }
+  written = word.extent.of(text)
+  first_digit = written.bytes.find_where(c => c.is_digit()) else return [word]
+  last_digit = written.bytes.find_last_where(c => c.is_digit()) else return [word]
+  cut = if first_digit > 1 and @knows(written[..first_digit]) {
+    first_digit
+  } else if written.size - last_digit > 2 and @knows(written[last_digit + 1..]) {
+    last_digit + 1
+  } else {
+    return [word]
+  }
+
+  middle = word.extent.start + cut
+  [Extent { ..word.extent, end: middle }, Extent { ..word.extent, start: middle }].map(
+    extent => Word { key: phrase_key(extent.of(text)), extent }
+  )
+}

@@ -1,0 +1,48 @@
+// Cuts a text into its words and punctuation.
+import unicode
+
+// `start` and `end` count bytes of the text.
+pub data Extent { start: Int, end: Int }
+
+pub fn Extent.of(self, text: Str) -> Text { text[@start..@end] }
+
+pub fn Extent.replaced(self, text: Str, replacement: Str) -> Text {
+  "{text[..@start]}{replacement}{text[@end..]}"
+}
+
+// `key` is in lower case, and has an n for an ñ, since few phones make that easy to type.
+pub data Word { key: Text, extent: Extent }
+
+pub fn words_of(text: Str) -> List<Word> {
+  var words = List<Word>(), is_in_word = false
+  for (start, c) in unicode.char_indices(text) {
+    end = start + "{c}".size
+    if c is '\'' | '’' { continue }
+    is_letter = unicode.is_letter(c) or c.is_digit() or is_colon_in_time(text, start)
+    folded = unicode.lower("{c}").replace("ñ", "n")
+    if is_letter and is_in_word and edit words.last() is some(word) {
+      word.key.add(folded)
+      word.extent.end = end
+    } else if is_letter or is_mark(folded) {
+      words.push(Word { key: folded, extent: Extent { start, end } })
+    }
+
+    is_in_word = is_letter
+  }
+
+  words
+}
+
+fn is_colon_in_time(text: Str, at: Int) -> Bool {
+  text.bytes.slice(at - 1, at + 3) is some(['0'..='9', ':', '0'..='9', '0'..='9'])
+}
+
+fn is_mark(key: Str) -> Bool { ",/&+-–—.;!?".contains(key) }
+
+// The form in which names and phrases are compared, so that "Sto. Niño" is "sto nino".
+pub fn phrase_key(phrase: Str) -> Text {
+  words_of(phrase).map(word => word.key).filter(key => not is_mark(key)).join(" ")
+}
+
+expect words_of("Isn't P1-2 @9:30").map(word => word.key) == ["isnt", "p1", "-", "2", "9:30"]
+expect phrase_key(" Sto. NIÑO ") == "sto nino"
