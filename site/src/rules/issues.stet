@@ -1,0 +1,25 @@
+// The things that the page won't guess at. Each becomes a query for the clerk.
+import ./reports { Job }
+import ./words { Extent }
+
+// Why a sentence couldn't be read.
+pub table Muddle | reason: Str {
+  no_pole        | "It gives no pole number."
+  no_state       | "It doesn't say what happened."
+  tangled        | "Its words and its poles don't pair up."
+  two_ways       | "It can be read in two ways. A full stop between its reports would settle it."
+  open_range     | "One of its ranges doesn't have just two ends."
+  negated        | "It has a “not” or an “except”."
+  unsure         | "It sounds like a plan or a question."
+  too_long       | "It's too long for one sentence."
+}
+
+// An Extent is a part of the message's text.
+pub type Issue =
+  | unclear(sentence: Extent, muddle: Muddle)
+  | unknown_words(words: List<Text>, is_held: Bool)
+  | unknown_pole(number: Extent, label: Text, line: Int?)
+  | maybe_quantity(number: Extent)
+  | which_line(place: Extent, candidates: List<Int>)
+  | which_part(clause: Extent)
+  | which_span(from_pole: Job, is_repair: Bool)

@@ -1,0 +1,170 @@
+// Boils a sentence down to the places, parts and states that it names.
+import ./issues { Issue }
+import ./shorthand { Meaning }
+import ./tokens { Kind, Token }
+import ./words { Extent }
+
+pub data End { label: Text, extent: Extent }
+
+// One pole, if its ends are the same, or else a range. In "pole 12 xarm broken", 12
+// `is_called_pole`, which doesn't say that the pole itself is damaged.
+pub data Place { from: End, to: End, is_called_pole: Bool, line: Int? = none }
+
+pub fn Place.extent(self) -> Extent { Extent { start: @from.extent.start, end: @to.extent.end } }
+
+pub type Sense = place(Place) | part(Meaning) | state(Meaning) | line(Int)
+pub data Term { sense: Sense, extent: Extent, follows_comma: Bool }
+
+// The tokens of one sentence, without those that mean nothing. `text` is the whole message.
+pub data Sentence { tokens: List<Token>, extent: Extent, text: Str }
+
+fn Sentence.kind(self, at: Int) -> Kind { @tokens.get(at)?.kind else :stop }
+
+pub fn Sentence.terms(self) -> List<Term> fails Issue {
+  var terms = List<Term>(), next = 0
+  for at, token in @tokens {
+    if at < next { continue }
+    (senses, size) = @read_at(at)
+    for sense in senses {
+      terms.push(Term { sense, extent: token.extent, follows_comma: @kind(at - 1) == :comma })
+    }
+
+    next = at + size
+  }
+
+  terms
+}
+
+// Returns what the tokens from `at` on say, and how many of them it took to say it.
+fn Sentence.read_at(self, at: Int) -> (List<Sense>, Int) {
+  match @kind(at) {
+    :pole(label) => @read_place(at, label)
+    :line(line) => ([:line(line)], 1)
+    :word(:pole) if @kind(at + 1) is :pole(_) => ([], 1)
+    :word(:negation) => ([:state(@negated(at + 1))], 2)
+    :word(part) if part.role == :part and @adds_to_pole(at) => ([:part(:pole), :part(part)], 1)
+    :word(part) if part.role == :part => ([:part(part)], 1)
+    :word(state) if state.role != :other => ([:state(state)], 1)
+    else => ([], 1)
+  }
+}
+
+fn Sentence.read_place(self, at: Int, label: Str) -> (List<Sense>, Int) {
+  from = End { label, extent: @tokens[at].extent }
+  var place = Place { from, to: from, is_called_pole: @kind(at - 1) == :word(:pole) }
+  far = @next_pole(at)
+  if @starts_range(at) and @kind(far) is :pole(far_label) {
+    goes_on = @starts_range(far) and @kind(@next_pole(far)) is :pole(_)
+    if goes_on { fail Issue.unclear(@extent, :open_range) }
+    place.to = End { label: far_label, extent: @tokens[far].extent }
+    return ([:place(place)], far - at + 1)
+  }
+
+  leaves_line = @starts_range(at) and @kind(far) is :line(_) and @kind(far + 1) is :pole(_)
+  if leaves_line or @kind(at + 1) == :word(:through) { fail Issue.unclear(@extent, :open_range) }
+  if @may_be_quantity(at) { fail Issue.maybe_quantity(from.extent) }
+  ([:place(place)], 1)
+}
+
+// Where the far end of a range that starts here would be.
+fn Sentence.next_pole(self, at: Int) -> Int {
+  if @kind(at + 2) == :word(:pole) { at + 3 } else { at + 2 }
+}
+
+fn Sentence.starts_range(self, at: Int) -> Bool {
+  before = if @kind(at - 1) == :word(:pole) { at - 2 } else { at - 1 }
+  @kind(at + 1) is :dash | :word(:through)
+    or (@kind(at + 1) == :word(:also) and @kind(before) == :word(:between))
+}
+
+// "3 poste tumba" may be three poles, and not pole 3.
+fn Sentence.may_be_quantity(self, at: Int) -> Bool {
+  if @spelling(at).to_int() is none or @kind(at - 1) == :word(:pole) { return false }
+  match @kind(at + 1) {
+    :word(:unit) => true
+    :word(:pole) => @kind(at + 2) is not :pole(_) or @spelling(at + 1).ends_with("s")
+    :word(:crossarm | :wire) => @kind(at - 1) is :word(:needed) | :pole(_)
+      or @spelling(at + 1).ends_with("s")
+      or @has_lettered_pole()
+    else => false
+  }
+}
+
+fn Sentence.spelling(self, at: Int) -> Text { @tokens[at].extent.of(@text).lower_ascii() }
+
+// Someone who writes "P12" wouldn't write the next pole as plain "2".
+fn Sentence.has_lettered_pole(self) -> Bool {
+  @tokens.any(token => token.kind is :pole(_) and not @text[token.extent.start].is_digit())
+}
+
+// In "pole 12 and xarm broken", the pole is broken too.
+fn Sentence.adds_to_pole(self, at: Int) -> Bool {
+  (@kind(at - 3), @kind(at - 2), @kind(at - 1)) is (:word(:pole), :pole(_), :word(:also))
+    and not @tokens[at..].any(token => token.kind is :pole(_))
+}
+
+// "Di pa naitayo" says that a pole is still down. Any other "not" is left to the clerk.
+fn Sentence.negated(self, at: Int) -> Meaning {
+  match @kind(at) {
+    :word(:erected) => :fallen
+    :word(:straightened) => :leaning
+    :word(:restrung) => :snapped
+    :word(repair) if repair.role == :repair => :needed
+    else => fail Issue.unclear(@extent, :negated)
+  }
+}
+
+// Puts each place on a line, and drops the lines' names. `current` is the line named last.
+pub fn put_on_lines(terms: [Term], edit current: Int?) -> List<Term> {
+  var placed = List<Term>(), follows_comma = false
+  for phrase in phrases_of(terms) {
+    // A name comes before its poles, as in "Bato 3 tumba", or after them, as in "3 tumba sa Bato".
+    names_follow =
+      phrase.first_where(term => term.sense is :place(_) | :line(_))?.sense is some(:place(_))
+    for at, term in phrase {
+      follows_comma = follows_comma or term.follows_comma
+      ahead = if names_follow { first_line_in(phrase[at..]) } else { none }
+      sense: Sense = match term.sense {
+        :line(line) => {
+          current = line
+          continue
+        }
+        :place(place) => :place(Place { ..place, line: ahead else current })
+        else => term.sense
+      }
+
+      placed.push(Term { sense, extent: term.extent, follows_comma })
+      follows_comma = false
+    }
+  }
+
+  placed
+}
+
+fn first_line_in(terms: [Term]) -> Int? {
+  for term in terms {
+    if term.sense is :line(line) { return line }
+  }
+
+  none
+}
+
+pub fn Term.is_place(self) -> Bool { @sense is :place(_) }
+
+// Cuts at the commas that have places on both sides, other than those in a list of poles.
+fn phrases_of(terms: [Term]) -> List<[Term]> {
+  var phrases = List<[Term]>(), start = 0
+  for at in 1..terms.size {
+    if not terms[at].follows_comma or (terms[at - 1].is_place() and terms[at].is_place()) {
+      continue
+    }
+
+    if terms[start..at].any(term => term.is_place()) and terms[at..].any(term => term.is_place()) {
+      phrases.push(terms[start..at])
+      start = at
+    }
+  }
+
+  phrases.push(terms[start..])
+  phrases
+}
