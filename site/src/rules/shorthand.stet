@@ -47,17 +47,17 @@ table listed_for(meaning: Meaning) -> Text {
   :broken       => "broken, brkn, brk, broke, snapped, bali, nabali, biyak, wasak"
   :damaged      => "damaged, damage, dmg, dmgd, cut, sira, nasira, putol, ptol, ptl, naputol"
   :snapped      => "lagot, nalagot, patid, napatid, line down, lines down, line cut, putol line"
-  :needed       => "need, needs, needed, replace, kailangan, kelangan, klngn, palitan, papalitan"
+  :needed       => "need, needs, needed, replace, kailangan, kelangan, klngn, palitan, di pa tapos"
   :erected      => "erected, naitayo, natayo, ntayo, itinayo, nakatayo na, nkatayo na"
   :straightened => "straightened, plumbed, naituwid, natuwid, tuwid na, diretso na"
   :restrung     => "restrung, strung, spliced, nadugtong, naidugtong, nahila na"
   :replaced     => "replaced, rplcd, installed, napalitan, npalitan, pinalitan, naikabit, nakabit"
   :fixed        => "fixed, fxd, repaired, rprd, restored, ayos na, ayus na, naayos, nagawa, gawa na, "
     + "ok na, okay na, oks na, tapos na, tpos na"
-  :ok           => "ok, okay, oks, done"
+  :ok           => "ok, okay, oks, done, ayos, ayus"
   :negation     => "not, no, isnt, hindi, hndi, hnd, di, wala, wla, walang, except, maliban"
   :hedge        => "will, be, tomorrow, later, ongoing, almost, maybe, if, bukas, bkas, mamaya, mya, "
-    + "baka, yata, ata, sana, halos, kung, pag, kapag, ba, inaayos, aayusin, ginagawa"
+    + "baka, yata, ata, sana, halos, kung, pag, kapag, ba, inaayos, aayusin, papalitan, ginagawa"
   :also         => "and, n, at, saka, tsaka, pati"
   :through      => "to, thru, through, til, until, hanggang, hangang, hnggng, gang"
   :between      => "between, btwn, bet, pagitan"

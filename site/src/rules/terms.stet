@@ -119,8 +119,8 @@ pub fn put_on_lines(terms: [Term], edit current: Int?) -> List<Term> {
   var placed = List<Term>(), follows_comma = false
   for phrase in phrases_of(terms) {
     // A name comes before its poles, as in "Bato 3 tumba", or after them, as in "3 tumba sa Bato".
-    names_follow =
-      phrase.first_where(term => term.sense is :place(_) | :line(_))?.sense is some(:place(_))
+    named = phrase.filter(term => term.sense is :place(_) | :line(_)).map(term => term.sense)
+    names_follow = named.first() is some(:place(_)) and named.last() is some(:line(_))
     for at, term in phrase {
       follows_comma = follows_comma or term.follows_comma
       ahead = if names_follow { first_line_in(phrase[at..]) } else { none }

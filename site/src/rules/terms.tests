@@ -29,6 +29,7 @@ test "a range needs two ends on one line" {
 test "a line's name goes before its poles or after them" {
   expect read("bato 3 tumba 4 ok sm 5 ok") == "0/3-3 fallen 0/4-4 ok 1/5-5 ok"
   expect read("3 tumba sa bato 5 ok sa sm") == "0/3-3 fallen 1/5-5 ok"
+  expect read("3 tumba sm 5 ok") == "-1/3-3 fallen 1/5-5 ok"
   expect read("bato 3 tumba, 5, 6 ok, sm") == "0/3-3 fallen 1/5-5 1/6-6 ok"
 }
 
