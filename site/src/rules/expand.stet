@@ -1,0 +1,138 @@
+// The second stage. It expands a message's shorthand and ranges into what it says of each job.
+import ./clauses { Clause, clauses_of }
+import ./issues { Issue }
+import ./lines { Line }
+import ./locate { Found, locate }
+import ./reports { Fault, Job }
+import ./terms { Sentence, put_on_lines }
+import ./tokens { Token, Vocabulary }
+import ./words { Extent, phrase_key }
+
+pub data Finding { job: Job, is_repair: Bool }
+pub data Expansion { tokens: List<Token>, findings: List<Finding>, issues: List<Issue> }
+
+type Reader {
+  lines: [Line],
+  // The line that was named last.
+  current_line: Int? = none,
+  findings: Set<Finding> = Set(),
+  issues: List<Issue> = [],
+}
+
+pub fn expand(text: Str, lines: [Line], vocabulary: Vocabulary) -> Expansion {
+  tokens = vocabulary.tokens_of(text)
+  var reader = Reader { lines }
+  for sentence in sentences_of(tokens, text) { reader.read(sentence) }
+
+  var findings = List<Finding>()
+  for finding in reader.findings {
+    // In "12 OK, but xarm still broken", the crossarm isn't OK.
+    is_overruled =
+      finding.is_repair and reader.findings.has(Finding { ..finding, is_repair: false })
+    if not is_overruled { findings.push(finding) }
+  }
+
+  Expansion { tokens, findings, issues: reader.issues }
+}
+
+fn sole_line_in(tokens: [Token]) -> Int? {
+  named = tokens.filter_map(token => if token.kind is :line(line) { some(line) } else { none })
+  if named.min() == named.max() { named.min() } else { none }
+}
+
+fn sentences_of(tokens: [Token], text: Str) -> List<Sentence> {
+  var sentences = List<Sentence>(), start = 0
+  for at, token in tokens {
+    if token.kind is not :stop | :question and at + 1 < tokens.size { continue }
+    extent = Extent { start: tokens[start].extent.start, end: token.extent.end }
+    telling = tokens[start..=at].filter(it => it.kind != :word(:filler))
+    sentences.push(Sentence { tokens: telling, extent, text })
+    start = at + 1
+  }
+
+  sentences
+}
+
+fn Reader.read(edit self, sentence: Sentence) {
+  kinds = sentence.tokens.map(token => token.kind)
+  unknown = sentence.tokens.filter(token => token.kind == :unknown)
+  has_repair = kinds.any(kind => kind is :word(meaning) and meaning.role == :repair)
+  if not unknown.is_empty() {
+    // The word might take back a repair, or be the misspelled name of another line.
+    is_held = has_repair or not kinds.any(kind => kind is :line(_))
+    words = unknown.group_by(token => phrase_key(token.extent.of(sentence.text))).keys()
+    @issues.push(:unknown_words(words, is_held))
+    if is_held { return @pass_over(sentence) }
+  }
+
+  is_chatter = not kinds.any(
+    kind => kind is :pole(_)
+      or (kind is :word(meaning) and meaning.role is :part | :damage)
+      or (kind is :line(_) and has_repair)
+  )
+  if is_chatter { return @pass_over(sentence) }
+
+  @read_clauses(
+    sentence,
+    is_unsure: kinds.has(:question) or (has_repair and kinds.has(:word(:hedge))),
+  ) catch issue {
+    @issues.push(issue)
+    @pass_over(sentence)
+  }
+}
+
+// Even a sentence that isn't counted may change which line the next one is about.
+fn Reader.pass_over(edit self, sentence: Sentence) {
+  if not sentence.tokens.any(token => token.kind is :line(_) | :unknown) { return }
+  @current_line = sole_line_in(sentence.tokens)
+}
+
+fn Reader.read_clauses(edit self, sentence: Sentence, is_unsure: Bool) {
+  if is_unsure { fail Issue.unclear(sentence.extent, :unsure) }
+  terms = put_on_lines(sentence.terms(), edit @current_line)
+  clauses = clauses_of(terms) catch muddle { fail Issue.unclear(sentence.extent, muddle) }
+  for clause in clauses { @read_clause(clause) }
+}
+
+fn Reader.read_clause(edit self, clause: Clause) {
+  var places = List<Found>()
+  for place in clause.places {
+    match locate(@lines, place) {
+      :found(found) => places.push(found)
+      :queried(issue) => if not @issues.has(issue) { @issues.push(issue) }
+    }
+  }
+
+  named = clause.faults()
+  if named.is_empty() and not clause.is_repair() { @issues.push(:which_part(clause.extent)) }
+  faults = if named.is_empty() and clause.is_repair() { all_clear(clause) } else { copy named }
+  for place in places {
+    for fault in faults {
+      for job in place.jobs(fault) {
+        @findings.add(Finding { job, is_repair: clause.is_repair() })
+      }
+    }
+  }
+
+  if named.has(:wire) { @read_wire_at_poles(places, clause.is_repair()) }
+}
+
+// "3-5 OK" covers the wire between those poles, and "poles 3-5 OK" doesn't.
+fn all_clear(clause: Clause) -> List<Fault> {
+  Fault.all.filter(fault => fault != :wire or not clause.places.any(place => place.is_called_pole))
+}
+
+// "Wire 3 and 4" names a span, but "wire 3" could be on either side of the pole. A wrong guess
+// would order the same wire twice, when another crew reports it from the far end.
+fn Reader.read_wire_at_poles(edit self, places: [Found], is_repair: Bool) {
+  starts = places
+    .filter(place => place.stretch.first == place.stretch.last)
+    .map(place => Job { line: place.line, at: place.stretch.first, fault: :wire })
+  for job in starts {
+    if starts.has(Job { ..job, at: job.at + 1 }) {
+      @findings.add(Finding { job, is_repair })
+    } else if not starts.has(Job { ..job, at: job.at - 1 }) {
+      @issues.push(:which_span(job, is_repair))
+    }
+  }
+}

@@ -1,0 +1,85 @@
+import ./pole_list { read_pole_list }
+
+fn three_lines() -> List<Line> {
+  read_pole_list("Bato: 1-4, 4A, 5-9\nSM: 12-1\nBaras: 101-105").lines
+}
+
+fn expanded(text: Str) -> Expansion { expand(text, three_lines(), Vocabulary(three_lines(), [])) }
+
+fn found(text: Str) -> Text {
+  lines = three_lines()
+  expanded(text).findings
+    .map(finding => {
+      line = lines[finding.job.line]
+      sign = if finding.is_repair { "-" } else { "+" }
+      "{line.name} {line.poles[finding.job.at]} {sign}{finding.job.fault.name}"
+    })
+    .join(", ")
+}
+
+test "a range takes in the poles that stand between its ends on that line" {
+  expect found(each("bato 4-5 tumba", "bato 5-4 tumba"))
+    == "Bato 4 +down, Bato 4A +down, Bato 5 +down"
+  expect found("sm 4-5 tumba") == "SM 5 +down, SM 4 +down"
+}
+
+test "wire is counted by the spans inside a range" {
+  expect found("bato putol kawad 4-5") == "Bato 4 +wire, Bato 4A +wire"
+  expect found("bato wire 1-2, 3-4 down") == "Bato 1 +wire, Bato 3 +wire"
+  expect found("bato lagot 2 at 1") == "Bato 1 +wire"
+  expect found("bato lagot 2") == ""
+  expect expanded("bato lagot 2").issues is [:which_span(_, false)]
+}
+
+test "an unknown pole is queried, and only what depends on it is held" {
+  expect found("bato 2, 12 tumba") == "Bato 2 +down"
+  expect found("bato 2-12 tumba") == ""
+  expect expanded("bato 2-12 tumba").issues is [:unknown_pole(_, "12", some(0))]
+  expect expanded("99 tumba").issues is [:unknown_pole(_, "99", none)]
+}
+
+test "a line needn't be named again, or at all if its numbers are its own" {
+  expect found("SM 1 tumba. 2 tagilid. Bato po. 3 tumba")
+    == "SM 1 +down, SM 2 +leaning, Bato 3 +down"
+  expect found("102 tumba") == "Baras 102 +down"
+  expect expanded("2 tumba").issues is [:which_line(_, [0, 1])]
+  expect expanded("11 tumba").issues is [:which_line(_, [1])]
+}
+
+test "a misspelled line isn't taken for the one before" {
+  expect found("bato 1 tumba. smigel 2 tumba. 3 tumba") == "Bato 1 +down"
+  expect found("bato 1 tumba. sm 2 ok na? 3 tumba") == "Bato 1 +down, SM 3 +down"
+}
+
+test "an OK clears all but what the same text says is still broken" {
+  expect found("bato 1 ok na pero xarm bali pa")
+    == "Bato 1 -down, Bato 1 -leaning, Bato 1 +crossarm"
+  expect found("bato 1-2 ok na").contains("Bato 1 -wire")
+  expect not found("bato poles 1-2 ok na").contains("wire")
+}
+
+test "nothing doubtful closes a job" {
+  text = each(
+    "bato 1 ok na?",
+    "bato 1 will be replaced",
+    "bato 1 ayos na yata",
+    "bato 1 muntik naitayo",
+    "bato ok na lahat",
+    "bato 1-5 ok except 3",
+    "bato 1 not yet fixed",
+    "bato 1 to be fixed",
+  )
+  expect found(text) == "" and not expanded(text).issues.is_empty()
+}
+
+test "damage on a named line counts in spite of a strange word, which is still queried" {
+  expect found("bato 1 tumba malapit sa simbahan") == "Bato 1 +down"
+  expect expanded("bato 1 tumba malapit sa simbahan").issues
+    is [:unknown_words(["simbahan"], false)]
+}
+
+test "small talk is left alone" {
+  expect expanded(each("", "ok po, salamat!", "d2 na kami sa bato. wala signal")).issues.is_empty()
+}
+
+test "any text can be read without a panic" (text: Text) { _ = found(text) }
