@@ -155,8 +155,9 @@ pub fn Clause.faults(self) -> List<Fault> {
   var faults = states.filter_map(fault_of)
   if faults.is_empty() { faults = @parts.filter_map(fault_of) }
 
-  // "12 bali" and "12 replaced" are about the pole itself.
+  // "12 bali", "12 replaced" and "sira poste 12" are about the pole itself. "12 sira" may not be.
   is_of_pole = states.any(state => state is :down | :broken | :replaced)
+    or (states.has(:damaged) and @places.any(place => place.is_called_pole))
   if is_of_pole and faults.all(fault => fault == :leaning) { faults.push(:down) }
 
   // A new pole stands straight.

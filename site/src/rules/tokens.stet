@@ -14,11 +14,20 @@ pub data Token { kind: Kind, extent: Extent }
 pub data Taught { key word: Text, meaning: Meaning }
 pub Taught is Json
 
-pub type Vocabulary { phrases: Map<Text, Kind>, longest: Int, poles: Set<Text> }
+pub type Vocabulary {
+  phrases: Map<Text, Kind>,
+  // The most words that any phrase has.
+  longest: Int,
+  poles: Set<Text>,
+  // Whether a number such as 1030 might be a pole, and not a time.
+  pub readonly has_long_numbers: Bool,
+}
 
 pub fn Vocabulary.new(lines: [Line], taught: [Taught]) -> Vocabulary {
   poles = Set.of(lines.flat_map(line => line.poles))
-  var vocabulary = Vocabulary { phrases: Map(), longest: 1, poles }
+  has_long_numbers =
+    lines.any(line => line.poles.any(pole => pole.bytes.count(c => c.is_digit()) > 3))
+  var vocabulary = Vocabulary { phrases: Map(), longest: 1, poles, has_long_numbers }
   for meaning in Meaning.all {
     for spelling in meaning.spellings() { vocabulary.add(spelling, :word(meaning)) }
   }
@@ -76,7 +85,7 @@ fn Vocabulary.kind_of(self, key: Str) -> Kind {
   }
 }
 
-fn Vocabulary.is_listed(self, word: Str) -> Bool {
+pub fn Vocabulary.is_listed(self, word: Str) -> Bool {
   pole_label(word) is some(label) and @poles.has(label)
 }
 

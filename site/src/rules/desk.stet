@@ -1,0 +1,70 @@
+// All that the clerk has entered. The rest is worked out from this afresh after every change, so a
+// text as it arrived is never altered, and any answer can be taken back.
+import json { Json }
+import ./inbox { Sms }
+import ./rejoin { Link }
+import ./tokens { Taught }
+
+pub data Desk {
+  pole_list: Text = "",
+  inbox: List<Sms> = [],
+  links: List<Link> = [],
+  // These are by each message's key.
+  notes: Map<Text, Note> = Map(),
+  taught: List<Taught> = [],
+  is_sample: Bool = false,
+}
+
+pub Desk is Json
+
+// What the clerk has decided about one message. `settled` has the questions not to ask again.
+pub data Note { wording: Text? = none, settled: List<Text> = [], is_set_aside: Bool = false }
+pub Note is Json
+
+// Returns how many were new, since the clerk may well paste the whole inbox again.
+pub fn Desk.receive(edit self, texts: [Sms]) -> Int {
+  size_before = @inbox.size
+  paste = (@inbox.last()?.paste else -1) + 1
+  var seen = Set.of(@inbox.map(sms => Sms { ..sms, paste }))
+  for text in texts {
+    sms = Sms { ..text, paste }
+    if seen.has(sms) { continue }
+    seen.add(sms)
+    @inbox.push(sms)
+  }
+
+  @inbox.size - size_before
+}
+
+pub type Decision =
+  | reword(Text)
+  | settle(question: Text)
+  | link(Link)
+  | teach(Taught)
+  | set_aside
+  | restore(piece_ids: List<Int>)
+
+pub fn Desk.decide(edit self, message_key: Str, decision: Decision) {
+  match decision {
+    :reword(wording) => @note_on(message_key).wording = wording
+    :settle(question) => @note_on(message_key).settled.push(question)
+    :set_aside => @note_on(message_key).is_set_aside = true
+    :link(link) => @links.push(link)
+    :teach(entry) => @teach(entry)
+    :restore(piece_ids) => {
+      @notes.swap_remove(message_key)
+      @links.retain(link => not piece_ids.has(link.one))
+    }
+  }
+}
+
+fn Desk.note_on(edit self, message_key: Str) -> edit Note {
+  @notes.get_or_insert(message_key, Note {})
+}
+
+pub fn Desk.teach(edit self, entry: Taught) {
+  @forget(entry.word)
+  @taught.push(entry)
+}
+
+pub fn Desk.forget(edit self, word: Str) { @taught.retain(entry => entry.word != word) }

@@ -1,0 +1,89 @@
+import ./clock { clock_text, stamp_text }
+import ./helpers { desk_with }
+import ./work { Load }
+
+fn load_after(pasted: Str) -> Load { run(desk_with(pasted)).work.total }
+
+fn written(row: Str) -> (Text, Bool) {
+  storm = run(desk_with(row))
+  (stamp_text(storm.readings[0].written), storm.readings[0].is_timed)
+}
+
+test "a text was written at the time that it starts with" {
+  time = each("0930", "0930H", "09:30", "9:30", "@9:30 am", "Jan 8 0930")
+  expect written("14:00 Ben: {time} bato 1 ok") == ("Jan 8 09:30", true)
+  expect written("01:00 Ben: 2330H bato 1 ok") == ("Jan 7 23:30", true)
+  expect written("14:00 Ben: kahapon 0930 bato 1 ok") == ("Jan 7 09:30", true)
+  expect written("14:00 Ben: 1405H bato 1 ok") == ("Jan 8 14:00", true)
+}
+
+test "a time that's missing, impossible or either morning or afternoon isn't trusted" {
+  expect written("14:00 Ben: bato 1 ok") == ("Jan 8 14:00", false)
+  expect written("14:00 Ben: Jan 9 0930 bato 1 ok") == ("Jan 8 14:00", false)
+  expect written("15:00 Ben: 2:30 bato 1 ok") == ("Jan 8 14:30", false)
+}
+
+test "a split text counts once it's whole, even if it was cut in a word or a range" {
+  expect load_after("09:00 Ben: 1/2 bato 1 tumba, 3") == Load {}
+  expect load_after("09:00 Ben: 2/2 mba\n11:00 Ben: 1/2 bato 1-2 tu") == Load { poles: 2 }
+  expect load_after("09:00 Ben: 1/2 bato 1-\n09:00 Ben: 2/2 2 tumba") == Load { poles: 2 }
+}
+
+test "a text that's pasted twice is kept once" {
+  var desk = desk_with("09:00 Ben: bato 1 tumba")
+  expect desk.receive(copy desk.inbox) == 0 and desk.inbox.size == 1
+}
+
+type Position = Int where 0 <= it < 6
+type Hour = Int where 0 <= it < 6
+type Part = pole | crossarm | wire
+
+data Told {
+  from: Position,
+  to: Position,
+  part: Part,
+  is_repair: Bool,
+  hour: Hour,
+  delay: Hour,
+  is_filipino: Bool,
+}
+
+const first_poles: List<Text> = ["1", "2", "3", "4", "4A", "5"]
+
+fn Told.words(self) -> Text {
+  (from, to) = (first_poles[@from], first_poles[@to])
+  if @is_filipino {
+    part = ["poste", "xarm", "kawad"][Int(@part)]
+    "{if @is_repair { "npalitan na" } else { "sira" }} {part} {from} hanggang {to} sa bato"
+  } else {
+    "Bato P{from}-{to} {@part.name} {if @is_repair { "replaced" } else { "dmgd" }}"
+  }
+}
+
+// Counts the positions at which the last word on a part is that it's damaged.
+fn still_damaged(story: [Told], part: Part) -> Int {
+  [0, 1, 2, 3, 4, 5].count(at => {
+    far = if part == :wire { at + 1 } else { at }
+    here = story.filter(
+      it => it.part == part and min(it.from, it.to) <= at and far <= max(it.from, it.to)
+    )
+    here.max_by(it => (it.hour, it.is_repair)) is some(last) and not last.is_repair
+  })
+}
+
+test "split, late and repeated texts come to the load of a plain model" (story: List<Told>) {
+  var pasted = ""
+  for crew, told in story {
+    heading = "Jan 8 {clock_text((told.hour + told.delay) * 60)} Crew {crew}"
+    (start, rest) = told.words().cut(' ')
+    pasted.add(
+      "{heading}: 2/2 {rest else ""}\n{heading}: 1/2 {clock_text(told.hour * 60)} {start}\n"
+    )
+  }
+
+  expect load_after(pasted) == Load {
+    poles: still_damaged(story, :pole),
+    crossarms: still_damaged(story, :crossarm),
+    wire_meters: 60 * still_damaged(story, :wire),
+  }
+}
