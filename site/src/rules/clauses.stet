@@ -111,11 +111,7 @@ fn is_safe_order(terms: [Term]) -> Bool {
 fn gather(terms: [Term]) -> Clause {
   var clause = Clause { extent: terms[0].extent }
   for term in terms {
-    clause.extent.end = if term.sense is :place(place) {
-      place.extent().end
-    } else {
-      term.extent.end
-    }
+    clause.extent.end = if term.sense is :place(place) { place.extent.end } else { term.extent.end }
 
     match term.sense {
       :place(place) => clause.places.push(place)

@@ -36,7 +36,7 @@ pub fn locate(lines: [Line], place: Place) -> Location {
     if not lines.any(line => line.poles.has(end.label)) { return unknown(end, none) }
   }
 
-  :queried(:which_line(place.extent(), candidates))
+  :queried(:which_line(place.extent, candidates))
 }
 
 fn has_both_ends(line: Line, place: Place) -> Bool {

@@ -8,9 +8,7 @@ pub data End { label: Text, extent: Extent }
 
 // One pole, if its ends are the same, or else a range. In "pole 12 xarm broken", 12
 // `is_called_pole`, which doesn't say that the pole itself is damaged.
-pub data Place { from: End, to: End, is_called_pole: Bool, line: Int? = none }
-
-pub fn Place.extent(self) -> Extent { Extent { start: @from.extent.start, end: @to.extent.end } }
+pub data Place { extent: Extent, from: End, to: End, is_called_pole: Bool, line: Int? = none }
 
 pub type Sense = place(Place) | part(Meaning) | state(Meaning) | line(Int)
 pub data Term { sense: Sense, extent: Extent, follows_comma: Bool }
@@ -51,12 +49,14 @@ fn Sentence.read_at(self, at: Int) -> (List<Sense>, Int) {
 
 fn Sentence.read_place(self, at: Int, label: Str) -> (List<Sense>, Int) {
   from = End { label, extent: @tokens[at].extent }
-  var place = Place { from, to: from, is_called_pole: @kind(at - 1) == :word(:pole) }
+  extent = Extent { start: @tokens[@lead_in(at)].extent.start, end: from.extent.end }
+  var place = Place { extent, from, to: from, is_called_pole: @kind(at - 1) == :word(:pole) }
   far = @next_pole(at)
   if @starts_range(at) and @kind(far) is :pole(far_label) {
     goes_on = @starts_range(far) and @kind(@next_pole(far)) is :pole(_)
     if goes_on { fail Issue.unclear(@extent, :open_range) }
     place.to = End { label: far_label, extent: @tokens[far].extent }
+    place.extent.end = place.to.extent.end
     return ([:place(place)], far - at + 1)
   }
 
@@ -71,10 +71,15 @@ fn Sentence.next_pole(self, at: Int) -> Int {
   if @kind(at + 2) == :word(:pole) { at + 3 } else { at + 2 }
 }
 
+// Where the words that introduce a number start, as in "between poles 3".
+fn Sentence.lead_in(self, at: Int) -> Int {
+  label = if @kind(at - 1) == :word(:pole) { at - 1 } else { at }
+  if @kind(label - 1) == :word(:between) { label - 1 } else { label }
+}
+
 fn Sentence.starts_range(self, at: Int) -> Bool {
-  before = if @kind(at - 1) == :word(:pole) { at - 2 } else { at - 1 }
   @kind(at + 1) is :dash | :word(:through)
-    or (@kind(at + 1) == :word(:also) and @kind(before) == :word(:between))
+    or (@kind(at + 1) == :word(:also) and @kind(@lead_in(at)) == :word(:between))
 }
 
 // "3 poste tumba" may be three poles, and not pole 3.

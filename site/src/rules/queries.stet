@@ -1,0 +1,213 @@
+// Turns what the page couldn't be sure of into questions, each with the answers that are likely.
+import ./clock { stamp_text }
+import ./desk { Decision }
+import ./history { Event, open_doubts }
+import ./issues { Issue }
+import ./lines { Line }
+import ./pipeline { Storm }
+import ./reading { Hold, Reading }
+import ./rejoin { Link, Message }
+import ./reports { Job, Report }
+import ./slips { likely_poles }
+import ./tokens { Taught }
+import ./wording { place_of, places_of }
+import ./words { Extent }
+
+pub data Answer { label: Text, decisions: List<Decision> }
+
+// `about` is the part of the message's body to point at, and `words` are those to be explained.
+pub data Question {
+  title: Text,
+  detail: Text,
+  about: Extent? = none,
+  answers: List<Answer> = [],
+  words: List<Text> = [],
+}
+
+pub data Query { key id: Text, reading: Reading, question: Question }
+
+pub fn queries_for(storm: Storm, history: [Event]) -> List<Query> {
+  doubts = open_doubts(storm, history).group_by(report => report.message_id)
+  strays = storm.readings.filter(it => it.hold is some(:missing_piece(_))).map(it => it.message)
+  var queries = List<Query>()
+  for reading in storm.readings {
+    var questions = match reading.hold {
+      some(hold) => ask_about_hold(reading, hold, strays)
+      none => reading.expansion.issues.map(issue => ask_about(reading, issue, storm.lines))
+    }
+
+    if doubts.get(reading.id) is some(reports) {
+      questions.push(ask_if_new(reading, reports, storm.lines))
+    }
+
+    for title, alike in questions.group_by(question => question.title) {
+      if reading.note.settled.has(title) { continue }
+      queries.push(Query { id: "{reading.message.key()} {title}", reading, question: alike[0] })
+    }
+  }
+
+  queries
+}
+
+fn ask_about_hold(reading: Reading, hold: Hold, strays: [Message]) -> List<Question> {
+  as_it_is: List<Decision> = [:reword(reading.text())]
+  match hold {
+    :set_aside => []
+    :missing_piece(number) => {
+      links = reading.message.candidates(strays).map(piece => Answer {
+        label: "It's “{piece.words}”",
+        decisions: [:link(Link { one: reading.id, other: piece.id })],
+      })
+
+      [
+        Question {
+          title: "Where is part {number} of {reading.message.pieces[0].total}?",
+          detail: "None of this text counts until it's whole.",
+          answers: links + [Answer { label: "Use what has arrived", decisions: as_it_is }],
+        },
+      ]
+    }
+    :split_number(label, glued) => [
+      Question {
+        title: "Was pole {label} cut in two?",
+        detail: "The parts meet at a number. None of this text counts yet.",
+        answers: [
+          Answer { label: "Yes, it's {label}", decisions: [:reword(glued)] },
+          Answer { label: "No, they're apart", decisions: as_it_is },
+        ],
+      },
+    ]
+  }
+}
+
+fn ask_about(reading: Reading, issue: Issue, lines: [Line]) -> Question {
+  match issue {
+    :unclear(sentence, muddle) => Question {
+      title: "What does “{sentence.of(reading.body)}” report?",
+      detail: "{muddle.reason} It isn't counted.",
+      about: sentence,
+    }
+    :unknown_words(words, is_held) => ask_about_words(words, is_held)
+    :unknown_pole(number, label, line) => ask_about_pole(reading, number, label, line, lines)
+    :maybe_quantity(number) => ask_if_quantity(reading, number)
+    :which_line(place, candidates) =>
+      ask_which_line(reading, place, candidates.map(i => lines[i].name))
+    :which_part(clause) => ask_which_part(reading, clause)
+    :which_span(job, is_repair) => ask_which_span(reading, lines[job.line], job, is_repair)
+  }
+}
+
+// An answer that rewrites a part of the text.
+fn rewrite(label: Str, reading: Reading, part: Extent, replacement: Str) -> Answer {
+  Answer {
+    label,
+    decisions: [:reword(reading.time_text + part.replaced(reading.body, replacement))],
+  }
+}
+
+fn ask_about_words(words: [Text], is_held: Bool) -> Question {
+  decisions = words.map(word => Decision.teach(Taught { word, meaning: :filler }))
+  Question {
+    title: "What's meant by {words.map(word => "“{word}”").join(", ")}?",
+    detail: if is_held {
+      "That sentence isn't counted yet."
+    } else {
+      "The rest of that sentence was read."
+    },
+    answers: [
+      Answer {
+        label: if words.size == 1 { "Always ignore it" } else { "Always ignore them" },
+        decisions,
+      },
+    ],
+    words,
+  }
+}
+
+fn ask_about_pole(
+  reading: Reading,
+  number: Extent,
+  label: Str,
+  line: Int?,
+  lines: [Line],
+) -> Question {
+  poles = line.map(named => lines[named].poles) else lines.flat_map(it => it.poles)
+  Question {
+    title: line.map(named => "{lines[named].name} has no pole {label}")
+      else "No line has a pole {label}",
+    detail: "Nothing is counted for it, or for a range that ends there.",
+    about: number,
+    answers: likely_poles(label, poles).map(pole => rewrite("It's {pole}", reading, number, pole)),
+  }
+}
+
+fn ask_if_quantity(reading: Reading, number: Extent) -> Question {
+  figures = number.of(reading.body)
+  Question {
+    title: "Is {figures} a pole or a quantity?",
+    detail: "Materials go by pole number, and not by quantity. That sentence isn't counted yet.",
+    about: number,
+    answers: [
+      rewrite("It's pole {figures}", reading, number, "P{figures}"),
+      rewrite("It's a quantity", reading, number, ""),
+    ],
+  }
+}
+
+fn ask_which_line(reading: Reading, place: Extent, names: [Text]) -> Question {
+  poles = place.of(reading.body)
+  Question {
+    title: "Which line is {poles} on?",
+    detail: "The text doesn't say, so it isn't counted yet.",
+    about: place,
+    answers: names.map(name => rewrite("On {name}", reading, place, "{name} {poles}")),
+  }
+}
+
+fn ask_which_part(reading: Reading, clause: Extent) -> Question {
+  words = clause.of(reading.body)
+  Question {
+    title: "What's damaged in “{words}”?",
+    detail: "The text doesn't say, so it isn't counted yet.",
+    about: clause,
+    // The comma keeps "pole" from being taken as the label of a number that follows.
+    answers: ["pole", "crossarm", "wire"].map(
+      part => rewrite("The {part}", reading, clause, "{words} {part},")
+    ),
+  }
+}
+
+// The answer is added as a sentence of its own, since other words may be about the same pole.
+fn ask_which_span(reading: Reading, line: Line, job: Job, is_repair: Bool) -> Question {
+  title = "Which side of {line.name} {line.poles[job.at]} is the wire on?"
+  spans = [Job { ..job, at: job.at - 1 }, job].filter(span => 0 <= span.at < line.poles.size - 1)
+  var choices = spans.map(span => place_of(line, span))
+  if spans.size == 2 { choices.push(places_of(line, spans)) }
+  state = if is_repair { "restrung" } else { "down" }
+  answers = choices.map(poles => Answer {
+    label: "Between {poles}",
+    decisions: [:settle(title), :reword("{reading.text()}. {line.name} wire {poles} {state}")],
+  })
+
+  Question { title, detail: "Wire goes by the span, so it isn't counted yet.", answers }
+}
+
+fn ask_if_new(reading: Reading, reports: [Report], lines: [Line]) -> Question {
+  title = "Is this new damage, or old news?"
+  repaired = reports
+    .map(report => report.job)
+    .group_by(job => (job.line, job.fault))
+    .map((kind, jobs) => "{lines[kind.0].name} {places_of(lines[kind.0], jobs)}")
+  Question {
+    title,
+    detail: "{repaired.join(" and ")} had been repaired, and it isn't clear when this was written. "
+      + "The repair stands for now.",
+    answers: [
+      Answer {
+        label: "New damage",
+        decisions: [:reword("{stamp_text(reading.written)}H {reading.body.trim()}")],
+      },
+      Answer { label: "Old news", decisions: [:settle(title)] },
+    ],
+  }
+}

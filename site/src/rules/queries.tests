@@ -1,0 +1,82 @@
+import ./desk { Desk }
+import ./helpers { desk_with }
+import ./history { history_of }
+import ./pipeline { run }
+import ./work { Load }
+
+fn queries(desk: Desk) -> List<Query> {
+  storm = run(desk)
+  queries_for(storm, history_of(storm))
+}
+
+// Expects just one query, answers it, and returns the load once nothing is left to ask.
+fn load_after(pasted: Str, title: Str, label: Str) -> Load {
+  var desk = desk_with(pasted)
+  expect queries(desk).map(it => it.question.title) == [title]
+  expect run(desk).work.total == Load {}
+  query = copy queries(desk)[0]
+  answer = query.question.answers.first_where(it => it.label == label) else panic("no such answer")
+  for decision in answer.decisions { desk.decide(query.reading.message.key(), decision) }
+  expect queries(desk).is_empty()
+  run(desk).work.total
+}
+
+test "an unknown pole can be put right" {
+  expect load_after("09:00 Ben: bato 10-21 tumba", "Bato has no pole 21", "It's 12")
+    == Load { poles: 3 }
+}
+
+test "the clerk says which line" {
+  expect load_after("09:00 Ben: 4-5 tumba", "Which line is 4-5 on?", "On Bato") == Load { poles: 3 }
+  expect load_after("09:00 Ben: 4-5 tumba", "Which line is 4-5 on?", "On SM") == Load { poles: 2 }
+}
+
+test "naming the line doesn't change what the words before the number mean" {
+  expect load_after("09:00 Ben: pole 4 xarm bali", "Which line is pole 4 on?", "On SM")
+    == Load { crossarms: 1 }
+  expect load_after("09:00 Ben: lagot btwn 1 & 3", "Which line is btwn 1 & 3 on?", "On SM")
+    == Load { wire_meters: 100 }
+}
+
+test "the clerk says which part, and which span" {
+  expect load_after("09:00 Ben: sm 1-3 putol", "What's damaged in “1-3 putol”?", "The wire")
+    == Load { wire_meters: 100 }
+  title = "Which side of Bato 5 is the wire on?"
+  expect load_after("09:00 Ben: bato 5 lagot", title, "Between 4A–5") == Load { wire_meters: 60 }
+  expect load_after("09:00 Ben: bato 5 lagot", title, "Between 4A–6") == Load { wire_meters: 120 }
+}
+
+test "the clerk says whether a number is a pole" {
+  expect load_after("09:00 Ben: sm 3 poste tumba", "Is 3 a pole or a quantity?", "It's pole 3")
+    == Load { poles: 1 }
+  expect load_after("09:00 Ben: sm p5 need 1 xarm", "Is 1 a pole or a quantity?", "It's a quantity")
+    == Load { crossarms: 1 }
+}
+
+test "the clerk settles a split text" {
+  expect load_after("09:00 Ben: 1/2 sm 1 tumba", "Where is part 2 of 2?", "Use what has arrived")
+    == Load { poles: 1 }
+  cut = "09:00 Ben: 1/2 bato 1\n09:00 Ben: 2/2 2 tumba"
+  expect load_after(cut, "Was pole 12 cut in two?", "Yes, it's 12") == Load { poles: 1 }
+  expect load_after(cut, "Was pole 12 cut in two?", "No, they're apart") == Load { poles: 2 }
+}
+
+test "a text with no time reopens a repair only if the clerk says so" {
+  pasted = "09:00 Ben: 0850 sm 1 naitayo\n11:00 Lito: sm 1 tumba"
+  expect load_after(pasted, "Is this new damage, or old news?", "New damage") == Load { poles: 1 }
+  expect load_after(pasted, "Is this new damage, or old news?", "Old news") == Load {}
+  expect queries(desk_with("{pasted}\n12:00 Ben: 1200 sm 1 naitayo")).is_empty()
+}
+
+test "the history says what each report did" {
+  desk = desk_with("""
+    07:00 A: 0700 sm xarm 1 bali
+    08:00 B: 0800 sm xarm 1 bali
+    10:00 A: 1000 sm xarm 1 ok
+    11:00 C: 0900 sm xarm 1 bali
+    12:00 D: sm xarm 1 bali
+    13:00 A: 1300 sm xarm 1 bali
+    """)
+  expect history_of(run(desk)).map(event => event.effect)
+    == [:opened, :repeated, :outdated, :closed, :doubted, :reopened]
+}

@@ -1,0 +1,25 @@
+// How jobs are put into words, on the screen and in what's exported.
+import ./lines { Line }
+import ./reports { Job }
+
+// Gives "12" for a pole, and "12–13" for a span.
+pub fn place_of(line: Line, job: Job) -> Text { run_of(line, job, job) }
+
+fn run_of(line: Line, first: Job, last: Job) -> Text {
+  end = if last.fault == :wire { last.at + 1 } else { last.at }
+  if end == first.at { line.poles[end] } else { "{line.poles[first.at]}–{line.poles[end]}" }
+}
+
+// Gives "3–5, 9" for jobs that are all of one fault and on one line.
+pub fn places_of(line: Line, jobs: [Job]) -> Text {
+  var runs = List<(Job, Job)>()
+  for job in jobs.sorted_by(it => it.at) {
+    if edit runs.last() is some(run) and run.1.at + 1 == job.at {
+      run.1 = job
+    } else {
+      runs.push((job, job))
+    }
+  }
+
+  runs.map(((first, last)) => run_of(line, first, last)).join(", ")
+}
