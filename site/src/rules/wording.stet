@@ -1,6 +1,7 @@
 // How jobs are put into words, on the screen and in what's exported.
 import ./lines { Line }
 import ./reports { Job }
+import ./work { Load }
 
 // Gives "12" for a pole, and "12–13" for a span.
 pub fn place_of(line: Line, job: Job) -> Text { run_of(line, job, job) }
@@ -22,4 +23,15 @@ pub fn places_of(line: Line, jobs: [Job]) -> Text {
   }
 
   runs.map(((first, last)) => run_of(line, first, last)).join(", ")
+}
+
+pub fn load_text(load: Load) -> Text {
+  var items = List<Text>()
+  if load.poles > 0 { items.push(load.poles.with_noun("pole", "poles")) }
+  if load.crossarms > 0 {
+    items.push(load.crossarms.with_noun("crossarm", "crossarms"))
+  }
+
+  if load.wire_meters > 0 { items.push("{load.wire_meters.with_commas()} m of wire") }
+  if items.is_empty() { "nothing to load" } else { items.join(", ") }
 }

@@ -1,0 +1,4 @@
+import test_tabs { BrowserTab, css }
+
+// The poles, crossarms and wire to load.
+pub fn totals(tab: BrowserTab) -> List<Text> { tab.texts(css(".load dd")) }
