@@ -1,17 +1,38 @@
 // The saved desk, and all that follows from it.
 import locale
 import storage
+import extra/undo
+import ./rules/desk { Desk }
 import ./rules/history { history_of }
 import ./rules/pipeline
 import ./rules/sample { sample_desk }
 
 var opened_at = now()
+pub var changes = undo.History<Desk>.new(max_steps: 50)
 
-live saved = storage.slot("desk", sample_desk(@opened_at))
+// Undo forgets its steps when another tab saves, or it would erase that tab's work.
+live saved = storage.slot("desk", sample_desk(@opened_at), on.outside_change: @changes.clear())
 
-pub live desk = @saved.value
-pub live storm = pipeline.run(@desk)
+pub live entered = @saved.value
+pub live storm = pipeline.run(@entered)
 pub live events = history_of(@storm)
+
+// Makes a change to the desk, and saves it as one step that Undo can take back.
+pub fn change(make_change: fn(edit Desk)) {
+  var next = copy @entered
+  @changes.change(edit next, make_change)
+  @saved.set(next)
+}
+
+pub fn undo_change() {
+  var next = copy @entered
+  if @changes.undo(edit next) { @saved.set(next) }
+}
+
+pub fn redo_change() {
+  var next = copy @entered
+  if @changes.redo(edit next) { @saved.set(next) }
+}
 
 // The minute on this device's wall clock.
 pub fn now() -> Int {

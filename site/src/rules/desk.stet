@@ -21,9 +21,8 @@ pub Desk is Json
 pub data Note { wording: Text? = none, settled: List<Text> = [], is_set_aside: Bool = false }
 pub Note is Json
 
-// Returns how many were new, since the clerk may well paste the whole inbox again.
-pub fn Desk.receive(edit self, texts: [Sms]) -> Int {
-  size_before = @inbox.size
+// Keeps only those that are new, since the clerk may well paste the whole inbox again.
+pub fn Desk.receive(edit self, texts: [Sms]) {
   paste = (@inbox.last()?.paste else -1) + 1
   var seen = Set.of(@inbox.map(sms => Sms { ..sms, paste }))
   for text in texts {
@@ -32,8 +31,6 @@ pub fn Desk.receive(edit self, texts: [Sms]) -> Int {
     seen.add(sms)
     @inbox.push(sms)
   }
-
-  @inbox.size - size_before
 }
 
 pub type Decision =

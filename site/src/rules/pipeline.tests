@@ -31,7 +31,8 @@ test "a split text counts once it's whole, even if it was cut in a word or a ran
 
 test "a text that's pasted twice is kept once" {
   var desk = desk_with("09:00 Ben: bato 1 tumba")
-  expect desk.receive(copy desk.inbox) == 0 and desk.inbox.size == 1
+  desk.receive(copy desk.inbox)
+  expect desk.inbox.size == 1
 }
 
 type Position = Int where 0 <= it < 6

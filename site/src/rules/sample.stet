@@ -26,6 +26,14 @@ const texts = """
 
 pub fn sample_desk(now: Int) -> Desk {
   var desk = Desk { pole_list, is_sample: true }
-  _ = desk.receive(read_paste(texts, now).texts)
+  desk.receive(read_paste(texts, now).texts)
   desk
+}
+
+// Texts that put the rules to the test, if they're added to the sample.
+pub table Trial | label: Str     | row: Str {
+  repeat        | "A repeat"     | "Jun: bato 12A-14 poles down"
+  late          | "A late one"   | "Jun: kahapon 0800H bato 11-12 tumba"
+  repair        | "A repair"     | "Mang Ben: naitayo na bato 12A hanggang 14"
+  unknown       | "A wrong pole" | "Lito: sm 19 tumba"
 }

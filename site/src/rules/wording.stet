@@ -35,3 +35,14 @@ pub fn load_text(load: Load) -> Text {
   if load.wire_meters > 0 { items.push("{load.wire_meters.with_commas()} m of wire") }
   if items.is_empty() { "nothing to load" } else { items.join(", ") }
 }
+
+// Gives "Poles 5 → 2.", or says that nothing changed.
+pub fn change_text(before: Load, after: Load) -> Text {
+  changes = [
+    ("Poles", before.poles, after.poles),
+    ("Crossarms", before.crossarms, after.crossarms),
+    ("Meters of wire", before.wire_meters, after.wire_meters),
+  ].filter(((_, from, to)) => from != to)
+  if changes.is_empty() { return "The load is unchanged." }
+  changes.map(((name, from, to)) => "{name} {from.with_commas()} → {to.with_commas()}.").join(" ")
+}

@@ -1,0 +1,81 @@
+// Where the clerk pastes the crews' texts.
+import widgets/toasts
+import ../rules/clock { stamp_text }
+import ../rules/inbox { read_paste, stamped }
+import ../rules/sample { Trial }
+import ../rules/wording { change_text }
+import ../state
+
+var draft = ""
+
+// Whether the draft is just the rows that couldn't be read.
+var is_unread = false
+
+fn add_texts() {
+  pasted = read_paste(@draft, state.now())
+  (size_before, load_before) = (state.entered.inbox.size, state.storm.work.total)
+  state.change(desk => desk.receive(pasted.texts))
+  @draft = pasted.unread.join("\n")
+  @is_unread = not pasted.unread.is_empty()
+  if pasted.texts.is_empty() { return }
+
+  added = state.entered.inbox.size - size_before
+  skipped = if added < pasted.texts.size {
+    ", and skipped {pasted.texts.size - added} already here"
+  } else {
+    ""
+  }
+
+  toasts.show(
+    "Added {added.with_noun("text", "texts")}{skipped}. {change_text(load_before, state.storm.work.total)}",
+    duration: 8s,
+  )
+}
+
+fn add_as_just_arrived() {
+  now = state.now()
+  @draft = @draft.lines().map(row => stamped(row, now)).join("\n")
+  add_texts()
+}
+
+fn suggest(trial: Trial) {
+  @draft = "{@draft}\n{stamp_text(state.now())} {trial.row}".trim()
+  @is_unread = false
+}
+
+pub view PasteBox() {
+  <form class="panel" on.submit={add_texts()}>
+    <h2>"Texts from the crews"</h2>
+    <textarea
+      class="typed"
+      aria-label="Texts to add"
+      aria-describedby="paste-hint"
+      placeholder="14:05 Ben: 0930H bato 5-7 tumba"
+      spellcheck="false"
+      value={edit @draft}
+      on.input={@is_unread = false}
+    ></textarea>
+    if @is_unread {
+      <div class="alert warning" role="alert">
+        <p>"What's left in the box wasn't added. Each row needs a time, a sender and a colon."</p>
+        <button type="button" class="small" on.click={add_as_just_arrived()}>
+          "Add as just arrived"
+        </button>
+      </div>
+    }
+    <div class="send">
+      <small id="paste-hint" class="muted">
+        "One to a row: when it arrived, who sent it, and the text."
+      </small>
+      <button class="primary" disabled={@draft.is_blank()}>"Add texts"</button>
+    </div>
+    if state.entered.is_sample {
+      <div class="trials">
+        <span class="muted">"Try:"</span>
+        for trial in Trial.all {
+          <button type="button" class="link" on.click={suggest(trial)}>{trial.label}</button>
+        }
+      </div>
+    }
+  </form>
+}
