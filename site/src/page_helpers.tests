@@ -7,3 +7,5 @@ pub fn add(tab: BrowserTab, rows: Str) {
   tab.type("Texts to add", rows)
   tab.click("Add texts")
 }
+
+pub fn questions(tab: BrowserTab) -> List<Text> { tab.texts(css(".query h3")) }

@@ -2,9 +2,10 @@
 import locale
 import storage
 import extra/undo
-import ./rules/desk { Desk }
+import ./rules/desk { Decision, Desk }
 import ./rules/history { history_of }
 import ./rules/pipeline
+import ./rules/queries { queries_for }
 import ./rules/sample { sample_desk }
 
 var opened_at = now()
@@ -16,12 +17,19 @@ live saved = storage.slot("desk", sample_desk(@opened_at), on.outside_change: @c
 pub live entered = @saved.value
 pub live storm = pipeline.run(@entered)
 pub live events = history_of(@storm)
+pub live open_queries = queries_for(@storm, @events)
 
 // Makes a change to the desk, and saves it as one step that Undo can take back.
 pub fn change(make_change: fn(edit Desk)) {
   var next = copy @entered
   @changes.change(edit next, make_change)
   @saved.set(next)
+}
+
+pub fn decide(message_key: Str, decisions: [Decision]) {
+  change(desk => {
+    for decision in decisions { desk.decide(message_key, decision) }
+  })
 }
 
 pub fn undo_change() {

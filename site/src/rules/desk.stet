@@ -43,7 +43,10 @@ pub type Decision =
 
 pub fn Desk.decide(edit self, message_key: Str, decision: Decision) {
   match decision {
-    :reword(wording) => @note_on(message_key).wording = wording
+    :reword(wording) => {
+      @note_on(message_key).wording = wording
+      @note_on(message_key).is_set_aside = false
+    }
     :settle(question) => @note_on(message_key).settled.push(question)
     :set_aside => @note_on(message_key).is_set_aside = true
     :link(link) => @links.push(link)

@@ -6,7 +6,7 @@ import ./locate { Found, locate }
 import ./reports { Fault, Job }
 import ./terms { Sentence, put_on_lines }
 import ./tokens { Token, Vocabulary }
-import ./words { Extent, phrase_key }
+import ./words { Extent }
 
 pub data Finding { job: Job, is_repair: Bool }
 pub data Expansion { tokens: List<Token>, findings: List<Finding>, issues: List<Issue> }
@@ -54,31 +54,29 @@ fn sentences_of(tokens: [Token], text: Str) -> List<Sentence> {
 }
 
 fn Reader.read(edit self, sentence: Sentence) {
-  kinds = sentence.tokens.map(token => token.kind)
-  unknown = sentence.tokens.filter(token => token.kind == :unknown)
-  has_repair = kinds.any(kind => kind is :word(meaning) and meaning.role == :repair)
-  if not unknown.is_empty() {
-    // The word might take back a repair, or be the misspelled name of another line.
-    is_held = has_repair or not kinds.any(kind => kind is :line(_))
-    words = unknown.group_by(token => phrase_key(token.extent.of(sentence.text))).keys()
-    @issues.push(:unknown_words(words, is_held))
-    if is_held { return @pass_over(sentence) }
+  strange = sentence.unknown_words()
+
+  // A strange word might take back a repair, or be the misspelled name of another line.
+  is_safe = strange.is_empty() or (sentence.names_line() and not sentence.has_role(:repair))
+  var is_counted = is_safe and not is_small_talk(sentence)
+  if is_counted {
+    @read_clauses(sentence) catch issue {
+      is_counted = false
+
+      // Otherwise the strange word is likely to be the cause, so that's asked about first.
+      if strange.is_empty() { @issues.push(issue) }
+    }
   }
 
-  is_chatter = not kinds.any(
-    kind => kind is :pole(_)
-      or (kind is :word(meaning) and meaning.role is :part | :damage)
-      or (kind is :line(_) and has_repair)
-  )
-  if is_chatter { return @pass_over(sentence) }
+  if not strange.is_empty() { @issues.push(:unknown_words(strange, not is_counted)) }
+  if not is_counted { @pass_over(sentence) }
+}
 
-  @read_clauses(
-    sentence,
-    is_unsure: kinds.has(:question) or (has_repair and kinds.has(:word(:hedge))),
-  ) catch issue {
-    @issues.push(issue)
-    @pass_over(sentence)
-  }
+fn is_small_talk(sentence: Sentence) -> Bool {
+  not (sentence.tokens.any(token => token.kind is :pole(_))
+    or sentence.has_role(:part)
+    or sentence.has_role(:damage)
+    or (sentence.has_role(:repair) and sentence.names_line()))
 }
 
 // Even a sentence that isn't counted may change which line the next one is about.
@@ -87,7 +85,9 @@ fn Reader.pass_over(edit self, sentence: Sentence) {
   @current_line = sole_line_in(sentence.tokens)
 }
 
-fn Reader.read_clauses(edit self, sentence: Sentence, is_unsure: Bool) {
+fn Reader.read_clauses(edit self, sentence: Sentence) {
+  is_unsure =
+    sentence.has(:question) or (sentence.has(:word(:hedge)) and sentence.has_role(:repair))
   if is_unsure { fail Issue.unclear(sentence.extent, :unsure) }
   terms = put_on_lines(sentence.terms(), edit @current_line)
   clauses = clauses_of(terms) catch muddle { fail Issue.unclear(sentence.extent, muddle) }

@@ -33,7 +33,7 @@ pub fn queries_for(storm: Storm, history: [Event]) -> List<Query> {
   for reading in storm.readings {
     var questions = match reading.hold {
       some(hold) => ask_about_hold(reading, hold, strays)
-      none => reading.expansion.issues.map(issue => ask_about(reading, issue, storm.lines))
+      none => questions_about(reading, storm.lines)
     }
 
     if doubts.get(reading.id) is some(reports) {
@@ -78,6 +78,10 @@ fn ask_about_hold(reading: Reading, hold: Hold, strays: [Message]) -> List<Quest
       },
     ]
   }
+}
+
+pub fn questions_about(reading: Reading, lines: [Line]) -> List<Question> {
+  reading.expansion.issues.map(issue => ask_about(reading, issue, lines))
 }
 
 fn ask_about(reading: Reading, issue: Issue, lines: [Line]) -> Question {

@@ -1,10 +1,10 @@
 // What the crews' texts come down to, and what it means for a job to be outstanding.
 
-pub table Fault | job: Str           | damage: Str {
-  down          | "Replace pole"     | "pole down"
-  leaning       | "Straighten pole"  | "pole leaning"
-  crossarm      | "Replace crossarm" | "crossarm broken"
-  wire          | "Restring wire"    | "wire down"
+pub table Fault | job: Str           | damage: Str       | repair: Str {
+  down          | "Replace pole"     | "pole down"       | "pole up"
+  leaning       | "Straighten pole"  | "pole leaning"    | "pole straight"
+  crossarm      | "Replace crossarm" | "crossarm broken" | "crossarm OK"
+  wire          | "Restring wire"    | "wire down"       | "wire up"
 }
 
 // One thing that can need doing. `at` is a position on the line, and wire runs from there to the

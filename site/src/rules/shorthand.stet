@@ -26,7 +26,7 @@ pub table Meaning | role: Role | gloss: Str {
   through         | :other     | "through"
   between         | :other     | "between"
   unit            | :other     | "a quantity"
-  filler          | :other     | "can be ignored"
+  filler          | :other     | "nothing that matters"
 }
 
 pub Meaning is Json

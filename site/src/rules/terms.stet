@@ -1,8 +1,8 @@
 // Boils a sentence down to the places, parts and states that it names.
 import ./issues { Issue }
-import ./shorthand { Meaning }
+import ./shorthand { Meaning, Role }
 import ./tokens { Kind, Token }
-import ./words { Extent }
+import ./words { Extent, phrase_key }
 
 pub data End { label: Text, extent: Extent }
 
@@ -17,6 +17,19 @@ pub data Term { sense: Sense, extent: Extent, follows_comma: Bool }
 pub data Sentence { tokens: List<Token>, extent: Extent, text: Str }
 
 fn Sentence.kind(self, at: Int) -> Kind { @tokens.get(at)?.kind else :stop }
+
+pub fn Sentence.has(self, kind: Kind) -> Bool { @tokens.any(token => token.kind == kind) }
+
+pub fn Sentence.has_role(self, role: Role) -> Bool {
+  @tokens.any(token => token.kind is :word(meaning) and meaning.role == role)
+}
+
+pub fn Sentence.names_line(self) -> Bool { @tokens.any(token => token.kind is :line(_)) }
+
+pub fn Sentence.unknown_words(self) -> List<Text> {
+  unknown = @tokens.filter(token => token.kind == :unknown)
+  unknown.group_by(token => phrase_key(token.extent.of(@text))).keys()
+}
 
 pub fn Sentence.terms(self) -> List<Term> fails Issue {
   var terms = List<Term>(), next = 0

@@ -1,6 +1,6 @@
 // How jobs are put into words, on the screen and in what's exported.
 import ./lines { Line }
-import ./reports { Job }
+import ./reports { Job, Report }
 import ./work { Load }
 
 // Gives "12" for a pole, and "12–13" for a span.
@@ -23,6 +23,26 @@ pub fn places_of(line: Line, jobs: [Job]) -> Text {
   }
 
   runs.map(((first, last)) => run_of(line, first, last)).join(", ")
+}
+
+pub data Statement { text: Text, is_repair: Bool }
+
+// Sums up reports as "Bato 3–5: pole down" and the like.
+pub fn statements_of(reports: [Report], lines: [Line]) -> List<Statement> {
+  telling = reports.filter(report => not goes_without_saying(report, reports))
+  groups = telling.group_by(report => (report.job.line, report.job.fault, report.is_repair))
+  groups.map(((line, fault, is_repair), group) => {
+    places = places_of(lines[line], group.map(report => report.job))
+    state = if is_repair { fault.repair } else { fault.damage }
+    Statement { text: "{lines[line].name} {places}: {state}", is_repair }
+  })
+}
+
+// A pole that's been put up is straight too.
+pub fn goes_without_saying(report: Report, others: [Report]) -> Bool {
+  report.is_repair
+    and report.job.fault == :leaning
+    and others.has(Report { ..report, job: Job { ..report.job, fault: :down } })
 }
 
 pub fn load_text(load: Load) -> Text {

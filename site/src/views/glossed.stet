@@ -1,0 +1,54 @@
+// Shows how a message was understood.
+import ../rules/reading { Reading }
+import ../rules/tokens { Kind }
+import ../rules/wording { statements_of }
+import ../state
+
+// The message's words, each with its meaning below it.
+pub view Glossed(reading: Reading) {
+  <p class="glossed">
+    if not reading.time_text.is_empty() {
+      <span class="token">
+        <span class="typed">{reading.time_text}</span>
+        <small>
+          if reading.is_timed { "written" } else { "unsure" }
+        </small>
+      </span>
+    }
+    for i, token in reading.expansion.tokens key i {
+      <span class="token {class_of(token.kind)}">
+        <span class="typed">{token.extent.of(reading.body)}</span>
+        if gloss_of(token.kind) is some(gloss) { <small>{gloss}</small> }
+      </span>
+    }
+  </p>
+}
+
+pub view Findings(reading: Reading) {
+  <ul class="findings">
+    for statement in statements_of(reading.reports(), state.storm.lines) key statement.text {
+      <li class="badge" class.success={statement.is_repair} class.danger={not statement.is_repair}>
+        {statement.text}
+      </li>
+    }
+  </ul>
+}
+
+fn gloss_of(kind: Kind) -> Text? {
+  match kind {
+    :word(meaning) if meaning != :filler => "{meaning.gloss}"
+    :line(line) => state.storm.lines.get(line)?.name
+    :unknown => "?"
+    else => none
+  }
+}
+
+fn class_of(kind: Kind) -> Literal {
+  match kind {
+    :word(meaning) if meaning.role == :damage => "damage"
+    :word(meaning) if meaning.role == :repair => "repair"
+    :line(_) | :pole(_) => "place"
+    :unknown => "unknown"
+    else => "other"
+  }
+}

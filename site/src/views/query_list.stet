@@ -1,0 +1,104 @@
+// The questions that are waiting for the clerk.
+import icons { Icon }
+import widgets/menus
+import widgets/toasts
+import ../rules/clock { stamp_text }
+import ../rules/desk { Decision }
+import ../rules/queries { Query }
+import ../rules/shorthand { Meaning }
+import ../rules/tokens { Taught }
+import ../rules/wording { change_text }
+import ../state
+import ./text_editor
+
+pub view QueryList() {
+  live count = state.open_queries.size
+
+  <section class="panel" aria-label="Queries" tabindex="-1">
+    <header class="row">
+      <h2>"Queries"</h2>
+      <span class="badge" class.warning={@count > 0}>"{@count} open"</span>
+    </header>
+    if @count == 0 {
+      <p class="muted">"Nothing to ask. Whatever can't be read for sure will wait here."</p>
+    } else {
+      <div class="queries">
+        for query in state.open_queries { <QueryCard query={query}/> }
+      </div>
+    }
+  </section>
+}
+
+view QueryCard(query: Query) {
+  fn decide(decisions: [Decision]) {
+    before = state.storm.work.total
+    state.decide(query.reading.message.key(), decisions)
+    toasts.show("Noted. {change_text(before, state.storm.work.total)}")
+  }
+
+  <article class="query">
+    <h3>{query.question.title}</h3>
+    <Quote query={query}/>
+    <small class="muted detail">{query.question.detail}</small>
+    <div class="row">
+      for word in query.question.words {
+        <MeaningMenu word={word} on.pick={decide([:teach(Taught { word, meaning: value })])}/>
+      }
+      for i, answer in query.question.answers key i {
+        <button class="small" on.click={decide(answer.decisions)}>{answer.label}</button>
+      }
+      <menus.Menu class="small ghost icon end" aria-label="More answers: {query.question.title}">
+        view label() { <Icon name={icons.ellipsis}/> }
+        <menus.MenuItem on.click={text_editor.open(query.reading)}>
+          "Correct the text"
+        </menus.MenuItem>
+        <menus.MenuItem on.click={copy_question(query)}>
+          "Copy the question, to text back"
+        </menus.MenuItem>
+        <menus.MenuItem on.click={decide([:settle(query.question.title)])}>
+          "Dismiss"
+        </menus.MenuItem>
+      </menus.Menu>
+    </div>
+  </article>
+}
+
+view Quote(query: Query) {
+  body = query.reading.body
+
+  <blockquote>
+    <small class="muted">
+      "{query.reading.message.sender()} · arrived {stamp_text(query.reading.message.arrived())}"
+    </small>
+    <p class="typed">
+      {query.reading.time_text}
+      if query.question.about is some(part) {
+        {body[..part.start]}
+        <mark>{part.of(body)}</mark>
+        {body[part.end..]}
+      } else {
+        {body}
+      }
+    </p>
+  </blockquote>
+}
+
+view MeaningMenu(word: Str, on.pick: Meaning) {
+  <menus.Menu class="small">
+    view label() { "“{word}” means…" }
+    for meaning in Meaning.all {
+      <menus.MenuItem on.click={on.pick(meaning)}>{meaning.gloss}</menus.MenuItem>
+    }
+  </menus.Menu>
+}
+
+action copy_question(query: Query) {
+  restart if running
+
+  text = "Paki-check po: {query.question.title} (re: {query.reading.text()})"
+  if await Clipboard.write(text) {
+    toasts.show("Copied. Send it to {query.reading.message.sender()}.")
+  } else {
+    toasts.show("This browser wouldn't copy it.", kind: :error)
+  }
+}

@@ -1,0 +1,60 @@
+// The dialog in which the clerk corrects a message, and sees how it would be read.
+import widgets/dialog
+import ../rules/desk { Decision, Note }
+import ../rules/queries { questions_about }
+import ../rules/reading { Reading, read_message }
+import ../rules/tokens { Vocabulary }
+import ../state
+import ./glossed { Findings, Glossed }
+
+var editing: Reading? = none
+
+pub fn open(reading: Reading) { @editing = reading }
+
+pub view TextEditor() {
+  if @editing is some(reading) {
+    <dialog.AlertDialog aria-label="Correct a text" on.close={@editing = none}>
+      <Form key={reading.id} reading={reading}/>
+    </dialog.AlertDialog>
+  }
+}
+
+view Form(reading: Reading) {
+  var wording = reading.text()
+  live vocabulary = Vocabulary(state.storm.lines, state.entered.taught)
+  live preview =
+    read_message(reading.message, Note { wording: @wording }, state.storm.lines, @vocabulary)
+  live piece_ids = reading.message.pieces.map(piece => piece.id)
+  live is_altered =
+    reading.note != Note {} or state.entered.links.any(link => @piece_ids.has(link.one))
+
+  fn finish(decision: Decision) {
+    state.decide(reading.message.key(), [decision])
+    @editing = none
+  }
+
+  <form on.submit={finish(:reword(@wording))}>
+    <h2>"Correct {reading.message.sender()}'s text"</h2>
+    <label>
+      "What it should say"
+      <input class="typed" spellcheck="false" autofocus value={edit @wording}/>
+    </label>
+    <Glossed reading={@preview}/>
+    <Findings reading={@preview}/>
+    for i, question in questions_about(@preview, state.storm.lines) key i {
+      <small class="warning">"{question.title} — {question.detail}"</small>
+    }
+    <footer>
+      if @is_altered {
+        <button type="button" class="ghost" on.click={finish(:restore(@piece_ids))}>
+          "Restore"
+        </button>
+      }
+      if not reading.note.is_set_aside {
+        <button type="button" class="ghost" on.click={finish(:set_aside)}>"Set aside"</button>
+      }
+      <button type="button" on.click={@editing = none}>"Cancel"</button>
+      <button class="primary" disabled={@wording.is_blank()}>"Save"</button>
+    </footer>
+  </form>
+}
