@@ -1,11 +1,10 @@
 import widgets/toasts
 import widgets/tooltips
-import ./views/lines_tab { LinesTab }
 import ./views/masthead { Masthead }
 import ./views/paste_box { PasteBox }
 import ./views/query_list { QueryList }
 import ./views/text_editor { TextEditor }
-import ./views/toolbar { Toolbar }
+import ./views/workspace { Workspace }
 
 view Page() {
   <Masthead/>
@@ -14,10 +13,7 @@ view Page() {
       <PasteBox/>
       <QueryList/>
     </div>
-    <div class="stack">
-      <Toolbar/>
-      <LinesTab/>
-    </div>
+    <Workspace/>
   </main>
   <TextEditor/>
   <toasts.ToastList/>

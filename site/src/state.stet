@@ -8,6 +8,12 @@ import ./rules/pipeline
 import ./rules/queries { queries_for }
 import ./rules/sample { sample_desk }
 
+pub table Screen | label: Str {
+  lines          | "Lines"
+  orders         | "Work orders"
+}
+
+pub var screen = Screen.lines
 var opened_at = now()
 pub var changes = undo.History<Desk>.new(max_steps: 50)
 
@@ -18,6 +24,8 @@ pub live entered = @saved.value
 pub live storm = pipeline.run(@entered)
 pub live events = history_of(@storm)
 pub live open_queries = queries_for(@storm, @events)
+
+pub fn show(next: Screen) { @screen = next }
 
 // Makes a change to the desk, and saves it as one step that Undo can take back.
 pub fn change(make_change: fn(edit Desk)) {

@@ -22,6 +22,7 @@ pub fn run(desk: Desk) -> Storm {
   Storm { lines, readings, reports, work }
 }
 
-pub fn Storm.reading(self, message_id: Int) -> read Reading? {
-  @readings.first_where(reading => reading.id == message_id)
+// The readings are in the order of their ids.
+pub fn Storm.reading_of(self, report: Report) -> read Reading {
+  @readings[@readings.partition_point(reading => reading.id < report.message_id)]
 }

@@ -9,6 +9,7 @@ import ../rules/shorthand { Meaning }
 import ../rules/tokens { Taught }
 import ../rules/wording { change_text }
 import ../state
+import ./clipboard
 import ./text_editor
 
 pub view QueryList() {
@@ -52,7 +53,7 @@ view QueryCard(query: Query) {
         <menus.MenuItem on.click={text_editor.open(query.reading)}>
           "Correct the text"
         </menus.MenuItem>
-        <menus.MenuItem on.click={copy_question(query)}>
+        <menus.MenuItem on.click={clipboard.copy_text(reply_to(query))}>
           "Copy the question, to text back"
         </menus.MenuItem>
         <menus.MenuItem on.click={decide([:settle(query.question.title)])}>
@@ -92,13 +93,6 @@ view MeaningMenu(word: Str, on.pick: Meaning) {
   </menus.Menu>
 }
 
-action copy_question(query: Query) {
-  restart if running
-
-  text = "Paki-check po: {query.question.title} (re: {query.reading.text()})"
-  if await Clipboard.write(text) {
-    toasts.show("Copied. Send it to {query.reading.message.sender()}.")
-  } else {
-    toasts.show("This browser wouldn't copy it.", kind: :error)
-  }
+fn reply_to(query: Query) -> Text {
+  "Paki-check po: {query.question.title} (re: {query.reading.text()})"
 }

@@ -1,0 +1,29 @@
+// The tabs, and the buttons beside them.
+import widgets/tabs
+import ../state { Screen }
+import ./lines_tab { LinesTab }
+import ./orders_tab { OrdersTab }
+import ./toolbar { Toolbar }
+
+pub view Workspace() {
+  <div class="stack">
+    <div class="bar screen-only">
+      <tabs.Tabs
+        id="screens"
+        aria-label="Screens"
+        items={Screen.all}
+        selected={state.screen}
+        on.select={state.show(value)}
+      >
+        view label(screen) { {screen.label} }
+      </tabs.Tabs>
+      <Toolbar/>
+    </div>
+    <tabs.Panel id="screens">
+      match state.screen {
+        :lines => <LinesTab/>
+        :orders => <OrdersTab/>
+      }
+    </tabs.Panel>
+  </div>
+}
