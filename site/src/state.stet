@@ -11,6 +11,7 @@ import ./rules/sample { sample_desk }
 pub table Screen | label: Str {
   lines          | "Lines"
   orders         | "Work orders"
+  texts          | "Texts"
 }
 
 pub var screen = Screen.lines

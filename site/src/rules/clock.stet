@@ -21,6 +21,10 @@ pub fn stamp_text(minute: Int) -> Text {
   "{time.month_names[date.month - 1].first_bytes(3)} {date.day} {clock_text(minute)}"
 }
 
+pub fn delay_text(minutes: Int) -> Text {
+  if minutes < 60 { "{minutes} min" } else { "{minutes / 60} h {minutes % 60} min" }
+}
+
 // The time at the start of a text, and the `rest` of that text. "2:30" `may_be_pm`, and "02:30"
 // can't be.
 pub data Stamp { day: Int? = none, of_day: Int, may_be_pm: Bool = false, rest: Str }

@@ -1,6 +1,6 @@
 // Reads one rejoined message: its whole text, when it was written, and what it reports.
 import unicode
-import ./clock { day_of, minutes_a_day, read_stamp }
+import ./clock { day_of, minutes_a_day, read_stamp, stamp_text }
 import ./desk { Note }
 import ./expand { Expansion, expand }
 import ./inbox { latest_at }
@@ -29,6 +29,10 @@ pub data Reading {
 }
 
 pub fn Reading.text(self) -> Text { @time_text + @body }
+
+pub fn Reading.written_text(self) -> Text {
+  if @is_timed { stamp_text(@written) } else { "by {stamp_text(@written)}" }
+}
 
 pub fn Reading.reports(self) -> List<Report> {
   if @hold is not none { return [] }

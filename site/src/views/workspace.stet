@@ -3,6 +3,7 @@ import widgets/tabs
 import ../state { Screen }
 import ./lines_tab { LinesTab }
 import ./orders_tab { OrdersTab }
+import ./texts_tab { TextsTab }
 import ./toolbar { Toolbar }
 
 pub view Workspace() {
@@ -23,6 +24,7 @@ pub view Workspace() {
       match state.screen {
         :lines => <LinesTab/>
         :orders => <OrdersTab/>
+        :texts => <TextsTab/>
       }
     </tabs.Panel>
   </div>

@@ -1,0 +1,53 @@
+import test_tabs { BrowserTab, css, open_tab }
+import ./page_helpers { questions, totals }
+
+with test_tabs
+
+fn times(tab: BrowserTab) -> Text {
+  tab.texts(css(".message h3")).map(heading => "{heading.last_bytes(5)}").join(" ")
+}
+
+test "the stages are counted, and texts are listed as written or as they arrived" {
+  tab = open_tab("/")
+  tab.click("Texts")
+  expect tab.texts(css(".stages li")) == [
+    "Pasted 13 texts",
+    "Rejoined as 12 messages",
+    "Expanded to 51 reports",
+    "Replayed, leaving 20 jobs",
+  ]
+  tab.type("Search texts", "p")
+  expect times(tab) == "06:45 07:10 07:30 10:00 12:25 14:15 15:30 16:10"
+  tab.click("As they arrived")
+  expect times(tab) == "06:45 07:10 10:00 12:25 14:15 07:30 15:30 16:10"
+  tab.type("Search texts", "zzz")
+  expect tab.is_visible("No text has those words.")
+}
+
+test "a text shows what its words were taken to mean, and what came of it" {
+  tab = open_tab("/")
+  tab.click("Texts")
+  tab.type("Search texts", "n2mba")
+  expect tab.texts(css(".token small")).join(" ")
+    == "written San Miguel fallen pole through broken crossarm and leaning"
+  expect tab.texts(css(".findings li")) == [
+    "San Miguel 2–4: pole down",
+    "San Miguel 6–7, 24: crossarm broken",
+    "San Miguel 15: pole leaning",
+  ]
+  tab.type("Search texts", "0730H")
+  expect tab.texts(css(".message header .badge"))
+    == ["7 h 35 min late", "old news, already repaired"]
+}
+
+test "a correction can be taken back long after it was made" {
+  tab = open_tab("/")
+  tab.click("It's 16")
+  tab.reload()
+  tab.click("Texts")
+  tab.type("Search texts", "1310")
+  expect tab.is_visible("Arrived 13:15 as “1310 bato xarm 3, 61 bali”")
+  tab.click("Correct Jun's text of 13:10")
+  tab.click("Restore")
+  expect questions(tab).has("Bato has no pole 61") and totals(tab) == ["5", "4", "915 m"]
+}
