@@ -11,6 +11,11 @@ pub table Fault | job: Str           | damage: Str       | repair: Str {
 // next pole. Two reports are of the same damage if they have the same Job.
 pub data Job { line: Int, at: Int, fault: Fault }
 
+// Whether the job is at a pole, or on the wire to either side of it.
+pub fn Job.touches(self, line: Int, at: Int) -> Bool {
+  @line == line and (@at == at or (@fault == :wire and @at + 1 == at))
+}
+
 // One text's word on one job.
 pub data Report {
   job: Job,
@@ -19,6 +24,10 @@ pub data Report {
   written: Int,
   is_timed: Bool = true,
   message_id: Int = 0,
+}
+
+pub fn Report.state(self) -> Str {
+  if @is_repair { @job.fault.repair } else { @job.fault.damage }
 }
 
 // A job is outstanding if some report of the damage is known to be newer than every repair. This

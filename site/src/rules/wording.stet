@@ -31,10 +31,9 @@ pub data Statement { text: Text, is_repair: Bool }
 pub fn statements_of(reports: [Report], lines: [Line]) -> List<Statement> {
   telling = reports.filter(report => not goes_without_saying(report, reports))
   groups = telling.group_by(report => (report.job.line, report.job.fault, report.is_repair))
-  groups.map(((line, fault, is_repair), group) => {
+  groups.map(((line, _, is_repair), group) => {
     places = places_of(lines[line], group.map(report => report.job))
-    state = if is_repair { fault.repair } else { fault.damage }
-    Statement { text: "{lines[line].name} {places}: {state}", is_repair }
+    Statement { text: "{lines[line].name} {places}: {group[0].state()}", is_repair }
   })
 }
 

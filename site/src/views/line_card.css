@@ -13,3 +13,4 @@
 }
 
 .damaged { color: var(--foreground); font-weight: 700 }
+.spot:hover { background: var(--paper) }

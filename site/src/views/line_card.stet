@@ -5,8 +5,10 @@ import ../rules/reports { Job }
 import ../rules/wording { load_text }
 import ../rules/work { Work, jobs_on }
 import ./pole { PoleDrawing, condition_of }
+import ./pole_history { PoleHistory }
 
 pub view LineCard(line: Line, index: Int, work: Work) {
+  var chosen: Int? = none
   live jobs = jobs_on(work.board, index, line).size
 
   <section class="panel line" aria-label={line.name}>
@@ -17,10 +19,13 @@ pub view LineCard(line: Line, index: Int, work: Work) {
     </header>
     <div class="poles">
       for at in 0..line.poles.size {
-        <Pole line={line} index={index} at={at} board={work.board}/>
+        <Pole line={line} index={index} at={at} board={work.board} on.choose={@chosen = at}/>
       }
     </div>
   </section>
+  if @chosen is some(at) and at < line.poles.size {
+    <PoleHistory line={line} index={index} at={at} on.close={@chosen = none}/>
+  }
 }
 
 fn span_from(board: Board, line: Line, index: Int, at: Int) -> Status? {
@@ -28,18 +33,24 @@ fn span_from(board: Board, line: Line, index: Int, at: Int) -> Status? {
   board.status(Job { line: index, at, fault: :wire })
 }
 
-view Pole(line: Line, index: Int, at: Int, board: Board) {
+view Pole(line: Line, index: Int, at: Int, board: Board, on.choose) {
   live condition = condition_of(board, index, at)
   live onward = span_from(board, line, index, at)
   live wire = if @onward is some(:open) { "; wire down to {line.poles[at + 1]}" } else { "" }
   live label = "{line.name} {line.poles[at]}: {@condition.words()}{@wire}"
 
-  <div class="spot" role="img" aria-label={@label} class.damaged={not @condition.faults.is_empty()}>
+  <button
+    class="plain spot"
+    data-tip={@label}
+    on.click={on.choose()}
+    aria-label={@label}
+    class.damaged={not @condition.faults.is_empty()}
+  >
     <PoleDrawing
       condition={@condition}
       before={span_from(board, line, index, at - 1)}
       after={@onward}
     />
     <span>{line.poles[at]}</span>
-  </div>
+  </button>
 }
