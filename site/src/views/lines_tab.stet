@@ -1,12 +1,28 @@
 // The state of every pole.
+import ../rules/work { work_for }
 import ../state
 import ./line_card { LineCard }
 import ./pole { Condition, PoleDrawing }
+import ./replay_bar { ReplayBar }
 
 pub view LinesTab() {
+  var rewound = 0
+  live told =
+    state.storm.readings.filter(it => not it.reports().is_empty()).sorted_by(it => it.written)
+  live replayed = @told.first_items(max(@told.size - @rewound, 0)).flat_map(it => it.reports())
+  live shown = if @rewound == 0 { state.storm.work } else { work_for(state.storm.lines, @replayed) }
+
+  // Whoever adds or corrects a text wants to see what it did.
+  task return_to_now {
+    restart on state.entered
+
+    @rewound = 0
+  }
+
   <div class="stack">
+    if not @told.is_empty() { <ReplayBar told={@told} rewound={edit @rewound}/> }
     for index, line in state.storm.lines key line.name {
-      <LineCard line={line} index={index} work={state.storm.work}/>
+      <LineCard line={line} index={index} work={@shown}/>
     }
     <Legend/>
   </div>
