@@ -1,3 +1,4 @@
+import widgets/dialog
 import widgets/toasts
 import widgets/tooltips
 import ./views/masthead { Masthead }
@@ -16,6 +17,7 @@ view Page() {
     <Workspace/>
   </main>
   <TextEditor/>
+  <dialog.ConfirmDialog/>
   <toasts.ToastList/>
   <tooltips.Tooltips/>
 }

@@ -12,6 +12,7 @@ pub table Screen | label: Str {
   lines          | "Lines"
   orders         | "Work orders"
   texts          | "Texts"
+  pole_lists     | "Pole lists"
 }
 
 pub var screen = Screen.lines

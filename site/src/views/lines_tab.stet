@@ -24,7 +24,16 @@ pub view LinesTab() {
     for index, line in state.storm.lines key line.name {
       <LineCard line={line} index={index} work={@shown}/>
     }
-    <Legend/>
+    if state.storm.lines.is_empty() {
+      <div class="empty">
+        <p>
+          "There are no lines yet. The page needs each one's poles, to know what a range covers."
+        </p>
+        <button on.click={state.show(:pole_lists)}>"Enter the pole lists"</button>
+      </div>
+    } else {
+      <Legend/>
+    }
   </div>
 }
 

@@ -4,6 +4,7 @@ import ../state { Screen }
 import ./lines_tab { LinesTab }
 import ./orders_tab { OrdersTab }
 import ./texts_tab { TextsTab }
+import ./pole_lists_tab { PoleListsTab }
 import ./toolbar { Toolbar }
 
 pub view Workspace() {
@@ -25,6 +26,7 @@ pub view Workspace() {
         :lines => <LinesTab/>
         :orders => <OrdersTab/>
         :texts => <TextsTab/>
+        :pole_lists => <PoleListsTab/>
       }
     </tabs.Panel>
   </div>

@@ -1,0 +1,67 @@
+import test_tabs { BrowserTab, css, open_tab }
+import ./page_helpers { add, questions, totals }
+
+with test_tabs
+
+const field = "Lines and their poles"
+
+fn empty_desk() -> BrowserTab {
+  tab = open_tab("/")
+  tab.click("Start your own")
+  tab.click("Clear")
+  tab
+}
+
+fn save_lists(tab: BrowserTab, rows: Str) {
+  tab.type(field, rows)
+  tab.click("Save pole lists")
+}
+
+test "texts are read again whenever the pole lists change" {
+  tab = empty_desk()
+  add(tab, "09:00 Ben: virac 2-4 tumba, lagot 2-4")
+  expect questions(tab) == ["What's meant by “virac”?"]
+  save_lists(tab, "Virac: 1-3")
+  expect questions(tab) == ["Virac has no pole 4"]
+  save_lists(tab, "Virac, 40 m, 2 wires: 1-3, 3A, 4")
+  expect tab.texts(css(".listed :is(span, p)"))
+    == ["5 poles, and 80 m of wire to a span", "1 › 2 › 3 › 3A › 4"]
+  expect questions(tab).is_empty() and totals(tab) == ["4", "0", "240 m"]
+}
+
+test "a list with a mistake can't be saved, and isn't lost by a look elsewhere" {
+  tab = open_tab("/")
+  tab.click("Pole lists")
+  tab.type(field, "Bato: 1-3, 2")
+  tab.click("Lines")
+  tab.click("Pole lists")
+  expect tab.is_visible("Row 1: Pole 2 is listed twice.") and tab.is_disabled("Save pole lists")
+  tab.click("Discard changes")
+  expect tab.count(css(".listed")) == 3 and totals(tab) == ["5", "4", "915 m"]
+}
+
+test "a new storm keeps the pole lists, and can be called off or undone" {
+  tab = empty_desk()
+  save_lists(tab, "Virac: 1-3")
+  add(tab, "09:00 Ben: 2 tumba")
+  for (button, poles) in [("Cancel", "1"), ("Clear", "0")] {
+    tab.click("Start over")
+    tab.click("With a new storm")
+    tab.click(button)
+    expect totals(tab)[0] == poles
+  }
+
+  expect tab.count(css(".spot")) == 3
+  tab.click("Undo")
+  expect totals(tab)[0] == "1"
+}
+
+test "each screen says when it has nothing to show" {
+  tab = empty_desk()
+  tab.click("Lines")
+  expect tab.is_visible("Enter the pole lists")
+  tab.click("Work orders")
+  expect tab.is_visible("All lines: nothing to load")
+  tab.click("Texts")
+  expect tab.is_visible("No texts have been added yet.")
+}

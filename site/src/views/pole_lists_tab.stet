@@ -1,0 +1,62 @@
+// Where the clerk pastes each line's poles, in the order in which they stand.
+import widgets/toasts
+import ../rules/pole_list { read_pole_list, usual_span_meters }
+import ../rules/wording { change_text }
+import ../state
+
+// This outlasts the tab, so that a look at another one doesn't lose a half-typed list.
+var draft: Text? = none
+
+fn save(text: Text) {
+  before = state.storm.work.total
+  state.change(desk => (desk.pole_list, desk.is_sample) = (text, false))
+  @draft = none
+  toasts.show("Saved. {change_text(before, state.storm.work.total)}")
+}
+
+pub view PoleListsTab() {
+  live text = @draft else state.entered.pole_list
+  live list = read_pole_list(@text)
+  live is_changed = @text != state.entered.pole_list
+
+  <div class="stack">
+    <form class="panel" on.submit={save(@text)}>
+      <h2>"One row for each line"</h2>
+      <p class="muted">
+        "Give its name, what else the crews call it, the length of a span and the wires in one. "
+        "After the colon, list its poles in the order they stand. Only the name and the poles are "
+        "needed: a span is otherwise {usual_span_meters} m of one wire."
+      </p>
+      <textarea
+        class="typed"
+        aria-label="Lines and their poles"
+        placeholder="Bato (BT, F1), 60 m, 2 wires: 1-12, 12A, 13-20"
+        spellcheck="false"
+        value={@text}
+        on.input={@draft = if value == state.entered.pole_list { none } else { value }}
+      ></textarea>
+      for problem in @list.problems key problem.row {
+        <p class="danger problem">"Row {problem.row}: {problem.message}"</p>
+      }
+      <footer>
+        <button type="button" disabled={not @is_changed} on.click={@draft = none}>
+          "Discard changes"
+        </button>
+        <button class="primary" disabled={not @is_changed or not @list.problems.is_empty()}>
+          "Save pole lists"
+        </button>
+      </footer>
+    </form>
+    for line in @list.lines key line.name {
+      <section class="panel listed">
+        <header class="row">
+          <h2>{line.name}</h2>
+          <span class="muted">
+            "{line.poles.size.with_noun("pole", "poles")}, and {line.wire_per_span} m of wire to a span"
+          </span>
+        </header>
+        <p class="typed">{line.poles.join(" › ")}</p>
+      </section>
+    }
+  </div>
+}
