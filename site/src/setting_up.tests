@@ -65,3 +65,20 @@ test "each screen says when it has nothing to show" {
   tab.click("Texts")
   expect tab.is_visible("No texts have been added yet.")
 }
+
+test "a taught word applies to earlier texts, until it's forgotten" {
+  tab = open_tab("/")
+  add(tab, "yesterday 18:00 Ben: bato 1 na-anod")
+  tab.click("Shorthand")
+  for taken in ["bt", "12a", "p99 down"] {
+    tab.type("Word or phrase", taken)
+    expect tab.is_disabled("Teach it") and tab.is_visible("That would hide a line or a pole.")
+  }
+
+  tab.type("Word or phrase", "Na-anod")
+  tab.type("Means", "fallen")
+  tab.click("Teach it")
+  expect totals(tab)[0] == "6"
+  tab.click("Forget na anod")
+  expect totals(tab)[0] == "5"
+}

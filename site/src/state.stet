@@ -13,6 +13,7 @@ pub table Screen | label: Str {
   orders         | "Work orders"
   texts          | "Texts"
   pole_lists     | "Pole lists"
+  shorthand      | "Shorthand"
 }
 
 pub var screen = Screen.lines

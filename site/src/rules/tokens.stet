@@ -40,12 +40,13 @@ pub fn Vocabulary.new(lines: [Line], taught: [Taught]) -> Vocabulary {
   vocabulary
 }
 
-// A phrase is known both with its punctuation and without it.
+// A phrase is known with its punctuation, without it, and with hyphens.
 fn Vocabulary.add(edit self, phrase: Str, kind: Kind) {
   words = words_of(phrase)
   @phrases[key_of(words)] = kind
   @phrases[phrase_key(phrase)] = kind
-  @longest = max(@longest, words.size)
+  @phrases[phrase_key(phrase).replace(" ", " - ")] = kind
+  @longest = max(@longest, 2 * words.size - 1)
 }
 
 fn key_of(words: [Word]) -> Text { words.map(word => word.key).join(" ") }
@@ -90,6 +91,15 @@ pub fn Vocabulary.is_listed(self, word: Str) -> Bool {
 }
 
 pub fn Vocabulary.knows(self, word: Str) -> Bool { @phrases.has(phrase_key(word)) }
+
+// The clerk can't give these another meaning, or reports about them would be dropped unasked.
+pub fn Vocabulary.is_name_or_number(self, phrase: Str) -> Bool {
+  @phrases.get(phrase_key(phrase)) is some(:line(_))
+    or words_of(phrase).any(
+      word => @is_listed(word.key)
+        or (pole_label(word.key) is some(label) and label.to_int() is not none)
+    )
+}
 
 // Separates a known word from a number that it's stuck to, as in "bato12" and "12tumba".
 fn Vocabulary.pull_apart(self, word: Word, text: Str) -> List<Word> {

@@ -5,6 +5,7 @@ import ./lines_tab { LinesTab }
 import ./orders_tab { OrdersTab }
 import ./texts_tab { TextsTab }
 import ./pole_lists_tab { PoleListsTab }
+import ./shorthand_tab { ShorthandTab }
 import ./toolbar { Toolbar }
 
 pub view Workspace() {
@@ -27,6 +28,7 @@ pub view Workspace() {
         :orders => <OrdersTab/>
         :texts => <TextsTab/>
         :pole_lists => <PoleListsTab/>
+        :shorthand => <ShorthandTab/>
       }
     </tabs.Panel>
   </div>
