@@ -88,8 +88,9 @@ fn sort_of(term: Term) -> Sort {
   }
 }
 
-// "Fallen, fixed now" is a repair, but "fixed, fallen again" isn't. And a bare "OK" may only be a
-// greeting, unless it follows poles of which nothing worse was said.
+// "The fallen 12 is fixed" is a repair. "12 fixed, fallen again" isn't, and "12 fallen, done" may
+// not be. A bare "OK" may only be a greeting, unless it follows poles of which nothing worse was
+// said.
 fn is_safe_order(terms: [Term]) -> Bool {
   var has_place = false, has_damage = false, has_repair = false
   is_continued = not terms.any(term => term.is_place())
@@ -97,7 +98,10 @@ fn is_safe_order(terms: [Term]) -> Bool {
     match term.sense {
       :place(_) => has_place = true
       :state(:ok) if has_damage or not (has_place or (is_continued and at > 0)) => return false
-      :state(state) if state.role == :repair => has_repair = true
+      :state(state) if state.role == :repair => {
+        if has_damage and term.follows_comma { return false }
+        has_repair = true
+      }
       :state(_) if has_repair => return false
       :state(_) => has_damage = true
       else => continue
@@ -111,7 +115,7 @@ fn is_safe_order(terms: [Term]) -> Bool {
 fn gather(terms: [Term]) -> Clause {
   var clause = Clause { extent: terms[0].extent }
   for term in terms {
-    clause.extent.end = if term.sense is :place(place) { place.extent.end } else { term.extent.end }
+    clause.extent.end = term.extent.end
 
     match term.sense {
       :place(place) => clause.places.push(place)

@@ -38,7 +38,7 @@ pub fn Meaning.spellings(self) -> List<Text> {
 
 // "Tayo" is left out on purpose. It means both "stand" and "we", so it mustn't close a job.
 table listed_for(meaning: Meaning) -> Text {
-  :pole         => "pole, poles, poste, pste, pst, post, posts"
+  :pole         => "pole, poles, poste, pste, pst, post, posts, pole no., poste no."
   :crossarm     => "crossarm, crossarms, cross-arm, cross-arms, xarm, xarms, x-arm, xrm, arm, krosarm"
   :wire         => "wire, wires, wyr, kawad, kwad, kwd, kable, cable, linya, conductor, cond, span"
   :fallen       => "tumba, tmba, natumba, ntumba, n2mba, 2mba, nakatumba, buwal, nabuwal, toppled"
@@ -47,7 +47,8 @@ table listed_for(meaning: Meaning) -> Text {
   :broken       => "broken, brkn, brk, broke, snapped, bali, nabali, biyak, wasak"
   :damaged      => "damaged, damage, dmg, dmgd, cut, sira, nasira, putol, ptol, ptl, naputol"
   :snapped      => "lagot, nalagot, patid, napatid, line down, lines down, line cut, putol line"
-  :needed       => "need, needs, needed, replace, kailangan, kelangan, klngn, palitan, di pa tapos"
+  :needed       => "need, needs, needed, replace, kailangan, kelangan, klngn, palitan, di pa tapos, "
+    + "for repair, for replacement"
   :erected      => "erected, naitayo, natayo, ntayo, itinayo, nakatayo na, nkatayo na"
   :straightened => "straightened, plumbed, naituwid, natuwid, tuwid na, diretso na"
   :restrung     => "restrung, strung, spliced, nadugtong, naidugtong, nahila na"
@@ -71,6 +72,7 @@ const fillers: List<Text> = [
   "kanina, knina, ngayon, ngaun, ulit, uli, pareho, malapit, tapat, tabi, salamat, slmt, ingat",
   "the, is, are, was, were, has, have, been, of, on, in, by, for, from, near, with, we, all",
   "both, also, but, now, still, yet, again, already, new, pls, please, thanks, tnx, ty, copy",
-  "sir, maam, boss, update, report, line, feeder, brgy, barangay, sitio, p",
+  "sir, maam, boss, update, report, line, feeder, brgy., barangay, sitio, p., bagong, pang",
+  "ok kami, ok na kami, ok lang kami",
   "no power, no signal, wala kuryente, walang kuryente, wala signal, walang signal, wla signal",
 ]

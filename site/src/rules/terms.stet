@@ -36,8 +36,9 @@ pub fn Sentence.terms(self) -> List<Term> fails Issue {
   for at, token in @tokens {
     if at < next { continue }
     (senses, size) = @read_at(at)
+    extent = Extent { start: token.extent.start, end: @tokens[at + size - 1].extent.end }
     for sense in senses {
-      terms.push(Term { sense, extent: token.extent, follows_comma: @kind(at - 1) == :comma })
+      terms.push(Term { sense, extent, follows_comma: @kind(at - 1) == :comma })
     }
 
     next = at + size

@@ -3,7 +3,7 @@ import json { Json }
 import ./clock { read_stamp }
 import ./lines { Line }
 import ./pole_list { names_of }
-import ./pole_numbers { pole_label }
+import ./pole_numbers { PoleNumber, pole_label }
 import ./shorthand { Meaning }
 import ./words { Extent, Word, phrase_key, words_of }
 
@@ -35,6 +35,13 @@ pub fn Vocabulary.new(lines: [Line], taught: [Taught]) -> Vocabulary {
   for entry in taught { vocabulary.add(entry.word, :word(entry.meaning)) }
   for index, line in lines {
     for name in names_of(line) { vocabulary.add(name, :line(index)) }
+    for pole in line.poles {
+      // Otherwise "12-A" would be read as pole 12.
+      if PoleNumber.read(pole) is some(parts) and not parts.suffix.is_empty() {
+        vocabulary.add("{parts.prefix}{parts.number} {parts.suffix}", :pole(pole))
+        vocabulary.add("P{parts.prefix}{parts.number} {parts.suffix}", :pole(pole))
+      }
+    }
   }
 
   vocabulary
@@ -75,7 +82,7 @@ fn Vocabulary.longest_phrase(self, words: [Word]) -> (Kind, Int)? {
 fn Vocabulary.kind_of(self, key: Str) -> Kind {
   match key {
     "," => :comma
-    "-" | "–" | "—" => :dash
+    "-" => :dash
     "." | ";" | "!" => :stop
     "?" => :question
     "/" | "&" | "+" => :word(:also)

@@ -19,7 +19,8 @@ pub fn words_of(text: Str) -> List<Word> {
     end = start + "{c}".size
     if c is '\'' | '’' { continue }
     is_letter = unicode.is_letter(c) or c.is_digit() or is_colon_in_time(text, start)
-    folded = unicode.lower("{c}").replace("ñ", "n")
+    folded = if is_dash(c) { "-" } else { unicode.lower("{c}").replace("ñ", "n").replace("…", ".") }
+    if folded == "-" and words.last()?.key == "-" { continue }
     if is_letter and is_in_word and edit words.last() is some(word) {
       word.key.add(folded)
       word.extent.end = end
@@ -37,7 +38,12 @@ fn is_colon_in_time(text: Str, at: Int) -> Bool {
   text.bytes.slice(at - 1, at + 3) is some(['0'..='9', ':', '0'..='9', '0'..='9'])
 }
 
-fn is_mark(key: Str) -> Bool { ",/&+-–—.;!?".contains(key) }
+// All of these are used to write a range.
+fn is_dash(c: Char) -> Bool {
+  c is '-' | '\u{2010}'..='\u{2015}' | '−' | '~' | '_' | '>' | '→'
+}
+
+fn is_mark(key: Str) -> Bool { ",/&+-.;!?".contains(key) }
 
 // The form in which names and phrases are compared, so that "Sto. Niño" is "sto nino".
 pub fn phrase_key(phrase: Str) -> Text {
