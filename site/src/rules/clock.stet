@@ -4,6 +4,9 @@ import time
 
 pub const minutes_a_day = 24 * 60
 
+// One clock may be this many minutes ahead of another.
+pub const clock_slack = 15
+
 const gaps = ascii_set(" \t,[]|@")
 
 pub fn day_of(minute: Int) -> Int { minute.floor_div(minutes_a_day) }

@@ -1,6 +1,7 @@
 // All that the clerk has entered. The rest is worked out from this afresh after every change, so a
 // text as it arrived is never altered, and any answer can be taken back.
 import json { Json }
+import ./clock { minutes_a_day }
 import ./inbox { Sms }
 import ./rejoin { Link }
 import ./tokens { Taught }
@@ -24,13 +25,18 @@ pub Note is Json
 // Keeps only those that are new, since the clerk may well paste the whole inbox again.
 pub fn Desk.receive(edit self, texts: [Sms]) {
   paste = (@inbox.last()?.paste else -1) + 1
-  var seen = Set.of(@inbox.map(sms => Sms { ..sms, paste }))
-  for text in texts {
-    sms = Sms { ..text, paste }
-    if seen.has(sms) { continue }
-    seen.add(sms)
-    @inbox.push(sms)
+  var seen = Set.of(@inbox.map(fingerprint))
+  for sms in texts {
+    if seen.has(fingerprint(sms)) { continue }
+    seen.add(fingerprint(sms))
+    @inbox.push(Sms { ..sms, paste })
   }
+}
+
+// This leaves out the day. A row with no date would otherwise pass for news, if it were pasted
+// again tomorrow.
+fn fingerprint(sms: Sms) -> (Int, Text, Text) {
+  (sms.arrived.floor_mod(minutes_a_day), sms.sender, sms.text)
 }
 
 pub type Decision =

@@ -3,7 +3,7 @@
 //     Nov 12 14:05 Ben: 0930H bato p12-15 tumba
 import json { Json }
 import unicode
-import ./clock { day_of, minutes_a_day, read_stamp, stamp_text }
+import ./clock { Stamp, clock_slack, day_of, minutes_a_day, read_stamp, stamp_text }
 
 // `paste` counts the times that the clerk had pasted before.
 pub data Sms { arrived: Int, sender: Text, text: Text, paste: Int = 0 }
@@ -13,11 +13,15 @@ pub Sms is Json
 pub data Pasted { texts: List<Sms> = [], unread: List<Text> = [] }
 
 pub fn read_paste(pasted: Str, now: Int) -> Pasted {
-  var found = Pasted {}
+  var found = Pasted {}, has_dates = false
   for row in rows_of(pasted, now) {
-    match read_row(row, now, found.texts.last()?.arrived) {
-      some(sms) => found.texts.push(sms)
-      none => found.unread.push(row)
+    if read_stamp(row, day_of(now), allows_bare: false) is some(stamp)
+        and split_sender(stamp.rest) is some((sender, text)) {
+      arrived = arrival_of(stamp, now, if has_dates { found.texts.last()?.arrived } else { none })
+      found.texts.push(Sms { arrived, sender, text })
+      has_dates = has_dates or stamp.day is not none
+    } else {
+      found.unread.push(row)
     }
   }
 
@@ -43,17 +47,14 @@ fn rows_of(pasted: Str, now: Int) -> List<Text> {
   rows
 }
 
-fn read_row(row: Str, now: Int, previous: Int?) -> Sms? {
-  stamp = try read_stamp(row, day_of(now), allows_bare: false)
-  (sender, text) = try split_sender(stamp.rest)
-  arrived = match (stamp.day, previous) {
+// A row with no date follows on from a dated one `above` it, give or take an hour. If there's no
+// such row, it arrived in the last day.
+fn arrival_of(stamp: Stamp, now: Int, above: Int?) -> Int {
+  match (stamp.day, above) {
     (some(day), _) => day * minutes_a_day + stamp.of_day
-    // An inbox may list either its oldest or its newest first, so go by whichever day is nearer.
-    (none, some(above)) => latest_at(stamp.of_day, above + minutes_a_day / 2)
-    (none, none) => latest_at(stamp.of_day, now)
+    (none, some(earlier)) => latest_at(stamp.of_day, earlier + minutes_a_day - 60)
+    (none, none) => latest_at(stamp.of_day, now + clock_slack)
   }
-
-  Sms { arrived, sender, text }
 }
 
 // The last time up to `limit` at which the clock showed `of_day`.

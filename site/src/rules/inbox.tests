@@ -21,7 +21,9 @@ test "the usual ways of stamping a text are read" {
   expect read(row) == ["2026-11-12 14:05/Mang Ben/p1 ok"]
 }
 
-test "a time with no date is the latest one, or the nearest to the row above" {
+test "a time with no date is in the last day, or follows on from a dated row" {
+  expect read("Jan 2 06:00 A: x\n20:00 A: y\n09:00 A: z")
+    == ["2027-01-02 06:00/A/x", "2027-01-02 20:00/A/y", "2027-01-03 09:00/A/z"]
   expect read("23:50 A: x\n12:10am A: y\n23:55 A: z")
     == ["2027-01-07 23:50/A/x", "2027-01-08 00:10/A/y", "2027-01-07 23:55/A/z"]
 }

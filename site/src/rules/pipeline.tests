@@ -1,5 +1,6 @@
-import ./clock { clock_text, stamp_text }
-import ./helpers { desk_with }
+import ./clock { clock_text, minutes_a_day, stamp_text }
+import ./helpers { desk_with, tonight }
+import ./inbox { read_paste }
 import ./work { Load }
 
 fn load_after(pasted: Str) -> Load { run(desk_with(pasted)).work.total }
@@ -14,12 +15,12 @@ test "a text was written at the time that it starts with" {
   expect written("14:00 Ben: {time} bato 1 ok") == ("Jan 8 09:30", true)
   expect written("01:00 Ben: 2330H bato 1 ok") == ("Jan 7 23:30", true)
   expect written("14:00 Ben: kahapon 0930 bato 1 ok") == ("Jan 7 09:30", true)
-  expect written("14:00 Ben: 1405H bato 1 ok") == ("Jan 8 14:00", true)
 }
 
 test "a time that's missing, impossible or either morning or afternoon isn't trusted" {
   expect written("14:00 Ben: bato 1 ok") == ("Jan 8 14:00", false)
   expect written("14:00 Ben: Jan 9 0930 bato 1 ok") == ("Jan 8 14:00", false)
+  expect written("14:00 Ben: 1405H bato 1 ok") == ("Jan 8 14:00", false)
   expect written("15:00 Ben: 2:30 bato 1 ok") == ("Jan 8 14:30", false)
 }
 
@@ -33,6 +34,13 @@ test "a text that's pasted twice is kept once" {
   var desk = desk_with("09:00 Ben: bato 1 tumba")
   desk.receive(copy desk.inbox)
   expect desk.inbox.size == 1
+}
+
+test "an undated text that's pasted again the next day doesn't reopen its repair" {
+  damage = "09:00 Ben: 0850H bato 1 tumba"
+  var desk = desk_with("{damage}\n15:00 Ben: 1450H bato 1 naitayo")
+  desk.receive(read_paste(damage, tonight + minutes_a_day).texts)
+  expect run(desk).work.total == Load {}
 }
 
 type Position = Int where 0 <= it < 6

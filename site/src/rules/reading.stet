@@ -1,6 +1,6 @@
 // Reads one rejoined message: its whole text, when it was written, and what it reports.
 import unicode
-import ./clock { day_of, minutes_a_day, read_stamp, stamp_text }
+import ./clock { clock_slack, day_of, minutes_a_day, read_stamp, stamp_text }
 import ./desk { Note }
 import ./expand { Expansion, expand }
 import ./inbox { latest_at }
@@ -8,9 +8,6 @@ import ./lines { Line }
 import ./rejoin { Message }
 import ./reports { Report }
 import ./tokens { Vocabulary }
-
-// A crew's watch may be this many minutes ahead of the depot's phone.
-const clock_slack = 15
 
 // Why none of a message counts. A `split_number` has the text with that number made whole.
 pub type Hold = set_aside | missing_piece(Int) | split_number(label: Text, glued: Text)
@@ -111,14 +108,16 @@ fn when_written(text: Str, arrived: Int, vocabulary: Vocabulary) -> (Int, Bool, 
   stamp = read_stamp(text, day_of(arrived), allows_bare: not vocabulary.has_long_numbers)
     else return (arrived, false, text)
   as_given = moment_of(stamp.day, stamp.of_day, arrived)
-  if as_given > arrived + clock_slack { return (arrived, false, stamp.rest) }
+
+  // Either the crew's watch is fast, or the text is nearly a day old.
+  if as_given > arrived { return (arrived, false, stamp.rest) }
 
   as_afternoon = moment_of(stamp.day, stamp.of_day + minutes_a_day / 2, arrived)
   if stamp.may_be_pm and as_given < as_afternoon <= arrived + clock_slack {
     return (min(as_afternoon, arrived), false, stamp.rest)
   }
 
-  (min(as_given, arrived), true, stamp.rest)
+  (as_given, true, stamp.rest)
 }
 
 fn moment_of(day: Int?, of_day: Int, arrived: Int) -> Int {
