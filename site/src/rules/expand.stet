@@ -73,10 +73,27 @@ fn Reader.read(edit self, sentence: Sentence) {
 }
 
 fn is_small_talk(sentence: Sentence) -> Bool {
-  not (sentence.tokens.any(token => token.kind is :pole(_))
-    or sentence.has_role(:part)
-    or sentence.has_role(:damage)
-    or (sentence.has_role(:repair) and sentence.names_line()))
+  sentence.tokens.all(token => match token.kind {
+    :pole(_) | :word(:negation) => false
+    :word(:ok) => not sentence.names_line()
+    :word(meaning) => meaning.role == :other
+    else => true
+  })
+}
+
+// Whether it asks something, or may tell of a repair that's yet to be made, as "needs fixed" does.
+fn is_unsure(sentence: Sentence) -> Bool {
+  var is_wanted = false
+  for token in sentence.tokens {
+    match token.kind {
+      :word(:needed) => is_wanted = true
+      :comma | :word(:negation) => is_wanted = false
+      :word(meaning) if meaning.role == :repair and is_wanted => return true
+      else => continue
+    }
+  }
+
+  sentence.has(:question) or (sentence.has(:word(:hedge)) and sentence.has_role(:repair))
 }
 
 // Even a sentence that isn't counted may change which line the next one is about.
@@ -86,9 +103,7 @@ fn Reader.pass_over(edit self, sentence: Sentence) {
 }
 
 fn Reader.read_clauses(edit self, sentence: Sentence) {
-  is_unsure =
-    sentence.has(:question) or (sentence.has(:word(:hedge)) and sentence.has_role(:repair))
-  if is_unsure { fail Issue.unclear(sentence.extent, :unsure) }
+  if is_unsure(sentence) { fail Issue.unclear(sentence.extent, :unsure) }
   terms = put_on_lines(sentence.terms(), edit @current_line)
   clauses = clauses_of(terms) catch muddle { fail Issue.unclear(sentence.extent, muddle) }
   for clause in clauses { @read_clause(clause) }

@@ -23,6 +23,20 @@ test "a range takes in the poles that stand between its ends on that line" {
   expect found("sm 4-5 tumba") == "SM 5 +down, SM 4 +down"
 }
 
+test "any kind of dash makes a range" {
+  range = each("4~5", "4--5", "4−5", "4 → 5", "4 -> 5", "p.4 - p.5", "pole no. 4-5")
+  expect found("bato {range} tumba") == "Bato 4 +down, Bato 4A +down, Bato 5 +down"
+}
+
+test "a pole's letter may stand apart from its number" {
+  pole = each("4-A", "4 a", "P4-A")
+  expect found("bato {pole} tumba, ok na kami") == "Bato 4A +down"
+}
+
+test "an afterthought is queried" {
+  expect expanded(each("bato 3 ok na. hindi pa pala", "bato 3 tumba. ayos na")).issues.size == 1
+}
+
 test "wire is counted by the spans inside a range" {
   expect found("bato putol kawad 4-5") == "Bato 4 +wire, Bato 4A +wire"
   expect found("bato wire 1-2, 3-4 down") == "Bato 1 +wire, Bato 3 +wire"
@@ -68,6 +82,9 @@ test "nothing doubtful closes a job" {
     "bato 1-5 ok except 3",
     "bato 1 not yet fixed",
     "bato 1 to be fixed",
+    "bato 1 needs fixed",
+    "bato 1 need xarm replaced",
+    "bato 1 tumba, tapos na",
   )
   expect found(text) == "" and not expanded(text).issues.is_empty()
 }

@@ -41,6 +41,8 @@ test "naming the line doesn't change what the words before the number mean" {
 test "the clerk says which part, and which span" {
   expect load_after("09:00 Ben: sm 1-3 putol", "What's damaged in “1-3 putol”?", "The wire")
     == Load { wire_meters: 100 }
+  expect load_after("09:00 Ben: sm 1 not fixed", "What's damaged in “1 not fixed”?", "The crossarm")
+    == Load { crossarms: 1 }
   title = "Which side of Bato 5 is the wire on?"
   expect load_after("09:00 Ben: bato 5 lagot", title, "Between 4A–5") == Load { wire_meters: 60 }
   expect load_after("09:00 Ben: bato 5 lagot", title, "Between 4A–6") == Load { wire_meters: 120 }
