@@ -1,3 +1,4 @@
+import site
 import widgets/dialog
 import widgets/toasts
 import widgets/tooltips
@@ -6,6 +7,9 @@ import ./views/paste_box { PasteBox }
 import ./views/query_list { QueryList }
 import ./views/text_editor { TextEditor }
 import ./views/workspace { Workspace }
+
+// A depot may have no connection after a typhoon, so the page opens without one.
+const config = site.Config { offline: site.Offline { files: ["icon.svg"] } }
 
 view Page() {
   <Masthead/>
