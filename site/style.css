@@ -4,9 +4,10 @@
 
 :root {
   --radius: 0.6rem;
+  --background: var(--card);
   --storm: #10303d;
   --vest: #ffc247;
-  --paper: light-dark(#f3f0e9, #101416);
+  --paper: light-dark(#f3f0e9, #0f0d0b);
   --broken: light-dark(#c62f21, #ff8172);
   --caution: light-dark(#a86400, #f3b84b);
   --mended: light-dark(#1b7d4b, #5fd095);
@@ -19,6 +20,11 @@ html, body { background: var(--paper) }
 h1, h2, h3, p { margin: 0 }
 h2 { font-size: 1.05rem }
 h3 { font-size: 1rem }
+
+/* The look's plain buttons are the color of this page's paper, so they need an edge. */
+main button:not(.primary, .danger, .ghost, .link, .plain, [role], [aria-pressed], table *) {
+  box-shadow: inset 0 0 0 1px color-mix(in srgb, var(--foreground) 16%, transparent);
+}
 
 .panel {
   display: flex;

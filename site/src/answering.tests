@@ -13,6 +13,7 @@ test "each of the sample's queries is answered with a click or two" {
   tab.click("It's 16")
   expect tab.is_visible("Noted. Crossarms 4 → 5.")
   tab.click("“hapay” means…")
+  tab.click("Damage")
   tab.click("leaning")
   expect tab.texts(css(".spot .leaning + span")) == ["18", "15", "114"]
   tab.click("New damage")

@@ -23,3 +23,19 @@ test "each pole and span is drawn as it stands" {
   expect tab.texts(css(".spot:has(.onward .cut) span"))
     == ["12", "12A", "13", "14", "22", "21", "102", "103", "104"]
 }
+
+test "every screen fits a phone" {
+  tab = open_tab("/")
+  tab.resize(360, 740)
+  for screen in ["Work orders", "Texts", "Pole lists", "Shorthand", "Lines"] {
+    tab.click(screen)
+    expect not tab.overflows_horizontally(css("html"))
+  }
+}
+
+test "clicking and typing at random breaks nothing" {
+  set_time_limit(120s)
+  tab = open_tab("/")
+  tab.run_random_steps(80)
+  expect totals(tab).size == 3
+}

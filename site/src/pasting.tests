@@ -5,9 +5,11 @@ with test_tabs
 
 test "a repeat, a late text and a wrong pole all leave the load as it was" {
   tab = open_tab("/")
-  tab.click(each("A repeat", "A late one", "A wrong pole"))
+  (trial, more) =
+    each(("A repeat", ""), ("A late one", ""), ("A wrong pole", " 1 more query to answer."))
+  tab.click(trial)
   tab.click("Add texts")
-  expect tab.is_visible("Added 1 text. The load is unchanged.")
+  expect tab.is_visible("Added 1 text. The load is unchanged.{more}")
   expect totals(tab) == ["5", "4", "915 m"] and tab.value("Texts to add") == ""
 }
 

@@ -55,15 +55,18 @@ test "a correction can be taken back long after it was made" {
 test "a pole's history has the late text in its proper place" {
   tab = open_tab("/")
   tab.click("San Miguel 2: repaired or OK")
-  expect tab.texts(css(".outcome"))
-    == ["2 pole down: new damage", "2 pole down: old news, already repaired", "2 pole up: repaired"]
+  expect tab.texts(css(".outcome")) == [
+    "At 2, pole down: new damage",
+    "At 2, pole down: old news, already repaired",
+    "At 2, pole up: repaired",
+  ]
   tab.click("Close")
   tab.click("Bato 14: pole down; wire down to 15")
   expect tab.texts(css(".outcome")) == [
-    "14 pole down: new damage",
-    "13–14 wire down: new damage",
-    "14–15 wire down: new damage",
-    "14 pole down: already reported",
+    "At 14, pole down: new damage",
+    "At 13–14, wire down: new damage",
+    "At 14–15, wire down: new damage",
+    "At 14, pole down: already reported",
   ]
   tab.press("escape")
   tab.click("Bato 1: no report")

@@ -1,7 +1,12 @@
 // The words that crews use, in English, in Filipino and with the vowels left out.
 import json { Json }
 
-pub type Role = part | damage | repair | other
+pub table Role | label: Str {
+  part         | "A part"
+  damage       | "Damage"
+  repair       | "Work done"
+  other        | "Something else"
+}
 
 pub table Meaning | role: Role | gloss: Str {
   pole            | :part      | "pole"

@@ -33,6 +33,7 @@ pub view LinesTab() {
       </div>
     } else {
       <Legend/>
+      <small class="hint muted screen-only">"Choose a pole to see every report about it."</small>
     }
   </div>
 }

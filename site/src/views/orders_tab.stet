@@ -26,7 +26,9 @@ pub view OrdersTab() {
         if caveat(@open_queries) is some(warning) { <p class="warning">{warning}</p> }
       </div>
       <div class="row end screen-only">
-        <button on.click={download()}><Icon name={icons.download}/>"Download CSV"</button>
+        <button class="primary" on.click={download()}>
+          <Icon name={icons.download}/>"Download CSV"
+        </button>
         <button on.click={clipboard.copy_text(as_text(@sheets, @total, @open_queries))}>
           <Icon name={icons.copy_icon}/>"Copy all"
         </button>
@@ -39,10 +41,10 @@ pub view OrdersTab() {
 
 view LineSheet(sheet: Sheet) {
   live columns = [
-    data_table.column("at", "Pole", width: 110),
-    data_table.column("job", "Job", width: 170),
+    data_table.column("at", "Pole", width: 130),
+    data_table.column("job", "Job", width: 200),
     data_table.column("materials", "Materials", width: 140, has_data: false),
-    data_table.column("since", "Since", width: 130),
+    data_table.column("since", "Since", width: 140),
     data_table.column("senders", "Reported by", cell_class: "wrap"),
   ]
   live table =

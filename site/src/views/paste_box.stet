@@ -1,7 +1,7 @@
 // Where the clerk pastes the crews' texts.
 import widgets/toasts
 import ../rules/clock { stamp_text }
-import ../rules/inbox { read_paste, stamped }
+import ../rules/inbox { Sms, read_paste, stamped }
 import ../rules/sample { Trial }
 import ../rules/wording { change_text }
 import ../state
@@ -13,23 +13,27 @@ var is_unread = false
 
 fn add_texts() {
   pasted = read_paste(@draft, state.now())
-  (size_before, load_before) = (state.entered.inbox.size, state.storm.work.total)
-  state.change(desk => desk.receive(pasted.texts))
   @draft = pasted.unread.join("\n")
   @is_unread = not pasted.unread.is_empty()
-  if pasted.texts.is_empty() { return }
+  if not pasted.texts.is_empty() { receive(pasted.texts) }
+}
+
+// Adds the texts, and says what came of them.
+fn receive(texts: [Sms]) {
+  (size_before, queries_before) = (state.entered.inbox.size, state.open_queries.size)
+  load_before = state.storm.work.total
+  state.change(desk => desk.receive(texts))
 
   added = state.entered.inbox.size - size_before
-  skipped = if added < pasted.texts.size {
-    ", and skipped {pasted.texts.size - added} already here"
-  } else {
-    ""
+  queried = state.open_queries.size - queries_before
+  var news = "Added {added.with_noun("text", "texts")}"
+  if added < texts.size { news.add(", and skipped {texts.size - added} already here") }
+  news.add(". {change_text(load_before, state.storm.work.total)}")
+  if queried > 0 {
+    news.add(" {queried.with_noun("more query", "more queries")} to answer.")
   }
 
-  toasts.show(
-    "Added {added.with_noun("text", "texts")}{skipped}. {change_text(load_before, state.storm.work.total)}",
-    duration: 8s,
-  )
+  toasts.show(news, duration: 8s)
 }
 
 fn add_as_just_arrived() {
@@ -50,7 +54,7 @@ pub view PasteBox() {
       class="typed"
       aria-label="Texts to add"
       aria-describedby="paste-hint"
-      placeholder="14:05 Ben: 0930H bato 5-7 tumba"
+      placeholder="Nov 12 14:05 Ben: 0930H bato 5-7 tumba"
       spellcheck="false"
       value={edit @draft}
       on.input={@is_unread = false}

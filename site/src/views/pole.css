@@ -12,6 +12,7 @@ path { fill: none; stroke: currentColor; stroke-width: 3.2; stroke-linecap: roun
 .wire { stroke: var(--timber); stroke-width: 0.8 }
 .restrung { stroke: var(--mended); stroke-width: 1.6 }
 .cut { stroke: var(--broken); stroke-width: 1.4; stroke-dasharray: 2.5 2.5 }
+.down .wire:not(.cut) { opacity: 0.3 }
 
 .pole { transform-origin: 20px 60px }
 .leaning .pole { transform: rotate(15deg) }

@@ -47,7 +47,7 @@ view Entry(line: Line, events: [Event]) {
       if goes_without_saying(it.report, reports) { continue }
       job = it.report.job
       <p class="outcome">
-        <strong>"{place_of(line, job)} {it.report.state()}:"</strong>
+        <strong>"At {place_of(line, job)}, {it.report.state()}:"</strong>
         " {it.effect.label}"
       </p>
     }

@@ -1,5 +1,9 @@
 .queries { max-height: 44rem; margin: 0 -1rem -1rem; overflow-y: auto }
 
+@media (max-width: 60rem) {
+  .queries { max-height: 16rem }
+}
+
 .query { display: grid; gap: 0.45rem; padding: 0.8rem 1rem; border-top: 1px solid var(--border); overflow-wrap: anywhere }
 .query .row { --gap: 0.35rem }
 .query button { height: auto; white-space: normal; text-align: start }

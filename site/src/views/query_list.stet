@@ -5,7 +5,7 @@ import widgets/toasts
 import ../rules/clock { stamp_text }
 import ../rules/desk { Decision }
 import ../rules/queries { Query }
-import ../rules/shorthand { Meaning }
+import ../rules/shorthand { Meaning, Role }
 import ../rules/tokens { Taught }
 import ../rules/wording { change_text }
 import ../state
@@ -48,6 +48,9 @@ view QueryCard(query: Query) {
       for i, answer in query.question.answers key i {
         <button class="small" on.click={decide(answer.decisions)}>{answer.label}</button>
       }
+      if query.question.answers.is_empty() {
+        <button class="small" on.click={text_editor.open(query.reading)}>"Correct it"</button>
+      }
       <menus.Menu class="small ghost icon end" aria-label="More answers: {query.question.title}">
         view label() { <Icon name={icons.ellipsis}/> }
         <menus.MenuItem on.click={text_editor.open(query.reading)}>
@@ -87,8 +90,13 @@ view Quote(query: Query) {
 view MeaningMenu(word: Str, on.pick: Meaning) {
   <menus.Menu class="small">
     view label() { "“{word}” means…" }
-    for meaning in Meaning.all {
-      <menus.MenuItem on.click={on.pick(meaning)}>{meaning.gloss}</menus.MenuItem>
+    for role in Role.all {
+      <menus.Submenu>
+        view label() { {role.label} }
+        for meaning in Meaning.all.filter(it => it.role == role) {
+          <menus.MenuItem on.click={on.pick(meaning)}>{meaning.gloss}</menus.MenuItem>
+        }
+      </menus.Submenu>
     }
   </menus.Menu>
 }

@@ -2,6 +2,7 @@ ul, dl, dd { margin: 0 }
 ul { display: grid; gap: 0.35rem }
 
 form { display: flex; flex-flow: row wrap; align-items: end; gap: 0.75rem }
+form button { align-self: end }
 label { flex: 1 1 10rem }
 
 .taught { padding: 0 }

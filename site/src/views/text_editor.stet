@@ -20,7 +20,8 @@ pub view TextEditor() {
 }
 
 view Form(reading: Reading) {
-  var wording = reading.text()
+  var typed = reading.text()
+  live wording = @typed.replace("\n", " ")
   live vocabulary = Vocabulary(state.storm.lines, state.entered.taught)
   live preview =
     read_message(reading.message, Note { wording: @wording }, state.storm.lines, @vocabulary)
@@ -37,7 +38,7 @@ view Form(reading: Reading) {
     <h2>"Correct {reading.message.sender()}'s text"</h2>
     <label>
       "What it should say"
-      <input class="typed" spellcheck="false" autofocus value={edit @wording}/>
+      <textarea class="typed" spellcheck="false" autofocus value={edit @typed}></textarea>
     </label>
     <Glossed reading={@preview}/>
     <Findings reading={@preview}/>
