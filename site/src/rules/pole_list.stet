@@ -23,10 +23,9 @@ type Mistake { message: Text }
 // A row with a mistake is left out whole, since a missing pole would change what a range covers.
 pub fn read_pole_list(text: Str) -> PoleList {
   var list = PoleList {}
-  for index, row in text.lines() {
-    if row.is_blank() { continue }
+  for (number, row) in numbered_rows(text) {
     line = read_line(row, list.lines) catch mistake {
-      list.problems.push(Problem { row: index + 1, message: mistake.message })
+      list.problems.push(Problem { row: number, message: mistake.message })
       continue
     }
 
@@ -34,6 +33,22 @@ pub fn read_pole_list(text: Str) -> PoleList {
   }
 
   list
+}
+
+// Poles may run on below a line's name, as they do when they're pasted from a spreadsheet's column.
+fn numbered_rows(text: Str) -> List<(Int, Text)> {
+  var rows = List<(Int, Text)>()
+  for index, row in text.lines() {
+    if row.is_blank() { continue }
+    is_all_poles = not (read_poles(row) catch _ { [] }).is_empty()
+    if is_all_poles and edit rows.last() is some(above) {
+      above.1.add(", {row}")
+    } else {
+      rows.push((index + 1, row))
+    }
+  }
+
+  rows
 }
 
 fn read_line(row: Str, earlier: [Line]) -> Line {

@@ -11,6 +11,11 @@ test "a row gives a line its names, its wire and its poles in order" {
   expect list.lines.map(line => Int(line.wire_per_span)) == [180, 50]
 }
 
+test "poles can be pasted as a column" {
+  expect read_pole_list("Bato:\nP1\nP2\n\n4-5\nSM: 7\n6").lines.map(line => line.poles)
+    == [["1", "2", "4", "5"], ["7", "6"]]
+}
+
 test "a row with a mistake is left out, and the mistake is named" {
   expect read_pole_list("Bato: 1-3, 2").lines.is_empty()
   expect problems_in("Bato: 1-3, P02") == ["1: Pole 2 is listed twice."]

@@ -21,11 +21,12 @@ pub view PoleListsTab() {
 
   <div class="stack">
     <form class="panel" on.submit={save(@text)}>
-      <h2>"One row for each line"</h2>
+      <h2>"Lines and their poles, in order"</h2>
       <p class="muted">
-        "Give its name, what else the crews call it, the length of a span and the wires in one. "
-        "After the colon, list its poles in the order they stand. Only the name and the poles are "
-        "needed: a span is otherwise {usual_span_meters} m of one wire."
+        "Give each line's name, what else the crews call it, the length of a span and the wires in one. "
+        "After the colon, list its poles in the order they stand, in a row or in a column. "
+        "Only the name and the poles are needed: "
+        "a span is otherwise {usual_span_meters} m of one wire."
       </p>
       <textarea
         class="typed"
