@@ -53,3 +53,17 @@ test "the clerk pairs up split texts that arrived together" {
   tab.click(css(".query:nth-child(4) button", text: "It's “tumba”"))
   expect totals(tab) == ["7", "5", "915 m"] and questions(tab).size == 3
 }
+
+test "a pole loses its question mark once the report is called old news" {
+  tab = open_tab("/")
+  expect tab.is_visible("Baras 103: repaired, but queried; wire down to 104")
+  tab.click("Old news")
+  expect tab.is_visible("Baras 103: repaired or OK; wire down to 104")
+}
+
+test "a double click answers just one query" {
+  tab = open_tab("/")
+  add(tab, "yesterday 18:00 Ben: bato 71 tumba\n18:01 Ben: bato 91 tumba")
+  tab.double_click("It's 17")
+  expect totals(tab)[0] == "6" and questions(tab).has("Bato has no pole 91")
+}

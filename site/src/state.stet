@@ -27,6 +27,7 @@ pub live entered = @saved.value
 pub live storm = pipeline.run(@entered)
 pub live events = history_of(@storm)
 pub live open_queries = queries_for(@storm, @events)
+pub live queried_jobs = @open_queries.flat_map(query => query.question.jobs)
 
 pub fn show(next: Screen) { @screen = next }
 

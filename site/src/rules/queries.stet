@@ -15,13 +15,15 @@ import ./words { Extent }
 
 pub data Answer { label: Text, decisions: List<Decision> }
 
-// `about` is the part of the message's body to point at, and `words` are those to be explained.
 pub data Question {
   title: Text,
   detail: Text,
+  // The part of the message's body to point at.
   about: Extent? = none,
   answers: List<Answer> = [],
+  // The words that need explaining, and the repairs that are in doubt.
   words: List<Text> = [],
+  jobs: List<Job> = [],
 }
 
 pub data Query { key id: Text, reading: Reading, question: Question }
@@ -198,14 +200,15 @@ fn ask_which_span(reading: Reading, line: Line, job: Job, is_repair: Bool) -> Qu
 
 fn ask_if_new(reading: Reading, reports: [Report], lines: [Line]) -> Question {
   title = "Is this new damage, or old news?"
-  repaired = reports
-    .map(report => report.job)
+  jobs = reports.map(report => report.job)
+  repaired = jobs
     .group_by(job => (job.line, job.fault))
-    .map((kind, jobs) => "{lines[kind.0].name} {places_of(lines[kind.0], jobs)}")
+    .map((kind, alike) => "{lines[kind.0].name} {places_of(lines[kind.0], alike)}")
   Question {
     title,
     detail: "{repaired.join(" and ")} had been repaired, and it isn't clear when this was written. "
       + "The repair stands for now.",
+    jobs,
     answers: [
       Answer {
         label: "New damage",

@@ -4,6 +4,7 @@ import ../rules/replay { Board, Status }
 import ../rules/reports { Job }
 import ../rules/wording { load_text }
 import ../rules/work { Work, jobs_on }
+import ../state
 import ./pole { PoleDrawing, condition_of }
 import ./pole_history { PoleHistory }
 
@@ -34,7 +35,7 @@ fn span_from(board: Board, line: Line, index: Int, at: Int) -> Status? {
 }
 
 view Pole(line: Line, index: Int, at: Int, board: Board, on.choose) {
-  live condition = condition_of(board, index, at)
+  live condition = condition_of(board, index, at, state.queried_jobs)
   live onward = span_from(board, line, index, at)
   live wire = if @onward is some(:open) { "; wire down to {line.poles[at + 1]}" } else { "" }
   live label = "{line.name} {line.poles[at]}: {@condition.words()}{@wire}"

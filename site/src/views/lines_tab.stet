@@ -21,7 +21,7 @@ pub view LinesTab() {
 
   <div class="stack">
     if not @told.is_empty() { <ReplayBar told={@told} rewound={edit @rewound}/> }
-    for index, line in state.storm.lines key line.name {
+    for index, line in state.storm.lines key index {
       <LineCard line={line} index={index} work={@shown}/>
     }
     if state.storm.lines.is_empty() {

@@ -7,12 +7,14 @@ import ../rules/work { faults_at }
 pub data Condition { faults: List<Fault> = [], is_repaired: Bool = false, is_doubted: Bool = false }
 
 // A pole's condition leaves out its wire, which belongs to a span.
-pub fn condition_of(board: Board, line: Int, at: Int) -> Condition {
-  statuses =
-    Fault.all.filter(fault => fault != :wire).map(fault => board.status(Job { line, at, fault }))
+pub fn condition_of(board: Board, line: Int, at: Int, queried: [Job]) -> Condition {
+  jobs = Fault.all.filter(fault => fault != :wire).map(fault => Job { line, at, fault })
   faults = faults_at(board, line, at).filter(fault => fault != :wire)
-  is_repaired = faults.is_empty() and statuses.any(status => status.is_repaired())
-  Condition { faults, is_repaired, is_doubted: statuses.has(:doubted) }
+  Condition {
+    faults,
+    is_repaired: faults.is_empty() and jobs.any(job => board.status(job).is_repaired()),
+    is_doubted: jobs.any(job => board.status(job) == :doubted and queried.has(job)),
+  }
 }
 
 pub fn Condition.words(self) -> Text {
