@@ -46,10 +46,7 @@ view QueryCard(query: Query) {
         <MeaningMenu word={word} on.pick={decide([:teach(Taught { word, meaning: value })])}/>
       }
       for i, answer in query.question.answers key i {
-        // The second half of a double click would land on the query that takes this one's place.
-        <button class="small" on.click={if event.click_count < 2 { decide(answer.decisions) }}>
-          {answer.label}
-        </button>
+        <button class="small" on.click={decide(answer.decisions)}>{answer.label}</button>
       }
       if query.question.answers.is_empty() {
         <button class="small" on.click={text_editor.open(query.reading)}>"Correct it"</button>
