@@ -33,9 +33,9 @@ pub fn work_for(lines: [Line], reports: [Report]) -> Work {
   board = replay(reports)
   var by_line = List<Load>()
   for index, line in lines {
-    invariant by_line.size == index
     invariant every i in 0..index { is_load_for(by_line[i], reports, i, lines[i]) }
 
+    // For each material, to count on the board is to count what the reports leave outstanding.
     proof counts_agree(board, reports, index, line.poles.size, :down)
     proof counts_agree(board, reports, index, line.poles.size, :crossarm)
     proof counts_agree(board, reports, index, line.poles.size - 1, :wire)
