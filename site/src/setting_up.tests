@@ -34,6 +34,7 @@ test "a list with a mistake can't be saved, and isn't lost by a look elsewhere" 
   tab.click("Pole lists")
   tab.type(field, "Bato: 1-3, 2")
   tab.click("Lines")
+  tab.click("Old news")
   tab.click("Pole lists")
   expect tab.is_visible("Row 1: Pole 2 is listed twice.") and tab.is_disabled("Save pole lists")
   tab.click("Discard changes")

@@ -1,26 +1,31 @@
 // Where the clerk pastes each line's poles, in the order in which they stand.
+import extra/code_view
 import widgets/toasts
 import ../rules/pole_list { read_pole_list, usual_span_meters }
 import ../rules/wording { change_text }
 import ../state
 
 // This outlasts the tab, so that a look at another one doesn't lose a half-typed list.
-var draft: Text? = none
+var draft = ""
+
+task follow_saved_list {
+  restart on state.entered.pole_list
+
+  @draft = state.entered.pole_list
+}
 
 fn save(text: Text) {
   before = state.storm.work.total
   state.change(desk => (desk.pole_list, desk.is_sample) = (text, false))
-  @draft = none
   toasts.show("Saved. {change_text(before, state.storm.work.total)}")
 }
 
 pub view PoleListsTab() {
-  live text = @draft else state.entered.pole_list
-  live list = read_pole_list(@text)
-  live is_changed = @text != state.entered.pole_list
+  live list = read_pole_list(@draft)
+  live is_changed = @draft != state.entered.pole_list
 
   <div class="stack">
-    <form class="panel" on.submit={save(@text)}>
+    <form class="panel" on.submit={save(@draft)}>
       <h2>"Lines and their poles, in order"</h2>
       <p class="muted">
         "Give each line's name, what else the crews call it, the length of a span and the wires in one. "
@@ -28,19 +33,19 @@ pub view PoleListsTab() {
         "Only the name and the poles are needed: "
         "a span is otherwise {usual_span_meters} m of one wire."
       </p>
-      <textarea
-        class="typed"
-        aria-label="Lines and their poles"
-        placeholder="Bato (BT, F1), 60 m, 2 wires: 1-12, 12A, 13-20"
-        spellcheck="false"
-        value={@text}
-        on.input={@draft = if value == state.entered.pole_list { none } else { value }}
-      ></textarea>
+      <code_view.CodeField aria-label="Lines and their poles" value={edit @draft}/>
+      <small class="muted">
+        "For example: " <code>"Bato (BT), 60 m, 2 wires: 1-12, 12A, 13-20"</code>
+      </small>
       for problem in @list.problems key problem.row {
         <p class="danger problem">"Row {problem.row}: {problem.message}"</p>
       }
       <footer>
-        <button type="button" disabled={not @is_changed} on.click={@draft = none}>
+        <button
+          type="button"
+          disabled={not @is_changed}
+          on.click={@draft = state.entered.pole_list}
+        >
           "Discard changes"
         </button>
         <button class="primary" disabled={not @is_changed or not @list.problems.is_empty()}>
