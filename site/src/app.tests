@@ -22,6 +22,8 @@ test "each pole and span is drawn as it stands" {
   expect tab.texts(css(".spot:has(.snapped) span")) == ["3", "7", "24", "110"]
   expect tab.texts(css(".spot:has(.onward .cut) span"))
     == ["12", "12A", "13", "14", "22", "21", "102", "103", "104"]
+  expect tab.texts(css(".spot:has(g:not(.onward) > .cut) span"))
+    == ["12A", "13", "14", "15", "21", "10", "103", "104", "105"]
 }
 
 test "every screen fits a phone" {

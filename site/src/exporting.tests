@@ -28,6 +28,14 @@ test "a line's orders go along it, and name everyone who reported each" {
   ]
 }
 
+test "a pole that falls again is put down to the new report alone" {
+  tab = open_tab("/")
+  add(tab, "yesterday 18:00 Nena: 1755H sm 2 tumba ulit")
+  tab.click("Work orders")
+  row = tab.texts(css(".order-sheet:nth-of-type(2) tbody td")).filter(cell => not cell.is_empty())
+  expect row[..2] == ["2", "Replace pole"] and row[3].ends_with("17:55") and row[4] == "Nena"
+}
+
 test "the CSV has each job, each line's subtotal and the total" {
   tab = open_tab("/")
   tab.click("Work orders")

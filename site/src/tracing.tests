@@ -60,6 +60,8 @@ test "a pole's history has the late text in its proper place" {
     "At 2, pole down: old news, already repaired",
     "At 2, pole up: repaired",
   ]
+  expect tab.texts(css(".timeline small")).map(it => "{it.last_bytes(5)}")
+    == ["07:20", "15:05", "12:30"]
   tab.click("Close")
   tab.click("Bato 14: pole down; wire down to 15")
   expect tab.texts(css(".outcome")) == [
