@@ -1,6 +1,11 @@
 import ./clock { minutes_a_day }
 import ./desk { Desk }
+import ./history { history_of }
 import ./inbox { read_paste }
+import ./pipeline { run }
+import ./queries { Query, queries_for }
+import ./replay { Status }
+import ./reports { Job }
 
 // This is 2027-01-08 at 23:59.
 pub const tonight = 20_827 * minutes_a_day - 1
@@ -10,3 +15,29 @@ pub fn desk_with(pasted: Str) -> Desk {
   desk.receive(read_paste(pasted, tonight).texts)
   desk
 }
+
+pub const five_down = "Jan 8 11:35 Ben: 1130H bato 5 tumba"
+pub const five_up = "Jan 8 12:05 Ben: 1200H bato 5 naitayo na"
+
+// A desk with one plain line, where `text` arrives at 15:00, after the `earlier` rows.
+pub fn desk_after(earlier: Str, text: Str) -> Desk {
+  Desk { ..desk_with("{earlier}\nJan 8 15:00 Ana: {text}"), pole_list: "Bato, 60 m: 1-20" }
+}
+
+// The numbers of the poles on that line that are down, or that have been put up.
+pub fn poles_down(desk: Desk) -> List<Int> { poles_where(desk, status => status == :open) }
+pub fn poles_up(desk: Desk) -> List<Int> { poles_where(desk, status => status.is_repaired()) }
+
+fn poles_where(desk: Desk, is_wanted: fn(Status) -> Bool) -> List<Int> {
+  storm = run(desk)
+  List
+    .filled_by(20, at => at + 1)
+    .filter(pole => is_wanted(storm.work.board.status(Job { line: 0, at: pole - 1, fault: :down })))
+}
+
+pub fn open_queries(desk: Desk) -> List<Query> {
+  storm = run(desk)
+  queries_for(storm, history_of(storm))
+}
+
+pub fn asked(desk: Desk) -> List<Text> { open_queries(desk).map(query => query.question.title) }
