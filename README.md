@@ -17,7 +17,7 @@ It opens on a made-up storm. Press **Replay**, or try the texts under the paste 
 
        Bato (BT, F1), 60 m, 2 wires: 1-12, 12A, 13-20
 
-2. Paste the texts, each after the time that it arrived and its sender. A time at the start of the text is when it was written.
+2. Paste the texts, each after the time that it arrived and its sender. A time in the text is when it was written.
 
        Nov 12 14:05 Ben: 0930H bato 11-14 tumba, putol kawad 10-15
 
@@ -41,6 +41,8 @@ Rejoining split texts, saving, and all that's drawn are only tested. One test wr
 
 ## What the page decides
 
+- **A text's only time** is when it was written, wherever it stands: 0930H, 0930 hrs, 9:30 or 2 pm. Bare figures such as 0930 are a time only at the very start, or after a day that's there.
+- **The clerk is asked when a text was written** if it has two different times. So too if its time doesn't open it, and that sentence has a plan, a question or a strange word, since it may be when the crew will return. The query offers each possible time, and "No time given". Until it's answered, even if it's dismissed, the text may open a job that has no repair, but closes and reopens nothing. The answer stands until the text's times are corrected.
 - **A text with no time** was written no later than it arrived. It can open a job or close one, but reopens a repair only if the clerk says so. A late, untimed "OK" can therefore close damage that's really newer.
 - **A time with no date** is taken to be within the day before the text arrived. A text that's more than a day late needs its date, or it will be taken for a newer one. A pasted row with no date follows on from a dated row above it, or else is from the last 24 hours. In 11/12, the month is first.
 - **Ties.** A repair beats damage from the same minute. Within one text, damage wins, as in "12 ok pero xarm bali pa".

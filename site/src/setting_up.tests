@@ -83,3 +83,28 @@ test "a taught word applies to earlier texts, until it's forgotten" {
   tab.click("Forget na anod")
   expect totals(tab)[0] == "5"
 }
+
+test "the clerk says when a text was written, and Undo asks again" {
+  tab = empty_desk()
+  save_lists(tab, "Bato, 60 m: 1-20")
+  add(tab, """
+    Jan 8 12:05 Ben: 1200H bato 5 naitayo na
+    Jan 8 15:00 Ana: 1450H bato 9 tumba. 0800H bato 5 tumba
+    """)
+  tab.click("Lines")
+  for (time, poles) in [("Jan 8 14:50", "2"), ("Jan 8 08:00", "1")] {
+    expect questions(tab) == ["When was this written?"] and totals(tab)[0] == "1"
+    expect tab.is_visible("Bato 5: repaired, but queried")
+    tab.click(time)
+    expect questions(tab).is_empty() and totals(tab)[0] == poles
+    tab.click("Undo")
+  }
+
+  tab.click("Texts")
+  expect tab.is_visible("time in doubt")
+  tab.click("Jan 8 14:50")
+  tab.reload()
+  tab.click("Texts")
+  expect tab.texts(css(".message h3")) == ["Ben Jan 8 12:00", "Ana Jan 8 14:50"]
+  expect tab.texts(css(".message header .badge")) == ["time set by hand", "damaged again"]
+}

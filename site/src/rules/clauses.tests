@@ -2,8 +2,8 @@ import ./terms { Sentence }
 import ./tokens { Vocabulary }
 
 fn read(text: Str) -> List<Text> {
-  tokens = Vocabulary([], []).tokens_of(text).filter(token => token.kind != :word(:filler))
-  sentence = Sentence { tokens, extent: Extent { start: 0, end: text.size }, text }
+  tokens = Vocabulary([], []).tokens_of(text)
+  sentence = Sentence(tokens, text)
   clauses_of(sentence.terms()).map(clause => {
     poles = clause.places.map(place => place.from.label).join(",")
     faults = clause.faults().map(fault => "{fault.name}").join(",")

@@ -87,7 +87,7 @@ fn nearest_day(month: Int, day: Int, today: Int) -> Int? {
   days.min_by(candidate => (candidate - today).abs())
 }
 
-fn read_time(text: Str, allows_bare: Bool) -> Stamp? {
+pub fn read_time(text: Str, allows_bare: Bool) -> Stamp? {
   (word, after_word) = next_word(text)
   figures = word.trim_end_chars(ascii_set("ahmprs"))
   var unit: Text = word.trim_prefix(figures), rest = after_word

@@ -4,6 +4,7 @@ import json { Json }
 import ./clock { minutes_a_day }
 import ./inbox { Sms }
 import ./rejoin { Link }
+import ./timing { Dating }
 import ./tokens { Taught }
 
 pub data Desk {
@@ -19,7 +20,13 @@ pub data Desk {
 pub Desk is Json
 
 // What the clerk has decided about one message. `settled` has the questions not to ask again.
-pub data Note { wording: Text? = none, settled: List<Text> = [], is_set_aside: Bool = false }
+pub data Note {
+  wording: Text? = none,
+  settled: List<Text> = [],
+  is_set_aside: Bool = false,
+  dating: Dating? = none,
+}
+
 pub Note is Json
 
 // Keeps only those that are new, since the clerk may well paste the whole inbox again.
@@ -42,6 +49,7 @@ fn fingerprint(sms: Sms) -> (Int, Text, Text) {
 pub type Decision =
   | reword(Text)
   | settle(question: Text)
+  | date(Dating)
   | link(Link)
   | teach(Taught)
   | set_aside
@@ -55,6 +63,7 @@ pub fn Desk.decide(edit self, message_key: Str, decision: Decision) {
     }
     :settle(question) => @note_on(message_key).settled.push(question)
     :set_aside => @note_on(message_key).is_set_aside = true
+    :date(dating) => @note_on(message_key).dating = dating
     :link(link) => @links.push(link)
     :teach(entry) => @teach(entry)
     :restore(piece_ids) => {

@@ -6,10 +6,16 @@ import ./locate { Found, locate }
 import ./reports { Fault, Job }
 import ./terms { Sentence, put_on_lines }
 import ./tokens { Token, Vocabulary }
-import ./words { Extent }
 
 pub data Finding { job: Job, is_repair: Bool }
-pub data Expansion { tokens: List<Token>, findings: List<Finding>, issues: List<Issue> }
+
+pub data Expansion {
+  tokens: List<Token>,
+  findings: List<Finding>,
+  issues: List<Issue>,
+  // Whether one of its times may be when the crew will be back.
+  may_tell_of_return: Bool,
+}
 
 type Reader {
   lines: [Line],
@@ -22,7 +28,8 @@ type Reader {
 pub fn expand(text: Str, lines: [Line], vocabulary: Vocabulary) -> Expansion {
   tokens = vocabulary.tokens_of(text)
   var reader = Reader { lines }
-  for sentence in sentences_of(tokens, text) { reader.read(sentence) }
+  sentences = sentences_of(tokens, text)
+  for sentence in sentences { reader.read(sentence) }
 
   var findings = List<Finding>()
   for finding in reader.findings {
@@ -32,7 +39,13 @@ pub fn expand(text: Str, lines: [Line], vocabulary: Vocabulary) -> Expansion {
     if not is_overruled { findings.push(finding) }
   }
 
-  Expansion { tokens, findings, issues: reader.issues }
+  may_tell_of_return = sentences.any(may_time_a_plan)
+  Expansion { tokens, findings, issues: reader.issues, may_tell_of_return }
+}
+
+fn may_time_a_plan(sentence: Sentence) -> Bool {
+  sentence.as_written.any(token => token.kind.tells_when())
+    and (sentence.has(:word(:hedge)) or sentence.has(:unknown) or is_unsure(sentence))
 }
 
 fn sole_line_in(tokens: [Token]) -> Int? {
@@ -44,9 +57,7 @@ fn sentences_of(tokens: [Token], text: Str) -> List<Sentence> {
   var sentences = List<Sentence>(), start = 0
   for at, token in tokens {
     if token.kind is not :stop | :question and at + 1 < tokens.size { continue }
-    extent = Extent { start: tokens[start].extent.start, end: token.extent.end }
-    telling = tokens[start..=at].filter(it => it.kind != :word(:filler))
-    sentences.push(Sentence { tokens: telling, extent, text })
+    sentences.push(Sentence(tokens[start..=at], text))
     start = at + 1
   }
 

@@ -41,3 +41,14 @@ pub fn open_queries(desk: Desk) -> List<Query> {
 }
 
 pub fn asked(desk: Desk) -> List<Text> { open_queries(desk).map(query => query.question.title) }
+
+// Presses the first answer that has this label.
+pub fn answered(take desk: Desk, label: Str) -> Desk {
+  for query in open_queries(desk) {
+    answer = query.question.answers.first_where(it => it.label == label) else continue
+    for decision in answer.decisions { desk.decide(query.reading.message.key(), decision) }
+    return desk
+  }
+
+  panic("no such answer")
+}

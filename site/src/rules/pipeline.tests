@@ -7,7 +7,7 @@ fn load_after(pasted: Str) -> Load { run(desk_with(pasted)).work.total }
 
 fn written(row: Str) -> (Text, Bool) {
   storm = run(desk_with(row))
-  (stamp_text(storm.readings[0].written), storm.readings[0].is_timed)
+  (stamp_text(storm.readings[0].written), storm.readings[0].timing == :exact)
 }
 
 test "a text was written at the time that it starts with" {

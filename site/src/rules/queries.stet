@@ -9,9 +9,12 @@ import ./reading { Hold, Reading }
 import ./rejoin { Link, Message }
 import ./reports { Job, Report }
 import ./slips { likely_poles }
+import ./timing { Dating, Written, time_words_of }
 import ./tokens { Taught }
 import ./wording { place_of, places_of }
 import ./words { Extent }
+
+const when_title = "When was this written?"
 
 pub data Answer { label: Text, decisions: List<Decision> }
 
@@ -39,7 +42,13 @@ pub fn queries_for(storm: Storm, history: [Event]) -> List<Query> {
     }
 
     if doubts.get(reading.id) is some(reports) {
-      questions.push(ask_if_new(reading, reports, storm.lines))
+      // To say when it was written is also to say whether it's news.
+      if not reading.note.settled.has(when_title)
+          and edit questions.first_where(it => it.title == when_title) is some(question) {
+        question.jobs = reports.map(report => report.job)
+      } else {
+        questions.push(ask_if_new(reading, reports, storm.lines))
+      }
     }
 
     for title, alike in questions.group_by(question => question.title) {
@@ -83,7 +92,25 @@ fn ask_about_hold(reading: Reading, hold: Hold, strays: [Message]) -> List<Quest
 }
 
 pub fn questions_about(reading: Reading, lines: [Line]) -> List<Question> {
-  reading.expansion.issues.map(issue => ask_about(reading, issue, lines))
+  var questions = reading.expansion.issues.map(issue => ask_about(reading, issue, lines))
+  if reading.timing is :queried(choices) { questions.insert(0, ask_when(reading, choices)) }
+  questions
+}
+
+fn ask_when(reading: Reading, choices: [Written]) -> Question {
+  untimed = Written { minute: reading.message.arrived(), is_exact: false }
+  Question {
+    title: when_title,
+    detail: "Until that's known, it can open a new job, but closes and reopens nothing.",
+    answers: choices.map(written => date(stamp_text(written.minute), reading, written))
+      + [date("No time given", reading, untimed)],
+  }
+}
+
+// An answer that says when the text was written.
+fn date(label: Str, reading: Reading, written: Written) -> Answer {
+  time_words = time_words_of(reading.time_text, reading.expansion.tokens)
+  Answer { label, decisions: [:date(Dating { time_words, written })] }
 }
 
 fn ask_about(reading: Reading, issue: Issue, lines: [Line]) -> Question {
@@ -210,10 +237,7 @@ fn ask_if_new(reading: Reading, reports: [Report], lines: [Line]) -> Question {
       + "The repair stands for now.",
     jobs,
     answers: [
-      Answer {
-        label: "New damage",
-        decisions: [:reword("{stamp_text(reading.written)}H {reading.body.trim()}")],
-      },
+      date("New damage", reading, Written { minute: reading.written, is_exact: true }),
       Answer { label: "Old news", decisions: [:settle(title)] },
     ],
   }

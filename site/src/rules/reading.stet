@@ -1,12 +1,13 @@
 // Reads one rejoined message: its whole text, when it was written, and what it reports.
 import unicode
-import ./clock { clock_slack, day_of, minutes_a_day, read_stamp, stamp_text }
+import ./clock { day_of, read_stamp, stamp_text }
 import ./desk { Note }
 import ./expand { Expansion, expand }
-import ./inbox { latest_at }
 import ./lines { Line }
 import ./rejoin { Message }
-import ./reports { Report }
+import ./replay { replay }
+import ./reports { Job, Report }
+import ./timing { Timing, time_words_of, when_written }
 import ./tokens { Vocabulary }
 
 // Why none of a message counts. A `split_number` has the text with that number made whole.
@@ -16,11 +17,11 @@ pub data Reading {
   key id: Int,
   message: Message,
   note: Note,
-  // The text is the time that the crew wrote, if they did, and then the body.
+  // The text is the time that opens it, if one does, and then the body.
   time_text: Text,
   body: Text,
   written: Int,
-  is_timed: Bool,
+  timing: Timing,
   expansion: Expansion,
   hold: Hold?,
 }
@@ -28,18 +29,31 @@ pub data Reading {
 pub fn Reading.text(self) -> Text { @time_text + @body }
 
 pub fn Reading.written_text(self) -> Text {
-  if @is_timed { stamp_text(@written) } else { "by {stamp_text(@written)}" }
+  if @timing == :exact { stamp_text(@written) } else { "by {stamp_text(@written)}" }
 }
 
 pub fn Reading.reports(self) -> List<Report> {
   if @hold is not none { return [] }
-  @expansion.findings.map(finding => Report {
+  counted = @expansion.findings.filter(it => not it.is_repair or @timing is not :queried(_))
+  counted.map(finding => Report {
     job: finding.job,
     is_repair: finding.is_repair,
     written: @written,
-    is_timed: @is_timed,
+    is_timed: @timing == :exact,
     message_id: @id,
   })
+}
+
+pub proof fn a_text_closes_and_reopens_nothing_while_its_time_is_queried(
+  reading: Reading,
+  others: [Report],
+  all: [Report],
+  job: Job,
+) {
+  require reading.timing is :queried(_)
+  require all == others + reading.reports()
+  claim if replay(others).status(job) == :open { replay(all).status(job) == :open }
+  claim replay(all).status(job).is_repaired() == replay(others).status(job).is_repaired()
 }
 
 pub fn read_message(
@@ -50,7 +64,14 @@ pub fn read_message(
 ) -> Reading {
   (joined, seam) = join(message, vocabulary)
   text: Str = note.wording else joined
-  (written, is_timed, body) = when_written(text, message.arrived(), vocabulary)
+  arrived = message.arrived()
+  opening = read_stamp(text, day_of(arrived), allows_bare: not vocabulary.has_long_numbers)
+  body = opening?.rest else text
+  time_text = text.trim_suffix(body)
+  expansion = expand(body, lines, vocabulary)
+  is_dated = note.dating?.time_words == time_words_of(time_text, expansion.tokens)
+  dating = if is_dated { note.dating } else { none }
+  (written, timing) = when_written(opening, expansion, arrived, dating?.written)
   hold: Hold? = if note.is_set_aside {
     :set_aside
   } else if note.wording is not none {
@@ -64,12 +85,12 @@ pub fn read_message(
   Reading {
     id: message.id(),
     message,
-    note,
-    time_text: text.trim_suffix(body),
+    note: Note { ..note, dating },
+    time_text,
     body,
     written,
-    is_timed,
-    expansion: expand(body, lines, vocabulary),
+    timing,
+    expansion,
     hold,
   }
 }
@@ -98,28 +119,4 @@ fn join(message: Message, vocabulary: Vocabulary) -> (Text, Hold?) {
 fn last_word(text: Str) -> Text {
   words = unicode.split_where(text, c => not unicode.is_word_char(c))
   if words.last() is some(last) and text.ends_with(last) { last } else { "" }
-}
-
-// Returns when the text was written, whether that's certain, and the text without its time.
-fn when_written(text: Str, arrived: Int, vocabulary: Vocabulary) -> (Int, Bool, Text) {
-  // A time that isn't certain is still the latest that it can be, which the replay relies on.
-  claim result.0 <= arrived
-
-  stamp = read_stamp(text, day_of(arrived), allows_bare: not vocabulary.has_long_numbers)
-    else return (arrived, false, text)
-  as_given = moment_of(stamp.day, stamp.of_day, arrived)
-
-  // Either the crew's watch is fast, or the text is nearly a day old.
-  if as_given > arrived { return (arrived, false, stamp.rest) }
-
-  as_afternoon = moment_of(stamp.day, stamp.of_day + minutes_a_day / 2, arrived)
-  if stamp.may_be_pm and as_given < as_afternoon <= arrived + clock_slack {
-    return (min(as_afternoon, arrived), false, stamp.rest)
-  }
-
-  (as_given, true, stamp.rest)
-}
-
-fn moment_of(day: Int?, of_day: Int, arrived: Int) -> Int {
-  day.map(it => it * minutes_a_day + of_day) else latest_at(of_day, arrived + clock_slack)
 }

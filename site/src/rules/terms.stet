@@ -13,8 +13,16 @@ pub data Place { extent: Extent, from: End, to: End, is_called_pole: Bool, line:
 pub type Sense = place(Place) | part(Meaning) | state(Meaning) | line(Int)
 pub data Term { sense: Sense, extent: Extent, follows_comma: Bool }
 
-// The tokens of one sentence, without those that mean nothing. `text` is the whole message.
-pub data Sentence { tokens: List<Token>, extent: Extent, text: Str }
+// `tokens` are just those that bear on what the sentence reports. `text` is the whole message.
+pub data Sentence { as_written: [Token], tokens: List<Token>, extent: Extent, text: Str }
+
+pub fn Sentence.new(as_written: [Token], text: Str) -> Sentence {
+  require not as_written.is_empty()
+
+  (first, last) = (as_written[0], as_written[as_written.size - 1])
+  tokens = as_written.filter(it => it.kind != :word(:filler) and not it.kind.tells_when())
+  Sentence { as_written, tokens, extent: Extent { ..first.extent, end: last.extent.end }, text }
+}
 
 fn Sentence.kind(self, at: Int) -> Kind { @tokens.get(at)?.kind else :stop }
 

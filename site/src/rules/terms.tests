@@ -4,9 +4,9 @@ import ./tokens { Vocabulary }
 // Writes a place as "line/from-to".
 fn read(text: Str) -> Text {
   lines = read_pole_list("Bato: 1-9\nSM: 1-9").lines
-  tokens = Vocabulary(lines, []).tokens_of(text).filter(token => token.kind != :word(:filler))
+  tokens = Vocabulary(lines, []).tokens_of(text)
   var current: Int? = none
-  sentence = Sentence { tokens, extent: Extent { start: 0, end: text.size }, text }
+  sentence = Sentence(tokens, text)
   put_on_lines(sentence.terms(), edit current)
     .map(term => match term.sense {
       :place(place) => "{place.line else -1}/{place.from.label}-{place.to.label}"

@@ -1,6 +1,5 @@
-import ./clock { stamp_text }
 import ./desk { Desk }
-import ./helpers { asked, desk_after, five_down, five_up, poles_down }
+import ./helpers { answered, asked, desk_after, five_down, five_up, open_queries, poles_down }
 import ./pipeline { run }
 
 fn written(desk: Desk) -> Text {
@@ -75,4 +74,55 @@ test "a time that's in doubt is asked about, and meanwhile only new jobs open" (
   desk = desk_after(if is_repair { five_down } else { five_up }, "{text}. bato 9 tumba")
   expect asked(desk).has(when_asked)
   expect poles_down(desk) == if is_repair { [5, 9] } else { [9] }
+}
+
+fn offered(desk: Desk) -> List<Text> { open_queries(desk)[0].question.answers.map(it => it.label) }
+
+test "the clerk chooses between two times" {
+  desk = desk_after(five_up, "1450H bato 9 tumba. 0800H bato 5 tumba")
+  expect (poles_down(desk), asked(desk)) == ([9], [when_asked])
+  expect offered(desk) == ["Jan 8 14:50", "Jan 8 08:00", "No time given"]
+  (late, early) = (answered(desk, "Jan 8 14:50"), answered(desk, "Jan 8 08:00"))
+  expect (poles_down(late), asked(late)) == ([5, 9], [])
+  expect (poles_down(early), asked(early)) == ([9], [])
+
+  untimed = answered(desk, "No time given")
+  expect (poles_down(untimed), asked(untimed)) == ([9], ["Is this new damage, or old news?"])
+  expect poles_down(answered(untimed, "New damage")) == [5, 9]
+}
+
+test "a time may be when the crew will be back, unless it opens the text" {
+  desk = desk_after(five_down, "bato 5 naitayo na. bukas kami 0800H")
+  expect (poles_down(desk), asked(desk)) == ([5], [when_asked])
+  untimed = answered(desk, "No time given")
+  expect (written(untimed), poles_down(untimed), asked(untimed)) == ("by Jan 8 15:00", [], [])
+
+  opened = desk_after(five_down, "{each("1400H", "(1400H)")} bukas kami. bato 5 naitayo na")
+  expect (poles_down(opened), asked(opened)) == ([], [])
+}
+
+test "one time that's written twice, or a plan in another sentence, leaves no doubt" {
+  desk = desk_after(five_down, each("1400H bato 5 ok 2 pm", "bato 5 ok 1400H. bukas kami"))
+  expect (written(desk), asked(desk)) == ("Jan 8 14:00", [])
+}
+
+test "a time that isn't trusted reopens a repair only if the clerk says so" {
+  desk = desk_after(five_up, "bato 5 tumba {each("2:30", "1505H")}")
+  expect (poles_down(desk), asked(desk)) == ([], ["Is this new damage, or old news?"])
+  news = answered(desk, "New damage")
+  expect (poles_down(news), asked(news)) == ([5], [])
+}
+
+test "the clerk's answer outlasts a correction, unless that changes the times" {
+  var desk = answered(desk_after(five_up, "1450H bato 55 tumba 0800H"), "Jan 8 14:50")
+  desk = answered(desk, "It's 5")
+  expect (poles_down(desk), asked(desk)) == ([5], [])
+  desk.decide("1", :reword("1050H bato 5 tumba 0800H"))
+  expect (poles_down(desk), asked(desk)) == ([], [when_asked])
+}
+
+test "dismissing the query doesn't let the text close or reopen anything" {
+  var desk = desk_after("{five_up}\n12:10 Ben: bato 6 tumba", "1450H bato 5 tumba. 6 ok 1400H")
+  desk.decide("2", :settle(when_asked))
+  expect (poles_down(desk), asked(desk)) == ([6], ["Is this new damage, or old news?"])
 }

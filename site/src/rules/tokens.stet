@@ -1,14 +1,27 @@
 // The start of the second stage. It looks up what each word of a message stands for.
 import json { Json }
-import ./clock { read_stamp }
+import ./clock { read_time }
 import ./lines { Line }
 import ./pole_list { names_of }
 import ./pole_numbers { PoleNumber, pole_label }
 import ./shorthand { Meaning }
 import ./words { Extent, Word, phrase_key, words_of }
 
-pub type Kind = word(Meaning) | line(Int) | pole(Text) | comma | dash | stop | question | unknown
-pub data Token { kind: Kind, extent: Extent }
+pub type Kind =
+  | word(Meaning)
+  | line(Int)
+  | pole(Text)
+  | time(of_day: Int, may_be_pm: Bool)
+  | comma
+  | dash
+  | stop
+  | question
+  | unknown
+
+pub fn Kind.tells_when(self) -> Bool { self is :time(_, _) }
+
+// `key` has the keys of the token's words, with spaces between them.
+pub data Token { kind: Kind, key: Text, extent: Extent }
 
 // A word that the clerk has explained.
 pub data Taught { key word: Text, meaning: Meaning }
@@ -62,9 +75,10 @@ pub fn Vocabulary.tokens_of(self, text: Str) -> List<Token> {
   words = words_of(text).flat_map(word => @pull_apart(word, text))
   var tokens = List<Token>(), at = 0
   while at < words.size {
-    (kind, size) = @longest_phrase(words[at..]) else (@kind_of(words[at].key), 1)
+    (kind, size) =
+      @longest_phrase(words[at..]) else @time_at(words[at..]) else (@kind_of(words[at].key), 1)
     extent = Extent { start: words[at].extent.start, end: words[at + size - 1].extent.end }
-    tokens.push(Token { kind, extent })
+    tokens.push(Token { kind, key: key_of(words[at..at + size]), extent })
     at += size
   }
 
@@ -79,6 +93,20 @@ fn Vocabulary.longest_phrase(self, words: [Word]) -> (Kind, Int)? {
   none
 }
 
+// Reads "1400H" or "2 pm", unless that's a listed pole, or a pole and then a line's name.
+fn Vocabulary.time_at(self, words: [Word]) -> (Kind, Int)? {
+  if not words[0].key[0].is_digit() { return none }
+  for size in reverse 1..=min(2, words.size) {
+    key = key_of(words[..size])
+    if @is_listed(key) or @phrases.get(words[size - 1].key) is some(:line(_)) { continue }
+    if read_time(key, allows_bare: false) is some(stamp) and stamp.rest.is_empty() {
+      return (:time(stamp.of_day, stamp.may_be_pm), size)
+    }
+  }
+
+  none
+}
+
 fn Vocabulary.kind_of(self, key: Str) -> Kind {
   match key {
     "," => :comma
@@ -86,9 +114,6 @@ fn Vocabulary.kind_of(self, key: Str) -> Kind {
     "." | ";" | "!" => :stop
     "?" => :question
     "/" | "&" | "+" => :word(:also)
-    // A time in the middle of a text could be anything, such as when the crew will be back.
-    _ if not @is_listed(key) and read_stamp(key, 0, allows_bare: false) is not none =>
-      :word(:filler)
     else => pole_label(key).map(label => Kind.pole(label)) else :unknown
   }
 }

@@ -21,7 +21,8 @@ test "a number is pulled off the word that it's stuck to" {
 }
 
 test "a time isn't a pole" {
-  expect kinds(each("1500H", "3pm", "9:30")) == [:word(:filler)]
+  expect kinds(each("1500H", "3pm", "9:30", "2 pm", "1500 hrs")) is [:time(_, _)]
+  expect kinds("0930") == [:pole("930")]
 }
 
 test "a word is unknown until it's taught" {

@@ -10,15 +10,13 @@ pub view Glossed(reading: Reading) {
     if not reading.time_text.is_empty() {
       <span class="token">
         <span class="typed">{reading.time_text}</span>
-        <small>
-          if reading.is_timed { "written" } else { "unsure" }
-        </small>
+        <small>{time_gloss(reading)}</small>
       </span>
     }
     for i, token in reading.expansion.tokens key i {
       <span class="token {class_of(token.kind)}">
         <span class="typed">{token.extent.of(reading.body)}</span>
-        if gloss_of(token.kind) is some(gloss) { <small>{gloss}</small> }
+        if gloss_of(token.kind, reading) is some(gloss) { <small>{gloss}</small> }
       </span>
     }
   </p>
@@ -34,8 +32,20 @@ pub view Findings(reading: Reading) {
   </ul>
 }
 
-fn gloss_of(kind: Kind) -> Text? {
+// If the clerk had to say when it was written, that may not be the crew's time.
+fn time_gloss(reading: Reading) -> Text {
+  if reading.timing != :exact {
+    "unsure"
+  } else if reading.note.dating is none {
+    "written"
+  } else {
+    "time"
+  }
+}
+
+fn gloss_of(kind: Kind, reading: Reading) -> Text? {
   match kind {
+    _ if kind.tells_when() => time_gloss(reading)
     :word(meaning) if meaning != :filler => "{meaning.gloss}"
     :line(line) => state.storm.lines.get(line)?.name
     :unknown => "?"

@@ -23,8 +23,8 @@ view Form(reading: Reading) {
   var typed = reading.text()
   live wording = @typed.replace("\n", " ")
   live vocabulary = Vocabulary(state.storm.lines, state.entered.taught)
-  live preview =
-    read_message(reading.message, Note { wording: @wording }, state.storm.lines, @vocabulary)
+  live note = Note { wording: @wording, dating: reading.note.dating }
+  live preview = read_message(reading.message, @note, state.storm.lines, @vocabulary)
   live piece_ids = reading.message.pieces.map(piece => piece.id)
   live is_altered =
     reading.note != Note {} or state.entered.links.any(link => @piece_ids.has(link.one))

@@ -108,6 +108,12 @@ fn remarks_on(reading: Reading, events: [Event]) -> List<Text> {
   delay = reading.message.arrived() - reading.written
   if delay >= usual_delay { remarks.push("{delay_text(delay)} late") }
   if reading.note.wording is not none { remarks.push("corrected") }
+  if reading.timing is :queried(_) {
+    remarks.push("time in doubt")
+  } else if reading.note.dating is not none {
+    remarks.push("time set by hand")
+  }
+
   if not reading.note.settled.is_empty() { remarks.push("query closed") }
   if reading.hold is some(hold) {
     remarks.push(if hold is :set_aside { "set aside" } else { "held" })
