@@ -126,3 +126,9 @@ test "dismissing the query doesn't let the text close or reopen anything" {
   desk.decide("2", :settle(when_asked))
   expect (poles_down(desk), asked(desk)) == ([6], ["Is this new damage, or old news?"])
 }
+
+test "yesterday's news doesn't reopen today's repair" {
+  text = each("2pm kahapon bato 5 tumba", "1400H Jan 7 bato 5 tumba", "bato 5 tumba kahapon 2 pm")
+  desk = desk_after(five_up, text)
+  expect (poles_down(desk), written(desk), asked(desk)) == ([], "Jan 7 14:00", [])
+}
