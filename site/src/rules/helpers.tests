@@ -6,6 +6,7 @@ import ./pipeline { run }
 import ./queries { Query, queries_for }
 import ./replay { Status }
 import ./reports { Job }
+import ./tokens { Taught }
 
 // This is 2027-01-08 at 23:59.
 pub const tonight = 20_827 * minutes_a_day - 1
@@ -51,4 +52,10 @@ pub fn answered(take desk: Desk, label: Str) -> Desk {
   }
 
   panic("no such answer")
+}
+
+// The desk of a clerk who once said "Always ignore it" of each of these words.
+pub fn ignoring(take desk: Desk, words: Str) -> Desk {
+  for word in words.words() { desk.teach(Taught { word, meaning: :filler }) }
+  desk
 }

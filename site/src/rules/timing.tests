@@ -1,5 +1,7 @@
 import ./desk { Desk }
-import ./helpers { answered, asked, desk_after, five_down, five_up, open_queries, poles_down }
+import ./helpers {
+  answered, asked, desk_after, five_down, five_up, ignoring, open_queries, poles_down,
+}
 import ./pipeline { run }
 
 fn written(desk: Desk) -> Text {
@@ -131,4 +133,59 @@ test "yesterday's news doesn't reopen today's repair" {
   text = each("2pm kahapon bato 5 tumba", "1400H Jan 7 bato 5 tumba", "bato 5 tumba kahapon 2 pm")
   desk = desk_after(five_up, text)
   expect (poles_down(desk), written(desk), asked(desk)) == ([], "Jan 7 14:00", [])
+}
+
+table Yesterday | spelling: Str {
+  filipino      | "kahapon"
+  shortened     | "khapon"
+  english       | "Yesterday"
+  month_first   | "Jan 7"
+  in_full       | "january 7"
+  dotted        | "Jan. 7"
+  dashed        | "Jan-7"
+  day_first     | "7 Jan"
+  stuck         | "Jan7"
+  ordinal       | "Jan 7th"
+}
+
+// A text that was written the day before it arrived, and says so.
+data Stale { day: Yesterday, hour: Hour, style: Style, gap: Gap, is_repair: Bool, is_ignored: Bool }
+
+// Pastes the text after a report from today that says the opposite.
+fn Stale.desk(self, text: Str) -> Desk {
+  desk = desk_after(if @is_repair { five_down } else { five_up }, text)
+  if @is_ignored {
+    ignoring(desk, "kahapon khapon yesterday jan january am pm hrs")
+  } else {
+    desk
+  }
+}
+
+test "a day belongs to the time beside it, so old news changes nothing" (
+  stale: Stale,
+  is_day_first: Bool,
+) {
+  (day, time) = (stale.day.spelling, stale.style.spell(stale.hour))
+  when = if is_day_first { "{day} {time}" } else { "{time} {day}" }
+  desk = stale.desk(report_with(when, stale.gap, stale.is_repair))
+  expect poles_down(desk) == if stale.is_repair { [5] } else { [] }
+  expect (written(desk), asked(desk)) == ("Jan 7 {stale.hour.zero_pad(2)}:00", [])
+}
+
+test "a day with no time beside it is asked about, and meanwhile changes nothing" (
+  stale: Stale,
+  has_time: Bool,
+) {
+  time = if has_time { stale.style.spell(stale.hour) } else { "" }
+
+  // "Poste 7 Jan 5" would be pole 7, on January 5.
+  report = report_with(stale.day.spelling, stale.gap, stale.is_repair).replace("Jan 5", "Jan p5")
+  desk = stale.desk("{time} po {report}")
+  expect asked(desk) == [when_asked]
+  dated =
+    answered(desk, if has_time { "Jan 7 {stale.hour.zero_pad(2)}:00" } else { "By Jan 7 23:59" })
+  expect asked(dated).is_empty()
+  for it in [desk, dated] {
+    expect poles_down(it) == if stale.is_repair { [5] } else { [] }
+  }
 }
