@@ -44,9 +44,11 @@ fn next_word(text: Str) -> (Text, Str) {
   (word.trim_end_chars(ascii_set(".:")).lower_ascii(), trimmed.trim_prefix(word))
 }
 
-fn read_day(text: Str, today: Int) -> (Int, Str)? {
+pub fn is_yesterday(word: Str) -> Bool { word.lower_ascii() is "kahapon" | "khapon" | "yesterday" }
+
+pub fn read_day(text: Str, today: Int) -> (Int, Str)? {
   (first, rest) = next_word(text)
-  if first is "kahapon" | "khapon" | "yesterday" { return (today - 1, rest) }
+  if is_yesterday(first) { return (today - 1, rest) }
   if read_numeric_day(first, today) is some(day) { return (day, rest) }
 
   (second, after) = next_word(rest)

@@ -5,7 +5,7 @@ import ./lines { Line }
 import ./locate { Found, locate }
 import ./reports { Fault, Job }
 import ./terms { Sentence, put_on_lines }
-import ./tokens { Token, Vocabulary }
+import ./tokens { Token }
 
 pub data Finding { job: Job, is_repair: Bool }
 
@@ -25,8 +25,7 @@ type Reader {
   issues: List<Issue> = [],
 }
 
-pub fn expand(text: Str, lines: [Line], vocabulary: Vocabulary) -> Expansion {
-  tokens = vocabulary.tokens_of(text)
+pub fn expand(text: Str, take tokens: List<Token>, lines: [Line]) -> Expansion {
   var reader = Reader { lines }
   sentences = sentences_of(tokens, text)
   for sentence in sentences { reader.read(sentence) }

@@ -1,10 +1,13 @@
 import ./pole_list { read_pole_list }
+import ./tokens { Vocabulary }
 
 fn three_lines() -> List<Line> {
   read_pole_list("Bato: 1-4, 4A, 5-9\nSM: 12-1\nBaras: 101-105").lines
 }
 
-fn expanded(text: Str) -> Expansion { expand(text, three_lines(), Vocabulary(three_lines(), [])) }
+fn expanded(text: Str) -> Expansion {
+  expand(text, Vocabulary(three_lines(), []).tokens_of(text), three_lines())
+}
 
 fn found(text: Str) -> Text {
   lines = three_lines()

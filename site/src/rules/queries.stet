@@ -98,12 +98,14 @@ pub fn questions_about(reading: Reading, lines: [Line]) -> List<Question> {
 }
 
 fn ask_when(reading: Reading, choices: [Written]) -> Question {
+  times = choices.map(
+    it => date("{if it.is_exact { "" } else { "By " }}{stamp_text(it.minute)}", reading, it)
+  )
   untimed = Written { minute: reading.message.arrived(), is_exact: false }
   Question {
     title: when_title,
     detail: "Until that's known, it can open a new job, but closes and reopens nothing.",
-    answers: choices.map(written => date(stamp_text(written.minute), reading, written))
-      + [date("No time given", reading, untimed)],
+    answers: times + [date("No time given", reading, untimed)],
   }
 }
 

@@ -1,13 +1,14 @@
 // Reads one rejoined message: its whole text, when it was written, and what it reports.
 import unicode
-import ./clock { day_of, read_stamp, stamp_text }
+import ./clock { day_of, is_yesterday, read_stamp, stamp_text }
+import ./days { mark_days }
 import ./desk { Note }
 import ./expand { Expansion, expand }
 import ./lines { Line }
 import ./rejoin { Message }
 import ./replay { replay }
 import ./reports { Job, Report }
-import ./timing { Timing, time_words_of, when_written }
+import ./timing { Timing, clues_in, time_words_of, when_written }
 import ./tokens { Vocabulary }
 
 // Why none of a message counts. A `split_number` has the text with that number made whole.
@@ -68,10 +69,12 @@ pub fn read_message(
   opening = read_stamp(text, day_of(arrived), allows_bare: not vocabulary.has_long_numbers)
   body = opening?.rest else text
   time_text = text.trim_suffix(body)
-  expansion = expand(body, lines, vocabulary)
+  tokens = mark_days(vocabulary.tokens_of(body), day_of(arrived), vocabulary, opening is not none)
+  expansion = expand(body, tokens, lines)
   is_dated = note.dating?.time_words == time_words_of(time_text, expansion.tokens)
   dating = if is_dated { note.dating } else { none }
-  (written, timing) = when_written(opening, expansion, arrived, dating?.written)
+  clues = clues_in(opening, time_text, expansion)
+  (written, timing) = when_written(clues, arrived, dating?.written)
   hold: Hold? = if note.is_set_aside {
     :set_aside
   } else if note.wording is not none {
@@ -104,7 +107,7 @@ fn join(message: Message, vocabulary: Vocabulary) -> (Text, Hold?) {
     whole = "{before}{after}"
     touches = not before.is_empty() and not after.is_empty()
     is_cut_word = touches
-      and vocabulary.knows(whole)
+      and (vocabulary.knows(whole) or is_yesterday(whole))
       and not (vocabulary.knows(before) and vocabulary.knows(after))
     is_cut_pole = touches and before.bytes.any(c => c.is_digit()) and vocabulary.is_listed(whole)
     gap = if spaced.is_empty() or is_cut_word { "" } else { " " }

@@ -1,7 +1,7 @@
 // Boils a sentence down to the places, parts and states that it names.
 import ./issues { Issue }
 import ./shorthand { Meaning, Role }
-import ./tokens { Kind, Token }
+import ./tokens { Kind, Token, extent_of, kind_at }
 import ./words { Extent, phrase_key }
 
 pub data End { label: Text, extent: Extent }
@@ -17,14 +17,11 @@ pub data Term { sense: Sense, extent: Extent, follows_comma: Bool }
 pub data Sentence { as_written: [Token], tokens: List<Token>, extent: Extent, text: Str }
 
 pub fn Sentence.new(as_written: [Token], text: Str) -> Sentence {
-  require not as_written.is_empty()
-
-  (first, last) = (as_written[0], as_written[as_written.size - 1])
   tokens = as_written.filter(it => it.kind != :word(:filler) and not it.kind.tells_when())
-  Sentence { as_written, tokens, extent: Extent { ..first.extent, end: last.extent.end }, text }
+  Sentence { as_written, tokens, extent: extent_of(as_written), text }
 }
 
-fn Sentence.kind(self, at: Int) -> Kind { @tokens.get(at)?.kind else :stop }
+fn Sentence.kind(self, at: Int) -> Kind { kind_at(@tokens, at) }
 
 pub fn Sentence.has(self, kind: Kind) -> Bool { @tokens.any(token => token.kind == kind) }
 

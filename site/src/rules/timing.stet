@@ -1,9 +1,9 @@
-// Works out when a text was written, from the times in it.
+// Works out when a text was written, from the times and days in it.
 import json { Json }
 import ./clock { Stamp, clock_slack, minutes_a_day }
 import ./expand { Expansion }
 import ./inbox { latest_at }
-import ./tokens { Token }
+import ./tokens { Kind, Token }
 
 // If it isn't exact, `minute` is the latest that the text can have been written.
 pub data Written { minute: Int, is_exact: Bool }
@@ -22,42 +22,88 @@ pub fn time_words_of(time_text: Str, tokens: [Token]) -> Text {
   "{time_text} {later.join(" ")}".trim()
 }
 
-// `opening` is the time that came before the text's body, and `expansion` is of that body.
-pub fn when_written(
-  opening: Stamp?,
-  expansion: Expansion,
-  arrived: Int,
-  answer: Written?,
-) -> (Int, Timing) {
+// A text's times, each with the day that's beside it, and the days that are beside none.
+pub type Clues { stamps: List<Stamp>, stray_days: List<Int>, may_be_of_return: Bool }
+
+// `opening` was read from `time_text`, and `expansion` is of the rest of the text.
+pub fn clues_in(opening: Stamp?, time_text: Str, expansion: Expansion) -> Clues {
+  var kinds = List<Kind>()
+  if opening is some(stamp) {
+    if stamp.day is some(day) { kinds.push(:day(day)) }
+    kinds.push(:time(stamp.of_day, stamp.may_be_pm))
+    if time_text.ends_with(".") { kinds.push(:stop) }
+  }
+
+  kinds.append(expansion.tokens.map(token => token.kind).filter(kind => kind is not :comma | :dash))
+
+  var stamps = List<Stamp>(), stray_days = List<Int>()
+  for at, kind in kinds {
+    if not kind.tells_when() { continue }
+    beside = [kinds.get(at - 1) else :stop, kinds.get(at + 1) else :stop]
+    match kind {
+      :time(of_day, may_be_pm) => {
+        stamp = Stamp { of_day, may_be_pm, rest: "" }
+        days = beside.filter_map(it => if it is :day(day) { some(day) } else { none })
+        if days.is_empty() { stamps.push(stamp) }
+        for day in days { stamps.push(Stamp { ..stamp, day }) }
+      }
+      :day(day) if beside.all(it => it is not :time(_, _)) => stray_days.push(day)
+      :maybe_day(day) => stray_days.push(day)
+      else => continue
+    }
+  }
+
+  may_be_of_return = expansion.may_tell_of_return and not kinds[0].tells_when()
+  Clues { stamps, stray_days, may_be_of_return }
+}
+
+pub fn when_written(clues: Clues, arrived: Int, answer: Written?) -> (Int, Timing) {
   // A time that isn't certain is still the latest that it can be, which the replay relies on.
   claim result.0 <= arrived
 
-  stamps = stamps_in(opening, expansion.tokens)
-  times = stamps.map(stamp => written_at(stamp, arrived))
-  own = times.first() else Written { minute: arrived, is_exact: false }
-  opens_text = opening is not none or (expansion.tokens.first()?.kind.tells_when() else false)
-  is_in_doubt = times.any(time => time != own) or (expansion.may_tell_of_return and not opens_text)
-  if answer is some(written) and (is_in_doubt or not own.is_exact) {
-    return written.by_arrival(arrived)
+  // Unless the clerk is asked, or has been, no day is left over and each time is the one used.
+  claim if answer is none and result.1 is not :queried(_) {
+    clues.stray_days.is_empty() and not clues.may_be_of_return and every stamp in clues.stamps {
+      written_at(stamp, arrived) is some(written) and result.0 == min(written.minute, arrived)
+    }
   }
 
-  if not is_in_doubt { return own.by_arrival(arrived) }
-  minutes = stamps.flat_map(stamp => minutes_of(stamp, arrived)).group_by(minute => minute).keys()
-  (arrived, :queried(minutes.map(minute => Written { minute, is_exact: true })))
-}
-
-fn Written.by_arrival(self, arrived: Int) -> (Int, Timing) {
-  (min(@minute, arrived), if @is_exact and @minute <= arrived { :exact } else { :latest })
-}
-
-fn stamps_in(opening: Stamp?, tokens: [Token]) -> List<Stamp> {
-  var stamps = List<Stamp>()
-  if opening is some(stamp) { stamps.push(stamp) }
-  for token in tokens {
-    if token.kind is :time(of_day, may_be_pm) { stamps.push(Stamp { of_day, may_be_pm, rest: "" }) }
+  written = match (clues.only_time(arrived), answer) {
+    (some(own), _) if own.is_exact => own
+    (_, some(given)) => given
+    (some(own), none) => own
+    (none, none) => return (arrived, :queried(clues.choices(arrived)))
   }
 
-  stamps
+  is_exact = written.is_exact and written.minute <= arrived
+  (min(written.minute, arrived), if is_exact { :exact } else { :latest })
+}
+
+// This is none if the clerk has to be asked.
+fn Clues.only_time(self, arrived: Int) -> Written? {
+  if @may_be_of_return or not @stray_days.is_empty() { return none }
+  if @stamps.is_empty() { return Written { minute: arrived, is_exact: false } }
+  first = written_at(@stamps[0], arrived)
+  if @stamps.all(stamp => written_at(stamp, arrived) == first) { first } else { none }
+}
+
+fn Clues.choices(self, arrived: Int) -> List<Written> {
+  var choices = List<Written>()
+  for stamp in @stamps {
+    for possible in @stray_days.map(day => Stamp { ..stamp, day }) + [stamp] {
+      for minute in minutes_of(possible, arrived) {
+        choices.push(Written { minute, is_exact: true })
+      }
+    }
+  }
+
+  // With only a day to go by, the text was written by the end of it.
+  for day in @stray_days {
+    minute = (day + 1) * minutes_a_day - 1
+    if @stamps.is_empty() and minute < arrived { choices.push(Written { minute, is_exact: false }) }
+  }
+
+  choices.group_by(choice => choice).keys()
 }
 
 // The minutes that a stamp can mean, earliest first. "2:30" may be either morning or afternoon.
@@ -72,9 +118,10 @@ fn minutes_of(stamp: Stamp, arrived: Int) -> List<Int> {
 }
 
 // A time just after the text arrived isn't trusted. Either the crew's watch is fast, or the text is
-// nearly a day old. Nor is one that has to be taken for the afternoon.
-fn written_at(stamp: Stamp, arrived: Int) -> Written {
-  minute = minutes_of(stamp, arrived).max() else return Written { minute: arrived, is_exact: false }
+// nearly a day old. Nor is one that has to be taken for the afternoon. This is none for a date
+// that was yet to come.
+fn written_at(stamp: Stamp, arrived: Int) -> Written? {
+  minute = try minutes_of(stamp, arrived).max()
   Written {
     minute,
     is_exact: minute <= arrived and minute.floor_mod(minutes_a_day) == stamp.of_day,

@@ -1,6 +1,6 @@
 import ./desk { Desk }
 import ./helpers {
-  answered, asked, desk_after, five_down, five_up, ignoring, open_queries, poles_down,
+  answered, asked, desk_after, desk_with, five_down, five_up, ignoring, open_queries, poles_down,
 }
 import ./pipeline { run }
 
@@ -33,6 +33,7 @@ fn Style.spell(self, hour: Hour) -> Text {
   match self {
     :military => "{hour.zero_pad(2)}00H"
     :spaced_military => "{hour.zero_pad(2)}00 hrs"
+    :colon if hour is 10 | 11 => "{hour}:00am"
     :colon => "{hour.zero_pad(2)}:00"
     :half => "{of_half}{half}"
     :spaced_half => "{of_half} {half}"
@@ -188,4 +189,57 @@ test "a day with no time beside it is asked about, and meanwhile changes nothing
   for it in [desk, dated] {
     expect poles_down(it) == if stale.is_repair { [5] } else { [] }
   }
+}
+
+test "a comma leaves a day beside its time, and a full stop or a word doesn't" {
+  beside = desk_after(five_up, each("bato 5 tumba Jan 7, 2pm", "1400, kahapon bato 5 tumba"))
+  expect (written(beside), asked(beside)) == ("Jan 7 14:00", [])
+  apart = desk_after(five_up, each("1400H. kahapon bato 5 tumba", "bato 5 tumba kahapon ng 2pm"))
+  expect (poles_down(apart), asked(apart)) == ([], [when_asked])
+  expect offered(apart) == ["Jan 7 14:00", "Jan 8 14:00", "No time given"]
+}
+
+test "a time that has two days, or a day that's yet to come, is asked about" {
+  torn = desk_after(five_down, "Jan 8 1400H kahapon bato 5 ok")
+  expect (poles_down(torn), offered(torn)) == ([5], ["Jan 8 14:00", "Jan 7 14:00", "No time given"])
+  early = desk_after(five_down, each("Jan 9 0930 bato 5 ok", "bato 5 ok 1600H Jan 8"))
+  expect (poles_down(early), offered(early)) == ([5], ["No time given"])
+}
+
+test "yesterday's 10:00 may be the evening, so it's only the latest that a text can be" {
+  desk = desk_after(five_up, each("kahapon 10:00 bato 5 tumba", "10:00 Jan 7 bato 5 tumba"))
+  expect (poles_down(desk), written(desk), asked(desk)) == ([], "by Jan 7 22:00", [])
+}
+
+test "a day still counts if the phone cut it in two" {
+  desk = desk_after("{five_up}\nJan 8 15:00 Ana: 1/2 2pm kaha", "2/2 pon bato 5 tumba")
+  expect (written(desk), asked(desk)) == ("Jan 7 14:00", [])
+}
+
+test "poles aren't taken for a date" {
+  (text, poles) = each(
+    ("1400H may 5 tumba sa bato", [5].list()),
+    ("bato 1400H 5 may sira poste", [5].list()),
+    ("tumba bato 1/7 1400H", [1, 7].list()),
+    ("1400H 5/6 tumba sa bato", [5, 6].list()),
+    ("1400H tumba bato 5 Jun", [5].list()),
+    ("1400H dec 20 tumba", [20].list()),
+  )
+  desk = Desk { ..ignoring(desk_after("", text), "jun"), pole_list: "Bato (DEC): 1-20" }
+  expect (written(desk), poles_down(desk), asked(desk)) == ("Jan 8 14:00", poles, [])
+}
+
+test "figures beside a time that may be a recent date are asked about" {
+  desk = desk_after(five_up, "1400H {each("1/7", "1/7/27")} bato 5 tumba")
+  expect (poles_down(desk), offered(desk)) == ([], ["Jan 7 14:00", "Jan 8 14:00", "No time given"])
+}
+
+fn in_may(text: Str) -> Desk { desk_with("May 8 15:00 Ana: {text}") }
+
+test "in May, the word may can be the month" {
+  dated =
+    in_may(each("1400H May 7 bato 5 tumba", "bato 5 tumba 7 May 2pm", "bato 5 tumba May 7, 2pm"))
+  expect (written(dated), asked(dated)) == ("May 7 14:00", [])
+  expect asked(in_may("1400H may 2 xarm bali sa bato 5")) == [when_asked]
+  expect asked(in_may("1400H bato 5 may sira xarm")).is_empty()
 }

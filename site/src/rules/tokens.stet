@@ -12,16 +12,41 @@ pub type Kind =
   | line(Int)
   | pole(Text)
   | time(of_day: Int, may_be_pm: Bool)
+  | day(Int)
+  | maybe_day(Int)
   | comma
   | dash
   | stop
   | question
   | unknown
 
-pub fn Kind.tells_when(self) -> Bool { self is :time(_, _) }
+pub fn Kind.tells_when(self) -> Bool { self is :time(_, _) | :day(_) | :maybe_day(_) }
 
 // `key` has the keys of the token's words, with spaces between them.
 pub data Token { kind: Kind, key: Text, extent: Extent }
+
+pub fn kind_at(tokens: [Token], at: Int) -> Kind { tokens.get(at)?.kind else :stop }
+
+// Makes one token of each run that `run_at` finds, which gives the run's kind and its size.
+pub fn merge_runs(tokens: [Token], run_at: fn(Int) -> (Kind, Int)?) -> List<Token> {
+  var merged = List<Token>(), next = 0
+  for at, token in tokens {
+    if at < next { continue }
+    if run_at(at) is some((kind, size)) {
+      next = at + size
+      key = tokens[at..next].map(it => it.key).join(" ")
+      merged.push(Token { kind, key, extent: extent_of(tokens[at..next]) })
+    } else {
+      merged.push(token)
+    }
+  }
+
+  merged
+}
+
+pub fn extent_of(tokens: [Token]) -> Extent {
+  Extent { start: tokens[0].extent.start, end: tokens[tokens.size - 1].extent.end }
+}
 
 // A word that the clerk has explained.
 pub data Taught { key word: Text, meaning: Meaning }

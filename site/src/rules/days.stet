@@ -1,0 +1,106 @@
+// Finds the days that a text names, so that "Jan 7" isn't taken for a strange word and a pole. It
+// goes by spelling, since a clerk may once have told the page to ignore "kahapon".
+import ./clock { is_yesterday, read_day }
+import ./pole_numbers { PoleNumber }
+import ./tokens { Kind, Token, Vocabulary, kind_at, merge_runs }
+
+// "May" is also "there is", Jun is a name, and 1/7 may be two poles. So those are a day only if
+// it's at most this many days before the text arrived.
+const recent_days = 30
+
+// `today` is when the text arrived, and `has_opening` says that a time came before these tokens.
+pub fn mark_days(
+  tokens: [Token],
+  today: Int,
+  vocabulary: Vocabulary,
+  has_opening: Bool,
+) -> List<Token> {
+  keys = tokens.map(token => if is_name(token, vocabulary) { "" } else { token.key })
+  search = Search { tokens, keys, today, has_opening }
+  merge_runs(tokens, at => search.day_in_words(at) else search.day_in_figures(at))
+}
+
+// A line may be called Mar, and a pole DEC7.
+fn is_name(token: Token, vocabulary: Vocabulary) -> Bool {
+  match token.kind {
+    :line(_) => true
+    :pole(_) => token.key.to_int() is none and vocabulary.is_listed(token.key)
+    else => false
+  }
+}
+
+// `keys` are those of the tokens, but blank for a name.
+type Search { tokens: [Token], keys: List<Str>, today: Int, has_opening: Bool }
+
+fn Search.kind(self, at: Int) -> Kind { kind_at(@tokens, at) }
+
+fn Search.follows_time(self, at: Int) -> Bool {
+  if at == 0 { @has_opening } else { @kind(at - 1) is :time(_, _) }
+}
+
+fn Search.day_in_words(self, at: Int) -> (Kind, Int)? {
+  (word, day, size) = try (@one_word(at) else @month_first(at) else @number_first(at))
+  if word is not "may" | "jun" { return (:day(day), size) }
+  if not @is_likely(day, at, size) { return none }
+  next = if @kind(at + size) == :comma { at + size + 1 } else { at + size }
+  is_sure = @kind(next) is :line(_) | :time(_, _) | :stop
+  (if is_sure { :day(day) } else { :maybe_day(day) }, size)
+}
+
+// "Kahapon", "Jan7" or "7Jan".
+fn Search.one_word(self, at: Int) -> (Text, Int, Int)? {
+  if is_yesterday(@keys[at]) { return (@keys[at], @today - 1, 1) }
+  if @kind(at) is not :pole(_) { return none }
+  parts = try PoleNumber.read(@keys[at])
+  month = "{parts.prefix}{parts.suffix}".lower_ascii()
+  (month, try @date(month, "{parts.number}"), 1)
+}
+
+fn Search.month_first(self, at: Int) -> (Text, Int, Int)? {
+  size = if @keys.get(at + 1) is some("." | "-") { 3 } else { 2 }
+  (@keys[at], try @date(@keys[at], try @keys.get(at + size - 1)), size)
+}
+
+// In "5 Jan 7", 5 is a pole, unless it's the number that's beside the time.
+fn Search.number_first(self, at: Int) -> (Text, Int, Int)? {
+  size = if @kind(at + 1) == :dash { 3 } else { 2 }
+  month = try @keys.get(at + size - 1)
+  day = try @date(month, @keys[at])
+  if not @follows_time(at) and @month_first(at + size - 1) is not none { return none }
+  (month, day, size)
+}
+
+// "1/7" or "1/7/27".
+fn Search.day_in_figures(self, at: Int) -> (Kind, Int)? {
+  size = match @keys[at..] {
+    [_, "/", _, "/", _, ..] => 5
+    [_, "/", _, ..] => 3
+    else => return none
+  }
+
+  day = try @read(@keys[at..at + size].join(""))
+  if @is_likely(day, at, size) { (:maybe_day(day), size) } else { none }
+}
+
+fn Search.is_likely(self, day: Int, at: Int, size: Int) -> Bool {
+  is_by_time = @follows_time(at) or @kind(at + size) is :time(_, _)
+  starts_with_pole =
+    @keys[at][0].is_digit() and (not is_by_time or @kind(at - 1) is :line(_) | :word(:pole))
+  0 <= @today - day <= recent_days and not starts_with_pole
+}
+
+fn Search.date(self, month: Str, number: Str) -> Int? {
+  if month.size < 3 or number.get(0) is not some('0'..='9') { return none }
+  figures = if number.last_bytes(2) is "st" | "nd" | "rd" | "th" {
+    number.first_bytes(number.size - 2)
+  } else {
+    number
+  }
+
+  @read("{month} {figures}")
+}
+
+fn Search.read(self, words: Str) -> Int? {
+  (day, rest) = try read_day(words, @today)
+  if rest.is_empty() { day } else { none }
+}
