@@ -1,5 +1,5 @@
 import ./desk { Desk }
-import ./helpers { asked, desk_after, five_down, poles_down, poles_up }
+import ./helpers { asked, desk_after, five_down, ignoring, poles_down, poles_up }
 
 // The poles that are down, those that are up, and how many queries there are.
 fn outcome(desk: Desk) -> (List<Int>, List<Int>, Int) {
@@ -20,4 +20,109 @@ test "the pole that's left isn't repaired" {
   text = each("naitayo na bato 4, 5 na lang", "naitayo na bato 4 pero 5 pa")
   desk = desk_after(five_down, "1450H {text}")
   expect outcome(desk) == ([5], [], 1) and asked(desk) == ["What does “{text}” report?"]
+}
+
+// The pole that's reported is never the number that's mentioned.
+type Reported = Int where 1 <= it <= 9
+type Mentioned = Int where 10 <= it <= 18
+type Gap = Int where 0 <= it <= 3
+
+data Told {
+  pole: Reported,
+  other: Mentioned,
+  is_repair: Bool,
+  is_verb_first: Bool,
+  is_ignored: Bool,
+}
+
+fn Told.words(self) -> List<Text> {
+  verb: Text = if @is_repair { "naitayo na" } else { "tumba" }
+  if @is_verb_first { [verb, "bato", "poste {@pole}"] } else { ["bato", "poste {@pole}", verb] }
+}
+
+fn Told.desk(self, words: [Text]) -> Desk {
+  ignoring(desk_after("", words.join(" ")), if @is_ignored { "purok km nalang" } else { "" })
+}
+
+// Wherever the aside stands, the text reports its own pole and nothing else.
+fn Told.is_unchanged_by(self, aside: Str, gap: Gap) -> Bool {
+  var words = @words()
+  words.insert(gap, aside)
+  outcome(@desk(words)) == if @is_repair { ([], [@pole], 0) } else { ([@pole], [], 0) }
+}
+
+table Address | lead: Str {
+  brgy        | "brgy "
+  dotted      | "Brgy. "
+  numbered    | "brgy no. "
+  barangay    | "sa barangay "
+  sitio       | "sitio "
+  purok       | "purok "
+  dashed      | "purok-"
+  stuck       | "purok"
+  km          | "km "
+  km_dotted   | "Km. "
+  km_stuck    | "km"
+  decimal     | "km 2."
+}
+
+test "an address opens and closes nothing" (told: Told, address: Address, gap: Gap) {
+  expect told.is_unchanged_by("{address.lead}{told.other}", gap)
+}
+
+type Near = near | malapit | tapat | tabi
+
+table Link | word: Str {
+  bare     | ""
+  sa       | "sa"
+  ng       | "ng"
+  polite   | "po sa"
+  english  | "to the"
+}
+
+table Label | lead: Str {
+  bare      | ""
+  letter    | "p"
+  word      | "poste "
+  line      | "bato "
+}
+
+data Landmark { near: Near, link: Link, label: Label, is_range: Bool }
+
+fn Landmark.at(self, pole: Int) -> Text {
+  "{@near.name} {@link.word} {@label.lead}{pole}{if @is_range { " hanggang {pole + 2}" } else { "" }}"
+}
+
+test "a landmark opens and closes nothing" (told: Told, landmark: Landmark, gap: Gap) {
+  expect told.is_unchanged_by(landmark.at(told.other), gap)
+  alone = told.words().map(it => if it.starts_with("poste") { landmark.at(told.other) } else { it })
+  expect outcome(told.desk(alone)) == ([], [], 1)
+}
+
+table Joint | word: Str {
+  bare      | ""
+  comma     | ","
+  pero      | "pero"
+  also      | "at"
+  labeled   | ", poste"
+}
+
+table Left  | words: Str {
+  na_lang   | "na lang"
+  shortened | "na lng"
+  stuck     | "nalang"
+  polite    | "na po lang"
+  pa        | "pa"
+  still     | "pa rin po"
+  with_part | "na lang poste"
+  with_more | "na lang, tagilid 20"
+}
+
+test "a sentence that only says a pole is left is queried, and not counted" (
+  told: Told,
+  joint: Joint,
+  left: Left,
+) {
+  desk = told.desk(told.words() + ["{joint.word} {told.other} {left.words}"])
+  expect outcome(desk) == ([], [], 1)
 }
