@@ -126,3 +126,47 @@ test "a sentence that only says a pole is left is queried, and not counted" (
   desk = told.desk(told.words() + ["{joint.word} {told.other} {left.words}"])
   expect outcome(desk) == ([], [], 1)
 }
+
+test "a pole is still a pole, if it isn't what the word before it is about" {
+  text = each(
+    "bato malapit sa simbahan 3 tumba",
+    "bato tabi ng kalsada poste 3 tumba",
+    "bato malapit sa brgy 7 poste 3 tumba",
+    "malapit na kami pero bato 3 tumba",
+    "bato sa tabi, 3 tumba",
+    "brgy bato 3 tumba",
+    "bato sa sitio p3 tumba",
+    "bato sa sitio. 3 tumba",
+    "bato brgy 7, 3 tumba",
+    "d2 na kami sa brgy 7. bato 3 tumba",
+  )
+  expect outcome(ignoring(desk_after("", text), "simbahan kalsada")) == ([3], [], 0)
+}
+
+test "a landmark may be a span, or follow a shortened word" {
+  aside = each(
+    "sa pagitan ng 5 at 6",
+    "sa span 5-6",
+    "sa 5 po hanggang sa 7",
+    "s 5",
+    "sa p.5",
+    "sa may 5",
+  )
+  expect outcome(ignoring(desk_after("", "tumba bato 4 malapit {aside}"), "s")) == ([4], [], 0)
+  expect outcome(desk_after("", "tumba bato 4 malapit s 5")) == ([4], [], 1)
+  expect outcome(desk_after("", "d2 kami malapit sa 5")) == ([], [], 1)
+}
+
+test "a landmark gives the line only if nothing else in its sentence does" {
+  text = each("4 tumba malapit sa bato 5", "bato malapit sa sm 5 poste 4 tumba")
+  expect outcome(Desk { ..desk_after("", text), pole_list: "Bato: 1-9\nSM: 1-9" }) == ([4], [], 0)
+}
+
+test "lines and poles keep names that look like addresses" {
+  (pole_list, text, queries) = each(
+    ("Purok: 1-9", "purok 3 tumba", 0),
+    ("Brgy 7: 1-9", "brgy 7 poste 3 tumba", 0),
+    ("Bato: KM1-KM9", "bato km3, km45 tumba", 1),
+  )
+  expect outcome(Desk { ..desk_after("", text), pole_list }) == ([3], [], queries)
+}

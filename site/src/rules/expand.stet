@@ -83,6 +83,7 @@ fn Reader.read(edit self, sentence: Sentence) {
 }
 
 fn is_small_talk(sentence: Sentence) -> Bool {
+  if sentence.has_only_landmarks() { return false }
   sentence.tokens.all(token => match token.kind {
     :pole(_) | :word(:negation) => false
     :word(:ok) => not sentence.names_line()
@@ -113,6 +114,7 @@ fn Reader.pass_over(edit self, sentence: Sentence) {
 }
 
 fn Reader.read_clauses(edit self, sentence: Sentence) {
+  if sentence.has_only_landmarks() { fail Issue.unclear(sentence.extent, :only_landmark) }
   if is_unsure(sentence) { fail Issue.unclear(sentence.extent, :unsure) }
   terms = put_on_lines(sentence.terms(), edit @current_line)
   clauses = clauses_of(terms) catch muddle { fail Issue.unclear(sentence.extent, muddle) }

@@ -5,6 +5,7 @@ import ./words { Extent }
 // Why a sentence couldn't be read.
 pub table Muddle | reason: Str {
   no_pole        | "It gives no pole number."
+  only_landmark  | "It names a pole that's nearby, but not the one that it's about."
   no_state       | "It doesn't say what happened."
   tangled        | "Its words and its poles don't pair up."
   two_ways       | "It can be read in two ways. A full stop between its reports would settle it."

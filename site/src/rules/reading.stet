@@ -1,5 +1,6 @@
 // Reads one rejoined message: its whole text, when it was written, and what it reports.
 import unicode
+import ./asides { mark_asides }
 import ./clock { day_of, is_yesterday, read_stamp, stamp_text }
 import ./days { mark_days }
 import ./desk { Note }
@@ -70,7 +71,7 @@ pub fn read_message(
   body = opening?.rest else text
   time_text = text.trim_suffix(body)
   tokens = mark_days(vocabulary.tokens_of(body), day_of(arrived), vocabulary, opening is not none)
-  expansion = expand(body, tokens, lines)
+  expansion = expand(body, mark_asides(tokens, vocabulary), lines)
   is_dated = note.dating?.time_words == time_words_of(time_text, expansion.tokens)
   dating = if is_dated { note.dating } else { none }
   clues = clues_in(opening, time_text, expansion)

@@ -17,7 +17,17 @@ pub data Term { sense: Sense, extent: Extent, follows_comma: Bool }
 pub data Sentence { as_written: [Token], tokens: List<Token>, extent: Extent, text: Str }
 
 pub fn Sentence.new(as_written: [Token], text: Str) -> Sentence {
-  tokens = as_written.filter(it => it.kind != :word(:filler) and not it.kind.tells_when())
+  names_line = as_written.any(token => token.kind is :line(_))
+  var tokens = List<Token>()
+  for token in as_written {
+    // In "4 tumba malapit sa bato 5", only the landmark says which line 4 is on.
+    if token.kind is :landmark(some(line)) and not names_line {
+      tokens.push(Token { ..token, kind: :line(line) })
+    } else if not token.kind.is_idle() and not token.kind.is_aside() {
+      tokens.push(token)
+    }
+  }
+
   Sentence { as_written, tokens, extent: extent_of(as_written), text }
 }
 
@@ -30,6 +40,11 @@ pub fn Sentence.has_role(self, role: Role) -> Bool {
 }
 
 pub fn Sentence.names_line(self) -> Bool { @tokens.any(token => token.kind is :line(_)) }
+
+pub fn Sentence.has_only_landmarks(self) -> Bool {
+  @as_written.any(token => token.kind is :landmark(_))
+    and not @tokens.any(token => token.kind is :pole(_))
+}
 
 pub fn Sentence.unknown_words(self) -> List<Text> {
   unknown = @tokens.filter(token => token.kind == :unknown)

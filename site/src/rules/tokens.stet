@@ -11,6 +11,8 @@ pub type Kind =
   | word(Meaning)
   | line(Int)
   | pole(Text)
+  | address
+  | landmark(line: Int?)
   | time(of_day: Int, may_be_pm: Bool)
   | day(Int)
   | maybe_day(Int)
@@ -21,6 +23,11 @@ pub type Kind =
   | unknown
 
 pub fn Kind.tells_when(self) -> Bool { self is :time(_, _) | :day(_) | :maybe_day(_) }
+
+// Whether it can come between any two words of a report, and leave them as they were.
+pub fn Kind.is_idle(self) -> Bool { self == :word(:filler) or @tells_when() }
+
+pub fn Kind.is_aside(self) -> Bool { self is :address | :landmark(_) }
 
 // `key` has the keys of the token's words, with spaces between them.
 pub data Token { kind: Kind, key: Text, extent: Extent }
@@ -145,6 +152,10 @@ fn Vocabulary.kind_of(self, key: Str) -> Kind {
 
 pub fn Vocabulary.is_listed(self, word: Str) -> Bool {
   pole_label(word) is some(label) and @poles.has(label)
+}
+
+pub fn Vocabulary.has_pole_prefix(self, prefix: Str) -> Bool {
+  @poles.any(pole => pole.starts_with(prefix.upper_ascii()))
 }
 
 pub fn Vocabulary.knows(self, word: Str) -> Bool { @phrases.has(phrase_key(word)) }

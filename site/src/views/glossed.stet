@@ -48,6 +48,8 @@ fn gloss_of(kind: Kind, reading: Reading) -> Text? {
     _ if kind.tells_when() => time_gloss(reading)
     :word(meaning) if meaning != :filler => "{meaning.gloss}"
     :line(line) => state.storm.lines.get(line)?.name
+    :address => "address"
+    :landmark(_) => "landmark"
     :unknown => "?"
     else => none
   }
