@@ -170,3 +170,16 @@ test "lines and poles keep names that look like addresses" {
   )
   expect outcome(Desk { ..desk_after("", text), pole_list }) == ([3], [], queries)
 }
+
+test "a pole that's left counts if its state comes next, and not if that's about something else" {
+  said = each("5 na lang ang tumba", "5 pa di pa naitayo", "5 tumba pa")
+  expect outcome(desk_after("", "naitayo na bato 4, {said}")) == ([5], [4], 0)
+  unsaid = each(
+    "bato 5 na lang, 4 naitayo na",
+    "bato 5 na lang at tapos na",
+    "naitayo na bato 4, 5 na lang tumba 7",
+    "naitayo na bato 4, 5-7 na lang",
+  )
+  expect outcome(desk_after(five_down, unsaid)) == ([5], [], 1)
+  expect outcome(desk_after(five_down, "naitayo bato 5 kanina pa")) == ([], [5], 0)
+}

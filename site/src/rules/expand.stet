@@ -3,6 +3,7 @@ import ./clauses { Clause, clauses_of }
 import ./issues { Issue }
 import ./lines { Line }
 import ./locate { Found, locate }
+import ./mentions { doubt_about }
 import ./reports { Fault, Job }
 import ./terms { Sentence, put_on_lines }
 import ./tokens { Token }
@@ -118,6 +119,7 @@ fn Reader.read_clauses(edit self, sentence: Sentence) {
   if is_unsure(sentence) { fail Issue.unclear(sentence.extent, :unsure) }
   terms = put_on_lines(sentence.terms(), edit @current_line)
   clauses = clauses_of(terms) catch muddle { fail Issue.unclear(sentence.extent, muddle) }
+  if doubt_about(sentence, clauses) is some(muddle) { fail Issue.unclear(sentence.extent, muddle) }
   for clause in clauses { @read_clause(clause) }
 }
 

@@ -11,6 +11,7 @@ pub table Muddle | reason: Str {
   two_ways       | "It can be read in two ways. A full stop between its reports would settle it."
   open_range     | "One of its ranges doesn't have just two ends."
   negated        | "It has a “not” or an “except”."
+  left_over      | "A pole with “na lang” or “pa” after it may be one that's still to do."
   unsure         | "It sounds like a plan or a question."
   too_long       | "It's too long for one sentence."
 }
