@@ -183,3 +183,44 @@ test "a pole that's left counts if its state comes next, and not if that's about
   expect outcome(desk_after(five_down, unsaid)) == ([5], [], 1)
   expect outcome(desk_after(five_down, "naitayo bato 5 kanina pa")) == ([], [5], 0)
 }
+
+test "what may be said of a landmark or an address isn't put on another pole" {
+  text = each(
+    "bato 4 tumba malapit sa 5 na naitayo",
+    "bato 4 tagilid malapit sa 5 tumba",
+    "bato 4 tumba pero naitayo na yung malapit sa 9",
+    "bato 4 tumba brgy 7 ok na",
+    "bato 4 ok, brgy 7 tumba poste",
+  )
+  expect outcome(desk_after("", text)) == ([], [], 1)
+}
+
+test "a number that may be a second landmark or address is queried" {
+  text = each(
+    "naitayo bato 4 malapit sa 5 at 6",
+    "naitayo bato 4 malapit sa 5, 6",
+    "naitayo bato 4 malapit sa poste 5 poste 6",
+    "naitayo bato 4 malapit sa bahay ng 6",
+    "bato tumba poste malapit sa 5/6",
+    "bato tumba poste malapit sa 5 6",
+    "bato purok 2 at 3 poste 4 tumba",
+    "bato km 2-3 poste 4 tumba",
+  )
+  expect outcome(ignoring(desk_after("", text), "bahay")) == ([], [], 1)
+}
+
+test "a sentence can go on after a landmark or an address" {
+  text = each(
+    "bato 4 tumba malapit sa 5, 7 naitayo na",
+    "tumba bato 4 malapit sa 5 naitayo na 7 tapat ng 8",
+    "bato 4 tumba malapit sa 5, xarm bali. 7 ok",
+    "bato 4 tumba at bali xarm sa brgy 5, 7 ok",
+    "brgy 5 - bato 4 tumba brgy 6 poste 7 ok",
+  )
+  expect outcome(desk_after("", text)) == ([4], [7], 0)
+}
+
+test "leaving out a landmark or an address doesn't make a range" {
+  text = each("bato 4 - brgy 5 poste 7 tumba", "naitayo bato 4 malapit sa 5-7-9")
+  expect outcome(desk_after("", text)) == ([], [], 1)
+}

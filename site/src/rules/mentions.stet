@@ -1,8 +1,9 @@
-// Checks a sentence's clauses for a pole that may only have been mentioned, and not reported.
-import ./asides { means_but }
+// Checks a sentence's clauses for a pole that may only have been mentioned, and for a state that
+// may have been said of a landmark or an address.
+import ./asides { is_number, means_but, means_near }
 import ./clauses { Clause }
 import ./issues { Muddle }
-import ./terms { Sentence }
+import ./terms { Place, Sentence }
 import ./tokens { Token }
 
 pub fn doubt_about(sentence: Sentence, clauses: [Clause]) -> Muddle? {
@@ -12,10 +13,59 @@ pub fn doubt_about(sentence: Sentence, clauses: [Clause]) -> Muddle? {
     for place in clause.places {
       after = tokens[tokens.partition_point(it => it.extent.start < place.extent.end)..]
       if says_it_is_left(after) and not says_more(after, clause) { return :left_over }
+      at = tokens.partition_point(it => it.extent.start < place.extent.start)
+      if may_continue_aside(tokens, at, place, clause) or straddles_aside(tokens[at..], place) {
+        return :mixed_aside
+      }
     }
   }
 
-  none
+  phrases = tokens.split_where(token => token.kind == :comma)
+  if tokens.count(is_state) > 1 and phrases.any(may_describe_aside) { :mixed_aside } else { none }
+}
+
+// In "malapit sa 5 at 6", 6 may be a landmark too. `at` is the place's first token.
+fn may_continue_aside(tokens: [Token], at: Int, place: Place, clause: Clause) -> Bool {
+  before = tokens[..at].filter(
+    it => means_near(it) or not (it.kind.is_idle() or it.kind is :unknown | :line(_))
+  )
+
+  // In "4 malapit sa bahay ng 5", there's no more than a word between "near" and 5.
+  if before.last() is some(last) and means_near(last) { return place != clause.places[0] }
+
+  is_alone = clause.places.size == 1
+  has_own_state = is_alone and clause.extent.start == place.from.extent.start
+  match before.map(token => token.kind) {
+    [.., :landmark(_), :word(:also)] | [.., :landmark(_), :comma, :word(:also)] => true
+    [.., :landmark(_), :comma] => not has_own_state
+    [.., :landmark(_)] if tokens[at - 1].kind.is_aside() and is_number(tokens[at]) =>
+      not has_own_state
+    [.., :landmark(_)] => place != clause.places[0]
+    [.., :address, :dash | :word(:also | :through)] =>
+      is_number(tokens[at]) and tokens[at - 1].kind is not :line(_)
+    else => false
+  }
+}
+
+// "4 - brgy 5 poste 7" only looks like a range once its address is left out.
+fn straddles_aside(onward: [Token], place: Place) -> Bool {
+  aside = onward.first_where(token => token.kind.is_aside()) else return false
+  aside.extent.end < place.extent.end and (place.from != place.to or aside.kind != :address)
+}
+
+// With its landmark left out, "4 tumba malapit sa 5 na naitayo" would close 4. The sign of that is
+// a state that has no poles of its own.
+fn may_describe_aside(phrase: [Token]) -> Bool {
+  last = phrase.find_last_where(token => token.kind.is_aside()) else return false
+  runs = phrase.filter(it => is_state(it) or it.kind is :pole(_)).chunks_by(is_state)
+  lists = runs.count(run => not is_state(run[0]))
+  if phrase.count(is_state) <= lists { return false }
+
+  // In "3 tumba at bali xarm sa brgy 7", it's all in that barangay.
+  is_risky = phrase.any(
+    it => it.kind is :landmark(_) or (it.kind is :word(meaning) and meaning.role == :repair)
+  )
+  lists == 0 or (is_risky and phrase[..last].any(is_state))
 }
 
 fn says_it_is_left(after: [Token]) -> Bool {
