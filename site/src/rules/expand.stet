@@ -3,7 +3,7 @@ import ./clauses { Clause, clauses_of }
 import ./issues { Issue }
 import ./lines { Line }
 import ./locate { Found, locate }
-import ./mentions { doubt_about }
+import ./mentions { doubt_about, has_split_time }
 import ./reports { Fault, Job }
 import ./terms { Sentence, put_on_lines }
 import ./tokens { Token }
@@ -14,8 +14,8 @@ pub data Expansion {
   tokens: List<Token>,
   findings: List<Finding>,
   issues: List<Issue>,
-  // Whether one of its times may be when the crew will be back.
-  may_tell_of_return: Bool,
+  // Whether one of its times may be when the crew will be back, or may have been misread.
+  has_unsure_time: Bool,
 }
 
 type Reader {
@@ -39,8 +39,8 @@ pub fn expand(text: Str, take tokens: List<Token>, lines: [Line]) -> Expansion {
     if not is_overruled { findings.push(finding) }
   }
 
-  may_tell_of_return = sentences.any(may_time_a_plan)
-  Expansion { tokens, findings, issues: reader.issues, may_tell_of_return }
+  has_unsure_time = sentences.any(it => may_time_a_plan(it) or has_split_time(it))
+  Expansion { tokens, findings, issues: reader.issues, has_unsure_time }
 }
 
 fn may_time_a_plan(sentence: Sentence) -> Bool {

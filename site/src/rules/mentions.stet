@@ -8,6 +8,7 @@ import ./tokens { Token }
 
 pub fn doubt_about(sentence: Sentence, clauses: [Clause]) -> Muddle? {
   tokens = sentence.as_written
+  if has_split_time(sentence) { return :split_time }
   for clause in clauses {
     if clause.is_continued { continue }
     for place in clause.places {
@@ -66,6 +67,17 @@ fn may_describe_aside(phrase: [Token]) -> Bool {
     it => it.kind is :landmark(_) or (it.kind is :word(meaning) and meaning.role == :repair)
   )
   lists == 0 or (is_risky and phrase[..last].any(is_state))
+}
+
+// The 1 in "1-2pm" or "1.05pm". A full stop ends the sentence, so this looks at the text itself.
+pub fn has_split_time(sentence: Sentence) -> Bool {
+  sentence.tokens.any(token => {
+    rest = sentence.text.last_bytes(sentence.text.size - token.extent.end)
+    token.key.to_int() is some(1..=12)
+      and rest.bytes is ['-' | '.', '0'..='9', ..]
+      and rest.trim_start_chars(ascii_set("-.: 0123456789")).first_bytes(2).lower_ascii() is "am"
+        | "pm"
+  })
 }
 
 fn says_it_is_left(after: [Token]) -> Bool {

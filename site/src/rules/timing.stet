@@ -23,7 +23,7 @@ pub fn time_words_of(time_text: Str, tokens: [Token]) -> Text {
 }
 
 // A text's times, each with the day that's beside it, and the days that are beside none.
-pub type Clues { stamps: List<Stamp>, stray_days: List<Int>, may_be_of_return: Bool }
+pub type Clues { stamps: List<Stamp>, stray_days: List<Int>, has_unsure_time: Bool }
 
 // `opening` was read from `time_text`, and `expansion` is of the rest of the text.
 pub fn clues_in(opening: Stamp?, time_text: Str, expansion: Expansion) -> Clues {
@@ -53,8 +53,8 @@ pub fn clues_in(opening: Stamp?, time_text: Str, expansion: Expansion) -> Clues 
     }
   }
 
-  may_be_of_return = expansion.may_tell_of_return and not kinds[0].tells_when()
-  Clues { stamps, stray_days, may_be_of_return }
+  has_unsure_time = expansion.has_unsure_time and not kinds[0].tells_when()
+  Clues { stamps, stray_days, has_unsure_time }
 }
 
 pub fn when_written(clues: Clues, arrived: Int, answer: Written?) -> (Int, Timing) {
@@ -63,7 +63,7 @@ pub fn when_written(clues: Clues, arrived: Int, answer: Written?) -> (Int, Timin
 
   // Unless the clerk is asked, or has been, no day is left over and each time is the one used.
   claim if answer is none and result.1 is not :queried(_) {
-    clues.stray_days.is_empty() and not clues.may_be_of_return and every stamp in clues.stamps {
+    clues.stray_days.is_empty() and not clues.has_unsure_time and every stamp in clues.stamps {
       written_at(stamp, arrived) is some(written) and result.0 == min(written.minute, arrived)
     }
   }
@@ -81,7 +81,7 @@ pub fn when_written(clues: Clues, arrived: Int, answer: Written?) -> (Int, Timin
 
 // This is none if the clerk has to be asked.
 fn Clues.only_time(self, arrived: Int) -> Written? {
-  if @may_be_of_return or not @stray_days.is_empty() { return none }
+  if @has_unsure_time or not @stray_days.is_empty() { return none }
   if @stamps.is_empty() { return Written { minute: arrived, is_exact: false } }
   first = written_at(@stamps[0], arrived)
   if @stamps.all(stamp => written_at(stamp, arrived) == first) { first } else { none }

@@ -243,3 +243,10 @@ test "in May, the word may can be the month" {
   expect asked(in_may("1400H may 2 xarm bali sa bato 5")) == [when_asked]
   expect asked(in_may("1400H bato 5 may sira xarm")).is_empty()
 }
+
+test "a part of a time isn't taken for the whole" {
+  desk = desk_after(five_up, "bato 5 tumba. tumba 9, {each("1-2pm", "1-2 pm", "1.02pm")}")
+  expect poles_down(desk).is_empty() and asked(desk).has(when_asked)
+  dated = answered(desk, "Jan 8 14:00")
+  expect poles_down(dated) == [5] and not asked(dated).is_empty()
+}
