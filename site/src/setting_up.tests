@@ -108,3 +108,20 @@ test "the clerk says when a text was written, and Undo asks again" {
   expect tab.texts(css(".message h3")) == ["Ben Jan 8 12:00", "Ana Jan 8 14:50"]
   expect tab.texts(css(".message header .badge")) == ["time set by hand", "damaged again"]
 }
+
+// The first version of the page saved this. Its clerk had called the last text new damage.
+const first_desk = `{"pole_list":"Bato, 60 m: 1-20","inbox":[`
+  + `{"arrived":29990165,"sender":"Ben","text":"1200H bato 5-6 naitayo na","paste":0},`
+  + `{"arrived":29990340,"sender":"Jun","text":"2pm kahapon bato purok 2 p5 tumba","paste":0},`
+  + `{"arrived":29990350,"sender":"Ana","text":"bato 6 tumba","paste":0}],"links":[],`
+  + `"notes":{"2":{"wording":"Jan 8 15:10H bato 6 tumba","settled":[],"is_set_aside":false}},`
+  + `"taught":[{"word":"kahapon","meaning":"filler"},{"word":"purok","meaning":"filler"}],`
+  + `"is_sample":false}`
+
+test "an old desk opens with its answers, and its ignored words hide no day or address" {
+  tab = open_tab("/")
+  tab.store(:local, "desk", first_desk)
+  tab.reload()
+  expect tab.texts(css(".spot .down + span")) == ["6"]
+  expect totals(tab) == ["1", "0", "0 m"] and questions(tab).is_empty()
+}

@@ -1,5 +1,5 @@
 import test_tabs { BrowserTab, css, open_tab }
-import ./page_helpers { questions, totals }
+import ./page_helpers { add, questions, totals }
 
 with test_tabs
 
@@ -38,6 +38,18 @@ test "a text shows what its words were taken to mean, and what came of it" {
   tab.type("Search texts", "0730H")
   expect tab.texts(css(".message header .badge"))
     == ["7 h 35 min late", "old news, already repaired"]
+}
+
+test "a text shows which of its numbers aren't poles" {
+  tab = open_tab("/")
+  add(tab, "yesterday 18:00 Ben: bato purok 2 p3 tumba malapit sa 7-8 kahapon 2 pm")
+  tab.click("Texts")
+  tab.type("Search texts", "purok")
+  expect tab.texts(css(".token:has(small) .typed"))
+    == ["bato", "purok 2", "tumba", "7-8", "kahapon", "2 pm"]
+  expect tab.texts(css(".token small"))
+    == ["Bato", "address", "fallen", "landmark", "written", "written"]
+  expect tab.texts(css(".findings li")) == ["Bato 3: pole down"]
 }
 
 test "a correction can be taken back long after it was made" {

@@ -5,10 +5,11 @@ import ./pole_numbers { PoleNumber }
 import ./shorthand { Meaning }
 import ./tokens { Kind, Token, Vocabulary, kind_at, merge_runs }
 
-const address_words: List<Text> = ["brgy", "barangay", "sitio", "purok", "km"]
+pub const address_words: List<Text> = ["brgy", "barangay", "sitio", "purok", "km"]
+pub const near_words: List<Text> = ["near", "malapit", "tapat", "tabi"]
 const little_words: List<Text> = Meaning.filler.spellings()
 
-pub fn means_near(token: Token) -> Bool { token.key is "near" | "malapit" | "tapat" | "tabi" }
+pub fn means_near(token: Token) -> Bool { near_words.has(token.key) }
 
 pub fn means_but(token: Token) -> Bool { token.key is "pero" | "but" }
 

@@ -8,7 +8,7 @@ pub table Effect | label: Str {
   repeated       | "already reported"
   outdated       | "old news, already repaired"
   reopened       | "damaged again"
-  doubted        | "no time given, so the repair stands"
+  doubted        | "no sure time, so the repair stands"
   closed         | "repaired"
   confirmed      | "nothing was open"
 }

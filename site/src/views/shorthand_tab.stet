@@ -1,5 +1,6 @@
 // What the page understands, and the words that the clerk has taught it.
 import icons { Icon }
+import ../rules/asides { address_words, near_words }
 import ../rules/shorthand { Meaning }
 import ../rules/tokens { Taught, Vocabulary }
 import ../rules/words { phrase_key }
@@ -24,6 +25,10 @@ pub view ShorthandTab() {
           <dt>{meaning.gloss}</dt>
           <dd class="typed">{meaning.spellings().join(", ")}</dd>
         }
+        <dt>"an address, before a number"</dt>
+        <dd class="typed">{address_words.join(", ")}</dd>
+        <dt>"a landmark, before a pole"</dt>
+        <dd class="typed">{near_words.join(", ")}</dd>
       </dl>
     </section>
   </div>
