@@ -15,6 +15,7 @@ pub fn means_but(token: Token) -> Bool { token.key is "pero" | "but" }
 
 pub fn mark_asides(tokens: [Token], vocabulary: Vocabulary) -> List<Token> {
   addressed = merge_runs(tokens, at => address_at(tokens[at..], vocabulary))
+  if not addressed.any(means_near) { return addressed }
   merge_runs(addressed, at => landmark_at(addressed, at))
 }
 
@@ -34,6 +35,7 @@ fn address_at(tokens: [Token], vocabulary: Vocabulary) -> (Kind, Int)? {
 fn address_word(token: Token, vocabulary: Vocabulary) -> Text? {
   word: Text = match token.kind {
     :line(_) => return none
+    _ if is_number(token) => return none
     :pole(label) => (try PoleNumber.read(label)).prefix.lower_ascii()
     else => token.key.trim_suffix(" .")
   }

@@ -73,9 +73,11 @@ fn read_numeric_day(word: Str, today: Int) -> Int? {
   }
 }
 
-fn read_month(word: Str) -> Int? {
+pub fn read_month(word: Str) -> Int? {
   if word.size < 3 { return none }
-  time.month_names.find_where(name => name.lower_ascii().starts_with(word)).map(index => index + 1)
+  time.month_names
+    .find_where(name => name.first_bytes(word.size).equals_no_case_ascii(word))
+    .map(index => index + 1)
 }
 
 fn day_in(year: Int, month: Int, day: Int) -> Int? {
@@ -89,14 +91,14 @@ fn nearest_day(month: Int, day: Int, today: Int) -> Int? {
   days.min_by(candidate => (candidate - today).abs())
 }
 
+pub fn is_time_unit(word: Str) -> Bool { word is "am" | "pm" | "h" | "hrs" }
+
 pub fn read_time(text: Str, allows_bare: Bool) -> Stamp? {
   (word, after_word) = next_word(text)
   figures = word.trim_end_chars(ascii_set("ahmprs"))
   var unit: Text = word.trim_prefix(figures), rest = after_word
   (following, after_unit) = next_word(after_word)
-  if unit.is_empty() and following is "am" | "pm" | "h" | "hrs" {
-    (unit, rest) = (following, after_unit)
-  }
+  if unit.is_empty() and is_time_unit(following) { (unit, rest) = (following, after_unit) }
 
   has_colon = figures.has(':')
   if not has_colon and unit.is_empty() and not allows_bare { return none }

@@ -1,6 +1,6 @@
 // Finds the days that a text names, so that "Jan 7" isn't taken for a strange word and a pole. It
 // goes by spelling, since a clerk may once have told the page to ignore "kahapon".
-import ./clock { is_yesterday, read_day }
+import ./clock { is_yesterday, read_day, read_month }
 import ./pole_numbers { PoleNumber }
 import ./tokens { Kind, Token, Vocabulary, kind_at, merge_runs }
 
@@ -50,7 +50,7 @@ fn Search.day_in_words(self, at: Int) -> (Kind, Int)? {
 // "Kahapon", "Jan7" or "7Jan".
 fn Search.one_word(self, at: Int) -> (Text, Int, Int)? {
   if is_yesterday(@keys[at]) { return (@keys[at], @today - 1, 1) }
-  if @kind(at) is not :pole(_) { return none }
+  if @kind(at) is not :pole(_) or @keys[at].to_int() is not none { return none }
   parts = try PoleNumber.read(@keys[at])
   month = "{parts.prefix}{parts.suffix}".lower_ascii()
   (month, try @date(month, "{parts.number}"), 1)
@@ -90,7 +90,7 @@ fn Search.is_likely(self, day: Int, at: Int, size: Int) -> Bool {
 }
 
 fn Search.date(self, month: Str, number: Str) -> Int? {
-  if month.size < 3 or number.get(0) is not some('0'..='9') { return none }
+  if number.get(0) is not some('0'..='9') or read_month(month) is none { return none }
   figures = if number.last_bytes(2) is "st" | "nd" | "rd" | "th" {
     number.first_bytes(number.size - 2)
   } else {

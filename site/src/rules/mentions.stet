@@ -9,11 +9,13 @@ import ./tokens { Token }
 pub fn doubt_about(sentence: Sentence, clauses: [Clause]) -> Muddle? {
   tokens = sentence.as_written
   if has_split_time(sentence) { return :split_time }
+  has_aside = tokens.any(token => token.kind.is_aside() or means_near(token))
   for clause in clauses {
     if clause.is_continued { continue }
     for place in clause.places {
       after = tokens[tokens.partition_point(it => it.extent.start < place.extent.end)..]
       if says_it_is_left(after) and not says_more(after, clause) { return :left_over }
+      if not has_aside { continue }
       at = tokens.partition_point(it => it.extent.start < place.extent.start)
       if may_continue_aside(tokens, at, place, clause) or straddles_aside(tokens[at..], place) {
         return :mixed_aside

@@ -54,7 +54,7 @@ pub fn clues_in(opening: Stamp?, time_text: Str, expansion: Expansion) -> Clues 
   }
 
   has_unsure_time = expansion.has_unsure_time and not kinds[0].tells_when()
-  Clues { stamps, stray_days, has_unsure_time }
+  Clues { stamps, stray_days: stray_days.group_by(day => day).keys(), has_unsure_time }
 }
 
 pub fn when_written(clues: Clues, arrived: Int, answer: Written?) -> (Int, Timing) {

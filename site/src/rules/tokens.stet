@@ -1,6 +1,6 @@
 // The start of the second stage. It looks up what each word of a message stands for.
 import json { Json }
-import ./clock { read_time }
+import ./clock { is_time_unit, read_time }
 import ./lines { Line }
 import ./pole_list { names_of }
 import ./pole_numbers { PoleNumber, pole_label }
@@ -64,15 +64,18 @@ pub type Vocabulary {
   // The most words that any phrase has.
   longest: Int,
   poles: Set<Text>,
+  pole_prefixes: Set<Text>,
   // Whether a number such as 1030 might be a pole, and not a time.
   pub readonly has_long_numbers: Bool,
 }
 
 pub fn Vocabulary.new(lines: [Line], taught: [Taught]) -> Vocabulary {
   poles = Set.of(lines.flat_map(line => line.poles))
+  pole_prefixes =
+    Set.of(lines.flat_map(line => line.poles.filter_map(it => PoleNumber.read(it)?.prefix)))
   has_long_numbers =
     lines.any(line => line.poles.any(pole => pole.bytes.count(c => c.is_digit()) > 3))
-  var vocabulary = Vocabulary { phrases: Map(), longest: 1, poles, has_long_numbers }
+  var vocabulary = Vocabulary { phrases: Map(), longest: 1, poles, pole_prefixes, has_long_numbers }
   for meaning in Meaning.all {
     for spelling in meaning.spellings() { vocabulary.add(spelling, :word(meaning)) }
   }
@@ -128,15 +131,17 @@ fn Vocabulary.longest_phrase(self, words: [Word]) -> (Kind, Int)? {
 // Reads "1400H" or "2 pm", unless that's a listed pole, or a pole and then a line's name.
 fn Vocabulary.time_at(self, words: [Word]) -> (Kind, Int)? {
   if not words[0].key[0].is_digit() { return none }
-  for size in reverse 1..=min(2, words.size) {
-    key = key_of(words[..size])
-    if @is_listed(key) or @phrases.get(words[size - 1].key) is some(:line(_)) { continue }
-    if read_time(key, allows_bare: false) is some(stamp) and stamp.rest.is_empty() {
-      return (:time(stamp.of_day, stamp.may_be_pm), size)
-    }
-  }
+  has_unit = words is [_, unit, ..]
+    and is_time_unit(unit.key)
+    and @phrases.get(unit.key) is not some(:line(_))
+  if has_unit and time_in(key_of(words[..2])) is some(time) { return (time, 2) }
+  if words[0].key.to_int() is not none or @is_listed(words[0].key) { return none }
+  (try time_in(words[0].key), 1)
+}
 
-  none
+fn time_in(key: Str) -> Kind? {
+  stamp = try read_time(key, allows_bare: false)
+  if stamp.rest.is_empty() { :time(stamp.of_day, stamp.may_be_pm) } else { none }
 }
 
 fn Vocabulary.kind_of(self, key: Str) -> Kind {
@@ -155,7 +160,7 @@ pub fn Vocabulary.is_listed(self, word: Str) -> Bool {
 }
 
 pub fn Vocabulary.has_pole_prefix(self, prefix: Str) -> Bool {
-  @poles.any(pole => pole.starts_with(prefix.upper_ascii()))
+  @pole_prefixes.has(prefix.upper_ascii())
 }
 
 pub fn Vocabulary.knows(self, word: Str) -> Bool { @phrases.has(phrase_key(word)) }
