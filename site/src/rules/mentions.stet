@@ -2,6 +2,7 @@
 // may have been said of a landmark or an address.
 import ./asides { is_number, means_but, means_near }
 import ./clauses { Clause }
+import ./clock { read_time }
 import ./issues { Muddle }
 import ./terms { Place, Sentence }
 import ./tokens { Token }
@@ -74,19 +75,18 @@ fn may_describe_aside(phrase: [Token]) -> Bool {
 // The 1 in "1-2pm" or "1.05pm". A full stop ends the sentence, so this looks at the text itself.
 pub fn has_split_time(sentence: Sentence) -> Bool {
   sentence.tokens.any(token => {
-    rest = sentence.text.last_bytes(sentence.text.size - token.extent.end)
-    token.key.to_int() is some(1..=12)
-      and rest.bytes is ['-' | '.', '0'..='9', ..]
-      and rest.trim_start_chars(ascii_set("-.: 0123456789")).first_bytes(2).lower_ascii() is "am"
-        | "pm"
+    if token.key.to_int() is not some(1..=12) { return false }
+    if sentence.text.get(token.extent.end) is not some('-' | '.') { return false }
+    rest = sentence.text[token.extent.end + 1..]
+    digits = rest.bytes.find_where(c => not c.is_digit())
+    digits is some(1 | 2) and read_time(rest, allows_bare: false) is not none
   })
 }
 
 fn says_it_is_left(after: [Token]) -> Bool {
-  after.first_items(3).map(token => token.key).filter(key => key is not "po" | "ho") is [
-    "pa" | "parin" | "nalang" | "nalng" | "nlang" | "nlng",
-    ..,
-  ] | ["na" | "n", "lang" | "lng" | "lamang", ..]
+  keys = after.first_items(3).map(token => token.key).filter(key => key is not "po" | "ho")
+  keys is ["pa" | "parin" | "nalang" | "nalng" | "nlang" | "nlng", ..]
+    or keys is ["na" | "n", "lang" | "lng" | "lamang", ..]
 }
 
 // "5 na lang ang tumba" goes on to say how 5 stands.

@@ -250,3 +250,8 @@ test "a part of a time isn't taken for the whole" {
   dated = answered(desk, "Jan 8 14:00")
   expect poles_down(dated) == [5] and not asked(dated).is_empty()
 }
+
+test "a range of poles may come just before a time" (hour: Hour, style: Style) {
+  desk = desk_after("", "bato 1-3 {style.spell(hour)} tumba")
+  expect (poles_down(desk), asked(desk)) == ([1, 2, 3], [])
+}
