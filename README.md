@@ -34,6 +34,8 @@ A *report* is what one text says of one pole, crossarm or span. The proofs start
 |-|-|-|
 | Two reports of the same damage order materials once. | A line's load is one pole, crossarm or span of wire for each that's outstanding, and the total is the sum of the lines. Another report of open damage leaves the total as it was. | That differently worded texts come to the same report. The rows of the work orders and exports. |
 | A late, older message never reopens a repair. | A job is open exactly if damage was reported and either there's no repair, or a timed report of the damage is newer than every repair. So an older or untimed report leaves a repair finished, and the order of the reports doesn't matter. | Working out when a text was written. Asking the clerk about an untimed one. |
+| A time or day that a crew wrote is used or asked about. | Unless the clerk is asked or has answered, no day that was found is left without a time, and every time that was found gives the text's time, or its arrival if that's earlier. While a text's time is in doubt, it closes and reopens nothing. | Finding the times and days, pairing them, and which minute each means. That a plain time isn't asked about. The query and its answers. |
+| An address or a landmark never opens or closes a job. | Nothing. | All of it, on generated texts too. |
 | A range covers exactly the poles between its ends on that line. | It covers the poles from one end to the other in the list's order, whichever is named first, and for wire just the spans between them. | Reading the pole lists. Finding a range's ends and its line in a text. |
 | Unknown pole numbers are queried. | A pole or range is never placed on a line that lacks either end. On a named line, it's marked unknown exactly if an end isn't listed. | That the mark becomes a query on the screen. Which query is asked if no line is named. |
 
@@ -41,9 +43,9 @@ Rejoining split texts, saving, and all that's drawn are only tested. One test wr
 
 ## What the page decides
 
-- **A text's only time** is when it was written, wherever it stands: 0930H, 0930 hrs, 9:30 or 2 pm. Bare figures such as 0930 are a time only at the very start, or after a day that's there.
+- **A text's only time** is when it was written, wherever it stands: 0930H, 0930 hrs, 9:30 or 2 pm. Bare figures such as 0930 are a time only at the very start, or after a day that opens the text, as in "Jan 7 0930".
 - **A day in words** (kahapon, yesterday, Jan 7, 7 Jan) belongs to the time directly before or after it. A comma or a dash may come between them, but not a word or a full stop. This holds even if the page was once told to ignore the word.
-- **The clerk is asked when a text was written** if it has two different times, a day with no time beside it, a date that was yet to come, or a time such as 1-2pm. So too if its time doesn't open it, and that sentence has a plan, a question or a strange word, since it may be when the crew will return. The query offers each possible time, and "No time given". Until it's answered, even if it's dismissed, the text may open a job that has no repair, but closes and reopens nothing. The answer stands until the text's times are corrected.
+- **The clerk is asked when a text was written** if it has two different times, a day with no time beside it, a date that was yet to come, or a time such as 1-2pm. So too if its time doesn't open it, and that sentence has a plan, a question or a strange word, since it may be when the crew will return. The query offers each possible time, and "No time given". For a day with no time, it offers the end of that day, as the latest that the text can be. Until it's answered, even if it's dismissed, the text may open a job that has no repair, but closes and reopens nothing. The answer stands until the text's times are corrected.
 - **"May 7", "Jun 7" and 1/7** may not be dates at all. Unless they open the text before its time, they're a date only if that's in the 30 days before it arrived. Even then the clerk is asked, unless "May 7" or "Jun 7" is followed by a line, a time or the end of the sentence. 1/7 is two poles if it follows a line's name or "poste", or isn't beside a time.
 - **A text with no time** was written no later than it arrived. It can open a job or close one, but reopens a repair only if the clerk says so. A late, untimed "OK" can therefore close damage that's really newer.
 - **A time with no date** is taken to be within the day before the text arrived. A text that's more than a day late needs its date, or it will be taken for a newer one. A pasted row with no date follows on from a dated row above it, or else is from the last 24 hours. In 11/12, the month is first.
@@ -56,16 +58,21 @@ Rejoining split texts, saving, and all that's drawn are only tested. One test wr
 - **A strange word** is queried. Its sentence counts meanwhile only if it names its line and reports no repair.
 - **Split texts** need marks such as 1/2. One sender's parts are joined if they arrive within a day and fit together in only one way. Otherwise the clerk is asked.
 - **A text that's pasted again** is skipped if its sender, its words and its time of day are all the same.
+- **A saved desk** keeps its texts and answers, and is read by today's rules.
 
-## Open questions
+## Limits
 
-- Should a fallen pole also order a crossarm and wire? For now, only what's reported is loaded, with one crossarm to a pole and no allowance for sag.
-- Is the shorthand right? It hasn't been checked against real crews' texts, or by a Filipino speaker, and it has no regional languages.
-- Do lines branch? For now each is one row of poles with one length of span, so list a branch as a line of its own.
+- **Only what's reported is loaded.** A fallen pole doesn't also order a crossarm or wire. There's one crossarm to a pole, and no allowance for sag.
+- **A branch is listed as its own line.** Each line is one row of poles, with one length of span.
+- **The shorthand is unchecked** against real crews' texts, or by a Filipino speaker, and it has no regional languages.
+- **Other words for a day,** such as kagabi or Monday, are strange words. They're queried, but don't move the time, so correct the text rather than ignore them. The same goes for "2 p.m.". Kanina and ngayon are passed over.
+- **Other words for an address or a landmark,** such as zone or harap, are strange words too. The number after one is still read as a pole.
+- **An ignored word isn't strange any more.** So teach a word such as balik as "planned or unsure", or the time in "balik 0800H" will pass for when the text was written.
+- **"Na lang" and "pa"** count only directly after the pole, and hold only their own sentence. "1-10 ok. 5 na lang" closes 5, and queries the second sentence.
 
 ## The code
 
-site/src/rules has no vars or views. Start at pipeline.stet, which runs the stages: rejoin, reading and expand, then replay and work. site/src/state.stet saves what the clerk has entered, and site/src/views draws it.
+site/src/rules has no vars or views. Start at pipeline.stet, which runs the stages: rejoin, reading and expand, then replay and work. In reading, days and asides take out the numbers that aren't poles, and timing dates the text. site/src/state.stet saves what the clerk has entered, and site/src/views draws it.
 
 All the texts are read again after each change. With 1,800 poles and 1,500 texts, answering a query took up to half a second.
 
