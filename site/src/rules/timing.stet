@@ -68,13 +68,8 @@ pub fn when_written(clues: Clues, arrived: Int, answer: Written?) -> (Int, Timin
     }
   }
 
-  written = match (clues.only_time(arrived), answer) {
-    (some(own), _) if own.is_exact => own
-    (_, some(given)) => given
-    (some(own), none) => own
-    (none, none) => return (arrived, :queried(clues.choices(arrived)))
-  }
-
+  written =
+    answer else clues.only_time(arrived) else return (arrived, :queried(clues.choices(arrived)))
   is_exact = written.is_exact and written.minute <= arrived
   (min(written.minute, arrived), if is_exact { :exact } else { :latest })
 }

@@ -255,3 +255,10 @@ test "a range of poles may come just before a time" (hour: Hour, style: Style) {
   desk = desk_after("", "bato 1-3 {style.spell(hour)} tumba")
   expect (poles_down(desk), asked(desk)) == ([1, 2, 3], [])
 }
+
+test "the clerk's answer stands once the strange word beside the time is ignored" {
+  desk = answered(desk_after(five_up, "bato 5 tumba. balik 1400H"), "No time given")
+  ignored = answered(desk, "Always ignore it")
+  expect (written(ignored), poles_down(ignored)) == ("by Jan 8 15:00", [])
+  expect asked(ignored) == ["Is this new damage, or old news?"]
+}
