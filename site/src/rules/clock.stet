@@ -31,6 +31,7 @@ pub fn delay_text(minutes: Int) -> Text {
 // The time at the start of a text, and the `rest` of that text. "2:30" `may_be_pm`, and "02:30"
 // can't be.
 pub data Stamp { day: Int? = none, of_day: Int, may_be_pm: Bool = false, rest: Str }
+  where 0 <= of_day < minutes_a_day
 
 // A date without a year is the one that's nearest to `today`. `allows_bare` lets "0930" be a time.
 pub fn read_stamp(text: Str, today: Int, allows_bare: Bool) -> Stamp? {

@@ -55,7 +55,21 @@ pub type Decision =
   | set_aside
   | restore(piece_ids: List<Int>)
 
+spec fn Desk.dating_of(self, message_key: Str) -> Dating? { @notes.get(message_key)?.dating }
+
 pub fn Desk.decide(edit self, message_key: Str, decision: Decision) {
+  claim @inbox == old @inbox and @pole_list == old @pole_list
+
+  // The clerk's time is saved. Only another time, or "Restore", takes its place.
+  claim @dating_of(message_key) == match decision {
+    :date(dating) => some(dating)
+    :restore(_) => none
+    else => (old self).dating_of(message_key)
+  }
+
+  // A decision about one message leaves the notes on the others alone.
+  claim every key: Text { key == message_key or @notes.get(key) == (old @notes).get(key) }
+
   match decision {
     :reword(wording) => {
       @note_on(message_key).wording = wording

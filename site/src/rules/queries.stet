@@ -9,7 +9,7 @@ import ./reading { Hold, Reading }
 import ./rejoin { Link, Message }
 import ./reports { Job, Report }
 import ./slips { likely_poles }
-import ./timing { Dating, Written, time_words_of }
+import ./timing { Dating, Written }
 import ./tokens { Taught }
 import ./wording { place_of, places_of }
 import ./words { Extent }
@@ -111,8 +111,7 @@ fn ask_when(reading: Reading, choices: [Written]) -> Question {
 
 // An answer that says when the text was written.
 fn date(label: Str, reading: Reading, written: Written) -> Answer {
-  time_words = time_words_of(reading.time_text, reading.expansion.tokens)
-  Answer { label, decisions: [:date(Dating { time_words, written })] }
+  Answer { label, decisions: [:date(Dating { time_words: reading.time_words(), written })] }
 }
 
 fn ask_about(reading: Reading, issue: Issue, lines: [Line]) -> Question {

@@ -9,7 +9,7 @@ import ./lines { Line }
 import ./rejoin { Message }
 import ./replay { replay }
 import ./reports { Job, Report }
-import ./timing { Timing, clues_in, time_words_of, when_written }
+import ./timing { Timing, Written, clues_in, time_words_of, when_written }
 import ./tokens { Vocabulary }
 
 // Why none of a message counts. A `split_number` has the text with that number made whole.
@@ -29,6 +29,14 @@ pub data Reading {
 }
 
 pub fn Reading.text(self) -> Text { @time_text + @body }
+
+pub fn Reading.time_words(self) -> Text { time_words_of(@time_text, @expansion.tokens) }
+
+spec fn Reading.is_dated_as(self, given: Written) -> Bool {
+  arrived = @message.arrived()
+  @written == min(given.minute, arrived)
+    and @timing == if given.is_exact and given.minute <= arrived { :exact } else { :latest }
+}
 
 pub fn Reading.written_text(self) -> Text {
   if @timing == :exact { stamp_text(@written) } else { "by {stamp_text(@written)}" }
@@ -64,6 +72,20 @@ pub fn read_message(
   lines: [Line],
   vocabulary: Vocabulary,
 ) -> Reading {
+  claim result.message == message and result.id == message.id()
+
+  // The clerk's word on when it was written is used, for as long as its times read as they did.
+  claim result.note == Note { ..note, dating: result.note.dating }
+  claim result.note.dating
+    == if note.dating?.time_words == result.time_words() { note.dating } else { none }
+  claim if result.note.dating is some(dating) { result.is_dated_as(dating.written) }
+
+  // Either way, its time and whether that's trusted are those that `when_written` gives.
+  claim when_written(arrived: message.arrived(), answer: result.note.dating?.written) returned (
+    result.written,
+    result.timing,
+  )
+
   (joined, seam) = join(message, vocabulary)
   text: Str = note.wording else joined
   arrived = message.arrived()

@@ -57,6 +57,30 @@ pub fn clues_in(opening: Stamp?, time_text: Str, expansion: Expansion) -> Clues 
   Clues { stamps, stray_days: stray_days.group_by(day => day).keys(), has_unsure_time }
 }
 
+// Whether a stamp can only mean `minute`, in a text that came at `arrived`. The clock showed that
+// time then, on the stamp's day or else in the last one, and the same time that afternoon was still
+// to come.
+spec fn surely_means(stamp: Stamp, arrived: Int, minute: Int) -> Bool {
+  limit = arrived + clock_slack
+  is_on_its_day = match stamp.day {
+    some(day) => minute.floor_div(minutes_a_day) == day
+    none => minute > limit - minutes_a_day
+  }
+
+  minute <= arrived
+    and minute.floor_mod(minutes_a_day) == stamp.of_day
+    and is_on_its_day
+    and not (stamp.may_be_pm and minute + 12 * 60 <= limit)
+}
+
+spec fn Clues.leave_no_doubt(self) -> Bool { @stray_days.is_empty() and not @has_unsure_time }
+
+spec fn Clues.give_only(self, minute: Int, arrived: Int) -> Bool {
+  @leave_no_doubt()
+    and not @stamps.is_empty()
+    and every stamp in @stamps { surely_means(stamp, arrived, minute) }
+}
+
 pub fn when_written(clues: Clues, arrived: Int, answer: Written?) -> (Int, Timing) {
   // A time that isn't certain is still the latest that it can be, which the replay relies on.
   claim result.0 <= arrived
@@ -66,6 +90,24 @@ pub fn when_written(clues: Clues, arrived: Int, answer: Written?) -> (Int, Timin
     clues.stray_days.is_empty() and not clues.has_unsure_time and every stamp in clues.stamps {
       written_at(stamp, arrived) is some(written) and result.0 == min(written.minute, arrived)
     }
+  }
+
+  // The clerk's answer is the time used. It's trusted if it's exact, and not after the arrival.
+  claim if answer is some(given) {
+    result.0 == min(given.minute, arrived)
+      and result.1 is not :queried(_)
+      and (result.1 == :exact) == (given.is_exact and given.minute <= arrived)
+  }
+
+  // Otherwise a time is trusted exactly if it's all that the text gives, and it's unmistakable.
+  claim if answer is none and result.1 == :exact { clues.give_only(result.0, arrived) }
+  claim every minute: Int {
+    if answer is none and clues.give_only(minute, arrived) { result == (minute, Timing.exact) }
+  }
+
+  // A text that says nothing of when it was written isn't asked about.
+  claim if answer is none and clues.stamps.is_empty() and clues.leave_no_doubt() {
+    result == (arrived, Timing.latest)
   }
 
   written =
@@ -116,6 +158,10 @@ fn minutes_of(stamp: Stamp, arrived: Int) -> List<Int> {
 // nearly a day old. Nor is one that has to be taken for the afternoon. This is none for a date
 // that was yet to come.
 fn written_at(stamp: Stamp, arrived: Int) -> Written? {
+  claim every minute: Int {
+    surely_means(stamp, arrived, minute) == (result == Written { minute, is_exact: true })
+  }
+
   minute = try minutes_of(stamp, arrived).max()
   Written {
     minute,

@@ -262,3 +262,19 @@ test "the clerk's answer stands once the strange word beside the time is ignored
   expect (written(ignored), poles_down(ignored)) == ("by Jan 8 15:00", [])
   expect asked(ignored) == ["Is this new damage, or old news?"]
 }
+
+type Choice = Int where 0 <= it < 3
+
+test "the time on the button is the one used, whatever the page is taught later" (
+  hour: Hour,
+  style: Style,
+  choice: Choice,
+) {
+  doubt = each("balik", "balik 1450H", "kahapon ng")
+  asking = desk_after(five_up, "bato 5 tumba. {doubt} {style.spell(hour)}")
+  label = offered(asking)[choice % offered(asking).size]
+  desk = ignoring(answered(asking, label), "balik kahapon")
+  expect written(desk) == if label == "No time given" { "by Jan 8 15:00" } else { label }
+  is_news = label.starts_with("Jan 8") and label > "Jan 8 12:00"
+  expect poles_down(desk) == if is_news { [5] } else { [] }
+}
