@@ -1,5 +1,5 @@
 import ./desk { Desk }
-import ./helpers { desk_with }
+import ./helpers { answered, desk_with }
 import ./history { history_of }
 import ./pipeline { run }
 import ./work { Load }
@@ -81,4 +81,11 @@ test "the history says what each report did" {
     """)
   expect history_of(run(desk)).map(event => event.effect)
     == [:opened, :repeated, :outdated, :closed, :doubted, :reopened]
+}
+
+test "pairing up split texts never makes a part vanish" {
+  pasted = "09:00 Ben: 1/3 bato\n09:00 Ben: 2/3 1 tumba\n09:00 Ben: 2/3 2 tumba"
+  desk = answered(desk_with(pasted), "It's “1 tumba”")
+  expect queries(desk).map(it => it.question.answers.map(answer => answer.label))
+    == [["Use what has arrived"], ["Use what has arrived"]]
 }

@@ -39,10 +39,12 @@ pub fn Message.first_missing(self) -> Int? {
 // The stray pieces that could fill this message's first gap.
 pub fn Message.candidates(self, messages: [Message]) -> List<Piece> {
   wanted = @first_missing() else return []
+  series = series_of(@pieces[0])
   messages
-    .filter(other => other.first_missing() is not none)
+    .filter(other => other.first_missing() is not none and series_of(other.pieces[0]) == series)
+    .filter(other => agree(@pieces, other.pieces))
     .flat_map(other => other.pieces)
-    .filter(piece => piece.number == wanted and series_of(piece) == series_of(@pieces[0]))
+    .filter(piece => piece.number == wanted)
 }
 
 pub fn rejoin(inbox: [Sms], links: [Link]) -> List<Message> {
@@ -87,7 +89,7 @@ fn linked(pieces: [Piece], links: [Link]) -> List<List<Piece>> {
   for link in links {
     one = groups.find_where(group => group.any(piece => piece.id == link.one)) else continue
     other = groups.find_where(group => group.any(piece => piece.id == link.other)) else continue
-    if one == other { continue }
+    if one == other or not agree(groups[one], groups[other]) { continue }
     later = groups.remove(max(one, other))
     groups[min(one, other)].append(later)
   }
@@ -136,10 +138,13 @@ fn minutes_apart(these: [Piece], those: [Piece]) -> Int {
   (these[0].sms.arrived - those[0].sms.arrived).abs()
 }
 
-// A piece may have been delivered twice, as long as both copies say the same.
 fn is_whole(pieces: [Piece]) -> Bool {
-  message_of(pieces).first_missing() is none
-    and pieces.all(a => pieces.all(b => a.number != b.number or a.words == b.words))
+  agree(pieces, pieces) and message_of(pieces).first_missing() is none
+}
+
+// A piece may have been delivered twice, as long as both copies say the same.
+fn agree(these: [Piece], those: [Piece]) -> Bool {
+  these.all(a => those.all(b => a.number != b.number or a.words == b.words))
 }
 
 fn message_of(pieces: [Piece]) -> Message {

@@ -44,3 +44,11 @@ test "a later paste never takes a message apart" (later: List<(u8, Bool)>) {
 test "a mark with nothing after it is an empty piece" {
   expect joined([sms(0, each("(1/2", "(1/2)", "1/2"))]) == [""]
 }
+
+test "a link never puts two different second parts in one message, which would lose one" {
+  inbox = [sms(0, "1/3 a"), sms(0, "2/3 x"), sms(0, "2/3 y")]
+  first = Link { one: 0, other: 1 }
+  expect joined(inbox, [first, Link { one: 2, other: 0 }]) == ["a|x", "y"]
+  messages = rejoin(inbox, [first])
+  expect messages[1].candidates(messages).is_empty()
+}
