@@ -68,7 +68,9 @@ pub fn Desk.decide(edit self, message_key: Str, decision: Decision) {
   }
 
   // A decision about one message leaves the notes on the others alone.
-  claim every key: Text { key == message_key or @notes.get(key) == (old @notes).get(key) }
+  claim every key: Text {
+    key == message_key or @notes.get(key) == (old @notes).get(key)
+  }
 
   match decision {
     :reword(wording) => {

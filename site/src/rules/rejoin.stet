@@ -14,8 +14,31 @@ pub data Piece { key id: Int, sms: Sms, number: Int, total: Int, words: Text }
 pub data Link { one: Int, other: Int }
 pub Link is Json
 
-// The pieces of one message that have arrived, in order.
-pub type Message { pub readonly pieces: List<Piece> }
+// The pieces of one message that have arrived, in order, and any that were delivered again.
+pub type Message { pub readonly pieces: List<Piece>, repeats: List<Piece> }
+  claim not @pieces.is_empty()
+  claim every later in 0..@pieces.size {
+    every earlier in 0..later { @pieces[earlier].number < @pieces[later].number }
+  }
+  // Nothing is lost by leaving a repeat unread.
+  claim every repeat in @repeats {
+    any piece in @pieces {
+      piece.number == repeat.number and piece.words == repeat.words
+    }
+  }
+  // One crew's words are never joined to another's.
+  claim is_one_series(@pieces + @repeats)
+
+spec fn is_one_series(pieces: [Piece]) -> Bool {
+  every a in pieces {
+    every b in pieces { series_of(a) == series_of(b) }
+  }
+}
+
+// How often the message has this piece.
+pub spec fn Message.count_of(self, piece: Piece) -> Int {
+  @pieces.count_of(piece) + @repeats.count_of(piece)
+}
 
 pub fn Message.id(self) -> Int { @pieces[0].id }
 pub fn Message.sender(self) -> Text { @pieces[0].sms.sender }
@@ -28,9 +51,16 @@ pub fn Message.arrived(self) -> Int {
   @pieces.map(piece => piece.sms.arrived).min() else panic("a message has a piece")
 }
 
-pub fn Message.first_missing(self) -> Int? {
-  for number in 1..=@pieces[0].total {
-    if not @pieces.any(piece => piece.number == number) { return number }
+pub fn Message.first_missing(self) -> Int? { first_gap(@pieces) }
+
+fn first_gap(pieces: [Piece]) -> Int? {
+  require not pieces.is_empty()
+  claim (result is none) == every number in 1..=pieces[0].total {
+    any piece in pieces { piece.number == number }
+  }
+
+  for number in 1..=pieces[0].total {
+    if not pieces.any(piece => piece.number == number) { return number }
   }
 
   none
@@ -47,22 +77,95 @@ pub fn Message.candidates(self, messages: [Message]) -> List<Piece> {
     .filter(piece => piece.number == wanted)
 }
 
+pub spec fn times_among(messages: [Message], piece: Piece) -> Int {
+  messages.sum(message => message.count_of(piece))
+}
+
+pub spec fn is_pasted(piece: Piece, inbox: [Sms]) -> Bool {
+  0 <= piece.id < inbox.size and piece == read_piece(piece.id, inbox[piece.id])
+}
+
 pub fn rejoin(inbox: [Sms], links: [Link]) -> List<Message> {
+  // Each pasted piece is in exactly one message, once, and the messages have nothing else.
+  claim every piece: Piece { times_among(result, piece) == Int(is_pasted(piece, inbox)) }
+  claim every i in 1..result.size { result[i - 1].id() <= result[i].id() }
+
   pieces = List.filled_by(inbox.size, id => read_piece(id, inbox[id]))
-  var messages = pieces.filter(piece => piece.total == 1).map(piece => message_of([piece]))
-  for _, series in pieces.filter(piece => piece.total > 1).group_by(series_of) {
-    groups = linked(series, links)
-    whole = groups.filter(group => is_whole(group))
-    matched = match_up(groups.filter(group => not is_whole(group)))
-    for group in whole + matched { messages.push(message_of(group)) }
+  prove every piece: Piece { pieces.count_of(piece) == Int(is_pasted(piece, inbox)) }
+  unsplit = pieces.filter(piece => piece.total == 1)
+  split = pieces.filter(piece => piece.total > 1)
+  prove every piece: Piece {
+    unsplit.count_of(piece) + split.count_of(piece) == pieces.count_of(piece)
   }
 
+  var messages = messages_of(each_alone(unsplit))
+  all_series = by_series(split)
+  for at, series in all_series {
+    invariant every piece: Piece {
+      times_among(messages, piece) == unsplit.count_of(piece) + times_in(all_series[..at], piece)
+    }
+
+    messages.append(messages_of(join_series(series, links)))
+  }
+
+  prove every piece: Piece { times_among(messages, piece) == pieces.count_of(piece) }
   messages.sorted_by(message => message.id())
+}
+
+fn each_alone(pieces: [Piece]) -> List<List<Piece>> {
+  claim every piece: Piece { times_in(result, piece) == pieces.count_of(piece) }
+  claim every group in result { group.size == 1 }
+
+  pieces.map(piece => [piece].list())
+}
+
+fn by_series(pieces: [Piece]) -> List<List<Piece>> {
+  claim every series in result { is_one_series(series) }
+  claim every piece: Piece { times_in(result, piece) == pieces.count_of(piece) }
+
+  groups = pieces.group_by(series_of)
+  prove every piece: Piece { times_in(groups.values(), piece) == pieces.count_of(piece) } by {
+    sum_by_groups(pieces, series_of, groups, it => Int(it == piece))
+    count_is_sum(pieces, piece)
+    prove every entry in groups.entry_list() {
+      entry.value.count_of(piece) == entry.value.sum(it => Int(it == piece))
+    } by {
+      count_is_sum(entry.value, piece)
+    }
+  }
+
+  groups.values()
+}
+
+proof fn count_is_sum(pieces: [Piece], piece: Piece) {
+  claim pieces.count_of(piece) == pieces.sum(it => Int(it == piece))
+}
+
+fn join_series(series: [Piece], links: [Link]) -> List<List<Piece>> {
+  proved require is_one_series(series)
+  claim every piece: Piece { times_in(result, piece) == series.count_of(piece) }
+  claim every group in result { is_joinable(group) and is_one_series(group) }
+
+  groups = linked(series, links)
+  whole = groups.filter(group => is_whole(group))
+  joined = whole + match_up(groups.filter(group => not is_whole(group)))
+  prove every piece: Piece { times_in(joined, piece) == series.count_of(piece) }
+  prove every group in joined {
+    every piece in group { times_in(joined, piece) > 0 }
+  }
+
+  prove every group in joined {
+    every piece in group { series.has(piece) }
+  }
+
+  joined
 }
 
 fn series_of(piece: Piece) -> (Text, Int) { (unicode.lower(piece.sms.sender), piece.total) }
 
 fn read_piece(id: Int, sms: Sms) -> Piece {
+  claim result.id == id and result.sms == sms and 1 <= result.number <= result.total
+
   if read_mark(sms.text.first_bytes(5)) is some((number, total)) and sms.text.starts_with("(") {
     return Piece { id, sms, number, total, words: sms.text.last_bytes(sms.text.size - 5).trim() }
   }
@@ -84,8 +187,17 @@ fn read_mark(word: Str) -> (Int, Int)? {
   if 1 <= number <= total and total > 1 { (number, total) } else { none }
 }
 
+spec fn times_in(groups: [List<Piece>], piece: Piece) -> Int {
+  groups.sum(group => group.count_of(piece))
+}
+
+spec fn is_joinable(group: [Piece]) -> Bool { not group.is_empty() and agree(group, group) }
+
 fn linked(pieces: [Piece], links: [Link]) -> List<List<Piece>> {
-  var groups = pieces.map(piece => [piece].list())
+  claim every piece: Piece { times_in(result, piece) == pieces.count_of(piece) }
+  claim every group in result { is_joinable(group) }
+
+  var groups = each_alone(pieces)
   for link in links {
     one = groups.find_where(group => group.any(piece => piece.id == link.one)) else continue
     other = groups.find_where(group => group.any(piece => piece.id == link.other)) else continue
@@ -99,18 +211,28 @@ fn linked(pieces: [Piece], links: [Link]) -> List<List<Piece>> {
 
 // Pieces are joined only where there's just one way to join them. The rest wait for the clerk.
 fn match_up(groups: [List<Piece>]) -> List<List<Piece>> {
+  proved require every group in groups { is_joinable(group) }
+  claim every piece: Piece { times_in(result, piece) == times_in(groups, piece) }
+  claim every group in result { is_joinable(group) }
+
   var done = List<List<Piece>>(), waiting = List<List<Piece>>()
-  for burst in bursts_of(groups) {
-    if is_whole(burst.flatten()) {
-      done.push(burst.flatten())
+  bursts = bursts_of(groups)
+  for at, burst in bursts {
+    invariant every group in done + waiting { is_joinable(group) }
+    invariant every piece: Piece {
+      times_in(done, piece) + times_in(waiting, piece)
+        == bursts[..at].sum(seen => times_in(seen, piece))
+    }
+
+    if as_whole(burst) is some(whole) {
+      done.push(whole)
       continue
     }
 
-    done.append(waiting.filter(group => minutes_apart(group, burst[0]) > minutes_a_day))
-    waiting.retain(group => minutes_apart(group, burst[0]) <= minutes_a_day)
+    done.append(remove_stale(edit waiting, burst[0]))
     waiting.extend(burst)
-    if is_whole(waiting.flatten()) {
-      done.push(waiting.flatten())
+    if as_whole(waiting) is some(whole) {
+      done.push(whole)
       waiting.clear()
     }
   }
@@ -118,10 +240,45 @@ fn match_up(groups: [List<Piece>]) -> List<List<Piece>> {
   done + waiting
 }
 
+// All of these groups' pieces, if together they make one whole message.
+fn as_whole(groups: [List<Piece>]) -> List<Piece>? {
+  claim if result is some(whole) {
+    is_joinable(whole) and every piece: Piece { whole.count_of(piece) == times_in(groups, piece) }
+  }
+
+  pieces = groups.flatten()
+  if is_whole(pieces) { pieces } else { none }
+}
+
+// Takes out the groups that arrived more than a day from `latest`.
+fn remove_stale(edit waiting: List<List<Piece>>, latest: [Piece]) -> List<List<Piece>> {
+  claim every group in result + waiting { (old waiting).has(group) }
+  claim every piece: Piece {
+    times_in(result, piece) + times_in(waiting, piece) == times_in(old waiting, piece)
+  }
+
+  stale = waiting.filter(group => minutes_apart(group, latest) > minutes_a_day)
+  waiting.retain(group => minutes_apart(group, latest) <= minutes_a_day)
+  stale
+}
+
 // Each paste is taken in turn, so a later one can't take apart a message that has been acted on.
 fn bursts_of(groups: [List<Piece>]) -> List<List<List<Piece>>> {
+  claim every piece: Piece {
+    result.sum(burst => times_in(burst, piece)) == times_in(groups, piece)
+  }
+
+  claim every burst in result {
+    not burst.is_empty() and every group in burst { groups.has(group) }
+  }
+
   var bursts = List<List<List<Piece>>>()
-  for group in groups.sorted_by(it => (it[0].sms.paste, it[0].sms.arrived)) {
+  ordered = groups.sorted_by(it => (it[0].sms.paste, it[0].sms.arrived))
+  for at, group in ordered {
+    invariant every piece: Piece {
+      bursts.sum(burst => times_in(burst, piece)) == times_in(ordered[..at], piece)
+    }
+
     if bursts.last()?.last() is some(previous)
         and previous[0].sms.paste == group[0].sms.paste
         and minutes_apart(previous, group) <= burst_minutes {
@@ -138,16 +295,44 @@ fn minutes_apart(these: [Piece], those: [Piece]) -> Int {
   (these[0].sms.arrived - those[0].sms.arrived).abs()
 }
 
-fn is_whole(pieces: [Piece]) -> Bool {
-  agree(pieces, pieces) and message_of(pieces).first_missing() is none
-}
+fn is_whole(pieces: [Piece]) -> Bool { agree(pieces, pieces) and first_gap(pieces) is none }
 
 // A piece may have been delivered twice, as long as both copies say the same.
 fn agree(these: [Piece], those: [Piece]) -> Bool {
   these.all(a => those.all(b => a.number != b.number or a.words == b.words))
 }
 
-fn message_of(pieces: [Piece]) -> Message {
-  ordered = pieces.sorted_by(piece => (piece.number, piece.id))
-  Message { pieces: ordered.chunks_by(piece => piece.number).map(copies => copies[0]) }
+fn messages_of(groups: [List<Piece>]) -> List<Message> {
+  proved require every group in groups { is_joinable(group) and is_one_series(group) }
+  claim every piece: Piece { times_among(result, piece) == times_in(groups, piece) }
+
+  var messages = List<Message>()
+  for at, group in groups {
+    invariant every piece: Piece {
+      times_among(messages, piece) == times_in(groups[..at], piece)
+    }
+
+    messages.push(message_of(group))
+  }
+
+  messages
+}
+
+fn message_of(group: [Piece]) -> Message {
+  proved require is_joinable(group) and is_one_series(group)
+  claim every piece: Piece { result.count_of(piece) == group.count_of(piece) }
+
+  var pieces = List<Piece>(), repeats = List<Piece>()
+  ordered = group.sorted_by(it => (it.number, it.id))
+  for at, piece in ordered {
+    invariant is_permutation(pieces + repeats, ordered[..at])
+    invariant every kept in pieces + repeats { ordered[..at].has(kept) }
+    invariant every repeat in repeats {
+      any kept in pieces { kept.number == repeat.number }
+    }
+
+    if pieces.last()?.number == piece.number { repeats.push(piece) } else { pieces.push(piece) }
+  }
+
+  Message { pieces, repeats }
 }
