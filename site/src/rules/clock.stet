@@ -35,11 +35,15 @@ pub data Stamp { day: Int? = none, of_day: Int, may_be_pm: Bool = false, rest: S
 
 // A date without a year is the one that's nearest to `today`. `allows_bare` lets "0930" be a time.
 pub fn read_stamp(text: Str, today: Int, allows_bare: Bool) -> Stamp? {
+  claim if result is some(stamp) { text.ends_with(stamp.rest) }
+
   (day, rest) = read_day(text, today) else return read_time(text, allows_bare)
   Stamp { ..try read_time(rest, allows_bare: true), day }
 }
 
 fn next_word(text: Str) -> (Text, Str) {
+  claim text.ends_with(result.1)
+
   trimmed = text.trim_start_chars(gaps)
   (word, _) = trimmed.cut_in(gaps)
   (word.trim_end_chars(ascii_set(".:")).lower_ascii(), trimmed.trim_prefix(word))
@@ -48,6 +52,8 @@ fn next_word(text: Str) -> (Text, Str) {
 pub fn is_yesterday(word: Str) -> Bool { word.lower_ascii() is "kahapon" | "khapon" | "yesterday" }
 
 pub fn read_day(text: Str, today: Int) -> (Int, Str)? {
+  claim if result is some((_, rest)) { text.ends_with(rest) }
+
   (first, rest) = next_word(text)
   if is_yesterday(first) { return (today - 1, rest) }
   if read_numeric_day(first, today) is some(day) { return (day, rest) }
@@ -95,6 +101,8 @@ fn nearest_day(month: Int, day: Int, today: Int) -> Int? {
 pub fn is_time_unit(word: Str) -> Bool { word is "am" | "pm" | "h" | "hrs" }
 
 pub fn read_time(text: Str, allows_bare: Bool) -> Stamp? {
+  claim if result is some(stamp) { text.ends_with(stamp.rest) }
+
   (word, after_word) = next_word(text)
   figures = word.trim_end_chars(ascii_set("ahmprs"))
   var unit: Text = word.trim_prefix(figures), rest = after_word

@@ -29,11 +29,42 @@ pub data Note {
 
 pub Note is Json
 
+spec fn is_same_text(a: Sms, b: Sms) -> Bool {
+  a.sender == b.sender
+    and a.text == b.text
+    and a.arrived.floor_mod(minutes_a_day) == b.arrived.floor_mod(minutes_a_day)
+}
+
+spec fn is_news(inbox: [Sms], at: Int, pasted: [Sms]) -> Bool {
+  0 <= at < inbox.size
+    and (any sms in pasted { inbox[at] == Sms { ..sms, paste: inbox[at].paste } })
+    and every earlier in 0..at { not is_same_text(inbox[earlier], inbox[at]) }
+}
+
 // Keeps only those that are new, since the clerk may well paste the whole inbox again.
 pub fn Desk.receive(edit self, texts: [Sms]) {
+  // Links and notes go by positions in the inbox, so those never change.
+  claim (old @inbox).is_prefix_of(@inbox)
+  claim identical(self, Desk { ..old self, inbox: @inbox })
+
+  // Each pasted text is in the inbox, and all that's added is a pasted text that wasn't there.
+  claim every sms in texts {
+    any kept in @inbox { is_same_text(kept, sms) }
+  }
+
+  claim every i in (old @inbox).size..@inbox.size { is_news(@inbox, i, texts) }
+
   paste = (@inbox.last()?.paste else -1) + 1
   var seen = Set.of(@inbox.map(fingerprint))
-  for sms in texts {
+  for at, sms in texts {
+    invariant every kept in @inbox { seen.has(fingerprint(kept)) }
+    invariant every mark in seen {
+      any kept in @inbox { fingerprint(kept) == mark }
+    }
+
+    invariant every earlier in texts[..at] { seen.has(fingerprint(earlier)) }
+    invariant every i in (old @inbox).size..@inbox.size { is_news(@inbox, i, texts) }
+
     if seen.has(fingerprint(sms)) { continue }
     seen.add(fingerprint(sms))
     @inbox.push(Sms { ..sms, paste })

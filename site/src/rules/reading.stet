@@ -74,6 +74,25 @@ pub fn read_message(
 ) -> Reading {
   claim result.message == message and result.id == message.id()
 
+  // It's held if it's set aside, or if it's uncorrected and lacks a part. The only other cause is a
+  // number at which two parts meet.
+  claim (result.hold == :set_aside) == note.is_set_aside
+  claim if not note.is_set_aside and note.wording is not none { result.hold is none }
+  claim if not note.is_set_aside and note.wording is none {
+    match message.first_missing() {
+      some(number) => result.hold == :missing_piece(number)
+      none => result.hold is none
+        or (message.pieces.size > 1 and result.hold is some(:split_number(_, _)))
+    }
+  }
+
+  // What's read is the clerk's wording, or else all of its parts' words, in order.
+  claim match note.wording {
+    some(wording) => result.text() == wording
+    none =>
+      without_spaces(result.text()) == message.pieces.flat_map(piece => without_spaces(piece.words))
+  }
+
   // The clerk's word on when it was written is used, for as long as its times read as they did.
   claim result.note == Note { ..note, dating: result.note.dating }
   claim result.note.dating
@@ -121,8 +140,14 @@ pub fn read_message(
   }
 }
 
+spec fn without_spaces(text: [u8]) -> [u8] { text.filter(c => c != ' ') }
+
 // A phone cuts wherever it runs out of room. A word that it cut is mended, and a number is queried.
 fn join(message: Message, vocabulary: Vocabulary) -> (Text, Hold?) {
+  claim without_spaces(result.0) == message.pieces.flat_map(piece => without_spaces(piece.words))
+  claim result.1 is none | some(:split_number(_, _))
+  claim if message.pieces.size == 1 { result.1 is none }
+
   var spaced = "", glued = "", cut_pole: Text? = none
   for piece in message.pieces {
     before = last_word(spaced)
