@@ -1,16 +1,41 @@
 // The stages in order, from what the clerk has pasted to the work that's outstanding.
 import ./desk { Desk, Note }
+import ./expand { Finding }
 import ./lines { Line }
 import ./pole_list { read_pole_list }
 import ./reading { Reading, read_message }
-import ./rejoin { rejoin }
-import ./reports { Report }
+import ./rejoin { Piece, is_pasted, rejoin, times_among }
+import ./reports { Job, Report }
 import ./tokens { Vocabulary }
-import ./work { Work, work_for }
+import ./work { Work, is_work_for, work_for }
 
-pub data Storm { lines: List<Line>, readings: List<Reading>, reports: List<Report>, work: Work }
+pub type Storm {
+  pub readonly lines: List<Line>,
+  pub readonly readings: List<Reading>,
+  pub readonly reports: List<Report>,
+  pub readonly work: Work,
+}
+  // The work comes from every report of every text that counts, and from nothing else.
+  claim every report: Report {
+    @reports.has(report) == any reading in @readings { reading.makes(report) }
+  }
+  claim is_work_for(@work, @lines, @reports)
+  claim every i in 1..@readings.size { @readings[i - 1].id <= @readings[i].id }
 
 pub fn run(desk: Desk) -> Storm {
+  claim result.lines == read_pole_list(desk.pole_list).lines
+
+  // Each pasted piece is in exactly one text, which is read with the clerk's note on that text.
+  claim every piece: Piece {
+    times_among(result.readings.map(it => it.message), piece) == Int(is_pasted(piece, desk.inbox))
+  }
+
+  claim every reading in result.readings {
+    note = desk.notes.get(reading.message.key()) else Note {}
+    reading
+      == read_message(reading.message, note, result.lines, Vocabulary(result.lines, desk.taught))
+  }
+
   lines = copy read_pole_list(desk.pole_list).lines
   vocabulary = Vocabulary(lines, desk.taught)
   messages = rejoin(desk.inbox, desk.links)
@@ -22,7 +47,36 @@ pub fn run(desk: Desk) -> Storm {
   Storm { lines, readings, reports, work }
 }
 
-// The readings are in the order of their ids.
 pub fn Storm.reading_of(self, report: Report) -> read Reading {
+  claim if @reports.has(report) { result.id == report.message_id }
+
   @readings[@readings.partition_point(reading => reading.id < report.message_id)]
+}
+
+// A job is open exactly if a text tells of the damage, and is known to be newer than each text that
+// tells of its repair. It doesn't matter when they arrived, or what a held text says.
+pub proof fn the_texts_decide_what_is_open(storm: Storm, job: Job) {
+  claim (storm.work.board.status(job) == :open) == any damage in storm.readings {
+    damage.tells_of(job, false) and every repair in storm.readings {
+      if repair.tells_of(job, true) { damage.timing == :exact and repair.written < damage.written }
+    }
+  }
+
+  prove every reading in storm.readings {
+    storm.reports.has(reading.report_of(job, false)) or not reading.tells_of(job, false)
+  }
+
+  prove every reading in storm.readings {
+    storm.reports.has(reading.report_of(job, true)) or not reading.tells_of(job, true)
+  }
+}
+
+pub proof fn nothing_is_ordered_for_a_text_that_is_set_aside(desk: Desk, job: Job) {
+  require run(desk).work.board.status(job) == :open
+  claim any reading in run(desk).readings {
+    reading.expansion.findings.has(Finding { job, is_repair: false })
+      and desk.notes.get(reading.message.key())?.is_set_aside != true
+  }
+
+  the_texts_decide_what_is_open(run(desk), job)
 }

@@ -4,7 +4,7 @@ import ./asides { mark_asides }
 import ./clock { day_of, is_yesterday, read_stamp, stamp_text }
 import ./days { mark_days }
 import ./desk { Note }
-import ./expand { Expansion, expand }
+import ./expand { Expansion, Finding, expand }
 import ./lines { Line }
 import ./rejoin { Message }
 import ./replay { replay }
@@ -42,7 +42,25 @@ pub fn Reading.written_text(self) -> Text {
   if @timing == :exact { stamp_text(@written) } else { "by {stamp_text(@written)}" }
 }
 
+// Whether the text counts toward this repair, or this damage. A repair waits on a query of its
+// time.
+pub spec fn Reading.tells_of(self, job: Job, is_repair: Bool) -> Bool {
+  @hold is none
+    and @expansion.findings.has(Finding { job, is_repair })
+    and not (is_repair and @timing is :queried(_))
+}
+
+pub spec fn Reading.report_of(self, job: Job, is_repair: Bool) -> Report {
+  Report { job, is_repair, written: @written, is_timed: @timing == :exact, message_id: @id }
+}
+
+pub spec fn Reading.makes(self, report: Report) -> Bool {
+  @tells_of(report.job, report.is_repair) and report == @report_of(report.job, report.is_repair)
+}
+
 pub fn Reading.reports(self) -> List<Report> {
+  claim every report: Report { result.has(report) == @makes(report) }
+
   if @hold is not none { return [] }
   counted = @expansion.findings.filter(it => not it.is_repair or @timing is not :queried(_))
   counted.map(finding => Report {

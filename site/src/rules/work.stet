@@ -22,13 +22,21 @@ spec fn is_board_for(board: Board, reports: [Report]) -> Bool {
   every job: Job { (board.status(job) == :open) == is_outstanding(reports, job) }
 }
 
+pub spec fn is_work_for(work: Work, lines: [Line], reports: [Report]) -> Bool {
+  is_board_for(work.board, reports)
+    and work.by_line.size == lines.size
+    and (every i, line in lines { is_load_for(work.by_line[i], reports, i, line) })
+    and is_sum_of(work.total, work.by_line)
+}
+
+pub spec fn is_sum_of(total: Load, loads: [Load]) -> Bool {
+  total.poles == loads.sum(load => load.poles)
+    and total.crossarms == loads.sum(load => load.crossarms)
+    and total.wire_meters == loads.sum(load => load.wire_meters)
+}
+
 pub fn work_for(lines: [Line], reports: [Report]) -> Work {
-  claim is_board_for(result.board, reports)
-  claim result.by_line.size == lines.size
-  claim every i, line in lines { is_load_for(result.by_line[i], reports, i, line) }
-  claim result.total.poles == result.by_line.sum(load => load.poles)
-  claim result.total.crossarms == result.by_line.sum(load => load.crossarms)
-  claim result.total.wire_meters == result.by_line.sum(load => load.wire_meters)
+  claim is_work_for(result, lines, reports)
 
   board = replay(reports)
   var by_line = List<Load>()
