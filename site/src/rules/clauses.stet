@@ -4,7 +4,7 @@
 import ./issues { Muddle }
 import ./reports { Fault }
 import ./shorthand { Meaning }
-import ./terms { Place, Term }
+import ./terms { Place, Term, names_pole }
 import ./words { Extent }
 
 // The time that it takes to weigh a sentence grows with the cube of its terms.
@@ -21,10 +21,22 @@ pub data Clause {
   is_continued: Bool = false,
 }
 
+pub spec fn Clause.names_pole(self, label: Text) -> Bool {
+  any place in @places { place.ends_at(label) }
+}
+
 // The best way to read a sentence up to some term, and where its last clause starts.
 type Reading { strain: Int, last_start: Int, is_tied: Bool }
 
 pub fn clauses_of(terms: [Term]) -> List<Clause> fails Muddle {
+  claim if succeeds {
+    every label: Text {
+      if names_pole(terms, label) {
+        any clause in result { clause.names_pole(label) }
+      }
+    }
+  }
+
   if terms.size > most_terms { fail Muddle.too_long }
   if not terms.any(term => term.is_place()) { fail Muddle.no_pole }
   if not terms.any(term => term.sense is :state(_)) { fail Muddle.no_state }
@@ -32,13 +44,25 @@ pub fn clauses_of(terms: [Term]) -> List<Clause> fails Muddle {
   readings = best_readings(terms)
   var clauses = List<Clause>(), end = terms.size
   while end > 0 {
+    invariant end <= terms.size
+    invariant every clause in clauses { clause.is_continued == clause.places.is_empty() }
+    invariant every label: Text {
+      if names_pole(terms[end..], label) {
+        any clause in clauses { clause.names_pole(label) }
+      }
+    }
+
     reading = readings.get(end) else fail Muddle.tangled
     if reading.is_tied { fail Muddle.two_ways }
     clauses.insert(0, gather(terms[reading.last_start..end]))
     end = reading.last_start
   }
 
+  spec gathered = clauses
   for at in 1..clauses.size {
+    invariant clauses.size == gathered.size
+    invariant every i, clause in gathered { clause.is_continued or clauses[i] == clause }
+
     if clauses[at].is_continued { clauses[at].places = copy clauses[at - 1].places }
   }
 
@@ -113,6 +137,12 @@ fn is_safe_order(terms: [Term]) -> Bool {
 }
 
 fn gather(terms: [Term]) -> Clause {
+  claim every label: Text {
+    if names_pole(terms, label) { result.names_pole(label) }
+  }
+
+  claim result.is_continued == result.places.is_empty()
+
   var clause = Clause { extent: terms[0].extent }
   for term in terms {
     clause.extent.end = term.extent.end

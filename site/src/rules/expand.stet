@@ -2,16 +2,18 @@
 import ./clauses { Clause, clauses_of }
 import ./issues { Issue }
 import ./lines { Line }
-import ./locate { Found, locate }
+import ./locate { Found, has_unknown_end, locate, names_unknown_end, takes_in }
 import ./mentions { doubt_about, has_split_time }
 import ./reports { Fault, Job }
 import ./terms { Sentence, put_on_lines }
-import ./tokens { Token }
+import ./tokens { Token, has_pole }
 
 pub data Finding { job: Job, is_repair: Bool }
 
 pub data Expansion {
   tokens: List<Token>,
+  // Those of the sentences that were counted.
+  clauses: List<Clause>,
   findings: List<Finding>,
   issues: List<Issue>,
   // Whether one of its times may be when the crew will be back, or may have been misread.
@@ -22,11 +24,42 @@ type Reader {
   lines: [Line],
   // The line that was named last.
   current_line: Int? = none,
+  clauses: List<Clause> = [],
   findings: Set<Finding> = Set(),
   issues: List<Issue> = [],
 }
+  claim every clause in @clauses { asks_about_unknown_poles(@issues, clause, @lines) }
+
+spec fn asks_about_unknown_poles(issues: [Issue], clause: Clause, lines: [Line]) -> Bool {
+  every place in clause.places {
+    if has_unknown_end(place, lines) {
+      any issue in issues { names_unknown_end(issue, place, lines) }
+    }
+  }
+}
+
+// A pole's number was looked up, unless the clerk is told of a sentence that wasn't counted.
+spec fn accounts_for(clauses: [Clause], issues: [Issue], label: Text) -> Bool {
+  (any clause in clauses { clause.names_pole(label) })
+    or any issue in issues { issue.holds_sentence() }
+}
+
+spec fn Reader.accounts_for(self, label: Text) -> Bool { accounts_for(@clauses, @issues, label) }
+
+spec fn Reader.follows(self, before: Reader) -> Bool {
+  @lines == before.lines
+    and (every clause in before.clauses { @clauses.has(clause) })
+    and every issue in before.issues { @issues.has(issue) }
+}
 
 pub fn expand(text: Str, take tokens: List<Token>, lines: [Line]) -> Expansion {
+  claim result.tokens == tokens
+  claim every label: Text {
+    if has_pole(tokens, label) { accounts_for(result.clauses, result.issues, label) }
+  }
+
+  claim every clause in result.clauses { asks_about_unknown_poles(result.issues, clause, lines) }
+
   var reader = Reader { lines }
   sentences = sentences_of(tokens, text)
   for sentence in sentences { reader.read(sentence) }
@@ -40,7 +73,7 @@ pub fn expand(text: Str, take tokens: List<Token>, lines: [Line]) -> Expansion {
   }
 
   has_unsure_time = sentences.any(it => may_time_a_plan(it) or has_split_time(it))
-  Expansion { tokens, findings, issues: reader.issues, has_unsure_time }
+  Expansion { tokens, clauses: reader.clauses, findings, issues: reader.issues, has_unsure_time }
 }
 
 fn may_time_a_plan(sentence: Sentence) -> Bool {
@@ -54,8 +87,21 @@ fn sole_line_in(tokens: [Token]) -> Int? {
 }
 
 fn sentences_of(tokens: [Token], text: Str) -> List<Sentence> {
+  claim every label: Text {
+    if has_pole(tokens, label) {
+      any sentence in result { has_pole(sentence.tokens, label) }
+    }
+  }
+
   var sentences = List<Sentence>(), start = 0
   for at, token in tokens {
+    invariant start <= at and (at < tokens.size or start == at)
+    invariant every label: Text {
+      if has_pole(tokens[..start], label) {
+        any sentence in sentences { has_pole(sentence.tokens, label) }
+      }
+    }
+
     if token.kind is not :stop | :question and at + 1 < tokens.size { continue }
     sentences.push(Sentence(tokens[start..=at], text))
     start = at + 1
@@ -65,6 +111,11 @@ fn sentences_of(tokens: [Token], text: Str) -> List<Sentence> {
 }
 
 fn Reader.read(edit self, sentence: Sentence) {
+  claim @follows(old self)
+  claim every label: Text {
+    if has_pole(sentence.tokens, label) { @accounts_for(label) }
+  }
+
   strange = sentence.unknown_words()
 
   // A strange word might take back a repair, or be the misspelled name of another line.
@@ -115,6 +166,14 @@ fn Reader.pass_over(edit self, sentence: Sentence) {
 }
 
 fn Reader.read_clauses(edit self, sentence: Sentence) {
+  claim @follows(old self)
+  claim if fails issue { issue.holds_sentence() }
+  claim if succeeds {
+    every label: Text {
+      if has_pole(sentence.tokens, label) { @accounts_for(label) }
+    }
+  }
+
   if sentence.has_only_landmarks() { fail Issue.unclear(sentence.extent, :only_landmark) }
   if is_unsure(sentence) { fail Issue.unclear(sentence.extent, :unsure) }
   terms = put_on_lines(sentence.terms(), edit @current_line)
@@ -124,8 +183,16 @@ fn Reader.read_clauses(edit self, sentence: Sentence) {
 }
 
 fn Reader.read_clause(edit self, clause: Clause) {
+  claim @follows(old self) and @clauses.has(clause)
+
   var places = List<Found>()
-  for place in clause.places {
+  for at, place in clause.places {
+    invariant every seen in clause.places[..at] {
+      if has_unknown_end(seen, @lines) {
+        any issue in @issues { names_unknown_end(issue, seen, @lines) }
+      }
+    }
+
     match locate(@lines, place) {
       :found(found) => places.push(found)
       :queried(issue) => if not @issues.has(issue) { @issues.push(issue) }
@@ -144,6 +211,7 @@ fn Reader.read_clause(edit self, clause: Clause) {
   }
 
   if named.has(:wire) { @read_wire_at_poles(places, clause.is_repair()) }
+  @clauses.push(clause)
 }
 
 // "3-5 OK" covers the wire between those poles, and "poles 3-5 OK" doesn't.

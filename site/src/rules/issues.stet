@@ -27,3 +27,8 @@ pub type Issue =
   | which_line(place: Extent, candidates: List<Int>)
   | which_part(clause: Extent)
   | which_span(from_pole: Job, is_repair: Bool)
+
+// Whether it tells the clerk that a whole sentence isn't counted.
+pub spec fn Issue.holds_sentence(self) -> Bool {
+  self is :unclear(_, _) | :maybe_quantity(_) | :unknown_words(_, true)
+}

@@ -7,6 +7,31 @@ import ./terms { End, Place }
 pub data Found { line: Int, stretch: Stretch }
 pub type Location = found(Found) | queried(Issue)
 
+// Whether an end of the place is on no list that it could be on.
+spec fn is_unknown_end(label: Text, place: Place, lines: [Line]) -> Bool {
+  (label == place.from.label or label == place.to.label) and every index, line in lines {
+    if place.line is none or place.line == index { not line.poles.has(label) }
+  }
+}
+
+pub spec fn has_unknown_end(place: Place, lines: [Line]) -> Bool {
+  is_unknown_end(place.from.label, place, lines) or is_unknown_end(place.to.label, place, lines)
+}
+
+pub spec fn names_unknown_end(issue: Issue, place: Place, lines: [Line]) -> Bool {
+  issue is :unknown_pole(_, label, line)
+    and line == place.line
+    and is_unknown_end(label, place, lines)
+}
+
+// Whether the pole at `at` on that line stands between the place's ends, or is one of them.
+pub spec fn takes_in(place: Place, lines: [Line], line: Int, at: Int) -> Bool {
+  0 <= line < lines.size
+    and (place.line is none or place.line == line)
+    and lines[line].stretch(place.from.label, place.to.label) is some(stretch)
+    and stretch.first <= at <= stretch.last
+}
+
 pub fn locate(lines: [Line], place: Place) -> Location {
   require if place.line is some(named) { 0 <= named < lines.size }
 
@@ -21,6 +46,12 @@ pub fn locate(lines: [Line], place: Place) -> Location {
   claim if place.line is some(named) {
     (result is :queried(:unknown_pole(_, _, _))) == not has_both_ends(lines[named], place)
       and (result is :found(_)) == has_both_ends(lines[named], place)
+  }
+
+  // Whether or not a line is named, an unknown pole is asked about, and no other is called unknown.
+  claim has_unknown_end(place, lines) == (result is :queried(:unknown_pole(_, _, _)))
+  claim if has_unknown_end(place, lines) {
+    result is :queried(issue) and names_unknown_end(issue, place, lines)
   }
 
   if place.line is some(named) { return locate_on(lines[named], named, place) }

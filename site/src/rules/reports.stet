@@ -16,6 +16,11 @@ pub fn Job.touches(self, line: Int, at: Int) -> Bool {
   @line == line and (@at == at or (@fault == :wire and @at + 1 == at))
 }
 
+// Wire needs a pole at each end.
+pub spec fn Job.last_pole(self) -> Int {
+  if @fault == :wire { @at + 1 } else { @at }
+}
+
 // One text's word on one job.
 pub data Report {
   job: Job,

@@ -1,7 +1,7 @@
 // Boils a sentence down to the places, parts and states that it names.
 import ./issues { Issue }
 import ./shorthand { Meaning, Role }
-import ./tokens { Kind, Token, extent_of, kind_at }
+import ./tokens { Kind, Token, extent_of, has_pole, kind_at }
 import ./words { Extent, phrase_key }
 
 pub data End { label: Text, extent: Extent }
@@ -10,13 +10,23 @@ pub data End { label: Text, extent: Extent }
 // `is_called_pole`, which doesn't say that the pole itself is damaged.
 pub data Place { extent: Extent, from: End, to: End, is_called_pole: Bool, line: Int? = none }
 
+pub spec fn Place.ends_at(self, label: Text) -> Bool { @from.label == label or @to.label == label }
+
 pub type Sense = place(Place) | part(Meaning) | state(Meaning) | line(Int)
 pub data Term { sense: Sense, extent: Extent, follows_comma: Bool }
+
+pub spec fn names_pole(terms: [Term], label: Text) -> Bool {
+  any term in terms { term.sense is :place(place) and place.ends_at(label) }
+}
 
 // `tokens` are just those that bear on what the sentence reports. `text` is the whole message.
 pub data Sentence { as_written: [Token], tokens: List<Token>, extent: Extent, text: Str }
 
 pub fn Sentence.new(as_written: [Token], text: Str) -> Sentence {
+  claim every label: Text {
+    if has_pole(as_written, label) { has_pole(result.tokens, label) }
+  }
+
   names_line = as_written.any(token => token.kind is :line(_))
   var tokens = List<Token>()
   for token in as_written {
@@ -52,8 +62,21 @@ pub fn Sentence.unknown_words(self) -> List<Text> {
 }
 
 pub fn Sentence.terms(self) -> List<Term> fails Issue {
+  claim if succeeds {
+    every label: Text {
+      if has_pole(@tokens, label) { names_pole(result, label) }
+    }
+  }
+
+  claim if fails issue { issue.holds_sentence() }
+
   var terms = List<Term>(), next = 0
   for at, token in @tokens {
+    invariant at <= next
+    invariant every i, seen in @tokens {
+      if i < next and seen.kind is :pole(label) { names_pole(terms, label) }
+    }
+
     if at < next { continue }
     (senses, size) = @read_at(at)
     extent = Extent { start: token.extent.start, end: @tokens[at + size - 1].extent.end }
@@ -69,6 +92,14 @@ pub fn Sentence.terms(self) -> List<Term> fails Issue {
 
 // Returns what the tokens from `at` on say, and how many of them it took to say it.
 fn Sentence.read_at(self, at: Int) -> (List<Sense>, Int) {
+  claim if succeeds {
+    result.1 >= 1 and every i in at..at + result.1 {
+      if @kind(i) is :pole(label) { result.0 is [:place(place)] and place.ends_at(label) }
+    }
+  }
+
+  claim if fails issue { issue.holds_sentence() }
+
   match @kind(at) {
     :pole(label) => @read_place(at, label)
     :line(line) => ([:line(line)], 1)
@@ -155,12 +186,31 @@ fn Sentence.negated(self, at: Int) -> Meaning {
 
 // Puts each place on a line, and drops the lines' names. `current` is the line named last.
 pub fn put_on_lines(terms: [Term], edit current: Int?) -> List<Term> {
+  claim every label: Text {
+    if names_pole(terms, label) { names_pole(result, label) }
+  }
+
   var placed = List<Term>(), follows_comma = false
-  for phrase in phrases_of(terms) {
+  phrases = phrases_of(terms)
+  for done, phrase in phrases {
+    invariant every label: Text {
+      every seen in phrases[..done] {
+        if names_pole(seen, label) { names_pole(placed, label) }
+      }
+    }
+
+    spec before = placed
+
     // A name comes before its poles, as in "Bato 3 tumba", or after them, as in "3 tumba sa Bato".
     named = phrase.filter(term => term.sense is :place(_) | :line(_)).map(term => term.sense)
     names_follow = named.first() is some(:place(_)) and named.last() is some(:line(_))
     for at, term in phrase {
+      invariant every label: Text {
+        if names_pole(before, label) or names_pole(phrase[..at], label) {
+          names_pole(placed, label)
+        }
+      }
+
       follows_comma = follows_comma or term.follows_comma
       ahead = if names_follow { first_line_in(phrase[at..]) } else { none }
       sense: Sense = match term.sense {
@@ -192,6 +242,10 @@ pub fn Term.is_place(self) -> Bool { @sense is :place(_) }
 
 // Cuts at the commas that have places on both sides, other than those in a list of poles.
 fn phrases_of(terms: [Term]) -> List<[Term]> {
+  claim every term in terms {
+    any phrase in result { phrase.has(term) }
+  }
+
   var phrases = List<[Term]>(), start = 0
   for at in 1..terms.size {
     if not terms[at].follows_comma or (terms[at - 1].is_place() and terms[at].is_place()) {

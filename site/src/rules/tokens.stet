@@ -32,6 +32,10 @@ pub fn Kind.is_aside(self) -> Bool { self is :address | :landmark(_) }
 // `key` has the keys of the token's words, with spaces between them.
 pub data Token { kind: Kind, key: Text, extent: Extent }
 
+pub spec fn has_pole(tokens: [Token], label: Text) -> Bool {
+  any token in tokens { token.kind == :pole(label) }
+}
+
 pub fn kind_at(tokens: [Token], at: Int) -> Kind { tokens.get(at)?.kind else :stop }
 
 // Makes one token of each run that `run_at` finds, which gives the run's kind and its size.
