@@ -44,6 +44,13 @@ spec fn accounts_for(clauses: [Clause], issues: [Issue], label: Text) -> Bool {
     or any issue in issues { issue.holds_sentence() }
 }
 
+pub spec fn Expansion.misses_no_unknown_pole(self, lines: [Line]) -> Bool {
+  (every clause in @clauses { asks_about_unknown_poles(@issues, clause, lines) })
+    and every label: Text {
+      if has_pole(@tokens, label) { accounts_for(@clauses, @issues, label) }
+    }
+}
+
 spec fn Reader.accounts_for(self, label: Text) -> Bool { accounts_for(@clauses, @issues, label) }
 
 spec fn Reader.follows(self, before: Reader) -> Bool {
@@ -53,12 +60,7 @@ spec fn Reader.follows(self, before: Reader) -> Bool {
 }
 
 pub fn expand(text: Str, take tokens: List<Token>, lines: [Line]) -> Expansion {
-  claim result.tokens == tokens
-  claim every label: Text {
-    if has_pole(tokens, label) { accounts_for(result.clauses, result.issues, label) }
-  }
-
-  claim every clause in result.clauses { asks_about_unknown_poles(result.issues, clause, lines) }
+  claim result.tokens == tokens and result.misses_no_unknown_pole(lines)
 
   var reader = Reader { lines }
   sentences = sentences_of(tokens, text)

@@ -8,7 +8,7 @@ pub data Found { line: Int, stretch: Stretch }
 pub type Location = found(Found) | queried(Issue)
 
 // Whether an end of the place is on no list that it could be on.
-spec fn is_unknown_end(label: Text, place: Place, lines: [Line]) -> Bool {
+pub spec fn is_unknown_end(label: Text, place: Place, lines: [Line]) -> Bool {
   (label == place.from.label or label == place.to.label) and every index, line in lines {
     if place.line is none or place.line == index { not line.poles.has(label) }
   }

@@ -19,6 +19,7 @@ pub type Storm {
   claim every report: Report {
     @reports.has(report) == any reading in @readings { reading.makes(report) }
   }
+  claim every reading in @readings { reading.expansion.misses_no_unknown_pole(@lines) }
   claim is_work_for(@work, @lines, @reports)
   claim every i in 1..@readings.size { @readings[i - 1].id <= @readings[i].id }
 

@@ -1,16 +1,19 @@
 // Turns what the page couldn't be sure of into questions, each with the answers that are likely.
+import ./clauses { Clause }
 import ./clock { stamp_text }
 import ./desk { Decision }
 import ./history { Event, open_doubts }
 import ./issues { Issue }
 import ./lines { Line }
+import ./locate { has_unknown_end, is_unknown_end, names_unknown_end }
 import ./pipeline { Storm }
 import ./reading { Hold, Reading }
 import ./rejoin { Link, Message }
 import ./reports { Job, Report }
 import ./slips { likely_poles }
+import ./terms { Place }
 import ./timing { Dating, Written }
-import ./tokens { Taught }
+import ./tokens { Taught, has_pole }
 import ./wording { place_of, places_of }
 import ./words { Extent }
 
@@ -31,33 +34,90 @@ pub data Question {
 
 pub data Query { key id: Text, reading: Reading, question: Question }
 
+// Whether the clerk has a query with this title on the text, or has dismissed it.
+spec fn is_asked(queries: [Query], reading: Reading, title: [u8]) -> Bool {
+  (any settled in reading.note.settled { settled == title })
+    or any query in queries { query.reading == reading and query.question.title == title }
+}
+
+// Whatever keeps a text from counting in full is asked about, unless the clerk set that text aside.
+spec fn asks_all(queries: [Query], reading: Reading, lines: [Line]) -> Bool {
+  match reading.hold {
+    some(:set_aside) => true
+    some(:missing_piece(number)) => is_asked(queries, reading, missing_title(reading, number))
+    some(:split_number(label, _)) => is_asked(queries, reading, "Was pole {label} cut in two?")
+    none => (reading.timing is not :queried(_) or is_asked(queries, reading, when_title))
+      and every issue in reading.expansion.issues {
+        is_asked(queries, reading, ask_about(reading, issue, lines).title)
+      }
+  }
+}
+
+spec fn names_unknown_poles(queries: [Query], reading: Reading, lines: [Line]) -> Bool {
+  reading.hold is not none or every issue in reading.expansion.issues {
+    if issue is :unknown_pole(_, label, line) {
+      is_asked(queries, reading, unknown_title(label, line, lines))
+    }
+  }
+}
+
 pub fn queries_for(storm: Storm, history: [Event]) -> List<Query> {
+  claim every reading in storm.readings { asks_all(result, reading, storm.lines) }
+  claim every reading in storm.readings { names_unknown_poles(result, reading, storm.lines) }
+
   doubts = open_doubts(storm, history).group_by(report => report.message_id)
   strays = storm.readings.filter(it => it.hold is some(:missing_piece(_))).map(it => it.message)
   var queries = List<Query>()
-  for reading in storm.readings {
+  for at, reading in storm.readings {
+    invariant every seen in storm.readings[..at] { asks_all(queries, seen, storm.lines) }
+    invariant every seen in storm.readings[..at] { names_unknown_poles(queries, seen, storm.lines) }
+
     var questions = match reading.hold {
       some(hold) => ask_about_hold(reading, hold, strays)
       none => questions_about(reading, storm.lines)
     }
 
     if doubts.get(reading.id) is some(reports) {
-      // To say when it was written is also to say whether it's news.
-      if not reading.note.settled.has(when_title)
-          and edit questions.first_where(it => it.title == when_title) is some(question) {
-        question.jobs = reports.map(report => report.job)
-      } else {
-        questions.push(ask_if_new(reading, reports, storm.lines))
-      }
+      add_doubts(edit questions, reading, reports, storm.lines)
     }
 
-    for title, alike in questions.group_by(question => question.title) {
-      if reading.note.settled.has(title) { continue }
-      queries.push(Query { id: "{reading.message.key()} {title}", reading, question: alike[0] })
-    }
+    queries.append(unsettled(reading, questions))
   }
 
   queries
+}
+
+spec fn has_title(questions: [Question], title: [u8]) -> Bool {
+  any question in questions { question.title == title }
+}
+
+fn add_doubts(edit questions: List<Question>, reading: Reading, reports: [Report], lines: [Line]) {
+  claim every question in old questions { has_title(questions, question.title) }
+
+  // To say when it was written is also to say whether it's news.
+  if not reading.note.settled.has(when_title)
+      and edit questions.first_where(it => it.title == when_title) is some(question) {
+    question.jobs = reports.map(report => report.job)
+  } else {
+    questions.push(ask_if_new(reading, reports, lines))
+  }
+}
+
+// Questions that have the same title are asked once.
+fn unsettled(reading: Reading, questions: [Question]) -> List<Query> {
+  claim every question in questions { is_asked(result, reading, question.title) }
+
+  var queries = List<Query>()
+  for title, alike in questions.group_by(question => question.title) {
+    if reading.note.settled.has(title) { continue }
+    queries.push(Query { id: "{reading.message.key()} {title}", reading, question: alike[0] })
+  }
+
+  queries
+}
+
+fn missing_title(reading: Reading, number: Int) -> Text {
+  "Where is part {number} of {reading.message.pieces[0].total}?"
 }
 
 fn ask_about_hold(reading: Reading, hold: Hold, strays: [Message]) -> List<Question> {
@@ -72,7 +132,7 @@ fn ask_about_hold(reading: Reading, hold: Hold, strays: [Message]) -> List<Quest
 
       [
         Question {
-          title: "Where is part {number} of {reading.message.pieces[0].total}?",
+          title: missing_title(reading, number),
           detail: "None of this text counts until it's whole.",
           answers: links + [Answer { label: "Use what has arrived", decisions: as_it_is }],
         },
@@ -92,9 +152,58 @@ fn ask_about_hold(reading: Reading, hold: Hold, strays: [Message]) -> List<Quest
 }
 
 pub fn questions_about(reading: Reading, lines: [Line]) -> List<Question> {
+  claim every issue in reading.expansion.issues { result.has(ask_about(reading, issue, lines)) }
+  claim if reading.timing is :queried(_) { has_title(result, when_title) }
+  claim every issue in reading.expansion.issues {
+    if issue is :unknown_pole(_, label, line) {
+      has_title(result, unknown_title(label, line, lines))
+    }
+  }
+
   var questions = reading.expansion.issues.map(issue => ask_about(reading, issue, lines))
   if reading.timing is :queried(choices) { questions.insert(0, ask_when(reading, choices)) }
   questions
+}
+
+// In a sentence that was counted, the query names the unknown pole. For a range that has two
+// unknown ends, it names one of them.
+pub proof fn an_unknown_pole_is_queried(
+  storm: Storm,
+  history: [Event],
+  reading: Reading,
+  clause: Clause,
+  place: Place,
+) {
+  require storm.readings.has(reading) and reading.hold is none
+  require reading.expansion.clauses.has(clause) and clause.places.has(place)
+  require has_unknown_end(place, storm.lines)
+  claim if queries_for(storm, history) returns queries {
+    any label in [place.from.label, place.to.label] {
+      is_unknown_end(label, place, storm.lines)
+        and is_asked(queries, reading, unknown_title(label, place.line, storm.lines))
+    }
+  }
+
+  prove any issue in reading.expansion.issues { names_unknown_end(issue, place, storm.lines) }
+}
+
+// This starts from a text's words, and so covers the sentences that weren't counted too.
+pub proof fn a_pole_that_no_line_has_never_passes_unasked(
+  storm: Storm,
+  history: [Event],
+  reading: Reading,
+  label: Text,
+) {
+  require storm.readings.has(reading)
+    and reading.hold != :set_aside
+    and reading.note.settled.is_empty()
+  require has_pole(reading.expansion.tokens, label)
+  require every line in storm.lines { not line.poles.has(label) }
+  claim if queries_for(storm, history) returns queries {
+    any query in queries { query.reading == reading }
+  }
+
+  prove not reading.expansion.issues.is_empty()
 }
 
 fn ask_when(reading: Reading, choices: [Written]) -> Question {
@@ -114,7 +223,19 @@ fn date(label: Str, reading: Reading, written: Written) -> Answer {
   Answer { label, decisions: [:date(Dating { time_words: reading.time_words(), written })] }
 }
 
+spec fn unknown_title(label: Text, line: Int?, lines: [Line]) -> [u8] {
+  if line is some(named) and 0 <= named < lines.size {
+    return "{lines[named].name} has no pole {label}"
+  }
+
+  "No line has a pole {label}"
+}
+
 fn ask_about(reading: Reading, issue: Issue, lines: [Line]) -> Question {
+  claim if issue is :unknown_pole(_, label, line) {
+    result.title == unknown_title(label, line, lines)
+  }
+
   match issue {
     :unclear(sentence, muddle) => Question {
       title: "What does “{sentence.of(reading.body)}” report?",
