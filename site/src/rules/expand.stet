@@ -5,7 +5,7 @@ import ./lines { Line }
 import ./locate { Found, has_unknown_end, locate, names_unknown_end, takes_in }
 import ./mentions { doubt_about, has_split_time }
 import ./reports { Fault, Job }
-import ./terms { Sentence, put_on_lines }
+import ./terms { Place, Sentence, put_on_lines }
 import ./tokens { Token, has_pole }
 
 pub data Finding { job: Job, is_repair: Bool }
@@ -29,6 +29,52 @@ type Reader {
   issues: List<Issue> = [],
 }
   claim every clause in @clauses { asks_about_unknown_poles(@issues, clause, @lines) }
+  claim every finding in @findings {
+    any clause in @clauses { is_within(finding, clause, @lines) }
+  }
+  claim every clause in @clauses {
+    every job: Job {
+      if is_told_of(job, clause, @lines) {
+        @findings.has(Finding { job, is_repair: clause.is_repair() })
+      }
+    }
+  }
+
+// The job's pole, or both poles of its span, are among those that the clause names.
+spec fn is_within(finding: Finding, clause: Clause, lines: [Line]) -> Bool {
+  finding.is_repair == clause.is_repair()
+    and (any place in clause.places { takes_in(place, lines, finding.job.line, finding.job.at) })
+    and any place in clause.places {
+      takes_in(place, lines, finding.job.line, finding.job.last_pole())
+    }
+}
+
+// The clause names the job's fault, and its line, and a range that has all of the job in it.
+spec fn is_told_of(job: Job, clause: Clause, lines: [Line]) -> Bool {
+  clause.faults().has(job.fault) and any place in clause.places { covers(place, job, lines) }
+}
+
+spec fn covers(place: Place, job: Job, lines: [Line]) -> Bool {
+  place.line == job.line
+    and takes_in(place, lines, job.line, job.at)
+    and takes_in(place, lines, job.line, job.last_pole())
+}
+
+// Nothing outside a text's ranges is opened or closed, and nothing inside one is left out. Damage
+// stands in place of a repair that the same text tells of.
+pub spec fn Expansion.keeps_to_its_ranges(self, lines: [Line]) -> Bool {
+  (every finding in @findings {
+    any clause in @clauses { is_within(finding, clause, lines) }
+  })
+    and every clause in @clauses {
+      every job: Job {
+        if is_told_of(job, clause, lines) {
+          @findings.has(Finding { job, is_repair: clause.is_repair() })
+            or @findings.has(Finding { job, is_repair: false })
+        }
+      }
+    }
+}
 
 spec fn asks_about_unknown_poles(issues: [Issue], clause: Clause, lines: [Line]) -> Bool {
   every place in clause.places {
@@ -61,21 +107,31 @@ spec fn Reader.follows(self, before: Reader) -> Bool {
 
 pub fn expand(text: Str, take tokens: List<Token>, lines: [Line]) -> Expansion {
   claim result.tokens == tokens and result.misses_no_unknown_pole(lines)
+  claim result.keeps_to_its_ranges(lines)
 
   var reader = Reader { lines }
   sentences = sentences_of(tokens, text)
   for sentence in sentences { reader.read(sentence) }
 
+  findings = without_overruled(reader.findings)
+  has_unsure_time = sentences.any(it => may_time_a_plan(it) or has_split_time(it))
+  Expansion { tokens, clauses: reader.clauses, findings, issues: reader.issues, has_unsure_time }
+}
+
+// In "12 OK, but xarm still broken", the crossarm isn't OK.
+fn without_overruled(found: Set<Finding>) -> List<Finding> {
+  claim every it: Finding {
+    result.has(it)
+      == (found.has(it) and not (it.is_repair and found.has(Finding { ..it, is_repair: false })))
+  }
+
   var findings = List<Finding>()
-  for finding in reader.findings {
-    // In "12 OK, but xarm still broken", the crossarm isn't OK.
-    is_overruled =
-      finding.is_repair and reader.findings.has(Finding { ..finding, is_repair: false })
+  for finding in found {
+    is_overruled = finding.is_repair and found.has(Finding { ..finding, is_repair: false })
     if not is_overruled { findings.push(finding) }
   }
 
-  has_unsure_time = sentences.any(it => may_time_a_plan(it) or has_split_time(it))
-  Expansion { tokens, clauses: reader.clauses, findings, issues: reader.issues, has_unsure_time }
+  findings
 }
 
 fn may_time_a_plan(sentence: Sentence) -> Bool {
@@ -187,33 +243,73 @@ fn Reader.read_clauses(edit self, sentence: Sentence) {
 fn Reader.read_clause(edit self, clause: Clause) {
   claim @follows(old self) and @clauses.has(clause)
 
-  var places = List<Found>()
-  for at, place in clause.places {
-    invariant every seen in clause.places[..at] {
-      if has_unknown_end(seen, @lines) {
-        any issue in @issues { names_unknown_end(issue, seen, @lines) }
-      }
-    }
-
-    match locate(@lines, place) {
-      :found(found) => places.push(found)
-      :queried(issue) => if not @issues.has(issue) { @issues.push(issue) }
-    }
-  }
-
+  places = locate_all(clause, @lines, edit @issues)
   named = clause.faults()
   if named.is_empty() and not clause.is_repair() { @issues.push(:which_part(clause.extent)) }
   faults = if named.is_empty() and clause.is_repair() { all_clear(clause) } else { copy named }
-  for place in places {
-    for fault in faults {
-      for job in place.jobs(fault) {
-        @findings.add(Finding { job, is_repair: clause.is_repair() })
-      }
+  add_findings(edit @findings, jobs_in(places, faults), clause.is_repair())
+  @clauses.push(clause)
+  if named.has(:wire) { @read_wire_at_poles(places, clause) }
+}
+
+spec fn is_found_for(found: Found, place: Place, lines: [Line]) -> Bool {
+  0 <= found.line < lines.size
+    and (place.line is none or place.line == found.line)
+    and lines[found.line].stretch(place.from.label, place.to.label) == found.stretch
+}
+
+spec fn are_found_in(places: [Found], clause: Clause, lines: [Line]) -> Bool {
+  every found in places {
+    any place in clause.places { is_found_for(found, place, lines) }
+  }
+}
+
+// Returns those of the clause's places that are in the lists, and adds an issue for each other.
+fn locate_all(clause: Clause, lines: [Line], edit issues: List<Issue>) -> List<Found> {
+  claim every issue in old issues { issues.has(issue) }
+  claim asks_about_unknown_poles(issues, clause, lines)
+  claim are_found_in(result, clause, lines)
+  claim every place in clause.places {
+    if place.line is not none and not has_unknown_end(place, lines) {
+      any found in result { is_found_for(found, place, lines) }
     }
   }
 
-  if named.has(:wire) { @read_wire_at_poles(places, clause.is_repair()) }
-  @clauses.push(clause)
+  var places = List<Found>()
+  for at, place in clause.places {
+    invariant every seen in clause.places[..at] {
+      if has_unknown_end(seen, lines) {
+        any issue in issues { names_unknown_end(issue, seen, lines) }
+      } else if seen.line is not none {
+        any found in places { is_found_for(found, seen, lines) }
+      } else {
+        true
+      }
+    }
+
+    match locate(lines, place) {
+      :found(found) => places.push(found)
+      :queried(issue) => if not issues.has(issue) { issues.push(issue) }
+    }
+  }
+
+  places
+}
+
+fn jobs_in(places: [Found], faults: [Fault]) -> List<Job> {
+  claim every job: Job {
+    result.has(job) == (faults.has(job.fault) and any place in places { place.has(job) })
+  }
+
+  places.flat_map(place => faults.flat_map(fault => place.jobs(fault)))
+}
+
+fn add_findings(edit findings: Set<Finding>, jobs: [Job], is_repair: Bool) {
+  claim every it: Finding {
+    findings.has(it) == ((old findings).has(it) or (it.is_repair == is_repair and jobs.has(it.job)))
+  }
+
+  for job in jobs { findings.add(Finding { job, is_repair }) }
 }
 
 // "3-5 OK" covers the wire between those poles, and "poles 3-5 OK" doesn't.
@@ -223,7 +319,11 @@ fn all_clear(clause: Clause) -> List<Fault> {
 
 // "Wire 3 and 4" names a span, but "wire 3" could be on either side of the pole. A wrong guess
 // would order the same wire twice, when another crew reports it from the far end.
-fn Reader.read_wire_at_poles(edit self, places: [Found], is_repair: Bool) {
+fn Reader.read_wire_at_poles(edit self, places: [Found], clause: Clause) {
+  proved require @clauses.has(clause) and are_found_in(places, clause, @lines)
+  claim @follows(old self)
+
+  is_repair = clause.is_repair()
   starts = places
     .filter(place => place.stretch.first == place.stretch.last)
     .map(place => Job { line: place.line, at: place.stretch.first, fault: :wire })

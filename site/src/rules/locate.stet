@@ -90,6 +90,10 @@ fn has_own_numbers(lines: [Line], index: Int) -> Bool {
   lines.count(line => line.poles.any(pole => own.has(pole))) == 1
 }
 
+pub spec fn Found.has(self, job: Job) -> Bool {
+  job.line == @line and @stretch.first <= job.at and job.last_pole() <= @stretch.last
+}
+
 // A job for each pole in the place, or with wire, for each span that has both of its ends there.
 pub fn Found.jobs(self, fault: Fault) -> List<Job> {
   spec last = if fault == :wire { @stretch.last - 1 } else { @stretch.last }

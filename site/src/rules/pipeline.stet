@@ -20,6 +20,7 @@ pub type Storm {
     @reports.has(report) == any reading in @readings { reading.makes(report) }
   }
   claim every reading in @readings { reading.expansion.misses_no_unknown_pole(@lines) }
+  claim every reading in @readings { reading.expansion.keeps_to_its_ranges(@lines) }
   claim is_work_for(@work, @lines, @reports)
   claim every i in 1..@readings.size { @readings[i - 1].id <= @readings[i].id }
 

@@ -92,6 +92,7 @@ pub fn read_message(
 ) -> Reading {
   claim result.message == message and result.id == message.id()
   claim result.expansion.misses_no_unknown_pole(lines)
+  claim result.expansion.keeps_to_its_ranges(lines)
 
   // It's held if it's set aside, or if it's uncorrected and lacks a part. The only other cause is a
   // number at which two parts meet.
