@@ -4,25 +4,87 @@ import fields
 import ./clock { stamp_text }
 import ./history { Event }
 import ./lines { Line }
-import ./pipeline { Storm }
+import ./pipeline { Storm, an_open_job_is_on_a_listed_line }
 import ./reports { Fault, Job, Report }
 import ./wording { load_text, place_of, places_of }
-import ./work { Load, jobs_on }
+import ./work { Load, a_lines_jobs_take_its_load, count_with, is_sum_of, jobs_on }
 
 pub data Order { at: Int, place: Text, job: Text, load: Load, since: Int, senders: Text }
 pub Order is fields.Fields
 
-pub data Sheet { key name: Text, orders: List<Order>, load: Load, summary: Text }
+pub type Sheet {
+  pub readonly key name: Text,
+  pub readonly orders: List<Order>,
+  pub readonly load: Load,
+  pub readonly summary: Text,
+}
+  claim is_sum_of(@load, @orders.map(order => order.load))
 
-pub fn sheets_for(storm: Storm, history: [Event]) -> List<Sheet> {
+// All that's shown, downloaded or copied comes from one of these.
+pub type WorkOrders { pub readonly sheets: List<Sheet>, pub readonly total: Load }
+  claim is_sum_of(@total, @sheets.map(sheet => sheet.load))
+
+spec fn is_order_for(order: Order, job: Job, line: Line) -> Bool {
+  order.at == job.at
+    and order.place == place_of(line, job)
+    and order.job == job.fault.job
+    and order.load.poles == Int(job.fault == :down)
+    and order.load.crossarms == Int(job.fault == :crossarm)
+    and order.load.wire_meters == if job.fault == :wire { Int(line.wire_per_span) } else { 0 }
+}
+
+// A row for each of the line's jobs, and the load that was proved for that line.
+spec fn is_sheet_for(sheet: Sheet, storm: Storm, index: Int) -> Bool {
+  if not 0 <= index < storm.lines.size { return false }
+  line = storm.lines[index]
+  jobs = jobs_on(storm.work.board, index, line)
+  sheet.name == line.name
+    and sheet.load == storm.work.by_line[index]
+    and sheet.summary == summary_of(line, jobs, sheet.load)
+    and sheet.orders.size == jobs.size
+    and every i, job in jobs { is_order_for(sheet.orders[i], job, line) }
+}
+
+pub fn work_orders(storm: Storm, history: [Event]) -> WorkOrders {
+  claim result.total == storm.work.total
+  claim result.sheets.size == storm.lines.size
+  claim every index, sheet in result.sheets { is_sheet_for(sheet, storm, index) }
+
   standing = standing_reports(history)
-  List.filled_by(storm.lines.size, index => {
-    line = storm.lines[index]
-    jobs = jobs_on(storm.work.board, index, line)
-    load = storm.work.by_line[index]
-    orders = jobs.map(job => order_for(job, standing[job], storm))
-    Sheet { name: line.name, orders, load, summary: summary_of(line, jobs, load) }
-  })
+  sheets = List.filled_by(storm.lines.size, index => sheet_for(storm, index, standing))
+  prove sheets.map(sheet => sheet.load) == storm.work.by_line
+  WorkOrders { sheets, total: storm.work.total }
+}
+
+fn sheet_for(storm: Storm, index: Size, standing: Map<Job, List<Report>>) -> Sheet {
+  require index < storm.lines.size
+  claim is_sheet_for(result, storm, index) and result.load == storm.work.by_line[index]
+
+  line = storm.lines[index]
+  jobs = jobs_on(storm.work.board, index, line)
+  load = storm.work.by_line[index]
+  orders = jobs.map(job => order_for(job, standing[job], storm))
+
+  spec past_the_end = Job { line: index, at: line.poles.size - 1, fault: :wire }
+  prove if storm.work.board.status(past_the_end) == :open { false } by {
+    an_open_job_is_on_a_listed_line(storm, past_the_end)
+  }
+
+  proof a_lines_jobs_take_its_load(storm.work, storm.lines, storm.reports, index)
+  prove every job in jobs { job.line == index }
+  proof orders_add_up(orders, jobs, line)
+  Sheet { name: line.name, orders, load, summary: summary_of(line, jobs, load) }
+}
+
+proof fn orders_add_up(orders: [Order], jobs: [Job], line: Line) {
+  require orders.size == jobs.size and every i, job in jobs { is_order_for(orders[i], job, line) }
+  claim orders.sum(order => order.load.poles) == count_with(jobs, :down)
+  claim orders.sum(order => order.load.crossarms) == count_with(jobs, :crossarm)
+  claim orders.sum(order => order.load.wire_meters) == count_with(jobs, :wire) * line.wire_per_span
+
+  if jobs.size > 0 {
+    orders_add_up(orders[..jobs.size - 1], jobs[..jobs.size - 1], line)
+  }
 }
 
 // Each job's reports of damage, since it was last repaired.
@@ -37,6 +99,9 @@ fn standing_reports(history: [Event]) -> Map<Job, List<Report>> {
 }
 
 fn order_for(job: Job, reports: [Report], storm: Storm) -> Order {
+  require 0 <= job.line < storm.lines.size
+  claim is_order_for(result, job, storm.lines[job.line])
+
   line = storm.lines[job.line]
   load = match job.fault {
     :down => Load { poles: 1 }
@@ -76,17 +141,17 @@ pub fn caveat(open_queries: Int) -> Text? {
   "{open_queries.with_noun("open query", "open queries")} may change this."
 }
 
-pub fn as_text(sheets: [Sheet], total: Load, open_queries: Int) -> Text {
-  var parts = sheets.map(sheet => sheet.summary)
-  parts.push("All lines: {load_text(total)}")
+pub fn as_text(orders: WorkOrders, open_queries: Int) -> Text {
+  var parts = orders.sheets.map(sheet => sheet.summary)
+  parts.push("All lines: {load_text(orders.total)}")
   if caveat(open_queries) is some(warning) { parts.push(warning) }
   parts.join("\n\n")
 }
 
-pub fn as_csv(sheets: [Sheet], total: Load, open_queries: Int) -> Text {
+pub fn as_csv(orders: WorkOrders, open_queries: Int) -> Text {
   var out = csv.Writer.for_people(',')
   out.write_row(["Line", "Pole", "Job", "Poles", "Crossarms", "Wire (m)", "Since", "Reported by"])
-  for sheet in sheets {
+  for sheet in orders.sheets {
     for order in sheet.orders {
       out.write_row(
         cells(
@@ -103,7 +168,7 @@ pub fn as_csv(sheets: [Sheet], total: Load, open_queries: Int) -> Text {
     out.write_row(cells(sheet.name, "", "Subtotal", sheet.load, "", ""))
   }
 
-  out.write_row(cells("All lines", "", "Total", total, "", ""))
+  out.write_row(cells("All lines", "", "Total", orders.total, "", ""))
   if caveat(open_queries) is some(warning) { out.write_row([warning, "", "", "", "", "", "", ""]) }
 
   // Excel needs this mark to read the file as UTF-8.

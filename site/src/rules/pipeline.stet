@@ -73,6 +73,14 @@ pub proof fn the_texts_decide_what_is_open(storm: Storm, job: Job) {
   }
 }
 
+// So no job falls outside the lists that the load and the orders are worked out from.
+pub proof fn an_open_job_is_on_a_listed_line(storm: Storm, job: Job) {
+  require storm.work.board.status(job) == :open
+  claim 0 <= job.line < storm.lines.size
+    and 0 <= job.at
+    and job.last_pole() < storm.lines[job.line].poles.size
+}
+
 pub proof fn nothing_is_ordered_for_a_text_that_is_set_aside(desk: Desk, job: Job) {
   require run(desk).work.board.status(job) == :open
   claim any reading in run(desk).readings {

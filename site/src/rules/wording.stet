@@ -4,7 +4,14 @@ import ./reports { Job, Report }
 import ./work { Load }
 
 // Gives "12" for a pole, and "12–13" for a span.
-pub fn place_of(line: Line, job: Job) -> Text { run_of(line, job, job) }
+pub fn place_of(line: Line, job: Job) -> Text {
+  claim if 0 <= job.at and job.last_pole() < line.poles.size {
+    pole = line.poles[job.at]
+    result == if job.fault == :wire { "{pole}–{line.poles[job.at + 1]}" } else { pole }
+  }
+
+  run_of(line, job, job)
+}
 
 fn run_of(line: Line, first: Job, last: Job) -> Text {
   end = if last.fault == :wire { last.at + 1 } else { last.at }

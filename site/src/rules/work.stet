@@ -68,8 +68,7 @@ fn load_for(board: Board, index: Int, line: Line) -> Load {
 }
 
 fn count_open(board: Board, line: Int, positions: Int, fault: Fault) -> Int {
-  claim result
-    == range_list(0, positions).count(at => board.status(Job { line, at, fault }) == :open)
+  claim result == open_among(board, line, positions, fault)
 
   var count = 0
   for at in 0..positions {
@@ -81,7 +80,7 @@ fn count_open(board: Board, line: Int, positions: Int, fault: Fault) -> Int {
 
 proof fn counts_agree(board: Board, reports: [Report], line: Int, positions: Int, fault: Fault) {
   require is_board_for(board, reports)
-  claim count_open(board, line, positions, fault) == damaged(reports, line, positions, fault)
+  claim open_among(board, line, positions, fault) == damaged(reports, line, positions, fault)
 }
 
 pub proof fn a_second_report_orders_nothing(
@@ -98,18 +97,92 @@ pub proof fn a_second_report_orders_nothing(
   prove work_for(lines, all).by_line == work_for(lines, reports).by_line
 }
 
-// What a crew has to do at one pole. One that's to be replaced needn't be straightened.
+// A pole that's to be replaced needn't be straightened.
+pub spec fn needs_doing(board: Board, job: Job) -> Bool {
+  board.status(job) == :open
+    and not (job.fault == :leaning and board.status(Job { ..job, fault: :down }) == :open)
+}
+
+// What a crew has to do at one pole.
 pub fn faults_at(board: Board, line: Int, at: Int) -> List<Fault> {
+  claim every fault: Fault {
+    result.count_of(fault) == Int(needs_doing(board, Job { line, at, fault }))
+  }
+
   open = Fault.all.filter(fault => board.status(Job { line, at, fault }) == :open)
   open.filter(fault => fault != :leaning or not open.has(:down))
 }
 
+// Each job on the line that needs doing is listed once, and nothing else is.
+pub spec fn lists_jobs(jobs: [Job], board: Board, index: Int, positions: Int) -> Bool {
+  every job: Job {
+    jobs.count_of(job)
+      == Int(job.line == index and 0 <= job.at < positions and needs_doing(board, job))
+  }
+}
+
+pub spec fn count_with(jobs: [Job], fault: Fault) -> Int { jobs.count(job => job.fault == fault) }
+
 // A line's outstanding jobs, in the order in which a crew would come to them.
 pub fn jobs_on(board: Board, index: Int, line: Line) -> List<Job> {
+  claim lists_jobs(result, board, index, line.poles.size)
+  claim every i in 1..result.size { result[i - 1].at <= result[i].at }
+  claim every fault: Fault {
+    fault == :leaning
+      or count_with(result, fault) == open_among(board, index, line.poles.size, fault)
+  }
+
   var jobs = List<Job>()
   for at in 0..line.poles.size {
-    for fault in faults_at(board, index, at) { jobs.push(Job { line: index, at, fault }) }
+    invariant lists_jobs(jobs, board, index, at)
+    invariant every job in jobs { job.at < at }
+    invariant every fault: Fault {
+      fault == :leaning or count_with(jobs, fault) == open_among(board, index, at, fault)
+    }
+
+    jobs.append(jobs_at(board, index, at))
   }
 
   jobs
+}
+
+fn jobs_at(board: Board, line: Int, at: Int) -> List<Job> {
+  claim every job in result { job.at == at }
+  claim every job: Job {
+    result.count_of(job) == Int(job.line == line and job.at == at and needs_doing(board, job))
+  }
+
+  claim every fault: Fault {
+    count_with(result, fault) == Int(needs_doing(board, Job { line, at, fault }))
+  }
+
+  faults_at(board, line, at).map(fault => Job { line, at, fault })
+}
+
+pub spec fn open_among(board: Board, line: Int, positions: Int, fault: Fault) -> Int {
+  range_list(0, positions).count(at => board.status(Job { line, at, fault }) == :open)
+}
+
+// The materials that these jobs take, on a line where a span takes `wire_per_span`.
+pub spec fn is_load_of_jobs(load: Load, jobs: [Job], wire_per_span: Int) -> Bool {
+  load.poles == count_with(jobs, :down)
+    and load.crossarms == count_with(jobs, :crossarm)
+    and load.wire_meters == count_with(jobs, :wire) * wire_per_span
+}
+
+// No wire runs on from the last pole, so none may be reported there.
+pub proof fn a_lines_jobs_take_its_load(work: Work, lines: [Line], reports: [Report], index: Size) {
+  require is_work_for(work, lines, reports) and index < lines.size
+  require work.board.status(Job { line: index, at: lines[index].poles.size - 1, fault: :wire })
+    != :open
+  claim is_load_of_jobs(
+    work.by_line[index],
+    jobs_on(work.board, index, lines[index]),
+    lines[index].wire_per_span,
+  )
+
+  positions = lines[index].poles.size
+  counts_agree(work.board, reports, index, positions, :down)
+  counts_agree(work.board, reports, index, positions, :crossarm)
+  counts_agree(work.board, reports, index, positions - 1, :wire)
 }

@@ -3,39 +3,36 @@ import browser
 import icons { Icon }
 import extra/data_table
 import ../rules/clock { date_of, stamp_text }
-import ../rules/orders { Sheet, as_csv, as_text, caveat, sheets_for }
+import ../rules/orders { Sheet, as_csv, as_text, caveat, work_orders }
 import ../rules/wording { load_text }
 import ../state
 import ./clipboard
 
 pub view OrdersTab() {
-  live sheets = sheets_for(state.storm, state.events)
-  live total = state.storm.work.total
+  live orders = work_orders(state.storm, state.events)
   live open_queries = state.open_queries.size
 
   fn download() {
-    Files.download(
-      File([as_csv(@sheets, @total, @open_queries)], "work-orders-{date_of(state.now())}.csv")
-    )
+    Files.download(File([as_csv(@orders, @open_queries)], "work-orders-{date_of(state.now())}.csv"))
   }
 
   <div class="stack">
     <header class="row">
       <div class="overall">
-        <h2>"All lines: {load_text(@total)}"</h2>
+        <h2>"All lines: {load_text(@orders.total)}"</h2>
         if caveat(@open_queries) is some(warning) { <p class="warning">{warning}</p> }
       </div>
       <div class="row end screen-only">
         <button class="primary" on.click={download()}>
           <Icon name={icons.download}/>"Download CSV"
         </button>
-        <button on.click={clipboard.copy_text(as_text(@sheets, @total, @open_queries))}>
+        <button on.click={clipboard.copy_text(as_text(@orders, @open_queries))}>
           <Icon name={icons.copy_icon}/>"Copy all"
         </button>
         <button on.click={Window.print()}><Icon name={icons.printer}/>"Print"</button>
       </div>
     </header>
-    for sheet in @sheets { <LineSheet sheet={sheet}/> }
+    for sheet in @orders.sheets { <LineSheet sheet={sheet}/> }
   </div>
 }
 
