@@ -1,7 +1,5 @@
 // The last stage. It writes up the outstanding work by line, for the screen and for export.
-import csv
 import fields
-import ./clock { stamp_text }
 import ./history { Event }
 import ./lines { Line }
 import ./pipeline { Storm, an_open_job_is_on_a_listed_line }
@@ -12,6 +10,10 @@ import ./work { Load, a_lines_jobs_take_its_load, count_with, is_sum_of, jobs_on
 pub data Order { at: Int, place: Text, job: Text, load: Load, since: Int, senders: Text }
 pub Order is fields.Fields
 
+pub spec fn is_job_name(name: Text) -> Bool {
+  any fault: Fault { name == fault.job }
+}
+
 pub type Sheet {
   pub readonly key name: Text,
   pub readonly orders: List<Order>,
@@ -19,6 +21,7 @@ pub type Sheet {
   pub readonly summary: Text,
 }
   claim is_sum_of(@load, @orders.map(order => order.load))
+  claim every order in @orders { is_job_name(order.job) }
 
 // All that's shown, downloaded or copied comes from one of these.
 pub type WorkOrders { pub readonly sheets: List<Sheet>, pub readonly total: Load }
@@ -146,35 +149,4 @@ pub fn as_text(orders: WorkOrders, open_queries: Int) -> Text {
   parts.push("All lines: {load_text(orders.total)}")
   if caveat(open_queries) is some(warning) { parts.push(warning) }
   parts.join("\n\n")
-}
-
-pub fn as_csv(orders: WorkOrders, open_queries: Int) -> Text {
-  var out = csv.Writer.for_people(',')
-  out.write_row(["Line", "Pole", "Job", "Poles", "Crossarms", "Wire (m)", "Since", "Reported by"])
-  for sheet in orders.sheets {
-    for order in sheet.orders {
-      out.write_row(
-        cells(
-          sheet.name,
-          order.place,
-          order.job,
-          order.load,
-          stamp_text(order.since),
-          order.senders,
-        )
-      )
-    }
-
-    out.write_row(cells(sheet.name, "", "Subtotal", sheet.load, "", ""))
-  }
-
-  out.write_row(cells("All lines", "", "Total", orders.total, "", ""))
-  if caveat(open_queries) is some(warning) { out.write_row([warning, "", "", "", "", "", "", ""]) }
-
-  // Excel needs this mark to read the file as UTF-8.
-  "\u{feff}{out.take_text()}"
-}
-
-fn cells(line: Str, place: Str, job: Str, load: Load, since: Str, senders: Str) -> List<Text> {
-  [line, place, job, "{load.poles}", "{load.crossarms}", "{load.wire_meters}", since, senders]
 }

@@ -3,7 +3,8 @@ import browser
 import icons { Icon }
 import extra/data_table
 import ../rules/clock { date_of, stamp_text }
-import ../rules/orders { Sheet, as_csv, as_text, caveat, work_orders }
+import ../rules/orders { Sheet, as_text, caveat, work_orders }
+import ../rules/spreadsheet { as_csv }
 import ../rules/wording { load_text }
 import ../state
 import ./clipboard
