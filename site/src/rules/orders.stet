@@ -124,9 +124,23 @@ fn order_for(job: Job, reports: [Report], storm: Storm) -> Order {
   }
 }
 
+spec fn row_on(fault: Fault, line: Line, jobs: [Job]) -> [u8] {
+  alike = jobs.filter(job => job.fault == fault)
+  if alike.is_empty() { "" } else { "\n{fault.job}: {places_of(line, alike).replace("–", "-")}" }
+}
+
 // This is short enough to text to a crew. It has plain hyphens, since a dash would make a phone
 // send it in more parts.
 fn summary_of(line: Line, jobs: [Job], load: Load) -> Text {
+  claim if jobs.is_empty() { result == "{line.name}\nNo work outstanding" }
+  claim if not jobs.is_empty() {
+    result
+      == line.name
+        + Fault.all.flat_map(fault => row_on(fault, line, jobs))
+        + "\nLoad: "
+        + load_text(load)
+  }
+
   if jobs.is_empty() { return "{line.name}\nNo work outstanding" }
   var text = line.name
   for fault in Fault.all {
@@ -145,8 +159,14 @@ pub fn caveat(open_queries: Int) -> Text? {
 }
 
 pub fn as_text(orders: WorkOrders, open_queries: Int) -> Text {
-  var parts = orders.sheets.map(sheet => sheet.summary)
-  parts.push("All lines: {load_text(orders.total)}")
-  if caveat(open_queries) is some(warning) { parts.push(warning) }
-  parts.join("\n\n")
+  spec warning = if caveat(open_queries) is some(words) { "\n\n{words}" } else { "" }
+  claim result
+    == orders.sheets.flat_map(sheet => sheet.summary + "\n\n")
+      + "All lines: {load_text(orders.total)}{warning}"
+
+  var text = ""
+  for sheet in orders.sheets { text.add("{sheet.summary}\n\n") }
+  text.add("All lines: {load_text(orders.total)}")
+  if caveat(open_queries) is some(words) { text.add("\n\n{words}") }
+  text
 }

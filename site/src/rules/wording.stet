@@ -5,23 +5,52 @@ import ./work { Load }
 
 // Gives "12" for a pole, and "12–13" for a span.
 pub fn place_of(line: Line, job: Job) -> Text {
-  claim if 0 <= job.at and job.last_pole() < line.poles.size {
-    pole = line.poles[job.at]
-    result == if job.fault == :wire { "{pole}–{line.poles[job.at + 1]}" } else { pole }
-  }
+  claim result == ends_of(line, job, job)
 
   run_of(line, job, job)
 }
 
+// The poles at the ends of a run of jobs, or just one if they're the same.
+spec fn ends_of(line: Line, first: Job, last: Job) -> [u8] {
+  (from, to) = (line.poles.get(first.at) else "", line.poles.get(last.last_pole()) else "")
+  if first.at == last.last_pole() { from } else { "{from}–{to}" }
+}
+
 fn run_of(line: Line, first: Job, last: Job) -> Text {
+  claim result == ends_of(line, first, last)
+
   end = if last.fault == :wire { last.at + 1 } else { last.at }
   if end == first.at { line.poles[end] } else { "{line.poles[first.at]}–{line.poles[end]}" }
 }
 
 // Gives "3–5, 9" for jobs that are all of one fault and on one line.
 pub fn places_of(line: Line, jobs: [Job]) -> Text {
+  claim result == runs_of(jobs).map(run => ends_of(line, run.0, run.1)).join(", ")
+
+  runs_of(jobs).map(((first, last)) => run_of(line, first, last)).join(", ")
+}
+
+spec fn is_in_a_run(runs: [(Job, Job)], at: Int) -> Bool {
+  any run in runs { run.0.at <= at <= run.1.at }
+}
+
+// The first and last of each run of neighboring jobs.
+fn runs_of(jobs: [Job]) -> List<(Job, Job)> {
+  // A crew that reads "3–5" is sent to every job, and to no pole that has none.
+  claim every at: Int {
+    is_in_a_run(result, at) == any job in jobs { job.at == at }
+  }
+
+  claim every run in result { jobs.has(run.0) and jobs.has(run.1) and run.0.at <= run.1.at }
+
   var runs = List<(Job, Job)>()
-  for job in jobs.sorted_by(it => it.at) {
+  ordered = jobs.sorted_by(it => it.at)
+  for done, job in ordered {
+    invariant every run in runs { jobs.has(run.0) and jobs.has(run.1) and run.0.at <= run.1.at }
+    invariant every at: Int {
+      is_in_a_run(runs, at) == any seen in ordered[..done] { seen.at == at }
+    }
+
     if edit runs.last() is some(run) and run.1.at + 1 == job.at {
       run.1 = job
     } else {
@@ -29,7 +58,7 @@ pub fn places_of(line: Line, jobs: [Job]) -> Text {
     }
   }
 
-  runs.map(((first, last)) => run_of(line, first, last)).join(", ")
+  runs
 }
 
 pub data Statement { text: Text, is_repair: Bool }
@@ -51,7 +80,21 @@ pub fn goes_without_saying(report: Report, others: [Report]) -> Bool {
     and others.has(Report { ..report, job: Job { ..report.job, fault: :down } })
 }
 
+// How much of a material there is, unless there's none.
+spec fn amount(count: Int, one: [u8], many: [u8]) -> List<List<u8>> {
+  if count <= 0 {
+    []
+  } else {
+    [decimal_with_commas(count) + " " + if count == 1 { one } else { many }]
+  }
+}
+
 pub fn load_text(load: Load) -> Text {
+  spec amounts = amount(load.poles, "pole", "poles")
+    + amount(load.crossarms, "crossarm", "crossarms")
+    + amount(load.wire_meters, "m of wire", "m of wire")
+  claim result == if amounts.is_empty() { "nothing to load" } else { amounts.join(", ") }
+
   var items = List<Text>()
   if load.poles > 0 { items.push(load.poles.with_noun("pole", "poles")) }
   if load.crossarms > 0 {
