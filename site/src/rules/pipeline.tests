@@ -96,3 +96,11 @@ test "split, late and repeated texts come to the load of a plain model" (story: 
     wire_meters: 60 * still_damaged(story, :wire),
   }
 }
+
+test "a part that's delivered again doesn't make an old OK newer, though it's pasted first" {
+  rows = [
+    "Jan 8 08:00 Ben: 1/2 bato 1", "Jan 8 10:00 Ana: 1000H bato 1 tumba",
+    "Jan 8 12:00 Ben: 1/2 bato 1", "Jan 8 14:00 Ben: 2/2 ok",
+  ]
+  expect load_after(each(rows.join("\n"), rows.reversed().join("\n"))) == Load { poles: 1 }
+}

@@ -48,7 +48,13 @@ pub fn Message.key(self) -> Text { @pieces.map(piece => "{piece.id}").join("+") 
 
 // All of it had been written by the time that any of it arrived.
 pub fn Message.arrived(self) -> Int {
-  @pieces.map(piece => piece.sms.arrived).min() else panic("a message has a piece")
+  claim every piece in @pieces + @repeats { result <= piece.sms.arrived }
+  claim any piece in @pieces + @repeats { result == piece.sms.arrived }
+
+  var first = @pieces[0].sms.arrived
+  for piece in @pieces { first = min(first, piece.sms.arrived) }
+  for piece in @repeats { first = min(first, piece.sms.arrived) }
+  first
 }
 
 pub fn Message.first_missing(self) -> Int? { first_gap(@pieces) }
