@@ -1,0 +1,114 @@
+// What a made-up storm should come to. It goes by README.md, and calls none of the page's rules.
+import ./made_up { Feeder, News, Saying, Told }
+
+pub table Task | title: Str {
+  pole         | "Replace pole"
+  lean         | "Straighten pole"
+  arm          | "Replace crossarm"
+  span         | "Restring wire"
+}
+
+table tasks_of(news: News) -> List<Task> {
+  :fallen                      => [:pole]
+  :erected                     => [:pole, :lean]
+  :leaning or :straightened    => [:lean]
+  :arm_broken or :arm_replaced => [:arm]
+  :wire_cut or :restrung       => [:span]
+  :all_ok                      => [:pole, :lean, :arm, :span]
+}
+
+pub data Spot { feeder: Feeder, at: Int, task: Task }
+
+pub fn spots_on(feeder: Feeder) -> List<Spot> {
+  var spots = List<Spot>()
+  for at in 0..feeder.poles().size {
+    for task in Task.all { spots.push(Spot { feeder, at, task }) }
+  }
+
+  spots[..spots.size - 1]
+}
+
+pub fn all_spots() -> List<Spot> { Feeder.all.flat_map(feeder => spots_on(feeder)) }
+
+pub fn Spot.place(self) -> Text {
+  poles = @feeder.poles()
+  if @task == :span { "{poles[@at]}–{poles[@at + 1]}" } else { poles[@at] }
+}
+
+fn is_damage(news: News) -> Bool { news is :fallen | :leaning | :arm_broken | :wire_cut }
+
+fn is_about(saying: Saying, spot: Spot) -> Bool {
+  if saying.feeder != spot.feeder or not tasks_of(saying.news).has(spot.task) { return false }
+  poles = spot.feeder.poles()
+  (some(from), some(to)) = (poles.find(saying.from), poles.find(saying.to)) else return false
+  min(from, to) <= spot.at and spot.at + Int(spot.task == :span) <= max(from, to)
+}
+
+fn damages(told: Told, spot: Spot) -> Bool {
+  told.fate == :delivered and told.sayings.any(it => is_damage(it.news) and is_about(it, spot))
+}
+
+fn repairs(told: Told, spot: Spot) -> Bool {
+  told.fate == :delivered
+    and told.dated != :in_doubt
+    and not damages(told, spot)
+    and told.sayings.any(it => is_about(it, spot))
+}
+
+pub fn time_of(told: Told) -> Int {
+  if told.dated == :timed { told.written } else { told.arrived }
+}
+
+pub fn was_repaired(story: [Told], spot: Spot) -> Bool { story.any(told => repairs(told, spot)) }
+
+// The texts that tell of the damage, and are later than all of its repairs.
+pub fn standing(story: [Told], spot: Spot) -> List<Told> {
+  story.filter(
+    told => damages(told, spot)
+      and story.all(other => not repairs(other, spot) or time_of(other) < time_of(told))
+  )
+}
+
+pub fn is_open(story: [Told], spot: Spot) -> Bool {
+  standing(story, spot).any(told => told.dated == :timed or not was_repaired(story, spot))
+}
+
+pub fn to_do(story: [Told], feeder: Feeder) -> List<Spot> {
+  spots_on(feeder).filter(
+    spot => is_open(story, spot)
+      and not (spot.task == :lean and is_open(story, Spot { ..spot, task: :pole }))
+  )
+}
+
+// The poles, crossarms and meters of wire.
+pub fn materials(spots: [Spot]) -> List<Int> {
+  [
+    spots.count(spot => spot.task == :pole),
+    spots.count(spot => spot.task == :arm),
+    spots.sum(spot => if spot.task == :span { spot.feeder.meters } else { 0 }),
+  ]
+}
+
+pub fn questions_on(told: Told, story: [Told]) -> List<Text> {
+  // Parts aren't joined until they make a whole, so each is asked about.
+  if told.fate is :missing_end(parts) {
+    return [2, 1][..parts - 1].map(wanted => "Where is part {wanted} of {parts}?")
+  }
+
+  var titles = Set<Text>()
+  for saying in told.sayings {
+    if not saying.feeder.poles().has(saying.to) {
+      titles.add("{saying.feeder.title} has no pole {saying.to}")
+    } else if saying.from == saying.to and saying.news is :wire_cut | :restrung {
+      titles.add("Which side of {saying.feeder.title} {saying.to} is the wire on?")
+    }
+  }
+
+  if told.dated == :in_doubt {
+    titles.add("When was this written?")
+  } else if all_spots().any(spot => standing(story, spot).has(told) and not is_open(story, spot)) {
+    titles.add("Is this new damage, or old news?")
+  }
+
+  titles.keys()
+}
