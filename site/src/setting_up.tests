@@ -1,5 +1,7 @@
 import test_tabs { BrowserTab, css, open_tab }
 import ./page_helpers { add, questions, totals }
+import ./rules/made_up { Feeder, made_up_storm, pole_list, shuffled_rows }
+import ./rules/plain_model { Task, materials, questions_on, to_do }
 
 with test_tabs
 
@@ -124,4 +126,30 @@ test "an old desk opens with its answers, and its ignored words hide no day or a
   tab.reload()
   expect tab.texts(css(".spot .down + span")) == ["6"]
   expect totals(tab) == ["1", "0", "0 m"] and questions(tab).is_empty()
+}
+
+test "a made-up storm is drawn, queried and ordered as the plain model says" {
+  set_time_limit(120s)
+  seed = each(1, 2, 3)
+  story = made_up_storm(seed, 12)
+  tab = empty_desk()
+  save_lists(tab, pole_list)
+  add(tab, shuffled_rows(story, seed))
+  expect questions(tab).sorted() == story.flat_map(told => questions_on(told, story)).sorted()
+
+  jobs = Feeder.all.flat_map(feeder => to_do(story, feeder))
+  tab.click("Lines")
+  for (task, drawn) in [
+    (Task.pole, ".spot .down + span"),
+    (Task.lean, ".spot .leaning + span"),
+    (Task.arm, ".spot:has(.snapped) span"),
+    (Task.span, ".spot:has(.onward .cut) span"),
+  ] {
+    expect tab.texts(css(drawn))
+      == jobs.filter(job => job.task == task).map(job => job.feeder.poles()[job.at])
+  }
+
+  tab.click("Work orders")
+  expect tab.texts(css(".order-sheet tbody strong")) == jobs.map(job => job.place())
+  expect totals(tab).join("|") == "{materials(jobs).map(it => it.with_commas()).join("|")} m"
 }

@@ -1,7 +1,9 @@
 // Runs made-up storms through every stage, and compares each pole, row and query with the model's.
 import csv
+import random
 import ./clock { stamp_text }
-import ./helpers { open_queries }
+import ./desk { Decision }
+import ./helpers { asked, open_queries }
 import ./history { history_of }
 import ./made_up { Feeder, StormSize, Told, desk_for, made_up_storm }
 import ./orders { WorkOrders, work_orders }
@@ -26,11 +28,11 @@ test "each pole, crossarm and span stands as the model says" (seed: u32, size: S
 
 test "each text has just the queries that the model gives it" (seed: u32, size: StormSize) {
   story = made_up_storm(seed, size)
-  asked = open_queries(desk_for(story, seed))
+  titles = open_queries(desk_for(story, seed))
     .map(query => (stamp_text(query.reading.message.arrived()), query.question.title))
   expected =
     story.flat_map(told => questions_on(told, story).map(it => (stamp_text(told.arrived), it)))
-  expect asked.sorted() == expected.sorted()
+  expect titles.sorted() == expected.sorted()
 }
 
 fn orders_for(story: [Told], seed: Int) -> WorkOrders {
@@ -90,4 +92,21 @@ test "a copied text sends a crew to the model's jobs, and no others" (seed: u32,
     expect rows.flat_map(row => spots_in(row, feeder))
       == to_do(story, feeder).sorted_by(spot => Int(spot.task))
   }
+}
+
+test "whichever answers the clerk presses, the queries run out" (seed: u32, size: StormSize) {
+  var desk = desk_for(made_up_storm(seed, size), seed), rng = random.new(seed)
+  for _ in 0..8 * size {
+    query = rng.choice(open_queries(desk)) else break
+    dismissal: List<Decision> = [:settle(query.question.title)]
+    for decision in rng.choice(query.question.answers)?.decisions else dismissal {
+      desk.decide(query.reading.message.key(), decision)
+    }
+  }
+
+  expect asked(desk) == []
+
+  // The history that dates each row still agrees with the replay, or this would panic.
+  storm = run(desk)
+  _ = work_orders(storm, history_of(storm))
 }
