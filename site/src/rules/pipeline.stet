@@ -16,13 +16,17 @@ pub type Storm {
   pub readonly work: Work,
 }
   // The work comes from every report of every text that counts, and from nothing else.
-  claim every report: Report {
-    @reports.has(report) == any reading in @readings { reading.makes(report) }
-  }
+  claim are_reports_of(@reports, @readings)
   claim every reading in @readings { reading.expansion.misses_no_unknown_pole(@lines) }
   claim every reading in @readings { reading.expansion.keeps_to_its_ranges(@lines) }
   claim is_work_for(@work, @lines, @reports)
   claim every i in 1..@readings.size { @readings[i - 1].id <= @readings[i].id }
+
+spec fn are_reports_of(reports: [Report], readings: [Reading]) -> Bool {
+  every report: Report {
+    reports.has(report) == any reading in readings { reading.makes(report) }
+  }
+}
 
 pub fn run(desk: Desk) -> Storm {
   claim result.lines == read_pole_list(desk.pole_list).lines
@@ -44,9 +48,22 @@ pub fn run(desk: Desk) -> Storm {
   readings = messages.map(
     message => read_message(message, desk.notes.get(message.key()) else Note {}, lines, vocabulary)
   )
-  reports = readings.flat_map(reading => reading.reports())
+  reports = reports_of(readings)
   work = work_for(lines, reports)
   Storm { lines, readings, reports, work }
+}
+
+fn reports_of(readings: [Reading]) -> List<Report> {
+  claim are_reports_of(result, readings)
+
+  var reports = List<Report>()
+  for at, reading in readings {
+    invariant are_reports_of(reports, readings[..at])
+
+    reports.append(reading.reports())
+  }
+
+  reports
 }
 
 pub fn Storm.reading_of(self, report: Report) -> read Reading {

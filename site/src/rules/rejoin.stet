@@ -154,7 +154,14 @@ fn join_series(series: [Piece], links: [Link]) -> List<List<Piece>> {
 
   groups = linked(series, links)
   whole = groups.filter(group => is_whole(group))
-  joined = whole + match_up(groups.filter(group => not is_whole(group)))
+  partial = groups.filter(group => not is_whole(group))
+  prove every piece: Piece {
+    times_in(whole, piece) + times_in(partial, piece) == times_in(groups, piece)
+  } by {
+    filter_sum(groups, group => is_whole(group), group => group.count_of(piece))
+  }
+
+  joined = whole + match_up(partial)
   prove every piece: Piece { times_in(joined, piece) == series.count_of(piece) }
   prove every group in joined {
     every piece in group { times_in(joined, piece) > 0 }
