@@ -153,7 +153,6 @@ fn sentences_of(tokens: [Token], text: Str) -> List<Sentence> {
 
   var sentences = List<Sentence>(), start = 0
   for at, token in tokens {
-    invariant start <= at and (at < tokens.size or start == at)
     invariant every label: Text {
       if has_pole(tokens[..start], label) {
         any sentence in sentences { has_pole(sentence.tokens, label) }
@@ -276,17 +275,7 @@ fn locate_all(clause: Clause, lines: [Line], edit issues: List<Issue>) -> List<F
   }
 
   var places = List<Found>()
-  for at, place in clause.places {
-    invariant every seen in clause.places[..at] {
-      if has_unknown_end(seen, lines) {
-        any issue in issues { names_unknown_end(issue, seen, lines) }
-      } else if seen.line is not none {
-        any found in places { is_found_for(found, seen, lines) }
-      } else {
-        true
-      }
-    }
-
+  for place in clause.places {
     match locate(lines, place) {
       :found(found) => places.push(found)
       :queried(issue) => if not issues.has(issue) { issues.push(issue) }

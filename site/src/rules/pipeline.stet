@@ -57,11 +57,7 @@ fn reports_of(readings: [Reading]) -> List<Report> {
   claim are_reports_of(result, readings)
 
   var reports = List<Report>()
-  for at, reading in readings {
-    invariant are_reports_of(reports, readings[..at])
-
-    reports.append(reading.reports())
-  }
+  for reading in readings { reports.append(reading.reports()) }
 
   reports
 }

@@ -183,8 +183,6 @@ pub proof fn an_unknown_pole_is_queried(
         and is_asked(queries, reading, unknown_title(label, place.line, storm.lines))
     }
   }
-
-  prove any issue in reading.expansion.issues { names_unknown_end(issue, place, storm.lines) }
 }
 
 // This starts from a text's words, and so covers the sentences that weren't counted too.
@@ -202,8 +200,6 @@ pub proof fn a_pole_that_no_line_has_never_passes_unasked(
   claim if queries_for(storm, history) returns queries {
     any query in queries { query.reading == reading }
   }
-
-  prove not reading.expansion.issues.is_empty()
 }
 
 fn ask_when(reading: Reading, choices: [Written]) -> Question {

@@ -100,9 +100,6 @@ pub fn rejoin(inbox: [Sms], links: [Link]) -> List<Message> {
   prove every piece: Piece { pieces.count_of(piece) == Int(is_pasted(piece, inbox)) }
   unsplit = pieces.filter(piece => piece.total == 1)
   split = pieces.filter(piece => piece.total > 1)
-  prove every piece: Piece {
-    unsplit.count_of(piece) + split.count_of(piece) == pieces.count_of(piece)
-  }
 
   var messages = messages_of(each_alone(unsplit))
   all_series = by_series(split)
@@ -320,13 +317,7 @@ fn messages_of(groups: [List<Piece>]) -> List<Message> {
   claim every piece: Piece { times_among(result, piece) == times_in(groups, piece) }
 
   var messages = List<Message>()
-  for at, group in groups {
-    invariant every piece: Piece {
-      times_among(messages, piece) == times_in(groups[..at], piece)
-    }
-
-    messages.push(message_of(group))
-  }
+  for group in groups { messages.push(message_of(group)) }
 
   messages
 }

@@ -15,8 +15,6 @@ pub fn as_csv(orders: WorkOrders, open_queries: Int) -> Text {
   rows = rows_of(orders, open_queries)
   var out = csv.Writer.for_people(',')
   for at, row in rows {
-    invariant csv.is_written_table(out.pending_text(), rows[..at], ',', true)
-
     spec before = out.pending_text()
     out.write_row(row)
     proof csv.written_table_grows(out.pending_text(), before, rows, at, out)

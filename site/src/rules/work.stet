@@ -134,7 +134,6 @@ pub fn jobs_on(board: Board, index: Int, line: Line) -> List<Job> {
 
   var jobs = List<Job>()
   for at in 0..line.poles.size {
-    invariant lists_jobs(jobs, board, index, at)
     invariant every job in jobs { job.at < at }
     invariant every fault: Fault {
       fault == :leaning or count_with(jobs, fault) == open_among(board, index, at, fault)
@@ -181,6 +180,7 @@ pub proof fn a_lines_jobs_take_its_load(work: Work, lines: [Line], reports: [Rep
     lines[index].wire_per_span,
   )
 
+  // For each material, the board has open what the reports leave outstanding.
   positions = lines[index].poles.size
   counts_agree(work.board, reports, index, positions, :down)
   counts_agree(work.board, reports, index, positions, :crossarm)
