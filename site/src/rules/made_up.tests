@@ -68,6 +68,9 @@ const evening = tonight + 1 - minutes_a_day - 4 * 60
 
 pub fn made_up_storm(seed: Int, size: StormSize) -> List<Told> {
   var rng = random.new(seed), story = List<Told>()
+
+  // It takes many texts about one pole for it to be repaired, doubted and repaired again.
+  is_one_pole = seed % 3 == 2
   for index in 0..size {
     written = evening + 120 * rng.below(5)
     var told = Told {
@@ -76,7 +79,7 @@ pub fn made_up_storm(seed: Int, size: StormSize) -> List<Told> {
       // Ten minutes between texts keeps one crew's split texts from being mixed up.
       arrived: written + 120 * rng.below(4) + 10 * index,
       dated: [Dated.timed, :timed, :timed, :untimed, :untimed, :in_doubt][rng.below(6)],
-      sayings: List.filled_by(rng.between(1, 2), _ => made_up_saying(edit rng)),
+      sayings: List.filled_by(rng.between(1, 2), _ => if is_one_pole { about_one_pole(edit rng) } else { made_up_saying(edit rng) }),
     }
 
     told.send(edit rng, told.words(edit rng), index)
@@ -89,6 +92,10 @@ pub fn made_up_storm(seed: Int, size: StormSize) -> List<Told> {
 fn pick(edit rng: Rng, choices: Str) -> Text {
   listed = choices.split('|').list()
   listed[rng.below(listed.size)]
+}
+
+fn about_one_pole(edit rng: Rng) -> Saying {
+  Saying { feeder: :bato, from: "4A", to: "4A", news: if rng.chance(0.5) { :fallen } else { :erected } }
 }
 
 fn made_up_saying(edit rng: Rng) -> Saying {
