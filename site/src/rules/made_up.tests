@@ -79,7 +79,11 @@ pub fn made_up_storm(seed: Int, size: StormSize) -> List<Told> {
       // Ten minutes between texts keeps one crew's split texts from being mixed up.
       arrived: written + 120 * rng.below(4) + 10 * index,
       dated: [Dated.timed, :timed, :timed, :untimed, :untimed, :in_doubt][rng.below(6)],
-      sayings: List.filled_by(rng.between(1, 2), _ => if is_one_pole { about_one_pole(edit rng) } else { made_up_saying(edit rng) }),
+      sayings: List.filled_by(rng.between(1, 2), _ => if is_one_pole {
+        about_one_pole(edit rng)
+      } else {
+        made_up_saying(edit rng)
+      }),
     }
 
     told.send(edit rng, told.words(edit rng), index)
@@ -95,7 +99,12 @@ fn pick(edit rng: Rng, choices: Str) -> Text {
 }
 
 fn about_one_pole(edit rng: Rng) -> Saying {
-  Saying { feeder: :bato, from: "4A", to: "4A", news: if rng.chance(0.5) { :fallen } else { :erected } }
+  Saying {
+    feeder: :bato,
+    from: "4A",
+    to: "4A",
+    news: if rng.chance(0.5) { :fallen } else { :erected },
+  }
 }
 
 fn made_up_saying(edit rng: Rng) -> Saying {

@@ -17,9 +17,9 @@ pub type Storm {
 }
   // The work comes from every report of every text that counts, and from nothing else.
   claim are_reports_of(@reports, @readings)
+  claim is_work_for(@work, @lines, @reports)
   claim every reading in @readings { reading.expansion.misses_no_unknown_pole(@lines) }
   claim every reading in @readings { reading.expansion.keeps_to_its_ranges(@lines) }
-  claim is_work_for(@work, @lines, @reports)
   claim every i in 1..@readings.size { @readings[i - 1].id <= @readings[i].id }
 
 spec fn are_reports_of(reports: [Report], readings: [Reading]) -> Bool {

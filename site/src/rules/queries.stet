@@ -40,7 +40,7 @@ spec fn is_asked(queries: [Query], reading: Reading, title: [u8]) -> Bool {
     or any query in queries { query.reading == reading and query.question.title == title }
 }
 
-// Whatever keeps a text from counting in full is asked about, unless the clerk set that text aside.
+// A held text is asked about, unless it was set aside. So are another's issues and doubtful time.
 spec fn asks_all(queries: [Query], reading: Reading, lines: [Line]) -> Bool {
   match reading.hold {
     some(:set_aside) => true

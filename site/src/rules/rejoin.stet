@@ -171,7 +171,12 @@ fn join_series(series: [Piece], links: [Link]) -> List<List<Piece>> {
   joined
 }
 
-fn series_of(piece: Piece) -> (Text, Int) { (unicode.lower(piece.sms.sender), piece.total) }
+fn series_of(piece: Piece) -> (Text, Int) {
+  // Message's claim goes by this too, so a slip here would otherwise change both.
+  claim result.0 == unicode.lower(piece.sms.sender) and result.1 == piece.total
+
+  (unicode.lower(piece.sms.sender), piece.total)
+}
 
 fn read_piece(id: Int, sms: Sms) -> Piece {
   claim result.id == id and result.sms == sms and 1 <= result.number <= result.total

@@ -57,10 +57,10 @@ pub fn clues_in(opening: Stamp?, time_text: Str, expansion: Expansion) -> Clues 
   Clues { stamps, stray_days: stray_days.group_by(day => day).keys(), has_unsure_time }
 }
 
-// Whether a stamp can only mean `minute`, in a text that came at `arrived`. The clock showed that
-// time then, on the stamp's day or else in the last one, and the same time that afternoon was still
-// to come.
-spec fn surely_means(stamp: Stamp, arrived: Int, minute: Int) -> Bool {
+// Whether a stamp is trusted to mean `minute`, in a text that came at `arrived`. The clock showed
+// that time then, on the stamp's day or else in the last 24 hours. If the stamp may be pm, that
+// afternoon's time was still to come.
+spec fn is_trusted_as(stamp: Stamp, arrived: Int, minute: Int) -> Bool {
   limit = arrived + clock_slack
   is_on_its_day = match stamp.day {
     some(day) => minute.floor_div(minutes_a_day) == day
@@ -78,7 +78,7 @@ spec fn Clues.leave_no_doubt(self) -> Bool { @stray_days.is_empty() and not @has
 spec fn Clues.give_only(self, minute: Int, arrived: Int) -> Bool {
   @leave_no_doubt()
     and not @stamps.is_empty()
-    and every stamp in @stamps { surely_means(stamp, arrived, minute) }
+    and every stamp in @stamps { is_trusted_as(stamp, arrived, minute) }
 }
 
 pub fn when_written(clues: Clues, arrived: Int, answer: Written?) -> (Int, Timing) {
@@ -99,7 +99,7 @@ pub fn when_written(clues: Clues, arrived: Int, answer: Written?) -> (Int, Timin
       and (result.1 == :exact) == (given.is_exact and given.minute <= arrived)
   }
 
-  // Otherwise a time is trusted exactly if it's all that the text gives, and it's unmistakable.
+  // Otherwise a time is trusted exactly if each time in the text is trusted as that minute.
   claim if answer is none and result.1 == :exact { clues.give_only(result.0, arrived) }
   claim every minute: Int {
     if answer is none and clues.give_only(minute, arrived) { result == (minute, Timing.exact) }
@@ -159,7 +159,7 @@ fn minutes_of(stamp: Stamp, arrived: Int) -> List<Int> {
 // that was yet to come.
 fn written_at(stamp: Stamp, arrived: Int) -> Written? {
   claim every minute: Int {
-    surely_means(stamp, arrived, minute) == (result == Written { minute, is_exact: true })
+    is_trusted_as(stamp, arrived, minute) == (result == Written { minute, is_exact: true })
   }
 
   minute = try minutes_of(stamp, arrived).max()
