@@ -9,6 +9,10 @@ It's written in Stet, whose pages are experimental. It has only been tried in Ch
     stet prove
     stet release        # writes the site to site/dist
 
+## An open question
+
+Should a bare "10:00" be trusted? In a text that arrives at 15:00, it's taken for that morning, and can reopen a repair from 08:00. It could also be the night before, in a text that's 17 hours late. Distrusting it would be safer, but the clerk would be asked more often.
+
 ## Using it
 
 It opens on a made-up storm. Press **Replay**, or try the texts under the paste box. Then press **Start your own**.
@@ -28,25 +32,32 @@ It opens on a made-up storm. Press **Replay**, or try the texts under the paste 
 
 ## The rules
 
-A *report* is what one text says of one pole, crossarm or span. The proofs start from reports, and from the ends of a range. Getting those out of a crew's words is only tested.
+A *report* is what one text says of one pole, crossarm or span. The proofs follow a text from the inbox to the rows that are exported, with one gap: what a crew's words mean is only tested. That's which words are poles, ranges, lines, states and times, and which of them go together.
 
 | Rule | Proved | Only tested |
 |-|-|-|
-| Two reports of the same damage order materials once. | A line's load is one pole, crossarm or span of wire for each that's outstanding, and the total is the sum of the lines. Another report of open damage leaves the total as it was. | That differently worded texts come to the same report. The rows of the work orders and exports. |
-| A late, older message never reopens a repair. | A job is open exactly if damage was reported and either there's no repair, or a timed report of the damage is newer than every repair. So an older or untimed report leaves a repair finished, and the order of the reports doesn't matter. | Working out when a text was written. Asking the clerk about an untimed one. |
-| A time or day that a crew wrote is used or asked about. | Unless the clerk is asked or has answered, no day that was found is left without a time, and every time that was found gives the text's time, or its arrival if that's earlier. While a text's time is in doubt, it closes and reopens nothing. | Finding the times and days, pairing them, and which minute each means. That a plain time isn't asked about. The query and its answers. |
+| No pasted text is lost. | A text is added to the inbox unless it's there already. Each piece in the inbox is in exactly one message, which has one sender and its parts in order. A piece goes unread only if it repeats one that's read. What's read is all of those parts' words, or else the clerk's correction. | Reading the pasted rows, and marks such as 1/2. That the right pieces are joined. |
+| Every text counts, unless it's held. | The work comes from all the reports of the texts that aren't held, and from nothing else. A text is held if it's set aside, or if it's uncorrected and lacks a part. The only other cause is a number that may have been cut in two. Unless it's set aside, a held text is queried. | Spotting a number that was cut. Finding the clerk's note on a text. |
+| Two reports of the same damage order materials once. | A line's load is one pole, crossarm or span of wire for each that's outstanding, and the total is the sum of the lines. Another report of open damage leaves the total as it was. | That differently worded texts come to the same report. |
+| The orders and exports agree with the load. | Each open job has one row, with its place and its own materials, except that a pole to be replaced isn't also straightened. The rows add up to their line's load. The CSV reads back as those rows, with each subtotal and the total, and its columns add up. The copied text gives the same loads, and its runs such as 3-5 take in just those jobs. | "Since" and "Reported by". The count of open queries. |
+| A late, older message never reopens a repair. | A job is open exactly if a text that counts tells of the damage, and either none tells of a repair, or its time is trusted and is later than every repair. So an older or untimed text leaves a repair finished, and the order of the reports doesn't matter. | Asking the clerk whether an untimed text is news. |
+| A time or day that a crew wrote is used or asked about. | Unless the clerk is asked or has answered, no day that was found is left without a time, and every time that was found gives the text's time, or its arrival if that's earlier. A time is trusted exactly as "A trusted time" says below, and such a time isn't asked about. A time that's in doubt is queried, and meanwhile its text closes and reopens nothing. | Finding the times and days, reading their figures, and pairing them. Spotting a time that may be a plan. Which minute an untrusted time gives. |
+| The clerk's time is the one used. | It's saved until another answer or Restore replaces it. It's the text's time, or the arrival if that's earlier, for as long as the text's time words stay the same. | The times that the query offers, and their buttons. Which words are time words. |
 | An address or a landmark never opens or closes a job. | Nothing. | All of it, on generated texts too. |
-| A range covers exactly the poles between its ends on that line. | It covers the poles from one end to the other in the list's order, whichever is named first, and for wire just the spans between them. | Reading the pole lists. Finding a range's ends and its line in a text. |
-| Unknown pole numbers are queried. | A pole or range is never placed on a line that lacks either end. On a named line, it's marked unknown exactly if an end isn't listed. | That the mark becomes a query on the screen. Which query is asked if no line is named. |
+| A range covers exactly the poles between its ends on that line. | It covers the poles from one end to the other in the list's order, whichever is named first, and for wire just the spans between them. A text opens and closes nothing beyond the poles and ranges that it names. On a named line, a fault that it names is reported for the whole range. | Reading the pole lists. Finding a range's ends, its line and its fault in a text. What a bare "OK" clears. |
+| Unknown pole numbers are queried. | In a sentence that counts, a pole that isn't on its line, or on any if none is named, has a query that names it. If both ends of a range are unknown, one is named. A text with a pole that no line has always has some query, even if that sentence couldn't be read. | Which words are pole numbers. The poles that the query suggests. |
 
-Rejoining split texts, saving, and all that's drawn are only tested. One test writes generated storms out as split, late, bilingual texts, and compares the load with a plain model's.
+Where this says that something is queried, the clerk may have dismissed that query, or set the text aside. The proofs are about runs that don't panic. That a time of day is from 00:00 to 23:59 is checked as the page runs. Saving, and all that's drawn, are only tested.
+
+storms.tests makes up storms on three lines, and writes them out as late, split, repeated, untimed and bilingual texts. It compares every job, query, CSV row and copied text with a plain model's. Three of those storms are also pasted into the page.
 
 ## What the page decides
 
 - **A text's only time** is when it was written, wherever it stands: 0930H, 0930 hrs, 9:30 or 2 pm. Bare figures such as 0930 are a time only at the very start, or after a day that opens the text, as in "Jan 7 0930".
 - **A day in words** (kahapon, yesterday, Jan 7, 7 Jan) belongs to the time directly before or after it. A comma or a dash may come between them, but not a word or a full stop. This holds even if the page was once told to ignore the word.
-- **The clerk is asked when a text was written** if it has two different times, a day with no time beside it, a date that was yet to come, or a time such as 1-2pm. So too if its time doesn't open it, and that sentence has a plan, a question or a strange word, since it may be when the crew will return. The query offers each possible time, and "No time given". For a day with no time, it offers the end of that day, as the latest that the text can be. Until it's answered, even if it's dismissed, the text may open a job that has no repair, but closes and reopens nothing. The answer stands until the text's times are corrected.
+- **The clerk is asked when a text was written** if it has two different times, a day with no time beside it, a date that was yet to come, or a time such as 1-2pm. So too if its time doesn't open it, and that sentence has a plan, a question or a strange word, since it may be when the crew will return. The query offers each possible time, and "No time given". For a day with no time, it offers the end of that day, as the latest that the text can be. Until it's answered, even if it's dismissed, the text may open a job that has no repair, but closes and reopens nothing. The answer stands until the words for the text's times and days are changed, or the text is restored, even if a strange word is explained meanwhile.
 - **"May 7", "Jun 7" and 1/7** may not be dates at all. Unless they open the text before its time, they're a date only if that's in the 30 days before it arrived. Even then the clerk is asked, unless "May 7" or "Jun 7" is followed by a line, a time or the end of the sentence. 1/7 is two poles if it follows a line's name or "poste", or isn't beside a time.
+- **A trusted time** is one that can reopen a repair. It's an exact time from the clerk, or else the one minute that all of the text's times give, if the clerk needn't be asked. It's never after the text arrived. A time such as 2:30, with no am, pm or leading 0, is trusted only if 14:30 that day was still over 15 minutes away.
 - **A text with no time** was written no later than it arrived. It can open a job or close one, but reopens a repair only if the clerk says so. A late, untimed "OK" can therefore close damage that's really newer.
 - **A time with no date** is taken to be within the day before the text arrived. A text that's more than a day late needs its date, or it will be taken for a newer one. A pasted row with no date follows on from a dated row above it, or else is from the last 24 hours. In 11/12, the month is first.
 - **Ties.** A repair beats damage from the same minute. Within one text, damage wins, as in "12 ok pero xarm bali pa".
@@ -56,7 +67,7 @@ Rejoining split texts, saving, and all that's drawn are only tested. One test wr
 - **If more may be about the landmark or the address,** the sentence is queried, and none of it counts meanwhile. That may be another number, as in "malapit sa 5 at 6", or a state, as in "4 tumba malapit sa 5 na naitayo".
 - **"5 na lang" or "5 pa"** may be the pole that's still to do. Unless its own state comes next, as in "5 na lang ang tumba", the sentence is queried, and none of it counts meanwhile.
 - **A strange word** is queried. Its sentence counts meanwhile only if it names its line and reports no repair.
-- **Split texts** need marks such as 1/2. One sender's parts are joined if they arrive within a day and fit together in only one way. Otherwise the clerk is asked.
+- **Split texts** need marks such as 1/2. One sender's parts are joined if they arrive within a day and fit together in only one way. Otherwise the clerk is asked about each part. Two different parts with the same number are never joined, even by the clerk. A split text arrived when the first copy of any of its parts did.
 - **A text that's pasted again** is skipped if its sender, its words and its time of day are all the same.
 - **A saved desk** keeps its texts and answers, and is read by today's rules.
 
@@ -72,7 +83,7 @@ Rejoining split texts, saving, and all that's drawn are only tested. One test wr
 
 ## The code
 
-site/src/rules has no vars or views. Start at pipeline.stet, which runs the stages: rejoin, reading and expand, then replay and work. In reading, days and asides take out the numbers that aren't poles, and timing dates the text. site/src/state.stet saves what the clerk has entered, and site/src/views draws it.
+site/src/rules has no vars or views. Start at pipeline.stet, which runs the stages: rejoin, reading and expand, then replay and work. orders and spreadsheet write the work out. In reading, days and asides take out the numbers that aren't poles, and timing dates the text. site/src/state.stet saves what the clerk has entered, and site/src/views draws it.
 
 All the texts are read again after each change. With 1,800 poles and 1,500 texts, answering a query took up to half a second.
 
