@@ -36,6 +36,14 @@ pub spec fn is_sum_of(total: Load, loads: [Load]) -> Bool {
 }
 
 pub fn work_for(lines: [Line], reports: [Report]) -> Work {
+  claim is_board_for(result.board, reports)
+  claim result.by_line.size == lines.size
+  claim every i, line in lines { is_load_for(result.by_line[i], reports, i, line) }
+  claim result.total.poles == result.by_line.sum(load => load.poles)
+  claim result.total.crossarms == result.by_line.sum(load => load.crossarms)
+  claim result.total.wire_meters == result.by_line.sum(load => load.wire_meters)
+
+  // That's all of the above, in the form that a Storm keeps.
   claim is_work_for(result, lines, reports)
 
   board = replay(reports)
