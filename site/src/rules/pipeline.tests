@@ -104,3 +104,13 @@ test "a part that's delivered again doesn't make an old OK newer, though it's pa
   ]
   expect load_after(each(rows.join("\n"), rows.reversed().join("\n"))) == Load { poles: 1 }
 }
+
+test "an inbox that's pasted newest first doesn't reopen a repair" {
+  expect load_after("Jan 8 14:00 Ben: 1350H bato 1 naitayo\n12:00 Ana: 1130H bato 1 tumba")
+    == Load {}
+}
+
+test "an OK that's dated months ahead doesn't close today's damage" {
+  expect load_after("8/1/27 14:00 Ben: bato 1 ok\nJan 8 16:00 Ana: 1600H bato 1 tumba")
+    == Load { poles: 1 }
+}
