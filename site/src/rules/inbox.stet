@@ -13,6 +13,9 @@ pub Sms is Json
 pub data Pasted { texts: List<Sms> = [], unread: List<Text> = [] }
 
 pub fn read_paste(pasted: Str, now: Int) -> Pasted {
+  // A text from the future would outrank every report until then.
+  claim every sms in result.texts { sms.arrived <= now + clock_slack }
+
   var found = Pasted {}, has_dates = false
   for row in rows_of(pasted, now) {
     if read_stamp(row, day_of(now), allows_bare: false) is some(stamp)
