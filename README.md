@@ -41,6 +41,7 @@ A *report* is what one text says of one pole, crossarm or span. The proofs follo
 | Two reports of the same damage order materials once. | A line's load is one pole, crossarm or span of wire for each that's outstanding, and the total is the sum of the lines. Another report of open damage leaves the total as it was. | That differently worded texts come to the same report. |
 | The orders and exports agree with the load. | Each open job has one row, with its place and its own materials, except that a pole to be replaced isn't also straightened. The rows add up to their line's load. The CSV reads back as those rows, with each subtotal and the total, and its columns add up. The copied text gives the same loads, and its runs such as 3-5 take in just those jobs. | "Since" and "Reported by". The count of open queries. |
 | A late, older message never reopens a repair. | A job is open exactly if a text that counts tells of the damage, and either none tells of a repair, or its time is trusted and is later than every repair. So an older or untimed text leaves a repair finished, and the order of the reports doesn't matter. | Asking the clerk whether an untimed text is news. |
+| No text arrives in the future. | No pasted row is given an arrival more than 15 minutes after now. Each row is either read or handed back. | Which day a row with no date is given. |
 | A time or day that a crew wrote is used or asked about. | Unless the clerk is asked or has answered, no day that was found is left without a time, and every time that was found gives the text's time, or its arrival if that's earlier. A time is trusted exactly as "A trusted time" says below, and such a time isn't asked about. A time that's in doubt is queried, and meanwhile its text closes and reopens nothing. | Finding the times and days, reading their figures, and pairing them. Spotting a time that may be a plan. Which minute an untrusted time gives. |
 | The clerk's time is the one used. | It's saved until another answer or Restore replaces it. It's the text's time, or the arrival if that's earlier, for as long as the text's time words stay the same. | The times that the query offers, and their buttons. Which words are time words. |
 | An address or a landmark never opens or closes a job. | Nothing. | All of it, on generated texts too. |
@@ -59,7 +60,8 @@ storms.tests makes up storms on three lines, and writes them out as late, split,
 - **"May 7", "Jun 7" and 1/7** may not be dates at all. Unless they open the text before its time, they're a date only if that's in the 30 days before it arrived. Even then the clerk is asked, unless "May 7" or "Jun 7" is followed by a line, a time or the end of the sentence. 1/7 is two poles if it follows a line's name or "poste", or isn't beside a time.
 - **A trusted time** is one that can reopen a repair. It's an exact time from the clerk, or else the one minute that all of the text's times give, if the clerk needn't be asked. It's never after the text arrived. A time such as 2:30, with no am, pm or leading 0, is trusted only if 14:30 that day was still over 15 minutes away when the text arrived.
 - **A text with no time** was written no later than it arrived. It can open a job or close one, but reopens a repair only if the clerk says so. A late, untimed "OK" can therefore close damage that's really newer.
-- **A time with no date** is taken to be within the day before the text arrived. A text that's more than a day late needs its date, or it will be taken for a newer one. A pasted row with no date follows on from a dated row above it, or else is from the last 24 hours. In 11/12, the month is first.
+- **A time with no date** is taken to be within the day before the text arrived. A text that's more than a day late needs its date, or it will be taken for a newer one. In 11/12, the month is first.
+- **A pasted row with no date** follows on from a dated row above it, so paste the oldest first. If there's no such row, or that would put it in the future, it's from the last 24 hours. A row that's dated more than 15 minutes ahead of this device's clock stays in the box.
 - **Ties.** A repair beats damage from the same minute. Within one text, damage wins, as in "12 ok pero xarm bali pa".
 - **"12 OK"** clears the pole and its crossarm. "10-12 OK" also clears the wire between them.
 - **An address** is a number directly after brgy, barangay, sitio, purok or km, as in "brgy no. 7", "purok-2" or "km 45.5". It's never a pole, unless the pole lists give that very name to a line or a pole.

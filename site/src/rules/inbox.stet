@@ -15,14 +15,15 @@ pub data Pasted { texts: List<Sms> = [], unread: List<Text> = [] }
 pub fn read_paste(pasted: Str, now: Int) -> Pasted {
   // A text from the future would outrank every report until then.
   claim every sms in result.texts { sms.arrived <= now + clock_slack }
+  claim result.texts.size + result.unread.size == rows_of(pasted, now).size
 
-  var found = Pasted {}, has_dates = false
+  var found = Pasted {}, above: Int? = none
   for row in rows_of(pasted, now) {
     if read_stamp(row, day_of(now), allows_bare: false) is some(stamp)
+        and arrival_of(stamp, now, above) is some(arrived)
         and split_sender(stamp.rest) is some((sender, text)) {
-      arrived = arrival_of(stamp, now, if has_dates { found.texts.last()?.arrived } else { none })
       found.texts.push(Sms { arrived, sender, text })
-      has_dates = has_dates or stamp.day is not none
+      if above is not none or stamp.day is not none { above = arrived }
     } else {
       found.unread.push(row)
     }
@@ -51,13 +52,17 @@ fn rows_of(pasted: Str, now: Int) -> List<Text> {
 }
 
 // A row with no date follows on from a dated one `above` it, give or take an hour. If there's no
-// such row, it arrived in the last day.
-fn arrival_of(stamp: Stamp, now: Int, above: Int?) -> Int {
-  match (stamp.day, above) {
+// such row, or that would be in the future, it arrived in the last day. This is none for a date
+// that's yet to come.
+fn arrival_of(stamp: Stamp, now: Int, above: Int?) -> Int? {
+  limit = now + clock_slack
+  arrived = match (stamp.day, above) {
     (some(day), _) => day * minutes_a_day + stamp.of_day
-    (none, some(earlier)) => latest_at(stamp.of_day, earlier + minutes_a_day - 60)
-    (none, none) => latest_at(stamp.of_day, now + clock_slack)
+    (none, some(earlier)) => latest_at(stamp.of_day, min(earlier + minutes_a_day - 60, limit))
+    (none, none) => latest_at(stamp.of_day, limit)
   }
+
+  if arrived <= limit { arrived } else { none }
 }
 
 // The last time up to `limit` at which the clock showed `of_day`.

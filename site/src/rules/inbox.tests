@@ -33,6 +33,12 @@ test "a row that can't be read is handed back" {
   expect read_paste("09:00 Ben: ok\n{row}", now).unread == [row]
 }
 
+test "a row is handed back if it's dated more than 15 minutes ahead" {
+  expect read("Jan 8 10:15 Ben: x") == ["2027-01-08 10:15/Ben/x"]
+  row = each("Jan 8 10:16 Ben: x", "8/1/27 09:00 Ben: x", "9999-12-31 23:00 Ben: x")
+  expect read_paste(row, now).unread == [row]
+}
+
 test "stamping a row keeps all of its words" {
   expect read(stamped("Ben: 0930H p1 ok", now)) == ["2027-01-08 10:00/Ben/0930H p1 ok"]
   expect read(stamped("09:30 p1 ok", now)) == ["2027-01-08 10:00/Depot/09:30 p1 ok"]

@@ -234,7 +234,7 @@ test "figures beside a time that may be a recent date are asked about" {
   expect (poles_down(desk), offered(desk)) == ([], ["Jan 7 14:00", "Jan 8 14:00", "No time given"])
 }
 
-fn in_may(text: Str) -> Desk { desk_with("May 8 15:00 Ana: {text}") }
+fn in_may(text: Str) -> Desk { desk_with("May 8 2026 15:00 Ana: {text}") }
 
 test "in May, the word may can be the month" {
   dated =

@@ -61,7 +61,10 @@ pub view PasteBox() {
     ></textarea>
     if @is_unread {
       <div class="alert warning" role="alert">
-        <p>"What's left in the box wasn't added. Each row needs a time, a sender and a colon."</p>
+        <p>
+          "What's left in the box wasn't added. "
+          "Each row needs a time that has passed by this device's clock, a sender and a colon."
+        </p>
         <button type="button" class="small" on.click={add_as_just_arrived()}>
           "Add as just arrived"
         </button>
