@@ -179,6 +179,18 @@ fn can_be(part: Meaning, state: Meaning) -> Bool {
 
 pub fn Clause.is_repair(self) -> Bool { not @repairs.is_empty() }
 
+// Whether its repairs would put right all of its damage. Splicing a wire doesn't raise a pole.
+pub fn Clause.is_all_mended(self) -> Bool {
+  @damages.all(damage => @repairs.any(repair => mends(fault_of(repair), fault_of(damage))))
+}
+
+table mends(repaired: Fault?, damaged: Fault?) -> Bool {
+  none        | _              => true
+  _           | none           => true
+  some(:down) | some(:leaning) => true
+  _           | _              => repaired == damaged
+}
+
 // The faults that the clause reports or repairs. There are none if it doesn't say.
 pub fn Clause.faults(self) -> List<Fault> {
   states = @damages + @repairs

@@ -1,5 +1,5 @@
-// Checks a sentence's clauses for a pole that may only have been mentioned, and for a state that
-// may have been said of a landmark or an address.
+// Checks a sentence's clauses against its words, for a sign that the crew meant something else. A
+// pole may only have been mentioned, or a state may have been said of something beside it.
 import ./asides { is_number, means_but, means_near }
 import ./clauses { Clause }
 import ./clock { read_time }
@@ -10,6 +10,7 @@ import ./tokens { Token }
 pub fn doubt_about(sentence: Sentence, clauses: [Clause]) -> Muddle? {
   tokens = sentence.as_written
   if has_split_time(sentence) { return :split_time }
+  if clauses.any(clause => may_leave_damage(tokens, clause)) { return :half_mended }
   has_aside = tokens.any(token => token.kind.is_aside() or means_near(token))
   for clause in clauses {
     if clause.is_continued { continue }
@@ -26,6 +27,15 @@ pub fn doubt_about(sentence: Sentence, clauses: [Clause]) -> Muddle? {
 
   phrases = tokens.split_where(token => token.kind == :comma)
   if tokens.count(is_state) > 1 and phrases.any(may_describe_aside) { :mixed_aside } else { none }
+}
+
+// "Yung tumba sa 5 naitayo na" is a repair, and "5 tumba pa pero naidugtong na" isn't.
+fn may_leave_damage(tokens: [Token], clause: Clause) -> Bool {
+  if clause.damages.is_empty() or not clause.is_repair() { return false }
+  not clause.is_all_mended()
+    or tokens.any(
+      it => clause.extent.has(it.extent) and (means_but(it) or it.key is "pa" | "still")
+    )
 }
 
 // In "malapit sa 5 at 6", 6 may be a landmark too. `at` is the place's first token.

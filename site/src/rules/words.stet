@@ -6,6 +6,8 @@ pub data Extent { start: Int, end: Int }
 
 pub fn Extent.of(self, text: Str) -> Text { text[@start..@end] }
 
+pub fn Extent.has(self, part: Extent) -> Bool { @start <= part.start and part.end <= @end }
+
 pub fn Extent.replaced(self, text: Str, replacement: Str) -> Text {
   "{text[..@start]}{replacement}{text[@end..]}"
 }
