@@ -31,6 +31,11 @@ test "any kind of dash makes a range" {
   expect found("bato {range} tumba") == "Bato 4 +down, Bato 4A +down, Bato 5 +down"
 }
 
+test "a range with a comma in it isn't taken for its two ends" {
+  expect found("tumba bato 3, hanggang 7") == ""
+  expect expanded("tumba bato 3, hanggang 7").issues is [:unclear(_, :open_range)]
+}
+
 test "a pole's letter may stand apart from its number" {
   pole = each("4-A", "4 a", "P4-A")
   expect found("bato {pole} tumba, ok na kami") == "Bato 4A +down"
