@@ -36,6 +36,19 @@ test "a range with a comma in it isn't taken for its two ends" {
   expect expanded("tumba bato 3, hanggang 7").issues is [:unclear(_, :open_range)]
 }
 
+test "a range is read in full or queried, whatever stands around its link" {
+  link = each("hanggang", "to", "thru")
+  before = each("", ",", "po", "sa bato", "at", "-", "tumba", "xarm")
+  after = each("", "sa", "poste", "bato", "-", "xarm", ",")
+  text = "{each("bato 2 # 7 tumba", "tumba bato 2 # 7", "bato 2 # 7 bali")}".replace(
+    "#",
+    "{before} {link} {after}",
+  )
+  reading = expanded(text)
+  expect not reading.issues.is_empty()
+    or every at in 2..7 { reading.findings.any(it => it.job.at == at) }
+}
+
 test "a pole's letter may stand apart from its number" {
   pole = each("4-A", "4 a", "P4-A")
   expect found("bato {pole} tumba, ok na kami") == "Bato 4A +down"
