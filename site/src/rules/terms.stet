@@ -104,6 +104,7 @@ fn Sentence.read_at(self, at: Int) -> (List<Sense>, Int) {
     :pole(label) => @read_place(at, label)
     :line(line) => ([:line(line)], 1)
     :word(:pole) if @kind(at + 1) is :pole(_) => ([], 1)
+    :word(:through) if @leads_to_far_end(at) => fail Issue.unclear(@extent, :open_range)
     :word(:negation) => ([:state(@negated(at + 1))], 2)
     :word(part) if part.role == :part and @adds_to_pole(at) => ([:part(:pole), :part(part)], 1)
     :word(part) if part.role == :part => ([:part(part)], 1)
@@ -145,6 +146,15 @@ fn Sentence.lead_in(self, at: Int) -> Int {
 fn Sentence.starts_range(self, at: Int) -> Bool {
   @kind(at + 1) is :dash | :word(:through)
     or (@kind(at + 1) == :word(:also) and @kind(@lead_in(at)) == :word(:between))
+}
+
+// The "hanggang" in "3, hanggang 7", but not the "to" in "damage to pole 7".
+fn Sentence.leads_to_far_end(self, at: Int) -> Bool {
+  if @spelling(at) == "to" and not @tokens[..at].any(it => it.kind is :pole(_)) { return false }
+  next = @tokens[at + 1..].first_where(
+    it => it.kind is not :dash | :comma | :line(_) | :word(:pole | :crossarm | :wire)
+  )
+  next?.kind is some(:pole(_))
 }
 
 // "3 poste tumba" may be three poles, and not pole 3.

@@ -24,6 +24,8 @@ test "a range can be written in either language" {
 
 test "a range needs two ends on one line" {
   expect read(each("3-5-7", "3 hanggang", "bato 3 - sm 5")) fails Issue.unclear(_, :open_range)
+  expect read("tumba hanggang 7") fails Issue.unclear(_, :open_range)
+  expect read("xarm damage to pole 7") == "crossarm damaged -1/7-7"
 }
 
 test "a line's name goes before its poles or after them" {
