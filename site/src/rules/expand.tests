@@ -81,6 +81,11 @@ test "a line needn't be named again, or at all if its numbers are its own" {
   expect expanded("11 tumba").issues is [:which_line(_, [1])]
 }
 
+test "a pole isn't put on one line when the text says that it's on another" {
+  text = each("bato 3 tumba at 5 tumba sa sm", "tumba bato 3, 5 sa sm")
+  expect not found(text).contains("Bato 5") and not expanded(text).issues.is_empty()
+}
+
 test "a misspelled line isn't taken for the one before" {
   expect found("bato 1 tumba. smigel 2 tumba. 3 tumba") == "Bato 1 +down"
   expect found("bato 1 tumba. sm 2 ok na? 3 tumba") == "Bato 1 +down, SM 3 +down"
