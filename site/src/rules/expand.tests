@@ -86,6 +86,19 @@ test "a pole isn't put on one line when the text says that it's on another" {
   expect not found(text).contains("Bato 5") and not expanded(text).issues.is_empty()
 }
 
+test "each pole is put on its own line or queried, wherever the names stand" {
+  // In these, # stands for the pole, and % for the line.
+  forms = ["% # tumba", "tumba % #", "# tumba sa %", "tumba # sa %", "sa % tumba #"]
+  first = each(forms).replace("#", "3").replace("%", "bato")
+  second = each(forms).replace("#", "5").replace("%", "sm")
+  joint = each(", ", " at ", ". ")
+  text = "{each("", "sm 1 tagilid. ")}{first}{joint}{second}{each("", ", 7 tagilid")}"
+  down = found(text).split_text(", ").list().filter(it => it.ends_with("+down"))
+  expect down.all(it => it is "Bato 3 +down" | "SM 5 +down")
+  expect down.size == 2 or not expanded(text).issues.is_empty()
+  if joint == ". " { expect down.size == 2 or text.ends_with("7 tagilid") }
+}
+
 test "a misspelled line isn't taken for the one before" {
   expect found("bato 1 tumba. smigel 2 tumba. 3 tumba") == "Bato 1 +down"
   expect found("bato 1 tumba. sm 2 ok na? 3 tumba") == "Bato 1 +down, SM 3 +down"
