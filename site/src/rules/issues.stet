@@ -9,6 +9,7 @@ pub table Muddle | reason: Str {
   no_state       | "It doesn't say what happened."
   tangled        | "Its words and its poles don't pair up."
   two_ways       | "It can be read in two ways. A full stop between its reports would settle it."
+  two_lines      | "It isn't clear which line each pole is on. A full stop between them would settle it."
   open_range     | "One of its ranges doesn't have just two ends."
   negated        | "It has a “not” or an “except”."
   left_over      | "A pole with “na lang” or “pa” after it may be one that's still to do."

@@ -11,6 +11,7 @@ pub fn doubt_about(sentence: Sentence, clauses: [Clause]) -> Muddle? {
   tokens = sentence.as_written
   if has_split_time(sentence) { return :split_time }
   if clauses.any(clause => may_leave_damage(tokens, clause)) { return :half_mended }
+  if may_mix_lines(tokens, clauses.flat_map(clause => clause.places)) { return :two_lines }
   has_aside = tokens.any(token => token.kind.is_aside() or means_near(token))
   for clause in clauses {
     if clause.is_continued { continue }
@@ -36,6 +37,27 @@ fn may_leave_damage(tokens: [Token], clause: Clause) -> Bool {
     or tokens.any(
       it => clause.extent.has(it.extent) and (means_but(it) or it.key is "pa" | "still")
     )
+}
+
+// The sign of a pole on the wrong line is a name that got no pole, or a "sa SM" that didn't get the
+// pole before it.
+fn may_mix_lines(tokens: [Token], places: [Place]) -> Bool {
+  for at, token in tokens {
+    :line(line) = token.kind else continue
+    if not places.any(place => place.line == line) { return true }
+    last = places.last_where(place => place.extent.end <= token.extent.start) else continue
+    if last.line is some(other) and other != line and looks_back(tokens[..at]) { return true }
+  }
+
+  false
+}
+
+// Whether these end as in "5 tumba sa", and not as in "5 tumba, sa".
+fn looks_back(tokens: [Token]) -> Bool {
+  tokens is [.., before, link]
+    and link.key is "sa" | "ng" | "in" | "on" | "of"
+    and before.kind is not :comma | :word(:also)
+    and not means_but(before)
 }
 
 // In "malapit sa 5 at 6", 6 may be a landmark too. `at` is the place's first token.
