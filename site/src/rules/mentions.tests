@@ -41,3 +41,13 @@ test "damage is closed only by a repair that mends it, and not if it's said to l
   is_mended = repair.mends.has(damage.fault) and not pairing.is_contrast
   expect (is_open(desk, damage.fault), asked(desk).is_empty()) == (not is_mended, is_mended)
 }
+
+test "a count of poles isn't ordered as one more pole, or as the end of a range" {
+  text = each(
+    "bato tumba 3 poste mula 5 hanggang 7",
+    "bato feeder 1 pole 5 down",
+    "bato p12 - 2 pcs xarm sira",
+  )
+  desk = desk_after("", text)
+  expect run(desk).reports.is_empty() and asked(desk).size == 1
+}
