@@ -121,6 +121,7 @@ fn Sentence.read_place(self, at: Int, label: Str) -> (List<Sense>, Int) {
   if @starts_range(at) and @kind(far) is :pole(far_label) {
     goes_on = @starts_range(far) and @kind(@next_pole(far)) is :pole(_)
     if goes_on { fail Issue.unclear(@extent, :open_range) }
+    if @may_end_in_quantity(at, far) { fail Issue.maybe_quantity(@tokens[far].extent) }
     place.to = End { label: far_label, extent: @tokens[far].extent }
     place.extent.end = place.to.extent.end
     return ([:place(place)], far - at + 1)
@@ -159,15 +160,37 @@ fn Sentence.leads_to_far_end(self, at: Int) -> Bool {
 
 // "3 poste tumba" may be three poles, and not pole 3.
 fn Sentence.may_be_quantity(self, at: Int) -> Bool {
-  if @spelling(at).to_int() is none or @kind(at - 1) == :word(:pole) { return false }
+  if not @is_bare_number(at) { return false }
   match @kind(at + 1) {
-    :word(:unit) => true
-    :word(:pole) => @kind(at + 2) is not :pole(_) or @spelling(at + 1).ends_with("s")
+    _ if @may_number_feeder(at) => true
+    :word(:unit | :pole) => true
     :word(:crossarm | :wire) => @kind(at - 1) is :word(:needed) | :pole(_)
       or @spelling(at + 1).ends_with("s")
       or @has_lettered_pole()
     else => false
   }
+}
+
+// The dash in "P12 - 2 xarms" may only be a pause.
+fn Sentence.may_end_in_quantity(self, near: Int, far: Int) -> Bool {
+  if not @is_bare_number(far) { return false }
+  is_pause = @kind(near + 1) == :dash and @tokens[near + 1].extent.end < @tokens[far].extent.start
+  match @kind(far + 1) {
+    :word(:unit) => true
+    :word(:pole | :crossarm | :wire) => is_pause and not @is_bare_number(near)
+    else => false
+  }
+}
+
+// The 1 in "feeder 1, 5 down".
+fn Sentence.may_number_feeder(self, at: Int) -> Bool {
+  before = @as_written.last_where(token => token.extent.end <= @tokens[at].extent.start)
+  before?.key is some("feeder" | "line") and @tokens.count(token => token.kind is :pole(_)) > 1
+}
+
+// Unlike "P3" and "poste 3", which are surely poles.
+fn Sentence.is_bare_number(self, at: Int) -> Bool {
+  @spelling(at).to_int() is not none and @kind(at - 1) != :word(:pole)
 }
 
 fn Sentence.spelling(self, at: Int) -> Text { @tokens[at].extent.of(@text).lower_ascii() }
