@@ -2,6 +2,7 @@ import ./desk { Desk }
 import ./helpers { answered, asked, desk_after, five_down, poles_down }
 import ./pipeline { run }
 import ./reports { Fault, Job }
+import ./work { Load }
 
 test "a pole that's still down isn't closed because its wire was spliced" {
   desk = desk_after(five_down, "bato 4-6 tumba pa pero naidugtong na")
@@ -75,4 +76,15 @@ test "a number that counts something, or names a feeder, opens and closes nothin
   expect asked(desk) == ["Is {count} a pole or a quantity?"]
   reports = copy run(answered(desk, "It's a quantity")).reports
   expect not reports.is_empty() and reports.all(report => 11 <= report.job.at <= 13)
+}
+
+test "poles aren't loaded in place of wire, or left behind because wire was named too" {
+  (text, load) = each(
+    ("bato 3-5 spans down", Load { wire_meters: 120 }),
+    ("bato 3-5 line snapped", Load { wire_meters: 120 }),
+    ("bato wire 3-4 down, 6-7 down", Load { wire_meters: 120 }),
+    ("bato poles 3-5 and wires down", Load { poles: 3, wire_meters: 120 }),
+  )
+  desk = desk_after("", text)
+  expect run(desk).work.total == if asked(desk).is_empty() { load } else { Load {} }
 }
