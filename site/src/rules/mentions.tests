@@ -88,3 +88,50 @@ test "poles aren't loaded in place of wire, or left behind because wire was name
   desk = desk_after("", text)
   expect run(desk).work.total == if asked(desk).is_empty() { load } else { Load {} }
 }
+
+// P stands for the part. The sentence `has_poles` if it's about the poles too.
+table Elision  | words: Str                | has_poles: Bool {
+  heading      | "bato P 3-4 S, 6-7 S"     | false
+  trailing     | "bato 3-4 P S, 6-7 S"     | false
+  verb_first   | "bato S P 3-4, S 6-7"     | false
+  other_state  | "bato P 3-4 ok, 6-7 S"    | false
+  joined       | "bato poles 6-7 and P S"  | true
+  listed       | "bato poste 6, 7 at P S"  | true
+  afterthought | "bato 6-7 S pati P"       | true
+  with_part    | "bato poles 6-7 S with P" | true
+}
+
+table Part | word: Str | fault: Fault {
+  crossarm | "xarm"    | :crossarm
+  wire     | "kawad"   | :wire
+  spans    | "spans"   | :wire
+  line     | "line"    | :wire
+}
+
+test "a sentence reports just the parts that it's about, or else is queried" {
+  (elision, part) = (each(Elision.all), each(Part.all))
+  text = elision.words.replace("P", part.word).replace("S", each("bagsak", "broken", "replaced"))
+
+  // "Bato line" is only the line's name.
+  desk = desk_after("", text.replace("bato line", "bato po, line"))
+  faults = run(desk).reports.filter(it => it.job.at == 5).map(it => it.job.fault)
+  if faults.is_empty() {
+    expect not asked(desk).is_empty()
+  } else {
+    expect (faults.has(part.fault), faults.has(:down)) == (true, elision.has_poles)
+  }
+}
+
+test "a sentence that names its parts in full isn't queried" {
+  (text, load) = each(
+    ("bato line 3-5 down", Load { poles: 3 }),
+    ("bato 3 xarm bali, 4 down", Load { poles: 1, crossarms: 1 }),
+    ("bato xarm 3 bali, 4 tumba", Load { poles: 1, crossarms: 1 }),
+    ("bato xarm 3 bali, poste 4 bali", Load { poles: 1, crossarms: 1 }),
+    ("bato 3 down, xarm bali, 4 down", Load { poles: 2, crossarms: 1 }),
+    ("bato 3-4 poles and wires down", Load { poles: 2, wire_meters: 60 }),
+    ("bato 3 bali at sira xarm", Load { poles: 1, crossarms: 1 }),
+  )
+  desk = desk_after("", text)
+  expect (run(desk).work.total, asked(desk)) == (load, [])
+}
