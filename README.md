@@ -67,6 +67,7 @@ storms.tests makes up storms on three lines, and writes them out as late, split,
 - **A range** has its dash, hanggang or "to" directly between its ends. "3, hanggang 7" and "tumba hanggang 7" are queried.
 - **A line's name** goes before its poles, or after them as in "3 tumba sa Bato". A sentence is queried if it names a line that gets none of its poles, or if a pole just before "sa Bato" would be put on another line.
 - **A number that may be a count** is queried, as in "3 poste", "need 2 xarm" or "P12 - 2 xarms". So is the 1 in "feeder 1, 5 down", unless the pole lists give a line that name.
+- **"5 down" or "5 bali"** is about the pole. The sentence is queried if it may be about another part, or both, as in "wire 3-4 down, 6-7 down", "3-5 line snapped" or "3-5 bagsak pati kawad".
 - **Damage and then a repair,** as in "yung tumba sa 5 naitayo na", is a repair. The sentence is queried instead if that repair wouldn't mend the damage, or if it has pa, still, pero or but.
 - **An address** is a number directly after brgy, barangay, sitio, purok or km, as in "brgy no. 7", "purok-2" or "km 45.5". It's never a pole, unless the pole lists give that very name to a line or a pole.
 - **A landmark** is a pole or range after near, malapit, tapat or tabi. Little words such as "sa", "ng" and "po" may come between, and so may "poste" or the line's name. Nothing is opened or closed there, though a reported range may still cover it. If the sentence names no other pole, it's queried. In "malapit sa simbahan 5 tumba", the landmark is the church, and 5 is down.

@@ -90,7 +90,7 @@ fn best_readings(terms: [Term]) -> Map<Int, Reading> {
 // How unnatural it is to read these terms as one clause, or none if they can't be one.
 fn strain_of(terms: [Term], is_first: Bool) -> Int? {
   clause = gather(terms)
-  states = clause.damages + clause.repairs
+  states = clause.states()
   if states.is_empty() or (is_first and clause.is_continued) { return none }
   if not states.all(state => clause.parts.all(part => can_be(part, state))) { return none }
   if not is_safe_order(terms) { return none }
@@ -179,6 +179,11 @@ fn can_be(part: Meaning, state: Meaning) -> Bool {
 
 pub fn Clause.is_repair(self) -> Bool { not @repairs.is_empty() }
 
+pub fn Clause.states(self) -> List<Meaning> { @damages + @repairs }
+
+// "Bali" or "replaced" can be said of any part, and "tumba" only of a pole.
+pub fn Clause.fits_any_part(self) -> Bool { @states().all(state => fault_of(state) is none) }
+
 // Whether its repairs would put right all of its damage. Splicing a wire doesn't raise a pole.
 pub fn Clause.is_all_mended(self) -> Bool {
   @damages.all(damage => @repairs.any(repair => mends(fault_of(repair), fault_of(damage))))
@@ -193,7 +198,7 @@ table mends(repaired: Fault?, damaged: Fault?) -> Bool {
 
 // The faults that the clause reports or repairs. There are none if it doesn't say.
 pub fn Clause.faults(self) -> List<Fault> {
-  states = @damages + @repairs
+  states = @states()
   var faults = states.filter_map(fault_of)
   if faults.is_empty() { faults = @parts.filter_map(fault_of) }
 

@@ -15,6 +15,7 @@ pub table Muddle | reason: Str {
   left_over      | "A pole with “na lang” or “pa” after it may be one that's still to do."
   mixed_aside    | "It isn't clear how much of it is about its landmark or address."
   split_time     | "One of its numbers may be a part of a time."
+  loose_part     | "It isn't clear whether it's about the poles, or something on them, or both."
   half_mended    | "It tells of a repair, but its damage may still be there."
   unsure         | "It sounds like a plan or a question."
   too_long       | "It's too long for one sentence."

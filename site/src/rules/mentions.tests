@@ -83,6 +83,7 @@ test "poles aren't loaded in place of wire, or left behind because wire was name
     ("bato 3-5 spans down", Load { wire_meters: 120 }),
     ("bato 3-5 line snapped", Load { wire_meters: 120 }),
     ("bato wire 3-4 down, 6-7 down", Load { wire_meters: 120 }),
+    ("bato 3-5 bali at lagot", Load { poles: 3, wire_meters: 120 }),
     ("bato poles 3-5 and wires down", Load { poles: 3, wire_meters: 120 }),
   )
   desk = desk_after("", text)
@@ -91,6 +92,7 @@ test "poles aren't loaded in place of wire, or left behind because wire was name
 
 // P stands for the part. The sentence `has_poles` if it's about the poles too.
 table Elision  | words: Str                | has_poles: Bool {
+  in_full      | "bato P 6-7 S"            | false
   heading      | "bato P 3-4 S, 6-7 S"     | false
   trailing     | "bato 3-4 P S, 6-7 S"     | false
   verb_first   | "bato S P 3-4, S 6-7"     | false
