@@ -114,3 +114,9 @@ test "an OK that's dated months ahead doesn't close today's damage" {
   expect load_after("8/1/27 14:00 Ben: bato 1 ok\nJan 8 16:00 Ana: 1600H bato 1 tumba")
     == Load { poles: 1 }
 }
+
+test "a part's mark isn't taken for poles 1 and 2" {
+  mark = each("(1/2)", " (1 of 2)")
+  expect load_after("08:00 Ana: bato 1-2 tumba\n09:00 Ben: naitayo na bato 5{mark}")
+    == Load { poles: 2 }
+}
