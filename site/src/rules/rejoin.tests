@@ -11,6 +11,49 @@ test "pieces are joined in their own order, wherever the mark is" {
     == ["whole", "a|b|c"]
 }
 
+test "a mark is taken off its piece, however it's written" {
+  // In these, M stands for the mark, and W for the words.
+  layout = each(
+    "M W",
+    "M: W",
+    "M. W",
+    "M, W",
+    "(M) W",
+    "(M)W",
+    "[M]W",
+    "( M ) W",
+    "Part M W",
+    "W M",
+    "W M.",
+    "W (M)",
+    "W(M)",
+    "W[M]",
+    "W (M).",
+    "W (part M)",
+  )
+  (mark, words) = (each("#/2", "# of 2"), each("bato 5", "5 tumba", "Niño"))
+  texts = [1, 2].map(n => layout.replace("M", mark.replace("#", "{n}")).replace("W", words))
+  expect joined([sms(0, texts[1]), sms(1, texts[0])]) == ["{words}|{words}"]
+}
+
+test "a mark in brackets may follow the time, and no mark takes a range's dash with it" {
+  expect joined([sms(0, "0930H (1/2) bato 3"), sms(0, each("(2/2)-5", "2/2 -5"))])
+    == ["0930H bato 3|-5"]
+}
+
+test "figures that only look like a mark stay in the text" {
+  text = each(
+    "11/12 tumba",
+    "1/2/27 1400H ok",
+    "ok bato 21/2",
+    "ok 3/1/2",
+    "1/2A ok",
+    "ok p1/2",
+    "3/2 ok",
+  )
+  expect joined([sms(0, text)]) == [text]
+}
+
 test "pieces from different crews, or from different days, stay apart" {
   expect joined([sms(0, "1/2 a"), sms(0, "2/2 b", sender: "Lito")]) == ["a", "b"]
   expect joined([sms(0, "1/2 a"), sms(minutes_a_day + 1, "2/2 b")]) == ["a", "b"]
