@@ -3,6 +3,7 @@ import json { Json }
 import unicode
 import ./clock { minutes_a_day }
 import ./inbox { Sms }
+import ./marks { mark_in }
 
 // Pieces that arrive within this many minutes of each other were probably sent together.
 const burst_minutes = 5
@@ -181,25 +182,8 @@ fn series_of(piece: Piece) -> (Text, Int) {
 fn read_piece(id: Int, sms: Sms) -> Piece {
   claim result.id == id and result.sms == sms and 1 <= result.number <= result.total
 
-  if read_mark(sms.text.first_bytes(5)) is some((number, total)) and sms.text.starts_with("(") {
-    return Piece { id, sms, number, total, words: sms.text.last_bytes(sms.text.size - 5).trim() }
-  }
-
-  (first, after_first) = sms.text.cut(' ')
-  if read_mark(first) is some((number, total)) {
-    return Piece { id, sms, number, total, words: (after_first else "").trim() }
-  }
-
-  (before_last, last) = sms.text.cut_last(' ')
-  (number, total) = read_mark(last else "")
-    else return Piece { id, sms, number: 1, total: 1, words: sms.text }
-  Piece { id, sms, number, total, words: before_last.trim() }
-}
-
-fn read_mark(word: Str) -> (Int, Int)? {
-  [above, '/', below] = word.trim_chars(ascii_set("()[]:")).bytes else return none
-  (number, total) = (Int(try above.to_digit(10)), Int(try below.to_digit(10)))
-  if 1 <= number <= total and total > 1 { (number, total) } else { none }
+  mark = mark_in(sms.text) else return Piece { id, sms, number: 1, total: 1, words: sms.text }
+  Piece { id, sms, number: mark.number, total: mark.total, words: mark.words }
 }
 
 spec fn times_in(groups: [List<Piece>], piece: Piece) -> Int {

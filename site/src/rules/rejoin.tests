@@ -20,6 +20,7 @@ test "a mark is taken off its piece, however it's written" {
     "M, W",
     "(M) W",
     "(M)W",
+    "(M): W",
     "[M]W",
     "( M ) W",
     "Part M W",
