@@ -234,6 +234,13 @@ test "figures beside a time that may be a recent date are asked about" {
   expect (poles_down(desk), offered(desk)) == ([], ["Jan 7 14:00", "Jan 8 14:00", "No time given"])
 }
 
+test "a date that opens a text can be kept, though it looks like part 1 of 7" {
+  desk = desk_after(five_up, "1/7 1400H bato 5 tumba")
+  expect offered(desk).has("It's whole, and “1/7” is a date or poles")
+  kept = answered(desk, "It's whole, and “1/7” is a date or poles")
+  expect (written(kept), poles_down(kept), asked(kept)) == ("Jan 7 14:00", [], [])
+}
+
 fn in_may(text: Str) -> Desk { desk_with("May 8 2026 15:00 Ana: {text}") }
 
 test "in May, the word may can be the month" {
