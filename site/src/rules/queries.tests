@@ -63,6 +63,15 @@ test "the clerk settles a split text" {
   expect load_after(cut, "Was pole 12 cut in two?", "No, they're apart") == Load { poles: 2 }
 }
 
+test "whatever is taken for a lone part's mark can be put back" {
+  figures = "{each(1..=3)}/{each(3..=9)}"
+  text = each("# 1400H bato 5 tumba", "bato 5 tumba 1400H #", "tumba bato 2, #", "tumba bato (#)")
+    .replace("#", figures)
+  desk = desk_with("Jan 8 15:00 Ben: {text}")
+  labels = queries(desk)[0].question.answers.map(answer => answer.label)
+  expect labels.any(label => run(answered(desk, label)).readings[0].text() == text)
+}
+
 test "a text with no time reopens a repair only if the clerk says so" {
   pasted = "09:00 Ben: 0850 sm 1 naitayo\n11:00 Lito: sm 1 tumba"
   expect load_after(pasted, "Is this new damage, or old news?", "New damage") == Load { poles: 1 }
