@@ -134,7 +134,9 @@ fn ask_about_hold(reading: Reading, hold: Hold, strays: [Message]) -> List<Quest
         Question {
           title: missing_title(reading, number),
           detail: "None of this text counts until it's whole.",
-          answers: links + [Answer { label: "Use what has arrived", decisions: as_it_is }],
+          answers: links
+            + [Answer { label: "Use what has arrived", decisions: as_it_is }]
+            + keep_mark(reading.message),
         },
       ]
     }
@@ -149,6 +151,15 @@ fn ask_about_hold(reading: Reading, hold: Hold, strays: [Message]) -> List<Quest
       },
     ]
   }
+}
+
+// The "1/7" of a lone part may not be a mark at all.
+fn keep_mark(message: Message) -> List<Answer> {
+  [piece] = message.pieces else return []
+  figures = "{piece.number}/{piece.total}"
+  if not piece.sms.text.contains(figures) { return [] }
+  label = "It's whole, and “{figures}” is a date or poles"
+  [Answer { label, decisions: [:reword(piece.sms.text)] }]
 }
 
 pub fn questions_about(reading: Reading, lines: [Line]) -> List<Question> {
