@@ -120,3 +120,15 @@ test "a part's mark isn't taken for poles 1 and 2" {
   expect load_after("08:00 Ana: bato 1-2 tumba\n09:00 Ben: naitayo na bato 5{mark}")
     == Load { poles: 2 }
 }
+
+test "a part that's delivered again doesn't become the ending of the crew's next text" {
+  expect load_after("""
+    Jan 8 07:00 Ana: bato 7 tumba
+    Jan 8 08:00 Ben: 1/2 bato 5
+    Jan 8 08:01 Ben: 2/2 naitayo na
+    Jan 8 09:00 Ben: 2/2 naitayo na
+    Jan 8 12:00 Ben: 1/2 bato 7
+    Jan 8 12:30 Ben: 2/2 tumba pa
+    """)
+    == Load { poles: 1 }
+}
