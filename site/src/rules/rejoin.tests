@@ -96,3 +96,25 @@ test "a link never puts two different second parts in one message, which would l
   messages = rejoin(inbox, [first])
   expect messages[1].candidates(messages).is_empty()
 }
+
+type Part = Int where 0 <= it < 8
+type Slot = Int where 0 <= it <= 8
+
+// Four texts come in order, a part at a time. Some parts come again later.
+test "however parts are repeated, none is joined to another text's" (
+  repeats: List<(Part, Slot)>,
+  is_one_paste: Bool,
+) {
+  var arrivals = List.filled_by(8, part => (100 * part, part))
+  for index, (part, slot) in repeats.first_items(8) {
+    arrivals.push((100 * max(part, slot) + 10 * (index + 1), part))
+  }
+
+  var inbox = List<Sms>()
+  for paste, (arrived, part) in arrivals.sorted() {
+    text = "{part % 2 + 1}/2 {part / 2}"
+    inbox.push(sms(arrived, text, paste: if is_one_paste { 0 } else { paste }))
+  }
+
+  expect joined(inbox).filter(it => it.has('|')) == ["0|0", "1|1", "2|2", "3|3"]
+}
