@@ -74,7 +74,7 @@ storms.tests makes up storms on three lines, and writes them out as late, split,
 - **If more may be about the landmark or the address,** the sentence is queried, and none of it counts meanwhile. That may be another number, as in "malapit sa 5 at 6", or a state, as in "4 tumba malapit sa 5 na naitayo".
 - **"5 na lang" or "5 pa"** may be the pole that's still to do. Unless its own state comes next, as in "5 na lang ang tumba", the sentence is queried, and none of it counts meanwhile.
 - **A strange word** is queried. Its sentence counts meanwhile only if it names its line and reports no repair.
-- **Split texts** need marks such as 1/2 or 1 of 2, at either end or in brackets. One sender's parts are joined if they arrive within a day and fit together in only one way. Otherwise the clerk is asked about each part. A date such as 1/7, or two poles, can look like a mark, so that query also offers to keep it. Two different parts with the same number are never joined, even by the clerk. A split text arrived when the first copy of any of its parts did.
+- **Split texts** need marks such as 1/2 or 1 of 2, at either end or in brackets. One sender's parts are joined if they arrive within a day and fit together in only one way. Otherwise the clerk is asked about each part. A date such as 1/7, or two poles, can look like a mark, so that query also offers to keep it. So too if a part says just what an earlier text's did, unless it came with the rest of its own text. Two different parts with the same number are never joined, even by the clerk. A split text arrived when the first copy of any of its parts did.
 - **A text that's pasted again** is skipped if its sender, its words and its time of day are all the same.
 - **A saved desk** keeps its texts and answers, and is read by today's rules.
 

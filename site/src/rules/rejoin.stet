@@ -159,7 +159,7 @@ fn join_series(series: [Piece], links: [Link]) -> List<List<Piece>> {
     filter_sum(groups, group => is_whole(group), group => group.count_of(piece))
   }
 
-  joined = whole + match_up(partial)
+  joined = whole + match_up(partial, whole)
   prove every piece: Piece { times_in(joined, piece) == series.count_of(piece) }
   prove every group in joined {
     every piece in group { times_in(joined, piece) > 0 }
@@ -209,7 +209,8 @@ fn linked(pieces: [Piece], links: [Link]) -> List<List<Piece>> {
 }
 
 // Pieces are joined only where there's just one way to join them. The rest wait for the clerk.
-fn match_up(groups: [List<Piece>]) -> List<List<Piece>> {
+// `linked_whole` are the messages that the clerk has put together.
+fn match_up(groups: [List<Piece>], linked_whole: [List<Piece>]) -> List<List<Piece>> {
   proved require every group in groups { is_joinable(group) }
   claim every piece: Piece { times_in(result, piece) == times_in(groups, piece) }
   claim every group in result { is_joinable(group) }
@@ -228,8 +229,11 @@ fn match_up(groups: [List<Piece>]) -> List<List<Piece>> {
       continue
     }
 
-    done.append(remove_stale(edit waiting, burst[0]))
-    waiting.extend(burst)
+    var fresh = burst
+    echoes = take_out(edit fresh, it => is_echo(it, done) or is_echo(it, linked_whole))
+    done.append(echoes)
+    done.append(take_out(edit waiting, it => minutes_apart(it, burst[0]) > minutes_a_day))
+    waiting.append(fresh)
     if as_whole(waiting) is some(whole) {
       done.push(whole)
       waiting.clear()
@@ -246,19 +250,35 @@ fn as_whole(groups: [List<Piece>]) -> List<Piece>? {
   }
 
   pieces = groups.flatten()
-  if is_whole(pieces) { pieces } else { none }
+  if not pieces.is_empty() and is_whole(pieces) { pieces } else { none }
 }
 
-// Takes out the groups that arrived more than a day from `latest`.
-fn remove_stale(edit waiting: List<List<Piece>>, latest: [Piece]) -> List<List<Piece>> {
-  claim every group in result + waiting { (old waiting).has(group) }
+// Whether it's a lone piece that says just what one in `earlier` did. That may only have been
+// delivered again, so the clerk is left to say if it belongs to another text.
+fn is_echo(group: [Piece], earlier: [List<Piece>]) -> Bool {
+  [piece] = group else return false
+  earlier.any(
+    other => other.any(
+      it => it.number == piece.number
+        and it.words == piece.words
+        and (it.sms.paste, it.sms.arrived) < (piece.sms.paste, piece.sms.arrived)
+        and (it.sms.arrived - piece.sms.arrived).abs() <= minutes_a_day
+    )
+  )
+}
+
+fn take_out(
+  edit groups: List<List<Piece>>,
+  is_taken: pure fn([Piece]) -> Bool,
+) -> List<List<Piece>> {
+  claim every group in result + groups { (old groups).has(group) }
   claim every piece: Piece {
-    times_in(result, piece) + times_in(waiting, piece) == times_in(old waiting, piece)
+    times_in(result, piece) + times_in(groups, piece) == times_in(old groups, piece)
   }
 
-  stale = waiting.filter(group => minutes_apart(group, latest) > minutes_a_day)
-  waiting.retain(group => minutes_apart(group, latest) <= minutes_a_day)
-  stale
+  taken = groups.filter(group => is_taken(group))
+  groups.retain(group => not is_taken(group))
+  taken
 }
 
 // Each paste is taken in turn, so a later one can't take apart a message that has been acted on.

@@ -64,6 +64,13 @@ test "a piece that's delivered twice is used once" {
   expect joined([sms(0, "1/2 a"), sms(1, "1/2 a"), sms(2, "2/2 b")]) == ["a|b"]
 }
 
+test "the clerk can join a part that says what an earlier text's did" {
+  inbox = [sms(0, "1/2 a"), sms(20, "2/2 ok"), sms(40, "1/2 b"), sms(60, "2/2 ok")]
+  expect joined(inbox) == ["a|ok", "b", "ok"]
+  expect joined(inbox, [Link { one: 2, other: 3 }]) == ["a|ok", "b|ok"]
+  expect joined(inbox, [Link { one: 0, other: 1 }]) == ["a|ok", "b", "ok"]
+}
+
 test "a stray piece doesn't take the ending of a later message" {
   expect joined([sms(0, "1/2 lost"), sms(60, "2/2 b"), sms(61, "1/2 a")]) == ["lost", "a|b"]
 }
