@@ -132,3 +132,7 @@ test "a part that's delivered again doesn't become the ending of the crew's next
     """)
     == Load { poles: 1 }
 }
+
+test "a repair that the phone cut into two other words doesn't order a pole" {
+  expect load_after("09:00 Ben: 1/2 bato 3 na\n09:00 Ben: 2/2 palitan poste") == Load {}
+}
