@@ -37,7 +37,7 @@ A *report* is what one text says of one pole, crossarm or span. The proofs follo
 | Rule | Proved | Only tested |
 |-|-|-|
 | No pasted text is lost. | A text is added to the inbox unless it's there already. Each piece in the inbox is in exactly one message, which has one sender and its parts in order. A piece goes unread only if it repeats one that's read. What's read is all of those parts' words, or else the clerk's correction. | Reading the pasted rows, and marks such as 1/2. That the right pieces are joined. |
-| Every text counts, unless it's held. | The work comes from all the reports of the texts that aren't held, and from nothing else. A text is held if it's set aside, or if it's uncorrected and lacks a part. The only other cause is a number that may have been cut in two. Unless it's set aside, a held text is queried. | Spotting a number that was cut. Finding the clerk's note on a text. |
+| Every text counts, unless it's held. | The work comes from all the reports of the texts that aren't held, and from nothing else. A text is held if it's set aside, or if it's uncorrected and lacks a part. The only other cause is a word or a number that may have been cut in two. Unless it's set aside, a held text is queried. | Spotting what was cut. Finding the clerk's note on a text. |
 | Two reports of the same damage order materials once. | A line's load is one pole, crossarm or span of wire for each that's outstanding, and the total is the sum of the lines. Another report of open damage leaves the total as it was. | That differently worded texts come to the same report. |
 | The orders and exports agree with the load. | Each open job has one row, with its place and its own materials, except that a pole to be replaced isn't also straightened. The rows add up to their line's load. The CSV reads back as those rows, with each subtotal and the total, and its columns add up. The copied text gives the same loads, and its runs such as 3-5 take in just those jobs. | "Since" and "Reported by". The count of open queries. |
 | A late, older message never reopens a repair. | A job is open exactly if a text that counts tells of the damage, and either none tells of a repair, or its time is trusted and is later than every repair. So an older or untimed text leaves a repair finished, and the order of the reports doesn't matter. | Asking the clerk whether an untimed text is news. |

@@ -7,6 +7,7 @@ import ./issues { Issue }
 import ./lines { Line }
 import ./locate { has_unknown_end, is_unknown_end, names_unknown_end }
 import ./pipeline { Storm }
+import ./pole_numbers { pole_label }
 import ./reading { Hold, Reading }
 import ./rejoin { Link, Message }
 import ./reports { Job, Report }
@@ -45,7 +46,7 @@ spec fn asks_all(queries: [Query], reading: Reading, lines: [Line]) -> Bool {
   match reading.hold {
     some(:set_aside) => true
     some(:missing_piece(number)) => is_asked(queries, reading, missing_title(reading, number))
-    some(:split_number(label, _)) => is_asked(queries, reading, "Was pole {label} cut in two?")
+    some(:split_word(word, _)) => is_asked(queries, reading, cut_title(word))
     none => (reading.timing is not :queried(_) or is_asked(queries, reading, when_title))
       and every issue in reading.expansion.issues {
         is_asked(queries, reading, ask_about(reading, issue, lines).title)
@@ -120,6 +121,10 @@ fn missing_title(reading: Reading, number: Int) -> Text {
   "Where is part {number} of {reading.message.pieces[0].total}?"
 }
 
+fn cut_title(word: Str) -> Text {
+  if pole_label(word) is none { "Was “{word}” cut in two?" } else { "Was pole {word} cut in two?" }
+}
+
 fn ask_about_hold(reading: Reading, hold: Hold, strays: [Message]) -> List<Question> {
   as_it_is: List<Decision> = [:reword(reading.text())]
   match hold {
@@ -140,12 +145,12 @@ fn ask_about_hold(reading: Reading, hold: Hold, strays: [Message]) -> List<Quest
         },
       ]
     }
-    :split_number(label, glued) => [
+    :split_word(word, glued) => [
       Question {
-        title: "Was pole {label} cut in two?",
-        detail: "The parts meet at a number. None of this text counts yet.",
+        title: cut_title(word),
+        detail: "The parts meet there. None of this text counts yet.",
         answers: [
-          Answer { label: "Yes, it's {label}", decisions: [:reword(glued)] },
+          Answer { label: "Yes, it's {word}", decisions: [:reword(glued)] },
           Answer { label: "No, they're apart", decisions: as_it_is },
         ],
       },

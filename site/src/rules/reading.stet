@@ -12,8 +12,9 @@ import ./reports { Job, Report }
 import ./timing { Timing, Written, clues_in, time_words_of, when_written }
 import ./tokens { Vocabulary }
 
-// Why none of a message counts. A `split_number` has the text with that number made whole.
-pub type Hold = set_aside | missing_piece(Int) | split_number(label: Text, glued: Text)
+// Why none of a message counts. A `split_word` may be a pole's number, and has the text with it
+// made whole.
+pub type Hold = set_aside | missing_piece(Int) | split_word(word: Text, glued: Text)
 
 pub data Reading {
   key id: Int,
@@ -95,14 +96,14 @@ pub fn read_message(
   claim result.expansion.keeps_to_its_ranges(lines)
 
   // It's held if it's set aside, or if it's uncorrected and lacks a part. The only other cause is a
-  // number at which two parts meet.
+  // word or a number at which two parts meet.
   claim (result.hold == :set_aside) == note.is_set_aside
   claim if not note.is_set_aside and note.wording is not none { result.hold is none }
   claim if not note.is_set_aside and note.wording is none {
     match message.first_missing() {
       some(number) => result.hold == :missing_piece(number)
-      none => result.hold is none
-        or (message.pieces.size > 1 and result.hold is some(:split_number(_, _)))
+      none =>
+        result.hold is none or (message.pieces.size > 1 and result.hold is some(:split_word(_, _)))
     }
   }
 
@@ -162,29 +163,29 @@ pub fn read_message(
 
 spec fn without_spaces(text: [u8]) -> [u8] { text.filter(c => c != ' ') }
 
-// A phone cuts wherever it runs out of room. A word that it cut is mended, and a number is queried.
+// A phone cuts wherever it runs out of room. A word that it cut is mended. It's queried if its
+// halves are words too, as in "na palitan", and so is a number.
 fn join(message: Message, vocabulary: Vocabulary) -> (Text, Hold?) {
   claim without_spaces(result.0) == message.pieces.flat_map(piece => without_spaces(piece.words))
-  claim result.1 is none | some(:split_number(_, _))
+  claim result.1 is none | some(:split_word(_, _))
   claim if message.pieces.size == 1 { result.1 is none }
 
-  var spaced = "", glued = "", cut_pole: Text? = none
+  var spaced = "", glued = "", doubtful: Text? = none
   for piece in message.pieces {
     before = last_word(spaced)
     (after, _) = unicode.split_prefix_where(piece.words, unicode.is_word_char)
     whole = "{before}{after}"
     touches = not before.is_empty() and not after.is_empty()
-    is_cut_word = touches
-      and (vocabulary.knows(whole) or is_yesterday(whole))
-      and not (vocabulary.knows(before) and vocabulary.knows(after))
-    is_cut_pole = touches and before.bytes.any(c => c.is_digit()) and vocabulary.is_listed(whole)
-    gap = if spaced.is_empty() or is_cut_word { "" } else { " " }
-    if is_cut_pole { cut_pole = whole }
+    is_word = touches and (vocabulary.knows(whole) or is_yesterday(whole))
+    is_pole = touches and before.bytes.any(c => c.is_digit()) and vocabulary.is_listed(whole)
+    is_doubtful = is_pole or (is_word and vocabulary.knows(before) and vocabulary.knows(after))
+    gap = if spaced.is_empty() or (is_word and not is_doubtful) { "" } else { " " }
+    if is_doubtful { doubtful = whole }
     spaced.add("{gap}{piece.words}")
-    glued.add("{if is_cut_pole { "" } else { gap }}{piece.words}")
+    glued.add("{if is_doubtful { "" } else { gap }}{piece.words}")
   }
 
-  (spaced, cut_pole.map(label => Hold.split_number(label, glued)))
+  (spaced, doubtful.map(word => Hold.split_word(word, glued)))
 }
 
 fn last_word(text: Str) -> Text {
