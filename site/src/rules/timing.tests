@@ -241,6 +241,16 @@ test "a date that opens a text can be kept, though it looks like part 1 of 7" {
   expect (written(kept), poles_down(kept), asked(kept)) == ("Jan 7 14:00", [], [])
 }
 
+test "old damage doesn't reopen a repair because a part of its time went unread" {
+  (repaired, when) = each(
+    ("Jan 8 07:00", "08:30 p.m."),
+    ("Jan 7 15:00", "Jan 7 2027"),
+    ("Jan 8 12:00", "1400H Monday"),
+    ("Jan 8 07:00", "9:30 kagabi"),
+  )
+  expect poles_down(desk_after("{repaired} Ben: bato 5 naitayo", "{when} bato 5 tumba")).is_empty()
+}
+
 fn in_may(text: Str) -> Desk { desk_with("May 8 2026 15:00 Ana: {text}") }
 
 test "in May, the word may can be the month" {
