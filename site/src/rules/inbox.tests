@@ -13,6 +13,8 @@ test "the usual ways of stamping a text are read" {
     "2026-11-12 14:05 Mang Ben: p1 ok",
     "[11/12, 2:05\u{202f}PM] Mang Ben: p1 ok",
     "11/12/26, 14:05:59 - Mang Ben: p1 ok",
+    "Nov 12 2:05 p.m. Mang Ben: p1 ok",
+    "Nov 12 2026 1405 Mang Ben: p1 ok",
     "Nov 12 1405 Mang Ben: p1 ok",
     "12 November 2026 2:05pm | Mang Ben | p1 ok",
     "Nov. 12, 2026 1405H\tMang Ben\tp1 ok\r\n",

@@ -26,7 +26,16 @@ const when_asked = "When was this written?"
 // These are all before the text arrives, and fall on both sides of the earlier reports.
 type Hour = Int where 1 <= it <= 14
 type Gap = Int where 0 <= it < 12
-type Style = military | spaced_military | colon | half | spaced_half | bracketed
+
+type Style =
+  | military
+  | spaced_military
+  | colon
+  | half
+  | spaced_half
+  | bracketed
+  | dotted
+  | tight_dotted
 
 fn Style.spell(self, hour: Hour) -> Text {
   (of_half, half) = ((hour - 1) % 12 + 1, if hour < 12 { "am" } else { "PM" })
@@ -37,6 +46,8 @@ fn Style.spell(self, hour: Hour) -> Text {
     :colon => "{hour.zero_pad(2)}:00"
     :half => "{of_half}{half}"
     :spaced_half => "{of_half} {half}"
+    :dotted => "{of_half.zero_pad(2)}:00 {half[..1]}.{half[1..]}"
+    :tight_dotted => "{of_half}{half[..1]}.{half[1..]}"
     :bracketed => "({of_half}:00 {half})"
   }
 }
@@ -147,6 +158,8 @@ table Yesterday | spelling: Str {
   day_first     | "7 Jan"
   stuck         | "Jan7"
   ordinal       | "Jan 7th"
+  with_year     | "Jan 7 2027"
+  with_comma    | "7 January, 2027"
 }
 
 // A text that was written the day before it arrived, and says so.
@@ -186,6 +199,20 @@ test "a day with no time beside it is asked about, and meanwhile changes nothing
   dated =
     answered(desk, if has_time { "Jan 7 {stale.hour.zero_pad(2)}:00" } else { "By Jan 7 23:59" })
   expect asked(dated).is_empty()
+  for it in [desk, dated] {
+    expect poles_down(it) == if stale.is_repair { [5] } else { [] }
+  }
+}
+
+test "a day that's only roughly named is asked about, even beside a time or once ignored" (
+  stale: Stale,
+) {
+  (word, day) =
+    each(("kagabi", 7), ("last night", 7), ("kamakalawa", 6), ("Monday", 4), ("Sabado", 2))
+  text = report_with("{stale.style.spell(stale.hour)} {word}", stale.gap, stale.is_repair)
+  desk = ignoring(stale.desk(text), if stale.is_ignored { word.lower_ascii() } else { "" })
+  expect asked(desk) == [when_asked]
+  dated = answered(desk, "Jan {day} {stale.hour.zero_pad(2)}:00")
   for it in [desk, dated] {
     expect poles_down(it) == if stale.is_repair { [5] } else { [] }
   }
