@@ -54,9 +54,9 @@ storms.tests makes up storms on three lines, and writes them out as late, split,
 
 ## What the page decides
 
-- **A text's only time** is when it was written, wherever it stands: 0930H, 0930 hrs, 9:30 or 2 pm. Bare figures such as 0930 are a time only at the very start, or after a day that opens the text, as in "Jan 7 0930".
+- **A text's only time** is when it was written, wherever it stands: 0930H, 0930 hrs, 9:30, 2 pm or 2 p.m. Bare figures such as 0930 are a time only at the very start, or after a day that opens the text, as in "Jan 7 0930". This year, last year or next year after a date is its year.
 - **A day in words** (kahapon, yesterday, Jan 7, 7 Jan) belongs to the time directly before or after it. A comma or a dash may come between them, but not a word or a full stop. This holds even if the page was once told to ignore the word.
-- **The clerk is asked when a text was written** if it has two different times, a day with no time beside it, a date that was yet to come, or a time such as 1-2pm. So too if its time doesn't open it, and that sentence has a plan, a question or a strange word, since it may be when the crew will return. The query offers each possible time, and "No time given". For a day with no time, it offers the end of that day, as the latest that the text can be. Until it's answered, even if it's dismissed, the text may open a job that has no repair, but closes and reopens nothing. The answer stands until the words for the text's times and days are changed, or the text is restored, even if a strange word is explained meanwhile.
+- **The clerk is asked when a text was written** if it has two different times, a day with no time beside it, a rough day (kagabi, last night, kamakalawa, Monday, Lunes), a date that was yet to come, or a time such as 1-2pm. So too if its time doesn't open it, and that sentence has a plan, a question or a strange word, since it may be when the crew will return. The query offers each possible time, and "No time given". For a day with no time, it offers the end of that day, as the latest that the text can be. Until it's answered, even if it's dismissed, the text may open a job that has no repair, but closes and reopens nothing. The answer stands until the words for the text's times and days are changed, or the text is restored, even if a strange word is explained meanwhile.
 - **"May 7", "Jun 7" and 1/7** may not be dates at all. Unless they open the text before its time, they're a date only if that's in the 30 days before it arrived. Even then the clerk is asked, unless "May 7" or "Jun 7" is followed by a line, a time or the end of the sentence. 1/7 is two poles if it follows a line's name or "poste", or isn't beside a time.
 - **A trusted time** is one that can reopen a repair. It's an exact time from the clerk, or else the one minute that all of the text's times give, if the clerk needn't be asked. It's never after the text arrived. A time such as 2:30, with no am, pm or leading 0, is trusted only if 14:30 that day was still over 15 minutes away when the text arrived.
 - **A text with no time** was written no later than it arrived. It can open a job or close one, but reopens a repair only if the clerk says so. A late, untimed "OK" can therefore close damage that's really newer.
@@ -83,7 +83,7 @@ storms.tests makes up storms on three lines, and writes them out as late, split,
 - **Only what's reported is loaded.** A fallen pole doesn't also order a crossarm or wire. There's one crossarm to a pole, and no allowance for sag.
 - **A branch is listed as its own line.** Each line is one row of poles, with one length of span.
 - **The shorthand is unchecked** against real crews' texts, or by a Filipino speaker, and it has no regional languages.
-- **Other words for a day,** such as kagabi or Monday, are strange words. They're queried, but don't move the time, so correct the text rather than ignore them. The same goes for "2 p.m.". Kanina and ngayon are passed over.
+- **Other words for when,** such as Mon or "ng gabi", are strange words. They're queried, but don't move the time, so correct the text rather than ignore them. Kanina and ngayon are passed over.
 - **Other words for an address or a landmark,** such as zone or harap, are strange words too. The number after one is still read as a pole.
 - **An ignored word isn't strange any more.** So teach a word such as balik as "planned or unsure", or the time in "balik 0800H" will pass for when the text was written.
 - **"Na lang" and "pa"** count only directly after the pole, and hold only their own sentence. "1-10 ok. 5 na lang" closes 5, and queries the second sentence.

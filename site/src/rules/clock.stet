@@ -46,7 +46,8 @@ fn next_word(text: Str) -> (Text, Str) {
 
   trimmed = text.trim_start_chars(gaps)
   (word, _) = trimmed.cut_in(gaps)
-  (word.trim_end_chars(ascii_set(".:")).lower_ascii(), trimmed.trim_prefix(word))
+  plain = word.trim_end_chars(ascii_set(".:")).lower_ascii().replace("a.m", "am").replace("p.m", "pm")
+  (plain, trimmed.trim_prefix(word))
 }
 
 pub fn is_yesterday(word: Str) -> Bool { word.lower_ascii() is "kahapon" | "khapon" | "yesterday" }
@@ -62,7 +63,10 @@ pub fn read_day(text: Str, today: Int) -> (Int, Str)? {
   month = try (read_month(first) else read_month(second))
   day = try (first.parse_digits(10) else second.parse_digits(10))
   (third, after_year) = next_word(after)
-  if third.size == 4 and read_time(after_year, allows_bare: false) is not none {
+
+  // The 2027 in "Jan 7 2027" is a year, though the 2045 in "Jan 7 2045" is a time.
+  is_near_year = third.parse_digits(10) is some(year) and (year - year_of(today)).abs() <= 1
+  if third.size == 4 and (is_near_year or read_time(after_year, allows_bare: false) is not none) {
     return (try day_in(try third.parse_digits(10), month, day), after_year)
   }
 
@@ -92,8 +96,10 @@ fn day_in(year: Int, month: Int, day: Int) -> Int? {
   Int((try time.Date.of(year, month, day)).day_number())
 }
 
+fn year_of(day: Int) -> Int { Int(date_of(day * minutes_a_day).year) }
+
 fn nearest_day(month: Int, day: Int, today: Int) -> Int? {
-  year = Int(date_of(today * minutes_a_day).year)
+  year = year_of(today)
   days = [year - 1, year, year + 1].filter_map(candidate => day_in(candidate, month, day))
   days.min_by(candidate => (candidate - today).abs())
 }

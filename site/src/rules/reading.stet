@@ -1,7 +1,7 @@
 // Reads one rejoined message: its whole text, when it was written, and what it reports.
 import unicode
 import ./asides { mark_asides }
-import ./clock { day_of, is_yesterday, read_stamp, stamp_text }
+import ./clock { day_of, is_time_unit, is_yesterday, read_stamp, stamp_text }
 import ./days { mark_days }
 import ./desk { Note }
 import ./expand { Expansion, Finding, expand }
@@ -176,7 +176,7 @@ fn join(message: Message, vocabulary: Vocabulary) -> (Text, Hold?) {
     (after, _) = unicode.split_prefix_where(piece.words, unicode.is_word_char)
     whole = "{before}{after}"
     touches = not before.is_empty() and not after.is_empty()
-    is_word = touches and (vocabulary.knows(whole) or is_yesterday(whole))
+    is_word = touches and (vocabulary.knows(whole) or is_yesterday(whole) or is_time_unit(whole))
     is_pole = touches and before.bytes.any(c => c.is_digit()) and vocabulary.is_listed(whole)
     is_doubtful = is_pole or (is_word and vocabulary.knows(before) and vocabulary.knows(after))
     gap = if spaced.is_empty() or (is_word and not is_doubtful) { "" } else { " " }

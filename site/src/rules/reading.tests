@@ -5,7 +5,7 @@ import ./shorthand { Meaning }
 test "wherever the phone cuts a word, it's read as that word, or the clerk is asked" {
   set_time_limit(120s)
   words = Meaning.all.flat_map(it => it.spellings()).filter(it => it.bytes.all(c => c is 'a'..='z'))
-  for word in words + ["bato", "kahapon"] {
+  for word in words + ["bato", "kahapon", "pm"] {
     whole = desk_with("09:00 Ben: sm 1 tumba. {word} 3 bali")
     for at in 1..word.size {
       desk =

@@ -218,6 +218,13 @@ test "a day that's only roughly named is asked about, even beside a time or once
   }
 }
 
+test "a time may end in a full stop, and a bare time may follow a date and its year" {
+  text = each("02:30 p.m. bato 5 ok", "bato 5 ok 2:30 P.M.", "Jan 8 2027 1430 bato 5 ok")
+  desk = desk_after(five_down, text)
+  expect (written(desk), poles_down(desk), asked(desk)) == ("Jan 8 14:30", [], [])
+  expect written(desk_after("", "Jan 7 2045 bato 5 ok")) == "Jan 7 20:45"
+}
+
 test "a comma leaves a day beside its time, and a full stop or a word doesn't" {
   beside = desk_after(five_up, each("bato 5 tumba Jan 7, 2pm", "1400, kahapon bato 5 tumba"))
   expect (written(beside), asked(beside)) == ("Jan 7 14:00", [])

@@ -19,7 +19,7 @@ pub fn words_of(text: Str) -> List<Word> {
   var words = List<Word>(), is_in_word = false
   for (start, c) in unicode.char_indices(text) {
     end = start + "{c}".size
-    if c is '\'' | '’' { continue }
+    if c is '\'' | '’' or is_dot_in_half(text, start) { continue }
     is_letter = unicode.is_letter(c) or c.is_digit() or is_colon_in_time(text, start)
     folded = if is_dash(c) { "-" } else { unicode.lower("{c}").replace("ñ", "n").replace("…", ".") }
     if folded == "-" and words.last()?.key == "-" { continue }
@@ -38,6 +38,12 @@ pub fn words_of(text: Str) -> List<Word> {
 
 fn is_colon_in_time(text: Str, at: Int) -> Bool {
   text.bytes.slice(at - 1, at + 3) is some(['0'..='9', ':', '0'..='9', '0'..='9'])
+}
+
+// The first full stop in "a.m." or "p.m.".
+fn is_dot_in_half(text: Str, at: Int) -> Bool {
+  text.bytes.slice(at - 1, at + 2) is some(['a' | 'A' | 'p' | 'P', '.', 'm' | 'M'])
+    and [at - 2, at + 2].all(it => text.get(it) is not some('a'..='z' | 'A'..='Z'))
 }
 
 // All of these are used to write a range.
