@@ -50,3 +50,10 @@ test "two tabs share one desk, and neither can undo the other's work" {
   expect totals(first) == ["7", "4", "915 m"] and totals(second) == totals(first)
   expect first.is_disabled("Undo")
 }
+
+test "a row with a colon but no sender keeps the report that's before the colon" {
+  tab = open_tab("/")
+  add(tab, "bato 1 tumba, tagilid: bato 2")
+  tab.click("Add as just arrived")
+  expect totals(tab)[0] == "6"
+}
