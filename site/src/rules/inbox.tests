@@ -46,6 +46,15 @@ test "stamping a row keeps all of its words" {
   expect read(stamped("09:30 p1 ok", now)) == ["2027-01-08 10:00/Depot/09:30 p1 ok"]
 }
 
+test "a report is never a sender's name, and a crew's name may have a number" {
+  before = each("bato 1 tumba", "P1 down, xarm", "naitayo na 12", "0930H sm 3-4 OK")
+  row = "{before}{each(": ", " | ", "\t")}bato 2 tagilid"
+  expect read_paste("09:00 {row}", now).unread == ["09:00 {row}"]
+  expect read(stamped(row, now)) == ["2027-01-08 10:00/Depot/{row}"]
+  name = each("Crew 2", "+63 917 555 0101", "Lean", "Bato 1")
+  expect read("09:00 {name}: x") == ["2027-01-08 09:00/{name}/x"]
+}
+
 test "a stamp reads back as the time that it was written from" (minutes_ago: u16) {
   then = now - Int(minutes_ago)
   expect read_paste("{stamp_text(then)} Ben: x", now).texts.map(sms => sms.arrived) == [then]
