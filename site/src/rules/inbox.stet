@@ -4,6 +4,7 @@
 import json { Json }
 import unicode
 import ./clock { Stamp, clock_slack, day_of, minutes_a_day, read_stamp, stamp_text }
+import ./tokens { Vocabulary }
 
 // `paste` counts the times that the clerk had pasted before.
 pub data Sms { arrived: Int, sender: Text, text: Text, paste: Int = 0 }
@@ -81,7 +82,17 @@ fn split_sender(row: Str) -> (Str, Str)? {
     and words.get(0) is some('0'..='9')
     and row.contains("{name}:")
   (sender, text) = (unicode.trim(name), unicode.trim(words))
-  if is_in_time or sender.is_empty() or text.is_empty() { none } else { (sender, text) }
+  if is_in_time or sender.is_empty() or text.is_empty() or is_report(sender) { return none }
+  (sender, text)
+}
+
+const plain_vocabulary = Vocabulary([], [])
+
+// In a row with no sender, what comes before a colon may be a pole and its state.
+fn is_report(name: Str) -> Bool {
+  kinds = plain_vocabulary.tokens_of(name).map(token => token.kind)
+  kinds.any(kind => kind is :pole(_))
+    and kinds.any(kind => kind is :word(meaning) and meaning.role is :damage | :repair)
 }
 
 // Makes a row readable, by saying that it arrived just now.
