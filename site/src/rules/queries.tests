@@ -1,6 +1,7 @@
 import ./desk { Desk }
-import ./helpers { answered, desk_with }
+import ./helpers { answered, asked, desk_with, five_up, tonight }
 import ./history { history_of }
+import ./inbox { read_paste }
 import ./pipeline { run }
 import ./work { Load }
 
@@ -77,6 +78,15 @@ test "a text with no time reopens a repair only if the clerk says so" {
   expect load_after(pasted, "Is this new damage, or old news?", "New damage") == Load { poles: 1 }
   expect load_after(pasted, "Is this new damage, or old news?", "Old news") == Load {}
   expect queries(desk_with("{pasted}\n12:00 Ben: 1200 sm 1 naitayo")).is_empty()
+}
+
+const is_it_new = "Is this new damage, or old news?"
+
+test "calling one pole old news doesn't let another leave the load unasked" {
+  var desk = answered(desk_with("{five_up}\nJan 8 15:00 Ana: bato 5, 9 tumba"), "Old news")
+  expect (run(desk).work.total.poles, asked(desk)) == (1, [])
+  desk.receive(read_paste("Jan 8 16:00 Jun: 0600H bato 1-12 ok", tonight).texts)
+  expect asked(desk) == [is_it_new]
 }
 
 test "the history says what each report did" {
