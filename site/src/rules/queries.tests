@@ -89,6 +89,19 @@ test "calling one pole old news doesn't let another leave the load unasked" {
   expect asked(desk) == [is_it_new]
 }
 
+type Pole = Int where 1 <= it <= 4
+
+test "the clerk is asked once about each pole that a repair puts in doubt" (repaired: List<Pole>) {
+  var desk = desk_with("Jan 8 15:00 Ana: bato 1-4 tumba"), seen = List<Int>()
+  for minute, pole in repaired.first_items(6) {
+    desk.receive(read_paste("Jan 8 16:0{minute} Ben: 0600H bato {pole} naitayo", tonight).texts)
+    expect queries(desk).flat_map(it => it.question.jobs).map(job => job.at + 1)
+      == if seen.has(pole) { [] } else { [pole] }
+    if not seen.has(pole) { desk = answered(desk, "Old news") }
+    seen.push(pole)
+  }
+}
+
 test "the history says what each report did" {
   desk = desk_with("""
     07:00 A: 0700 sm xarm 1 bali
