@@ -95,12 +95,15 @@ spec fn has_title(questions: [Question], title: [u8]) -> Bool {
 fn add_doubts(edit questions: List<Question>, reading: Reading, reports: [Report], lines: [Line]) {
   claim every question in old questions { has_title(questions, question.title) }
 
+  unanswered = reports.filter(it => not reading.note.settled.has(old_news_key(it.job, lines)))
+  if unanswered.is_empty() { return }
+
   // To say when it was written is also to say whether it's news.
   if not reading.note.settled.has(when_title)
       and edit questions.first_where(it => it.title == when_title) is some(question) {
-    question.jobs = reports.map(report => report.job)
+    question.jobs = unanswered.map(report => report.job)
   } else {
-    questions.push(ask_if_new(reading, reports, lines))
+    questions.push(ask_if_new(reading, unanswered, lines))
   }
 }
 
@@ -359,20 +362,27 @@ fn ask_which_span(reading: Reading, line: Line, job: Job, is_repair: Bool) -> Qu
   Question { title, detail: "Wire goes by the span, so it isn't counted yet.", answers }
 }
 
+// This answer is kept job by job, since a later repair may put more of the text in doubt.
+fn old_news_key(job: Job, lines: [Line]) -> Text {
+  "Old news: {lines[job.line].name} {place_of(lines[job.line], job)} {job.fault.name}"
+}
+
 fn ask_if_new(reading: Reading, reports: [Report], lines: [Line]) -> Question {
-  title = "Is this new damage, or old news?"
   jobs = reports.map(report => report.job)
   repaired = jobs
     .group_by(job => (job.line, job.fault))
     .map((kind, alike) => "{lines[kind.0].name} {places_of(lines[kind.0], alike)}")
   Question {
-    title,
+    title: "Is this new damage, or old news?",
     detail: "{repaired.join(" and ")} had been repaired, and it isn't clear when this was written. "
       + "The repair stands for now.",
     jobs,
     answers: [
       date("New damage", reading, Written { minute: reading.written, is_exact: true }),
-      Answer { label: "Old news", decisions: [:settle(title)] },
+      Answer {
+        label: "Old news",
+        decisions: jobs.map(job => Decision.settle(old_news_key(job, lines))),
+      },
     ],
   }
 }
