@@ -7,16 +7,19 @@ const pauses = ascii_set(":.,")
 // `words` are the rest of the text.
 pub data Mark { number: Int, total: Int, words: Text } where 1 <= number <= total and total > 1
 
-// A mark opens the text, ends it, or is in brackets.
+// A mark opens the text or ends it. Failing that, it may be anywhere in brackets.
 pub fn mark_in(text: Str) -> Mark? {
-  for at in 0..text.size {
-    if text[at].is_digit() and mark_between(text[..at], text[at..]) is some(mark) { return mark }
+  for allows_inside in [false, true] {
+    for at in 0..text.size {
+      if not text[at].is_digit() { continue }
+      if mark_between(text[..at], text[at..], allows_inside) is some(mark) { return mark }
+    }
   }
 
   none
 }
 
-fn mark_between(lead: Str, onward: Str) -> Mark? {
+fn mark_between(lead: Str, onward: Str, allows_inside: Bool) -> Mark? {
   (above, below, size) = match onward.bytes {
     [above, '/', below, ..] => (above, below, 3)
     [above, ' ', 'o' | 'O', 'f' | 'F', ' ', below, ..] => (above, below, 6)
@@ -28,7 +31,7 @@ fn mark_between(lead: Str, onward: Str) -> Mark? {
   (before, is_opened) = try text_before(lead)
   (after, is_closed) = try text_after(onward[size..])
   is_last = after.trim_chars(pauses).is_empty()
-  if not (before.is_empty() or is_last or (is_opened and is_closed)) { return none }
+  if not (before.is_empty() or is_last or (allows_inside and is_opened and is_closed)) { return none }
   words = if is_last and not before.is_empty() { before } else { "{before} {after}".trim() }
   Mark { number, total, words }
 }

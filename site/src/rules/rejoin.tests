@@ -42,6 +42,10 @@ test "a mark in brackets may follow the time, and no mark takes a range's dash w
     == ["0930H bato 3|-5"]
 }
 
+test "a mark at the end of a text goes before poles in brackets" {
+  expect joined([sms(0, "bato (3/4) 1/2"), sms(0, "tumba 2/2")]) == ["bato (3/4)|tumba"]
+}
+
 test "figures that only look like a mark stay in the text" {
   text = each(
     "11/12 tumba",
