@@ -90,7 +90,7 @@ storms.tests makes up storms on three lines, and writes them out as late, split,
 
 ## The code
 
-site/src/rules has no vars or views. Start at pipeline.stet, which runs the stages: rejoin, reading and expand, then replay and work. orders and spreadsheet write the work out. In reading, days and asides take out the numbers that aren't poles, and timing dates the text. site/src/state.stet saves what the clerk has entered, and site/src/views draws it.
+site/src/rules has no vars or views. Start at pipeline.stet, which runs the stages: rejoin, reading and expand, then replay and work. orders and spreadsheet write the work out. In reading, days and asides take out the numbers that aren't poles, and timing dates the text. In expand, mentions and loose_ends hold back a sentence that may have been misread. site/src/state.stet saves what the clerk has entered, and site/src/views draws it.
 
 All the texts are read again after each change. With 1,800 poles and 1,500 texts, answering a query took up to half a second.
 

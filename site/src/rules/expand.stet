@@ -3,6 +3,7 @@ import ./clauses { Clause, clauses_of }
 import ./issues { Issue }
 import ./lines { Line }
 import ./locate { Found, has_unknown_end, locate, names_unknown_end, takes_in }
+import ./loose_ends { loose_end_in }
 import ./mentions { doubt_about, has_split_time }
 import ./reports { Fault, Job }
 import ./terms { Place, Sentence, put_on_lines }
@@ -235,7 +236,8 @@ fn Reader.read_clauses(edit self, sentence: Sentence) {
   if is_unsure(sentence) { fail Issue.unclear(sentence.extent, :unsure) }
   terms = put_on_lines(sentence.terms(), edit @current_line)
   clauses = clauses_of(terms) catch muddle { fail Issue.unclear(sentence.extent, muddle) }
-  if doubt_about(sentence, clauses) is some(muddle) { fail Issue.unclear(sentence.extent, muddle) }
+  doubt = doubt_about(sentence, clauses) else loose_end_in(sentence.as_written, clauses)
+  if doubt is some(muddle) { fail Issue.unclear(sentence.extent, muddle) }
   for clause in clauses { @read_clause(clause) }
 }
 

@@ -1,18 +1,15 @@
-// Checks a sentence's clauses against its words, for a sign that the crew meant something else. A
-// pole may only have been mentioned, or a state may have been said of something beside it.
+// Checks a sentence's clauses for a pole that may only have been mentioned, and for a state that
+// may have been said of a landmark or an address.
 import ./asides { is_number, means_but, means_near }
 import ./clauses { Clause }
 import ./clock { read_time }
 import ./issues { Muddle }
 import ./terms { Place, Sentence }
-import ./tokens { Token, kind_at }
+import ./tokens { Token }
 
 pub fn doubt_about(sentence: Sentence, clauses: [Clause]) -> Muddle? {
   tokens = sentence.as_written
   if has_split_time(sentence) { return :split_time }
-  if clauses.any(clause => may_leave_damage(tokens, clause)) { return :half_mended }
-  if may_mix_lines(tokens, clauses.flat_map(clause => clause.places)) { return :two_lines }
-  if may_mistake_part(tokens, clauses) { return :loose_part }
   has_aside = tokens.any(token => token.kind.is_aside() or means_near(token))
   for clause in clauses {
     if clause.is_continued { continue }
@@ -29,87 +26,6 @@ pub fn doubt_about(sentence: Sentence, clauses: [Clause]) -> Muddle? {
 
   phrases = tokens.split_where(token => token.kind == :comma)
   if tokens.count(is_state) > 1 and phrases.any(may_describe_aside) { :mixed_aside } else { none }
-}
-
-// "Yung tumba sa 5 naitayo na" is a repair, and "5 tumba pa pero naidugtong na" isn't.
-fn may_leave_damage(tokens: [Token], clause: Clause) -> Bool {
-  if clause.damages.is_empty() or not clause.is_repair() { return false }
-  not clause.is_all_mended()
-    or tokens.any(
-      it => clause.extent.has(it.extent) and (means_but(it) or it.key is "pa" | "still")
-    )
-}
-
-// The sign of a pole on the wrong line is a name that got no pole, or a "sa SM" that didn't get the
-// pole before it.
-fn may_mix_lines(tokens: [Token], places: [Place]) -> Bool {
-  for at, token in tokens {
-    :line(line) = token.kind else continue
-    if not places.any(place => place.line == line) { return true }
-    last = places.last_where(place => place.extent.end <= token.extent.start) else continue
-    if last.line is some(other) and other != line and looks_back(tokens[..at]) { return true }
-  }
-
-  false
-}
-
-// Whether these end as in "5 tumba sa", and not as in "5 tumba, sa".
-fn looks_back(tokens: [Token]) -> Bool {
-  tokens is [.., before, link]
-    and link.key is "sa" | "ng" | "in" | "on" | "of"
-    and before.kind is not :comma | :word(:also)
-    and not means_but(before)
-}
-
-fn may_mistake_part(tokens: [Token], clauses: [Clause]) -> Bool {
-  for at, clause in clauses {
-    if may_add_part(tokens, clause) { return true }
-    if not clause.fits_any_part() { continue }
-    if at > 0 and may_share_part(tokens, clauses[at - 1], clause) { return true }
-    faults = clause.faults()
-    if not faults.is_empty() and not faults.has(:wire) and may_call_wire_line(tokens) {
-      return true
-    }
-  }
-
-  false
-}
-
-// In "3-5 bagsak pati kawad", the wire is down as well as the poles, and not in their place.
-fn may_add_part(tokens: [Token], clause: Clause) -> Bool {
-  if clause.parts.has(:pole) { return false }
-
-  // So too in "3-5 bali at lagot".
-  is_of_both = clause.damages.has(:snapped) and clause.damages.any(it => it is :down | :broken)
-  if is_of_both and clause.parts.is_empty() and not clause.faults().has(:down) { return true }
-  words = tokens.filter(
-    it => clause.extent.has(it.extent) and (it.key == "with" or not it.kind.is_idle())
-  )
-  first = words.find_where(is_part) else return false
-  words.get(first - 1) is some(link) and (link.kind == :word(:also) or link.key == "with")
-}
-
-// In "wire 3-4 down, 6-7 down", the second report is of wire too.
-fn may_share_part(tokens: [Token], before: Clause, clause: Clause) -> Bool {
-  if not clause.parts.is_empty() or clause.places.any(place => place.is_called_pole) {
-    return false
-  }
-
-  // The clerk is asked what's damaged in any case.
-  if clause.faults().is_empty() and not clause.is_repair() { return false }
-  is_heading = not before.is_continued
-    and tokens.any(it => it.extent.start == before.extent.start and is_part(it))
-  before.parts.any(part => part != :pole) and (is_heading or before.states() == clause.states())
-}
-
-// "Line" is a part of the name in "Bato line 3 down", but it's the wire in "3-5 line snapped".
-fn may_call_wire_line(tokens: [Token]) -> Bool {
-  any at, token in tokens {
-    token.key == "line"
-      and token.kind == :word(:filler)
-      and kind_at(tokens, at - 1) is not :line(_)
-      and kind_at(tokens, at + 1) is not :line(_)
-  }
 }
 
 // In "malapit sa 5 at 6", 6 may be a landmark too. `at` is the place's first token.
@@ -182,8 +98,6 @@ fn says_more(after: [Token], clause: Clause) -> Bool {
 
   false
 }
-
-fn is_part(token: Token) -> Bool { token.kind is :word(:crossarm | :wire) }
 
 fn is_state(token: Token) -> Bool {
   token.kind is :word(meaning) and meaning.role is :damage | :repair
