@@ -9,9 +9,16 @@ It's written in Stet, whose pages are experimental. It has only been tried in Ch
     stet prove
     stet release        # writes the site to site/dist
 
-## An open question
+## Open questions
 
-Should a bare "10:00" be trusted? In a text that arrives at 15:00, it's taken for that morning, and can reopen a repair from 08:00. It could also be the night before, in a text that's 17 hours late. Distrusting it would be safer, but the clerk would be asked more often.
+Each of these can give a wrong load, and the first four do so with no query.
+
+1. **Should a time such as "8:00" be trusted?** Written at night and delivered at 08:10, it's taken for that morning, and reopens a repair from 07:00. "12:30" is always taken for midday, and an "0800H" that's over a day late for today. Asking before a time with no am, pm or leading 0 reopens a repair would be safer, and would cost a query only then.
+2. **Should an untimed "OK" close timed damage?** "Bato 5 ok", written at 08:00 and delivered at 13:00, closes a fall at 12:00. Asking would be safer, but would cost a query for most untimed repairs.
+3. **How far can the clocks be trusted?** If a crew's watch is over 15 minutes fast, or the clerk types an arrival of "2:30" for 14:30, new damage is dated yesterday and passes for old news. A paste from an earlier day, with the newest row first and only that one dated, puts the other rows a day late. Long delays could be queried instead.
+4. **Is the same text at the same minute of another day a repeat?** It's skipped, even if both rows have dates. That keeps an undated row from counting twice, but can lose a true second report.
+5. **Should parts that arrive hours apart be joined unasked?** If one text's ending and the next one's start are both held up, the first start is joined to the second ending, and counts. Only the part that's left over is queried, and only a correction undoes the join. The clerk could be asked to confirm each slow join.
+6. **Should saving a pole list clear the sample's texts?** Without **Start your own**, they stay and count on any line of the same name, and the page stops calling it a sample.
 
 ## Using it
 
@@ -36,11 +43,11 @@ A *report* is what one text says of one pole, crossarm or span. The proofs follo
 
 | Rule | Proved | Only tested |
 |-|-|-|
-| No pasted text is lost. | A text is added to the inbox unless it's there already. Each piece in the inbox is in exactly one message, which has one sender and its parts in order. A piece goes unread only if it repeats one that's read. What's read is all of those parts' words, or else the clerk's correction. | Reading the pasted rows, and marks such as 1/2. That the right pieces are joined. |
-| Every text counts, unless it's held. | The work comes from all the reports of the texts that aren't held, and from nothing else. A text is held if it's set aside, or if it's uncorrected and lacks a part. The only other cause is a word or a number that may have been cut in two. Unless it's set aside, a held text is queried. | Spotting what was cut. Finding the clerk's note on a text. |
+| No pasted text is lost. | A text is added to the inbox unless one there has the same sender, words and time of day. Each piece in the inbox is in exactly one message, which has one sender and its parts in order. A piece goes unread only if it repeats one that's read. What's read is all of those parts' words, or else the clerk's correction. | Reading the pasted rows, and marks such as 1/2. That the right pieces are joined. |
+| Every text counts, unless it's held. | The work comes from all the reports of the texts that aren't held, and from nothing else, except that a repair waits while its time is queried. A text is held if it's set aside, or if it's uncorrected and lacks a part. The only other cause is a word or a number that may have been cut in two. Unless it's set aside, a held text is queried. | Spotting what was cut. Finding the clerk's note on a text. |
 | Two reports of the same damage order materials once. | A line's load is one pole, crossarm or span of wire for each that's outstanding, and the total is the sum of the lines. Another report of open damage leaves the total as it was. | That differently worded texts come to the same report. |
 | The orders and exports agree with the load. | Each open job has one row, with its place and its own materials, except that a pole to be replaced isn't also straightened. The rows add up to their line's load. The CSV reads back as those rows, with each subtotal and the total, and its columns add up. The copied text gives the same loads, and its runs such as 3-5 take in just those jobs. | "Since" and "Reported by". The count of open queries. |
-| A late, older message never reopens a repair. | A job is open exactly if a text that counts tells of the damage, and either none tells of a repair, or its time is trusted and is later than every repair. So an older or untimed text leaves a repair finished, and the order of the reports doesn't matter. | Asking the clerk whether an untimed text is news. |
+| A late, older message never reopens a repair. | A job is open exactly if a text that counts tells of the damage, and either none tells of a repair, or its time is trusted and is later than every repair. So an older or untimed text leaves a repair finished, and the order of the reports doesn't matter. | Asking the clerk whether an untimed text is news. The proof goes by the times that the page gives the texts, and the open questions say when those can be wrong. |
 | No text arrives in the future. | No pasted row is given an arrival more than 15 minutes after now. Each row is either read or handed back. | Which day a row with no date is given. |
 | A time or day that a crew wrote is used or asked about. | Unless the clerk is asked or has answered, no day that was found is left without a time, and every time that was found gives the text's time, or its arrival if that's earlier. A time is trusted exactly as "A trusted time" says below, and such a time isn't asked about. A time that's in doubt is queried, and meanwhile its text closes and reopens nothing. | Finding the times and days, reading their figures, and pairing them. Spotting a time that may be a plan. Which minute an untrusted time gives. |
 | The clerk's time is the one used. | It's saved until another answer or Restore replaces it. It's the text's time, or the arrival if that's earlier, for as long as the text's time words stay the same. | The times that the query offers, and their buttons. Which words are time words. |
@@ -59,7 +66,7 @@ storms.tests makes up storms on three lines, and writes them out as late, split,
 - **The clerk is asked when a text was written** if it has two different times, a day with no time beside it, a rough day (kagabi, last night, kamakalawa, Monday, Lunes), a date that was yet to come, or a time such as 1-2pm. So too if its time doesn't open it, and that sentence has a plan, a question or a strange word, since it may be when the crew will return. The query offers each possible time, and "No time given". For a day with no time, it offers the end of that day, as the latest that the text can be. Until it's answered, even if it's dismissed, the text may open a job that has no repair, but closes and reopens nothing. The answer stands until the words for the text's times and days are changed, or the text is restored, even if a strange word is explained meanwhile.
 - **"May 7", "Jun 7" and 1/7** may not be dates at all. Unless they open the text before its time, they're a date only if that's in the 30 days before it arrived. Even then the clerk is asked, unless "May 7" or "Jun 7" is followed by a line, a time or the end of the sentence. 1/7 is two poles if it follows a line's name or "poste", or isn't beside a time.
 - **A trusted time** is one that can reopen a repair. It's an exact time from the clerk, or else the one minute that all of the text's times give, if the clerk needn't be asked. It's never after the text arrived. A time such as 2:30, with no am, pm or leading 0, is trusted only if 14:30 that day was still over 15 minutes away when the text arrived.
-- **A text with no time** was written no later than it arrived. It can open a job or close one, but reopens a repair only if the clerk says so. "Old news" answers for just the jobs that were asked about, and "New damage" dates the whole text by its arrival. A late, untimed "OK" can therefore close damage that's really newer.
+- **A text with no time** was written no later than it arrived. It can open a job or close one, but reopens a repair only if the clerk says so. A late, untimed "OK" can therefore close damage that's really newer. "Old news" answers for just the jobs that were asked about. "New damage" dates the whole text by its arrival, so only a repair from then on closes it.
 - **A time with no date** is taken to be within the day before the text arrived. A text that's more than a day late needs its date, or it will be taken for a newer one. In 11/12, the month is first.
 - **A pasted row with no date** follows on from a dated row above it, so paste the oldest first. If there's no such row, or that would put it in the future, it's from the last 24 hours. A row that's dated more than 15 minutes ahead of this device's clock stays in the box. So does one whose sender reads as a report, with a number and a state.
 - **Ties.** A repair beats damage from the same minute. Within one text, damage wins, as in "12 ok pero xarm bali pa".
@@ -74,7 +81,7 @@ storms.tests makes up storms on three lines, and writes them out as late, split,
 - **If more may be about the landmark or the address,** the sentence is queried, and none of it counts meanwhile. That may be another number, as in "malapit sa 5 at 6", or a state, as in "4 tumba malapit sa 5 na naitayo".
 - **"5 na lang" or "5 pa"** may be the pole that's still to do. Unless its own state comes next, as in "5 na lang ang tumba", the sentence is queried, and none of it counts meanwhile.
 - **A strange word** is queried. Its sentence counts meanwhile only if it names its line and reports no repair.
-- **Split texts** need marks such as 1/2 or 1 of 2, at either end or in brackets. One sender's parts are joined if they arrive within a day and fit together in only one way. Otherwise the clerk is asked about each part. A date such as 1/7, or two poles, can look like a mark, so that query also offers to keep it. So too if a part says just what an earlier text's did, unless it came with the rest of its own text. Two different parts with the same number are never joined, even by the clerk. A split text arrived when the first copy of any of its parts did.
+- **Split texts** need marks such as 1/2 or 1 of 2, at either end or in brackets. One sender's parts are joined as soon as those that have arrived within a day fit together in only one way. Otherwise the clerk is asked about each part. So too if a part says just what an earlier text's did, unless it came with the rest of its own text. A date such as 1/7, or two poles, can look like a mark, so that query also offers to keep it. Two different parts with the same number are never joined, even by the clerk. A split text arrived when the first copy of any of its parts did.
 - **A text that's pasted again** is skipped if its sender, its words and its time of day are all the same.
 - **A saved desk** keeps its texts and answers, and is read by today's rules.
 
@@ -82,6 +89,9 @@ storms.tests makes up storms on three lines, and writes them out as late, split,
 
 - **Only what's reported is loaded.** A fallen pole doesn't also order a crossarm or wire. There's one crossarm to a pole, and no allowance for sag.
 - **A branch is listed as its own line.** Each line is one row of poles, with one length of span.
+- **A line's name shouldn't be another's and a number.** With both Bato and Bato 2, "bato 2-5" is pole 5 on Bato 2.
+- **A part or a count can still be misread.** A part isn't carried past a full stop, so "wire 3-4 down. 6-7 down" orders poles 6 and 7. "Bato line 3-5 down" is about poles, and "5 - 3 poste tumba" is a range.
+- **A cut number is spotted only if it's a listed pole.** A mistyped 61 that the phone cuts in two is read as poles 6 and 1.
 - **The shorthand is unchecked** against real crews' texts, or by a Filipino speaker, and it has no regional languages.
 - **Other words for when,** such as Mon or "ng gabi", are strange words. They're queried, but don't move the time, so correct the text rather than ignore them. Kanina and ngayon are passed over.
 - **Other words for an address or a landmark,** such as zone or harap, are strange words too. The number after one is still read as a pole.
