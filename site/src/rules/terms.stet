@@ -175,9 +175,10 @@ fn Sentence.may_be_quantity(self, at: Int) -> Bool {
 fn Sentence.may_end_in_quantity(self, near: Int, far: Int) -> Bool {
   if not @is_bare_number(far) { return false }
   is_pause = @kind(near + 1) == :dash and @tokens[near + 1].extent.end < @tokens[far].extent.start
+  is_labeled = @kind(near - 1) == :word(:pole) or not @spelling(near)[0].is_digit()
   match @kind(far + 1) {
     :word(:unit) => true
-    :word(:pole | :crossarm | :wire) => is_pause and not @is_bare_number(near)
+    :word(:pole | :crossarm | :wire) => is_pause and is_labeled
     else => false
   }
 }

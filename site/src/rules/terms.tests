@@ -49,3 +49,7 @@ test "a number that may be a count isn't taken for a pole" {
   text = each("3 poste tumba", "need 2 xarm", "p5 tumba, 2 xarm bali", "2 xarms", "50 m wire")
   expect read(text) fails Issue.maybe_quantity(_)
 }
+
+test "a range may start at a pole such as 4A, and have spaces around its dash" {
+  expect read("bato 4A - 5 xarm bali") == "0/4A-5 crossarm broken"
+}
