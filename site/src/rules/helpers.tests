@@ -20,9 +20,14 @@ pub fn desk_with(pasted: Str) -> Desk {
 pub const five_down = "Jan 8 11:35 Ben: 1130H bato 5 tumba"
 pub const five_up = "Jan 8 12:05 Ben: 1200H bato 5 naitayo na"
 
-// A desk with one plain line, where `text` arrives at 15:00, after the `earlier` rows.
+// A desk with one plain line.
+pub fn plain_desk(pasted: Str) -> Desk {
+  Desk { ..desk_with(pasted), pole_list: "Bato, 60 m: 1-20" }
+}
+
+// The same, where `text` arrives at 15:00, after the `earlier` rows.
 pub fn desk_after(earlier: Str, text: Str) -> Desk {
-  Desk { ..desk_with("{earlier}\nJan 8 15:00 Ana: {text}"), pole_list: "Bato, 60 m: 1-20" }
+  plain_desk("{earlier}\nJan 8 15:00 Ana: {text}")
 }
 
 // The numbers of the poles on that line that are down, or that have been put up.
