@@ -92,7 +92,28 @@ pub spec fn is_pasted(piece: Piece, inbox: [Sms]) -> Bool {
   0 <= piece.id < inbox.size and piece == read_piece(piece.id, inbox[piece.id])
 }
 
+// Whether the clerk's links hold these pieces together. However the inbox is divided in two without
+// cutting a link, they're all on the same side.
+spec fn is_linked(pieces: [Piece], links: [Link]) -> Bool {
+  every side: Set<Int> {
+    if every link in links { side.has(link.one) == side.has(link.other) } {
+      every a in pieces {
+        every b in pieces { side.has(a.id) == side.has(b.id) }
+      }
+    }
+  }
+}
+
+// Pieces that arrived over an hour apart are one text only if the clerk joined them.
+spec fn may_be_one_text(pieces: [Piece], links: [Link]) -> Bool {
+  is_linked(pieces, links) or every a in pieces {
+    every b in pieces { a.sms.arrived - b.sms.arrived <= 60 }
+  }
+}
+
 pub fn rejoin(inbox: [Sms], links: [Link]) -> List<Message> {
+  claim every message in result { may_be_one_text(message.pieces + message.repeats, links) }
+
   // Each pasted piece is in exactly one message, once, and the messages have nothing else.
   claim every piece: Piece { times_among(result, piece) == Int(is_pasted(piece, inbox)) }
   claim every i in 1..result.size { result[i - 1].id() <= result[i].id() }

@@ -1,5 +1,9 @@
 // Follows split texts from the paste box to the load, with the clerk's answers on the way.
-import ./helpers { asked, plain_desk, poles_down }
+import random
+import ./clock { minutes_a_day, stamp_text }
+import ./desk { Desk }
+import ./helpers { asked, plain_desk, poles_down, tonight }
+import ./inbox { read_paste }
 
 test "halves that arrive hours apart load nothing, and are queried" {
   desk = plain_desk("""
@@ -10,4 +14,56 @@ test "halves that arrive hours apart load nothing, and are queried" {
     """)
   expect (poles_down(desk), asked(desk))
     == ([], [2, 1, 1, 2].map(part => "Where is part {part} of 2?"))
+}
+
+// Ben sends six split texts, each about a pole of its own, and a quarter of the parts are hours
+// late. The parts of different texts never come within an hour of each other.
+data Day { desk: Desk, down: List<Int>, down_and_prompt: List<Int>, has_late_part: Bool }
+
+fn drawn_day(seed: Int) -> Day {
+  var rng = random.new(seed), rows = List<(Int, Text)>()
+  var day = Day { desk: plain_desk(""), down: [], down_and_prompt: [], has_late_part: false }
+  for pole in 1..=6 {
+    is_down = rng.chance(0.5)
+    state = if is_down { "tumba" } else { "ok" }
+    parts: List<Text> = if rng.chance(0.7) {
+      ["bato {pole}", state]
+    } else {
+      ["bato", "{pole}", state]
+    }
+
+    // The count of "po" keeps a part from passing for a repeat of another text's.
+    var is_prompt = true
+    for index, words in parts {
+      var slot = 2 * pole
+      if rng.chance(0.25) {
+        slot += 1
+        while rows.any(row => row.0 / 100 == slot) or rng.chance(0.4) { slot += 2 }
+        is_prompt = false
+      }
+
+      rows.push(
+        (100 * slot + rng.below(30), "{index + 1}/{parts.size} {words}{" po".repeat(pole)}")
+      )
+    }
+
+    if is_down { day.down.push(pole) }
+    if is_down and is_prompt { day.down_and_prompt.push(pole) }
+    if not is_prompt { day.has_late_part = true }
+  }
+
+  pasted =
+    rows.sorted().map(row => "{stamp_text(tonight - 9 * minutes_a_day + row.0)} Ben: {row.1}")
+  for paste in pasted.chunks(rng.between(1, 18)) {
+    day.desk.receive(read_paste(paste.join("\n"), tonight).texts)
+  }
+
+  day
+}
+
+test "a day's late parts are queried, and only its prompt texts are loaded" (seed: u32) {
+  day = drawn_day(seed)
+  expect poles_down(day.desk).all(pole => day.down_and_prompt.has(pole))
+  expect asked(day.desk).is_empty() == not day.has_late_part
+  if not day.has_late_part { expect poles_down(day.desk) == day.down }
 }
