@@ -46,7 +46,8 @@ fn next_word(text: Str) -> (Text, Str) {
 
   trimmed = text.trim_start_chars(gaps)
   (word, _) = trimmed.cut_in(gaps)
-  plain = word.trim_end_chars(ascii_set(".:")).lower_ascii().replace("a.m", "am").replace("p.m", "pm")
+  plain =
+    word.trim_end_chars(ascii_set(".:")).lower_ascii().replace("a.m", "am").replace("p.m", "pm")
   (plain, trimmed.trim_prefix(word))
 }
 

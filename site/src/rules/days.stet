@@ -10,8 +10,13 @@ import ./tokens { Kind, Token, Vocabulary, kind_at, merge_runs }
 const recent_days = 30
 
 // These start on a Thursday, as day 0 did.
-const weekdays: List<Text> = ["thursday", "friday", "saturday", "sunday", "monday", "tuesday", "wednesday"]
-const filipino_weekdays: List<Text> = ["huwebes", "biyernes", "sabado", "linggo", "lunes", "martes", "miyerkules"]
+const weekdays: List<Text> = [
+  "thursday", "friday", "saturday", "sunday", "monday", "tuesday", "wednesday",
+]
+
+const filipino_weekdays: List<Text> = [
+  "huwebes", "biyernes", "sabado", "linggo", "lunes", "martes", "miyerkules",
+]
 
 // `today` is when the text arrived, and `has_opening` says that a time came before these tokens.
 pub fn mark_days(
@@ -22,7 +27,10 @@ pub fn mark_days(
 ) -> List<Token> {
   keys = tokens.map(token => if is_name(token, vocabulary) { "" } else { token.key })
   search = Search { tokens, keys, today, has_opening }
-  merge_runs(tokens, at => search.day_in_words(at) else search.day_in_figures(at) else search.rough_day(at))
+  merge_runs(
+    tokens,
+    at => search.day_in_words(at) else search.day_in_figures(at) else search.rough_day(at),
+  )
 }
 
 // A line may be called Mar, and a pole DEC7.

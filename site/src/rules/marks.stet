@@ -31,7 +31,10 @@ fn mark_between(lead: Str, onward: Str, allows_inside: Bool) -> Mark? {
   (before, is_opened) = try text_before(lead)
   (after, is_closed) = try text_after(onward[size..])
   is_last = after.trim_chars(pauses).is_empty()
-  if not (before.is_empty() or is_last or (allows_inside and is_opened and is_closed)) { return none }
+  if not (before.is_empty() or is_last or (allows_inside and is_opened and is_closed)) {
+    return none
+  }
+
   words = if is_last and not before.is_empty() { before } else { "{before} {after}".trim() }
   Mark { number, total, words }
 }

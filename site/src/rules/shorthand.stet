@@ -45,8 +45,8 @@ pub fn Meaning.spellings(self) -> List<Text> {
 table listed_for(meaning: Meaning) -> Text {
   :pole         => "pole, poles, poste, pste, pst, post, posts, pole no., poste no."
   :crossarm     => "crossarm, crossarms, cross-arm, cross-arms, xarm, xarms, x-arm, xrm, arm, krosarm"
-  :wire         => "wire, wires, wyr, kawad, kwad, kwd, kable, cable, linya, conductor, cond, span, "
-    + "spans"
+  :wire         =>
+    "wire, wires, wyr, kawad, kwad, kwd, kable, cable, linya, conductor, cond, span, " + "spans"
   :fallen       => "tumba, tmba, natumba, ntumba, n2mba, 2mba, nakatumba, buwal, nabuwal, toppled"
   :leaning      => "tagilid, tgld, nakatagilid, tumagilid, hilig, nakahilig, leaning, lean, tilted"
   :down         => "down, dwn, dn, downed, fell, fallen, bagsak, bgsk, bumagsak, laglag, nalaglag"
