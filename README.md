@@ -17,8 +17,7 @@ Each of these can give a wrong load, and the first four do so with no query.
 2. **Should an untimed "OK" close timed damage?** "Bato 5 ok", written at 08:00 and delivered at 13:00, closes a fall at 12:00. Asking would be safer, but would cost a query for most untimed repairs.
 3. **How far can the clocks be trusted?** If a crew's watch is over 15 minutes fast, or the clerk types an arrival of "2:30" for 14:30, new damage is dated yesterday and passes for old news. A paste from an earlier day, with the newest row first and only that one dated, puts the other rows a day late. Long delays could be queried instead.
 4. **Is the same text at the same minute of another day a repeat?** It's skipped, even if both rows have dates. That keeps an undated row from counting twice, but can lose a true second report.
-5. **Should parts that arrive hours apart be joined unasked?** If one text's ending and the next one's start are both held up, the first start is joined to the second ending, and counts. Only the part that's left over is queried, and only a correction undoes the join. The clerk could be asked to confirm each slow join.
-6. **Should saving a pole list clear the sample's texts?** Without **Start your own**, they stay and count on any line of the same name, and the page stops calling it a sample.
+5. **Should saving a pole list clear the sample's texts?** Without **Start your own**, they stay and count on any line of the same name, and the page stops calling it a sample.
 
 ## Using it
 
@@ -81,12 +80,14 @@ storms.tests makes up storms on three lines, and writes them out as late, split,
 - **If more may be about the landmark or the address,** the sentence is queried, and none of it counts meanwhile. That may be another number, as in "malapit sa 5 at 6", or a state, as in "4 tumba malapit sa 5 na naitayo".
 - **"5 na lang" or "5 pa"** may be the pole that's still to do. Unless its own state comes next, as in "5 na lang ang tumba", the sentence is queried, and none of it counts meanwhile.
 - **A strange word** is queried. Its sentence counts meanwhile only if it names its line and reports no repair.
-- **Split texts** need marks such as 1/2 or 1 of 2, at either end or in brackets. One sender's parts are joined as soon as those that have arrived within a day fit together in only one way. Otherwise the clerk is asked about each part. So too if a part says just what an earlier text's did, unless it came with the rest of its own text. A date such as 1/7, or two poles, can look like a mark, so that query also offers to keep it. Two different parts with the same number are never joined, even by the clerk. A split text arrived when the first copy of any of its parts did.
+- **Split texts** need marks such as 1/2 or 1 of 2, at either end or in brackets. One sender's parts are joined as soon as those that have arrived within a day fit together in only one way, provided that they all came within an hour of the first. Otherwise they're held, and the clerk is asked. So too if a part says just what an earlier text's did, unless it came with the rest of its own text. A date such as 1/7, or two poles, can look like a mark, so that query also offers to keep it. Two different parts with the same number are never joined, even by the clerk. A split text arrived when the first copy of any of its parts did.
+- **A held part's query** shows how each possible join would read, with “…” for a part that's still missing. If a text can be finished in over 12 ways, the clerk goes a part at a time.
 - **A text that's pasted again** is skipped if its sender, its words and its time of day are all the same.
 - **A saved desk** keeps its texts and answers, and is read by today's rules.
 
 ## Limits
 
+- **Parts within the hour can still be joined wrongly,** if one text's ending and the next one's start are both held up.
 - **Only what's reported is loaded.** A fallen pole doesn't also order a crossarm or wire. There's one crossarm to a pole, and no allowance for sag.
 - **A branch is listed as its own line.** Each line is one row of poles, with one length of span.
 - **A line's name shouldn't be another's and a number.** With both Bato and Bato 2, "bato 2-5" is pole 5 on Bato 2.

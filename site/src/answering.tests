@@ -50,7 +50,7 @@ test "the clerk pairs up split texts that arrived together" {
     18:00 Ben: 2/2 tumba
     """)
   expect totals(tab) == ["5", "4", "915 m"]
-  tab.click(css(".query:nth-child(4) button", text: "It's “tumba”"))
+  tab.click(css(".query:nth-child(4) button", text: "Join with Feb 28 18:00: “bato 1-2 tumba”"))
   expect totals(tab) == ["7", "5", "915 m"] and questions(tab).size == 3
 }
 

@@ -1,23 +1,9 @@
-import test_tabs { BrowserTab, css, open_tab }
-import ./page_helpers { add, questions, totals }
+import test_tabs { css, open_tab }
+import ./page_helpers { add, empty_desk, field, questions, save_lists, totals }
 import ./rules/made_up { Feeder, made_up_storm, pole_list, shuffled_rows }
-import ./rules/plain_model { Task, materials, questions_on, to_do }
+import ./rules/plain_model { Task, materials, queries_on, to_do }
 
 with test_tabs
-
-const field = "Lines and their poles"
-
-fn empty_desk() -> BrowserTab {
-  tab = open_tab("/")
-  tab.click("Start your own")
-  tab.click("Clear")
-  tab
-}
-
-fn save_lists(tab: BrowserTab, rows: Str) {
-  tab.type(field, rows)
-  tab.click("Save pole lists")
-}
 
 test "texts are read again whenever the pole lists change" {
   tab = empty_desk()
@@ -135,7 +121,8 @@ test "a made-up storm is drawn, queried and ordered as the plain model says" {
   tab = empty_desk()
   save_lists(tab, pole_list)
   add(tab, shuffled_rows(story, seed))
-  expect questions(tab).sorted() == story.flat_map(told => questions_on(told, story)).sorted()
+  expect questions(tab).sorted()
+    == story.flat_map(told => queries_on(told, story)).map(it => it.1).sorted()
 
   jobs = Feeder.all.flat_map(feeder => to_do(story, feeder))
   tab.click("Lines")

@@ -48,6 +48,11 @@ pub fn open_queries(desk: Desk) -> List<Query> {
 
 pub fn asked(desk: Desk) -> List<Text> { open_queries(desk).map(query => query.question.title) }
 
+// The answers to the first query.
+pub fn offered(desk: Desk) -> List<Text> {
+  open_queries(desk)[0].question.answers.map(it => it.label)
+}
+
 // Presses the first answer that has this label.
 pub fn answered(take desk: Desk, label: Str) -> Desk {
   for query in open_queries(desk) {

@@ -48,7 +48,7 @@ table wordings(news: News) -> Str {
 pub data Saying { feeder: Feeder, from: Text, to: Text, news: News }
 
 pub type Dated = timed | untimed | in_doubt
-pub type Fate = delivered | missing_end(parts: Int)
+pub type Fate = delivered | missing_end(parts: Int) | late_end(parts: Int, delay: Int)
 
 // One text, and the `rows` in which it reaches the depot.
 pub data Told {
@@ -156,9 +156,11 @@ fn Told.send(edit self, edit rng: Rng, text: Str, index: Int) {
       delays = List.filled_by(total - 1, part => (part + 1, 0))
     }
     1 => delays.push((1, 3))
-    2 => {
+    2 | 3 => {
       @sender = "Crew {index}"
-      delays[total - 1].1 = 180
+      delay = [60, 61, 180][rng.below(3)]
+      delays = List.filled_by(total, part => (part + 1, if part + 1 == total { delay } else { 0 }))
+      if delay > 60 { @fate = :late_end(total, delay) }
     }
     else => {}
   }

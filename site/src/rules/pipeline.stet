@@ -11,6 +11,7 @@ import ./work { Work, is_work_for, work_for }
 
 pub type Storm {
   pub readonly lines: List<Line>,
+  pub readonly vocabulary: Vocabulary,
   pub readonly readings: List<Reading>,
   pub readonly reports: List<Report>,
   pub readonly work: Work,
@@ -50,7 +51,7 @@ pub fn run(desk: Desk) -> Storm {
   )
   reports = reports_of(readings)
   work = work_for(lines, reports)
-  Storm { lines, readings, reports, work }
+  Storm { lines, vocabulary, readings, reports, work }
 }
 
 fn reports_of(readings: [Reading]) -> List<Report> {

@@ -26,7 +26,7 @@ test "a time that's missing, impossible or either morning or afternoon isn't tru
 
 test "a split text counts once it's whole, even if it was cut in a word or a range" {
   expect load_after("09:00 Ben: 1/2 bato 1 tumba, 3") == Load {}
-  expect load_after("09:00 Ben: 2/2 mba\n11:00 Ben: 1/2 bato 1-2 tu") == Load { poles: 2 }
+  expect load_after("09:00 Ben: 2/2 mba\n10:00 Ben: 1/2 bato 1-2 tu") == Load { poles: 2 }
   expect load_after("09:00 Ben: 1/2 bato 1-\n09:00 Ben: 2/2 2 tumba") == Load { poles: 2 }
 }
 

@@ -8,13 +8,13 @@ import ./lines { Line }
 import ./locate { has_unknown_end, is_unknown_end, names_unknown_end }
 import ./pipeline { Storm }
 import ./pole_numbers { pole_label }
-import ./reading { Hold, Reading }
-import ./rejoin { Link, Message }
+import ./reading { Hold, Reading, joined_text }
+import ./rejoin { Link, Message, Piece }
 import ./reports { Job, Report }
 import ./slips { likely_poles }
 import ./terms { Place }
 import ./timing { Dating, Written }
-import ./tokens { Taught, has_pole }
+import ./tokens { Taught, Vocabulary, has_pole }
 import ./wording { place_of, places_of }
 import ./words { Extent }
 
@@ -67,14 +67,14 @@ pub fn queries_for(storm: Storm, history: [Event]) -> List<Query> {
   claim every reading in storm.readings { names_unknown_poles(result, reading, storm.lines) }
 
   doubts = open_doubts(storm, history).group_by(report => report.message_id)
-  strays = storm.readings.filter(it => it.hold is some(:missing_piece(_))).map(it => it.message)
+  strays = strays_in(storm)
   var queries = List<Query>()
   for at, reading in storm.readings {
     invariant every seen in storm.readings[..at] { asks_all(queries, seen, storm.lines) }
     invariant every seen in storm.readings[..at] { names_unknown_poles(queries, seen, storm.lines) }
 
     var questions = match reading.hold {
-      some(hold) => ask_about_hold(reading, hold, strays)
+      some(hold) => ask_about_hold(reading, hold, strays, storm.vocabulary)
       none => questions_about(reading, storm.lines)
     }
 
@@ -86,6 +86,13 @@ pub fn queries_for(storm: Storm, history: [Event]) -> List<Query> {
   }
 
   queries
+}
+
+// The texts that lack a part. One that the clerk has used as it is can still be given its ending.
+fn strays_in(storm: Storm) -> List<Message> {
+  storm.readings
+    .filter(it => it.message.first_missing() is not none and not it.note.is_set_aside)
+    .map(it => it.message)
 }
 
 spec fn has_title(questions: [Question], title: [u8]) -> Bool {
@@ -128,21 +135,22 @@ fn cut_title(word: Str) -> Text {
   if pole_label(word) is none { "Was “{word}” cut in two?" } else { "Was pole {word} cut in two?" }
 }
 
-fn ask_about_hold(reading: Reading, hold: Hold, strays: [Message]) -> List<Question> {
+fn ask_about_hold(
+  reading: Reading,
+  hold: Hold,
+  strays: [Message],
+  vocabulary: Vocabulary,
+) -> List<Question> {
   as_it_is: List<Decision> = [:reword(reading.text())]
   match hold {
     :set_aside => []
     :missing_piece(number) => {
-      links = reading.message.candidates(strays).map(piece => Answer {
-        label: "It's “{piece.words}”",
-        decisions: [:link(Link { one: reading.id, other: piece.id })],
-      })
-
+      joins = reading.message.joins(strays).map(it => offer_join(reading.message, it, vocabulary))
       [
         Question {
           title: missing_title(reading, number),
           detail: "None of this text counts until it's whole.",
-          answers: links
+          answers: joins
             + [Answer { label: "Use what has arrived", decisions: as_it_is }]
             + keep_mark(reading.message),
         },
@@ -158,6 +166,18 @@ fn ask_about_hold(reading: Reading, hold: Hold, strays: [Message]) -> List<Quest
         ],
       },
     ]
+  }
+}
+
+// The label says when the other parts came, since two of them may have the same words.
+fn offer_join(message: Message, pieces: [Piece], vocabulary: Vocabulary) -> Answer {
+  own = message.with_repeats()
+  arrivals = Set.of(pieces.filter(it => not own.has(it)).map(it => stamp_text(it.sms.arrived)))
+  Answer {
+    label: "Join with {arrivals.keys().join(" and ")}: “{joined_text(pieces, vocabulary)}”",
+    decisions: pieces
+      .filter(piece => piece.id != message.id())
+      .map(piece => Decision.link(Link { one: message.id(), other: piece.id })),
   }
 }
 

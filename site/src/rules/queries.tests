@@ -117,7 +117,7 @@ test "the history says what each report did" {
 
 test "pairing up split texts never makes a part vanish" {
   pasted = "09:00 Ben: 1/3 bato\n09:00 Ben: 2/3 1 tumba\n09:00 Ben: 2/3 2 tumba"
-  desk = answered(desk_with(pasted), "It's “1 tumba”")
+  desk = answered(desk_with(pasted), "Join with Jan 8 09:00: “bato 1 tumba …”")
   expect queries(desk).map(it => it.question.answers.map(answer => answer.label)) == [
     ["Use what has arrived"],
     ["Use what has arrived", "It's whole, and “2/3” is a date or poles"],

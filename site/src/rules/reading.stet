@@ -6,7 +6,7 @@ import ./days { mark_days }
 import ./desk { Note }
 import ./expand { Expansion, Finding, expand }
 import ./lines { Line }
-import ./rejoin { Message }
+import ./rejoin { Message, Piece }
 import ./replay { replay }
 import ./reports { Job, Report }
 import ./timing { Timing, Written, clues_in, time_words_of, when_written }
@@ -126,7 +126,7 @@ pub fn read_message(
     result.timing,
   )
 
-  (joined, seam) = join(message, vocabulary)
+  (joined, seam) = join(message.pieces, vocabulary)
   text: Str = note.wording else joined
   arrived = message.arrived()
   opening = read_stamp(text, day_of(arrived), allows_bare: not vocabulary.has_long_numbers)
@@ -161,17 +161,24 @@ pub fn read_message(
   }
 }
 
+// How these pieces of one text would read, with "…" for each that's missing.
+pub fn joined_text(pieces: [Piece], vocabulary: Vocabulary) -> Text {
+  gap = Piece { ..pieces[0], words: "…" }
+  parts = List.filled_by(gap.total, at => pieces.first_where(it => it.number == at + 1) else gap)
+  join(parts, vocabulary).0
+}
+
 spec fn without_spaces(text: [u8]) -> [u8] { text.filter(c => c != ' ') }
 
 // A phone cuts wherever it runs out of room. A word that it cut is mended. It's queried if its
 // halves are words too, as in "na palitan", and so is a number.
-fn join(message: Message, vocabulary: Vocabulary) -> (Text, Hold?) {
-  claim without_spaces(result.0) == message.pieces.flat_map(piece => without_spaces(piece.words))
+fn join(pieces: [Piece], vocabulary: Vocabulary) -> (Text, Hold?) {
+  claim without_spaces(result.0) == pieces.flat_map(piece => without_spaces(piece.words))
   claim result.1 is none | some(:split_word(_, _))
-  claim if message.pieces.size == 1 { result.1 is none }
+  claim if pieces.size == 1 { result.1 is none }
 
   var spaced = "", glued = "", doubtful: Text? = none
-  for piece in message.pieces {
+  for piece in pieces {
     before = last_word(spaced)
     (after, _) = unicode.split_prefix_where(piece.words, unicode.is_word_char)
     whole = "{before}{after}"

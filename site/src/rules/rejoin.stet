@@ -8,6 +8,9 @@ import ./marks { mark_in }
 // Pieces that arrive within this many minutes of each other were probably sent together.
 const burst_minutes = 5
 
+// Pieces that arrive further apart than this are joined only by the clerk.
+const joining_minutes = 60
+
 // `id` is a position in the inbox. A text that wasn't split is piece 1 of 1.
 pub data Piece { key id: Int, sms: Sms, number: Int, total: Int, words: Text }
 
@@ -41,6 +44,8 @@ pub spec fn Message.count_of(self, piece: Piece) -> Int {
   @pieces.count_of(piece) + @repeats.count_of(piece)
 }
 
+pub fn Message.with_repeats(self) -> List<Piece> { @pieces + @repeats }
+
 pub fn Message.id(self) -> Int { @pieces[0].id }
 pub fn Message.sender(self) -> Text { @pieces[0].sms.sender }
 
@@ -73,15 +78,41 @@ fn first_gap(pieces: [Piece]) -> Int? {
   none
 }
 
-// The stray pieces that could fill this message's first gap.
-pub fn Message.candidates(self, messages: [Message]) -> List<Piece> {
-  wanted = @first_missing() else return []
+// Long texts can be put together in very many ways. Past this many, the clerk goes a part at a
+// time.
+const most_joins = 12
+
+// The ways in which the clerk could join this message to other unfinished ones. Those that go as
+// far as they can come first, and then those that add just one. Each has this message's pieces too.
+pub fn Message.joins(self, messages: [Message]) -> List<List<Piece>> {
   series = series_of(@pieces[0])
-  messages
+  strays = messages
     .filter(other => other.first_missing() is not none and series_of(other.pieces[0]) == series)
-    .filter(other => agree(@pieces, other.pieces))
-    .flat_map(other => other.pieces)
-    .filter(piece => piece.number == wanted)
+    .map(other => other.with_repeats())
+  first_steps = with_one_more(@with_repeats(), strays) else return []
+  var fullest = first_steps
+  while fullest.size <= most_joins {
+    further = fullest.flat_map(group => with_one_more(group, strays) else [group])
+    if further == fullest or further.size > most_joins { break }
+    fullest = further
+  }
+
+  if fullest == first_steps {
+    fullest
+  } else {
+    fullest + first_steps.filter(it => not fullest.has(it))
+  }
+}
+
+// Each way of filling the first of a group's gaps that a stray can fill.
+fn with_one_more(group: [Piece], strays: [List<Piece>]) -> List<List<Piece>>? {
+  for number in 1..=group[0].total {
+    if group.any(piece => piece.number == number) { continue }
+    fillers = strays.filter(it => it.any(piece => piece.number == number) and agree(group, it))
+    if not fillers.is_empty() { return fillers.map(filler => group + filler) }
+  }
+
+  none
 }
 
 pub spec fn times_among(messages: [Message], piece: Piece) -> Int {
@@ -112,7 +143,7 @@ spec fn may_be_one_text(pieces: [Piece], links: [Link]) -> Bool {
 }
 
 pub fn rejoin(inbox: [Sms], links: [Link]) -> List<Message> {
-  claim every message in result { may_be_one_text(message.pieces + message.repeats, links) }
+  claim every message in result { may_be_one_text(message.with_repeats(), links) }
 
   // Each pasted piece is in exactly one message, once, and the messages have nothing else.
   claim every piece: Piece { times_among(result, piece) == Int(is_pasted(piece, inbox)) }
@@ -229,8 +260,8 @@ fn linked(pieces: [Piece], links: [Link]) -> List<List<Piece>> {
   groups
 }
 
-// Pieces are joined only where there's just one way to join them. The rest wait for the clerk.
-// `linked_whole` are the messages that the clerk has put together.
+// Pieces are joined only where there's just one way to join them, and they came within the hour.
+// The rest wait for the clerk. `linked_whole` are the messages that the clerk has put together.
 fn match_up(groups: [List<Piece>], linked_whole: [List<Piece>]) -> List<List<Piece>> {
   proved require every group in groups { is_joinable(group) }
   claim every piece: Piece { times_in(result, piece) == times_in(groups, piece) }
@@ -246,7 +277,7 @@ fn match_up(groups: [List<Piece>], linked_whole: [List<Piece>]) -> List<List<Pie
     }
 
     if as_whole(burst) is some(whole) {
-      done.push(whole)
+      if is_prompt(whole) { done.push(whole) } else { done.append(burst) }
       continue
     }
 
@@ -256,7 +287,7 @@ fn match_up(groups: [List<Piece>], linked_whole: [List<Piece>]) -> List<List<Pie
     done.append(take_out(edit waiting, it => minutes_apart(it, burst[0]) > minutes_a_day))
     waiting.append(fresh)
     if as_whole(waiting) is some(whole) {
-      done.push(whole)
+      if is_prompt(whole) { done.push(whole) } else { done.append(waiting) }
       waiting.clear()
     }
   }
@@ -333,6 +364,10 @@ fn bursts_of(groups: [List<Piece>]) -> List<List<List<Piece>>> {
 
 fn minutes_apart(these: [Piece], those: [Piece]) -> Int {
   (these[0].sms.arrived - those[0].sms.arrived).abs()
+}
+
+fn is_prompt(pieces: [Piece]) -> Bool {
+  pieces.all(a => pieces.all(b => a.sms.arrived - b.sms.arrived <= joining_minutes))
 }
 
 fn is_whole(pieces: [Piece]) -> Bool { agree(pieces, pieces) and first_gap(pieces) is none }

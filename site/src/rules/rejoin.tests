@@ -3,11 +3,13 @@ fn sms(arrived: Int, text: Str, sender: Str = "Ben", paste: Int = 0) -> Sms {
 }
 
 fn joined(inbox: [Sms], links: [Link] = []) -> List<Text> {
-  rejoin(inbox, links).map(message => message.pieces.map(piece => piece.words).join("|"))
+  rejoin(inbox, links).map(message => words_of(message.pieces))
 }
 
+fn words_of(pieces: [Piece]) -> Text { pieces.map(piece => piece.words).join("|") }
+
 test "pieces are joined in their own order, wherever the mark is" {
-  expect joined([sms(0, "c [3/3]"), sms(1, "whole"), sms(90, "(1/3)a"), sms(400, "2/3 b")])
+  expect joined([sms(0, "c [3/3]"), sms(1, "whole"), sms(9, "(1/3)a"), sms(40, "2/3 b")])
     == ["whole", "a|b|c"]
 }
 
@@ -64,6 +66,23 @@ test "pieces from different crews, or from different days, stay apart" {
   expect joined([sms(0, "1/2 a"), sms(minutes_a_day + 1, "2/2 b")]) == ["a", "b"]
 }
 
+test "pieces are joined unasked for an hour from the first, and later only by the clerk" {
+  expect joined([sms(0, "1/3 a"), sms(40, "3/3 c"), sms(60, "2/3 b")]) == ["a|b|c"]
+  late = [sms(0, "1/2 a"), sms(61, "2/2 b")]
+  expect joined(late) == ["a", "b"] and joined(late, [Link { one: 1, other: 0 }]) == ["a|b"]
+
+  // Neither a chain of short waits, nor a repeat, nor a link of the clerk's stretches the hour.
+  expect joined([sms(0, "1/3 a"), sms(40, "2/3 b"), sms(80, "3/3 c")]).has("c")
+  expect joined([sms(0, "1/2 a"), sms(50, "1/2 a"), sms(70, "2/2 b")]).has("b")
+  expect joined([sms(0, "1/3 a"), sms(90, "2/3 b"), sms(1, "3/3 c")], [Link { one: 0, other: 1 }])
+    == ["a|b", "c"]
+}
+
+test "a late pair doesn't hold up the crew's next text" {
+  expect joined([sms(0, "1/2 a"), sms(180, "2/2 b"), sms(300, "1/2 x"), sms(330, "2/2 y")])
+    == ["a", "b", "x|y"]
+}
+
 test "a piece that's delivered twice is used once" {
   expect joined([sms(0, "1/2 a"), sms(1, "1/2 a"), sms(2, "2/2 b")]) == ["a|b"]
 }
@@ -83,7 +102,7 @@ test "pieces that could go two ways wait for the clerk, and one answer settles b
   inbox = [sms(0, "1/2 a"), sms(0, "1/2 x"), sms(1, "2/2 y"), sms(1, "2/2 b")]
   messages = rejoin(inbox, [])
   expect messages.map(message => message.first_missing()) == [some(2), some(2), some(1), some(1)]
-  expect messages[0].candidates(messages).map(piece => piece.words) == ["y", "b"]
+  expect messages[0].joins(messages).map(words_of) == ["a|y", "a|b"]
   expect joined(inbox, [Link { one: 0, other: 3 }]) == ["a|b", "x|y"]
 }
 
@@ -105,20 +124,28 @@ test "a link never puts two different second parts in one message, which would l
   first = Link { one: 0, other: 1 }
   expect joined(inbox, [first, Link { one: 2, other: 0 }]) == ["a|x", "y"]
   messages = rejoin(inbox, [first])
-  expect messages[1].candidates(messages).is_empty()
+  expect messages[1].joins(messages).is_empty()
+}
+
+test "long texts that fit in very many ways are joined a part at a time" {
+  inbox = List.filled_by(45, at => sms(100 * at, "{at / 5 + 1}/9 {at}"))
+  messages = rejoin(inbox, [])
+  expect messages[0].joins(messages).map(words_of) == ["0|5", "0|6", "0|7", "0|8", "0|9"]
 }
 
 type Part = Int where 0 <= it < 8
 type Slot = Int where 0 <= it <= 8
+
+fn arrival_of(part: Int) -> Int { 200 * (part / 2) + 55 * (part % 2) }
 
 // Four texts come in order, a part at a time. Some parts come again later.
 test "however parts are repeated, none is joined to another text's" (
   repeats: List<(Part, Slot)>,
   is_one_paste: Bool,
 ) {
-  var arrivals = List.filled_by(8, part => (100 * part, part))
+  var arrivals = List.filled_by(8, part => (arrival_of(part), part))
   for index, (part, slot) in repeats.first_items(8) {
-    arrivals.push((100 * max(part, slot) + 10 * (index + 1), part))
+    arrivals.push((arrival_of(max(part, slot)) + 6 * (index + 1), part))
   }
 
   var inbox = List<Sms>()

@@ -2,7 +2,7 @@
 import random
 import ./clock { minutes_a_day, stamp_text }
 import ./desk { Desk }
-import ./helpers { asked, plain_desk, poles_down, tonight }
+import ./helpers { answered, asked, offered, open_queries, plain_desk, poles_down, tonight }
 import ./inbox { read_paste }
 
 test "halves that arrive hours apart load nothing, and are queried" {
@@ -66,4 +66,37 @@ test "a day's late parts are queried, and only its prompt texts are loaded" (see
   expect poles_down(day.desk).all(pole => day.down_and_prompt.has(pole))
   expect asked(day.desk).is_empty() == not day.has_late_part
   if not day.has_late_part { expect poles_down(day.desk) == day.down }
+}
+
+test "each of a day's late texts is made whole in one click, and then the load is right" (
+  seed: u32,
+) {
+  day = drawn_day(seed)
+  var desk = day.desk
+  for pole in 1..=6 {
+    (state, po) = (if day.down.has(pole) { "tumba" } else { "ok" }, " po".repeat(pole))
+    wholes = ["“bato {pole}{po} {state}{po}”", "“bato{po} {pole}{po} {state}{po}”"]
+    labels = open_queries(desk).flat_map(query => query.question.answers.map(it => it.label))
+    if labels.first_where(it => wholes.any(whole => it.ends_with(whole))) is some(label) {
+      desk = answered(desk, label)
+    }
+  }
+
+  expect (poles_down(desk), asked(desk)) == (day.down, [])
+}
+
+test "a join is shown with its cut word mended, and with a gap where it isn't whole" {
+  desk = plain_desk("08:00 Ben: 1/3 bato 3\n10:00 Ben: 2/3 tu\n12:00 Ben: 3/3 mba")
+  expect offered(desk)[..2] == [
+    "Join with Jan 8 10:00 and Jan 8 12:00: “bato 3 tumba”",
+    "Join with Jan 8 10:00: “bato 3 tu …”",
+  ]
+}
+
+test "a part that was used as it arrived can still be given its late ending" {
+  var desk = answered(plain_desk("08:00 Ben: 1/2 bato 3 tumba"), "Use what has arrived")
+  desk.receive(read_paste("11:00 Ben: 2/2 at 4 tumba", tonight).texts)
+  expect (poles_down(desk), asked(desk)) == ([3], ["Where is part 1 of 2?"])
+  desk = answered(desk, "Join with Jan 8 08:00: “bato 3 tumba at 4 tumba”")
+  expect (poles_down(desk), asked(desk)) == ([3, 4], [])
 }

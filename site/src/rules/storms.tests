@@ -9,7 +9,7 @@ import ./made_up { Feeder, StormSize, Told, desk_for, made_up_storm }
 import ./orders { WorkOrders, work_orders }
 import ./pipeline { run }
 import ./plain_model {
-  Spot, Task, all_spots, is_open, materials, questions_on, standing, time_of, to_do, was_repaired,
+  Spot, Task, all_spots, is_open, materials, queries_on, standing, time_of, to_do, was_repaired,
 }
 import ./reports { Fault, Job }
 import ./spreadsheet { as_csv }
@@ -30,8 +30,7 @@ test "each text has just the queries that the model gives it" (seed: u32, size: 
   story = made_up_storm(seed, size)
   titles = open_queries(desk_for(story, seed))
     .map(query => (stamp_text(query.reading.message.arrived()), query.question.title))
-  expected =
-    story.flat_map(told => questions_on(told, story).map(it => (stamp_text(told.arrived), it)))
+  expected = story.flat_map(told => queries_on(told, story).map(it => (stamp_text(it.0), it.1)))
   expect titles.sorted() == expected.sorted()
 }
 

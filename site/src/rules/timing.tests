@@ -1,6 +1,6 @@
 import ./desk { Desk }
 import ./helpers {
-  answered, asked, desk_after, desk_with, five_down, five_up, ignoring, open_queries, poles_down,
+  answered, asked, desk_after, desk_with, five_down, five_up, ignoring, offered, poles_down,
 }
 import ./pipeline { run }
 
@@ -89,8 +89,6 @@ test "a time that's in doubt is asked about, and meanwhile only new jobs open" (
   expect asked(desk).has(when_asked)
   expect poles_down(desk) == if is_repair { [5, 9] } else { [9] }
 }
-
-fn offered(desk: Desk) -> List<Text> { open_queries(desk)[0].question.answers.map(it => it.label) }
 
 test "the clerk chooses between two times" {
   desk = desk_after(five_up, "1450H bato 9 tumba. 0800H bato 5 tumba")

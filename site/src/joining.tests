@@ -1,0 +1,41 @@
+import test_tabs { BrowserTab, css, wait }
+import ./page_helpers { add, plain_tab, questions, totals }
+
+with test_tabs
+
+fn join_first(tab: BrowserTab, label: Str) {
+  wait(1s)
+  tab.click(css(".query:first-child button", text: label))
+}
+
+test "the clerk joins halves that came hours apart, having seen how each join would read" {
+  tab = plain_tab()
+  rows = """
+    Jan 7 08:00 Ben: 1/2 0755H bato 3-5
+    Jan 7 11:00 Ben: 2/2 ok na
+    Jan 7 14:00 Ben: 2/2 tumba
+    Jan 7 16:00 Ben: 1/2 1055H bato 9
+    """
+  for paste in rows.lines().chunks(each(4, 1)) { add(tab, paste.join("\n")) }
+  expect totals(tab) == ["0", "0", "0 m"] and questions(tab).size == 4
+  expect tab.texts(css(".query:first-child button"))[..2] == [
+    "Join with Jan 7 11:00: “0755H bato 3-5 ok na”",
+    "Join with Jan 7 14:00: “0755H bato 3-5 tumba”",
+  ]
+  join_first(tab, "Join with Jan 7 14:00: “0755H bato 3-5 tumba”")
+  join_first(tab, "Join with Jan 7 16:00: “1055H bato 9 ok na”")
+  for _ in 0..2 {
+    expect totals(tab) == ["3", "0", "0 m"] and questions(tab).is_empty()
+    expect tab.texts(css(".spot .down + span")) == ["3", "4", "5"]
+    expect tab.texts(css(".spot .repaired + span")) == ["9"]
+    tab.reload()
+  }
+}
+
+test "an ending that's a minute over the hour is joined in one click" {
+  tab = plain_tab()
+  add(tab, "Jan 7 08:00 Ben: 1/2 0755H bato 3-5\nJan 7 09:01 Ben: 2/2 tumba")
+  expect totals(tab)[0] == "0"
+  join_first(tab, "Join with Jan 7 09:01: “0755H bato 3-5 tumba”")
+  expect totals(tab)[0] == "3" and questions(tab).is_empty()
+}
