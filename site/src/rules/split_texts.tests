@@ -100,3 +100,10 @@ test "a part that was used as it arrived can still be given its late ending" {
   desk = answered(desk, "Join with Jan 8 08:00: “bato 3 tumba at 4 tumba”")
   expect (poles_down(desk), asked(desk)) == ([3, 4], [])
 }
+
+test "two parts of three share one query, for the part that hasn't come" {
+  var desk = plain_desk("Jan 7 08:00 Ben: 1/3 0750H bato 3-5\nJan 7 08:01 Ben: 2/3 tumba.")
+  expect (poles_down(desk), asked(desk)) == ([], ["Where is part 3 of 3?"])
+  desk.receive(read_paste("Jan 7 08:02 Ben: 3/3 bato 9 tumba", tonight).texts)
+  expect (poles_down(desk), asked(desk)) == ([3, 4, 5, 9], [])
+}
