@@ -93,15 +93,12 @@ pub fn materials(spots: [Spot]) -> List<Int> {
 pub fn queries_on(told: Told, story: [Told]) -> List<(Int, Text)> {
   match told.fate {
     :delivered => questions_on(told, story).map(title => (told.arrived, title))
-    :missing_end(parts) => on_early_parts(told, parts)
-    :late_end(parts, delay) =>
-      on_early_parts(told, parts) + [(told.arrived + delay, "Where is part 1 of {parts}?")]
+    :missing_end(parts) => [(told.arrived, "Where is part {parts} of {parts}?")]
+    :late_end(parts, delay) => [
+      (told.arrived, "Where is part {parts} of {parts}?"),
+      (told.arrived + delay, "Where is part 1 of {parts}?"),
+    ]
   }
-}
-
-// Parts aren't joined until they make a whole, so each is asked about.
-fn on_early_parts(told: Told, parts: Int) -> List<(Int, Text)> {
-  [2, 1][..parts - 1].map(wanted => (told.arrived, "Where is part {wanted} of {parts}?"))
 }
 
 fn questions_on(told: Told, story: [Told]) -> List<Text> {

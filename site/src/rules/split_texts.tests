@@ -1,6 +1,6 @@
 // Follows split texts from the paste box to the load, with the clerk's answers on the way.
 import random
-import ./clock { minutes_a_day, stamp_text }
+import ./clock { clock_text, minutes_a_day, stamp_text }
 import ./desk { Desk }
 import ./helpers { answered, asked, offered, open_queries, plain_desk, poles_down, tonight }
 import ./inbox { read_paste }
@@ -106,4 +106,20 @@ test "two parts of three share one query, for the part that hasn't come" {
   expect (poles_down(desk), asked(desk)) == ([], ["Where is part 3 of 3?"])
   desk.receive(read_paste("Jan 7 08:02 Ben: 3/3 bato 9 tumba", tonight).texts)
   expect (poles_down(desk), asked(desk)) == ([3, 4, 5, 9], [])
+}
+
+// Some of one text's parts arrive within the hour, in any order, and perhaps more than once.
+test "an unfinished text has one query, for its first part that hasn't come" (seed: u32) {
+  var rng = random.new(seed), desk = plain_desk("")
+  total = rng.between(3, 6)
+  numbers = List.filled_by(total, at => at + 1)
+  came = rng.sample(numbers, rng.between(2, total - 1))
+  rows = (came + rng.sample(came, rng.below(3))).map(
+    number => "{clock_text(480 + rng.between(0, 60))} Ben: {number}/{total} p{number}"
+  )
+  for paste in rows.chunks(rng.between(1, 7)) {
+    desk.receive(read_paste(paste.join("\n"), tonight).texts)
+  }
+
+  expect asked(desk) == ["Where is part {numbers.filter(it => not came.has(it))[0]} of {total}?"]
 }
