@@ -3,7 +3,7 @@
 import json { Json }
 import ./clock { minutes_a_day }
 import ./inbox { Sms }
-import ./rejoin { Link }
+import ./rejoin { Link, ids_in_key }
 import ./timing { Dating }
 import ./tokens { Taught }
 
@@ -118,6 +118,11 @@ pub fn Desk.decide(edit self, message_key: Str, decision: Decision) {
       @links.retain(link => not piece_ids.has(link.one))
     }
   }
+}
+
+// The pieces' ids for each text that the clerk has corrected or set aside.
+pub fn Desk.answered(self) -> List<List<Int>> {
+  @notes.filter((_, note) => note.wording is not none or note.is_set_aside).keys().map(ids_in_key)
 }
 
 fn Desk.note_on(edit self, message_key: Str) -> edit Note {

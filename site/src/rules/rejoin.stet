@@ -52,6 +52,8 @@ pub fn Message.sender(self) -> Text { @pieces[0].sms.sender }
 // This changes when a missing piece turns up, so that answers about the fragment lapse.
 pub fn Message.key(self) -> Text { @pieces.map(piece => "{piece.id}").join("+") }
 
+pub fn ids_in_key(key: Str) -> List<Int> { key.split('+').list().filter_map(id => id.to_int()) }
+
 // All of it had been written by the time that any of it arrived.
 pub fn Message.arrived(self) -> Int {
   claim every piece in @pieces + @repeats { result <= piece.sms.arrived }
@@ -142,7 +144,8 @@ spec fn may_be_one_text(pieces: [Piece], links: [Link]) -> Bool {
   }
 }
 
-pub fn rejoin(inbox: [Sms], links: [Link]) -> List<Message> {
+// `answered` has the pieces' ids for each text that the clerk has corrected or set aside.
+pub fn rejoin(inbox: [Sms], links: [Link], answered: [List<Int>] = []) -> List<Message> {
   claim every message in result { may_be_one_text(message.with_repeats(), links) }
 
   // Each pasted piece is in exactly one message, once, and the messages have nothing else.
@@ -161,7 +164,7 @@ pub fn rejoin(inbox: [Sms], links: [Link]) -> List<Message> {
       times_among(messages, piece) == unsplit.count_of(piece) + times_in(all_series[..at], piece)
     }
 
-    messages.append(messages_of(join_series(series, links)))
+    messages.append(messages_of(join_series(series, links, answered)))
   }
 
   prove every piece: Piece { times_among(messages, piece) == pieces.count_of(piece) }
@@ -197,7 +200,7 @@ proof fn count_is_sum(pieces: [Piece], piece: Piece) {
   claim pieces.count_of(piece) == pieces.sum(it => Int(it == piece))
 }
 
-fn join_series(series: [Piece], links: [Link]) -> List<List<Piece>> {
+fn join_series(series: [Piece], links: [Link], answered: [List<Int>]) -> List<List<Piece>> {
   proved require is_one_series(series)
   claim every piece: Piece { times_in(result, piece) == series.count_of(piece) }
   claim every group in result { is_joinable(group) and is_one_series(group) }
@@ -211,7 +214,7 @@ fn join_series(series: [Piece], links: [Link]) -> List<List<Piece>> {
     filter_sum(groups, group => is_whole(group), group => group.count_of(piece))
   }
 
-  joined = whole + match_up(partial, whole)
+  joined = whole + match_up(partial, whole, answered)
   prove every piece: Piece { times_in(joined, piece) == series.count_of(piece) }
   prove every group in joined {
     every piece in group { times_in(joined, piece) > 0 }
@@ -262,7 +265,11 @@ fn linked(pieces: [Piece], links: [Link]) -> List<List<Piece>> {
 
 // Pieces are joined only where there's just one way to join them, and they came within the hour.
 // The rest wait for the clerk. `linked_whole` are the messages that the clerk has put together.
-fn match_up(groups: [List<Piece>], linked_whole: [List<Piece>]) -> List<List<Piece>> {
+fn match_up(
+  groups: [List<Piece>],
+  linked_whole: [List<Piece>],
+  answered: [List<Int>],
+) -> List<List<Piece>> {
   proved require every group in groups { is_joinable(group) }
   claim every piece: Piece { times_in(result, piece) == times_in(groups, piece) }
   claim every group in result { is_joinable(group) }
@@ -281,11 +288,11 @@ fn match_up(groups: [List<Piece>], linked_whole: [List<Piece>]) -> List<List<Pie
       continue
     }
 
-    var fresh = burst
+    var fresh = copy burst
     echoes = take_out(edit fresh, it => is_echo(it, done) or is_echo(it, linked_whole))
     done.append(echoes)
     done.append(take_out(edit waiting, it => minutes_apart(it, burst[0]) > minutes_a_day))
-    waiting.append(fresh)
+    gather(edit waiting, fresh, answered)
     if as_whole(waiting) is some(whole) {
       if is_prompt(whole) { done.push(whole) } else { done.append(waiting) }
       waiting.clear()
@@ -293,6 +300,30 @@ fn match_up(groups: [List<Piece>], linked_whole: [List<Piece>]) -> List<List<Pie
   }
 
   done + waiting
+}
+
+// Adds a burst to the groups that are waiting. Parts that belong together but lack another become
+// one group, unless that would make the clerk's answer about one of them lapse.
+fn gather(edit waiting: List<List<Piece>>, burst: [List<Piece>], answered: [List<Int>]) {
+  if burst.is_empty() { return }
+  fresh = burst.flatten()
+  groups = take_out(edit waiting, it => agree(it, fresh) and is_prompt(it + fresh)) + burst
+  pieces = groups.flatten()
+  is_answered =
+    groups.any(group => answered.any(ids => ids.all(id => group.any(piece => piece.id == id))))
+  if is_unfinished_text(pieces) and not is_answered {
+    waiting.push(pieces)
+  } else {
+    waiting.append(groups)
+  }
+}
+
+// Copies of a lone part don't count, since they may be the same ending to different texts.
+fn is_unfinished_text(pieces: [Piece]) -> Bool {
+  pieces.any(piece => piece.number != pieces[0].number)
+    and agree(pieces, pieces)
+    and is_prompt(pieces)
+    and first_gap(pieces) is not none
 }
 
 // All of these groups' pieces, if together they make one whole message.

@@ -72,7 +72,7 @@ test "pieces are joined unasked for an hour from the first, and later only by th
   expect joined(late) == ["a", "b"] and joined(late, [Link { one: 1, other: 0 }]) == ["a|b"]
 
   // Neither a chain of short waits, nor a repeat, nor a link of the clerk's stretches the hour.
-  expect joined([sms(0, "1/3 a"), sms(40, "2/3 b"), sms(80, "3/3 c")]).has("c")
+  expect joined([sms(0, "1/3 a"), sms(40, "2/3 b"), sms(80, "3/3 c")]) == ["a|b", "c"]
   expect joined([sms(0, "1/2 a"), sms(50, "1/2 a"), sms(70, "2/2 b")]).has("b")
   expect joined([sms(0, "1/3 a"), sms(90, "2/3 b"), sms(1, "3/3 c")], [Link { one: 0, other: 1 }])
     == ["a|b", "c"]
@@ -81,6 +81,14 @@ test "pieces are joined unasked for an hour from the first, and later only by th
 test "a late pair doesn't hold up the crew's next text" {
   expect joined([sms(0, "1/2 a"), sms(180, "2/2 b"), sms(300, "1/2 x"), sms(330, "2/2 y")])
     == ["a", "b", "x|y"]
+}
+
+test "parts of an unfinished text are put together only if they fit one way, within the hour" {
+  expect joined([sms(0, "1/3 a"), sms(61, "2/3 b")]) == ["a", "b"]
+  expect joined([sms(0, "1/3 a"), sms(20, "1/3 x"), sms(40, "2/3 b")]) == ["a", "x", "b"]
+  expect joined([sms(0, "1/3 a"), sms(1, "2/3 b"), sms(20, "1/3 x"), sms(40, "2/3 y")])
+    == ["a|b", "x|y"]
+  expect joined([sms(0, "1/3 a"), sms(90, "2/3 b"), sms(91, "3/3 c")]) == ["a", "b|c"]
 }
 
 test "a piece that's delivered twice is used once" {

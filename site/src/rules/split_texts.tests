@@ -123,3 +123,30 @@ test "an unfinished text has one query, for its first part that hasn't come" (se
 
   expect asked(desk) == ["Where is part {numbers.filter(it => not came.has(it))[0]} of {total}?"]
 }
+
+test "parts that share a query are used together, or joined to a late ending in one click" {
+  var desk = plain_desk("08:00 Ben: 1/3 bato 3-5\n08:01 Ben: 2/3 tumba.")
+  used = answered(desk, "Use what has arrived")
+  expect (poles_down(used), asked(used)) == ([3, 4, 5], [])
+  desk.receive(read_paste("11:00 Ben: 3/3 bato 9 tumba", tonight).texts)
+  for label in ["Jan 8 11:00", "Jan 8 08:00 and Jan 8 08:01"] {
+    whole = answered(desk, "Join with {label}: “bato 3-5 tumba. bato 9 tumba”")
+    expect (poles_down(whole), asked(whole)) == ([3, 4, 5, 9], [])
+  }
+}
+
+test "the answer about an unfinished text stands when the crew's next text starts to come" {
+  var desk = plain_desk("08:00 Ben: 1/3 bato 3-5")
+  desk.receive(read_paste("08:01 Ben: 2/3 tumba", tonight).texts)
+  desk = answered(desk, "Use what has arrived")
+  desk.receive(read_paste("08:02 Ben: 1/3 bato 9", tonight).texts)
+  expect (poles_down(desk), asked(desk)) == ([3, 4, 5], ["Where is part 2 of 3?"])
+}
+
+// An earlier version of the page asked about each part.
+test "answers about each part of an unfinished text still stand" {
+  var desk = plain_desk("08:00 Ben: 1/3 bato 3 tumba\n08:01 Ben: 2/3 bato 4 tumba")
+  desk.decide("0", :reword("bato 3 tumba"))
+  desk.decide("1", :set_aside)
+  expect (poles_down(desk), asked(desk)) == ([3], [])
+}
