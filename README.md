@@ -80,7 +80,7 @@ storms.tests makes up storms on three lines, and writes them out as late, split,
 - **If more may be about the landmark or the address,** the sentence is queried, and none of it counts meanwhile. That may be another number, as in "malapit sa 5 at 6", or a state, as in "4 tumba malapit sa 5 na naitayo".
 - **"5 na lang" or "5 pa"** may be the pole that's still to do. Unless its own state comes next, as in "5 na lang ang tumba", the sentence is queried, and none of it counts meanwhile.
 - **A strange word** is queried. Its sentence counts meanwhile only if it names its line and reports no repair.
-- **Split texts** need marks such as 1/2 or 1 of 2, at either end or in brackets. One sender's parts are joined as soon as those that have arrived within a day fit together in only one way, provided that they all came within an hour of the first. Otherwise they're held, and the clerk is asked. So too if a part says just what an earlier text's did, unless it came with the rest of its own text. A date such as 1/7, or two poles, can look like a mark, so that query also offers to keep it. Two different parts with the same number are never joined, even by the clerk. A split text arrived when the first copy of any of its parts did.
+- **Split texts** need marks such as 1/2 or 1 of 2, at either end or in brackets. One sender's parts are joined as soon as those that have arrived within an hour of each other fit together in only one way. Otherwise they're held, and the clerk is asked. So too if a part says just what an earlier text's did, unless it came with the rest of its own text. A date such as 1/7, or two poles, can look like a mark, so that query also offers to keep it. Two different parts with the same number are never joined, even by the clerk. A split text arrived when the first copy of any of its parts did.
 - **Parts that belong together but lack another** share one query, if they came within the hour. A part that the clerk has already used, corrected or set aside keeps that answer until the text is whole.
 - **A held part's query** shows how each possible join would read, with “…” for a part that's still missing. If a text can be finished in over 12 ways, the clerk goes a part at a time.
 - **A text that's pasted again** is skipped if its sender, its words and its time of day are all the same.

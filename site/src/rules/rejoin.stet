@@ -263,7 +263,7 @@ fn linked(pieces: [Piece], links: [Link]) -> List<List<Piece>> {
   groups
 }
 
-// Pieces are joined only where there's just one way to join them, and they came within the hour.
+// Pieces are joined only where those that came within the hour can be joined in just one way.
 // The rest wait for the clerk. `linked_whole` are the messages that the clerk has put together.
 fn match_up(
   groups: [List<Piece>],
@@ -284,17 +284,20 @@ fn match_up(
     }
 
     if as_whole(burst) is some(whole) {
-      if is_prompt(whole) { done.push(whole) } else { done.append(burst) }
+      done.push(whole)
       continue
     }
 
+    done.append(take_out(edit waiting, it => not is_prompt(it + burst[0])))
+    done.append(take_out(edit waiting, it => is_echo(it, done)))
     var fresh = copy burst
-    echoes = take_out(edit fresh, it => is_echo(it, done) or is_echo(it, linked_whole))
-    done.append(echoes)
-    done.append(take_out(edit waiting, it => minutes_apart(it, burst[0]) > minutes_a_day))
+    done.append(take_out(edit fresh, it => is_echo(it, done) or is_echo(it, linked_whole)))
+    if fresh.is_empty() { continue }
     gather(edit waiting, fresh, answered)
-    if as_whole(waiting) is some(whole) {
-      if is_prompt(whole) { done.push(whole) } else { done.append(waiting) }
+
+    // If the last to come has an answer of its own, the clerk has seen all of these apart.
+    if not is_answered(fresh, answered) and as_whole(waiting) is some(whole) {
+      done.push(whole)
       waiting.clear()
     }
   }
@@ -305,17 +308,18 @@ fn match_up(
 // Adds a burst to the groups that are waiting. Parts that belong together but lack another become
 // one group, unless that would make the clerk's answer about one of them lapse.
 fn gather(edit waiting: List<List<Piece>>, burst: [List<Piece>], answered: [List<Int>]) {
-  if burst.is_empty() { return }
   fresh = burst.flatten()
   groups = take_out(edit waiting, it => agree(it, fresh) and is_prompt(it + fresh)) + burst
   pieces = groups.flatten()
-  is_answered =
-    groups.any(group => answered.any(ids => ids.all(id => group.any(piece => piece.id == id))))
-  if is_unfinished_text(pieces) and not is_answered {
+  if is_unfinished_text(pieces) and not is_answered(groups, answered) {
     waiting.push(pieces)
   } else {
     waiting.append(groups)
   }
+}
+
+fn is_answered(groups: [List<Piece>], answered: [List<Int>]) -> Bool {
+  groups.any(group => answered.any(ids => ids.all(id => group.any(piece => piece.id == id))))
 }
 
 // Copies of a lone part don't count, since they may be the same ending to different texts.
@@ -326,14 +330,14 @@ fn is_unfinished_text(pieces: [Piece]) -> Bool {
     and first_gap(pieces) is not none
 }
 
-// All of these groups' pieces, if together they make one whole message.
+// All of these groups' pieces, if together they make one whole message within the hour.
 fn as_whole(groups: [List<Piece>]) -> List<Piece>? {
   claim if result is some(whole) {
     is_joinable(whole) and every piece: Piece { whole.count_of(piece) == times_in(groups, piece) }
   }
 
   pieces = groups.flatten()
-  if not pieces.is_empty() and is_whole(pieces) { pieces } else { none }
+  if not pieces.is_empty() and is_whole(pieces) and is_prompt(pieces) { pieces } else { none }
 }
 
 // Whether it's a lone piece that says just what one in `earlier` did. That may only have been

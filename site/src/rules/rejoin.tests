@@ -73,14 +73,19 @@ test "pieces are joined unasked for an hour from the first, and later only by th
 
   // Neither a chain of short waits, nor a repeat, nor a link of the clerk's stretches the hour.
   expect joined([sms(0, "1/3 a"), sms(40, "2/3 b"), sms(80, "3/3 c")]) == ["a|b", "c"]
-  expect joined([sms(0, "1/2 a"), sms(50, "1/2 a"), sms(70, "2/2 b")]).has("b")
+  expect joined([sms(0, "1/2 a"), sms(50, "1/2 a"), sms(70, "2/2 b")]) == ["a", "a", "b"]
+  expect joined([sms(0, "1/2 a"), sms(240, "1/2 a"), sms(270, "2/2 b")]) == ["a", "a", "b"]
   expect joined([sms(0, "1/3 a"), sms(90, "2/3 b"), sms(1, "3/3 c")], [Link { one: 0, other: 1 }])
     == ["a|b", "c"]
 }
 
-test "a late pair doesn't hold up the crew's next text" {
-  expect joined([sms(0, "1/2 a"), sms(180, "2/2 b"), sms(300, "1/2 x"), sms(330, "2/2 y")])
-    == ["a", "b", "x|y"]
+test "late parts don't hold up the crew's next text, whichever of them the clerk joins" {
+  inbox = [
+    sms(0, "1/2 a"), sms(180, "2/2 b"), sms(300, "1/2 x"), sms(330, "2/2 y"), sms(400, "2/2 c"),
+  ]
+  expect joined(inbox) == ["a", "b", "x|y", "c"]
+  expect joined(inbox, [Link { one: 0, other: 1 }]) == ["a|b", "x|y", "c"]
+  expect joined(inbox, [Link { one: 0, other: 4 }]) == ["a|c", "b", "x|y"]
 }
 
 test "parts of an unfinished text are put together only if they fit one way, within the hour" {

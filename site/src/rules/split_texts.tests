@@ -150,3 +150,10 @@ test "answers about each part of an unfinished text still stand" {
   desk.decide("1", :set_aside)
   expect (poles_down(desk), asked(desk)) == ([3], [])
 }
+
+// An earlier version of the page held all three, since it looked back a whole day.
+test "a part that was set aside isn't now joined to the one before it" {
+  var desk = plain_desk("08:00 Ben: 1/2 bato 3\n12:00 Ben: 1/2 bato 4\n12:20 Ben: 2/2 tumba")
+  desk.decide("2", :set_aside)
+  expect (poles_down(desk), asked(desk).size) == ([], 2)
+}
