@@ -31,7 +31,7 @@ It opens on a made-up storm. Press **Replay**, or try the texts under the paste 
 
        Nov 12 14:05 Ben: 0930H bato 11-14 tumba, putol kawad 10-15
 
-3. Answer the **Queries**. You can also correct a text, or teach the page a word. Any change can be undone.
+3. Answer the **Queries**. You can also correct a text, take a joined one apart in the same dialog, or teach the page a word. Any change can be undone.
 4. In **Work orders**, download a CSV, print, or copy a line's work to text to its crew.
 
 **Texts** shows how each word was read, and choosing a pole shows its history.
@@ -83,12 +83,13 @@ storms.tests makes up storms on three lines, and writes them out as late, split,
 - **Split texts** need marks such as 1/2 or 1 of 2, at either end or in brackets. One sender's parts are joined as soon as those that have arrived within an hour of each other fit together in only one way. Otherwise they're held, and the clerk is asked. So too if a part says just what an earlier text's did, unless it came with the rest of its own text. A date such as 1/7, or two poles, can look like a mark, so that query also offers to keep it. Two different parts with the same number are never joined, even by the clerk. A split text arrived when the first copy of any of its parts did.
 - **Parts that belong together but lack another** share one query, if they came within the hour. A part that the clerk has already used, corrected or set aside keeps that answer until the text is whole.
 - **A held part's query** shows how each possible join would read, with “…” for a part that's still missing. If a text can be finished in over 12 ways, the clerk goes a part at a time.
+- **A text that's taken apart** loses the clerk's answers about it and its parts. Those parts are then held and queried, and only the clerk joins them to anything.
 - **A text that's pasted again** is skipped if its sender, its words and its time of day are all the same.
 - **A saved desk** keeps its texts and answers, and is read by today's rules.
 
 ## Limits
 
-- **Parts within the hour can still be joined wrongly,** if one text's ending and the next one's start are both held up.
+- **Parts within the hour can still be joined wrongly,** if one text's ending and the next one's start are both held up. Take such a text apart.
 - **Only what's reported is loaded.** A fallen pole doesn't also order a crossarm or wire. There's one crossarm to a pole, and no allowance for sag.
 - **A branch is listed as its own line.** Each line is one row of poles, with one length of span.
 - **A line's name shouldn't be another's and a number.** With both Bato and Bato 2, "bato 2-5" is pole 5 on Bato 2.

@@ -39,3 +39,22 @@ test "an ending that's a minute over the hour is joined in one click" {
   join_first(tab, "Join with Jan 7 09:01: “0755H bato 3-5 tumba”")
   expect totals(tab)[0] == "3" and questions(tab).is_empty()
 }
+
+test "a text that's taken apart stays apart, until that's undone or the clerk joins it" {
+  tab = plain_tab()
+  add(tab, "Jan 7 08:00 Ben: 1/2 0755H bato 3-5\nJan 7 09:00 Ben: 2/2 tumba")
+  expect totals(tab)[0] == "3" and questions(tab).is_empty()
+  held: List<Text> = ["Where is part 2 of 2?", "Where is part 1 of 2?"]
+  tab.click("Texts")
+  tab.click("Correct Ben's text of 07:55")
+  tab.click("Take apart")
+  expect totals(tab)[0] == "0" and questions(tab) == held
+  tab.click("Undo")
+  expect totals(tab)[0] == "3" and questions(tab).is_empty()
+  tab.click("Redo")
+  tab.reload()
+  add(tab, "Jan 7 09:00 Ben: 2/2 tumba\nJan 7 09:10 Ana: bato 9 ok")
+  expect totals(tab)[0] == "0" and questions(tab) == held
+  join_first(tab, "Join with Jan 7 09:00: “0755H bato 3-5 tumba”")
+  expect totals(tab)[0] == "3" and questions(tab).is_empty()
+}

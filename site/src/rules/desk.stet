@@ -3,7 +3,7 @@
 import json { Json }
 import ./clock { minutes_a_day }
 import ./inbox { Sms }
-import ./rejoin { Link, ids_in_key }
+import ./rejoin { Choices, Link, ids_in_key }
 import ./timing { Dating }
 import ./tokens { Taught }
 
@@ -11,6 +11,8 @@ pub data Desk {
   pole_list: Text = "",
   inbox: List<Sms> = [],
   links: List<Link> = [],
+  // The positions of the pieces whose text the clerk has taken apart.
+  apart: List<Int> = [],
   // These are by each message's key.
   notes: Map<Text, Note> = Map(),
   taught: List<Taught> = [],
@@ -120,9 +122,23 @@ pub fn Desk.decide(edit self, message_key: Str, decision: Decision) {
   }
 }
 
-// The pieces' ids for each text that the clerk has corrected or set aside.
-pub fn Desk.answered(self) -> List<List<Int>> {
-  @notes.filter((_, note) => note.wording is not none or note.is_set_aside).keys().map(ids_in_key)
+// Earlier answers about these pieces go too, or one might count again, or not be asked about.
+pub fn Desk.take_apart(edit self, piece_ids: [Int]) {
+  claim identical(self, Desk { ..old self, links: @links, apart: @apart, notes: @notes })
+  claim every id in piece_ids {
+    @apart.has(id) and every link in @links { link.one != id and link.other != id }
+  }
+
+  @apart.extend(piece_ids)
+  @links.retain(link => not piece_ids.has(link.one) and not piece_ids.has(link.other))
+  @notes.retain((key, _) => not ids_in_key(key).any(id => piece_ids.has(id)))
+}
+
+pub fn Desk.choices(self) -> Choices {
+  claim result.links == @links and result.apart == @apart
+
+  answered = @notes.filter((_, note) => note.wording is not none or note.is_set_aside)
+  Choices { links: @links, apart: @apart, answered: answered.keys().map(ids_in_key) }
 }
 
 fn Desk.note_on(edit self, message_key: Str) -> edit Note {

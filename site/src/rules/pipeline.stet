@@ -45,7 +45,7 @@ pub fn run(desk: Desk) -> Storm {
 
   lines = copy read_pole_list(desk.pole_list).lines
   vocabulary = Vocabulary(lines, desk.taught)
-  messages = rejoin(desk.inbox, desk.links, desk.answered())
+  messages = rejoin(desk.inbox, desk.choices())
   readings = messages.map(
     message => read_message(message, desk.notes.get(message.key()) else Note {}, lines, vocabulary)
   )

@@ -18,6 +18,10 @@ pub data Piece { key id: Int, sms: Sms, number: Int, total: Int, words: Text }
 pub data Link { one: Int, other: Int }
 pub Link is Json
 
+// What the clerk has said about the pieces, by their ids. `apart` are from texts that were taken
+// apart, and `answered` has a list for each text that was corrected or set aside.
+pub data Choices { links: List<Link> = [], apart: List<Int> = [], answered: List<List<Int>> = [] }
+
 // The pieces of one message that have arrived, in order, and any that were delivered again.
 pub type Message { pub readonly pieces: List<Piece>, repeats: List<Piece> }
   claim not @pieces.is_empty()
@@ -137,16 +141,16 @@ spec fn is_linked(pieces: [Piece], links: [Link]) -> Bool {
   }
 }
 
-// Pieces that arrived over an hour apart are one text only if the clerk joined them.
-spec fn may_be_one_text(pieces: [Piece], links: [Link]) -> Bool {
-  is_linked(pieces, links) or every a in pieces {
-    every b in pieces { a.sms.arrived - b.sms.arrived <= 60 }
+// Pieces that arrived over an hour apart, or that the clerk took apart, are one text only if the
+// clerk joined them.
+spec fn may_be_one_text(pieces: [Piece], choices: Choices) -> Bool {
+  is_linked(pieces, choices.links) or every a in pieces {
+    not choices.apart.has(a.id) and every b in pieces { a.sms.arrived - b.sms.arrived <= 60 }
   }
 }
 
-// `answered` has the pieces' ids for each text that the clerk has corrected or set aside.
-pub fn rejoin(inbox: [Sms], links: [Link], answered: [List<Int>] = []) -> List<Message> {
-  claim every message in result { may_be_one_text(message.with_repeats(), links) }
+pub fn rejoin(inbox: [Sms], choices: Choices) -> List<Message> {
+  claim every message in result { may_be_one_text(message.with_repeats(), choices) }
 
   // Each pasted piece is in exactly one message, once, and the messages have nothing else.
   claim every piece: Piece { times_among(result, piece) == Int(is_pasted(piece, inbox)) }
@@ -164,7 +168,7 @@ pub fn rejoin(inbox: [Sms], links: [Link], answered: [List<Int>] = []) -> List<M
       times_among(messages, piece) == unsplit.count_of(piece) + times_in(all_series[..at], piece)
     }
 
-    messages.append(messages_of(join_series(series, links, answered)))
+    messages.append(messages_of(join_series(series, choices)))
   }
 
   prove every piece: Piece { times_among(messages, piece) == pieces.count_of(piece) }
@@ -200,21 +204,21 @@ proof fn count_is_sum(pieces: [Piece], piece: Piece) {
   claim pieces.count_of(piece) == pieces.sum(it => Int(it == piece))
 }
 
-fn join_series(series: [Piece], links: [Link], answered: [List<Int>]) -> List<List<Piece>> {
+fn join_series(series: [Piece], choices: Choices) -> List<List<Piece>> {
   proved require is_one_series(series)
   claim every piece: Piece { times_in(result, piece) == series.count_of(piece) }
   claim every group in result { is_joinable(group) and is_one_series(group) }
 
-  groups = linked(series, links)
-  whole = groups.filter(group => is_whole(group))
-  partial = groups.filter(group => not is_whole(group))
+  groups = linked(series, choices.links)
+  placed = groups.filter(group => is_placed(group, choices.apart))
+  loose = groups.filter(group => not is_placed(group, choices.apart))
   prove every piece: Piece {
-    times_in(whole, piece) + times_in(partial, piece) == times_in(groups, piece)
+    times_in(placed, piece) + times_in(loose, piece) == times_in(groups, piece)
   } by {
-    filter_sum(groups, group => is_whole(group), group => group.count_of(piece))
+    filter_sum(groups, group => is_placed(group, choices.apart), group => group.count_of(piece))
   }
 
-  joined = whole + match_up(partial, whole, answered)
+  joined = placed + match_up(loose, placed, choices.answered)
   prove every piece: Piece { times_in(joined, piece) == series.count_of(piece) }
   prove every group in joined {
     every piece in group { times_in(joined, piece) > 0 }
@@ -225,6 +229,12 @@ fn join_series(series: [Piece], links: [Link], answered: [List<Int>]) -> List<Li
   }
 
   joined
+}
+
+// Whether the clerk has made this group whole, joined it across the hour, or taken one of its
+// pieces out of a text.
+fn is_placed(group: [Piece], apart: [Int]) -> Bool {
+  is_whole(group) or not is_prompt(group) or group.any(piece => apart.has(piece.id))
 }
 
 fn series_of(piece: Piece) -> (Text, Int) {
@@ -264,10 +274,10 @@ fn linked(pieces: [Piece], links: [Link]) -> List<List<Piece>> {
 }
 
 // Pieces are joined only where those that came within the hour can be joined in just one way.
-// The rest wait for the clerk. `linked_whole` are the messages that the clerk has put together.
+// The rest wait for the clerk. `placed` are the groups that only the clerk can change.
 fn match_up(
   groups: [List<Piece>],
-  linked_whole: [List<Piece>],
+  placed: [List<Piece>],
   answered: [List<Int>],
 ) -> List<List<Piece>> {
   proved require every group in groups { is_joinable(group) }
@@ -291,7 +301,7 @@ fn match_up(
     done.append(take_out(edit waiting, it => not is_prompt(it + burst[0])))
     done.append(take_out(edit waiting, it => is_echo(it, done)))
     var fresh = copy burst
-    done.append(take_out(edit fresh, it => is_echo(it, done) or is_echo(it, linked_whole)))
+    done.append(take_out(edit fresh, it => is_echo(it, done) or is_echo(it, placed)))
     if fresh.is_empty() { continue }
     gather(edit waiting, fresh, answered)
 

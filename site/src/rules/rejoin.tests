@@ -3,7 +3,7 @@ fn sms(arrived: Int, text: Str, sender: Str = "Ben", paste: Int = 0) -> Sms {
 }
 
 fn joined(inbox: [Sms], links: [Link] = []) -> List<Text> {
-  rejoin(inbox, links).map(message => words_of(message.pieces))
+  rejoin(inbox, Choices { links }).map(message => words_of(message.pieces))
 }
 
 fn words_of(pieces: [Piece]) -> Text { pieces.map(piece => piece.words).join("|") }
@@ -113,7 +113,7 @@ test "a stray piece doesn't take the ending of a later message" {
 
 test "pieces that could go two ways wait for the clerk, and one answer settles both" {
   inbox = [sms(0, "1/2 a"), sms(0, "1/2 x"), sms(1, "2/2 y"), sms(1, "2/2 b")]
-  messages = rejoin(inbox, [])
+  messages = rejoin(inbox, Choices {})
   expect messages.map(message => message.first_missing()) == [some(2), some(2), some(1), some(1)]
   expect messages[0].joins(messages).map(words_of) == ["a|y", "a|b"]
   expect joined(inbox, [Link { one: 0, other: 3 }]) == ["a|b", "x|y"]
@@ -136,13 +136,13 @@ test "a link never puts two different second parts in one message, which would l
   inbox = [sms(0, "1/3 a"), sms(0, "2/3 x"), sms(0, "2/3 y")]
   first = Link { one: 0, other: 1 }
   expect joined(inbox, [first, Link { one: 2, other: 0 }]) == ["a|x", "y"]
-  messages = rejoin(inbox, [first])
+  messages = rejoin(inbox, Choices { links: [first] })
   expect messages[1].joins(messages).is_empty()
 }
 
 test "long texts that fit in very many ways are joined a part at a time" {
   inbox = List.filled_by(45, at => sms(100 * at, "{at / 5 + 1}/9 {at}"))
-  messages = rejoin(inbox, [])
+  messages = rejoin(inbox, Choices {})
   expect messages[0].joins(messages).map(words_of) == ["0|5", "0|6", "0|7", "0|8", "0|9"]
 }
 

@@ -4,6 +4,7 @@ import ./clock { clock_text, minutes_a_day, stamp_text }
 import ./desk { Desk }
 import ./helpers { answered, asked, offered, open_queries, plain_desk, poles_down, tonight }
 import ./inbox { read_paste }
+import ./pipeline { run }
 
 test "halves that arrive hours apart load nothing, and are queried" {
   desk = plain_desk("""
@@ -156,4 +157,44 @@ test "a part that was set aside isn't now joined to the one before it" {
   var desk = plain_desk("08:00 Ben: 1/2 bato 3\n12:00 Ben: 1/2 bato 4\n12:20 Ben: 2/2 tumba")
   desk.decide("2", :set_aside)
   expect (poles_down(desk), asked(desk).size) == ([], 2)
+}
+
+fn taken_apart(take desk: Desk, key: Str) -> Desk {
+  reading = copy run(desk).readings.first_where(it => it.message.key() == key) else panic("no text")
+  desk.take_apart(reading.message.with_repeats().map(piece => piece.id))
+  desk
+}
+
+test "a text that's taken apart is held and queried, whatever was said of its parts before" {
+  var desk = plain_desk("08:00 Ben: 1/2 bato 3 tumba")
+  desk.decide("0", each(:reword("bato 3 tumba"), :set_aside, :settle("Where is part 2 of 2?")))
+  desk.receive(read_paste("08:30 Ben: 2/2 at 4 tumba", tonight).texts)
+  desk.decide("0+1", each(:reword("bato 9 tumba"), :set_aside))
+  desk = taken_apart(desk, "0+1")
+  expect (poles_down(desk), asked(desk)) == ([], ["Where is part 2 of 2?", "Where is part 1 of 2?"])
+  again = answered(desk, "Join with Jan 8 08:30: “bato 3 tumba at 4 tumba”")
+  expect (poles_down(again), asked(again)) == ([3, 4], [])
+  expect asked(taken_apart(again, "0+1")) == asked(desk)
+}
+
+test "a part that was taken out of a text waits for the clerk, and so does its repeat" {
+  var desk = plain_desk("08:00 Ben: 1/2 bato 3\n08:01 Ben: 1/2 bato 3\n08:02 Ben: 2/2 ok")
+  desk = taken_apart(desk, "0+2")
+  desk.receive(read_paste("08:10 Ben: 2/2 tumba", tonight).texts)
+  expect (poles_down(desk), asked(desk).size) == ([], 4)
+  expect poles_down(answered(desk, "Join with Jan 8 08:10: “bato 3 tumba”")) == [3]
+}
+
+test "taking one of a day's texts apart queries each of its parts, and breaks up no other" (
+  seed: u32,
+) {
+  desk = drawn_day(seed).desk
+  joined = run(desk).readings.map(it => it.message).filter(it => it.pieces.size > 1)
+  for message in joined {
+    after = taken_apart(desk, message.key())
+    queried = open_queries(after).map(query => query.reading.message.key())
+    expect message.pieces.all(piece => queried.has("{piece.id}"))
+    kept = run(after).readings.map(it => it.message)
+    expect joined.all(other => other == message or kept.has(other))
+  }
 }

@@ -34,6 +34,11 @@ view Form(reading: Reading) {
     @editing = none
   }
 
+  fn take_apart() {
+    state.change(desk => desk.take_apart(reading.message.with_repeats().map(piece => piece.id)))
+    @editing = none
+  }
+
   <form on.submit={finish(:reword(@wording))}>
     <h2>"Correct {reading.message.sender()}'s text"</h2>
     <label>
@@ -50,6 +55,9 @@ view Form(reading: Reading) {
         <button type="button" class="ghost" on.click={finish(:restore(@piece_ids))}>
           "Restore"
         </button>
+      }
+      if reading.message.pieces.size > 1 {
+        <button type="button" class="ghost" on.click={take_apart()}>"Take apart"</button>
       }
       if not reading.note.is_set_aside {
         <button type="button" class="ghost" on.click={finish(:set_aside)}>"Set aside"</button>
