@@ -19,6 +19,7 @@ pub fn desk_with(pasted: Str) -> Desk {
 
 pub const five_down = "Jan 8 11:35 Ben: 1130H bato 5 tumba"
 pub const five_up = "Jan 8 12:05 Ben: 1200H bato 5 naitayo na"
+pub const five_up_early = "Jan 7 07:05 Ana: 0700H bato 5 naitayo na"
 
 // A desk with one plain line.
 pub fn plain_desk(pasted: Str) -> Desk {

@@ -1,6 +1,7 @@
 import ./desk { Desk }
 import ./helpers {
-  answered, asked, desk_after, desk_with, five_down, five_up, ignoring, offered, poles_down,
+  answered, asked, desk_after, desk_with, five_down, five_up, five_up_early, ignoring, offered,
+  plain_desk, poles_down,
 }
 import ./pipeline { run }
 
@@ -22,6 +23,7 @@ test "newer damage reopens a repair, though its time comes last" {
 }
 
 const when_asked = "When was this written?"
+const news_asked = "Is this new damage, or old news?"
 
 // These are all before the text arrives, and fall on both sides of the earlier reports.
 type Hour = Int where 1 <= it <= 14
@@ -326,4 +328,26 @@ test "the time on the button is the one used, whatever the page is taught later"
   expect written(desk) == if label == "No time given" { "by Jan 8 15:00" } else { label }
   is_news = label.starts_with("Jan 8") and label > "Jan 8 12:00"
   expect poles_down(desk) == if is_news { [5] } else { [] }
+}
+
+test "8:00 may be last night, so it reopens this morning's repair only if the clerk says so" {
+  row = "Jan 7 08:10 Ben: 8:00 bato 5 tumba"
+  desk = plain_desk("{five_up_early}\n{row}")
+  expect (poles_down(desk), asked(desk)) == ([], [news_asked])
+  clear = row.replace("8:00", each("0800H", "08:00", "0800", "8 am", "8:00 am", "Jan 7 8:00"))
+  for it in [
+    answered(desk, "New damage"),
+    plain_desk(row),
+    plain_desk("{five_up_early}\n{clear}"),
+  ] {
+    expect (poles_down(it), asked(it)) == ([5], [])
+  }
+}
+
+test "12:30 may be just after midnight" {
+  desk = plain_desk("""
+    Jan 6 20:05 Ana: 2000H bato 5 naitayo na
+    Jan 7 00:40 Ben: 12:30 bato 5 tumba
+    """)
+  expect (written(desk), poles_down(desk), asked(desk)) == ("by Jan 7 00:30", [], [news_asked])
 }
