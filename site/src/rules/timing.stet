@@ -105,6 +105,16 @@ pub fn when_written(clues: Clues, arrived: Int, answer: Written?) -> (Int, Timin
     if answer is none and clues.give_only(minute, arrived) { result == (minute, Timing.exact) }
   }
 
+  // However late a text is, a time that could be am or pm is trusted only if it has a day, and
+  // the other half of that day was still to come.
+  claim if answer is none and result.1 == :exact {
+    every stamp in clues.stamps {
+      not stamp.may_be_pm
+        or stamp.day is some(day)
+          and day * minutes_a_day + 12 * 60 + stamp.of_day % (12 * 60) > arrived
+    }
+  }
+
   // A text that says nothing of when it was written isn't asked about.
   claim if answer is none and clues.stamps.is_empty() and clues.leave_no_doubt() {
     result == (arrived, Timing.latest)

@@ -1,7 +1,8 @@
+import ./clock { clock_text, stamp_text }
 import ./desk { Desk }
 import ./helpers {
   answered, asked, desk_after, desk_with, five_down, five_up, five_up_early, ignoring, offered,
-  plain_desk, poles_down,
+  plain_desk, poles_down, tonight,
 }
 import ./pipeline { run }
 
@@ -350,4 +351,43 @@ test "12:30 may be just after midnight" {
     Jan 7 00:40 Ben: 12:30 bato 5 tumba
     """)
   expect (written(desk), poles_down(desk), asked(desk)) == ("by Jan 7 00:30", [], [news_asked])
+}
+
+type MinuteOfDay = Int where 0 <= it < minutes_a_day
+
+const january_6 = tonight + 1 - 3 * minutes_a_day
+
+fn by_twelve_hour_clock(minute: Int) -> Text {
+  of_day = minute.floor_mod(minutes_a_day)
+  "{(of_day / 60 + 11) % 12 + 1}:{(of_day % 60).zero_pad(2)}"
+}
+
+// The crew leaves out the am or pm, and the pole is put up while the text is on its way.
+test "however late it comes, damage that's timed like 8:00 reopens no later repair unasked" (
+  fell: MinuteOfDay,
+  repaired_after: MinuteOfDay,
+  arrived_after: MinuteOfDay,
+  gap: Gap,
+) {
+  (sent, repaired) = (january_6 + fell, january_6 + fell + repaired_after)
+  day = each("", "{stamp_text(sent).trim_suffix(clock_text(sent))}")
+  text = report_with("{day}{by_twelve_hour_clock(sent)}", gap, is_repair: false)
+  desk = plain_desk("""
+    {stamp_text(repaired)} Ana: {clock_text(repaired)}H bato 5 naitayo na
+    {stamp_text(repaired + arrived_after)} Ben: {text}
+    """)
+  expect poles_down(desk).is_empty()
+}
+
+test "new damage that's timed like 8:00 is ordered or asked about, and its repair closes it" (
+  fell: MinuteOfDay,
+  delay: MinuteOfDay,
+) {
+  (sent, before) = (january_6 + fell, january_6 + fell - 1)
+  row = "{stamp_text(sent + delay)} Ben: {by_twelve_hour_clock(sent)} bato 5"
+  earlier = "{stamp_text(before)} Ana: {clock_text(before)}H bato 5"
+  expect poles_down(plain_desk("{row} tumba")) == [5]
+  expect not asked(plain_desk("{earlier} naitayo\n{row} tumba")).is_empty()
+  closing = plain_desk("{earlier} tumba\n{row} naitayo")
+  expect poles_down(closing).is_empty() or asked(closing) == [when_asked]
 }
