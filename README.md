@@ -11,13 +11,12 @@ It's written in Stet, whose pages are experimental. It has only been tried in Ch
 
 ## Open questions
 
-Each of these can give a wrong load, and the first four do so with no query.
+Each of these can give a wrong load with no query.
 
-1. **Should a time such as "8:00" be trusted?** Written at night and delivered at 08:10, it's taken for that morning, and reopens a repair from 07:00. "12:30" is always taken for midday, and an "0800H" that's over a day late for today. Asking before a time with no am, pm or leading 0 reopens a repair would be safer, and would cost a query only then.
-2. **Should an untimed "OK" close timed damage?** "Bato 5 ok", written at 08:00 and delivered at 13:00, closes a fall at 12:00. Asking would be safer, but would cost a query for most untimed repairs.
-3. **How far can the clocks be trusted?** If a crew's watch is over 15 minutes fast, or the clerk types an arrival of "2:30" for 14:30, new damage is dated yesterday and passes for old news. A paste from an earlier day, with the newest row first and only that one dated, puts the other rows a day late. Long delays could be queried instead.
-4. **Is the same text at the same minute of another day a repeat?** It's skipped, even if both rows have dates. That keeps an undated row from counting twice, but can lose a true second report.
-5. **Should saving a pole list clear the sample's texts?** Without **Start your own**, they stay and count on any line of the same name, and the page stops calling it a sample.
+1. **Should an untimed "OK" close timed damage?** "Bato 5 ok", written at 08:00 and delivered at 13:00, closes a fall at 12:00. Asking would be safer, but would cost a query for most untimed repairs.
+2. **How far can the clocks be trusted?** If a crew's watch is over 15 minutes fast, or the clerk types an arrival of "2:30" for 14:30, new damage is dated yesterday and passes for old news. A paste from an earlier day, with the newest row first and only that one dated, puts the other rows a day late. Long delays could be queried instead.
+3. **Is the same text at the same minute of another day a repeat?** It's skipped, even if both rows have dates. That keeps an undated row from counting twice, but can lose a true second report.
+4. **Should saving a pole list clear the sample's texts?** Without **Start your own**, they stay and count on any line of the same name, and the page stops calling it a sample.
 
 ## Using it
 
@@ -64,7 +63,8 @@ storms.tests makes up storms on three lines, and writes them out as late, split,
 - **A day in words** (kahapon, yesterday, Jan 7, 7 Jan) belongs to the time directly before or after it. A comma or a dash may come between them, but not a word or a full stop. This holds even if the page was once told to ignore the word.
 - **The clerk is asked when a text was written** if it has two different times, a day with no time beside it, a rough day (kagabi, last night, kamakalawa, Monday, Lunes), a date that was yet to come, or a time such as 1-2pm. So too if its time doesn't open it, and that sentence has a plan, a question or a strange word, since it may be when the crew will return. The query offers each possible time, and "No time given". For a day with no time, it offers the end of that day, as the latest that the text can be. Until it's answered, even if it's dismissed, the text may open a job that has no repair, but closes and reopens nothing. The answer stands until the words for the text's times and days are changed, or the text is restored, even if a strange word is explained meanwhile.
 - **"May 7", "Jun 7" and 1/7** may not be dates at all. Unless they open the text before its time, they're a date only if that's in the 30 days before it arrived. Even then the clerk is asked, unless "May 7" or "Jun 7" is followed by a line, a time or the end of the sentence. 1/7 is two poles if it follows a line's name or "poste", or isn't beside a time.
-- **A trusted time** is one that can reopen a repair. It's an exact time from the clerk, or else the one minute that all of the text's times give, if the clerk needn't be asked. It's never after the text arrived. A time such as 2:30, with no am, pm or leading 0, is trusted only if 14:30 that day was still over 15 minutes away when the text arrived.
+- **A trusted time** is one that can reopen a repair. It's an exact time from the clerk, or else the one minute that all of the text's times give, if the clerk needn't be asked. It's never after the text arrived.
+- **A time that could be am or pm,** such as 8:00 or 12:30, is taken as the latest that it can be. It can open a job or close one, but reopens a repair only if the clerk says so. It's trusted only if it has a day, and that day's pm was still over 15 minutes away when the text arrived. 0800H, 08:00, 1100 and 8 am have one reading.
 - **A text with no time** was written no later than it arrived. It can open a job or close one, but reopens a repair only if the clerk says so. A late, untimed "OK" can therefore close damage that's really newer. "Old news" answers for just the jobs that were asked about. "New damage" dates the whole text by its arrival, so only a repair from then on closes it.
 - **A time with no date** is taken to be within the day before the text arrived. A text that's more than a day late needs its date, or it will be taken for a newer one. In 11/12, the month is first.
 - **A pasted row with no date** follows on from a dated row above it, so paste the oldest first. If there's no such row, or that would put it in the future, it's from the last 24 hours. A row that's dated more than 15 minutes ahead of this device's clock stays in the box. So does one whose sender reads as a report, with a number and a state.

@@ -28,9 +28,9 @@ pub fn delay_text(minutes: Int) -> Text {
   if minutes < 60 { "{minutes} min" } else { "{minutes / 60} h {minutes % 60} min" }
 }
 
-// The time at the start of a text, and the `rest` of that text. "2:30" `may_be_pm`, and "02:30"
-// can't be.
-pub data Stamp { day: Int? = none, of_day: Int, may_be_pm: Bool = false, rest: Str }
+// The time at the start of a text, and the `rest` of that text. A time such as "2:30" or "12:30"
+// `lacks_half`, so it could be am or pm. Its `of_day` is by the 24-hour clock.
+pub data Stamp { day: Int? = none, of_day: Int, lacks_half: Bool = false, rest: Str }
   where 0 <= of_day < minutes_a_day
 
 // A date without a year is the one that's nearest to `today`. `allows_bare` lets "0930" be a time.
@@ -127,8 +127,8 @@ pub fn read_time(text: Str, allows_bare: Bool) -> Stamp? {
   }
 
   if minute > 59 { return none }
-  may_be_pm = has_colon and unit.is_empty() and hour < 12 and not figures.starts_with("0")
-  Stamp { of_day: hour_of_day * 60 + minute, may_be_pm, rest }
+  lacks_half = has_colon and unit.is_empty() and hour <= 12 and not figures.starts_with("0")
+  Stamp { of_day: hour_of_day * 60 + minute, lacks_half, rest }
 }
 
 // `has_half` says that "am" or "pm" follows, so that the hour can stand alone.

@@ -47,7 +47,7 @@ table wordings(news: News) -> Str {
 // One sentence. `to` may not be on the line.
 pub data Saying { feeder: Feeder, from: Text, to: Text, news: News }
 
-pub type Dated = timed | untimed | in_doubt
+pub type Dated = timed | untimed | in_doubt | am_or_pm
 pub type Fate = delivered | missing_end(parts: Int) | late_end(parts: Int, delay: Int)
 
 // One text, and the `rows` in which it reaches the depot.
@@ -78,7 +78,7 @@ pub fn made_up_storm(seed: Int, size: StormSize) -> List<Told> {
       written,
       // Ten minutes between texts keeps one crew's split texts from being mixed up.
       arrived: written + 120 * rng.below(4) + 10 * index,
-      dated: [Dated.timed, :timed, :timed, :untimed, :untimed, :in_doubt][rng.below(6)],
+      dated: [Dated.timed, :timed, :timed, :untimed, :untimed, :in_doubt, :am_or_pm][rng.below(7)],
       sayings: List.filled_by(rng.between(1, 2), _ => if is_one_pole {
         about_one_pole(edit rng)
       } else {
@@ -135,6 +135,7 @@ fn Told.words(self, edit rng: Rng) -> Text {
   match @dated {
     :timed => pick(edit rng, "{time} {body}|{body} {time}")
     :untimed => body
+    :am_or_pm => "{(hour + 11) % 12 + 1}:00 {body}"
     :in_doubt => "{time} {body}. 1730H"
   }
 }

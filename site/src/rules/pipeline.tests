@@ -11,7 +11,7 @@ fn written(row: Str) -> (Text, Bool) {
 }
 
 test "a text was written at the time that it starts with" {
-  time = each("0930", "0930H", "09:30", "9:30", "@9:30 am", "Jan 8 0930")
+  time = each("0930", "0930H", "09:30", "@9:30 am", "Jan 8 0930", "Jan 8 9:30")
   expect written("14:00 Ben: {time} bato 1 ok") == ("Jan 8 09:30", true)
   expect written("01:00 Ben: 2330H bato 1 ok") == ("Jan 7 23:30", true)
   expect written("14:00 Ben: kahapon 0930 bato 1 ok") == ("Jan 7 09:30", true)
@@ -22,6 +22,7 @@ test "a time that's missing, impossible or either morning or afternoon isn't tru
   expect written("14:00 Ben: Jan 9 0930 bato 1 ok") == ("Jan 8 14:00", false)
   expect written("14:00 Ben: 1405H bato 1 ok") == ("Jan 8 14:00", false)
   expect written("15:00 Ben: 2:30 bato 1 ok") == ("Jan 8 14:30", false)
+  expect written("14:00 Ben: 9:30 bato 1 ok") == ("Jan 8 09:30", false)
 }
 
 test "a split text counts once it's whole, even if it was cut in a word or a range" {

@@ -56,7 +56,8 @@ fn repairs(told: Told, spot: Spot) -> Bool {
 }
 
 pub fn time_of(told: Told) -> Int {
-  if told.dated == :timed { told.written } else { told.arrived }
+  // No made-up text is 12 hours late, so the latest that a time can be is the true one.
+  if told.dated is :timed | :am_or_pm { told.written } else { told.arrived }
 }
 
 pub fn was_repaired(story: [Told], spot: Spot) -> Bool { story.any(told => repairs(told, spot)) }

@@ -30,7 +30,7 @@ pub fn clues_in(opening: Stamp?, time_text: Str, expansion: Expansion) -> Clues 
   var kinds = List<Kind>()
   if opening is some(stamp) {
     if stamp.day is some(day) { kinds.push(:day(day)) }
-    kinds.push(:time(stamp.of_day, stamp.may_be_pm))
+    kinds.push(:time(stamp.of_day, stamp.lacks_half))
     if time_text.ends_with(".") { kinds.push(:stop) }
   }
 
@@ -41,8 +41,8 @@ pub fn clues_in(opening: Stamp?, time_text: Str, expansion: Expansion) -> Clues 
     if not kind.tells_when() { continue }
     beside = [kinds.get(at - 1) else :stop, kinds.get(at + 1) else :stop]
     match kind {
-      :time(of_day, may_be_pm) => {
-        stamp = Stamp { of_day, may_be_pm, rest: "" }
+      :time(of_day, lacks_half) => {
+        stamp = Stamp { of_day, lacks_half, rest: "" }
         days = beside.filter_map(it => if it is :day(day) { some(day) } else { none })
         if days.is_empty() { stamps.push(stamp) }
         for day in days { stamps.push(Stamp { ..stamp, day }) }
@@ -57,20 +57,26 @@ pub fn clues_in(opening: Stamp?, time_text: Str, expansion: Expansion) -> Clues 
   Clues { stamps, stray_days: stray_days.group_by(day => day).keys(), has_unsure_time }
 }
 
+const half_day = minutes_a_day / 2
+
 // Whether a stamp is trusted to mean `minute`, in a text that came at `arrived`. The clock showed
-// that time then, on the stamp's day or else in the last 24 hours. If the stamp may be pm, that
-// afternoon's time was still to come.
+// that time then, on the stamp's day or else in the last 24 hours. If it could be am or pm, it
+// needs a day, and that day's pm was still to come.
 spec fn is_trusted_as(stamp: Stamp, arrived: Int, minute: Int) -> Bool {
   limit = arrived + clock_slack
+  of_day = minute.floor_mod(minutes_a_day)
   is_on_its_day = match stamp.day {
     some(day) => minute.floor_div(minutes_a_day) == day
     none => minute > limit - minutes_a_day
   }
 
-  minute <= arrived
-    and minute.floor_mod(minutes_a_day) == stamp.of_day
-    and is_on_its_day
-    and not (stamp.may_be_pm and minute + 12 * 60 <= limit)
+  is_its_time = if stamp.lacks_half {
+    stamp.day is not none and of_day == stamp.of_day % half_day and minute + half_day > limit
+  } else {
+    of_day == stamp.of_day
+  }
+
+  minute <= arrived and is_on_its_day and is_its_time
 }
 
 spec fn Clues.leave_no_doubt(self) -> Bool { @stray_days.is_empty() and not @has_unsure_time }
@@ -109,9 +115,10 @@ pub fn when_written(clues: Clues, arrived: Int, answer: Written?) -> (Int, Timin
   // the other half of that day was still to come.
   claim if answer is none and result.1 == :exact {
     every stamp in clues.stamps {
-      not stamp.may_be_pm
-        or stamp.day is some(day)
-          and day * minutes_a_day + 12 * 60 + stamp.of_day % (12 * 60) > arrived
+      if stamp.lacks_half {
+        stamp.day is some(day)
+          and day * minutes_a_day + half_day + stamp.of_day % half_day > arrived
+      }
     }
   }
 
@@ -157,7 +164,7 @@ fn Clues.choices(self, arrived: Int) -> List<Written> {
 fn minutes_of(stamp: Stamp, arrived: Int) -> List<Int> {
   limit = arrived + clock_slack
   var times: List<Int> = [stamp.of_day]
-  if stamp.may_be_pm { times.push(stamp.of_day + minutes_a_day / 2) }
+  if stamp.lacks_half { times.push((stamp.of_day + half_day) % minutes_a_day) }
   times
     .map(of_day => stamp.day.map(day => day * minutes_a_day + of_day) else latest_at(of_day, limit))
     .filter(minute => minute <= limit)
@@ -165,16 +172,14 @@ fn minutes_of(stamp: Stamp, arrived: Int) -> List<Int> {
 }
 
 // A time just after the text arrived isn't trusted. Either the crew's watch is fast, or the text is
-// nearly a day old. Nor is one that has to be taken for the afternoon. This is none for a date
-// that was yet to come.
+// nearly a day old. Nor is one that can mean two minutes, which is taken for the later. This is
+// none for a date that was yet to come.
 fn written_at(stamp: Stamp, arrived: Int) -> Written? {
   claim every minute: Int {
     is_trusted_as(stamp, arrived, minute) == (result == Written { minute, is_exact: true })
   }
 
-  minute = try minutes_of(stamp, arrived).max()
-  Written {
-    minute,
-    is_exact: minute <= arrived and minute.floor_mod(minutes_a_day) == stamp.of_day,
-  }
+  minutes = minutes_of(stamp, arrived)
+  minute = try minutes.max()
+  Written { minute, is_exact: minutes.size == 1 and minute <= arrived }
 }

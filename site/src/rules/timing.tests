@@ -45,7 +45,7 @@ fn Style.spell(self, hour: Hour) -> Text {
   match self {
     :military => "{hour.zero_pad(2)}00H"
     :spaced_military => "{hour.zero_pad(2)}00 hrs"
-    :colon if hour is 10 | 11 => "{hour}:00am"
+    :colon if hour is 10..=12 => "{hour}:00{half}"
     :colon => "{hour.zero_pad(2)}:00"
     :half => "{of_half}{half}"
     :spaced_half => "{of_half} {half}"
@@ -390,4 +390,12 @@ test "new damage that's timed like 8:00 is ordered or asked about, and its repai
   expect not asked(plain_desk("{earlier} naitayo\n{row} tumba")).is_empty()
   closing = plain_desk("{earlier} tumba\n{row} naitayo")
   expect poles_down(closing).is_empty() or asked(closing) == [when_asked]
+}
+
+test "a day leaves one reading of 12:30 until midday, and an arrival is by the 24-hour clock" {
+  text = "Ben: Jan 8 12:30 bato 5 ok"
+  expect written(plain_desk("Jan 8 12:14 {text}")) == "Jan 8 00:30"
+  expect written(plain_desk("Jan 8 12:15 {text}")) == "by Jan 8 12:15"
+  expect written(plain_desk("Jan 8 13:00 {text}")) == "by Jan 8 12:30"
+  expect written(plain_desk("Jan 8 2:30 Ben: bato 5 ok")) == "by Jan 8 02:30"
 }

@@ -13,7 +13,7 @@ pub type Kind =
   | pole(Text)
   | address
   | landmark(line: Int?)
-  | time(of_day: Int, may_be_pm: Bool)
+  | time(of_day: Int, lacks_half: Bool)
   | day(Int)
   | maybe_day(Int)
   | comma
@@ -145,7 +145,7 @@ fn Vocabulary.time_at(self, words: [Word]) -> (Kind, Int)? {
 
 fn time_in(key: Str) -> Kind? {
   stamp = try read_time(key, allows_bare: false)
-  if stamp.rest.is_empty() { :time(stamp.of_day, stamp.may_be_pm) } else { none }
+  if stamp.rest.is_empty() { :time(stamp.of_day, stamp.lacks_half) } else { none }
 }
 
 fn Vocabulary.kind_of(self, key: Str) -> Kind {
