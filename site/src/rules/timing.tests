@@ -399,3 +399,17 @@ test "a day leaves one reading of 12:30 until midday, and an arrival is by the 2
   expect written(plain_desk("Jan 8 13:00 {text}")) == "by Jan 8 12:30"
   expect written(plain_desk("Jan 8 2:30 Ben: bato 5 ok")) == "by Jan 8 02:30"
 }
+
+test "a time that's a little after the text arrived is asked about, since a watch may be fast" {
+  rows = "{five_up_early}\nJan 7 14:00 Ben: 1420H bato 5 tumba"
+  desk = plain_desk(rows)
+  expect (poles_down(desk), asked(desk)) == ([], [when_asked])
+  expect offered(desk) == ["Jan 6 14:20", "Jan 7 14:00", "No time given"]
+  (today, yesterday) = (answered(desk, "Jan 7 14:00"), answered(desk, "Jan 6 14:20"))
+  expect (poles_down(today), asked(today)) == ([5], [])
+  expect (poles_down(yesterday), asked(yesterday)) == ([], [])
+
+  expect asked(plain_desk(rows.replace("1420H", each("1416H", "1600H")))) == [when_asked]
+  stale = plain_desk(rows.replace("1420H", "1601H"))
+  expect (written(stale), poles_down(stale), asked(stale)) == ("Jan 6 16:01", [], [])
+}
