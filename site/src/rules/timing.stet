@@ -79,6 +79,11 @@ spec fn is_trusted_as(stamp: Stamp, arrived: Int, minute: Int) -> Bool {
   minute <= arrived and is_on_its_day and is_its_time
 }
 
+// Whether a watch would show the stamp's time at that minute.
+spec fn can_show(stamp: Stamp, minute: Int) -> Bool {
+  (minute - stamp.of_day).floor_mod(if stamp.lacks_half { half_day } else { minutes_a_day }) == 0
+}
+
 spec fn Clues.leave_no_doubt(self) -> Bool { @stray_days.is_empty() and not @has_unsure_time }
 
 spec fn Clues.give_only(self, minute: Int, arrived: Int) -> Bool {
@@ -118,6 +123,15 @@ pub fn when_written(clues: Clues, arrived: Int, answer: Written?) -> (Int, Timin
       if stamp.lacks_half {
         stamp.day is some(day)
           and day * minutes_a_day + half_day + stamp.of_day % half_day > arrived
+      }
+    }
+  }
+
+  // A text from a watch that's up to two hours fast is never dated the day before unasked.
+  claim every stamp in clues.stamps {
+    every minute in arrived + 16..=arrived + 120 {
+      if answer is none and stamp.day is none and can_show(stamp, minute) {
+        result.1 is :queried(choices) and choices.has(Written { minute: arrived, is_exact: true })
       }
     }
   }

@@ -413,3 +413,22 @@ test "a time that's a little after the text arrived is asked about, since a watc
   stale = plain_desk(rows.replace("1420H", "1601H"))
   expect (written(stale), poles_down(stale), asked(stale)) == ("Jan 6 16:01", [], [])
 }
+
+type Lead = Int where 15 < it <= 120
+
+test "a fast watch loses no report: the clerk is asked, and can give its arrival" (
+  sent: MinuteOfDay,
+  lead: Lead,
+  gap: Gap,
+  is_repair: Bool,
+) {
+  (arrived, before) = (january_6 + sent, january_6 + sent - 1)
+  time = each("{clock_text(arrived + lead)}H", by_twelve_hour_clock(arrived + lead))
+  desk = plain_desk("""
+    {stamp_text(before)} Ana: {clock_text(before)}H {report_with("", gap, not is_repair)}
+    {stamp_text(arrived)} Ben: {report_with(time, gap, is_repair)}. bato 9 tumba
+    """)
+  expect (poles_down(desk), asked(desk)) == (if is_repair { [5, 9] } else { [9] }, [when_asked])
+  dated = answered(desk, stamp_text(arrived))
+  expect (poles_down(dated), asked(dated)) == (if is_repair { [9] } else { [5, 9] }, [])
+}
