@@ -14,7 +14,7 @@ It's written in Stet, whose pages are experimental. It has only been tried in Ch
 Each of these can give a wrong load with no query.
 
 1. **Should an untimed "OK" close timed damage?** "Bato 5 ok", written at 08:00 and delivered at 13:00, closes a fall at 12:00. Asking would be safer, but would cost a query for most untimed repairs.
-2. **How far can the clocks be trusted?** If a crew's watch is over 15 minutes fast, or the clerk types an arrival of "2:30" for 14:30, new damage is dated yesterday and passes for old news. A paste from an earlier day, with the newest row first and only that one dated, puts the other rows a day late. Long delays could be queried instead.
+2. **How far can the clocks be trusted?** If the clerk types an arrival of "2:30" for 14:30, new damage is dated yesterday and passes for old news. A paste from an earlier day, with the newest row first and only that one dated, puts the other rows a day late.
 3. **Is the same text at the same minute of another day a repeat?** It's skipped, even if both rows have dates. That keeps an undated row from counting twice, but can lose a true second report.
 4. **Should saving a pole list clear the sample's texts?** Without **Start your own**, they stay and count on any line of the same name, and the page stops calling it a sample.
 
@@ -62,6 +62,7 @@ storms.tests makes up storms on three lines, and writes them out as late, split,
 - **A text's only time** is when it was written, wherever it stands: 0930H, 0930 hrs, 9:30, 2 pm or 2 p.m. Bare figures such as 0930 are a time only at the very start, or after a day that opens the text, as in "Jan 7 0930". This year, last year or next year after a date is its year.
 - **A day in words** (kahapon, yesterday, Jan 7, 7 Jan) belongs to the time directly before or after it. A comma or a dash may come between them, but not a word or a full stop. This holds even if the page was once told to ignore the word.
 - **The clerk is asked when a text was written** if it has two different times, a day with no time beside it, a rough day (kagabi, last night, kamakalawa, Monday, Lunes), a date that was yet to come, or a time such as 1-2pm. So too if its time doesn't open it, and that sentence has a plan, a question or a strange word, since it may be when the crew will return. The query offers each possible time, and "No time given". For a day with no time, it offers the end of that day, as the latest that the text can be. Until it's answered, even if it's dismissed, the text may open a job that has no repair, but closes and reopens nothing. The answer stands until the words for the text's times and days are changed, or the text is restored, even if a strange word is explained meanwhile.
+- **A watch may be fast.** So the clerk is asked in the same way if a time with no day could be more than 15 minutes, and at most two hours, after the text arrived. That query offers the arrival too.
 - **"May 7", "Jun 7" and 1/7** may not be dates at all. Unless they open the text before its time, they're a date only if that's in the 30 days before it arrived. Even then the clerk is asked, unless "May 7" or "Jun 7" is followed by a line, a time or the end of the sentence. 1/7 is two poles if it follows a line's name or "poste", or isn't beside a time.
 - **A trusted time** is one that can reopen a repair. It's an exact time from the clerk, or else the one minute that all of the text's times give, if the clerk needn't be asked. It's never after the text arrived.
 - **A time that could be am or pm,** such as 8:00 or 12:30, is taken as the latest that it can be. It can open a job or close one, but reopens a repair only if the clerk says so. It's trusted only if it has a day, and that day's pm was still over 15 minutes away when the text arrived. 0800H, 08:00, 1100 and 8 am have one reading.

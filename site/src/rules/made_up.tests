@@ -136,7 +136,7 @@ fn Told.words(self, edit rng: Rng) -> Text {
     :timed => pick(edit rng, "{time} {body}|{body} {time}")
     :untimed => body
     :am_or_pm => "{(hour + 11) % 12 + 1}:00 {body}"
-    :in_doubt => "{time} {body}. 1730H"
+    :in_doubt => pick(edit rng, "{time} {body}. 1730H|{clock_text(@arrived + 45)}H {body}")
   }
 }
 

@@ -5,6 +5,11 @@ import ./expand { Expansion }
 import ./inbox { latest_at }
 import ./tokens { Kind, Token }
 
+const half_day = minutes_a_day / 2
+
+// A crew's watch may be up to this many minutes fast.
+const most_fast = 120
+
 // If it isn't exact, `minute` is the latest that the text can have been written.
 pub data Written { minute: Int, is_exact: Bool }
 pub Written is Json
@@ -57,17 +62,15 @@ pub fn clues_in(opening: Stamp?, time_text: Str, expansion: Expansion) -> Clues 
   Clues { stamps, stray_days: stray_days.group_by(day => day).keys(), has_unsure_time }
 }
 
-const half_day = minutes_a_day / 2
-
 // Whether a stamp is trusted to mean `minute`, in a text that came at `arrived`. The clock showed
-// that time then, on the stamp's day or else in the last 24 hours. If it could be am or pm, it
+// that time then, on the stamp's day or else in the last 22 hours. If it could be am or pm, it
 // needs a day, and that day's pm was still to come.
 spec fn is_trusted_as(stamp: Stamp, arrived: Int, minute: Int) -> Bool {
   limit = arrived + clock_slack
   of_day = minute.floor_mod(minutes_a_day)
   is_on_its_day = match stamp.day {
     some(day) => minute.floor_div(minutes_a_day) == day
-    none => minute > limit - minutes_a_day
+    none => minute > arrived - 22 * 60
   }
 
   is_its_time = if stamp.lacks_half {
@@ -165,6 +168,10 @@ fn Clues.choices(self, arrived: Int) -> List<Written> {
     }
   }
 
+  if @stamps.any(stamp => may_be_fast(stamp, arrived)) {
+    choices.push(Written { minute: arrived, is_exact: true })
+  }
+
   // With only a day to go by, the text was written by the end of it.
   for day in @stray_days {
     minute = (day + 1) * minutes_a_day - 1
@@ -185,14 +192,21 @@ fn minutes_of(stamp: Stamp, arrived: Int) -> List<Int> {
     .sorted()
 }
 
+// Whether a time that would be taken for the day before may be from a watch that's fast.
+fn may_be_fast(stamp: Stamp, arrived: Int) -> Bool {
+  stamp.day is none
+    and minutes_of(stamp, arrived).any(minute => minute + minutes_a_day <= arrived + most_fast)
+}
+
 // A time just after the text arrived isn't trusted. Either the crew's watch is fast, or the text is
 // nearly a day old. Nor is one that can mean two minutes, which is taken for the later. This is
-// none for a date that was yet to come.
+// none if the clerk has to be asked: for a date that was yet to come, or a watch that's well ahead.
 fn written_at(stamp: Stamp, arrived: Int) -> Written? {
   claim every minute: Int {
     is_trusted_as(stamp, arrived, minute) == (result == Written { minute, is_exact: true })
   }
 
+  if may_be_fast(stamp, arrived) { return none }
   minutes = minutes_of(stamp, arrived)
   minute = try minutes.max()
   Written { minute, is_exact: minutes.size == 1 and minute <= arrived }
