@@ -1,4 +1,4 @@
-import test_tabs { BrowserTab, css, open_tab }
+import test_tabs { BrowserTab, css, open_tab, wait }
 import ./page_helpers { add, save_lists }
 
 with test_tabs
@@ -21,4 +21,39 @@ test "the page still says that it has made-up texts once the clerk has saved a p
   expect warnings(tab) == warning_of(13)
   tab.reload()
   expect warnings(tab) == warning_of(13)
+}
+
+type Step = save_list | paste | try_one | start_afresh | reload
+
+test "whatever the clerk does, the page says how many made-up texts are on the desk" {
+  set_time_limit(120s)
+  tab = open_tab("/")
+  var made_up = 13
+  for index, step in [each(Step.try_one, :paste), each(Step.save_list, :start_afresh), :reload] {
+    wait(1m)
+    match step {
+      :save_list => {
+        tab.click("Pole lists")
+        save_lists(tab, own_list)
+      }
+      // These are a made-up text's very words, but this time the clerk has pasted them.
+      :paste => add(tab, "Jan 7 09:0{index} Kap Rosa: baras 103 tumba")
+      :try_one => {
+        tab.click("A repeat")
+        tab.click("Add texts")
+        made_up += 1
+      }
+      :start_afresh => {
+        tab.click("Start your own")
+        tab.click("Clear")
+        made_up = 0
+      }
+      :reload => tab.reload()
+    }
+
+    for screen in ["Lines", "Work orders"] {
+      tab.click(screen)
+      expect warnings(tab) == warning_of(made_up)
+    }
+  }
 }
