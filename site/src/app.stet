@@ -2,6 +2,7 @@ import site
 import widgets/dialog
 import widgets/toasts
 import widgets/tooltips
+import ./views/made_up_notice { MadeUpNotice }
 import ./views/masthead { Masthead }
 import ./views/paste_box { PasteBox }
 import ./views/query_list { QueryList }
@@ -14,6 +15,7 @@ const config = site.Config { offline: site.Offline { files: ["icon.svg"] } }
 view Page() {
   <Masthead/>
   <main>
+    <MadeUpNotice/>
     <div class="rail stack screen-only">
       <PasteBox/>
       <QueryList/>

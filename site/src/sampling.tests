@@ -57,3 +57,12 @@ test "whatever the clerk does, the page says how many made-up texts are on the d
     }
   }
 }
+
+test "a made-up text that's still in the box goes with the sample" {
+  tab = open_tab("/")
+  tab.type("Texts to add", own_text)
+  tab.click("A repair")
+  tab.click("Start your own")
+  tab.click("Clear")
+  expect tab.value("Texts to add") == own_text
+}

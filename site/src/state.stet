@@ -6,7 +6,7 @@ import ./rules/desk { Decision, Desk }
 import ./rules/history { history_of }
 import ./rules/pipeline
 import ./rules/queries { queries_for }
-import ./rules/sample { sample_desk }
+import ./rules/sample { made_up_in, sample_desk }
 
 pub table Screen | label: Str {
   lines          | "Lines"
@@ -24,6 +24,7 @@ pub var changes = undo.History<Desk>.new(max_steps: 50)
 live saved = storage.slot("desk", sample_desk(@opened_at), on.outside_change: @changes.clear())
 
 pub live entered = @saved.value
+pub live made_up = made_up_in(@entered.inbox)
 pub live storm = pipeline.run(@entered)
 pub live events = history_of(@storm)
 pub live open_queries = queries_for(@storm, @events)

@@ -1,6 +1,6 @@
 // A made-up day after a typhoon on Catanduanes, for the first visit.
 import ./desk { Desk }
-import ./inbox { read_paste }
+import ./inbox { Sms, read_paste }
 
 const pole_list = """
   Bato (BT, F1), 60 m, 2 wires: 1-12, 12A, 13-20
@@ -8,6 +8,7 @@ const pole_list = """
   Baras (BR, F3), 45 m: 101-118
   """
 
+// Saved desks are searched for these, and for the trials below, so their words mustn't change.
 const texts = """
   yesterday 06:52 Mang Ben: 0645H bato p11-14 tumba lahat, lagot kawad 10-15
   07:20 Lito: 2/2 bali xarm 6, 7 at 24. 15 tgld
@@ -36,4 +37,18 @@ pub table Trial | label: Str     | row: Str {
   late          | "A late one"   | "Jun: kahapon 0800H bato 11-12 tumba"
   repair        | "A repair"     | "Mang Ben: naitayo na bato 12A hanggang 14"
   unknown       | "A wrong pole" | "Lito: sm 19 tumba"
+}
+
+// The positions of the made-up texts. The sample's are the first in the inbox, if they're there at
+// all, and the trials are only offered while they are.
+pub fn made_up_in(inbox: [Sms]) -> List<Int> {
+  rows = inbox.map(sms => "{sms.sender}: {sms.text}")
+  sample = texts.lines()
+  for at, row in sample {
+    if at >= rows.size or not row.ends_with(rows[at]) { return [] }
+  }
+
+  List
+    .filled_by(rows.size, at => at)
+    .filter(at => at < sample.size or Trial.all.any(trial => trial.row == rows[at]))
 }

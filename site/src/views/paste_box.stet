@@ -47,6 +47,13 @@ fn suggest(trial: Trial) {
   @is_unread = false
 }
 
+// A trial that was left in the box would otherwise pass for a real text.
+task drop_trials {
+  run while state.made_up.is_empty()
+
+  @draft = @draft.lines().filter(row => not Trial.all.any(it => row.ends_with(it.row))).join("\n")
+}
+
 pub view PasteBox() {
   <form class="panel" on.submit={add_texts()}>
     <h2>"Texts from the crews"</h2>
