@@ -16,11 +16,10 @@ Each of these can give a wrong load with no query.
 1. **Should an untimed "OK" close timed damage?** "Bato 5 ok", written at 08:00 and delivered at 13:00, closes a fall at 12:00. Asking would be safer, but would cost a query for most untimed repairs.
 2. **How far can the clocks be trusted?** If the clerk types an arrival of "2:30" for 14:30, new damage is dated yesterday and passes for old news. A paste from an earlier day, with the newest row first and only that one dated, puts the other rows a day late.
 3. **Is the same text at the same minute of another day a repeat?** It's skipped, even if both rows have dates. That keeps an undated row from counting twice, but can lose a true second report.
-4. **Should saving a pole list clear the sample's texts?** Without **Start your own**, they stay and count on any line of the same name, and the page stops calling it a sample.
 
 ## Using it
 
-It opens on a made-up storm. Press **Replay**, or try the texts under the paste box. Then press **Start your own**.
+It opens on a made-up storm. Press **Replay**, or try the texts under the paste box. Then press **Start your own**, or **Remove the made-up texts** to keep what you've entered.
 
 1. In **Pole lists**, give each line's poles in the order they stand:
 
@@ -86,6 +85,7 @@ storms.tests makes up storms on three lines, and writes them out as late, split,
 - **A held part's query** shows how each possible join would read, with “…” for a part that's still missing. If a text can be finished in over 12 ways, the clerk goes a part at a time.
 - **A text that's taken apart** loses the clerk's answers about it and its parts. Those parts are then held and queried, and only the clerk joins them to anything.
 - **A text that's pasted again** is skipped if its sender, its words and its time of day are all the same.
+- **Made-up texts** are the sample's, and those that are tried from under the paste box. While there's one on the desk, every screen and printout says so. Removing them keeps the pole lists, the words, and the clerk's own texts with their answers.
 - **A saved desk** keeps its texts and answers, and is read by today's rules.
 
 ## Limits

@@ -1,5 +1,5 @@
 import test_tabs { BrowserTab, css, open_tab, wait }
-import ./page_helpers { add, save_lists }
+import ./page_helpers { add, questions, save_lists, totals }
 
 with test_tabs
 
@@ -65,4 +65,30 @@ test "a made-up text that's still in the box goes with the sample" {
   tab.click("Start your own")
   tab.click("Clear")
   expect tab.value("Texts to add") == own_text
+}
+
+test "one click removes just the made-up texts, and Undo brings them back" {
+  tab = open_tab("/")
+  tab.click("Pole lists")
+  save_lists(tab, own_list)
+  add(tab, own_text)
+  tab.reload()
+  tab.click("Remove the made-up texts")
+  expect totals(tab) == ["1", "0", "0 m"] and questions(tab).is_empty()
+  expect not tab.screen().contains("sample") and not tab.screen().contains("made-up")
+  tab.click("Texts")
+  expect tab.texts(css(".message h3")) == ["Tess Jan 7 08:55"]
+  tab.click("Pole lists")
+  expect tab.value("Lines and their poles") == own_list
+  tab.click("Undo")
+  expect totals(tab) == ["3", "1", "180 m"] and warnings(tab) == warning_of(13)
+}
+
+test "a correction that's open in another tab isn't saved to the text that takes its place" {
+  (first, second) = (open_tab("/"), open_tab("/"))
+  add(first, own_text)
+  second.click("Texts")
+  second.click("Correct Mang Ben's text of 06:45")
+  first.click("Remove the made-up texts")
+  expect second.count(css("dialog")) == 0 and totals(second) == ["1", "0", "0 m"]
 }

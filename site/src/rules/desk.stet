@@ -3,7 +3,7 @@
 import json { Json }
 import ./clock { minutes_a_day }
 import ./inbox { Sms }
-import ./rejoin { Choices, Link, ids_in_key }
+import ./rejoin { Choices, Link, ids_in_key, key_of }
 import ./timing { Dating }
 import ./tokens { Taught }
 
@@ -45,7 +45,7 @@ spec fn is_news(inbox: [Sms], at: Int, pasted: [Sms]) -> Bool {
 
 // Keeps only those that are new, since the clerk may well paste the whole inbox again.
 pub fn Desk.receive(edit self, texts: [Sms]) {
-  // Links and notes go by positions in the inbox, so those never change.
+  // Links and notes go by positions in the inbox, so a paste never changes those.
   claim (old @inbox).is_prefix_of(@inbox)
   claim identical(self, Desk { ..old self, inbox: @inbox })
 
@@ -77,6 +77,37 @@ pub fn Desk.receive(edit self, texts: [Sms]) {
 // again tomorrow.
 fn fingerprint(sms: Sms) -> (Int, Text, Text) {
   (sms.arrived.floor_mod(minutes_a_day), sms.sender, sms.text)
+}
+
+// Removes the texts at these positions, and what the clerk has said about them. The other texts
+// move up, and their links and notes move with them.
+pub fn Desk.remove_texts(edit self, ids: [Int]) {
+  claim identical(self, Desk {
+    ..old self,
+    inbox: @inbox,
+    links: @links,
+    apart: @apart,
+    notes: @notes,
+  })
+
+  claim every id, sms in old @inbox { ids.has(id) or @inbox.has(sms) }
+
+  kept = List.filled_by(@inbox.size, id => id).filter(id => not ids.has(id))
+  @inbox = kept.map(id => @inbox[id])
+  @links = @links.filter_map(link => Link {
+    one: try kept.find(link.one),
+    other: try kept.find(link.other),
+  })
+
+  @apart = @apart.filter_map(id => kept.find(id))
+  var notes = Map<Text, Note>()
+  for key, note in @notes {
+    pieces = ids_in_key(key)
+    moved = pieces.filter_map(id => kept.find(id))
+    if moved.size == pieces.size { notes[key_of(moved)] = note }
+  }
+
+  @notes = notes
 }
 
 pub type Decision =

@@ -54,7 +54,9 @@ pub fn Message.id(self) -> Int { @pieces[0].id }
 pub fn Message.sender(self) -> Text { @pieces[0].sms.sender }
 
 // This changes when a missing piece turns up, so that answers about the fragment lapse.
-pub fn Message.key(self) -> Text { @pieces.map(piece => "{piece.id}").join("+") }
+pub fn Message.key(self) -> Text { key_of(@pieces.map(piece => piece.id)) }
+
+pub fn key_of(ids: [Int]) -> Text { ids.map(id => "{id}").join("+") }
 
 pub fn ids_in_key(key: Str) -> List<Int> { key.split('+').list().filter_map(id => id.to_int()) }
 

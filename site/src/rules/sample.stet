@@ -52,3 +52,8 @@ pub fn made_up_in(inbox: [Sms]) -> List<Int> {
     .filled_by(rows.size, at => at)
     .filter(at => at < sample.size or Trial.all.any(trial => trial.row == rows[at]))
 }
+
+pub fn remove_made_up(edit desk: Desk) {
+  desk.remove_texts(made_up_in(desk.inbox))
+  desk.is_sample = false
+}

@@ -11,6 +11,15 @@ var editing: Reading? = none
 
 pub fn open(reading: Reading) { @editing = reading }
 
+// Another tab may remove texts, and a different one would then have this one's key.
+task close_if_gone {
+  restart on state.entered
+
+  if @editing is some(open) and not state.storm.readings.any(it => it.message == open.message) {
+    @editing = none
+  }
+}
+
 pub view TextEditor() {
   if @editing is some(reading) {
     <dialog.AlertDialog aria-label="Correct a text" on.close={@editing = none}>
