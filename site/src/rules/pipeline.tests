@@ -137,3 +137,15 @@ test "a part that's delivered again doesn't become the ending of the crew's next
 test "a repair that the phone cut into two other words doesn't order a pole" {
   expect load_after("09:00 Ben: 1/2 bato 3 na\n09:00 Ben: 2/2 palitan poste") == Load {}
 }
+
+test "a second repair isn't skipped for having the first one's words and time of day" {
+  rows = """
+    Jan 6 12:00 Ben: bato 5 ok na
+    Jan 7 09:05 Ana: 0900H bato 5 tumba
+    Jan 7 12:00 Ben: bato 5 ok na
+    """
+  var desk = desk_with(rows)
+  expect (desk.inbox.size, run(desk).work.total) == (3, Load {})
+  desk.receive(read_paste(each(rows, "12:00 Ben: bato 5 ok na"), tonight).texts)
+  expect desk.inbox.size == 3
+}
