@@ -149,3 +149,21 @@ test "a second repair isn't skipped for having the first one's words and time of
   desk.receive(read_paste(each(rows, "12:00 Ben: bato 5 ok na"), tonight).texts)
   expect desk.inbox.size == 3
 }
+
+type DayOfMonth = Int where 5 <= it <= 8
+
+// Every row has the same sender, words and time of day. Those with no day have no date.
+test "a dated row is kept once for each date, and an undated one only if it's the first" (
+  days: List<DayOfMonth?>,
+) {
+  var desk = desk_with(""), expected = List<Text>()
+  for day in days {
+    date = day.map(it => "Jan {it} ") else ""
+    desk.receive(read_paste("{date}12:00 Ben: bato 5 ok", tonight).texts)
+    stamp = "Jan {day else 8} 12:00"
+    is_new = if day is none { expected.is_empty() } else { not expected.has(stamp) }
+    if is_new { expected.push(stamp) }
+  }
+
+  expect desk.inbox.map(sms => stamp_text(sms.arrived)) == expected
+}
