@@ -9,14 +9,6 @@ It's written in Stet, whose pages are experimental. It has only been tried in Ch
     stet prove
     stet release        # writes the site to site/dist
 
-## Open questions
-
-Each of these can give a wrong load with no query.
-
-1. **Should an untimed "OK" close timed damage?** "Bato 5 ok", written at 08:00 and delivered at 13:00, closes a fall at 12:00. Asking would be safer, but would cost a query for most untimed repairs.
-2. **How far can the clocks be trusted?** If the clerk types an arrival of "2:30" for 14:30, new damage is dated yesterday and passes for old news. A paste from an earlier day, with the newest row first and only that one dated, puts the other rows a day late.
-3. **Is the same text at the same minute of another day a repeat?** It's skipped, even if both rows have dates. That keeps an undated row from counting twice, but can lose a true second report.
-
 ## Using it
 
 It opens on a made-up storm. Press **Replay**, or try the texts under the paste box. Then press **Start your own**, or **Remove the made-up texts** to keep what you've entered.
@@ -40,11 +32,11 @@ A *report* is what one text says of one pole, crossarm or span. The proofs follo
 
 | Rule | Proved | Only tested |
 |-|-|-|
-| No pasted text is lost. | A text is added to the inbox unless one there has the same sender, words and time of day. Each piece in the inbox is in exactly one message, which has one sender and its parts in order. A piece goes unread only if it repeats one that's read. What's read is all of those parts' words, or else the clerk's correction. | Reading the pasted rows, and marks such as 1/2. That the right pieces are joined. |
+| No pasted text is lost. | A text is added to the inbox unless one there has the same sender, words and time of day, and the same date if the row gives one. Each piece in the inbox is in exactly one message, which has one sender and its parts in order. A piece goes unread only if it repeats one that's read. What's read is all of those parts' words, or else the clerk's correction. | Reading the pasted rows, and marks such as 1/2. That the right pieces are joined. |
 | Every text counts, unless it's held. | The work comes from all the reports of the texts that aren't held, and from nothing else, except that a repair waits while its time is queried. A text is held if it's set aside, or if it's uncorrected and lacks a part. The only other cause is a word or a number that may have been cut in two. Unless it's set aside, a held text is queried. | Spotting what was cut. Finding the clerk's note on a text. |
 | Two reports of the same damage order materials once. | A line's load is one pole, crossarm or span of wire for each that's outstanding, and the total is the sum of the lines. Another report of open damage leaves the total as it was. | That differently worded texts come to the same report. |
 | The orders and exports agree with the load. | Each open job has one row, with its place and its own materials, except that a pole to be replaced isn't also straightened. The rows add up to their line's load. The CSV reads back as those rows, with each subtotal and the total, and its columns add up. The copied text gives the same loads, and its runs such as 3-5 take in just those jobs. | "Since" and "Reported by". The count of open queries. |
-| A late, older message never reopens a repair. | A job is open exactly if a text that counts tells of the damage, and either none tells of a repair, or its time is trusted and is later than every repair. So an older or untimed text leaves a repair finished, and the order of the reports doesn't matter. | Asking the clerk whether an untimed text is news. The proof goes by the times that the page gives the texts, and the open questions say when those can be wrong. |
+| A late, older message never reopens a repair. | A job is open exactly if a text that counts tells of the damage, and either none tells of a repair, or its time is trusted and is later than every repair. So an older or untimed text leaves a repair finished, and the order of the reports doesn't matter. | Asking the clerk whether an untimed text is news. The proof goes by the times that the page gives the texts, and Limits says when those can be wrong. |
 | No text arrives in the future. | No pasted row is given an arrival more than 15 minutes after now. Each row is either read or handed back. | Which day a row with no date is given. |
 | A time or day that a crew wrote is used or asked about. | Unless the clerk is asked or has answered, no day that was found is left without a time, and every time that was found gives the text's time, or its arrival if that's earlier. A time is trusted exactly as "A trusted time" says below, and such a time isn't asked about. A time that's in doubt is queried, and meanwhile its text closes and reopens nothing. | Finding the times and days, reading their figures, and pairing them. Spotting a time that may be a plan. Which minute an untrusted time gives. |
 | The clerk's time is the one used. | It's saved until another answer or Restore replaces it. It's the text's time, or the arrival if that's earlier, for as long as the text's time words stay the same. | The times that the query offers, and their buttons. Which words are time words. |
@@ -84,12 +76,16 @@ storms.tests makes up storms on three lines, and writes them out as late, split,
 - **Parts that belong together but lack another** share one query, if they came within the hour. A part that the clerk has already used, corrected or set aside keeps that answer until the text is whole.
 - **A held part's query** shows how each possible join would read, with “…” for a part that's still missing. If a text can be finished in over 12 ways, the clerk goes a part at a time.
 - **A text that's taken apart** loses the clerk's answers about it and its parts. Those parts are then held and queried, and only the clerk joins them to anything.
-- **A text that's pasted again** is skipped if its sender, its words and its time of day are all the same.
+- **A text that's pasted again** is skipped if its sender, its words and its time of day are all the same. If its row gives a date, or says “yesterday”, the day has to be the same too.
 - **Made-up texts** are the sample's, and those that are tried from under the paste box. While there's one on the desk, every screen and printout says so. Removing them keeps the pole lists, the words, and the clerk's own texts with their answers.
 - **A saved desk** keeps its texts and answers, and is read by today's rules.
 
 ## Limits
 
+- **An untimed "OK" can close newer damage.** "Bato 5 ok", written at 08:00 and delivered at 13:00, closes a fall at 12:00.
+- **A text that's over a day late needs its date.** Otherwise its "0800H" is taken for today's, and can reopen a repair. A watch that's over two hours fast has the opposite effect, and makes new damage pass for yesterday's.
+- **Arrivals are by the 24-hour clock,** unless they say am or pm. If "2:30" is typed for 14:30, new damage is dated yesterday.
+- **Rows are pasted oldest first.** A paste from an earlier day, with the newest row first and only that one dated, puts the other rows a day late.
 - **Parts within the hour can still be joined wrongly,** if one text's ending and the next one's start are both held up. Take such a text apart.
 - **Only what's reported is loaded.** A fallen pole doesn't also order a crossarm or wire. There's one crossarm to a pole, and no allowance for sag.
 - **A branch is listed as its own line.** Each line is one row of poles, with one length of span.

@@ -1,8 +1,8 @@
 // All that the clerk has entered. The rest is worked out from this afresh after every change, so a
 // text as it arrived is never altered, and any answer can be taken back.
 import json { Json }
-import ./clock { minutes_a_day }
-import ./inbox { Sms }
+import ./clock { day_of, minutes_a_day }
+import ./inbox { Row, Sms }
 import ./rejoin { Choices, Link, ids_in_key, key_of }
 import ./timing { Dating }
 import ./tokens { Taught }
@@ -31,52 +31,69 @@ pub data Note {
 
 pub Note is Json
 
-spec fn is_same_text(a: Sms, b: Sms) -> Bool {
-  a.sender == b.sender
-    and a.text == b.text
-    and a.arrived.floor_mod(minutes_a_day) == b.arrived.floor_mod(minutes_a_day)
+spec fn is_repeat(row: Row, of: Sms) -> Bool {
+  is_same_time = if row.has_date {
+    row.arrived == of.arrived
+  } else {
+    row.arrived.floor_mod(minutes_a_day) == of.arrived.floor_mod(minutes_a_day)
+  }
+
+  row.sender == of.sender and row.text == of.text and is_same_time
 }
 
-spec fn is_news(inbox: [Sms], at: Int, pasted: [Sms]) -> Bool {
-  0 <= at < inbox.size
-    and (any sms in pasted { inbox[at] == Sms { ..sms, paste: inbox[at].paste } })
-    and every earlier in 0..at { not is_same_text(inbox[earlier], inbox[at]) }
+spec fn is_news(inbox: [Sms], at: Int, pasted: [Row]) -> Bool {
+  0 <= at < inbox.size and any row in pasted {
+    inbox[at] == row.sms(inbox[at].paste)
+      and every earlier in 0..at { not is_repeat(row, inbox[earlier]) }
+  }
 }
 
 // Keeps only those that are new, since the clerk may well paste the whole inbox again.
-pub fn Desk.receive(edit self, texts: [Sms]) {
+pub fn Desk.receive(edit self, rows: [Row]) {
   // Links and notes go by positions in the inbox, so a paste never changes those.
   claim (old @inbox).is_prefix_of(@inbox)
   claim identical(self, Desk { ..old self, inbox: @inbox })
 
   // Each pasted text is in the inbox, and all that's added is a pasted text that wasn't there.
-  claim every sms in texts {
-    any kept in @inbox { is_same_text(kept, sms) }
+  claim every row in rows {
+    any kept in @inbox { is_repeat(row, kept) }
   }
 
-  claim every i in (old @inbox).size..@inbox.size { is_news(@inbox, i, texts) }
+  claim every i in (old @inbox).size..@inbox.size { is_news(@inbox, i, rows) }
 
   paste = (@inbox.last()?.paste else -1) + 1
-  var seen = Set.of(@inbox.map(fingerprint))
-  for at, sms in texts {
-    invariant every kept in @inbox { seen.has(fingerprint(kept)) }
-    invariant every mark in seen {
-      any kept in @inbox { fingerprint(kept) == mark }
+  var seen = Set.of(@inbox.flat_map(fingerprints))
+  for at, row in rows {
+    invariant every kept in @inbox {
+      seen.has(fingerprint(kept, true)) and seen.has(fingerprint(kept, false))
     }
 
-    invariant every earlier in texts[..at] { seen.has(fingerprint(earlier)) }
-    invariant every i in (old @inbox).size..@inbox.size { is_news(@inbox, i, texts) }
+    invariant every mark in seen {
+      any kept in @inbox { fingerprint(kept, mark.0 is not none) == mark }
+    }
 
-    if seen.has(fingerprint(sms)) { continue }
-    seen.add(fingerprint(sms))
-    @inbox.push(Sms { ..sms, paste })
+    invariant every earlier in rows[..at] {
+      any kept in @inbox { is_repeat(earlier, kept) }
+    }
+
+    invariant every i in (old @inbox).size..@inbox.size { is_news(@inbox, i, rows) }
+
+    sms = row.sms(paste)
+    if seen.has(fingerprint(sms, row.has_date)) { continue }
+    for mark in fingerprints(sms) { seen.add(mark) }
+    @inbox.push(sms)
   }
 }
 
-// This leaves out the day. A row with no date would otherwise pass for news, if it were pasted
-// again tomorrow.
-fn fingerprint(sms: Sms) -> (Int, Text, Text) {
-  (sms.arrived.floor_mod(minutes_a_day), sms.sender, sms.text)
+// A row with no date is known by its time of day alone. It would otherwise pass for news, if it
+// were pasted again tomorrow.
+fn fingerprint(sms: Sms, has_date: Bool) -> (Int?, Int, Text, Text) {
+  day = if has_date { some(day_of(sms.arrived)) } else { none }
+  (day, sms.arrived.floor_mod(minutes_a_day), sms.sender, sms.text)
+}
+
+fn fingerprints(sms: Sms) -> List<(Int?, Int, Text, Text)> {
+  [fingerprint(sms, has_date: true), fingerprint(sms, has_date: false)]
 }
 
 // Removes the texts at these positions, and what the clerk has said about them. The other texts

@@ -10,12 +10,19 @@ import ./tokens { Vocabulary }
 pub data Sms { arrived: Int, sender: Text, text: Text, paste: Int = 0 }
 pub Sms is Json
 
+// A row that was read. Unless it `has_date`, the day on which it arrived is only a guess.
+pub data Row { arrived: Int, sender: Text, text: Text, has_date: Bool }
+
+pub fn Row.sms(self, paste: Int) -> Sms {
+  Sms { arrived: @arrived, sender: @sender, text: @text, paste }
+}
+
 // Rows that couldn't be read are handed back, so that none is lost.
-pub data Pasted { texts: List<Sms> = [], unread: List<Text> = [] }
+pub data Pasted { texts: List<Row> = [], unread: List<Text> = [] }
 
 pub fn read_paste(pasted: Str, now: Int) -> Pasted {
   // A text from the future would outrank every report until then.
-  claim every sms in result.texts { sms.arrived <= now + clock_slack }
+  claim every row in result.texts { row.arrived <= now + clock_slack }
   claim result.texts.size + result.unread.size == rows_of(pasted, now).size
 
   var found = Pasted {}, above: Int? = none
@@ -23,7 +30,7 @@ pub fn read_paste(pasted: Str, now: Int) -> Pasted {
     if read_stamp(row, day_of(now), allows_bare: false) is some(stamp)
         and arrival_of(stamp, now, above) is some(arrived)
         and split_sender(stamp.rest) is some((sender, text)) {
-      found.texts.push(Sms { arrived, sender, text })
+      found.texts.push(Row { arrived, sender, text, has_date: stamp.day is not none })
       if above is not none or stamp.day is not none { above = arrived }
     } else {
       found.unread.push(row)

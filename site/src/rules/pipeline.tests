@@ -33,7 +33,7 @@ test "a split text counts once it's whole, even if it was cut in a word or a ran
 
 test "a text that's pasted twice is kept once" {
   var desk = desk_with("09:00 Ben: bato 1 tumba")
-  desk.receive(copy desk.inbox)
+  desk.receive(read_paste("09:00 Ben: bato 1 tumba", tonight).texts)
   expect desk.inbox.size == 1
 }
 

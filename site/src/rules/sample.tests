@@ -1,6 +1,7 @@
 import random
 import ./desk { Note }
-import ./helpers { open_queries, tonight }
+import ./helpers { desk_with, open_queries, tonight }
+import ./inbox { Row }
 import ./made_up
 import ./pipeline { run }
 import ./rejoin { Link }
@@ -20,8 +21,8 @@ test "removing the made-up texts keeps the clerk's own, each with its answers" (
 ) {
   var rng = random.new(seed), desk = Desk { ..sample_desk(tonight), pole_list: made_up.pole_list }
   rows = made_up.shuffled_rows(made_up.made_up_storm(seed, size), seed)
-  for row in read_paste(rows, tonight).texts.chunks(5) {
-    desk.receive(row.map(it => Sms { ..it, sender: "Own {it.sender}" }))
+  for paste in read_paste(rows, tonight).texts.chunks(5) {
+    desk.receive(paste.map(it => Row { ..it, sender: "Own {it.sender}" }))
     desk.receive(read_paste("23:0{rng.below(9)} {Trial.all[rng.below(4)].row}", tonight).texts)
   }
 
@@ -55,5 +56,5 @@ test "a text of the clerk's own outlasts the made-up part that it was joined to"
 }
 
 test "on a desk of the clerk's own, a trial's words aren't taken for made up" {
-  expect made_up_in(read_paste("09:00 {Trial.unknown.row}", tonight).texts).is_empty()
+  expect made_up_in(desk_with("09:00 {Trial.unknown.row}").inbox).is_empty()
 }

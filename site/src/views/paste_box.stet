@@ -1,7 +1,7 @@
 // Where the clerk pastes the crews' texts.
 import widgets/toasts
 import ../rules/clock { stamp_text }
-import ../rules/inbox { Sms, read_paste, stamped }
+import ../rules/inbox { Row, read_paste, stamped }
 import ../rules/sample { Trial }
 import ../rules/wording { change_text }
 import ../state
@@ -19,7 +19,7 @@ fn add_texts() {
 }
 
 // Adds the texts, and says what came of them.
-fn receive(texts: [Sms]) {
+fn receive(texts: [Row]) {
   (size_before, queries_before) = (state.entered.inbox.size, state.open_queries.size)
   load_before = state.storm.work.total
   state.change(desk => desk.receive(texts))
