@@ -62,7 +62,7 @@ pub fn Desk.receive(edit self, rows: [Row]) {
   claim every i in (old @inbox).size..@inbox.size { is_news(@inbox, i, rows) }
 
   paste = (@inbox.last()?.paste else -1) + 1
-  var seen = Set.of(@inbox.flat_map(fingerprints))
+  var seen = Set.of(@inbox.flat_map(it => [fingerprint(it, true), fingerprint(it, false)]))
   for at, row in rows {
     invariant every kept in @inbox {
       seen.has(fingerprint(kept, true)) and seen.has(fingerprint(kept, false))
@@ -80,7 +80,8 @@ pub fn Desk.receive(edit self, rows: [Row]) {
 
     sms = row.sms(paste)
     if seen.has(fingerprint(sms, row.has_date)) { continue }
-    for mark in fingerprints(sms) { seen.add(mark) }
+    seen.add(fingerprint(sms, has_date: true))
+    seen.add(fingerprint(sms, has_date: false))
     @inbox.push(sms)
   }
 }
@@ -90,10 +91,6 @@ pub fn Desk.receive(edit self, rows: [Row]) {
 fn fingerprint(sms: Sms, has_date: Bool) -> (Int?, Int, Text, Text) {
   day = if has_date { some(day_of(sms.arrived)) } else { none }
   (day, sms.arrived.floor_mod(minutes_a_day), sms.sender, sms.text)
-}
-
-fn fingerprints(sms: Sms) -> List<(Int?, Int, Text, Text)> {
-  [fingerprint(sms, has_date: true), fingerprint(sms, has_date: false)]
 }
 
 // Removes the texts at these positions, and what the clerk has said about them. The other texts

@@ -37,6 +37,7 @@ pub fn run(desk: Desk) -> Storm {
     times_among(result.readings.map(it => it.message), piece) == Int(is_pasted(piece, desk.inbox))
   }
 
+  claim every reading in result.readings { reading.message.may_be_one_text(desk.choices()) }
   claim every reading in result.readings {
     note = desk.notes.get(reading.message.key()) else Note {}
     reading

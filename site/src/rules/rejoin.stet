@@ -151,12 +151,15 @@ spec fn may_be_one_text(pieces: [Piece], choices: Choices) -> Bool {
   }
 }
 
-pub fn rejoin(inbox: [Sms], choices: Choices) -> List<Message> {
-  claim every message in result { may_be_one_text(message.with_repeats(), choices) }
+pub spec fn Message.may_be_one_text(self, choices: Choices) -> Bool {
+  may_be_one_text(@pieces + @repeats, choices)
+}
 
+pub fn rejoin(inbox: [Sms], choices: Choices) -> List<Message> {
   // Each pasted piece is in exactly one message, once, and the messages have nothing else.
   claim every piece: Piece { times_among(result, piece) == Int(is_pasted(piece, inbox)) }
   claim every i in 1..result.size { result[i - 1].id() <= result[i].id() }
+  claim every message in result { message.may_be_one_text(choices) }
 
   pieces = List.filled_by(inbox.size, id => read_piece(id, inbox[id]))
   prove every piece: Piece { pieces.count_of(piece) == Int(is_pasted(piece, inbox)) }
@@ -166,6 +169,7 @@ pub fn rejoin(inbox: [Sms], choices: Choices) -> List<Message> {
   var messages = messages_of(each_alone(unsplit))
   all_series = by_series(split)
   for at, series in all_series {
+    invariant every message in messages { message.may_be_one_text(choices) }
     invariant every piece: Piece {
       times_among(messages, piece) == unsplit.count_of(piece) + times_in(all_series[..at], piece)
     }
@@ -210,6 +214,7 @@ fn join_series(series: [Piece], choices: Choices) -> List<List<Piece>> {
   proved require is_one_series(series)
   claim every piece: Piece { times_in(result, piece) == series.count_of(piece) }
   claim every group in result { is_joinable(group) and is_one_series(group) }
+  claim every group in result { may_be_one_text(group, choices) }
 
   groups = linked(series, choices.links)
   placed = groups.filter(group => is_placed(group, choices.apart))
@@ -220,7 +225,20 @@ fn join_series(series: [Piece], choices: Choices) -> List<List<Piece>> {
     filter_sum(groups, group => is_placed(group, choices.apart), group => group.count_of(piece))
   }
 
-  joined = placed + match_up(loose, placed, choices.answered)
+  matched = match_up(loose, placed, choices.answered)
+  proof are_from(matched, loose)
+  prove every group in loose {
+    every piece in group { not choices.apart.has(piece.id) }
+  }
+
+  prove every group in matched {
+    every piece in group { not choices.apart.has(piece.id) }
+  }
+
+  prove every group in matched { may_be_one_text(group, choices) }
+  prove every group in placed { may_be_one_text(group, choices) }
+  joined = placed + matched
+  prove every group in joined { may_be_one_text(group, choices) }
   prove every piece: Piece { times_in(joined, piece) == series.count_of(piece) }
   prove every group in joined {
     every piece in group { times_in(joined, piece) > 0 }
@@ -231,6 +249,19 @@ fn join_series(series: [Piece], choices: Choices) -> List<List<Piece>> {
   }
 
   joined
+}
+
+proof fn are_from(regrouped: [List<Piece>], groups: [List<Piece>]) {
+  require every piece: Piece { times_in(regrouped, piece) == times_in(groups, piece) }
+  claim every group in regrouped {
+    every piece in group {
+      any source in groups { source.has(piece) }
+    }
+  }
+
+  prove every group in regrouped {
+    every piece in group { times_in(regrouped, piece) > 0 }
+  }
 }
 
 // Whether the clerk has made this group whole, joined it across the hour, or taken one of its
@@ -261,10 +292,12 @@ spec fn is_joinable(group: [Piece]) -> Bool { not group.is_empty() and agree(gro
 
 fn linked(pieces: [Piece], links: [Link]) -> List<List<Piece>> {
   claim every piece: Piece { times_in(result, piece) == pieces.count_of(piece) }
-  claim every group in result { is_joinable(group) }
+  claim every group in result { is_joinable(group) and is_linked(group, links) }
 
   var groups = each_alone(pieces)
   for link in links {
+    invariant every group in groups { is_joinable(group) and is_linked(group, links) }
+
     one = groups.find_where(group => group.any(piece => piece.id == link.one)) else continue
     other = groups.find_where(group => group.any(piece => piece.id == link.other)) else continue
     if one == other or not agree(groups[one], groups[other]) { continue }
@@ -282,14 +315,14 @@ fn match_up(
   placed: [List<Piece>],
   answered: [List<Int>],
 ) -> List<List<Piece>> {
-  proved require every group in groups { is_joinable(group) }
+  proved require every group in groups { is_joinable(group) and is_prompt(group) }
   claim every piece: Piece { times_in(result, piece) == times_in(groups, piece) }
-  claim every group in result { is_joinable(group) }
+  claim every group in result { is_joinable(group) and is_prompt(group) }
 
   var done = List<List<Piece>>(), waiting = List<List<Piece>>()
   bursts = bursts_of(groups)
   for at, burst in bursts {
-    invariant every group in done + waiting { is_joinable(group) }
+    invariant every group in done + waiting { is_joinable(group) and is_prompt(group) }
     invariant every piece: Piece {
       times_in(done, piece) + times_in(waiting, piece)
         == bursts[..at].sum(seen => times_in(seen, piece))
@@ -320,14 +353,26 @@ fn match_up(
 // Adds a burst to the groups that are waiting. Parts that belong together but lack another become
 // one group, unless that would make the clerk's answer about one of them lapse.
 fn gather(edit waiting: List<List<Piece>>, burst: [List<Piece>], answered: [List<Int>]) {
+  proved require every group in waiting + burst { is_joinable(group) and is_prompt(group) }
+  claim every group in waiting { is_joinable(group) and is_prompt(group) }
+  claim every piece: Piece {
+    times_in(waiting, piece) == times_in(old waiting, piece) + times_in(burst, piece)
+  }
+
   fresh = burst.flatten()
   groups = take_out(edit waiting, it => agree(it, fresh) and is_prompt(it + fresh)) + burst
-  pieces = groups.flatten()
+  pieces = pieces_in(groups)
   if is_unfinished_text(pieces) and not is_answered(groups, answered) {
     waiting.push(pieces)
   } else {
     waiting.append(groups)
   }
+}
+
+fn pieces_in(groups: [List<Piece>]) -> List<Piece> {
+  claim every piece: Piece { result.count_of(piece) == times_in(groups, piece) }
+
+  groups.flatten()
 }
 
 fn is_answered(groups: [List<Piece>], answered: [List<Int>]) -> Bool {
@@ -344,11 +389,12 @@ fn is_unfinished_text(pieces: [Piece]) -> Bool {
 
 // All of these groups' pieces, if together they make one whole message within the hour.
 fn as_whole(groups: [List<Piece>]) -> List<Piece>? {
+  claim if result is some(whole) { is_prompt(whole) }
   claim if result is some(whole) {
     is_joinable(whole) and every piece: Piece { whole.count_of(piece) == times_in(groups, piece) }
   }
 
-  pieces = groups.flatten()
+  pieces = pieces_in(groups)
   if not pieces.is_empty() and is_whole(pieces) and is_prompt(pieces) { pieces } else { none }
 }
 
@@ -424,9 +470,16 @@ fn agree(these: [Piece], those: [Piece]) -> Bool {
   these.all(a => those.all(b => a.number != b.number or a.words == b.words))
 }
 
+spec fn is_made_of(message: Message, group: [Piece]) -> Bool {
+  every piece in message.pieces + message.repeats { group.has(piece) }
+}
+
 fn messages_of(groups: [List<Piece>]) -> List<Message> {
   proved require every group in groups { is_joinable(group) and is_one_series(group) }
   claim every piece: Piece { times_among(result, piece) == times_in(groups, piece) }
+  claim every message in result {
+    any group in groups { is_made_of(message, group) }
+  }
 
   var messages = List<Message>()
   for group in groups { messages.push(message_of(group)) }
@@ -437,6 +490,7 @@ fn messages_of(groups: [List<Piece>]) -> List<Message> {
 fn message_of(group: [Piece]) -> Message {
   proved require is_joinable(group) and is_one_series(group)
   claim every piece: Piece { result.count_of(piece) == group.count_of(piece) }
+  claim is_made_of(result, group)
 
   var pieces = List<Piece>(), repeats = List<Piece>()
   ordered = group.sorted_by(it => (it.number, it.id))

@@ -194,6 +194,10 @@ fn minutes_of(stamp: Stamp, arrived: Int) -> List<Int> {
 
 // Whether a time that would be taken for the day before may be from a watch that's fast.
 fn may_be_fast(stamp: Stamp, arrived: Int) -> Bool {
+  claim every minute in arrived + 16..=arrived + 120 {
+    if stamp.day is none and can_show(stamp, minute) { result }
+  }
+
   stamp.day is none
     and minutes_of(stamp, arrived).any(minute => minute + minutes_a_day <= arrived + most_fast)
 }
