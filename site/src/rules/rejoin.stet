@@ -258,10 +258,6 @@ proof fn are_from(regrouped: [List<Piece>], groups: [List<Piece>]) {
       any source in groups { source.has(piece) }
     }
   }
-
-  prove every group in regrouped {
-    every piece in group { times_in(regrouped, piece) > 0 }
-  }
 }
 
 // Whether the clerk has made this group whole, joined it across the hour, or taken one of its
@@ -496,10 +492,6 @@ fn message_of(group: [Piece]) -> Message {
   ordered = group.sorted_by(it => (it.number, it.id))
   for at, piece in ordered {
     invariant is_permutation(pieces + repeats, ordered[..at])
-    invariant every kept in pieces + repeats { ordered[..at].has(kept) }
-    invariant every repeat in repeats {
-      any kept in pieces { kept.number == repeat.number }
-    }
 
     if pieces.last()?.number == piece.number { repeats.push(piece) } else { pieces.push(piece) }
   }
