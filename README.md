@@ -78,7 +78,7 @@ storms.tests makes up storms on three lines, and writes them out as late, split,
 - **A text that's taken apart** loses the clerk's answers about it and its parts. Those parts are then held and queried, and only the clerk joins them to anything.
 - **A text that's pasted again** is skipped if its sender, its words and its time of day are all the same. If its row gives a date, or says “yesterday”, the day has to be the same too.
 - **Made-up texts** are the sample's, and those that are tried from under the paste box. While there's one on the desk, every screen and printout says so. Removing them keeps the pole lists, the words, and the clerk's own texts with their answers.
-- **A saved desk** keeps its texts and answers, and is read by today's rules.
+- **A saved desk** keeps its texts and answers, and is read by today's rules. So parts that the page once joined across more than an hour are held again, and the clerk's answers about that text apply as soon as the clerk joins them.
 
 ## Limits
 

@@ -1,4 +1,4 @@
-import test_tabs { BrowserTab, css, wait }
+import test_tabs { BrowserTab, css, open_tab, wait }
 import ./page_helpers { add, plain_tab, questions, totals }
 
 with test_tabs
@@ -57,4 +57,24 @@ test "a text that's taken apart stays apart, until that's undone or the clerk jo
   expect totals(tab)[0] == "0" and questions(tab) == held
   join_first(tab, "Join with Jan 7 09:00: “0755H bato 3-5 tumba”")
   expect totals(tab)[0] == "3" and questions(tab).is_empty()
+}
+
+// The page saved this when it joined parts up to a day apart. Its clerk had corrected one such
+// text, and had joined the last two parts by hand.
+const slow_desk = `{"pole_list":"Bato, 60 m: 1-20","inbox":[`
+  + `{"arrived":29988480,"sender":"Ben","text":"1/2 0755H bato 31","paste":0},`
+  + `{"arrived":29988660,"sender":"Ben","text":"2/2 tumba","paste":0},`
+  + `{"arrived":29988480,"sender":"Ana","text":"1/2 0750H bato 9","paste":0},`
+  + `{"arrived":29990100,"sender":"Ana","text":"2/2 tumba","paste":0}],`
+  + `"links":[{"one":2,"other":3}],`
+  + `"notes":{"0+1":{"wording":"0755H bato 13 tumba","settled":[],"is_set_aside":false}},`
+  + `"taught":[],"is_sample":false}`
+
+test "an old desk keeps the clerk's join, and a slow one's correction once that's confirmed" {
+  tab = open_tab("/")
+  tab.store(:local, "desk", slow_desk)
+  tab.reload()
+  expect tab.texts(css(".spot .down + span")) == ["9"] and questions(tab).size == 2
+  join_first(tab, "Join with Jan 7 11:00: “0755H bato 13 tumba”")
+  expect tab.texts(css(".spot .down + span")) == ["9", "13"] and questions(tab).is_empty()
 }

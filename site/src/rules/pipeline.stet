@@ -3,15 +3,16 @@ import ./desk { Desk, Note }
 import ./expand { Finding }
 import ./lines { Line }
 import ./pole_list { read_pole_list }
-import ./reading { Reading, read_message }
-import ./rejoin { Piece, is_pasted, rejoin, times_among }
+import ./reading { Reading, joined_text, read_message }
+import ./rejoin { Piece, is_pasted, key_if_joined, rejoin, times_among }
 import ./reports { Job, Report }
 import ./tokens { Vocabulary }
 import ./work { Work, is_work_for, work_for }
 
 pub type Storm {
   pub readonly lines: List<Line>,
-  pub readonly vocabulary: Vocabulary,
+  vocabulary: Vocabulary,
+  notes: Map<Text, Note>,
   pub readonly readings: List<Reading>,
   pub readonly reports: List<Report>,
   pub readonly work: Work,
@@ -52,7 +53,7 @@ pub fn run(desk: Desk) -> Storm {
   )
   reports = reports_of(readings)
   work = work_for(lines, reports)
-  Storm { lines, vocabulary, readings, reports, work }
+  Storm { lines, vocabulary, notes: desk.notes, readings, reports, work }
 }
 
 fn reports_of(readings: [Reading]) -> List<Report> {
@@ -68,6 +69,11 @@ pub fn Storm.reading_of(self, report: Report) -> read Reading {
   claim if @reports.has(report) { result.id == report.message_id }
 
   @readings[@readings.partition_point(reading => reading.id < report.message_id)]
+}
+
+// A saved desk may have a correction from when these pieces were joined unasked.
+pub fn Storm.text_if_joined(self, pieces: [Piece]) -> Text {
+  @notes.get(key_if_joined(pieces))?.wording else joined_text(pieces, @vocabulary)
 }
 
 // A job is open exactly if a text tells of the damage, and is known to be newer than each text that

@@ -8,13 +8,13 @@ import ./lines { Line }
 import ./locate { has_unknown_end, is_unknown_end, names_unknown_end }
 import ./pipeline { Storm }
 import ./pole_numbers { pole_label }
-import ./reading { Hold, Reading, joined_text }
+import ./reading { Hold, Reading }
 import ./rejoin { Link, Message, Piece }
 import ./reports { Job, Report }
 import ./slips { likely_poles }
 import ./terms { Place }
 import ./timing { Dating, Written }
-import ./tokens { Taught, Vocabulary, has_pole }
+import ./tokens { Taught, has_pole }
 import ./wording { place_of, places_of }
 import ./words { Extent }
 
@@ -74,7 +74,7 @@ pub fn queries_for(storm: Storm, history: [Event]) -> List<Query> {
     invariant every seen in storm.readings[..at] { names_unknown_poles(queries, seen, storm.lines) }
 
     var questions = match reading.hold {
-      some(hold) => ask_about_hold(reading, hold, strays, storm.vocabulary)
+      some(hold) => ask_about_hold(reading, hold, strays, storm)
       none => questions_about(reading, storm.lines)
     }
 
@@ -135,17 +135,12 @@ fn cut_title(word: Str) -> Text {
   if pole_label(word) is none { "Was “{word}” cut in two?" } else { "Was pole {word} cut in two?" }
 }
 
-fn ask_about_hold(
-  reading: Reading,
-  hold: Hold,
-  strays: [Message],
-  vocabulary: Vocabulary,
-) -> List<Question> {
+fn ask_about_hold(reading: Reading, hold: Hold, strays: [Message], storm: Storm) -> List<Question> {
   as_it_is: List<Decision> = [:reword(reading.text())]
   match hold {
     :set_aside => []
     :missing_piece(number) => {
-      joins = reading.message.joins(strays).map(it => offer_join(reading.message, it, vocabulary))
+      joins = reading.message.joins(strays).map(it => offer_join(reading.message, it, storm))
       [
         Question {
           title: missing_title(reading, number),
@@ -170,11 +165,11 @@ fn ask_about_hold(
 }
 
 // The label says when the other parts came, since two of them may have the same words.
-fn offer_join(message: Message, pieces: [Piece], vocabulary: Vocabulary) -> Answer {
+fn offer_join(message: Message, pieces: [Piece], storm: Storm) -> Answer {
   own = message.with_repeats()
   arrivals = Set.of(pieces.filter(it => not own.has(it)).map(it => stamp_text(it.sms.arrived)))
   Answer {
-    label: "Join with {arrivals.keys().join(" and ")}: “{joined_text(pieces, vocabulary)}”",
+    label: "Join with {arrivals.keys().join(" and ")}: “{storm.text_if_joined(pieces)}”",
     decisions: pieces
       .filter(piece => piece.id != message.id())
       .map(piece => Decision.link(Link { one: message.id(), other: piece.id })),

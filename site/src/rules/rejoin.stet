@@ -58,6 +58,12 @@ pub fn Message.key(self) -> Text { key_of(@pieces.map(piece => piece.id)) }
 
 pub fn key_of(ids: [Int]) -> Text { ids.map(id => "{id}").join("+") }
 
+// The key that these pieces would have as one message.
+pub fn key_if_joined(pieces: [Piece]) -> Text {
+  by_number = pieces.sorted_by(it => (it.number, it.id)).group_by(it => it.number)
+  key_of(by_number.map((_, copies) => copies[0].id))
+}
+
 pub fn ids_in_key(key: Str) -> List<Int> { key.split('+').list().filter_map(id => id.to_int()) }
 
 // All of it had been written by the time that any of it arrived.
