@@ -33,20 +33,24 @@ A *report* is what one text says of one pole, crossarm or span. The proofs follo
 | Rule | Proved | Only tested |
 |-|-|-|
 | No pasted text is lost. | A text is added to the inbox unless one there has the same sender, words and time of day, and the same date if the row gives one. Each piece in the inbox is in exactly one message, which has one sender and its parts in order. A piece goes unread only if it repeats one that's read. What's read is all of those parts' words, or else the clerk's correction. | Reading the pasted rows, and marks such as 1/2. That the right pieces are joined. |
+| Parts that arrived over an hour apart are one text only if the clerk joined them. | In each text that's read, either the clerk's links connect all of its parts, or they all arrived within an hour and none was taken out of a text. Repeats count as parts. | That parts within the hour are joined. The joins that a query offers, and the links that they save. That an unfinished text has one query, and that a text that's taken apart is queried. |
 | Every text counts, unless it's held. | The work comes from all the reports of the texts that aren't held, and from nothing else, except that a repair waits while its time is queried. A text is held if it's set aside, or if it's uncorrected and lacks a part. The only other cause is a word or a number that may have been cut in two. Unless it's set aside, a held text is queried. | Spotting what was cut. Finding the clerk's note on a text. |
 | Two reports of the same damage order materials once. | A line's load is one pole, crossarm or span of wire for each that's outstanding, and the total is the sum of the lines. Another report of open damage leaves the total as it was. | That differently worded texts come to the same report. |
 | The orders and exports agree with the load. | Each open job has one row, with its place and its own materials, except that a pole to be replaced isn't also straightened. The rows add up to their line's load. The CSV reads back as those rows, with each subtotal and the total, and its columns add up. The copied text gives the same loads, and its runs such as 3-5 take in just those jobs. | "Since" and "Reported by". The count of open queries. |
 | A late, older message never reopens a repair. | A job is open exactly if a text that counts tells of the damage, and either none tells of a repair, or its time is trusted and is later than every repair. So an older or untimed text leaves a repair finished, and the order of the reports doesn't matter. | Asking the clerk whether an untimed text is news. The proof goes by the times that the page gives the texts, and Limits says when those can be wrong. |
 | No text arrives in the future. | No pasted row is given an arrival more than 15 minutes after now. Each row is either read or handed back. | Which day a row with no date is given. |
 | A time or day that a crew wrote is used or asked about. | Unless the clerk is asked or has answered, no day that was found is left without a time, and every time that was found gives the text's time, or its arrival if that's earlier. A time is trusted exactly as "A trusted time" says below, and such a time isn't asked about. A time that's in doubt is queried, and meanwhile its text closes and reopens nothing. | Finding the times and days, reading their figures, and pairing them. Spotting a time that may be a plan. Which minute an untrusted time gives. |
-| The clerk's time is the one used. | It's saved until another answer or Restore replaces it. It's the text's time, or the arrival if that's earlier, for as long as the text's time words stay the same. | The times that the query offers, and their buttons. Which words are time words. |
+| A time that could be am or pm never reopens a repair unasked. | Unless the clerk has given the time, it's trusted only if it has a day whose pm was still to come. Only a trusted time reopens a repair. | Which figures could be am or pm. Taking the latest reading, and asking whether it's news. |
+| A fast watch is asked about. | If a time with no day could be 16 to 120 minutes after the arrival, and the clerk hasn't answered, the text's time is in doubt, and the arrival is one of the choices. | The query's buttons. |
+| Made-up texts don't pass for real. | Removing texts keeps each of the others, the pole lists and the words. | Which texts are made up, and saying so. That they go, and that the clerk's answers move with their texts. |
+| The clerk's time is the one used. | It's saved until another answer or Restore replaces it, unless the text is taken apart or removed. It's the text's time, or the arrival if that's earlier, for as long as the text's time words stay the same. | The times that the query offers, and their buttons. Which words are time words. |
 | An address or a landmark never opens or closes a job. | Nothing. | All of it, on generated texts too. |
 | A range covers exactly the poles between its ends on that line. | It covers the poles from one end to the other in the list's order, whichever is named first, and for wire just the spans between them. A text opens and closes nothing beyond the poles and ranges that it names. On a named line, a fault that it names is reported for the whole range. | Reading the pole lists. Finding a range's ends, its line and its fault in a text. What a bare "OK" clears. |
 | Unknown pole numbers are queried. | In a sentence that counts, a pole that isn't on its line, or on any if none is named, has a query that names it. If both ends of a range are unknown, one is named. A text with a pole that no line has always has some query, even if that sentence couldn't be read. | Which words are pole numbers. The poles that the query suggests. |
 
 Where this says that something is queried, the clerk may have dismissed that query, or set the text aside. The proofs are about runs that don't panic. That a time of day is from 00:00 to 23:59 is checked as the page runs. Saving, and all that's drawn, are only tested.
 
-storms.tests makes up storms on three lines, and writes them out as late, split, repeated, untimed and bilingual texts. It compares every job, query, CSV row and copied text with a plain model's. Three of those storms are also pasted into the page.
+storms.tests makes up storms on three lines, and writes them out as late, split, repeated, untimed, badly timed and bilingual texts. It compares every job, query, CSV row and copied text with a plain model's. Three of those storms are also pasted into the page.
 
 ## What the page decides
 
@@ -58,7 +62,7 @@ storms.tests makes up storms on three lines, and writes them out as late, split,
 - **A trusted time** is one that can reopen a repair. It's an exact time from the clerk, or else the one minute that all of the text's times give, if the clerk needn't be asked. It's never after the text arrived.
 - **A time that could be am or pm,** such as 8:00 or 12:30, is taken as the latest that it can be. It can open a job or close one, but reopens a repair only if the clerk says so. It's trusted only if it has a day, and that day's pm was still over 15 minutes away when the text arrived. 0800H, 08:00, 1100 and 8 am have one reading.
 - **A text with no time** was written no later than it arrived. It can open a job or close one, but reopens a repair only if the clerk says so. A late, untimed "OK" can therefore close damage that's really newer. "Old news" answers for just the jobs that were asked about. "New damage" dates the whole text by its arrival, so only a repair from then on closes it.
-- **A time with no date** is taken to be within the day before the text arrived. A text that's more than a day late needs its date, or it will be taken for a newer one. In 11/12, the month is first.
+- **A time with no date** is taken to be within the day before the text arrived. In 11/12, the month is first.
 - **A pasted row with no date** follows on from a dated row above it, so paste the oldest first. If there's no such row, or that would put it in the future, it's from the last 24 hours. A row that's dated more than 15 minutes ahead of this device's clock stays in the box. So does one whose sender reads as a report, with a number and a state.
 - **Ties.** A repair beats damage from the same minute. Within one text, damage wins, as in "12 ok pero xarm bali pa".
 - **"12 OK"** clears the pole and its crossarm. "10-12 OK" also clears the wire between them.
@@ -74,7 +78,7 @@ storms.tests makes up storms on three lines, and writes them out as late, split,
 - **A strange word** is queried. Its sentence counts meanwhile only if it names its line and reports no repair.
 - **Split texts** need marks such as 1/2 or 1 of 2, at either end or in brackets. One sender's parts are joined as soon as those that have arrived within an hour of each other fit together in only one way. Otherwise they're held, and the clerk is asked. So too if a part says just what an earlier text's did, unless it came with the rest of its own text. A date such as 1/7, or two poles, can look like a mark, so that query also offers to keep it. Two different parts with the same number are never joined, even by the clerk. A split text arrived when the first copy of any of its parts did.
 - **Parts that belong together but lack another** share one query, if they came within the hour. A part that the clerk has already used, corrected or set aside keeps that answer until the text is whole.
-- **A held part's query** shows how each possible join would read, with “…” for a part that's still missing. If a text can be finished in over 12 ways, the clerk goes a part at a time.
+- **A held part's query** shows how each possible join would read, with “…” for a part that's still missing. If a text of three or more parts can be finished in over 12 ways, the clerk joins it in steps.
 - **A text that's taken apart** loses the clerk's answers about it and its parts. Those parts are then held and queried, and only the clerk joins them to anything.
 - **A text that's pasted again** is skipped if its sender, its words and its time of day are all the same. If its row gives a date, or says “yesterday”, the day has to be the same too.
 - **Made-up texts** are the sample's, and those that are tried from under the paste box. While there's one on the desk, every screen and printout says so. Removing them keeps the pole lists, the words, and the clerk's own texts with their answers.
@@ -102,6 +106,6 @@ storms.tests makes up storms on three lines, and writes them out as late, split,
 
 site/src/rules has no vars or views. Start at pipeline.stet, which runs the stages: rejoin, reading and expand, then replay and work. orders and spreadsheet write the work out. In reading, days and asides take out the numbers that aren't poles, and timing dates the text. In expand, mentions and loose_ends hold back a sentence that may have been misread. site/src/state.stet saves what the clerk has entered, and site/src/views draws it.
 
-All the texts are read again after each change. With 1,800 poles and 1,500 texts, answering a query took up to half a second.
+All the texts are read again after each change. With 1,800 poles and 1,500 texts, answering a query took up to half a second. Each held part is offered all of its sender's others, so hundreds from one sender take seconds.
 
 It uses Stet's look, data_table, code_view, undo, icons, dialog, toasts, tabs, menus and tooltips. It leaves out sortable, since pole lists are pasted in order; uploads, since texts are pasted too; panes, since the two columns have to stack on a phone; and combobox and shortcuts, since the choices are few.
