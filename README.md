@@ -90,7 +90,7 @@ storms.tests makes up storms on three lines, and writes them out as late, split,
 - **A text that's over a day late needs its date.** Otherwise its "0800H" is taken for today's, and can reopen a repair. A watch that's over two hours fast has the opposite effect, and makes new damage pass for yesterday's.
 - **Arrivals are by the 24-hour clock,** unless they say am or pm. If "2:30" is typed for 14:30, new damage is dated yesterday.
 - **Rows are pasted oldest first.** A paste from an earlier day, with the newest row first and only that one dated, puts the other rows a day late.
-- **Parts within the hour can still be joined wrongly,** if one text's ending and the next one's start are both held up. Take such a text apart.
+- **Parts within the hour can still be joined wrongly,** as when one text's late ending comes just before or after the next one's start. Only the parts that are left over are queried, so take such a text apart.
 - **Only what's reported is loaded.** A fallen pole doesn't also order a crossarm or wire. There's one crossarm to a pole, and no allowance for sag.
 - **A branch is listed as its own line.** Each line is one row of poles, with one length of span.
 - **A line's name shouldn't be another's and a number.** With both Bato and Bato 2, "bato 2-5" is pole 5 on Bato 2.
