@@ -84,6 +84,18 @@ storms.tests makes up storms on three lines, and writes them out as late, split,
 - **Made-up texts** are the sample's, and those that are tried from under the paste box. While there's one on the desk, every screen and printout says so. Removing them keeps the pole lists, the words, and the clerk's own texts with their answers.
 - **A saved desk** keeps its texts and answers, and is read by today's rules. So parts that the page once joined across more than an hour are held again, and the clerk's answers about that text apply as soon as the clerk joins them.
 
+## Trucks
+
+- **Sending.** A truck takes the ticked jobs that are still to load at that moment. It left now, unless an earlier time is given. One with no job, no crew or a time after now is refused. Trucks are numbered from 1, and keep their amounts as sent. A deleted truck's number isn't given out again, since a crew may already have it in a text.
+- **Covered.** An open job is covered by a truck that has it and hasn't used it. Of two, it's the one that left first, or else the lower number. Every other open job is to load, and only those count in a load. Straightening a pole doesn't cover replacing it.
+- **Used.** A repair that closes an open job uses up what covered it, if that truck had left by the minute that the repair was written. Another "OK" for a finished job uses nothing. It's all worked out afresh after each change, in the order written.
+- **Spare.** Materials that aren't used and cover no job are spare, and have one query for each truck. It can't be dismissed, and counts among the open queries. They cover their own job again if it reopens, and never another. A straightening has no materials, so it's listed as spare but never queried.
+- **Taking off.** Any unused job can be taken off, as "Back at the depot" or "Used elsewhere". From then on it covers nothing, is never used and isn't spare, but stays in the truck's record.
+- **A truck's jobs go by name.** It's the same line while it has the name that it had when the truck was sent, even as a short name or in other capitals. A span is the same while its two poles are neighbors, in either order. Materials are spare if their pole or span isn't listed, or if the span needs more wire than was sent, even if they had been used.
+- **The Trucks screen** has the one that left last at the top. A truck's text and printout have all that was sent, and mark each job that's no longer out.
+- **A replay** shows the trucks that had left by the time of the text that it has reached.
+- **Starting over** clears the trucks. Removing the made-up texts keeps them, so what was sent for made-up damage is queried as spare.
+
 ## Limits
 
 - **An untimed "OK" can close newer damage.** "Bato 5 ok", written at 08:00 and delivered at 13:00, closes a fall at 12:00.
