@@ -1,5 +1,5 @@
 // Replays reports in the order in which they were written, to find how each job stands now.
-import ./reports { Job, Report, is_outstanding }
+import ./reports { Job, Report, is_closed_at, is_outstanding }
 
 // A job is `doubted` if it was repaired, and then reported damaged by a text that gives no time.
 // That text may be old news, so the repair stands until the clerk says otherwise.
@@ -12,9 +12,12 @@ pub fn Status.after(self, report: Report) -> Status {
 
 pub fn Status.is_repaired(self) -> Bool { self is :repaired | :doubted }
 
-pub type Board { statuses: Map<Job, Status> }
+pub type Board { statuses: Map<Job, Status>, closings: Map<Job, List<Int>> }
 
 pub fn Board.status(self, job: Job) -> Status { @statuses.get(job) else :unreported }
+
+// The minutes at which a repair found the job open, and closed it.
+pub fn Board.closed_at(self, job: Job) -> List<Int> { @closings.get(job) else [] }
 
 // Within a minute, damage goes first, since nothing is repaired before it breaks.
 pub fn in_written_order(reports: [Report]) -> List<Report> {
@@ -30,7 +33,13 @@ pub fn replay(reports: [Report]) -> Board {
     (result.status(job) == :unreported) == every report in reports { report.job != job }
   }
 
-  var board = Board { statuses: Map() }
+  claim every job: Job {
+    every minute: Int {
+      result.closed_at(job).has(minute) == is_closed_at(reports, job, minute)
+    }
+  }
+
+  var board = Board { statuses: Map(), closings: Map() }
   ordered = in_written_order(reports)
   for at, report in ordered {
     invariant every job: Job {
@@ -39,6 +48,10 @@ pub fn replay(reports: [Report]) -> Board {
 
     invariant every job: Job {
       (board.status(job) == :unreported) == every seen in ordered[..at] { seen.job != job }
+    }
+
+    if report.is_repair and board.status(report.job) == :open {
+      board.closings.get_or_insert(report.job, []).push(report.written)
     }
 
     board.statuses[report.job] = board.status(report.job).after(report)

@@ -27,3 +27,10 @@ test "a repair leaves the pole's other jobs alone" {
   crossarm = Job { ..pole, fault: :crossarm }
   expect replay([Report { ..damage(10), job: crossarm }, repair(20)]).status(crossarm) == :open
 }
+
+test "only a repair that finds the job open closes it" {
+  reports = [repair(5), damage(10), repair(20), repair(20), repair(30), damage(40), repair(40)]
+  expect replay(reports).closed_at(pole) == [20, 40]
+  expect replay(reports.reversed()).closed_at(pole) == [20, 40]
+  expect replay([repair(20), damage(30, is_timed: false), repair(40)]).closed_at(pole).is_empty()
+}
