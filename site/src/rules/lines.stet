@@ -1,10 +1,13 @@
 // A power line is a row of poles, in the order in which they stand. Their numbers say nothing about
 // that order: 12A may stand between 12 and 13, and 40 may come before 39.
+import ./words { phrase_key }
 
 pub type Line {
   pub readonly name: Text,
   // What else the crews call it.
   pub readonly aliases: List<Text>,
+  // Its name and its aliases, in the form in which names are compared.
+  pub readonly name_keys: List<Text>,
   pub readonly poles: List<Text>,
   // The meters of wire that it takes to restring from one pole to the next.
   pub readonly wire_per_span: u32,
@@ -18,7 +21,8 @@ spec fn are_distinct(poles: [Text]) -> Bool {
 }
 
 pub fn Line.new(name: Str, take aliases: List<Text>, wire_per_span: u32) -> Line {
-  Line { name, aliases, poles: [], wire_per_span }
+  name_keys = [phrase_key(name)].list() + aliases.map(alias => phrase_key(alias))
+  Line { name, aliases, name_keys, poles: [], wire_per_span }
 }
 
 // Adds a pole at the far end. Returns false if the line has it already.

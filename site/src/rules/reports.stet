@@ -1,4 +1,5 @@
 // What the crews' texts come down to, and what it means for a job to be outstanding.
+import json { Json }
 
 pub table Fault | job: Str           | damage: Str       | repair: Str {
   down          | "Replace pole"     | "pole down"       | "pole up"
@@ -6,6 +7,8 @@ pub table Fault | job: Str           | damage: Str       | repair: Str {
   crossarm      | "Replace crossarm" | "crossarm broken" | "crossarm OK"
   wire          | "Restring wire"    | "wire down"       | "wire up"
 }
+
+pub Fault is Json
 
 // One thing that can need doing. `at` is a position on the line, and wire runs from there to the
 // next pole. Two reports are of the same damage if they have the same Job.
