@@ -1,0 +1,128 @@
+// Works out what became of each thing on a truck, and so which open jobs are covered.
+import ./lines { Line }
+import ./replay { Board }
+import ./reports { Job }
+import ./trucks { Item, Trip, Truck, Whereabouts }
+
+// An item, with its position on its truck, and the job that it will do for by today's pole lists.
+pub data Cargo { trip: Trip, slot: Int, item: Item, job: Job? }
+
+// What's `out` covers its job. What's `used` has the minute of the repair that used it.
+pub type Fate = out | used(minute: Int) | spare | taken_off(Whereabouts)
+
+pub data Tracked { cargo: Cargo, fate: Fate }
+
+pub type Cover { pub readonly tracked: List<Tracked>, trips: Map<Job, Trip> }
+  // A job is covered by one item or by none, and the truck that's named for it has that item.
+  claim every job: Job {
+    @tracked.count(it => it.is_for(job, :out)) == Int(@trips.has(job))
+  }
+  claim every it in @tracked {
+    if it.fate == :out {
+      it.cargo.job is some(job) and @trips.get(job) == it.cargo.trip
+    }
+  }
+
+pub spec fn Tracked.is_for(self, job: Job, fate: Fate) -> Bool {
+  @cargo.job == job and @fate == fate
+}
+
+pub fn Cover.covers(self, job: Job) -> Bool { @trips.has(job) }
+
+pub fn Cover.trip_for(self, job: Job) -> Trip? { @trips.get(job) }
+
+fn job_for(item: Item, lines: [Line]) -> Job? {
+  claim every job: Job {
+    (result == job)
+      == (item.job.job_in(lines) == job
+        and (job.fault != :wire or item.wire_meters >= lines[job.line].wire_per_span))
+  }
+
+  job = try item.job.job_in(lines)
+  if job.fault == :wire and item.wire_meters < lines[job.line].wire_per_span { return none }
+  job
+}
+
+fn cargo_of(truck: Truck, lines: [Line]) -> List<Cargo> {
+  List.filled_by(truck.items.size, slot => {
+    item = truck.items[slot]
+    Cargo { trip: truck.trip, slot, item, job: job_for(item, lines) }
+  })
+}
+
+// Every truck's items, in the order in which they get their turn at a job.
+pub fn in_order_left(trucks: [Truck], lines: [Line]) -> List<Cargo> {
+  claim is_permutation(result, trucks.flat_map(truck => cargo_of(truck, lines)))
+  claim every later in 0..result.size {
+    every earlier in 0..later {
+      (first, second) = (result[earlier].trip, result[later].trip)
+      first.left < second.left or (first.left == second.left and first.number <= second.number)
+    }
+  }
+
+  trucks
+    .flat_map(truck => cargo_of(truck, lines))
+    .sorted_by(cargo => (cargo.trip.left, cargo.trip.number))
+}
+
+// A repair closed its job in this minute, after the truck left, and used nothing that's `ahead`.
+spec fn could_be_used(cargo: Cargo, minute: Int, ahead: [Tracked], board: Board) -> Bool {
+  cargo.job is some(job)
+    and board.closed_at(job).has(minute)
+    and cargo.trip.left <= minute
+    and every other in ahead {
+      not (other.cargo.job == job and other.fate is :used(it) and it == minute)
+    }
+}
+
+// Its job is open, and nothing that's `ahead` covers it.
+spec fn is_needed(cargo: Cargo, ahead: [Tracked], board: Board) -> Bool {
+  cargo.job is some(job)
+    and board.status(job) == :open
+    and every other in ahead { not other.is_for(job, :out) }
+}
+
+spec fn has_its_fate(it: Tracked, ahead: [Tracked], board: Board) -> Bool {
+  if it.cargo.item.taken_off is some(whereabouts) { return it.fate == :taken_off(whereabouts) }
+  if it.fate is :used(first) {
+    return could_be_used(it.cargo, first, ahead, board) and every minute: Int {
+      if could_be_used(it.cargo, minute, ahead, board) { first <= minute }
+    }
+  }
+
+  (every minute: Int { not could_be_used(it.cargo, minute, ahead, board) })
+    and it.fate == if is_needed(it.cargo, ahead, board) { :out } else { :spare }
+}
+
+pub spec fn is_cover_for(cover: Cover, cargo: [Cargo], board: Board) -> Bool {
+  cover.tracked.size == cargo.size and every i, it in cover.tracked {
+    it.cargo == cargo[i] and has_its_fate(it, cover.tracked[..i], board)
+  }
+}
+
+pub fn cover_for(all_cargo: [Cargo], board: Board) -> Cover {
+  claim is_cover_for(result, all_cargo, board)
+
+  var tracked = List<Tracked>(), trips = Map<Job, Trip>(), spent = Set<(Job, Int)>()
+  for cargo in all_cargo {
+    fate = fate_of(cargo, board, trips, spent)
+    match (cargo.job, fate) {
+      (some(job), :out) => trips[job] = cargo.trip
+      (some(job), :used(minute)) => spent.add((job, minute))
+      else => {}
+    }
+
+    tracked.push(Tracked { cargo, fate })
+  }
+
+  Cover { tracked, trips }
+}
+
+// `covered` and `spent` are the jobs and the repairs that the items ahead of this one have taken.
+fn fate_of(cargo: Cargo, board: Board, covered: Map<Job, Trip>, spent: Set<(Job, Int)>) -> Fate {
+  if cargo.item.taken_off is some(whereabouts) { return :taken_off(whereabouts) }
+  job = cargo.job else return :spare
+  repairs = board.closed_at(job).filter(it => cargo.trip.left <= it and not spent.has((job, it)))
+  if repairs.min() is some(minute) { return :used(minute) }
+  if board.status(job) == :open and not covered.has(job) { :out } else { :spare }
+}
