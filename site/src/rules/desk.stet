@@ -6,6 +6,7 @@ import ./inbox { Row, Sms }
 import ./rejoin { Choices, Link, ids_in_key, key_of }
 import ./timing { Dating }
 import ./tokens { Taught }
+import ./trucks { Truck }
 
 pub data Desk {
   pole_list: Text = "",
@@ -17,6 +18,9 @@ pub data Desk {
   notes: Map<Text, Note> = Map(),
   taught: List<Taught> = [],
   is_sample: Bool = false,
+  trucks: List<Truck> = [],
+  // This counts the deleted trucks too, so that no number is given out twice.
+  trucks_sent: Int = 0,
 }
 
 pub Desk is Json

@@ -1,13 +1,25 @@
 // The last stage. It writes up the outstanding work by line, for the screen and for export.
 import fields
+import ./cover { Cover }
 import ./history { Event }
 import ./lines { Line }
 import ./pipeline { Storm, an_open_job_is_on_a_listed_line }
 import ./reports { Fault, Job, Report }
+import ./trucks { Trip }
 import ./wording { load_text, place_of, places_of }
 import ./work { Load, a_lines_jobs_take_its_load, count_with, is_sum_of, jobs_on }
 
-pub data Order { at: Int, place: Text, job: Text, load: Load, since: Int, senders: Text }
+// `truck` is empty if the job is to load.
+pub data Order {
+  at: Int,
+  place: Text,
+  job: Text,
+  load: Load,
+  since: Int,
+  senders: Text,
+  truck: Text,
+}
+
 pub Order is fields.Fields
 
 pub spec fn is_job_name(name: Text) -> Bool {
@@ -27,13 +39,17 @@ pub type Sheet {
 pub type WorkOrders { pub readonly sheets: List<Sheet>, pub readonly total: Load }
   claim is_sum_of(@total, @sheets.map(sheet => sheet.load))
 
-spec fn is_order_for(order: Order, job: Job, line: Line) -> Bool {
+spec fn is_order_for(order: Order, job: Job, line: Line, cover: Cover) -> Bool {
   order.at == job.at
     and order.place == place_of(line, job)
     and order.job == job.fault.job
-    and order.load.poles == Int(job.fault == :down)
-    and order.load.crossarms == Int(job.fault == :crossarm)
-    and order.load.wire_meters == if job.fault == :wire { Int(line.wire_per_span) } else { 0 }
+    and match cover.trip_for(job) {
+      some(trip) => order.truck == trip.name() and order.load == Load {}
+      none => order.truck.is_empty()
+        and order.load.poles == Int(job.fault == :down)
+        and order.load.crossarms == Int(job.fault == :crossarm)
+        and order.load.wire_meters == if job.fault == :wire { Int(line.wire_per_span) } else { 0 }
+    }
 }
 
 // A row for each of the line's jobs, and the load that was proved for that line.
@@ -43,9 +59,9 @@ spec fn is_sheet_for(sheet: Sheet, storm: Storm, index: Int) -> Bool {
   jobs = jobs_on(storm.work.board, index, line)
   sheet.name == line.name
     and sheet.load == storm.work.by_line[index]
-    and sheet.summary == summary_of(line, jobs, sheet.load)
+    and sheet.summary == summary_of(line, jobs, storm.work.cover, sheet.load)
     and sheet.orders.size == jobs.size
-    and every i, job in jobs { is_order_for(sheet.orders[i], job, line) }
+    and every i, job in jobs { is_order_for(sheet.orders[i], job, line, storm.work.cover) }
 }
 
 pub fn work_orders(storm: Storm, history: [Event]) -> WorkOrders {
@@ -75,18 +91,20 @@ fn sheet_for(storm: Storm, index: Size, standing: Map<Job, List<Report>>) -> She
 
   proof a_lines_jobs_take_its_load(storm.work, storm.lines, storm.reports, index)
   prove every job in jobs { job.line == index }
-  proof orders_add_up(orders, jobs, line)
-  Sheet { name: line.name, orders, load, summary: summary_of(line, jobs, load) }
+  proof orders_add_up(orders, jobs, line, storm.work.cover)
+  Sheet { name: line.name, orders, load, summary: summary_of(line, jobs, storm.work.cover, load) }
 }
 
-proof fn orders_add_up(orders: [Order], jobs: [Job], line: Line) {
-  require orders.size == jobs.size and every i, job in jobs { is_order_for(orders[i], job, line) }
-  claim orders.sum(order => order.load.poles) == count_with(jobs, :down)
-  claim orders.sum(order => order.load.crossarms) == count_with(jobs, :crossarm)
-  claim orders.sum(order => order.load.wire_meters) == count_with(jobs, :wire) * line.wire_per_span
+proof fn orders_add_up(orders: [Order], jobs: [Job], line: Line, cover: Cover) {
+  require orders.size == jobs.size
+    and every i, job in jobs { is_order_for(orders[i], job, line, cover) }
+  claim orders.sum(order => order.load.poles) == count_with(jobs, cover, :down)
+  claim orders.sum(order => order.load.crossarms) == count_with(jobs, cover, :crossarm)
+  claim orders.sum(order => order.load.wire_meters)
+    == count_with(jobs, cover, :wire) * line.wire_per_span
 
   if jobs.size > 0 {
-    orders_add_up(orders[..jobs.size - 1], jobs[..jobs.size - 1], line)
+    orders_add_up(orders[..jobs.size - 1], jobs[..jobs.size - 1], line, cover)
   }
 }
 
@@ -103,10 +121,12 @@ fn standing_reports(history: [Event]) -> Map<Job, List<Report>> {
 
 fn order_for(job: Job, reports: [Report], storm: Storm) -> Order {
   require 0 <= job.line < storm.lines.size
-  claim is_order_for(result, job, storm.lines[job.line])
+  claim is_order_for(result, job, storm.lines[job.line], storm.work.cover)
 
   line = storm.lines[job.line]
+  trip = storm.work.cover.trip_for(job)
   load = match job.fault {
+    _ if trip is not none => Load {}
     :down => Load { poles: 1 }
     :leaning => Load {}
     :crossarm => Load { crossarms: 1 }
@@ -121,6 +141,7 @@ fn order_for(job: Job, reports: [Report], storm: Storm) -> Order {
     load,
     since: reports[0].written,
     senders,
+    truck: trip?.name() else "",
   }
 }
 
@@ -129,20 +150,12 @@ spec fn row_on(fault: Fault, line: Line, jobs: [Job]) -> [u8] {
   if alike.is_empty() { "" } else { "\n{fault.job}: {places_of(line, alike).replace("–", "-")}" }
 }
 
-// This is short enough to text to a crew. It has plain hyphens, since a dash would make a phone
-// send it in more parts.
-fn summary_of(line: Line, jobs: [Job], load: Load) -> Text {
-  claim if jobs.is_empty() { result == "{line.name}\nNo work outstanding" }
-  claim if not jobs.is_empty() {
-    result
-      == line.name
-        + Fault.all.flat_map(fault => row_on(fault, line, jobs))
-        + "\nLoad: "
-        + load_text(load)
-  }
+// A row for each kind of job. It has plain hyphens, since a dash would make a phone send it in more
+// parts.
+fn rows_on(line: Line, jobs: [Job]) -> Text {
+  claim result == Fault.all.flat_map(fault => row_on(fault, line, jobs))
 
-  if jobs.is_empty() { return "{line.name}\nNo work outstanding" }
-  var text = line.name
+  var text = ""
   for fault in Fault.all {
     alike = jobs.filter(job => job.fault == fault)
     if not alike.is_empty() {
@@ -150,7 +163,39 @@ fn summary_of(line: Line, jobs: [Job], load: Load) -> Text {
     }
   }
 
-  "{text}\nLoad: {load_text(load)}"
+  text
+}
+
+// The trucks that cover any of these jobs.
+fn trips_for(jobs: [Job], cover: Cover) -> List<Trip> {
+  claim every trip: Trip {
+    result.count_of(trip) == Int(any job in jobs { cover.trip_for(job) == trip })
+  }
+
+  Set.of(jobs.filter_map(job => cover.trip_for(job))).keys().sorted_by(trip => trip.number)
+}
+
+fn rows_on_truck(trip: Trip, line: Line, jobs: [Job], cover: Cover) -> Text {
+  "\nOn {trip.name()}:{rows_on(line, jobs.filter(job => cover.trip_for(job) == trip))}"
+}
+
+// This is short enough to text to a crew.
+fn summary_of(line: Line, jobs: [Job], cover: Cover, load: Load) -> Text {
+  claim if jobs.is_empty() { result == "{line.name}\nNo work outstanding" }
+  claim if not jobs.is_empty() {
+    result
+      == line.name
+        + rows_on(line, jobs.filter(job => not cover.covers(job)))
+        + "\nLoad: "
+        + load_text(load)
+        + trips_for(jobs, cover).flat_map(trip => rows_on_truck(trip, line, jobs, cover).bytes)
+  }
+
+  if jobs.is_empty() { return "{line.name}\nNo work outstanding" }
+  to_load = jobs.filter(job => not cover.covers(job))
+  var text = "{line.name}{rows_on(line, to_load)}\nLoad: {load_text(load)}"
+  for trip in trips_for(jobs, cover) { text.add(rows_on_truck(trip, line, jobs, cover)) }
+  text
 }
 
 pub fn caveat(open_queries: Int) -> Text? {

@@ -1,4 +1,5 @@
 // The stages in order, from what the clerk has pasted to the work that's outstanding.
+import ./cover { in_order_left, is_cover_for }
 import ./desk { Desk, Note }
 import ./expand { Finding }
 import ./lines { Line }
@@ -32,6 +33,7 @@ spec fn are_reports_of(reports: [Report], readings: [Reading]) -> Bool {
 
 pub fn run(desk: Desk) -> Storm {
   claim result.lines == read_pole_list(desk.pole_list).lines
+  claim is_cover_for(result.work.cover, in_order_left(desk.trucks, result.lines), result.work.board)
 
   // Each pasted piece is in exactly one text, which is read with the clerk's note on that text.
   claim every piece: Piece {
@@ -52,7 +54,7 @@ pub fn run(desk: Desk) -> Storm {
     message => read_message(message, desk.notes.get(message.key()) else Note {}, lines, vocabulary)
   )
   reports = reports_of(readings)
-  work = work_for(lines, reports)
+  work = work_for(lines, reports, desk.trucks)
   Storm { lines, vocabulary, notes: desk.notes, readings, reports, work }
 }
 

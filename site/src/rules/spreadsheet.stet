@@ -24,7 +24,7 @@ pub fn as_csv(orders: WorkOrders, open_queries: Int) -> Text {
 }
 
 spec fn shows(row: [Text], line: Str, place: Str, job: Str, load: Load) -> Bool {
-  row.size == 8
+  row.size == 9
     and row[0] == line
     and row[1] == place
     and row[2] == job
@@ -49,7 +49,7 @@ spec fn adds_up_to(rows: [List<Text>], load: Load) -> Bool {
 }
 
 fn rows_of(orders: WorkOrders, open_queries: Int) -> List<List<Text>> {
-  claim every row in result { row.size == 8 }
+  claim every row in result { row.size == 9 }
   claim adds_up_to(result, orders.total)
 
   // Below the headings are each line's rows, the total, and a warning if any query is open.
@@ -59,7 +59,7 @@ fn rows_of(orders: WorkOrders, open_queries: Int) -> List<List<Text>> {
   claim shows(result[body.size + 1], "All lines", "", "Total", orders.total)
 
   var rows: List<List<Text>> = [
-    ["Line", "Pole", "Job", "Poles", "Crossarms", "Wire (m)", "Since", "Reported by"],
+    ["Line", "Pole", "Job", "Poles", "Crossarms", "Wire (m)", "Since", "Reported by", "Truck"],
   ]
   spec headings = rows
   for at, sheet in orders.sheets {
@@ -71,14 +71,15 @@ fn rows_of(orders: WorkOrders, open_queries: Int) -> List<List<Text>> {
     rows.append(rows_for(sheet))
   }
 
-  rows.push(cells("All lines", "", "Total", orders.total, "", ""))
-  if caveat(open_queries) is some(warning) { rows.push([warning, "", "", "", "", "", "", ""]) }
+  rows.push(cells("All lines", "", "Total", orders.total, "", "", ""))
+  if caveat(open_queries) is some(warning) { rows.push([warning, "", "", "", "", "", "", "", ""]) }
   rows
 }
 
 fn rows_for(sheet: Sheet) -> List<List<Text>> {
   claim result.size == sheet.orders.size + 1
   claim every i, it in sheet.orders { shows(result[i], sheet.name, it.place, it.job, it.load) }
+  claim every i, it in sheet.orders { result[i][8] == it.truck }
   claim shows(result[sheet.orders.size], sheet.name, "", "Subtotal", sheet.load)
   claim adds_up_to(result, sheet.load)
 
@@ -89,15 +90,15 @@ fn rows_for(sheet: Sheet) -> List<List<Text>> {
     invariant column_sum(rows, 5) == sheet.orders[..at].sum(it => it.load.wire_meters)
 
     since = stamp_text(order.since)
-    rows.push(cells(sheet.name, order.place, order.job, order.load, since, order.senders))
+    rows.push(cells(sheet.name, order.place, order.job, order.load, since, order.senders, order.truck))
   }
 
-  rows.push(cells(sheet.name, "", "Subtotal", sheet.load, "", ""))
+  rows.push(cells(sheet.name, "", "Subtotal", sheet.load, "", "", ""))
   rows
 }
 
-fn cells(line: Str, place: Str, job: Str, load: Load, since: Str, senders: Str) -> List<Text> {
-  claim shows(result, line, place, job, load)
+fn cells(line: Str, place: Str, job: Str, load: Load, since: Str, senders: Str, truck: Str) -> List<Text> {
+  claim shows(result, line, place, job, load) and result[8] == truck
 
-  [line, place, job, "{load.poles}", "{load.crossarms}", "{load.wire_meters}", since, senders]
+  [line, place, job, "{load.poles}", "{load.crossarms}", "{load.wire_meters}", since, senders, truck]
 }

@@ -1,21 +1,28 @@
-// The outstanding work on each line, and the materials that it takes.
+// The outstanding work on each line, and the materials that are still to load for it.
+import ./cover { Cover, cover_for, in_order_left, is_cover_for }
 import ./lines { Line }
 import ./replay { Board, replay }
 import ./reports { Fault, Job, Report, is_outstanding }
+import ./trucks { Truck }
 
 pub data Load { poles: Int = 0, crossarms: Int = 0, wire_meters: Int = 0 }
 
-pub data Work { board: Board, by_line: List<Load>, total: Load }
+pub data Work { board: Board, cover: Cover, by_line: List<Load>, total: Load }
 
-// How many of a line's first `positions` poles have a fault, however often each was reported.
-spec fn damaged(reports: [Report], line: Int, positions: Int, fault: Fault) -> Int {
-  range_list(0, positions).count(at => is_outstanding(reports, Job { line, at, fault }))
+// How many of a line's first `positions` poles have a fault that no truck covers, however often
+// each was reported.
+spec fn unmet(reports: [Report], cover: Cover, line: Int, positions: Int, fault: Fault) -> Int {
+  range_list(0, positions).count(
+    at => is_outstanding(reports, Job { line, at, fault })
+      and not cover.covers(Job { line, at, fault })
+  )
 }
 
-spec fn is_load_for(load: Load, reports: [Report], index: Int, line: Line) -> Bool {
-  load.poles == damaged(reports, index, line.poles.size, :down)
-    and load.crossarms == damaged(reports, index, line.poles.size, :crossarm)
-    and load.wire_meters == damaged(reports, index, line.poles.size - 1, :wire) * line.wire_per_span
+spec fn is_load_for(load: Load, reports: [Report], cover: Cover, index: Int, line: Line) -> Bool {
+  load.poles == unmet(reports, cover, index, line.poles.size, :down)
+    and load.crossarms == unmet(reports, cover, index, line.poles.size, :crossarm)
+    and load.wire_meters
+      == unmet(reports, cover, index, line.poles.size - 1, :wire) * line.wire_per_span
 }
 
 spec fn is_board_for(board: Board, reports: [Report]) -> Bool {
@@ -25,7 +32,7 @@ spec fn is_board_for(board: Board, reports: [Report]) -> Bool {
 pub spec fn is_work_for(work: Work, lines: [Line], reports: [Report]) -> Bool {
   is_board_for(work.board, reports)
     and work.by_line.size == lines.size
-    and (every i, line in lines { is_load_for(work.by_line[i], reports, i, line) })
+    and (every i, line in lines { is_load_for(work.by_line[i], reports, work.cover, i, line) })
     and is_sum_of(work.total, work.by_line)
 }
 
@@ -35,10 +42,13 @@ pub spec fn is_sum_of(total: Load, loads: [Load]) -> Bool {
     and total.wire_meters == loads.sum(load => load.wire_meters)
 }
 
-pub fn work_for(lines: [Line], reports: [Report]) -> Work {
+pub fn work_for(lines: [Line], reports: [Report], trucks: [Truck]) -> Work {
   claim is_board_for(result.board, reports)
   claim result.by_line.size == lines.size
-  claim every i, line in lines { is_load_for(result.by_line[i], reports, i, line) }
+  claim every i, line in lines {
+    is_load_for(result.by_line[i], reports, result.cover, i, line)
+  }
+
   claim result.total.poles == result.by_line.sum(load => load.poles)
   claim result.total.crossarms == result.by_line.sum(load => load.crossarms)
   claim result.total.wire_meters == result.by_line.sum(load => load.wire_meters)
@@ -46,16 +56,21 @@ pub fn work_for(lines: [Line], reports: [Report]) -> Work {
   // That's all of the above, in the form that a Storm keeps.
   claim is_work_for(result, lines, reports)
 
+  // No truck opens or closes a job.
+  claim result.board == replay(reports)
+  claim is_cover_for(result.cover, in_order_left(trucks, lines), result.board)
+
   board = replay(reports)
+  cover = cover_for(in_order_left(trucks, lines), board)
   var by_line = List<Load>()
   for index, line in lines {
-    invariant every i in 0..index { is_load_for(by_line[i], reports, i, lines[i]) }
+    invariant every i in 0..index { is_load_for(by_line[i], reports, cover, i, lines[i]) }
 
     // For each material, to count on the board is to count what the reports leave outstanding.
-    proof counts_agree(board, reports, index, line.poles.size, :down)
-    proof counts_agree(board, reports, index, line.poles.size, :crossarm)
-    proof counts_agree(board, reports, index, line.poles.size - 1, :wire)
-    by_line.push(load_for(board, index, line))
+    proof counts_agree(board, cover, reports, index, line.poles.size, :down)
+    proof counts_agree(board, cover, reports, index, line.poles.size, :crossarm)
+    proof counts_agree(board, cover, reports, index, line.poles.size - 1, :wire)
+    by_line.push(load_for(board, cover, index, line))
   }
 
   total = Load {
@@ -64,45 +79,62 @@ pub fn work_for(lines: [Line], reports: [Report]) -> Work {
     wire_meters: by_line.sum(load => load.wire_meters),
   }
 
-  Work { board, by_line, total }
+  Work { board, cover, by_line, total }
 }
 
-fn load_for(board: Board, index: Int, line: Line) -> Load {
+fn load_for(board: Board, cover: Cover, index: Int, line: Line) -> Load {
   Load {
-    poles: count_open(board, index, line.poles.size, :down),
-    crossarms: count_open(board, index, line.poles.size, :crossarm),
-    wire_meters: count_open(board, index, line.poles.size - 1, :wire) * Int(line.wire_per_span),
+    poles: count_to_load(board, cover, index, line.poles.size, :down),
+    crossarms: count_to_load(board, cover, index, line.poles.size, :crossarm),
+    wire_meters: count_to_load(board, cover, index, line.poles.size - 1, :wire)
+      * Int(line.wire_per_span),
   }
 }
 
-fn count_open(board: Board, line: Int, positions: Int, fault: Fault) -> Int {
-  claim result == open_among(board, line, positions, fault)
+fn count_to_load(board: Board, cover: Cover, line: Int, positions: Int, fault: Fault) -> Int {
+  claim result == to_load_among(board, cover, line, positions, fault)
 
   var count = 0
   for at in 0..positions {
-    if board.status(Job { line, at, fault }) == :open { count += 1 }
+    job = Job { line, at, fault }
+    if board.status(job) == :open and not cover.covers(job) { count += 1 }
   }
 
   count
 }
 
-proof fn counts_agree(board: Board, reports: [Report], line: Int, positions: Int, fault: Fault) {
+proof fn counts_agree(
+  board: Board,
+  cover: Cover,
+  reports: [Report],
+  line: Int,
+  positions: Int,
+  fault: Fault,
+) {
   require is_board_for(board, reports)
-  claim open_among(board, line, positions, fault) == damaged(reports, line, positions, fault)
+  claim to_load_among(board, cover, line, positions, fault)
+    == unmet(reports, cover, line, positions, fault)
 }
 
 pub proof fn a_second_report_orders_nothing(
   lines: [Line],
   reports: [Report],
+  trucks: [Truck],
   again: Report,
   all: [Report],
 ) {
   require all == reports + [again]
   require not again.is_repair and replay(reports).status(again.job) == :open
-  claim work_for(lines, all).total == work_for(lines, reports).total
+
+  // A report from before a repair may be of an earlier fall, on which a truck's pole was used.
+  require trucks.is_empty() or every repair in reports {
+    if repair.job == again.job and repair.is_repair { repair.written < again.written }
+  }
+
+  claim work_for(lines, all, trucks).total == work_for(lines, reports, trucks).total
 
   prove every job: Job { is_outstanding(all, job) == is_outstanding(reports, job) }
-  prove work_for(lines, all).by_line == work_for(lines, reports).by_line
+  prove work_for(lines, all, trucks).by_line == work_for(lines, reports, trucks).by_line
 }
 
 // A pole that's to be replaced needn't be straightened.
@@ -129,23 +161,19 @@ pub spec fn lists_jobs(jobs: [Job], board: Board, index: Int, positions: Int) ->
   }
 }
 
-pub spec fn count_with(jobs: [Job], fault: Fault) -> Int { jobs.count(job => job.fault == fault) }
+// How many of these jobs have the fault, and are to load.
+pub spec fn count_with(jobs: [Job], cover: Cover, fault: Fault) -> Int {
+  jobs.count(job => job.fault == fault and not cover.covers(job))
+}
 
 // A line's outstanding jobs, in the order in which a crew would come to them.
 pub fn jobs_on(board: Board, index: Int, line: Line) -> List<Job> {
   claim lists_jobs(result, board, index, line.poles.size)
   claim every i in 1..result.size { result[i - 1].at <= result[i].at }
-  claim every fault: Fault {
-    fault == :leaning
-      or count_with(result, fault) == open_among(board, index, line.poles.size, fault)
-  }
 
   var jobs = List<Job>()
   for at in 0..line.poles.size {
     invariant every job in jobs { job.at < at }
-    invariant every fault: Fault {
-      fault == :leaning or count_with(jobs, fault) == open_among(board, index, at, fault)
-    }
 
     jobs.append(jobs_at(board, index, at))
   }
@@ -159,22 +187,21 @@ fn jobs_at(board: Board, line: Int, at: Int) -> List<Job> {
     result.count_of(job) == Int(job.line == line and job.at == at and needs_doing(board, job))
   }
 
-  claim every fault: Fault {
-    count_with(result, fault) == Int(needs_doing(board, Job { line, at, fault }))
-  }
-
   faults_at(board, line, at).map(fault => Job { line, at, fault })
 }
 
-pub spec fn open_among(board: Board, line: Int, positions: Int, fault: Fault) -> Int {
-  range_list(0, positions).count(at => board.status(Job { line, at, fault }) == :open)
+spec fn to_load_among(board: Board, cover: Cover, line: Int, positions: Int, fault: Fault) -> Int {
+  range_list(0, positions).count(
+    at => board.status(Job { line, at, fault }) == :open
+      and not cover.covers(Job { line, at, fault })
+  )
 }
 
-// The materials that these jobs take, on a line where a span takes `wire_per_span`.
-pub spec fn is_load_of_jobs(load: Load, jobs: [Job], wire_per_span: Int) -> Bool {
-  load.poles == count_with(jobs, :down)
-    and load.crossarms == count_with(jobs, :crossarm)
-    and load.wire_meters == count_with(jobs, :wire) * wire_per_span
+// The materials to load for these jobs, on a line where a span takes `wire_per_span`.
+pub spec fn is_load_of_jobs(load: Load, jobs: [Job], cover: Cover, wire_per_span: Int) -> Bool {
+  load.poles == count_with(jobs, cover, :down)
+    and load.crossarms == count_with(jobs, cover, :crossarm)
+    and load.wire_meters == count_with(jobs, cover, :wire) * wire_per_span
 }
 
 // No wire runs on from the last pole, so none may be reported there.
@@ -185,12 +212,13 @@ pub proof fn a_lines_jobs_take_its_load(work: Work, lines: [Line], reports: [Rep
   claim is_load_of_jobs(
     work.by_line[index],
     jobs_on(work.board, index, lines[index]),
+    work.cover,
     lines[index].wire_per_span,
   )
 
   // For each material, the board has open what the reports leave outstanding.
   positions = lines[index].poles.size
-  counts_agree(work.board, reports, index, positions, :down)
-  counts_agree(work.board, reports, index, positions, :crossarm)
-  counts_agree(work.board, reports, index, positions - 1, :wire)
+  counts_agree(work.board, work.cover, reports, index, positions, :down)
+  counts_agree(work.board, work.cover, reports, index, positions, :crossarm)
+  counts_agree(work.board, work.cover, reports, index, positions - 1, :wire)
 }

@@ -20,7 +20,7 @@ test "each damaged thing is loaded once, with its own line's wire" {
     damage(1, 4, :down),
     Report { ..damage(1, 4, :down), is_repair: true },
   ]
-  work = work_for(two_lines(), reports)
+  work = work_for(two_lines(), reports, [])
   expect work.by_line
     == [Load { poles: 1, crossarms: 1, wire_meters: 240 }, Load { poles: 1, wire_meters: 50 }]
   expect work.total == Load { poles: 2, crossarms: 1, wire_meters: 290 }

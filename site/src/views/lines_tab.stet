@@ -10,7 +10,7 @@ pub view LinesTab() {
   live told =
     state.storm.readings.filter(it => not it.reports().is_empty()).sorted_by(it => it.written)
   live replayed = @told.first_items(max(@told.size - @rewound, 0)).flat_map(it => it.reports())
-  live shown = if @rewound == 0 { state.storm.work } else { work_for(state.storm.lines, @replayed) }
+  live shown = if @rewound == 0 { state.storm.work } else { work_for(state.storm.lines, @replayed, []) }
 
   // Whoever adds or corrects a text wants to see what it did.
   task return_to_now {
