@@ -1,0 +1,90 @@
+// Each truck's record: what was sent on it, what became of that, and its query.
+import ./clock { stamp_text }
+import ./cover { Cover, Fate, Tracked }
+import ./reports { Fault }
+import ./trucks { Item, Trip }
+import ./wording { load_text }
+import ./work { Load }
+
+pub data Manifest { trip: Trip, jobs: List<Tracked> }
+
+// The truck that left last comes first.
+pub fn manifests_of(cover: Cover) -> List<Manifest> {
+  cover.tracked
+    .group_by(it => it.cargo.trip)
+    .map((trip, jobs) => Manifest { trip, jobs })
+    .sorted_by(manifest => (-manifest.trip.left, -manifest.trip.number))
+}
+
+pub fn load_of(items: [Item]) -> Load {
+  Load {
+    poles: items.count(item => item.job.fault == :down),
+    crossarms: items.count(item => item.job.fault == :crossarm),
+    wire_meters: items.sum(item => Int(item.wire_meters)),
+  }
+}
+
+pub fn Manifest.load_as_sent(self) -> Load { load_of(@jobs.map(it => it.cargo.item)) }
+
+pub fn fate_text(fate: Fate) -> Text {
+  match fate {
+    :out => "out"
+    :used(_) => "used"
+    :spare => "spare"
+    :taken_off(whereabouts) => "taken off: {whereabouts.label.lower_ascii()}"
+  }
+}
+
+pub data SpareQuery { trip: Trip, spares: List<Tracked> }
+
+// A straightening takes no materials, so it leaves nothing to ask about.
+fn has_spare_materials(it: Tracked) -> Bool {
+  it.fate == :spare and it.cargo.item.job.fault != :leaning
+}
+
+pub fn spare_queries_for(cover: Cover) -> List<SpareQuery> {
+  // All that's spare is in its truck's query, and nothing else is. No truck has two.
+  claim every it in cover.tracked {
+    if it.fate == :spare and it.cargo.item.job.fault != :leaning {
+      any query in result { query.trip == it.cargo.trip and query.spares.has(it) }
+    }
+  }
+
+  claim every query in result {
+    not query.spares.is_empty() and every it in query.spares {
+      cover.tracked.has(it) and it.fate == :spare and it.cargo.trip == query.trip
+    }
+  }
+
+  claim every later in 0..result.size {
+    every earlier in 0..later { result[earlier].trip != result[later].trip }
+  }
+
+  cover.tracked.filter(has_spare_materials)
+    .group_by(it => it.cargo.trip)
+    .map((trip, spares) => SpareQuery { trip, spares })
+}
+
+pub fn SpareQuery.title(self) -> Text {
+  "{@trip.name()} has {load_text(load_of(@spares.map(it => it.cargo.item)))} spare"
+}
+
+// This is for texting to the crew, so it has plain hyphens. It names each place, since a run such
+// as "3-5" would change its meaning with the pole lists.
+pub fn Manifest.text(self) -> Text {
+  var text = "{@trip.name()}, left {stamp_text(@trip.left)}"
+  for line, jobs in @jobs.group_by(it => it.cargo.item.job.line) {
+    text.add("\n{line}")
+    for fault in Fault.all {
+      places = jobs.filter(it => it.cargo.item.job.fault == fault).map(place_with_fate)
+      if not places.is_empty() { text.add("\n{fault.job}: {places.join(", ")}") }
+    }
+  }
+
+  "{text}\nLoad as sent: {load_text(@load_as_sent())}"
+}
+
+fn place_with_fate(it: Tracked) -> Text {
+  place = it.cargo.item.job.place().replace("–", "-")
+  if it.fate == :out { place } else { "{place} ({fate_text(it.fate)})" }
+}
