@@ -64,7 +64,7 @@ pub data Told {
 pub type StormSize = Int where 0 <= it <= 12
 
 // The storms run past midnight. Their times fall on few hours, so that ties are common.
-const evening = tonight + 1 - minutes_a_day - 4 * 60
+pub const evening = tonight + 1 - minutes_a_day - 4 * 60
 
 pub fn made_up_storm(seed: Int, size: StormSize) -> List<Told> {
   var rng = random.new(seed), story = List<Told>()

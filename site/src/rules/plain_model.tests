@@ -48,7 +48,7 @@ fn damages(told: Told, spot: Spot) -> Bool {
   told.fate == :delivered and told.sayings.any(it => is_damage(it.news) and is_about(it, spot))
 }
 
-fn repairs(told: Told, spot: Spot) -> Bool {
+pub fn repairs(told: Told, spot: Spot) -> Bool {
   told.fate == :delivered
     and told.dated != :in_doubt
     and not damages(told, spot)
