@@ -11,6 +11,7 @@
   --broken: light-dark(#c62f21, #ff8172);
   --caution: light-dark(#a86400, #f3b84b);
   --mended: light-dark(#1b7d4b, #5fd095);
+  --covered: light-dark(#1c5fc4, #7fb2ff);
   --timber: light-dark(#857a6b, #9a9388);
   --mono: ui-monospace, "Cascadia Mono", Menlo, Consolas, "Liberation Mono", monospace;
 }

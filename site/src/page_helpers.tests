@@ -1,4 +1,5 @@
 import test_tabs { BrowserTab, css, open_tab }
+import ./rules/truck_helpers { first_text }
 
 // The poles, crossarms and wire to load.
 pub fn totals(tab: BrowserTab) -> List<Text> { tab.texts(css(".load dd")) }
@@ -29,5 +30,34 @@ pub fn plain_tab() -> BrowserTab {
   tab = empty_desk()
   save_lists(tab, "Bato, 60 m: 1-20")
   tab.click("Lines")
+  tab
+}
+
+// The same, with the damage that the tests of trucks start from. It takes 3, 1 and 120 m.
+pub fn damaged_tab() -> BrowserTab {
+  tab = plain_tab()
+  add(tab, first_text)
+  tab.click("Work orders")
+  tab
+}
+
+pub fn tick_poles(tab: BrowserTab, poles: [Int]) {
+  for pole in poles { tab.click("Replace pole: Bato {pole}") }
+}
+
+// `left` is such as "2027-01-07T08:00", or is empty for now.
+pub fn send_truck(tab: BrowserTab, crew: Str, left: Str = "") {
+  tab.click("Send a truck")
+  tab.type("Crew", crew)
+  if not left.is_empty() { tab.type("When it left", left) }
+  tab.click("Send")
+}
+
+// Poles 3, 4 and 5 and span 4–5 have left with Ben.
+pub fn tab_with_truck() -> BrowserTab {
+  tab = damaged_tab()
+  tick_poles(tab, [3, 4, 5])
+  tab.click("Restring wire: Bato 4–5")
+  send_truck(tab, "Ben", left: "2027-01-07T08:00")
   tab
 }

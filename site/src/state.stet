@@ -3,7 +3,9 @@ import locale
 import storage
 import extra/undo
 import ./rules/desk { Decision, Desk }
+import ./rules/dispatch
 import ./rules/history { history_of }
+import ./rules/named_jobs { NamedJob }
 import ./rules/pipeline
 import ./rules/queries { queries_for }
 import ./rules/sample { made_up_in, sample_desk }
@@ -45,6 +47,15 @@ pub fn decide(message_key: Str, decisions: [Decision]) {
   })
 }
 
+// A tab that was asleep may not have heard yet what another has sent, so this reads the desk again.
+pub fn send_truck(ticked: [NamedJob], crew: Str, left: Moment?) {
+  @saved.read_again()
+  var next = copy @entered
+  minute = now()
+  dispatch.send(edit next, @storm, ticked, crew, left.map(wall_minute) else minute, minute)
+  change(desk => desk = copy next)
+}
+
 pub fn undo_change() {
   var next = copy @entered
   if @changes.undo(edit next) { @saved.set(next) }
@@ -55,8 +66,9 @@ pub fn redo_change() {
   if @changes.redo(edit next) { @saved.set(next) }
 }
 
+pub fn now() -> Int { wall_minute(Clock.now()) }
+
 // The minute on this device's wall clock.
-pub fn now() -> Int {
-  moment = Clock.now()
+fn wall_minute(moment: Moment) -> Int {
   (moment + (locale.utc_offset(moment) else 0s)).ms() / 60_000
 }

@@ -3,6 +3,7 @@ import fields
 import ./cover { Cover }
 import ./history { Event }
 import ./lines { Line }
+import ./named_jobs { NamedJob, name_job }
 import ./pipeline { Storm, an_open_job_is_on_a_listed_line }
 import ./reports { Fault, Job, Report }
 import ./trucks { Trip }
@@ -11,6 +12,7 @@ import ./work { Load, a_lines_jobs_take_its_load, count_with, is_sum_of, jobs_on
 
 // `truck` is empty if the job is to load.
 pub data Order {
+  named: NamedJob,
   at: Int,
   place: Text,
   job: Text,
@@ -41,6 +43,8 @@ pub type WorkOrders { pub readonly sheets: List<Sheet>, pub readonly total: Load
 
 spec fn is_order_for(order: Order, job: Job, line: Line, cover: Cover) -> Bool {
   order.at == job.at
+    and order.named.line == line.name
+    and order.named.is_at(line, job)
     and order.place == place_of(line, job)
     and order.job == job.fault.job
     and match cover.trip_for(job) {
@@ -135,6 +139,7 @@ fn order_for(job: Job, reports: [Report], storm: Storm) -> Order {
 
   senders = reports.group_by(report => storm.reading_of(report).message.sender()).keys().join(", ")
   Order {
+    named: name_job(line, job),
     at: job.at,
     place: place_of(line, job),
     job: job.fault.job,

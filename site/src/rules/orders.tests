@@ -2,7 +2,6 @@ import csv
 import ./desk { Desk }
 import ./helpers { plain_desk, tonight }
 import ./history { history_of }
-import ./named_jobs { NamedJob }
 import ./pipeline { run }
 import ./spreadsheet { as_csv }
 import ./trucks { Item, Truck }

@@ -1,4 +1,4 @@
-// The outstanding work on each line, to download, copy or print.
+// The outstanding work on each line, to send on a truck, download, copy or print.
 import browser
 import icons { Icon }
 import extra/data_table
@@ -8,6 +8,7 @@ import ../rules/spreadsheet { as_csv }
 import ../rules/wording { load_text }
 import ../state
 import ./clipboard
+import ./sending { JobTick, LineTick, SendBar }
 
 pub view OrdersTab() {
   live orders = work_orders(state.storm, state.events)
@@ -33,17 +34,19 @@ pub view OrdersTab() {
         <button on.click={Window.print()}><Icon name={icons.printer}/>"Print"</button>
       </div>
     </header>
+    <SendBar/>
     for sheet in @orders.sheets { <LineSheet sheet={sheet}/> }
   </div>
 }
 
 view LineSheet(sheet: Sheet) {
   live columns = [
-    data_table.column("at", "Pole", width: 130),
-    data_table.column("job", "Job", width: 200),
-    data_table.column("materials", "Materials", width: 140, has_data: false),
-    data_table.column("since", "Since", width: 140),
+    data_table.column("at", "Pole", width: 116),
+    data_table.column("job", "Job", width: 180),
+    data_table.column("materials", "Materials", width: 120, has_data: false),
+    data_table.column("since", "Since", width: 110),
     data_table.column("senders", "Reported by", cell_class: "wrap"),
+    data_table.column("truck", "Truck", width: 112, cell_class: "wrap"),
   ]
   live table =
     data_table.table(sheet.orders, order => "{order.at} {order.job}", @columns, is_paged: false)
@@ -52,6 +55,7 @@ view LineSheet(sheet: Sheet) {
     <header class="row">
       <h2>{sheet.name}</h2>
       <span class="muted">{load_text(sheet.load)}</span>
+      <LineTick sheet={sheet}/>
       <button
         class="small ghost end screen-only"
         aria-label="Copy as a text: {sheet.name}"
@@ -63,7 +67,7 @@ view LineSheet(sheet: Sheet) {
     <data_table.Table table={@table} label="Work on {sheet.name}" empty="No work outstanding.">
       view cell(order, field) {
         match field {
-          "at" => <strong>{order.place}</strong>
+          "at" => <JobTick order={order}/>
           "materials" => "{load_text(order.load)}"
           "since" => "{stamp_text(order.since)}"
           else => "{@table.cell_text(order, field)}"

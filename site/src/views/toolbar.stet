@@ -7,9 +7,9 @@ import ../rules/sample { sample_desk }
 import ../state
 
 table Start  | title: Str               | detail: Str {
-  own        | "Clear the sample?"      | "Its lines and texts go, with any that you've added."
-  next_storm | "Start a new storm?"     | "Every text is cleared. The pole lists and your words stay."
-  sample     | "Go back to the sample?" | "It replaces your texts, your pole lists and your words."
+  own        | "Clear the sample?"      | "Its lines and texts go, with any that you've added, and any trucks."
+  next_storm | "Start a new storm?"     | "Every text and truck is cleared. The pole lists and your words stay."
+  sample     | "Go back to the sample?" | "It replaces your texts, your trucks, your pole lists and your words."
 }
 
 action start_over(start: Start) {
@@ -21,7 +21,7 @@ action start_over(start: Start) {
 
   next = match start {
     :own => Desk {}
-    :next_storm => Desk { pole_list: state.entered.pole_list, taught: state.entered.taught }
+    :next_storm => Desk { pole_list: state.entered.pole_list, taught: state.entered.taught, trucks: [], trucks_sent: 0 }
     :sample => sample_desk(state.now())
   }
 
