@@ -29,7 +29,7 @@ test "each pole and span is drawn as it stands" {
 test "every screen fits a phone" {
   tab = open_tab("/")
   tab.resize(360, 740)
-  for screen in ["Work orders", "Texts", "Pole lists", "Shorthand", "Lines"] {
+  for screen in ["Work orders", "Trucks", "Texts", "Pole lists", "Shorthand", "Lines"] {
     tab.click(screen)
     expect not tab.overflows_horizontally(css("html"))
   }

@@ -51,6 +51,8 @@ test "each screen says when it has nothing to show" {
   expect tab.is_visible("Enter the pole lists")
   tab.click("Work orders")
   expect tab.is_visible("All lines: nothing to load")
+  tab.click("Trucks")
+  expect tab.is_visible("Go to Work orders")
   tab.click("Texts")
   expect tab.is_visible("No texts have been added yet.")
 }
@@ -112,6 +114,8 @@ test "an old desk opens with its answers, and its ignored words hide no day or a
   tab.reload()
   expect tab.texts(css(".spot .down + span")) == ["6"]
   expect totals(tab) == ["1", "0", "0 m"] and questions(tab).is_empty()
+  tab.click("Trucks")
+  expect tab.is_visible("Go to Work orders")
 }
 
 test "a made-up storm is drawn, queried and ordered as the plain model says" {

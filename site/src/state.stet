@@ -2,6 +2,7 @@
 import locale
 import storage
 import extra/undo
+import ./rules/cover { Cargo }
 import ./rules/desk { Decision, Desk }
 import ./rules/dispatch
 import ./rules/history { history_of }
@@ -9,10 +10,12 @@ import ./rules/named_jobs { NamedJob }
 import ./rules/pipeline
 import ./rules/queries { queries_for }
 import ./rules/sample { made_up_in, sample_desk }
+import ./rules/trucks { Trip, Whereabouts }
 
 pub table Screen | label: Str {
   lines          | "Lines"
   orders         | "Work orders"
+  trucks         | "Trucks"
   texts          | "Texts"
   pole_lists     | "Pole lists"
   shorthand      | "Shorthand"
@@ -47,13 +50,25 @@ pub fn decide(message_key: Str, decisions: [Decision]) {
   })
 }
 
-// A tab that was asleep may not have heard yet what another has sent, so this reads the desk again.
+// A tab that was asleep may not have heard yet what another has done, so each change to the trucks
+// begins by reading the desk again.
 pub fn send_truck(ticked: [NamedJob], crew: Str, left: Moment?) {
   @saved.read_again()
   var next = copy @entered
   minute = now()
   dispatch.send(edit next, @storm, ticked, crew, left.map(wall_minute) else minute, minute)
   change(desk => desk = copy next)
+}
+
+pub fn take_off(cargo: Cargo, whereabouts: Whereabouts) {
+  @saved.read_again()
+  current = @storm
+  change(desk => dispatch.take_off(edit desk, current, cargo, whereabouts))
+}
+
+pub fn delete_truck(trip: Trip) {
+  @saved.read_again()
+  change(desk => dispatch.delete_truck(edit desk, trip))
 }
 
 pub fn undo_change() {

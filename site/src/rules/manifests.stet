@@ -26,6 +26,9 @@ pub fn load_of(items: [Item]) -> Load {
 
 pub fn Manifest.load_as_sent(self) -> Load { load_of(@jobs.map(it => it.cargo.item)) }
 
+// Gives "Replace pole: Bato 3".
+pub fn job_text(item: Item) -> Text { "{item.job.fault.job}: {item.job.line} {item.job.place()}" }
+
 pub fn fate_text(fate: Fate) -> Text {
   match fate {
     :out => "out"

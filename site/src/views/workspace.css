@@ -1,3 +1,3 @@
 .bar { display: flex; flex-wrap: wrap-reverse; align-items: center; justify-content: end; gap: 0.5rem }
-.bar :global([role="tablist"]) { flex: 1 1 auto; min-width: 0 }
+.bar :global([role="tablist"]) { flex: 1 1 auto; flex-wrap: wrap; row-gap: 0; min-width: 0 }
 .stack :global([role="tabpanel"]) { padding: 0; margin: 0 }

@@ -7,6 +7,7 @@ import ./texts_tab { TextsTab }
 import ./pole_lists_tab { PoleListsTab }
 import ./shorthand_tab { ShorthandTab }
 import ./toolbar { Toolbar }
+import ./trucks_tab { TrucksTab }
 
 pub view Workspace() {
   <div class="stack">
@@ -26,6 +27,7 @@ pub view Workspace() {
       match state.screen {
         :lines => <LinesTab/>
         :orders => <OrdersTab/>
+        :trucks => <TrucksTab/>
         :texts => <TextsTab/>
         :pole_lists => <PoleListsTab/>
         :shorthand => <ShorthandTab/>

@@ -1,0 +1,62 @@
+import test_tabs { BrowserTab, css }
+import ./page_helpers { add, send_truck, tab_with_truck, totals }
+
+with test_tabs
+
+fn fates(tab: BrowserTab) -> List<Text> { tab.texts(css(".truck .badge")) }
+
+fn with_two_trucks() -> BrowserTab {
+  tab = tab_with_truck()
+  tab.click("Replace crossarm: Bato 9")
+  send_truck(tab, "Jun", left: "2027-01-07T09:30")
+  tab.click("Trucks")
+  tab
+}
+
+test "the trucks are listed newest first, with what became of each job" {
+  tab = with_two_trucks()
+  add(tab, """
+    Jan 7 12:00 Lito: 0700H bato 3 naitayo na
+    Jan 7 12:05 Ben: 1200H bato 5 naitayo na
+    """)
+  expect tab.texts(css(".truck hgroup > *")) == [
+    "Truck 2 (Jun)",
+    "Left Jan 7 09:30 · 1 crossarm",
+    "Truck 1 (Ben)",
+    "Left Jan 7 08:00 · 3 poles, 60 m of wire",
+  ]
+  expect tab.texts(css(".truck strong")) == ["Bato 9", "Bato 3", "Bato 4", "Bato 4–5", "Bato 5"]
+  expect fates(tab) == ["out", "spare", "out", "out", "used"]
+  expect tab.is_visible("Take off truck 1: Replace pole: Bato 3")
+  expect not tab.is_visible("Take off truck 1: Replace pole: Bato 5")
+  tab.resize(360, 740)
+  expect not tab.overflows_horizontally(css("html"))
+}
+
+test "a job that's taken off is to load again, and so are a deleted truck's" {
+  tab = tab_with_truck()
+  tab.click("Trucks")
+  tab.click("Take off truck 1: Replace pole: Bato 4")
+  tab.click("Back at the depot")
+  tab.reload()
+  tab.click("Trucks")
+  expect totals(tab) == ["1", "1", "60 m"] and tab.is_visible("0 open")
+  expect fates(tab) == ["out", "taken off: back at the depot", "out", "out"]
+  tab.click("Delete Truck 1 (Ben)")
+  expect totals(tab) == ["3", "1", "120 m"] and fates(tab).is_empty()
+  tab.click("Undo")
+  expect totals(tab) == ["1", "1", "60 m"]
+}
+
+test "one truck can be copied or printed by itself" {
+  tab = with_two_trucks()
+  tab.click("Copy as a text: Truck 2 (Jun)")
+  expect tab.copied()
+    == "Truck 2 (Jun), left Jan 7 09:30\nBato\nReplace crossarm: 9\nLoad as sent: 1 crossarm"
+  tab.click("Print Truck 1 (Ben)")
+  tab.set_printing(true)
+  expect tab.is_visible("Truck 1 (Ben)") and tab.is_visible("Bato 4–5")
+  expect not tab.is_visible("Truck 2 (Jun)")
+  tab.set_printing(false)
+  expect tab.is_visible("Truck 2 (Jun)")
+}
