@@ -1,5 +1,5 @@
 import test_tabs { BrowserTab, css }
-import ./page_helpers { add, send_truck, tab_with_truck, totals }
+import ./page_helpers { add, questions, send_truck, tab_with_truck, totals }
 
 with test_tabs
 
@@ -59,4 +59,32 @@ test "one truck can be copied or printed by itself" {
   expect not tab.is_visible("Truck 2 (Jun)")
   tab.set_printing(false)
   expect tab.is_visible("Truck 2 (Jun)")
+}
+
+test "a truck's one query names what's spare, and each can be taken off there" {
+  tab = tab_with_truck()
+  add(tab, "Jan 7 12:00 Lito: 0700H bato 3-4 naitayo na")
+  expect questions(tab) == ["Truck 1 (Ben) has 2 poles spare"] and tab.is_visible("1 open")
+  expect tab.texts(css(".query .spare")) == ["Replace pole: Bato 3", "Replace pole: Bato 4"]
+  expect tab.is_visible("Added 1 text. The load is unchanged. 1 more query to answer.")
+  expect tab.is_visible("1 open query may change this.")
+  tab.click("Used elsewhere, from truck 1: Replace pole: Bato 4")
+  expect tab.texts(css(".query .spare")) == ["Replace pole: Bato 3"]
+  add(tab, "Jan 7 15:05 Jun: 1500H bato 3-4 tumba")
+  expect totals(tab) == ["1", "1", "60 m"] and questions(tab).is_empty()
+  tab.click("Trucks")
+  expect fates(tab) == ["out", "taken off: used elsewhere", "out", "out"]
+}
+
+test "a new storm has no truck and no query, and numbers its trucks from 1" {
+  tab = tab_with_truck()
+  add(tab, "Jan 7 12:00 Lito: 0700H bato 3 naitayo na")
+  tab.click("Start over")
+  tab.click("With a new storm")
+  tab.click("Clear")
+  tab.click("Trucks")
+  expect questions(tab).is_empty() and tab.count(css(".truck")) == 0
+  tab.click("Go to Work orders")
+  tab.click("Send a truck")
+  expect tab.is_visible("Send truck 1")
 }

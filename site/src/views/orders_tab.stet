@@ -12,7 +12,7 @@ import ./sending { JobTick, LineTick, SendBar }
 
 pub view OrdersTab() {
   live orders = work_orders(state.storm, state.events)
-  live open_queries = state.open_queries.size
+  live open_queries = state.query_count
 
   fn download() {
     Files.download(File([as_csv(@orders, @open_queries)], "work-orders-{date_of(state.now())}.csv"))

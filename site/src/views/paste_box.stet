@@ -20,12 +20,12 @@ fn add_texts() {
 
 // Adds the texts, and says what came of them.
 fn receive(texts: [Row]) {
-  (size_before, queries_before) = (state.entered.inbox.size, state.open_queries.size)
+  (size_before, queries_before) = (state.entered.inbox.size, state.query_count)
   load_before = state.storm.work.total
   state.change(desk => desk.receive(texts))
 
   added = state.entered.inbox.size - size_before
-  queried = state.open_queries.size - queries_before
+  queried = state.query_count - queries_before
   var news = "Added {added.with_noun("text", "texts")}"
   if added < texts.size { news.add(", and skipped {texts.size - added} already here") }
   news.add(". {change_text(load_before, state.storm.work.total)}")

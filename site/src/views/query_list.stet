@@ -4,16 +4,19 @@ import widgets/menus
 import widgets/toasts
 import ../rules/clock { stamp_text }
 import ../rules/desk { Decision }
+import ../rules/manifests { SpareQuery, job_text }
 import ../rules/queries { Query }
 import ../rules/shorthand { Meaning, Role }
 import ../rules/tokens { Taught }
+import ../rules/trucks { Whereabouts }
 import ../rules/wording { change_text }
 import ../state
 import ./clipboard
 import ./text_editor
+import ./trucks_tab { take_off }
 
 pub view QueryList() {
-  live count = state.open_queries.size
+  live count = state.query_count
 
   <section class="panel" aria-label="Queries" tabindex="-1">
     <header class="row">
@@ -24,10 +27,35 @@ pub view QueryList() {
       <p class="muted">"Nothing to ask. Whatever can't be read for sure will wait here."</p>
     } else {
       <div class="queries">
+        for query in state.spare_queries key query.trip.number { <SpareCard query={query}/> }
         for query in state.open_queries { <QueryCard query={query}/> }
       </div>
     }
   </section>
+}
+
+view SpareCard(query: SpareQuery) {
+  <article class="query">
+    <h3>{query.title()}</h3>
+    <small class="muted detail">
+      "This hasn't been used, and covers no job. If it's still on the truck, it can wait there."
+    </small>
+    for it in query.spares key it.cargo.slot {
+      job = job_text(it.cargo.item)
+      <p class="spare">{job}</p>
+      <div class="row">
+        for whereabouts in Whereabouts.all {
+          <button
+            class="small"
+            aria-label="{whereabouts.label}, from truck {query.trip.number}: {job}"
+            on.click={take_off(it.cargo, whereabouts)}
+          >
+            {whereabouts.label}
+          </button>
+        }
+      </div>
+    }
+  </article>
 }
 
 view QueryCard(query: Query) {
