@@ -1,5 +1,5 @@
 import test_tabs { BrowserTab, css, open_tab, wait }
-import ./page_helpers { add, totals }
+import ./page_helpers { add, tab_with_truck, totals }
 
 with test_tabs
 
@@ -36,4 +36,14 @@ test "adding a text in the middle of a replay goes back to the present" {
   expect fallen(tab) == "1 12A 13 14 4 104"
   wait(3s)
   expect tab.value("Messages replayed") == "12" and tab.is_visible("Replay")
+}
+
+test "a replay marks a truck's jobs only from when it left" {
+  tab = tab_with_truck()
+  add(tab, "Jan 7 09:05 Jun: 0900H bato 6 tumba\nJan 7 12:05 Ben: 1200H bato 5 naitayo na")
+  tab.click("Lines")
+  for (step, covered) in [("1", ""), ("2", "3 4 5"), ("3", "3 4")] {
+    tab.type("Messages replayed", step)
+    expect tab.texts(css(".spot svg.covered + span")).join(" ") == covered
+  }
 }

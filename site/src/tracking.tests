@@ -88,3 +88,21 @@ test "a new storm has no truck and no query, and numbers its trucks from 1" {
   tab.click("Send a truck")
   expect tab.is_visible("Send truck 1")
 }
+
+test "covered jobs are still drawn as damaged, and each is marked" {
+  tab = with_two_trucks()
+  add(tab, "Jan 7 10:05 Jun: 1000H bato 9 tumba. bato xarm 3 bali")
+  tab.click("Lines")
+  expect tab.texts(css(".spot .down + span")) == ["3", "4", "5", "9"]
+  expect tab.texts(css(".spot svg.covered + span")) == ["3", "4", "5"]
+  expect tab.texts(css(".spot:has(.snapped.covered) span")) == ["9"]
+  expect tab.texts(css(".spot:has(.onward .covered) span")) == ["4"]
+  expect tab.count(css(".spot .truck-mark")) == 5
+  for label in [
+    "Bato 3: pole down (covered by truck 1), crossarm broken; wire down to 4",
+    "Bato 4: pole down (covered by truck 1); wire down to 5 (covered by truck 1)",
+    "Bato 9: pole down, crossarm broken (covered by truck 2)",
+  ] {
+    expect tab.is_visible(label)
+  }
+}

@@ -1,11 +1,10 @@
 // One power line, drawn pole by pole.
 import ../rules/lines { Line }
-import ../rules/replay { Board, Status }
 import ../rules/reports { Job }
 import ../rules/wording { load_text }
 import ../rules/work { Work, jobs_on }
 import ../state
-import ./pole { PoleDrawing, condition_of }
+import ./pole { PoleDrawing, Span, condition_of, cover_words }
 import ./pole_history { PoleHistory }
 
 pub view LineCard(line: Line, index: Int, work: Work) {
@@ -20,7 +19,7 @@ pub view LineCard(line: Line, index: Int, work: Work) {
     </header>
     <div class="poles">
       for at in 0..line.poles.size {
-        <Pole line={line} index={index} at={at} board={work.board} on.choose={@chosen = at}/>
+        <Pole line={line} index={index} at={at} work={work} on.choose={@chosen = at}/>
       }
     </div>
   </section>
@@ -29,15 +28,16 @@ pub view LineCard(line: Line, index: Int, work: Work) {
   }
 }
 
-fn span_from(board: Board, line: Line, index: Int, at: Int) -> Status? {
+fn span_from(work: Work, line: Line, index: Int, at: Int) -> Span? {
   if not (0 <= at < line.poles.size - 1) { return none }
-  board.status(Job { line: index, at, fault: :wire })
+  job = Job { line: index, at, fault: :wire }
+  Span { status: work.board.status(job), truck: work.cover.trip_for(job)?.number }
 }
 
-view Pole(line: Line, index: Int, at: Int, board: Board, on.choose) {
-  live condition = condition_of(board, index, at, state.queried_jobs)
-  live onward = span_from(board, line, index, at)
-  live wire = if @onward is some(:open) { "; wire down to {line.poles[at + 1]}" } else { "" }
+view Pole(line: Line, index: Int, at: Int, work: Work, on.choose) {
+  live condition = condition_of(work, index, at, state.queried_jobs)
+  live onward = span_from(work, line, index, at)
+  live wire = if @onward?.status == :open { "; wire down to {line.poles[at + 1]}{cover_words(@onward?.truck)}" } else { "" }
   live label = "{line.name} {line.poles[at]}: {@condition.words()}{@wire}"
 
   <button
@@ -45,11 +45,11 @@ view Pole(line: Line, index: Int, at: Int, board: Board, on.choose) {
     data-tip={@label}
     on.click={on.choose()}
     aria-label={@label}
-    class.damaged={not @condition.faults.is_empty()}
+    class.damaged={not @condition.damage.is_empty()}
   >
     <PoleDrawing
       condition={@condition}
-      before={span_from(board, line, index, at - 1)}
+      before={span_from(work, line, index, at - 1)}
       after={@onward}
     />
     <span>{line.poles[at]}</span>

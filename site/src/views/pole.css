@@ -1,6 +1,7 @@
 svg { display: block; width: 100%; height: auto; overflow: visible; color: var(--timber) }
 svg.down { color: var(--broken) }
 svg.leaning { color: var(--caution) }
+svg.covered { color: var(--covered) }
 svg.repaired { color: var(--mended) }
 
 path { fill: none; stroke: currentColor; stroke-width: 3.2; stroke-linecap: round; stroke-linejoin: round }
@@ -12,6 +13,8 @@ path { fill: none; stroke: currentColor; stroke-width: 3.2; stroke-linecap: roun
 .wire { stroke: var(--timber); stroke-width: 0.8 }
 .restrung { stroke: var(--mended); stroke-width: 1.6 }
 .cut { stroke: var(--broken); stroke-width: 1.4; stroke-dasharray: 2.5 2.5 }
+path.covered { stroke: var(--covered) }
+.truck-mark { fill: var(--covered); stroke: var(--card); stroke-width: 1.5; paint-order: stroke }
 .down .wire:not(.cut) { opacity: 0.3 }
 
 .pole { transform-origin: 20px 60px }

@@ -10,7 +10,7 @@ import ./pole { PoleDrawing, condition_of }
 
 pub view PoleHistory(line: Line, index: Int, at: Int, on.close) {
   live name = "{line.name} {line.poles[at]}"
-  live condition = condition_of(state.storm.work.board, index, at, state.queried_jobs)
+  live condition = condition_of(state.storm.work, index, at, state.queried_jobs)
   live by_message =
     state.events.filter(it => it.report.job.touches(index, at)).group_by(it => it.report.message_id)
 
