@@ -1,5 +1,5 @@
 import test_tabs { BrowserTab, css }
-import ./page_helpers { add, questions, send_truck, tab_with_truck, totals }
+import ./page_helpers { add, questions, save_lists, send_truck, tab_with_truck, totals }
 
 with test_tabs
 
@@ -105,4 +105,18 @@ test "covered jobs are still drawn as damaged, and each is marked" {
   ] {
     expect tab.is_visible(label)
   }
+}
+
+test "a pole's history has the trucks for it and its wire, even once that span isn't listed" {
+  tab = with_two_trucks()
+  add(tab, "Jan 7 12:05 Ben: 1200H bato 5 naitayo na")
+  tab.click("Pole lists")
+  save_lists(tab, "Virac: 1-9\nBato, 60 m: 1-4, 4A, 5-20")
+  tab.click("Lines")
+  tab.click("Bato 5: repaired or OK")
+  expect tab.texts(css(".trip > *"))
+    == ["Jan 7 08:00 · Truck 1 (Ben)", "Restring wire 4–5: spare", "Replace pole 5: used"]
+  tab.click("Close")
+  tab.click("Virac 5: no report")
+  expect tab.count(css("dialog")) == 1 and tab.count(css(".trip")) == 0
 }

@@ -45,6 +45,11 @@ pub fn NamedJob.job_in(self, lines: [Line]) -> Job? {
   Job { line, at: stretch.first, fault: @fault }
 }
 
+// Whether it's at this pole, or on wire that ends there, even if that span isn't listed any more.
+pub fn NamedJob.touches(self, lines: [Line], line: Int, pole: Str) -> Bool {
+  (@pole == pole or @other_pole == pole) and @line_in(lines) == line
+}
+
 // Gives "12" for a pole, and "12–13" for a span.
 pub fn NamedJob.place(self) -> Text {
   if @other_pole is some(other) { "{@pole}–{other}" } else { @pole }

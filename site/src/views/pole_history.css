@@ -25,5 +25,6 @@ li::before {
 }
 
 li.repair::before { background: var(--mended) }
+li.trip::before { background: var(--covered) }
 
 .typed { padding: 0.5rem 0.7rem; border-radius: 0.6rem; background: var(--paper); overflow-wrap: anywhere }

@@ -1,18 +1,25 @@
-// Everything that was said about one pole and the wire beside it, in the order written.
+// Everything that was said about one pole and the wire beside it, in the order written, and the
+// trucks that went out for them.
 import icons { Icon }
 import widgets/dialog
 import ../rules/clock { stamp_text }
+import ../rules/cover { Tracked }
 import ../rules/history { Event }
 import ../rules/lines { Line }
+import ../rules/trucks { Trip }
 import ../rules/wording { goes_without_saying, place_of }
 import ../state
 import ./pole { PoleDrawing, condition_of }
+import ./trucks_tab { FateBadge }
 
 pub view PoleHistory(line: Line, index: Int, at: Int, on.close) {
   live name = "{line.name} {line.poles[at]}"
   live condition = condition_of(state.storm.work, index, at, state.queried_jobs)
   live by_message =
     state.events.filter(it => it.report.job.touches(index, at)).group_by(it => it.report.message_id)
+  live by_truck = state.storm.work.cover.tracked
+    .filter(it => it.cargo.item.job.touches(state.storm.lines, index, line.poles[at]))
+    .group_by(it => it.cargo.trip)
 
   <dialog.Sheet side={:right} aria-label={@name} on.close={on.close()}>
     <div class="stack">
@@ -31,8 +38,24 @@ pub view PoleHistory(line: Line, index: Int, at: Int, on.close) {
           <Entry line={line} events={events}/>
         }
       </ol>
+      if not @by_truck.is_empty() {
+        <h2>"Trucks"</h2>
+        <ol class="timeline">
+          for trip, jobs in @by_truck key trip.number { <TruckEntry trip={trip} jobs={jobs}/> }
+        </ol>
+      }
     </div>
   </dialog.Sheet>
+}
+
+view TruckEntry(trip: Trip, jobs: [Tracked]) {
+  <li class="trip">
+    <h3>"{stamp_text(trip.left)} · {trip.name()}"</h3>
+    for it in jobs key it.cargo.slot {
+      job = it.cargo.item.job
+      <p><strong>"{job.fault.job} {job.place()}:"</strong> " " <FateBadge tracked={it}/></p>
+    }
+  </li>
 }
 
 view Entry(line: Line, events: [Event]) {
