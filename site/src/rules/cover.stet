@@ -27,6 +27,10 @@ pub spec fn Tracked.is_for(self, job: Job, fate: Fate) -> Bool {
   @cargo.job == job and @fate == fate
 }
 
+spec fn Tracked.is_used_by(self, job: Job, minute: Int) -> Bool {
+  @cargo.job == job and @fate is :used(at) and at == minute
+}
+
 pub fn Cover.covers(self, job: Job) -> Bool { @trips.has(job) }
 
 pub fn Cover.trip_for(self, job: Job) -> Trip? { @trips.get(job) }
@@ -44,6 +48,10 @@ fn job_for(item: Item, lines: [Line]) -> Job? {
 }
 
 fn cargo_of(truck: Truck, lines: [Line]) -> List<Cargo> {
+  claim result.size == truck.items.size and every slot, item in truck.items {
+    result[slot] == Cargo { trip: truck.trip, slot, item, job: job_for(item, lines) }
+  }
+
   List.filled_by(truck.items.size, slot => {
     item = truck.items[slot]
     Cargo { trip: truck.trip, slot, item, job: job_for(item, lines) }
@@ -70,9 +78,7 @@ spec fn could_be_used(cargo: Cargo, minute: Int, ahead: [Tracked], board: Board)
   cargo.job is some(job)
     and board.closed_at(job).has(minute)
     and cargo.trip.left <= minute
-    and every other in ahead {
-      not (other.cargo.job == job and other.fate is :used(it) and it == minute)
-    }
+    and every other in ahead { not other.is_used_by(job, minute) }
 }
 
 // Its job is open, and nothing that's `ahead` covers it.
@@ -104,8 +110,15 @@ pub fn cover_for(all_cargo: [Cargo], board: Board) -> Cover {
   claim is_cover_for(result, all_cargo, board)
 
   var tracked = List<Tracked>(), trips = Map<Job, Trip>(), spent = Set<(Job, Int)>()
-  for cargo in all_cargo {
+  for at, cargo in all_cargo {
+    invariant tracked.size == at and every i, it in tracked {
+      it.cargo == all_cargo[i] and has_its_fate(it, tracked[..i], board)
+    }
+
+    invariant are_taken_by(tracked, trips, spent)
+
     fate = fate_of(cargo, board, trips, spent)
+    proof fate_of_gives_its_fate(Tracked { cargo, fate }, tracked, board, trips, spent)
     match (cargo.job, fate) {
       (some(job), :out) => trips[job] = cargo.trip
       (some(job), :used(minute)) => spent.add((job, minute))
@@ -125,4 +138,101 @@ fn fate_of(cargo: Cargo, board: Board, covered: Map<Job, Trip>, spent: Set<(Job,
   repairs = board.closed_at(job).filter(it => cargo.trip.left <= it and not spent.has((job, it)))
   if repairs.min() is some(minute) { return :used(minute) }
   if board.status(job) == :open and not covered.has(job) { :out } else { :spare }
+}
+
+spec fn are_taken_by(ahead: [Tracked], covered: Map<Job, Trip>, spent: Set<(Job, Int)>) -> Bool {
+  every job: Job {
+    covered.has(job) == (any it in ahead { it.is_for(job, :out) }) and every minute: Int {
+      spent.has((job, minute)) == any it in ahead { it.is_used_by(job, minute) }
+    }
+  }
+}
+
+proof fn fate_of_gives_its_fate(
+  it: Tracked,
+  ahead: [Tracked],
+  board: Board,
+  covered: Map<Job, Trip>,
+  spent: Set<(Job, Int)>,
+) {
+  require are_taken_by(ahead, covered, spent)
+    and it.fate == fate_of(it.cargo, board, covered, spent)
+  claim has_its_fate(it, ahead, board)
+}
+
+// No job has two trucks, and one that's open has a truck exactly if some truck has its materials
+// to hand. That's the first such truck to leave.
+pub proof fn an_open_job_is_covered_once_or_to_load(
+  cover: Cover,
+  cargo: [Cargo],
+  board: Board,
+  job: Job,
+) {
+  require is_cover_for(cover, cargo, board)
+  claim cover.tracked.count(it => it.is_for(job, :out)) == Int(cover.covers(job))
+  claim cover.covers(job)
+    == (board.status(job) == :open
+      and any it in cover.tracked { it.is_for(job, :out) or it.is_for(job, :spare) })
+  claim every later in 0..cover.tracked.size {
+    every earlier in 0..later {
+      not (cover.tracked[earlier].is_for(job, :spare) and cover.tracked[later].is_for(job, :out))
+    }
+  }
+}
+
+// An item has one fate, so it can't be used twice. Nor can one repair use two.
+pub proof fn a_repair_uses_one_item_that_had_left(
+  cover: Cover,
+  cargo: [Cargo],
+  board: Board,
+  at: Size,
+  minute: Int,
+) {
+  require is_cover_for(cover, cargo, board)
+  require at < cargo.size and cover.tracked[at].fate == :used(minute)
+  claim cargo[at].trip.left <= minute and cargo[at].item.taken_off is none
+  claim cargo[at].job is some(job)
+    and board.closed_at(job).has(minute)
+    and every other, it in cover.tracked { other == at or not it.is_for(job, :used(minute)) }
+}
+
+// So a pole that's been put up never passes for one that's still on its truck.
+pub proof fn nothing_stays_on_a_truck_while_a_repair_goes_without(
+  cover: Cover,
+  cargo: [Cargo],
+  board: Board,
+  kept: Tracked,
+  job: Job,
+  minute: Int,
+) {
+  require is_cover_for(cover, cargo, board)
+  require cover.tracked.has(kept) and (kept.is_for(job, :out) or kept.is_for(job, :spare))
+  require board.closed_at(job).has(minute) and kept.cargo.trip.left <= minute
+  claim any it in cover.tracked { it.is_for(job, :used(minute)) }
+}
+
+pub spec fn are_alike(one: Board, other: Board) -> Bool {
+  every job: Job {
+    (one.status(job) == :open) == (other.status(job) == :open) and every minute: Int {
+      one.closed_at(job).has(minute) == other.closed_at(job).has(minute)
+    }
+  }
+}
+
+// The first `count` fates depend only on which jobs are open, and on when each was closed.
+pub proof fn alike_boards_give_the_same_fates(
+  cargo: [Cargo],
+  one: Cover,
+  one_board: Board,
+  other: Cover,
+  other_board: Board,
+  count: Size,
+) {
+  require is_cover_for(one, cargo, one_board) and is_cover_for(other, cargo, other_board)
+  require are_alike(one_board, other_board) and count <= cargo.size
+  claim one.tracked[..count] == other.tracked[..count]
+
+  if count > 0 {
+    alike_boards_give_the_same_fates(cargo, one, one_board, other, other_board, count - 1)
+  }
 }

@@ -26,10 +26,18 @@ fn jobs_to_send(storm: Storm, ticked: [NamedJob]) -> List<Job> {
       == Int(is_to_load(storm, job) and any named in ticked { named.job_in(storm.lines) == job })
   }
 
-  Set.of(ticked.filter_map(named => named.job_in(storm.lines)))
-    .keys()
-    .filter(job => is_still_to_load(storm, job))
-    .sorted_by(job => (job.line, job.at, Int(job.fault)))
+  listed = Set.of(ticked.filter_map(named => named.job_in(storm.lines))).keys()
+  prove every job: Job {
+    listed.has(job) == any named in ticked { named.job_in(storm.lines) == job }
+  }
+
+  prove every job: Job { listed.count_of(job) == Int(listed.has(job)) }
+  to_load = listed.filter(job => is_still_to_load(storm, job))
+  prove every job: Job {
+    to_load.count_of(job) == Int(listed.has(job) and is_to_load(storm, job))
+  }
+
+  to_load.sorted_by(job => (job.line, job.at, Int(job.fault)))
 }
 
 fn is_still_to_load(storm: Storm, job: Job) -> Bool {
@@ -38,7 +46,18 @@ fn is_still_to_load(storm: Storm, job: Job) -> Bool {
   faults_at(storm.work.board, job.line, job.at).has(job.fault) and not storm.work.cover.covers(job)
 }
 
+spec fn is_item_for(item: Item, job: Job, lines: [Line]) -> Bool {
+  if not 0 <= job.line < lines.size { return false }
+  line = lines[job.line]
+  item.job.line == line.name
+    and item.job.is_at(line, job)
+    and item.wire_meters == Int(job.fault == :wire) * line.wire_per_span
+    and item.taken_off is none
+}
+
 fn item_for(job: Job, lines: [Line]) -> Item {
+  claim is_item_for(result, job, lines)
+
   line = lines[job.line]
   Item {
     job: name_job(line, job),
@@ -48,7 +67,9 @@ fn item_for(job: Job, lines: [Line]) -> Item {
 
 // What a truck would take, if it were sent now.
 pub fn items_to_send(storm: Storm, ticked: [NamedJob]) -> List<Item> {
-  claim result == jobs_to_send(storm, ticked).map(job => item_for(job, storm.lines))
+  spec jobs = jobs_to_send(storm, ticked)
+  claim result.size == jobs.size
+    and every i, job in jobs { is_item_for(result[i], job, storm.lines) }
 
   jobs_to_send(storm, ticked).map(job => item_for(job, storm.lines))
 }
@@ -79,6 +100,21 @@ pub fn can_be_taken_off(it: Tracked) -> Bool { it.fate is :out | :spare }
 // This does nothing if the cargo has been used or taken off since the clerk saw it.
 pub fn take_off(edit desk: Desk, storm: Storm, cargo: Cargo, whereabouts: Whereabouts) {
   claim identical(desk, Desk { ..old desk, trucks: desk.trucks })
+
+  // Just that item is marked, and every truck keeps all that was sent on it.
+  spec is_unused = any it in storm.work.cover.tracked {
+    it.cargo == cargo and it.fate is :out | :spare
+  }
+
+  claim desk.trucks.size == old desk.trucks.size and every at, before in old desk.trucks {
+    after = desk.trucks[at]
+    after.trip == before.trip
+      and after.items.size == before.items.size
+      and every slot, item in before.items {
+        is_marked = is_unused and before.trip == cargo.trip and slot == cargo.slot
+        after.items[slot] == if is_marked { Item { ..item, taken_off: whereabouts } } else { item }
+      }
+  }
 
   if not storm.work.cover.tracked.any(it => it.cargo == cargo and can_be_taken_off(it)) { return }
   for edit truck in desk.trucks {

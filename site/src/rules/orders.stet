@@ -177,7 +177,13 @@ fn trips_for(jobs: [Job], cover: Cover) -> List<Trip> {
     result.count_of(trip) == Int(any job in jobs { cover.trip_for(job) == trip })
   }
 
-  Set.of(jobs.filter_map(job => cover.trip_for(job))).keys().sorted_by(trip => trip.number)
+  trips = Set.of(jobs.filter_map(job => cover.trip_for(job))).keys()
+  prove every trip: Trip {
+    trips.has(trip) == any job in jobs { cover.trip_for(job) == trip }
+  }
+
+  prove every trip: Trip { trips.count_of(trip) == Int(trips.has(trip)) }
+  trips.sorted_by(trip => trip.number)
 }
 
 fn rows_on_truck(trip: Trip, line: Line, jobs: [Job], cover: Cover) -> Text {

@@ -6,6 +6,7 @@ import ./lines { Line }
 import ./pole_list { read_pole_list }
 import ./reading { Reading, joined_text, read_message }
 import ./rejoin { Piece, is_pasted, key_if_joined, rejoin, times_among }
+import ./replay { has_closings_of }
 import ./reports { Job, Report }
 import ./tokens { Vocabulary }
 import ./work { Work, is_work_for, work_for }
@@ -33,6 +34,7 @@ spec fn are_reports_of(reports: [Report], readings: [Reading]) -> Bool {
 
 pub fn run(desk: Desk) -> Storm {
   claim result.lines == read_pole_list(desk.pole_list).lines
+  claim has_closings_of(result.work.board, result.reports)
   claim is_cover_for(result.work.cover, in_order_left(desk.trucks, result.lines), result.work.board)
 
   // Each pasted piece is in exactly one text, which is read with the clerk's note on that text.

@@ -24,6 +24,14 @@ pub fn in_written_order(reports: [Report]) -> List<Report> {
   reports.sorted_by(report => (report.written, report.is_repair))
 }
 
+pub spec fn has_closings_of(board: Board, reports: [Report]) -> Bool {
+  every job: Job {
+    every minute: Int {
+      board.closed_at(job).has(minute) == is_closed_at(reports, job, minute)
+    }
+  }
+}
+
 pub fn replay(reports: [Report]) -> Board {
   claim every job: Job {
     (result.status(job) == :open) == is_outstanding(reports, job)
@@ -33,11 +41,7 @@ pub fn replay(reports: [Report]) -> Board {
     (result.status(job) == :unreported) == every report in reports { report.job != job }
   }
 
-  claim every job: Job {
-    every minute: Int {
-      result.closed_at(job).has(minute) == is_closed_at(reports, job, minute)
-    }
-  }
+  claim has_closings_of(result, reports)
 
   var board = Board { statuses: Map(), closings: Map() }
   ordered = in_written_order(reports)
@@ -50,6 +54,21 @@ pub fn replay(reports: [Report]) -> Board {
       (board.status(job) == :unreported) == every seen in ordered[..at] { seen.job != job }
     }
 
+    invariant has_closings_of(board, ordered[..at])
+
+    prove every job: Job {
+      every minute: Int {
+        is_closed_at(ordered[..at + 1], job, minute)
+          == (is_closed_at(ordered[..at], job, minute)
+            or (report.is_repair
+              and report.job == job
+              and report.written == minute
+              and is_outstanding(ordered[..at], job)))
+      }
+    } by {
+      the_next_report_closes_only_its_own_job(ordered[..at], report, ordered[..at + 1], job, minute)
+    }
+
     if report.is_repair and board.status(report.job) == :open {
       board.closings.get_or_insert(report.job, []).push(report.written)
     }
@@ -58,6 +77,27 @@ pub fn replay(reports: [Report]) -> Board {
   }
 
   board
+}
+
+proof fn the_next_report_closes_only_its_own_job(
+  seen: [Report],
+  next: Report,
+  all: [Report],
+  job: Job,
+  minute: Int,
+) {
+  require all == seen + [next]
+  require every it in seen {
+    it.written < next.written
+      or (it.written == next.written and (next.is_repair or not it.is_repair))
+  }
+
+  claim is_closed_at(all, job, minute)
+    == (is_closed_at(seen, job, minute)
+      or (next.is_repair
+        and next.job == job
+        and next.written == minute
+        and is_outstanding(seen, job)))
 }
 
 pub proof fn a_late_text_never_reopens_a_repair(reports: [Report], late: Report, all: [Report]) {

@@ -53,9 +53,13 @@ pub spec fn is_outstanding(reports: [Report], job: Job) -> Bool {
 // Whether a repair from this minute closed the job, and didn't just find it finished. Damage from
 // the same minute comes first.
 pub spec fn is_closed_at(reports: [Report], job: Job, minute: Int) -> Bool {
-  (any repair in reports { repair.job == job and repair.is_repair and repair.written == minute })
+  (any repair in reports {
+    repair.job == job and repair.is_repair and repair.written == minute
+  })
     and any damage in reports {
-      damage.job == job and not damage.is_repair and damage.written <= minute
+      damage.job == job
+        and not damage.is_repair
+        and damage.written <= minute
         and every earlier in reports {
           if earlier.job == job and earlier.is_repair and earlier.written < minute {
             damage.is_timed and earlier.written < damage.written

@@ -90,15 +90,35 @@ fn rows_for(sheet: Sheet) -> List<List<Text>> {
     invariant column_sum(rows, 5) == sheet.orders[..at].sum(it => it.load.wire_meters)
 
     since = stamp_text(order.since)
-    rows.push(cells(sheet.name, order.place, order.job, order.load, since, order.senders, order.truck))
+    rows.push(
+      cells(sheet.name, order.place, order.job, order.load, since, order.senders, order.truck)
+    )
   }
 
   rows.push(cells(sheet.name, "", "Subtotal", sheet.load, "", "", ""))
   rows
 }
 
-fn cells(line: Str, place: Str, job: Str, load: Load, since: Str, senders: Str, truck: Str) -> List<Text> {
+fn cells(
+  line: Str,
+  place: Str,
+  job: Str,
+  load: Load,
+  since: Str,
+  senders: Str,
+  truck: Str,
+) -> List<Text> {
   claim shows(result, line, place, job, load) and result[8] == truck
 
-  [line, place, job, "{load.poles}", "{load.crossarms}", "{load.wire_meters}", since, senders, truck]
+  [
+    line,
+    place,
+    job,
+    "{load.poles}",
+    "{load.crossarms}",
+    "{load.wire_meters}",
+    since,
+    senders,
+    truck,
+  ]
 }

@@ -1,8 +1,8 @@
 // The outstanding work on each line, and the materials that are still to load for it.
-import ./cover { Cover, cover_for, in_order_left, is_cover_for }
+import ./cover { Cover, alike_boards_give_the_same_fates, cover_for, in_order_left, is_cover_for }
 import ./lines { Line }
-import ./replay { Board, replay }
-import ./reports { Fault, Job, Report, is_outstanding }
+import ./replay { Board, has_closings_of, replay }
+import ./reports { Fault, Job, Report, is_closed_at, is_outstanding }
 import ./trucks { Truck }
 
 pub data Load { poles: Int = 0, crossarms: Int = 0, wire_meters: Int = 0 }
@@ -57,7 +57,7 @@ pub fn work_for(lines: [Line], reports: [Report], trucks: [Truck]) -> Work {
   claim is_work_for(result, lines, reports)
 
   // No truck opens or closes a job.
-  claim result.board == replay(reports)
+  claim result.board == replay(reports) and has_closings_of(result.board, reports)
   claim is_cover_for(result.cover, in_order_left(trucks, lines), result.board)
 
   board = replay(reports)
@@ -133,8 +133,56 @@ pub proof fn a_second_report_orders_nothing(
 
   claim work_for(lines, all, trucks).total == work_for(lines, reports, trucks).total
 
+  (one, other) = (work_for(lines, all, trucks), work_for(lines, reports, trucks))
+  cargo = in_order_left(trucks, lines)
   prove every job: Job { is_outstanding(all, job) == is_outstanding(reports, job) }
-  prove work_for(lines, all, trucks).by_line == work_for(lines, reports, trucks).by_line
+  prove one.cover.tracked == other.cover.tracked by {
+    if not trucks.is_empty() {
+      prove every job: Job {
+        every minute: Int {
+          is_closed_at(all, job, minute) == is_closed_at(reports, job, minute)
+        }
+      }
+
+      alike_boards_give_the_same_fates(
+        cargo, one.cover, one.board, other.cover, other.board, cargo.size,
+      )
+    }
+  }
+
+  prove every job: Job { one.cover.covers(job) == other.cover.covers(job) }
+  prove one.by_line == other.by_line
+}
+
+// It's enough that the same things were said, with the same times. Which text said them, how often
+// and in what order makes no difference.
+pub proof fn the_order_of_texts_changes_no_fate(
+  lines: [Line],
+  these: [Report],
+  those: [Report],
+  trucks: [Truck],
+) {
+  require says_all_of(these, those) and says_all_of(those, these)
+  claim work_for(lines, these, trucks).cover.tracked == work_for(lines, those, trucks).cover.tracked
+
+  (one, other) = (work_for(lines, these, trucks), work_for(lines, those, trucks))
+  cargo = in_order_left(trucks, lines)
+  prove every job: Job { is_outstanding(these, job) == is_outstanding(those, job) }
+  prove every job: Job {
+    every minute: Int {
+      is_closed_at(these, job, minute) == is_closed_at(those, job, minute)
+    }
+  }
+
+  alike_boards_give_the_same_fates(
+    cargo, one.cover, one.board, other.cover, other.board, cargo.size,
+  )
+}
+
+spec fn says_all_of(these: [Report], those: [Report]) -> Bool {
+  every report in those {
+    any same in these { same == Report { ..report, message_id: same.message_id } }
+  }
 }
 
 // A pole that's to be replaced needn't be straightened.
@@ -221,4 +269,33 @@ pub proof fn a_lines_jobs_take_its_load(work: Work, lines: [Line], reports: [Rep
   counts_agree(work.board, work.cover, reports, index, positions, :down)
   counts_agree(work.board, work.cover, reports, index, positions, :crossarm)
   counts_agree(work.board, work.cover, reports, index, positions - 1, :wire)
+
+  jobs = jobs_on(work.board, index, lines[index])
+  prove every job in jobs { job.at < positions }
+  jobs_count_as_the_board_does(jobs, work, index, positions, :down, positions)
+  jobs_count_as_the_board_does(jobs, work, index, positions, :crossarm, positions)
+  jobs_count_as_the_board_does(jobs, work, index, positions, :wire, positions)
+}
+
+proof fn jobs_count_as_the_board_does(
+  jobs: [Job],
+  work: Work,
+  line: Int,
+  positions: Int,
+  fault: Fault,
+  count: Size,
+) {
+  require lists_jobs(jobs, work.board, line, positions) and fault != :leaning and count <= positions
+  claim jobs.count(job => job.at < count and job.fault == fault and not work.cover.covers(job))
+    == to_load_among(work.board, work.cover, line, count, fault)
+
+  prove every job in jobs { job.line == line and 0 <= job.at }
+
+  if count > 0 {
+    jobs_count_as_the_board_does(jobs, work, line, positions, fault, count - 1)
+    last = Job { line, at: count - 1, fault }
+    prove jobs.count(job => job.at < count and job.fault == fault and not work.cover.covers(job))
+      == jobs.count(job => job.at < count - 1 and job.fault == fault and not work.cover.covers(job))
+        + if work.cover.covers(last) { 0 } else { jobs.count_of(last) }
+  }
 }

@@ -37,7 +37,12 @@ fn span_from(work: Work, line: Line, index: Int, at: Int) -> Span? {
 view Pole(line: Line, index: Int, at: Int, work: Work, on.choose) {
   live condition = condition_of(work, index, at, state.queried_jobs)
   live onward = span_from(work, line, index, at)
-  live wire = if @onward?.status == :open { "; wire down to {line.poles[at + 1]}{cover_words(@onward?.truck)}" } else { "" }
+  live wire = if @onward?.status == :open {
+    "; wire down to {line.poles[at + 1]}{cover_words(@onward?.truck)}"
+  } else {
+    ""
+  }
+
   live label = "{line.name} {line.poles[at]}: {@condition.words()}{@wire}"
 
   <button

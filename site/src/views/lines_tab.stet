@@ -10,8 +10,14 @@ pub view LinesTab() {
   live told =
     state.storm.readings.filter(it => not it.reports().is_empty()).sorted_by(it => it.written)
   live replayed = @told.first_items(max(@told.size - @rewound, 0))
-  live gone = state.entered.trucks.filter(truck => @replayed.last() is some(latest) and truck.trip.left <= latest.written)
-  live shown = if @rewound == 0 { state.storm.work } else { work_for(state.storm.lines, @replayed.flat_map(it => it.reports()), @gone) }
+  live gone = state.entered.trucks.filter(
+    truck => @replayed.last() is some(latest) and truck.trip.left <= latest.written
+  )
+  live shown = if @rewound == 0 {
+    state.storm.work
+  } else {
+    work_for(state.storm.lines, @replayed.flat_map(it => it.reports()), @gone)
+  }
 
   // Whoever adds or corrects a text wants to see what it did.
   task return_to_now {
@@ -40,8 +46,11 @@ pub view LinesTab() {
 }
 
 const pictured = [
-  Condition {}, Condition { damage: [Damage { fault: :down }] }, Condition { damage: [Damage { fault: :leaning }] },
-  Condition { damage: [Damage { fault: :crossarm }] }, Condition { is_repaired: true },
+  Condition {},
+  Condition { damage: [Damage { fault: :down }] },
+  Condition { damage: [Damage { fault: :leaning }] },
+  Condition { damage: [Damage { fault: :crossarm }] },
+  Condition { is_repaired: true },
 ]
 
 const covered = Condition { damage: [Damage { fault: :down, truck: 1 }] }
@@ -51,7 +60,9 @@ view Legend() {
     for i, condition in pictured key i {
       <li><span><PoleDrawing condition={condition}/></span>{condition.words()}</li>
     }
-    <li><span><PoleDrawing condition={Condition {}} after={Span { status: :open }}/></span>"wire down"</li>
+    <li>
+      <span><PoleDrawing condition={Condition {}} after={Span { status: :open }}/></span>"wire down"
+    </li>
     <li><span><PoleDrawing condition={covered}/></span>"covered by a truck"</li>
   </ul>
 }

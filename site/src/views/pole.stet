@@ -7,7 +7,11 @@ import ../rules/work { Work, faults_at }
 // A fault, and the number of the truck that covers it, if one does.
 pub data Damage { fault: Fault, truck: Int? = none }
 
-pub data Condition { damage: List<Damage> = [], is_repaired: Bool = false, is_doubted: Bool = false }
+pub data Condition {
+  damage: List<Damage> = [],
+  is_repaired: Bool = false,
+  is_doubted: Bool = false,
+}
 
 pub data Span { status: Status, truck: Int? = none }
 
@@ -17,7 +21,10 @@ pub fn condition_of(work: Work, line: Int, at: Int, queried: [Job]) -> Condition
   jobs = Fault.all.filter(fault => fault != :wire).map(fault => Job { line, at, fault })
   faults = faults_at(board, line, at).filter(fault => fault != :wire)
   Condition {
-    damage: faults.map(fault => Damage { fault, truck: work.cover.trip_for(Job { line, at, fault })?.number }),
+    damage: faults.map(fault => Damage {
+      fault,
+      truck: work.cover.trip_for(Job { line, at, fault })?.number,
+    }),
     is_repaired: faults.is_empty() and jobs.any(job => board.status(job).is_repaired()),
     is_doubted: jobs.any(job => board.status(job) == :doubted and queried.has(job)),
   }
@@ -29,7 +36,9 @@ fn Condition.is_covered(self, fault: Fault) -> Bool {
   @damage.any(it => it.fault == fault and it.truck is not none)
 }
 
-pub fn cover_words(truck: Int?) -> Text { truck.map(number => " (covered by truck {number})") else "" }
+pub fn cover_words(truck: Int?) -> Text {
+  truck.map(number => " (covered by truck {number})") else ""
+}
 
 pub fn Condition.words(self) -> Text {
   if not @damage.is_empty() {
@@ -69,14 +78,22 @@ pub view PoleDrawing(condition: Condition, before: Span? = none, after: Span? = 
     <g class="pole">
       <path d="M20 60V10"/>
       if condition.has(:crossarm) {
-        <path class="arm snapped" class.covered={condition.is_covered(:crossarm)} d="M10 27L18 17M22 17L30 27"/>
+        <path
+          class="arm snapped"
+          class.covered={condition.is_covered(:crossarm)}
+          d="M10 27L18 17M22 17L30 27"
+        />
       } else {
         <path class="arm" d="M11 15V18H29V15"/>
       }
     </g>
-    if @is_covered { <TruckMark x={if @is_down { 18 } else { 10 }} y={if @is_down { 27 } else { 37 }}/> }
+    if @is_covered {
+      <TruckMark x={if @is_down { 18 } else { 10 }} y={if @is_down { 27 } else { 37 }}/>
+    }
     if condition.is_covered(:crossarm) { <TruckMark x={20} y={6}/> }
-    if after?.truck is not none { <TruckMark x={if @is_down { 35 } else { 40 }} y={if @is_down { 51 } else { 26 }}/> }
+    if after?.truck is not none {
+      <TruckMark x={if @is_down { 35 } else { 40 }} y={if @is_down { 51 } else { 26 }}/>
+    }
     if condition.is_doubted {
       <circle cx="31" cy="42" r="7"/>
       <text x="31" y="46">"?"</text>
@@ -94,6 +111,7 @@ view TruckMark(x: Int, y: Int) {
 
 view HalfSpan(span: Span, is_held_up: Bool) {
   status = span.status
+
   if status == :open and not is_held_up {
     <path class="wire cut" class.covered={span.truck is not none} d="M20 55Q25 55 30 56.5T40 58"/>
   } else if status == :open {
