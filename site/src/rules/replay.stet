@@ -56,6 +56,7 @@ pub fn replay(reports: [Report]) -> Board {
 
     invariant has_closings_of(board, ordered[..at])
 
+    // In the order written, no report changes what was closed before it.
     prove every job: Job {
       every minute: Int {
         is_closed_at(ordered[..at + 1], job, minute)
@@ -65,8 +66,6 @@ pub fn replay(reports: [Report]) -> Board {
               and report.written == minute
               and is_outstanding(ordered[..at], job)))
       }
-    } by {
-      the_next_report_closes_only_its_own_job(ordered[..at], report, ordered[..at + 1], job, minute)
     }
 
     if report.is_repair and board.status(report.job) == :open {
@@ -77,27 +76,6 @@ pub fn replay(reports: [Report]) -> Board {
   }
 
   board
-}
-
-proof fn the_next_report_closes_only_its_own_job(
-  seen: [Report],
-  next: Report,
-  all: [Report],
-  job: Job,
-  minute: Int,
-) {
-  require all == seen + [next]
-  require every it in seen {
-    it.written < next.written
-      or (it.written == next.written and (next.is_repair or not it.is_repair))
-  }
-
-  claim is_closed_at(all, job, minute)
-    == (is_closed_at(seen, job, minute)
-      or (next.is_repair
-        and next.job == job
-        and next.written == minute
-        and is_outstanding(seen, job)))
 }
 
 pub proof fn a_late_text_never_reopens_a_repair(reports: [Report], late: Report, all: [Report]) {

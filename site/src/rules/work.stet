@@ -64,6 +64,7 @@ pub fn work_for(lines: [Line], reports: [Report], trucks: [Truck]) -> Work {
   cover = cover_for(in_order_left(trucks, lines), board)
   var by_line = List<Load>()
   for index, line in lines {
+    // Each line that's done has its load.
     invariant every i in 0..index { is_load_for(by_line[i], reports, cover, i, lines[i]) }
 
     // For each material, to count on the board is to count what the reports leave outstanding.
@@ -167,7 +168,6 @@ pub proof fn the_order_of_texts_changes_no_fate(
 
   (one, other) = (work_for(lines, these, trucks), work_for(lines, those, trucks))
   cargo = in_order_left(trucks, lines)
-  prove every job: Job { is_outstanding(these, job) == is_outstanding(those, job) }
   prove every job: Job {
     every minute: Int {
       is_closed_at(these, job, minute) == is_closed_at(those, job, minute)
@@ -221,6 +221,7 @@ pub fn jobs_on(board: Board, index: Int, line: Line) -> List<Job> {
 
   var jobs = List<Job>()
   for at in 0..line.poles.size {
+    // So appending keeps them in order.
     invariant every job in jobs { job.at < at }
 
     jobs.append(jobs_at(board, index, at))
