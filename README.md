@@ -23,6 +23,7 @@ It opens on a made-up storm. Press **Replay**, or try the texts under the paste 
 
 3. Answer the **Queries**. You can also correct a text, take a joined one apart in the same dialog, or teach the page a word. Any change can be undone.
 4. In **Work orders**, download a CSV, print, or copy a line's work to text to its crew.
+5. There too, tick the jobs that go out, and press **Send a truck**. They leave the load. **Trucks** has each truck's record, to print, copy, take a job off, or delete.
 
 **Texts** shows how each word was read, and choosing a pole shows its history.
 
@@ -35,8 +36,13 @@ A *report* is what one text says of one pole, crossarm or span. The proofs follo
 | No pasted text is lost. | A text is added to the inbox unless one there has the same sender, words and time of day, and the same date if the row gives one. Each piece in the inbox is in exactly one message, which has one sender and its parts in order. A piece goes unread only if it repeats one that's read. What's read is all of those parts' words, or else the clerk's correction. | Reading the pasted rows, and marks such as 1/2. That the right pieces are joined. |
 | Parts that arrived over an hour apart are one text only if the clerk joined them. | In each text that's read, either the clerk's links connect all of its parts, or they all arrived within an hour and none was taken out of a text. Repeats count as parts. | That parts within the hour are joined. The joins that a query offers, and the links that they save. That an unfinished text has one query, and that a text that's taken apart is queried. |
 | Every text counts, unless it's held. | The work comes from all the reports of the texts that aren't held, and from nothing else, except that a repair waits while its time is queried. A text is held if it's set aside, or if it's uncorrected and lacks a part. The only other cause is a word or a number that may have been cut in two. Unless it's set aside, a held text is queried. | Spotting what was cut. Finding the clerk's note on a text. |
-| Two reports of the same damage order materials once. | A line's load is one pole, crossarm or span of wire for each that's outstanding, and the total is the sum of the lines. Another report of open damage leaves the total as it was. | That differently worded texts come to the same report. |
-| The orders and exports agree with the load. | Each open job has one row, with its place and its own materials, except that a pole to be replaced isn't also straightened. The rows add up to their line's load. The CSV reads back as those rows, with each subtotal and the total, and its columns add up. The copied text gives the same loads, and its runs such as 3-5 take in just those jobs. | "Since" and "Reported by". The count of open queries. |
+| Two reports of the same damage order materials once. | A line's load is one pole, crossarm or span of wire for each that's outstanding and not covered by a truck, and the total is the sum of the lines. Another report of open damage leaves the total as it was, if there's no truck or it's later than that job's repairs. An earlier one may be of another fall, which used a truck's pole. | That differently worded texts come to the same report. |
+| The orders and exports agree with the load. | Each open job has one row, with its place and its own materials, except that a pole to be replaced isn't also straightened. A covered row has its truck in place of materials. The rows add up to their line's load. The CSV reads back as those rows, with each subtotal and the total, and its columns add up. The copied text gives the same loads, and its runs such as 3-5 take in just those jobs. | "Since" and "Reported by". The count of open queries. The part of the copied text that says what's on each truck. |
+| Every open job is to load, or covered by exactly one truck. | A job is covered exactly if it's open and some truck has it, with enough wire, unused and not taken off. Just one item then covers it, from the first such truck to leave. An item stays with its poles' numbers on its line. | Finding that line by its name. |
+| A truck never opens or closes a job, and what it carried is used at most once. | What's open comes from the reports alone. Each item is one of out, used, spare and taken off. It's used only by a repair that closed its open job after the truck left, and no repair uses two. Such a repair does use one, if any is left. | The Trucks screen, and a truck's text and load. |
+| What's covered, used or spare goes by when texts were written. | The same reports with the same times give each item the same state, in any order and however often they're repeated. | That the order of pasting doesn't change how the texts are read. |
+| A truck takes only what's still to load. | It's refused exactly if it has no such job, no crew or a time after now. Otherwise it gets the next number, and each ticked job that's to load, once, with its span's wire. Taking off marks just that item, and only if it's unused. Deleting leaves the other trucks as they were. | Ticking, the time that's typed, and two tabs at once. |
+| Spare materials are queried. | Each spare pole, crossarm or span is in its truck's one query, which has nothing that isn't spare. | The query's words and buttons. |
 | A late, older message never reopens a repair. | A job is open exactly if a text that counts tells of the damage, and either none tells of a repair, or its time is trusted and is later than every repair. So an older or untimed text leaves a repair finished, and the order of the reports doesn't matter. | Asking the clerk whether an untimed text is news. The proof goes by the times that the page gives the texts, and Limits says when those can be wrong. |
 | No text arrives in the future. | No pasted row is given an arrival more than 15 minutes after now. Each row is either read or handed back. | Which day a row with no date is given. |
 | A time or day that a crew wrote is used or asked about. | Unless the clerk is asked or has answered, no day that was found is left without a time, and every time that was found gives the text's time, or its arrival if that's earlier. A time is trusted exactly as "A trusted time" says below, and such a time isn't asked about. A time that's in doubt is queried, and meanwhile its text closes and reopens nothing. | Finding the times and days, reading their figures, and pairing them. Spotting a time that may be a plan. Which minute an untrusted time gives. |
@@ -50,7 +56,7 @@ A *report* is what one text says of one pole, crossarm or span. The proofs follo
 
 Where this says that something is queried, the clerk may have dismissed that query, or set the text aside. The proofs are about runs that don't panic. That a time of day is from 00:00 to 23:59 is checked as the page runs. Saving, and all that's drawn, are only tested.
 
-storms.tests makes up storms on three lines, and writes them out as late, split, repeated, untimed, badly timed and bilingual texts. It compares every job, query, CSV row and copied text with a plain model's. Three of those storms are also pasted into the page.
+storms.tests makes up storms on three lines, and writes them out as late, split, repeated, untimed, badly timed and bilingual texts. It compares every job, query, CSV row and copied text with a plain model's. Three of those storms are also pasted into the page. truck_model.tests sends made-up trucks into such storms, with the texts and the pole lists in two orders, and compares each item with a model that follows the repairs one at a time.
 
 ## What the page decides
 
@@ -103,6 +109,8 @@ storms.tests makes up storms on three lines, and writes them out as late, split,
 - **Arrivals are by the 24-hour clock,** unless they say am or pm. If "2:30" is typed for 14:30, new damage is dated yesterday.
 - **Rows are pasted oldest first.** A paste from an earlier day, with the newest row first and only that one dated, puts the other rows a day late.
 - **Parts within the hour can still be joined wrongly,** as when one text's late ending comes just before or after the next one's start. Only the parts that are left over are queried, so take such a text apart.
+- **An untimed repair counts from when it arrived.** So it uses a truck that had left by then, even if the work was really done before, and that truck's pole isn't queried as spare.
+- **A truck's time can't be changed.** Delete it and send it again. If it's given a time before an earlier repair of the same job, that repair uses it, and the job stays to load.
 - **Only what's reported is loaded.** A fallen pole doesn't also order a crossarm or wire. There's one crossarm to a pole, and no allowance for sag.
 - **A branch is listed as its own line.** Each line is one row of poles, with one length of span.
 - **A line's name shouldn't be another's and a number.** With both Bato and Bato 2, "bato 2-5" is pole 5 on Bato 2.
@@ -116,8 +124,8 @@ storms.tests makes up storms on three lines, and writes them out as late, split,
 
 ## The code
 
-site/src/rules has no vars or views. Start at pipeline.stet, which runs the stages: rejoin, reading and expand, then replay and work. orders and spreadsheet write the work out. In reading, days and asides take out the numbers that aren't poles, and timing dates the text. In expand, mentions and loose_ends hold back a sentence that may have been misread. site/src/state.stet saves what the clerk has entered, and site/src/views draws it.
+site/src/rules has no vars or views. Start at pipeline.stet, which runs the stages: rejoin, reading and expand, then replay, cover and work. orders and spreadsheet write the work out. dispatch changes the saved trucks, whose jobs are named_jobs, cover works out what became of them, and manifests writes them out. In reading, days and asides take out the numbers that aren't poles, and timing dates the text. In expand, mentions and loose_ends hold back a sentence that may have been misread. site/src/state.stet saves what the clerk has entered, and site/src/views draws it.
 
-All the texts are read again after each change. With 1,800 poles and 1,500 texts, answering a query took up to half a second. Each held part is offered all of its sender's others, so hundreds from one sender take seconds.
+All the texts are read again after each change. With 1,800 poles and 1,500 texts, answering a query took up to half a second, and so did sending a truck. With 100 trucks and 1,500 jobs on them, the Trucks screen took two seconds to open. Each held part is offered all of its sender's others, so hundreds from one sender take seconds.
 
-It uses Stet's look, data_table, code_view, undo, icons, dialog, toasts, tabs, menus and tooltips. It leaves out sortable, since pole lists are pasted in order; uploads, since texts are pasted too; panes, since the two columns have to stack on a phone; and combobox and shortcuts, since the choices are few.
+It uses Stet's look, data_table, code_view, undo, icons, dialog, toasts, tabs, menus and tooltips. It leaves out sortable, since pole lists are pasted in order; uploads, since texts are pasted too; panes, since the two columns have to stack on a phone; and combobox and shortcuts, since the choices are few. The ticks in Work orders are plain checkboxes, since data_table's selection belongs to one table and offers every row, while a truck takes from all the lines and never a covered job.
