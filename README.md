@@ -16,6 +16,7 @@ It opens on a made-up storm. Press **Replay**, or try the texts under the paste 
 1. In **Pole lists**, give each line's poles in the order they stand:
 
        Bato (BT, F1), 60 m, 2 wires: 1-12, 12A, 13-20
+       Virac, 50 m, with crossarms: 101-110
 
 2. Paste the texts, each after the time that it arrived and its sender. A time in the text is when it was written.
 
@@ -102,6 +103,16 @@ storms.tests makes up storms on three lines, and writes them out as late, split,
 - **A replay** shows the trucks that had left by the time of the text that it has reached.
 - **Starting over** clears the trucks. Removing the made-up texts keeps them, so what was sent for made-up damage is queried as spare.
 
+## Lines with crossarms
+
+- **The mark** is `with crossarms`, in any capitals, anywhere among a line's measures. None of the rest applies to a line without it.
+- **A pole that's to be replaced needs a crossarm too.** It's in the pole's row and goes with its tick. Straightening needs none.
+- **There's still one crossarm to a pole.** If it was also reported broken, that has no row or tick of its own while the new pole brings one. If it's already on a truck as a job of its own, it stays covered, and the pole is loaded without a second.
+- **A pole that counted on another crossarm** keeps that in its record. If that crossarm is taken off, it's to load again. If its job turns out to be closed, as when it went on the old pole before the fall, the pole is queried until it's put up or taken off. That query can't be dismissed.
+- **The repair that puts a pole up puts its crossarm up,** unless the same text says that the crossarm is broken. That's any repair of the pole that was written no earlier than a report of its fall. So "poste 9 ok" leaves a broken crossarm open on a pole that never fell.
+- **A crossarm that's sent with a pole** is used, spare or taken off with that pole.
+- **Marking a line or unmarking it changes no truck's load.** A pole that left bare before its line was marked still covers its job, and gets no crossarm afterwards, since the clerk will have added that by hand. If a crew has reported that crossarm broken, it stays a job of its own.
+
 ## Limits
 
 - **An untimed "OK" can close newer damage.** "Bato 5 ok", written at 08:00 and delivered at 13:00, closes a fall at 12:00.
@@ -111,7 +122,7 @@ storms.tests makes up storms on three lines, and writes them out as late, split,
 - **Parts within the hour can still be joined wrongly,** as when one text's late ending comes just before or after the next one's start. Only the parts that are left over are queried, so take such a text apart.
 - **An untimed repair counts from when it arrived.** So it uses a truck that had left by then, even if the work was really done before, and that truck's pole isn't queried as spare.
 - **A truck's time can't be changed.** Delete it and send it again. If it's given a time before an earlier repair of the same job, that repair uses it, and the job stays to load.
-- **Only what's reported is loaded.** A fallen pole doesn't also order a crossarm or wire. There's one crossarm to a pole, and no allowance for sag.
+- **Only what's reported is loaded.** A fallen pole doesn't also order wire, or a crossarm unless its line is marked. There's one crossarm to a pole, and no allowance for sag.
 - **A branch is listed as its own line.** Each line is one row of poles, with one length of span.
 - **A line's name shouldn't be another's and a number.** With both Bato and Bato 2, "bato 2-5" is pole 5 on Bato 2.
 - **A part or a count can still be misread.** A part isn't carried past a full stop, so "wire 3-4 down. 6-7 down" orders poles 6 and 7. "Bato line 3-5 down" is about poles, and "5 - 3 poste tumba" is a range.
