@@ -17,6 +17,12 @@ test "texts are read again whenever the pole lists change" {
   expect questions(tab).is_empty() and totals(tab) == ["4", "0", "240 m"]
 }
 
+test "the pole lists show which lines are marked" {
+  tab = empty_desk()
+  save_lists(tab, "Virac: 1-3\nBato, WITH CROSSARMS: 1-20")
+  expect tab.texts(css(".listed :is(h2, .badge)")) == ["Virac", "Bato", "with crossarms"]
+}
+
 test "a list with a mistake can't be saved, and isn't lost by a look elsewhere" {
   tab = open_tab("/")
   tab.click("Pole lists")

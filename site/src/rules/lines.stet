@@ -11,6 +11,8 @@ pub type Line {
   pub readonly poles: List<Text>,
   // The meters of wire that it takes to restring from one pole to the next.
   pub readonly wire_per_span: u32,
+  // Whether every pole carries a crossarm, which doesn't survive a fall.
+  pub readonly has_crossarms: Bool,
 }
   claim are_distinct(@poles)
 
@@ -20,9 +22,9 @@ spec fn are_distinct(poles: [Text]) -> Bool {
   }
 }
 
-pub fn Line.new(name: Str, take aliases: List<Text>, wire_per_span: u32) -> Line {
+pub fn Line.new(name: Str, take aliases: List<Text>, wire_per_span: u32, has_crossarms: Bool) -> Line {
   name_keys = [phrase_key(name)].list() + aliases.map(alias => phrase_key(alias))
-  Line { name, aliases, name_keys, poles: [], wire_per_span }
+  Line { name, aliases, name_keys, poles: [], wire_per_span, has_crossarms }
 }
 
 // Adds a pole at the far end. Returns false if the line has it already.

@@ -1,6 +1,6 @@
 // Reads the clerk's pole lists, which have a row for each power line:
 //
-//     Bato (BT, F1), 60 m, 2 wires: 1-12, 12A, 13-20
+//     Bato (BT, F1), 60 m, 2 wires, with crossarms: 1-12, 12A, 13-20
 import unicode
 import ./lines { Line }
 import ./pole_numbers { PoleNumber, pole_label }
@@ -84,8 +84,19 @@ fn read_heading(heading: Str) -> Line {
   (before, bracketed) = heading.cut('(')
   (aliases, after) = (bracketed else "").cut(')')
   rest = "{before},{after else ""}"
-  (name, measures) = rest.cut(',')
-  Line(unicode.trim(name), items_of(aliases), read_wire_per_span(items_of(measures else "")))
+  (name, listed) = rest.cut(',')
+  measures = items_of(listed else "")
+  wire_per_span = read_wire_per_span(measures.filter(it => not is_crossarm_mark(it)))
+  Line(
+    unicode.trim(name),
+    items_of(aliases),
+    wire_per_span,
+    measures.any(it => is_crossarm_mark(it)),
+  )
+}
+
+fn is_crossarm_mark(measure: Str) -> Bool {
+  unicode.words(measure.lower_ascii()).join(" ") == "with crossarms"
 }
 
 fn items_of(text: Str) -> List<Text> {
@@ -99,7 +110,9 @@ fn read_wire_per_span(measures: [Text]) -> u32 {
     match (u16.of(number.to_int() else 0), unit.trim().lower_ascii()) {
       (some(amount), "m") if amount > 0 => meters = amount
       (some(amount), "wire" | "wires") if amount > 0 => wires = amount
-      else => fail Mistake { message: "“{measure}” should be like “60 m” or “2 wires”." }
+      else => fail Mistake {
+        message: "“{measure}” should be like “60 m”, “2 wires” or “with crossarms”.",
+      }
     }
   }
 

@@ -11,6 +11,25 @@ test "a row gives a line its names, its wire and its poles in order" {
   expect list.lines.map(line => Int(line.wire_per_span)) == [180, 50]
 }
 
+test "a line is marked in any capitals, anywhere among its measures" {
+  (heading, is_marked) = each(
+    ("Bato, 60 m, with crossarms", true),
+    ("Bato (BT), WITH CROSSARMS, 60 m", true),
+    ("Bato (BT) 30 m, With  Crossarms , 2 wires", true),
+    ("Bato, 60 m", false),
+    ("Bato (with crossarms), 60 m", false),
+  )
+  lines = copy read_pole_list("{heading}: 1-20\nVirac: 1-3").lines
+  expect lines.map(it => (it.name, Int(it.wire_per_span), it.has_crossarms))
+    == [("Bato", 60, is_marked), ("Virac", 50, false)]
+}
+
+test "a mark that's miswritten is a mistake, which shows how to write it" {
+  measure = each("with arms", "without crossarms", "60 m with crossarms")
+  expect problems_in("Virac: 1\nBato, {measure}: 1-20")
+    == ["2: “{measure}” should be like “60 m”, “2 wires” or “with crossarms”."]
+}
+
 test "poles can be pasted as a column" {
   expect read_pole_list("Bato:\nP1\nP2\n\n4-5\nSM: 7\n6").lines.map(line => line.poles)
     == [["1", "2", "4", "5"], ["7", "6"]]
@@ -25,7 +44,8 @@ test "a row with a mistake is left out, and the mistake is named" {
   expect problems_in("Bato: 1\nBaras (bato): 1") == ["2: Another line is already called “bato”."]
   expect problems_in("San Andres (SA): 1")
     == ["1: “SA” is a word that crews use, so it can't name a line."]
-  expect problems_in("Bato, 0 m: 1") == ["1: “0 m” should be like “60 m” or “2 wires”."]
+  expect problems_in("Bato, 0 m: 1")
+    == ["1: “0 m” should be like “60 m”, “2 wires” or “with crossarms”."]
   expect problems_in("Bato: 1-99999") == ["1: “1-99999” is more than 2,000 poles."]
   expect problems_in("Bato: 1-4A")
     == ["1: “1-4A” should be a pole such as 12A, or a run such as 1-12."]

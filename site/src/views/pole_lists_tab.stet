@@ -33,9 +33,13 @@ pub view PoleListsTab() {
         "Only the name and the poles are needed: "
         "a span is otherwise {usual_span_meters} m of one wire."
       </p>
+      <p class="muted">
+        "If every pole on a line carries a crossarm, add " <code>"with crossarms"</code>
+        " after a comma, among its measures. Each new pole for that line then goes out with one."
+      </p>
       <code_view.CodeField aria-label="Lines and their poles" value={edit @draft}/>
       <small class="muted">
-        "For example: " <code>"Bato (BT), 60 m, 2 wires: 1-12, 12A, 13-20"</code>
+        "For example: " <code>"Bato (BT), 60 m, 2 wires, with crossarms: 1-12, 12A, 13-20"</code>
       </small>
       for problem in @list.problems key problem.row {
         <p class="danger problem">"Row {problem.row}: {problem.message}"</p>
@@ -60,6 +64,7 @@ pub view PoleListsTab() {
           <span class="muted">
             "{line.poles.size.with_noun("pole", "poles")}, and {line.wire_per_span} m of wire to a span"
           </span>
+          if line.has_crossarms { <span class="badge primary">"with crossarms"</span> }
         </header>
         <p class="typed">{line.poles.join(" › ")}</p>
       </section>
