@@ -2,7 +2,7 @@
 import ./lines { Line }
 import ./replay { Board }
 import ./reports { Job }
-import ./trucks { Item, Trip, Truck, Whereabouts }
+import ./trucks { Crossarm, Item, Trip, Truck, Whereabouts }
 
 // An item, with its position on its truck, and the job that it will do for by today's pole lists.
 pub data Cargo { trip: Trip, slot: Int, item: Item, job: Job? }
@@ -12,15 +12,13 @@ pub type Fate = out | used(minute: Int) | spare | taken_off(Whereabouts)
 
 pub data Tracked { cargo: Cargo, fate: Fate }
 
-pub type Cover { pub readonly tracked: List<Tracked>, trips: Map<Job, Trip> }
-  // A job is covered by one item or by none, and the truck that's named for it has that item.
+pub type Cover { pub readonly tracked: List<Tracked>, covering: Map<Job, Cargo> }
+  // A job is covered by one item or by none, and that's the item that's named for it.
   claim every job: Job {
-    @tracked.count(it => it.is_for(job, :out)) == Int(@trips.has(job))
+    @tracked.count(it => it.is_for(job, :out)) == Int(@covering.has(job))
   }
   claim every it in @tracked {
-    if it.fate == :out {
-      it.cargo.job is some(job) and @trips.get(job) == it.cargo.trip
-    }
+    if it.fate == :out { it.cargo.job is some(job) and @covering.get(job) == it.cargo }
   }
 
 pub spec fn Tracked.is_for(self, job: Job, fate: Fate) -> Bool {
@@ -31,9 +29,12 @@ spec fn Tracked.is_used_by(self, job: Job, minute: Int) -> Bool {
   @cargo.job == job and @fate is :used(at) and at == minute
 }
 
-pub fn Cover.covers(self, job: Job) -> Bool { @trips.has(job) }
+pub fn Cover.covers(self, job: Job) -> Bool { @covering.has(job) }
 
-pub fn Cover.trip_for(self, job: Job) -> Trip? { @trips.get(job) }
+pub fn Cover.trip_for(self, job: Job) -> Trip? { @covering.get(job)?.trip }
+
+// This is none if no truck covers the job.
+pub fn Cover.crossarm_with(self, pole: Job) -> Crossarm? { @covering.get(pole)?.item.crossarm }
 
 fn job_for(item: Item, lines: [Line]) -> Job? {
   claim every job: Job {
@@ -109,18 +110,18 @@ pub spec fn is_cover_for(cover: Cover, cargo: [Cargo], board: Board) -> Bool {
 pub fn cover_for(all_cargo: [Cargo], board: Board) -> Cover {
   claim is_cover_for(result, all_cargo, board)
 
-  var tracked = List<Tracked>(), trips = Map<Job, Trip>(), spent = Set<(Job, Int)>()
+  var tracked = List<Tracked>(), covering = Map<Job, Cargo>(), spent = Set<(Job, Int)>()
   for at, cargo in all_cargo {
     invariant tracked.size == at and every i, it in tracked {
       it.cargo == all_cargo[i] and has_its_fate(it, tracked[..i], board)
     }
 
-    invariant are_taken_by(tracked, trips, spent)
+    invariant are_taken_by(tracked, covering, spent)
 
-    fate = fate_of(cargo, board, trips, spent)
-    proof fate_of_gives_its_fate(Tracked { cargo, fate }, tracked, board, trips, spent)
+    fate = fate_of(cargo, board, covering, spent)
+    proof fate_of_gives_its_fate(Tracked { cargo, fate }, tracked, board, covering, spent)
     match (cargo.job, fate) {
-      (some(job), :out) => trips[job] = cargo.trip
+      (some(job), :out) => covering[job] = cargo
       (some(job), :used(minute)) => spent.add((job, minute))
       else => {}
     }
@@ -128,11 +129,11 @@ pub fn cover_for(all_cargo: [Cargo], board: Board) -> Cover {
     tracked.push(Tracked { cargo, fate })
   }
 
-  Cover { tracked, trips }
+  Cover { tracked, covering }
 }
 
 // `covered` and `spent` are the jobs and the repairs that the items ahead of this one have taken.
-fn fate_of(cargo: Cargo, board: Board, covered: Map<Job, Trip>, spent: Set<(Job, Int)>) -> Fate {
+fn fate_of(cargo: Cargo, board: Board, covered: Map<Job, Cargo>, spent: Set<(Job, Int)>) -> Fate {
   if cargo.item.taken_off is some(whereabouts) { return :taken_off(whereabouts) }
   job = cargo.job else return :spare
   repairs = board.closed_at(job).filter(it => cargo.trip.left <= it and not spent.has((job, it)))
@@ -140,7 +141,7 @@ fn fate_of(cargo: Cargo, board: Board, covered: Map<Job, Trip>, spent: Set<(Job,
   if board.status(job) == :open and not covered.has(job) { :out } else { :spare }
 }
 
-spec fn are_taken_by(ahead: [Tracked], covered: Map<Job, Trip>, spent: Set<(Job, Int)>) -> Bool {
+spec fn are_taken_by(ahead: [Tracked], covered: Map<Job, Cargo>, spent: Set<(Job, Int)>) -> Bool {
   every job: Job {
     covered.has(job) == (any it in ahead { it.is_for(job, :out) }) and every minute: Int {
       spent.has((job, minute)) == any it in ahead { it.is_used_by(job, minute) }
@@ -152,7 +153,7 @@ proof fn fate_of_gives_its_fate(
   it: Tracked,
   ahead: [Tracked],
   board: Board,
-  covered: Map<Job, Trip>,
+  covered: Map<Job, Cargo>,
   spent: Set<(Job, Int)>,
 ) {
   require are_taken_by(ahead, covered, spent)

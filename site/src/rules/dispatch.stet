@@ -1,13 +1,13 @@
 // What the clerk does with trucks: sends one, takes a job off it, or deletes it.
 import unicode
-import ./cover { Cargo, Tracked }
+import ./cover { Cargo, Cover, Tracked }
 import ./desk { Desk }
 import ./lines { Line }
 import ./named_jobs { NamedJob, name_job }
 import ./pipeline { Storm }
 import ./reports { Job }
 import ./trucks { Item, Trip, Truck, Whereabouts }
-import ./work { faults_at, needs_doing }
+import ./work { crossarm_for, faults_at, needs_doing }
 
 pub table Refusal | reason: Str {
   no_job          | "Tick at least one job that's still to load."
@@ -16,7 +16,9 @@ pub table Refusal | reason: Str {
 }
 
 pub spec fn is_to_load(storm: Storm, job: Job) -> Bool {
-  needs_doing(storm.work.board, job) and not storm.work.cover.covers(job)
+  0 <= job.line < storm.lines.size
+    and needs_doing(storm.work, storm.lines[job.line], job)
+    and not storm.work.cover.covers(job)
 }
 
 // Those of the ticked jobs that are still to load, in the order of the work orders.
@@ -43,25 +45,28 @@ fn jobs_to_send(storm: Storm, ticked: [NamedJob]) -> List<Job> {
 fn is_still_to_load(storm: Storm, job: Job) -> Bool {
   claim result == is_to_load(storm, job)
 
-  faults_at(storm.work.board, job.line, job.at).has(job.fault) and not storm.work.cover.covers(job)
+  line = storm.lines.get(job.line) else return false
+  faults_at(storm.work, job.line, line, job.at).has(job.fault) and not storm.work.cover.covers(job)
 }
 
-spec fn is_item_for(item: Item, job: Job, lines: [Line]) -> Bool {
+spec fn is_item_for(item: Item, job: Job, lines: [Line], cover: Cover) -> Bool {
   if not 0 <= job.line < lines.size { return false }
   line = lines[job.line]
   item.job.line == line.name
     and item.job.is_at(line, job)
     and item.wire_meters == Int(job.fault == :wire) * line.wire_per_span
+    and item.crossarm == crossarm_for(job, line, cover)
     and item.taken_off is none
 }
 
-fn item_for(job: Job, lines: [Line]) -> Item {
-  claim is_item_for(result, job, lines)
+fn item_for(job: Job, lines: [Line], cover: Cover) -> Item {
+  claim is_item_for(result, job, lines, cover)
 
   line = lines[job.line]
   Item {
     job: name_job(line, job),
     wire_meters: if job.fault == :wire { line.wire_per_span } else { 0 },
+    crossarm: crossarm_for(job, line, cover),
   }
 }
 
@@ -69,9 +74,9 @@ fn item_for(job: Job, lines: [Line]) -> Item {
 pub fn items_to_send(storm: Storm, ticked: [NamedJob]) -> List<Item> {
   spec jobs = jobs_to_send(storm, ticked)
   claim result.size == jobs.size
-    and every i, job in jobs { is_item_for(result[i], job, storm.lines) }
+    and every i, job in jobs { is_item_for(result[i], job, storm.lines, storm.work.cover) }
 
-  jobs_to_send(storm, ticked).map(job => item_for(job, storm.lines))
+  jobs_to_send(storm, ticked).map(job => item_for(job, storm.lines, storm.work.cover))
 }
 
 // Here and below, `storm` is what the desk comes to. `left` and `now` are minutes.

@@ -22,7 +22,12 @@ spec fn are_distinct(poles: [Text]) -> Bool {
   }
 }
 
-pub fn Line.new(name: Str, take aliases: List<Text>, wire_per_span: u32, has_crossarms: Bool) -> Line {
+pub fn Line.new(
+  name: Str,
+  take aliases: List<Text>,
+  wire_per_span: u32,
+  has_crossarms: Bool,
+) -> Line {
   name_keys = [phrase_key(name)].list() + aliases.map(alias => phrase_key(alias))
   Line { name, aliases, name_keys, poles: [], wire_per_span, has_crossarms }
 }

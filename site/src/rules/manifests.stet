@@ -19,7 +19,7 @@ pub fn manifests_of(cover: Cover) -> List<Manifest> {
 pub fn load_of(items: [Item]) -> Load {
   Load {
     poles: items.count(item => item.job.fault == :down),
-    crossarms: items.count(item => item.job.fault == :crossarm),
+    crossarms: items.count(item => item.job.fault == :crossarm or item.crossarm == :included),
     wire_meters: items.sum(item => Int(item.wire_meters)),
   }
 }

@@ -8,7 +8,7 @@ import ./pipeline { Storm, an_open_job_is_on_a_listed_line }
 import ./reports { Fault, Job, Report }
 import ./trucks { Trip }
 import ./wording { load_text, place_of, places_of }
-import ./work { Load, a_lines_jobs_take_its_load, count_with, is_sum_of, jobs_on }
+import ./work { Load, a_lines_jobs_take_its_load, count_with, crossarm_for, is_sum_of, jobs_on }
 
 // `truck` is empty if the job is to load.
 pub data Order {
@@ -51,7 +51,10 @@ spec fn is_order_for(order: Order, job: Job, line: Line, cover: Cover) -> Bool {
       some(trip) => order.truck == trip.name() and order.load == Load {}
       none => order.truck.is_empty()
         and order.load.poles == Int(job.fault == :down)
-        and order.load.crossarms == Int(job.fault == :crossarm)
+        and order.load.crossarms == Int(
+          job.fault == :crossarm
+            or (job.fault == :down and line.has_crossarms and not cover.covers(job.crossarm()))
+        )
         and order.load.wire_meters == if job.fault == :wire { Int(line.wire_per_span) } else { 0 }
     }
 }
@@ -60,7 +63,7 @@ spec fn is_order_for(order: Order, job: Job, line: Line, cover: Cover) -> Bool {
 spec fn is_sheet_for(sheet: Sheet, storm: Storm, index: Int) -> Bool {
   if not 0 <= index < storm.lines.size { return false }
   line = storm.lines[index]
-  jobs = jobs_on(storm.work.board, index, line)
+  jobs = jobs_on(storm.work, index, line)
   sheet.name == line.name
     and sheet.load == storm.work.by_line[index]
     and sheet.summary == summary_of(line, jobs, storm.work.cover, sheet.load)
@@ -84,7 +87,7 @@ fn sheet_for(storm: Storm, index: Size, standing: Map<Job, List<Report>>) -> She
   claim is_sheet_for(result, storm, index) and result.load == storm.work.by_line[index]
 
   line = storm.lines[index]
-  jobs = jobs_on(storm.work.board, index, line)
+  jobs = jobs_on(storm.work, index, line)
   load = storm.work.by_line[index]
   orders = jobs.map(job => order_for(job, standing[job], storm))
 
@@ -102,10 +105,10 @@ fn sheet_for(storm: Storm, index: Size, standing: Map<Job, List<Report>>) -> She
 proof fn orders_add_up(orders: [Order], jobs: [Job], line: Line, cover: Cover) {
   require orders.size == jobs.size
     and every i, job in jobs { is_order_for(orders[i], job, line, cover) }
-  claim orders.sum(order => order.load.poles) == count_with(jobs, cover, :down)
-  claim orders.sum(order => order.load.crossarms) == count_with(jobs, cover, :crossarm)
+  claim orders.sum(order => order.load.poles) == count_with(jobs, line, cover, :down)
+  claim orders.sum(order => order.load.crossarms) == count_with(jobs, line, cover, :crossarm)
   claim orders.sum(order => order.load.wire_meters)
-    == count_with(jobs, cover, :wire) * line.wire_per_span
+    == count_with(jobs, line, cover, :wire) * line.wire_per_span
 
   if jobs.size > 0 {
     orders_add_up(orders[..jobs.size - 1], jobs[..jobs.size - 1], line, cover)
@@ -131,7 +134,10 @@ fn order_for(job: Job, reports: [Report], storm: Storm) -> Order {
   trip = storm.work.cover.trip_for(job)
   load = match job.fault {
     _ if trip is not none => Load {}
-    :down => Load { poles: 1 }
+    :down => Load {
+      poles: 1,
+      crossarms: Int(crossarm_for(job, line, storm.work.cover) == :included),
+    }
     :leaning => Load {}
     :crossarm => Load { crossarms: 1 }
     :wire => Load { wire_meters: line.wire_per_span }

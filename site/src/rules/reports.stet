@@ -19,6 +19,10 @@ pub fn Job.touches(self, line: Int, at: Int) -> Bool {
   @line == line and (@at == at or (@fault == :wire and @at + 1 == at))
 }
 
+pub fn Job.pole(self) -> Job { Job { ..self, fault: :down } }
+
+pub fn Job.crossarm(self) -> Job { Job { ..self, fault: :crossarm } }
+
 // Wire needs a pole at each end.
 pub spec fn Job.last_pole(self) -> Int {
   if @fault == :wire { @at + 1 } else { @at }

@@ -11,6 +11,8 @@ import ./trucks { Whereabouts }
 pub const first_text =
   "Jan 7 06:05 Ana: 0600H bato 3-5 tumba. bato xarm 9 bali. bato putol kawad 3-5. bato 12 tagilid"
 
+pub const marked_lists = "Bato, 60 m, with crossarms: 1-20\nVirac, 50 m: 101-110"
+
 pub fn on_jan_7(hour: Int) -> Int { tonight + 1 - 2 * minutes_a_day + hour * 60 }
 
 // A span is the one that starts at this pole.

@@ -15,8 +15,19 @@ pub table Whereabouts | label: Str {
 
 pub Whereabouts is Json
 
+// How a pole for a marked line was to get its crossarm: with it, or from a job that was already on
+// a truck. Every other item's is `not_needed`.
+pub type Crossarm = not_needed | included | sent_ahead
+pub Crossarm is Json
+
 // One job on a truck. A pole or a crossarm is always one, so only wire has an amount.
-pub data Item { job: NamedJob, wire_meters: u32 = 0, taken_off: Whereabouts? = none }
+pub data Item {
+  job: NamedJob,
+  wire_meters: u32 = 0,
+  crossarm: Crossarm = :not_needed,
+  taken_off: Whereabouts? = none,
+}
+
 pub Item is Json
 
 pub data Truck { trip: Trip, items: List<Item> }

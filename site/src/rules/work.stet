@@ -3,7 +3,7 @@ import ./cover { Cover, alike_boards_give_the_same_fates, cover_for, in_order_le
 import ./lines { Line }
 import ./replay { Board, has_closings_of, replay }
 import ./reports { Fault, Job, Report, is_closed_at, is_outstanding }
-import ./trucks { Truck }
+import ./trucks { Crossarm, Truck }
 
 pub data Load { poles: Int = 0, crossarms: Int = 0, wire_meters: Int = 0 }
 
@@ -18,9 +18,23 @@ spec fn unmet(reports: [Report], cover: Cover, line: Int, positions: Int, fault:
   )
 }
 
+// Whether a crossarm is to load for the pole at this place. That's one at most, whether the pole
+// has fallen, its crossarm is broken, or both.
+spec fn lacks_crossarm(reports: [Report], cover: Cover, line: Line, place: Job) -> Bool {
+  is_broken = is_outstanding(reports, place.crossarm())
+  if cover.covers(place.crossarm()) { return false }
+  if not (line.has_crossarms and is_outstanding(reports, place.pole())) { return is_broken }
+  not cover.covers(place.pole()) or (is_broken and cover.crossarm_with(place.pole()) != :included)
+}
+
+spec fn crossarms_lacking(reports: [Report], cover: Cover, index: Int, line: Line) -> Int {
+  range_list(0, line.poles.size)
+    .count(at => lacks_crossarm(reports, cover, line, Job { line: index, at, fault: :crossarm }))
+}
+
 spec fn is_load_for(load: Load, reports: [Report], cover: Cover, index: Int, line: Line) -> Bool {
   load.poles == unmet(reports, cover, index, line.poles.size, :down)
-    and load.crossarms == unmet(reports, cover, index, line.poles.size, :crossarm)
+    and load.crossarms == crossarms_lacking(reports, cover, index, line)
     and load.wire_meters
       == unmet(reports, cover, index, line.poles.size - 1, :wire) * line.wire_per_span
 }
@@ -68,9 +82,7 @@ pub fn work_for(lines: [Line], reports: [Report], trucks: [Truck]) -> Work {
     invariant every i in 0..index { is_load_for(by_line[i], reports, cover, i, lines[i]) }
 
     // For each material, to count on the board is to count what the reports leave outstanding.
-    proof counts_agree(board, cover, reports, index, line.poles.size, :down)
-    proof counts_agree(board, cover, reports, index, line.poles.size, :crossarm)
-    proof counts_agree(board, cover, reports, index, line.poles.size - 1, :wire)
+    proof counts_agree(board, cover, reports, index, line)
     by_line.push(load_for(board, cover, index, line))
   }
 
@@ -85,36 +97,62 @@ pub fn work_for(lines: [Line], reports: [Report], trucks: [Truck]) -> Work {
 
 fn load_for(board: Board, cover: Cover, index: Int, line: Line) -> Load {
   Load {
-    poles: count_to_load(board, cover, index, line.poles.size, :down),
-    crossarms: count_to_load(board, cover, index, line.poles.size, :crossarm),
-    wire_meters: count_to_load(board, cover, index, line.poles.size - 1, :wire)
+    poles: count_to_load(board, cover, index, line, line.poles.size, :down),
+    crossarms: count_to_load(board, cover, index, line, line.poles.size, :crossarm),
+    wire_meters: count_to_load(board, cover, index, line, line.poles.size - 1, :wire)
       * Int(line.wire_per_span),
   }
 }
 
-fn count_to_load(board: Board, cover: Cover, line: Int, positions: Int, fault: Fault) -> Int {
-  claim result == to_load_among(board, cover, line, positions, fault)
+fn count_to_load(
+  board: Board,
+  cover: Cover,
+  index: Int,
+  line: Line,
+  positions: Int,
+  fault: Fault,
+) -> Int {
+  claim result == to_load_among(board, cover, index, line, positions, fault)
 
   var count = 0
   for at in 0..positions {
-    job = Job { line, at, fault }
-    if board.status(job) == :open and not cover.covers(job) { count += 1 }
+    if wants_materials(board, cover, line, Job { line: index, at, fault }) { count += 1 }
   }
 
   count
 }
 
-proof fn counts_agree(
-  board: Board,
-  cover: Cover,
-  reports: [Report],
-  line: Int,
-  positions: Int,
-  fault: Fault,
-) {
+// Whether this job's kind of material is to load at its place, for it or as part of a new pole.
+fn wants_materials(board: Board, cover: Cover, line: Line, job: Job) -> Bool {
+  if job.fault == :crossarm and comes_with_new_pole(board, cover, line, job) {
+    return not cover.covers(job.pole())
+  }
+
+  board.status(job) == :open and not cover.covers(job)
+}
+
+// What a truck would take for this job's crossarm, if it were sent now.
+pub fn crossarm_for(job: Job, line: Line, cover: Cover) -> Crossarm {
+  if job.fault != :down or not line.has_crossarms { return :not_needed }
+  if cover.covers(job.crossarm()) { :sent_ahead } else { :included }
+}
+
+// Whether the crossarm is left to a new pole, which is still to load or has left with one.
+fn comes_with_new_pole(board: Board, cover: Cover, line: Line, crossarm: Job) -> Bool {
+  line.has_crossarms
+    and board.status(crossarm.pole()) == :open
+    and not cover.covers(crossarm)
+    and cover.crossarm_with(crossarm.pole()) is none | some(:included)
+}
+
+proof fn counts_agree(board: Board, cover: Cover, reports: [Report], index: Int, line: Line) {
   require is_board_for(board, reports)
-  claim to_load_among(board, cover, line, positions, fault)
-    == unmet(reports, cover, line, positions, fault)
+  claim to_load_among(board, cover, index, line, line.poles.size, :down)
+    == unmet(reports, cover, index, line.poles.size, :down)
+  claim to_load_among(board, cover, index, line, line.poles.size, :crossarm)
+    == crossarms_lacking(reports, cover, index, line)
+  claim to_load_among(board, cover, index, line, line.poles.size - 1, :wire)
+    == unmet(reports, cover, index, line.poles.size - 1, :wire)
 }
 
 pub proof fn a_second_report_orders_nothing(
@@ -185,38 +223,49 @@ spec fn says_all_of(these: [Report], those: [Report]) -> Bool {
   }
 }
 
-// A pole that's to be replaced needn't be straightened.
-pub spec fn needs_doing(board: Board, job: Job) -> Bool {
-  board.status(job) == :open
-    and not (job.fault == :leaning and board.status(Job { ..job, fault: :down }) == :open)
+// A pole that's to be replaced needn't be straightened, nor be given a second crossarm.
+pub spec fn needs_doing(work: Work, line: Line, job: Job) -> Bool {
+  work.board.status(job) == :open
+    and not (job.fault == :leaning and work.board.status(job.pole()) == :open)
+    and not (job.fault == :crossarm and comes_with_new_pole(work.board, work.cover, line, job))
 }
 
 // What a crew has to do at one pole.
-pub fn faults_at(board: Board, line: Int, at: Int) -> List<Fault> {
+pub fn faults_at(work: Work, index: Int, line: Line, at: Int) -> List<Fault> {
   claim every fault: Fault {
-    result.count_of(fault) == Int(needs_doing(board, Job { line, at, fault }))
+    result.count_of(fault) == Int(needs_doing(work, line, Job { line: index, at, fault }))
   }
 
-  open = Fault.all.filter(fault => board.status(Job { line, at, fault }) == :open)
-  open.filter(fault => fault != :leaning or not open.has(:down))
+  open = Fault.all.filter(fault => work.board.status(Job { line: index, at, fault }) == :open)
+  open.filter(fault => match fault {
+    :leaning => not open.has(:down)
+    :crossarm =>
+      not comes_with_new_pole(work.board, work.cover, line, Job { line: index, at, fault })
+    else => true
+  })
 }
 
 // Each job on the line that needs doing is listed once, and nothing else is.
-pub spec fn lists_jobs(jobs: [Job], board: Board, index: Int, positions: Int) -> Bool {
+pub spec fn lists_jobs(jobs: [Job], work: Work, index: Int, line: Line) -> Bool {
   every job: Job {
     jobs.count_of(job)
-      == Int(job.line == index and 0 <= job.at < positions and needs_doing(board, job))
+      == Int(job.line == index and 0 <= job.at < line.poles.size and needs_doing(work, line, job))
   }
 }
 
-// How many of these jobs have the fault, and are to load.
-pub spec fn count_with(jobs: [Job], cover: Cover, fault: Fault) -> Int {
-  jobs.count(job => job.fault == fault and not cover.covers(job))
+// Whether the job is to load, and takes the material for this fault.
+pub spec fn takes(job: Job, line: Line, cover: Cover, fault: Fault) -> Bool {
+  not cover.covers(job)
+    and (job.fault == fault or (fault == :crossarm and crossarm_for(job, line, cover) == :included))
+}
+
+pub spec fn count_with(jobs: [Job], line: Line, cover: Cover, fault: Fault) -> Int {
+  jobs.count(job => takes(job, line, cover, fault))
 }
 
 // A line's outstanding jobs, in the order in which a crew would come to them.
-pub fn jobs_on(board: Board, index: Int, line: Line) -> List<Job> {
-  claim lists_jobs(result, board, index, line.poles.size)
+pub fn jobs_on(work: Work, index: Int, line: Line) -> List<Job> {
+  claim lists_jobs(result, work, index, line)
   claim every i in 1..result.size { result[i - 1].at <= result[i].at }
 
   var jobs = List<Job>()
@@ -224,33 +273,38 @@ pub fn jobs_on(board: Board, index: Int, line: Line) -> List<Job> {
     // So appending keeps them in order.
     invariant every job in jobs { job.at < at }
 
-    jobs.append(jobs_at(board, index, at))
+    jobs.append(jobs_at(work, index, line, at))
   }
 
   jobs
 }
 
-fn jobs_at(board: Board, line: Int, at: Int) -> List<Job> {
+fn jobs_at(work: Work, index: Int, line: Line, at: Int) -> List<Job> {
   claim every job in result { job.at == at }
   claim every job: Job {
-    result.count_of(job) == Int(job.line == line and job.at == at and needs_doing(board, job))
+    result.count_of(job) == Int(job.line == index and job.at == at and needs_doing(work, line, job))
   }
 
-  faults_at(board, line, at).map(fault => Job { line, at, fault })
+  faults_at(work, index, line, at).map(fault => Job { line: index, at, fault })
 }
 
-spec fn to_load_among(board: Board, cover: Cover, line: Int, positions: Int, fault: Fault) -> Int {
-  range_list(0, positions).count(
-    at => board.status(Job { line, at, fault }) == :open
-      and not cover.covers(Job { line, at, fault })
-  )
+spec fn to_load_among(
+  board: Board,
+  cover: Cover,
+  index: Int,
+  line: Line,
+  positions: Int,
+  fault: Fault,
+) -> Int {
+  range_list(0, positions)
+    .count(at => wants_materials(board, cover, line, Job { line: index, at, fault }))
 }
 
-// The materials to load for these jobs, on a line where a span takes `wire_per_span`.
-pub spec fn is_load_of_jobs(load: Load, jobs: [Job], cover: Cover, wire_per_span: Int) -> Bool {
-  load.poles == count_with(jobs, cover, :down)
-    and load.crossarms == count_with(jobs, cover, :crossarm)
-    and load.wire_meters == count_with(jobs, cover, :wire) * wire_per_span
+// The materials to load for these jobs.
+pub spec fn is_load_of_jobs(load: Load, jobs: [Job], line: Line, cover: Cover) -> Bool {
+  load.poles == count_with(jobs, line, cover, :down)
+    and load.crossarms == count_with(jobs, line, cover, :crossarm)
+    and load.wire_meters == count_with(jobs, line, cover, :wire) * line.wire_per_span
 }
 
 // No wire runs on from the last pole, so none may be reported there.
@@ -260,43 +314,43 @@ pub proof fn a_lines_jobs_take_its_load(work: Work, lines: [Line], reports: [Rep
     != :open
   claim is_load_of_jobs(
     work.by_line[index],
-    jobs_on(work.board, index, lines[index]),
+    jobs_on(work, index, lines[index]),
+    lines[index],
     work.cover,
-    lines[index].wire_per_span,
   )
 
   // For each material, the board has open what the reports leave outstanding.
-  positions = lines[index].poles.size
-  counts_agree(work.board, work.cover, reports, index, positions, :down)
-  counts_agree(work.board, work.cover, reports, index, positions, :crossarm)
-  counts_agree(work.board, work.cover, reports, index, positions - 1, :wire)
+  line = lines[index]
+  counts_agree(work.board, work.cover, reports, index, line)
 
-  jobs = jobs_on(work.board, index, lines[index])
-  prove every job in jobs { job.at < positions }
-  jobs_count_as_the_board_does(jobs, work, index, positions, :down, positions)
-  jobs_count_as_the_board_does(jobs, work, index, positions, :crossarm, positions)
-  jobs_count_as_the_board_does(jobs, work, index, positions, :wire, positions)
+  jobs = jobs_on(work, index, line)
+  prove every job in jobs { job.at < line.poles.size }
+  jobs_count_as_the_board_does(jobs, work, index, line, :down, line.poles.size)
+  jobs_count_as_the_board_does(jobs, work, index, line, :crossarm, line.poles.size)
+  jobs_count_as_the_board_does(jobs, work, index, line, :wire, line.poles.size)
 }
 
 proof fn jobs_count_as_the_board_does(
   jobs: [Job],
   work: Work,
-  line: Int,
-  positions: Int,
+  index: Int,
+  line: Line,
   fault: Fault,
   count: Size,
 ) {
-  require lists_jobs(jobs, work.board, line, positions) and fault != :leaning and count <= positions
-  claim jobs.count(job => job.at < count and job.fault == fault and not work.cover.covers(job))
-    == to_load_among(work.board, work.cover, line, count, fault)
+  require lists_jobs(jobs, work, index, line) and fault != :leaning and count <= line.poles.size
+  claim jobs.count(job => job.at < count and takes(job, line, work.cover, fault))
+    == to_load_among(work.board, work.cover, index, line, count, fault)
 
-  prove every job in jobs { job.line == line and 0 <= job.at }
+  prove every job in jobs { job.line == index and 0 <= job.at }
 
   if count > 0 {
-    jobs_count_as_the_board_does(jobs, work, line, positions, fault, count - 1)
-    last = Job { line, at: count - 1, fault }
-    prove jobs.count(job => job.at < count and job.fault == fault and not work.cover.covers(job))
-      == jobs.count(job => job.at < count - 1 and job.fault == fault and not work.cover.covers(job))
-        + if work.cover.covers(last) { 0 } else { jobs.count_of(last) }
+    jobs_count_as_the_board_does(jobs, work, index, line, fault, count - 1)
+    last = Job { line: index, at: count - 1, fault }
+    is_with_pole = fault == :crossarm and takes(last.pole(), line, work.cover, fault)
+    prove jobs.count(job => job.at < count and takes(job, line, work.cover, fault))
+      == jobs.count(job => job.at < count - 1 and takes(job, line, work.cover, fault))
+        + (if work.cover.covers(last) { 0 } else { jobs.count_of(last) })
+        + if is_with_pole { jobs.count_of(last.pole()) } else { 0 }
   }
 }

@@ -28,5 +28,6 @@ test "each damaged thing is loaded once, with its own line's wire" {
 
 test "jobs go along the line, and a fallen pole isn't also straightened" {
   reports = [damage(0, 4, :leaning), damage(0, 1, :leaning), damage(0, 1, :down)]
-  expect jobs_on(replay(reports), 0, two_lines()[0]) == [reports[2].job, reports[0].job]
+  expect jobs_on(work_for(two_lines(), reports, []), 0, two_lines()[0])
+    == [reports[2].job, reports[0].job]
 }

@@ -9,7 +9,7 @@ import ./pole_history { PoleHistory }
 
 pub view LineCard(line: Line, index: Int, work: Work) {
   var chosen: Int? = none
-  live jobs = jobs_on(work.board, index, line).size
+  live jobs = jobs_on(work, index, line).size
 
   <section class="panel line" aria-label={line.name}>
     <header class="row">
@@ -35,7 +35,7 @@ fn span_from(work: Work, line: Line, index: Int, at: Int) -> Span? {
 }
 
 view Pole(line: Line, index: Int, at: Int, work: Work, on.choose) {
-  live condition = condition_of(work, index, at, state.queried_jobs)
+  live condition = condition_of(work, index, line, at, state.queried_jobs)
   live onward = span_from(work, line, index, at)
   live wire = if @onward?.status == :open {
     "; wire down to {line.poles[at + 1]}{cover_words(@onward?.truck)}"

@@ -1,5 +1,6 @@
 // The drawing of one pole. Each has half of the wire on either side, so that a row of them joins
 // up.
+import ../rules/lines { Line }
 import ../rules/replay { Status }
 import ../rules/reports { Fault, Job }
 import ../rules/work { Work, faults_at }
@@ -16,14 +17,14 @@ pub data Condition {
 pub data Span { status: Status, truck: Int? = none }
 
 // A pole's condition leaves out its wire, which belongs to a span.
-pub fn condition_of(work: Work, line: Int, at: Int, queried: [Job]) -> Condition {
+pub fn condition_of(work: Work, index: Int, line: Line, at: Int, queried: [Job]) -> Condition {
   board = work.board
-  jobs = Fault.all.filter(fault => fault != :wire).map(fault => Job { line, at, fault })
-  faults = faults_at(board, line, at).filter(fault => fault != :wire)
+  jobs = Fault.all.filter(fault => fault != :wire).map(fault => Job { line: index, at, fault })
+  faults = faults_at(work, index, line, at).filter(fault => fault != :wire)
   Condition {
     damage: faults.map(fault => Damage {
       fault,
-      truck: work.cover.trip_for(Job { line, at, fault })?.number,
+      truck: work.cover.trip_for(Job { line: index, at, fault })?.number,
     }),
     is_repaired: faults.is_empty() and jobs.any(job => board.status(job).is_repaired()),
     is_doubted: jobs.any(job => board.status(job) == :doubted and queried.has(job)),

@@ -14,7 +14,7 @@ import ./trucks_tab { FateBadge }
 
 pub view PoleHistory(line: Line, index: Int, at: Int, on.close) {
   live name = "{line.name} {line.poles[at]}"
-  live condition = condition_of(state.storm.work, index, at, state.queried_jobs)
+  live condition = condition_of(state.storm.work, index, line, at, state.queried_jobs)
   live by_message =
     state.events.filter(it => it.report.job.touches(index, at)).group_by(it => it.report.message_id)
   live by_truck = state.storm.work.cover.tracked

@@ -56,10 +56,7 @@ pub view TextsTab() {
 
 view Stages() {
   live jobs = List
-    .filled_by(
-      state.storm.lines.size,
-      i => jobs_on(state.storm.work.board, i, state.storm.lines[i]).size,
-    )
+    .filled_by(state.storm.lines.size, i => jobs_on(state.storm.work, i, state.storm.lines[i]).size)
     .sum()
 
   <ol class="stages">

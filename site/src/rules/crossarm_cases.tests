@@ -1,0 +1,115 @@
+// The cases that came with the request for lines with crossarms, and those in which a pole's
+// crossarm is also reported broken. Those about the page are in marking.tests.
+import ./cover { Fate }
+import ./desk { Desk }
+import ./helpers { asked, plain_desk }
+import ./history { history_of }
+import ./manifests { manifests_of, spare_queries_for }
+import ./orders { work_orders }
+import ./pipeline { run }
+import ./truck_helpers {
+  first_text, job_at, marked_lists, on_jan_7, pasted, sent, taken_off, to_load,
+}
+import ./wording { load_text }
+
+const nine_down = "Jan 7 07:05 Jun: 0700H bato 9 tumba"
+
+fn marked(take desk: Desk) -> Desk { Desk { ..desk, pole_list: marked_lists } }
+
+fn unmarked(take desk: Desk) -> Desk {
+  Desk { ..desk, pole_list: "Bato, 60 m: 1-20\nVirac, 50 m: 101-110" }
+}
+
+fn start() -> Desk { marked(plain_desk("{first_text}. virac 102 tumba")) }
+
+fn with_truck() -> Desk { sent(start(), [job_at(3), job_at(4)], 8) }
+
+// The load, and then every query.
+fn outcome(desk: Desk) -> Text {
+  (poles, crossarms, wire) = to_load(desk)
+  spares = spare_queries_for(run(desk).work.cover).map(query => query.title())
+  (["{poles} / {crossarms} / {wire}"].list() + spares + asked(desk)).join("; ")
+}
+
+// Bato's rows in the work orders, at one pole.
+fn rows_at(desk: Desk, pole: Int) -> List<Text> {
+  storm = run(desk)
+  work_orders(storm, history_of(storm)).sheets[0].orders
+    .filter(it => it.at == pole - 1)
+    .map(it => "{it.job}: {if it.truck.is_empty() { load_text(it.load) } else { it.truck }}")
+}
+
+fn truck_loads(desk: Desk) -> List<Text> {
+  manifests_of(run(desk).work.cover).map(it => load_text(it.load_as_sent()))
+}
+
+fn fates(desk: Desk) -> List<Fate> { run(desk).work.cover.tracked.map(it => it.fate) }
+
+test "only a marked line's new poles need crossarms" {
+  expect outcome(start()) == "4 / 4 / 120" and outcome(unmarked(start())) == "4 / 1 / 120"
+  pole_list = "Bato (BT), WITH CROSSARMS, 60 m: 1-20\nVirac, 50 m: 101-110"
+  expect outcome(Desk { ..start(), pole_list }) == "4 / 4 / 120"
+  expect rows_at(start(), 5) == ["Replace pole: 1 pole, 1 crossarm"]
+  expect rows_at(start(), 12) == ["Straighten pole: nothing to load"]
+}
+
+test "a crossarm comes and goes with its pole's job" {
+  var desk = pasted(start(), "Jan 7 10:05 Jun: 1000H bato 12 tumba")
+  expect outcome(desk) == "5 / 5 / 120"
+  desk = pasted(desk, "Jan 7 11:05 Ben: 1100H bato 3 naitayo na")
+  expect outcome(desk) == "4 / 4 / 120" and rows_at(desk, 3) == ["Restring wire: 60 m of wire"]
+}
+
+test "a crossarm is sent and used with its pole" {
+  expect outcome(with_truck()) == "2 / 2 / 120"
+  expect manifests_of(run(with_truck()).work.cover)[0].text().lines()[2..]
+    == ["Replace pole: 3, 4", "Load as sent: 2 poles, 2 crossarms"]
+  desk = pasted(with_truck(), "Jan 7 12:00 Ben: 1100H bato 4 naitayo na")
+  expect outcome(desk) == "2 / 2 / 120" and fates(desk) == [:out, :used(on_jan_7(11))]
+}
+
+test "a crossarm is spare and taken off with its pole" {
+  desk = pasted(with_truck(), "Jan 7 12:00 Lito: 0700H bato 3 naitayo na")
+  query = "Truck 1 (Ben) has 1 pole, 1 crossarm spare"
+  expect outcome(desk) == "2 / 2 / 120; {query}"
+  expect outcome(taken_off(desk, job_at(4), :depot)) == "3 / 3 / 120; {query}"
+}
+
+test "marking a line or unmarking it changes no truck's load" {
+  bare = sent(unmarked(start()), [job_at(3), job_at(4)], 8)
+  expect outcome(bare) == "2 / 1 / 120"
+  expect outcome(marked(bare)) == "2 / 2 / 120" and truck_loads(marked(bare)) == ["2 poles"]
+  expect outcome(unmarked(with_truck())) == "2 / 1 / 120"
+  expect truck_loads(unmarked(with_truck())) == ["2 poles, 2 crossarms"]
+}
+
+test "a fallen pole whose crossarm is also reported broken gets one crossarm" {
+  var desk = pasted(start(), nine_down)
+  expect outcome(desk) == "5 / 4 / 120" and rows_at(desk, 9) == ["Replace pole: 1 pole, 1 crossarm"]
+  expect rows_at(unmarked(desk), 9) == ["Replace pole: 1 pole", "Replace crossarm: 1 crossarm"]
+  desk = sent(desk, [job_at(9), job_at(9, fault: :crossarm)], 8)
+  expect outcome(desk) == "4 / 3 / 120" and truck_loads(desk) == ["1 pole, 1 crossarm"]
+  expect rows_at(desk, 9) == ["Replace pole: Truck 1 (Ben)"]
+  expect outcome(pasted(with_truck(), "Jan 7 09:05 Jun: 0900H bato xarm 3 bali")) == "2 / 2 / 120"
+}
+
+test "an OK for the crossarm doesn't leave a fallen pole bare" {
+  expect outcome(pasted(start(), "Jan 7 09:05 Jun: 0900H bato xarm 3 ok")) == "4 / 4 / 120"
+}
+
+test "a crossarm that's already on a truck isn't loaded again, unless it's taken off" {
+  arm = job_at(9, fault: :crossarm)
+  var desk = pasted(sent(start(), [arm], 8), nine_down)
+  expect outcome(desk) == "5 / 3 / 120"
+  expect rows_at(desk, 9) == ["Replace pole: 1 pole", "Replace crossarm: Truck 1 (Ben)"]
+  expect rows_at(taken_off(desk, arm, :depot), 9) == ["Replace pole: 1 pole, 1 crossarm"]
+  desk = sent(desk, [job_at(9)], 9)
+  expect outcome(desk) == "4 / 3 / 120" and truck_loads(desk) == ["1 pole", "1 crossarm"]
+  expect rows_at(taken_off(desk, arm, :depot), 9)
+    == ["Replace pole: Truck 2 (Ben)", "Replace crossarm: 1 crossarm"]
+}
+
+test "a broken crossarm stays a job of its own if its pole left bare" {
+  desk = marked(sent(unmarked(pasted(start(), nine_down)), [job_at(9)], 8))
+  expect rows_at(desk, 9) == ["Replace pole: Truck 1 (Ben)", "Replace crossarm: 1 crossarm"]
+}
