@@ -109,7 +109,7 @@ storms.tests makes up storms on three lines, and writes them out as late, split,
 - **A pole that's to be replaced needs a crossarm too.** It's in the pole's row and goes with its tick. Straightening needs none.
 - **There's still one crossarm to a pole.** If it was also reported broken, that has no row or tick of its own while the new pole brings one. If it's already on a truck as a job of its own, it stays covered, and the pole is loaded without a second.
 - **A pole that counted on another crossarm** keeps that in its record. If that crossarm is taken off, it's to load again. If its job turns out to be closed, as when it went on the old pole before the fall, the pole is queried until it's put up or taken off. That query can't be dismissed.
-- **The repair that puts a pole up puts its crossarm up,** unless the same text says that the crossarm is broken. That's any repair of the pole that was written no earlier than a report of its fall. So "poste 9 ok" leaves a broken crossarm open on a pole that never fell.
+- **The repair that puts a pole up puts its crossarm up,** unless the same text says that the crossarm is broken. That's any repair of the pole that was written no earlier than a report of its fall. So "9 ayos na ang poste" or "8-10 naitayo na" leaves a broken crossarm open on a pole that never fell.
 - **A crossarm that's sent with a pole** is used, spare or taken off with that pole.
 - **Marking a line or unmarking it changes no truck's load.** A pole that left bare before its line was marked still covers its job, and gets no crossarm afterwards, since the clerk will have added that by hand. If a crew has reported that crossarm broken, it stays a job of its own.
 

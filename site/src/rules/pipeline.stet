@@ -1,5 +1,6 @@
 // The stages in order, from what the clerk has pasted to the work that's outstanding.
 import ./cover { in_order_left, is_cover_for }
+import ./crossarms { adds_crossarms_to, puts_crossarm_up, with_crossarms_up }
 import ./desk { Desk, Note }
 import ./expand { Finding }
 import ./lines { Line }
@@ -16,11 +17,13 @@ pub type Storm {
   vocabulary: Vocabulary,
   notes: Map<Text, Note>,
   pub readonly readings: List<Reading>,
+  // What the texts say. `reports` also has the crossarms that went up with their poles.
+  told: List<Report>,
   pub readonly reports: List<Report>,
   pub readonly work: Work,
 }
   // The work comes from every report of every text that counts, and from nothing else.
-  claim are_reports_of(@reports, @readings)
+  claim are_reports_of(@told, @readings) and adds_crossarms_to(@reports, @told, @lines)
   claim is_work_for(@work, @lines, @reports)
   claim every reading in @readings { reading.expansion.misses_no_unknown_pole(@lines) }
   claim every reading in @readings { reading.expansion.keeps_to_its_ranges(@lines) }
@@ -55,9 +58,10 @@ pub fn run(desk: Desk) -> Storm {
   readings = messages.map(
     message => read_message(message, desk.notes.get(message.key()) else Note {}, lines, vocabulary)
   )
-  reports = reports_of(readings)
+  told = reports_of(readings)
+  reports = with_crossarms_up(told, lines)
   work = work_for(lines, reports, desk.trucks)
-  Storm { lines, vocabulary, notes: desk.notes, readings, reports, work }
+  Storm { lines, vocabulary, notes: desk.notes, readings, told, reports, work }
 }
 
 fn reports_of(readings: [Reading]) -> List<Report> {
@@ -80,12 +84,22 @@ pub fn Storm.text_if_joined(self, pieces: [Piece]) -> Text {
   @notes.get(key_if_joined(pieces))?.wording else joined_text(pieces, @vocabulary)
 }
 
+// The text tells of the job's repair, or of one that put this crossarm up with its pole.
+spec fn Storm.is_repaired_by(self, job: Job, reading: Reading) -> Bool {
+  reading.tells_of(job, true)
+    or (job.fault == :crossarm
+      and reading.tells_of(job.pole(), true)
+      and puts_crossarm_up(reading.report_of(job.pole(), true), @told, @lines))
+}
+
 // A job is open exactly if a text tells of the damage, and is known to be newer than each text that
 // tells of its repair. It doesn't matter when they arrived, or what a held text says.
 pub proof fn the_texts_decide_what_is_open(storm: Storm, job: Job) {
   claim (storm.work.board.status(job) == :open) == any damage in storm.readings {
     damage.tells_of(job, false) and every repair in storm.readings {
-      if repair.tells_of(job, true) { damage.timing == :exact and repair.written < damage.written }
+      if storm.is_repaired_by(job, repair) {
+        damage.timing == :exact and repair.written < damage.written
+      }
     }
   }
 
@@ -94,7 +108,7 @@ pub proof fn the_texts_decide_what_is_open(storm: Storm, job: Job) {
   }
 
   prove every reading in storm.readings {
-    storm.reports.has(reading.report_of(job, true)) or not reading.tells_of(job, true)
+    storm.reports.has(reading.report_of(job, true)) or not storm.is_repaired_by(job, reading)
   }
 }
 

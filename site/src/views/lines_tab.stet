@@ -1,4 +1,5 @@
 // The state of every pole.
+import ../rules/crossarms { with_crossarms_up }
 import ../rules/work { work_for }
 import ../state
 import ./line_card { LineCard }
@@ -16,7 +17,8 @@ pub view LinesTab() {
   live shown = if @rewound == 0 {
     state.storm.work
   } else {
-    work_for(state.storm.lines, @replayed.flat_map(it => it.reports()), @gone)
+    reports = with_crossarms_up(@replayed.flat_map(it => it.reports()), state.storm.lines)
+    work_for(state.storm.lines, reports, @gone)
   }
 
   // Whoever adds or corrects a text wants to see what it did.
