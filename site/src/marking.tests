@@ -62,6 +62,20 @@ test "a pole's crossarm is ticked, sent, saved and queried with it" {
   expect questions(tab) == ["Truck 1 (Ben) has 1 pole, 1 crossarm spare"]
 }
 
+test "a pole that's left without the crossarm that it counted on is queried" {
+  set_time_limit(120s)
+  tab = marked_tab()
+  tab.click("Replace crossarm: Bato 9")
+  send_truck(tab, "Ben", left: "2027-01-07T07:00")
+  add(tab, "Jan 7 09:05 Jun: 0900H bato 9 tumba")
+  tick_poles(tab, [9])
+  send_truck(tab, "Jun", left: "2027-01-07T10:00")
+  expect totals(tab) == ["4", "3", "120 m"] and questions(tab).is_empty()
+  add(tab, "Jan 7 12:00 Ben: 0800H bato xarm 9 npalitan na")
+  expect questions(tab) == ["Truck 2 (Jun) may have no crossarm for Bato 9"]
+  expect tab.is_visible("1 open query may change this.")
+}
+
 test "a replay puts a crossarm up with its pole" {
   set_time_limit(120s)
   tab = marked_tab()

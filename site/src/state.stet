@@ -6,7 +6,7 @@ import ./rules/cover { Cargo }
 import ./rules/desk { Decision, Desk }
 import ./rules/dispatch
 import ./rules/history { history_of }
-import ./rules/manifests { spare_queries_for }
+import ./rules/manifests { spare_queries_for, stranded_poles }
 import ./rules/named_jobs { NamedJob }
 import ./rules/pipeline
 import ./rules/queries { queries_for }
@@ -35,7 +35,8 @@ pub live storm = pipeline.run(@entered)
 pub live events = history_of(@storm)
 pub live open_queries = queries_for(@storm, @events)
 pub live spare_queries = spare_queries_for(@storm.work.cover)
-pub live query_count = @open_queries.size + @spare_queries.size
+pub live stranded = stranded_poles(@storm.work, @storm.lines)
+pub live query_count = @open_queries.size + @spare_queries.size + @stranded.size
 pub live queried_jobs = @open_queries.flat_map(query => query.question.jobs)
 
 pub fn show(next: Screen) { @screen = next }

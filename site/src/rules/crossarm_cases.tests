@@ -4,7 +4,7 @@ import ./cover { Fate }
 import ./desk { Desk }
 import ./helpers { asked, plain_desk }
 import ./history { history_of }
-import ./manifests { manifests_of, spare_queries_for }
+import ./manifests { manifests_of, spare_queries_for, stranded_poles, stranded_title }
 import ./orders { work_orders }
 import ./pipeline { run }
 import ./truck_helpers {
@@ -27,8 +27,10 @@ fn with_truck() -> Desk { sent(start(), [job_at(3), job_at(4)], 8) }
 // The load, and then every query.
 fn outcome(desk: Desk) -> Text {
   (poles, crossarms, wire) = to_load(desk)
-  spares = spare_queries_for(run(desk).work.cover).map(query => query.title())
-  (["{poles} / {crossarms} / {wire}"].list() + spares + asked(desk)).join("; ")
+  storm = run(desk)
+  stranded = stranded_poles(storm.work, storm.lines).map(stranded_title)
+  spares = spare_queries_for(storm.work.cover).map(query => query.title())
+  (["{poles} / {crossarms} / {wire}"].list() + stranded + spares + asked(desk)).join("; ")
 }
 
 // Bato's rows in the work orders, at one pole.
@@ -157,4 +159,16 @@ test "only newer damage reopens a crossarm that went up with its pole" {
   ] {
     expect outcome(pasted(up, rows)) == expected
   }
+}
+
+test "a pole is queried if the crossarm that it counted on had gone on the old pole" {
+  fallen =
+    pasted(sent(start(), [job_at(9, fault: :crossarm)], 7), "Jan 7 09:05 Jun: 0900H bato 9 tumba")
+  late = "Jan 7 12:00 Ben: 0800H bato xarm 9 npalitan na"
+  expect outcome(pasted(fallen, late)) == "5 / 4 / 120"
+  desk = pasted(sent(fallen, [job_at(9)], 10), late)
+  expect outcome(desk) == "4 / 3 / 120; Truck 2 (Ben) may have no crossarm for Bato 9"
+  expect outcome(unmarked(desk)) == "4 / 0 / 120"
+  expect outcome(taken_off(desk, job_at(9), :depot)) == "5 / 4 / 120"
+  expect outcome(pasted(desk, "Jan 7 13:05 Ben: 1300H bato 9 naitayo na")) == "4 / 3 / 120"
 }

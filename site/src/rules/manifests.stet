@@ -1,10 +1,11 @@
-// Each truck's record: what was sent on it, what became of that, and its query.
+// Each truck's record: what was sent on it, what became of that, and its queries.
 import ./clock { stamp_text }
-import ./cover { Cover, Fate, Tracked }
+import ./cover { Cargo, Cover, Fate, Tracked }
+import ./lines { Line }
 import ./reports { Fault }
 import ./trucks { Item, Trip }
 import ./wording { load_text }
-import ./work { Load }
+import ./work { Load, Work }
 
 pub data Manifest { trip: Trip, jobs: List<Tracked> }
 
@@ -70,6 +71,24 @@ pub fn spare_queries_for(cover: Cover) -> List<SpareQuery> {
 
 pub fn SpareQuery.title(self) -> Text {
   "{@trip.name()} has {load_text(load_of(@spares.map(it => it.cargo.item)))} spare"
+}
+
+// The poles that left without a crossarm because one was on a truck, where that job has since turned
+// out to be closed. While it's open, the crossarm is still covered, or is to load again.
+pub fn stranded_poles(work: Work, lines: [Line]) -> List<Cargo> {
+  work.cover.tracked.filter(it => is_stranded(it, work, lines)).map(it => it.cargo)
+}
+
+fn is_stranded(it: Tracked, work: Work, lines: [Line]) -> Bool {
+  it.fate == :out
+    and it.cargo.item.crossarm == :sent_ahead
+    and it.cargo.job is some(pole)
+    and lines[pole.line].has_crossarms
+    and work.board.status(pole.crossarm()) != :open
+}
+
+pub fn stranded_title(pole: Cargo) -> Text {
+  "{pole.trip.name()} may have no crossarm for {pole.item.job.line} {pole.item.job.place()}"
 }
 
 // This is for texting to the crew, so it has plain hyphens. It names each place, since a run such

@@ -3,8 +3,9 @@ import icons { Icon }
 import widgets/menus
 import widgets/toasts
 import ../rules/clock { stamp_text }
+import ../rules/cover { Cargo }
 import ../rules/desk { Decision }
-import ../rules/manifests { SpareQuery, job_text }
+import ../rules/manifests { SpareQuery, job_text, stranded_title }
 import ../rules/queries { Query }
 import ../rules/shorthand { Meaning, Role }
 import ../rules/tokens { Taught }
@@ -27,11 +28,22 @@ pub view QueryList() {
       <p class="muted">"Nothing to ask. Whatever can't be read for sure will wait here."</p>
     } else {
       <div class="queries">
+        for pole in state.stranded key "{pole.trip.number} {pole.slot}" { <StrandedCard pole={pole}/> }
         for query in state.spare_queries key query.trip.number { <SpareCard query={query}/> }
         for query in state.open_queries { <QueryCard query={query}/> }
       </div>
     }
   </section>
+}
+
+view StrandedCard(pole: Cargo) {
+  <article class="query">
+    <h3>{stranded_title(pole)}</h3>
+    <small class="muted detail">
+      "That pole was to get a crossarm that was already on a truck, but that one has been used or is spare. "
+      "Ask the crew, and send one by hand if they need it. This stays until the pole is put up or taken off."
+    </small>
+  </article>
 }
 
 view SpareCard(query: SpareQuery) {
