@@ -8,7 +8,7 @@ import ./inbox { read_paste }
 // Two of the lines share their numbers, in different orders.
 pub const pole_list = """
   Bato (BT), 60 m, 2 wires: 1-4, 4A, 5-6
-  San Miguel (SM), 50 m: 6-4, 1-3
+  San Miguel (SM), 50 m, with crossarms: 6-4, 1-3
   Baras (BR), 45 m: 101-104
   """
 
@@ -17,6 +17,8 @@ pub table Feeder | title: Str   | alias: Str | meters: Int | row: Str {
   san_miguel     | "San Miguel" | "sm"       | 50          | "6 5 4 1 2 3"
   baras          | "Baras"      | "br"       | 45          | "101 102 103 104"
 }
+
+pub fn Feeder.is_marked(self) -> Bool { self == :san_miguel }
 
 pub fn Feeder.poles(self) -> List<Text> { @row.words().list().map(pole => "{pole}") }
 

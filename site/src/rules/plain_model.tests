@@ -48,11 +48,22 @@ fn damages(told: Told, spot: Spot) -> Bool {
   told.fate == :delivered and told.sayings.any(it => is_damage(it.news) and is_about(it, spot))
 }
 
-pub fn repairs(told: Told, spot: Spot) -> Bool {
+fn says_repaired(told: Told, spot: Spot) -> Bool {
   told.fate == :delivered
     and told.dated != :in_doubt
     and not damages(told, spot)
     and told.sayings.any(it => is_about(it, spot))
+}
+
+// On a marked line, a fallen pole's repair is its crossarm's too.
+pub fn repairs(told: Told, spot: Spot, story: [Told]) -> Bool {
+  if says_repaired(told, spot) { return true }
+  pole = Spot { ..spot, task: :pole }
+  spot.task == :arm
+    and spot.feeder.is_marked()
+    and says_repaired(told, pole)
+    and not damages(told, spot)
+    and story.any(fall => damages(fall, pole) and time_of(fall) <= time_of(told))
 }
 
 pub fn time_of(told: Told) -> Int {
@@ -60,13 +71,13 @@ pub fn time_of(told: Told) -> Int {
   if told.dated is :timed | :am_or_pm { told.written } else { told.arrived }
 }
 
-pub fn was_repaired(story: [Told], spot: Spot) -> Bool { story.any(told => repairs(told, spot)) }
+pub fn was_repaired(story: [Told], spot: Spot) -> Bool { story.any(told => repairs(told, spot, story)) }
 
 // The texts that tell of the damage, and are later than all of its repairs.
 pub fn standing(story: [Told], spot: Spot) -> List<Told> {
   story.filter(
     told => damages(told, spot)
-      and story.all(other => not repairs(other, spot) or time_of(other) < time_of(told))
+      and story.all(other => not repairs(other, spot, story) or time_of(other) < time_of(told))
   )
 }
 
@@ -74,18 +85,23 @@ pub fn is_open(story: [Told], spot: Spot) -> Bool {
   standing(story, spot).any(told => told.dated == :timed or not was_repaired(story, spot))
 }
 
-pub fn to_do(story: [Told], feeder: Feeder) -> List<Spot> {
-  spots_on(feeder).filter(
-    spot => is_open(story, spot)
-      and not (spot.task == :lean and is_open(story, Spot { ..spot, task: :pole }))
-  )
+// `covered` has the jobs that are on trucks, and `bare` those of the poles that have no crossarm.
+pub fn to_do(story: [Told], feeder: Feeder, covered: List<Spot> = [], bare: List<Spot> = []) -> List<Spot> {
+  spots_on(feeder).filter(spot => {
+    pole = Spot { ..spot, task: :pole }
+    is_part_of_pole = spot.task == :lean
+      or (spot.task == :arm and feeder.is_marked() and not covered.has(spot) and not bare.has(pole))
+    is_open(story, spot) and not (is_part_of_pole and is_open(story, pole))
+  })
 }
 
 // The poles, crossarms and meters of wire.
-pub fn materials(spots: [Spot]) -> List<Int> {
+pub fn materials(spots: [Spot], covered: List<Spot> = []) -> List<Int> {
   [
     spots.count(spot => spot.task == :pole),
-    spots.count(spot => spot.task == :arm),
+    spots.count(spot => spot.task == :arm) + spots.count(
+      spot => spot.task == :pole and spot.feeder.is_marked() and not covered.has(Spot { ..spot, task: :arm })
+    ),
     spots.sum(spot => if spot.task == :span { spot.feeder.meters } else { 0 }),
   ]
 }

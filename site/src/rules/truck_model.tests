@@ -14,10 +14,17 @@ import ./pipeline { run }
 import ./plain_model { Spot, all_spots, is_open, materials, repairs, standing, time_of, to_do }
 import ./reports { Fault }
 import ./spreadsheet { as_csv }
-import ./trucks { Item, Trip, Truck }
+import ./trucks { Crossarm, Item, Trip, Truck }
 
 // One job on one truck. `extra` is how much more wire was sent than its span needs.
-data Parcel { truck: Int, left: Int, spot: Spot, extra: Int, is_taken_off: Bool }
+data Parcel {
+  truck: Int,
+  left: Int,
+  spot: Spot,
+  extra: Int,
+  is_taken_off: Bool,
+  crossarm: Crossarm,
+}
 
 // Most parcels are for something that was damaged at some time, and trucks leave on the hours at
 // which texts are written, so that ties are common.
@@ -29,7 +36,10 @@ fn made_up_parcels(story: [Told], seed: Int) -> List<Parcel> {
     for spot in all_spots() {
       if not rng.chance(if damaged.has(spot) { 0.6 } else { 0.02 }) { continue }
       extra = [-1, 0, 0, 0, 10][rng.below(5)]
-      parcels.push(Parcel { truck, left, spot, extra, is_taken_off: rng.chance(0.1) })
+
+      // Any line may have been marked when the truck left.
+      crossarm = Crossarm.all[if spot.task == :pole { rng.below(3) } else { 0 }]
+      parcels.push(Parcel { truck, left, spot, extra, is_taken_off: rng.chance(0.1), crossarm })
     }
   }
 
@@ -46,9 +56,10 @@ fn next_for(spot: Spot, parcels: [Parcel], used: Map<Parcel, Int>) -> Parcel? {
 fn modeled_fates(story: [Told], parcels: [Parcel]) -> List<Fate> {
   var used = Map<Parcel, Int>()
   for spot in Set.of(parcels.map(it => it.spot)) {
-    for minute in Set.of(story.filter(told => repairs(told, spot)).map(time_of).sorted()) {
+    for minute in Set.of(story.filter(told => repairs(told, spot, story)).map(time_of).sorted()) {
       before = story.filter(
-        told => time_of(told) < minute or (time_of(told) == minute and not repairs(told, spot))
+        told => time_of(told) < minute
+          or (time_of(told) == minute and not repairs(told, spot, story))
       )
       if is_open(before, spot) and next_for(spot, parcels, used) is some(it) and it.left <= minute {
         used[it] = minute
@@ -80,6 +91,7 @@ fn trucks_of(parcels: [Parcel]) -> List<Truck> {
     items: own.map(it => Item {
       job: named(it.spot),
       wire_meters: if it.spot.task == :span { u32(it.spot.feeder.meters + it.extra) } else { 0 },
+      crossarm: it.crossarm,
       taken_off: if it.is_taken_off { some(:depot) } else { none },
     }),
   })
@@ -90,7 +102,7 @@ const relisted = """
   Virac: 201-203
   Baras (BR), 45 m: 104-101
   Bato Norte (BT, Bato), 60 m, 2 wires: 6-5, 4A, 4-1
-  Miguel (San Miguel, SM), 50 m: 3-1, 4-6
+  Miguel (San Miguel, SM), With Crossarms, 50 m: 3-1, 4-6
   """
 
 test "each job on a truck fares as the model says, in any order of texts or poles" (
@@ -110,14 +122,16 @@ test "each open job is on the model's truck, or else to load" (seed: u32, size: 
   story = made_up_storm(seed, size)
   parcels = made_up_parcels(story, seed)
   fates = modeled_fates(story, parcels)
-  var covering = Map<Spot, Text>()
+  var covering = Map<Spot, Text>(), bare = List<Spot>()
   for at, it in parcels {
-    if fates[at] == :out { covering[it.spot] = "Truck {it.truck} (Ben)" }
+    if fates[at] != :out { continue }
+    covering[it.spot] = "Truck {it.truck} (Ben)"
+    if it.spot.task == :pole and it.crossarm != :included { bare.push(it.spot) }
   }
 
   storm = run(Desk { ..desk_for(story, seed), trucks: trucks_of(parcels) })
   rows = csv.rows(as_csv(work_orders(storm, history_of(storm)), 0), ',')
-  jobs = Feeder.all.flat_map(feeder => to_do(story, feeder))
+  jobs = Feeder.all.flat_map(feeder => to_do(story, feeder, covered: covering.keys(), bare: bare))
   expect rows[1..].filter(row => not row[1].is_empty()).map(row => "{row[1]}|{row[8]}")
     == jobs.map(spot => "{spot.place()}|{covering.get(spot) else ""}")
 
@@ -126,6 +140,7 @@ test "each open job is on the model's truck, or else to load" (seed: u32, size: 
   items = items_to_send(storm, all_spots().map(named))
   expect items.map(item => item.job) == rest.map(named)
   for load in [storm.work.total, load_of(items)] {
-    expect [load.poles, load.crossarms, load.wire_meters] == materials(rest)
+    expect [load.poles, load.crossarms, load.wire_meters]
+      == materials(rest, covered: covering.keys())
   }
 }
