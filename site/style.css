@@ -41,6 +41,19 @@ main button:not(.primary, .danger, .ghost, .link, .plain, [role], [aria-pressed]
 
 .typed { font-family: var(--mono); font-size: 0.85rem }
 
+/* Where a table's own widths don't fit, its columns share the room and wrap, so that the last one
+   stays in sight. data_table sets those widths inline. On a phone its rows are cards instead. */
+@media screen and (min-width: 40rem) {
+  .order-sheet, .truck { container: jobs / inline-size }
+
+  @container jobs (max-width: 52rem) {
+    .panel table { table-layout: auto; min-width: 0 !important }
+    .panel :is(col, th) { width: auto !important }
+    .panel :is(th, td) { min-width: 0; padding-inline: 0.4rem }
+    .panel td:not(:first-child) { white-space: normal }
+  }
+}
+
 @media print {
   html, body { background: none }
   .screen-only { display: none !important }

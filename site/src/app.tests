@@ -35,6 +35,16 @@ test "every screen fits a phone" {
   }
 }
 
+test "no tab is alone on its row" {
+  tab = open_tab("/")
+  for width in [320, 390, 430, 490, 1000] {
+    tab.resize(width, 800)
+    tabs = tab.bounding_boxes(css("[role=tab]"))
+    expect tabs.size == 6 and tabs.all(one => tabs.count(other => other.y == one.y) > 1)
+    expect not tab.overflows_horizontally(css("html"))
+  }
+}
+
 test "clicking and typing at random breaks nothing" {
   set_time_limit(120s)
   tab = open_tab("/")

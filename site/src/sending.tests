@@ -97,3 +97,17 @@ test "a tick stays with its pole when the lists change, and goes when the job do
   add(tab, "Jan 7 15:05 Jun: 1500H bato 3 tumba")
   expect ticked(tab) == "1 job ticked: 1 pole" and tab.is_checked("Replace pole: Bato Norte 4")
 }
+
+test "a covered row's truck is in sight without scrolling sideways, in any window" {
+  set_time_limit(120s)
+  tab = damaged_tab()
+  tick_poles(tab, [3, 4])
+  send_truck(tab, "Mang Benedicto Villanueva")
+  for width in [390, 640, 960, 1000, 1200, 1300] {
+    tab.resize(width, 2400)
+    sheet = tab.bounding_box(css(".order-sheet"))
+    trucks = tab.bounding_boxes(css("td", text: "Truck 1 (Mang Benedicto Villanueva)"))
+    expect trucks.size == 2 and trucks.all(it => it.x + it.width <= sheet.x + sheet.width)
+    expect not tab.overflows_horizontally(css("html"))
+  }
+}

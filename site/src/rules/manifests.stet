@@ -73,8 +73,8 @@ pub fn SpareQuery.title(self) -> Text {
   "{@trip.name()} has {load_text(load_of(@spares.map(it => it.cargo.item)))} spare"
 }
 
-// The poles that left without a crossarm because one was on a truck, where that job has since turned
-// out to be closed. While it's open, the crossarm is still covered, or is to load again.
+// The poles that left without a crossarm because one was on a truck, where that job has since
+// turned out to be closed. While it's open, the crossarm is still covered, or is to load again.
 pub fn stranded_poles(work: Work, lines: [Line]) -> List<Cargo> {
   work.cover.tracked.filter(it => is_stranded(it, work, lines)).map(it => it.cargo)
 }

@@ -71,7 +71,9 @@ pub fn time_of(told: Told) -> Int {
   if told.dated is :timed | :am_or_pm { told.written } else { told.arrived }
 }
 
-pub fn was_repaired(story: [Told], spot: Spot) -> Bool { story.any(told => repairs(told, spot, story)) }
+pub fn was_repaired(story: [Told], spot: Spot) -> Bool {
+  story.any(told => repairs(told, spot, story))
+}
 
 // The texts that tell of the damage, and are later than all of its repairs.
 pub fn standing(story: [Told], spot: Spot) -> List<Told> {
@@ -86,7 +88,12 @@ pub fn is_open(story: [Told], spot: Spot) -> Bool {
 }
 
 // `covered` has the jobs that are on trucks, and `bare` those of the poles that have no crossarm.
-pub fn to_do(story: [Told], feeder: Feeder, covered: List<Spot> = [], bare: List<Spot> = []) -> List<Spot> {
+pub fn to_do(
+  story: [Told],
+  feeder: Feeder,
+  covered: List<Spot> = [],
+  bare: List<Spot> = [],
+) -> List<Spot> {
   spots_on(feeder).filter(spot => {
     pole = Spot { ..spot, task: :pole }
     is_part_of_pole = spot.task == :lean
@@ -100,7 +107,9 @@ pub fn materials(spots: [Spot], covered: List<Spot> = []) -> List<Int> {
   [
     spots.count(spot => spot.task == :pole),
     spots.count(spot => spot.task == :arm) + spots.count(
-      spot => spot.task == :pole and spot.feeder.is_marked() and not covered.has(Spot { ..spot, task: :arm })
+      spot => spot.task == :pole
+        and spot.feeder.is_marked()
+        and not covered.has(Spot { ..spot, task: :arm })
     ),
     spots.sum(spot => if spot.task == :span { spot.feeder.meters } else { 0 }),
   ]

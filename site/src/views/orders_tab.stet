@@ -43,7 +43,7 @@ view LineSheet(sheet: Sheet) {
   live columns = [
     data_table.column("at", "Pole", width: 116),
     data_table.column("job", "Job", width: 180),
-    data_table.column("materials", "Materials", width: 120, has_data: false),
+    data_table.column("materials", "Materials", width: 145, has_data: false),
     data_table.column("since", "Since", width: 110),
     data_table.column("senders", "Reported by", cell_class: "wrap"),
     data_table.column("truck", "Truck", width: 112, cell_class: "wrap"),

@@ -28,7 +28,9 @@ pub view QueryList() {
       <p class="muted">"Nothing to ask. Whatever can't be read for sure will wait here."</p>
     } else {
       <div class="queries">
-        for pole in state.stranded key "{pole.trip.number} {pole.slot}" { <StrandedCard pole={pole}/> }
+        for pole in state.stranded key "{pole.trip.number} {pole.slot}" {
+          <StrandedCard pole={pole}/>
+        }
         for query in state.spare_queries key query.trip.number { <SpareCard query={query}/> }
         for query in state.open_queries { <QueryCard query={query}/> }
       </div>

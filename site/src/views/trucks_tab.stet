@@ -75,7 +75,7 @@ view TruckCard(manifest: Manifest, is_printed: Bool, on.print) {
   live columns = [
     data_table.column("place", "Pole", width: 170, cell_class: "wrap"),
     data_table.column("job", "Job", width: 150),
-    data_table.column("materials", "Materials", sortable: false, width: 130),
+    data_table.column("materials", "Materials", sortable: false, width: 145),
     data_table.column("fate", "Now"),
     data_table.actions_column("Take off", width: 110),
   ]
