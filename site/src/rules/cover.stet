@@ -237,3 +237,12 @@ pub proof fn alike_boards_give_the_same_fates(
     alike_boards_give_the_same_fates(cargo, one, one_board, other, other_board, count - 1)
   }
 }
+
+pub proof fn same_items_have_the_same_crossarms(one: Cover, other: Cover) {
+  require one.tracked == other.tracked
+  claim every pole: Job { one.crossarm_with(pole) == other.crossarm_with(pole) }
+
+  prove every pole: Job {
+    one.covers(pole) == any it in one.tracked { it.is_for(pole, :out) }
+  }
+}

@@ -55,7 +55,9 @@ spec fn is_item_for(item: Item, job: Job, lines: [Line], cover: Cover) -> Bool {
   item.job.line == line.name
     and item.job.is_at(line, job)
     and item.wire_meters == Int(job.fault == :wire) * line.wire_per_span
-    and item.crossarm == crossarm_for(job, line, cover)
+    and (item.crossarm != :not_needed) == (job.fault == :down and line.has_crossarms)
+    and (item.crossarm == :sent_ahead)
+      == (item.crossarm != :not_needed and cover.covers(job.crossarm()))
     and item.taken_off is none
 }
 

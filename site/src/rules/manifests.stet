@@ -1,11 +1,12 @@
 // Each truck's record: what was sent on it, what became of that, and its queries.
 import ./clock { stamp_text }
 import ./cover { Cargo, Cover, Fate, Tracked }
+import ./crossarms { is_on_marked_line }
 import ./lines { Line }
-import ./reports { Fault }
+import ./reports { Fault, Job }
 import ./trucks { Item, Trip }
 import ./wording { load_text }
-import ./work { Load, Work }
+import ./work { Load, Work, needs_doing, takes }
 
 pub data Manifest { trip: Trip, jobs: List<Tracked> }
 
@@ -83,8 +84,33 @@ fn is_stranded(it: Tracked, work: Work, lines: [Line]) -> Bool {
   it.fate == :out
     and it.cargo.item.crossarm == :sent_ahead
     and it.cargo.job is some(pole)
-    and lines[pole.line].has_crossarms
+    and is_on_marked_line(pole, lines)
     and work.board.status(pole.crossarm()) != :open
+}
+
+// A fallen pole on a marked line gets neither no crossarm nor two, unless it left before the line
+// was marked, or the clerk is asked.
+pub proof fn a_new_pole_has_one_crossarm(work: Work, lines: [Line], pole: Job) {
+  require 0 <= pole.line < lines.size and lines[pole.line].has_crossarms
+  require pole.fault == :down and work.board.status(pole) == :open
+
+  spec line = lines[pole.line]
+  spec to_load = [pole, pole.crossarm()].count(
+    job => needs_doing(work, line, job) and takes(job, line, work.cover, :crossarm)
+  )
+  spec has_one = to_load + Int(work.cover.covers(pole.crossarm())) == 1
+  claim match work.cover.crossarm_with(pole) {
+    none => has_one
+    some(:included) => to_load == 0
+    some(:sent_ahead) => has_one or any cargo in stranded_poles(work, lines) { cargo.job == pole }
+    some(:not_needed) => to_load
+      == Int(work.board.status(pole.crossarm()) == :open and not work.cover.covers(pole.crossarm()))
+  }
+
+  if work.cover.crossarm_with(pole) == :sent_ahead and not has_one {
+    prove work.cover.tracked.count(it => it.is_for(pole, :out)) == 1
+    prove any it in work.cover.tracked { it.is_for(pole, :out) and is_stranded(it, work, lines) }
+  }
 }
 
 pub fn stranded_title(pole: Cargo) -> Text {

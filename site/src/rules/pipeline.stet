@@ -1,6 +1,6 @@
 // The stages in order, from what the clerk has pasted to the work that's outstanding.
 import ./cover { in_order_left, is_cover_for }
-import ./crossarms { adds_crossarms_to, puts_crossarm_up, with_crossarms_up }
+import ./crossarms { adds_crossarms_to, goes_up_with_pole, with_crossarms_up }
 import ./desk { Desk, Note }
 import ./expand { Finding }
 import ./lines { Line }
@@ -86,10 +86,7 @@ pub fn Storm.text_if_joined(self, pieces: [Piece]) -> Text {
 
 // The text tells of the job's repair, or of one that put this crossarm up with its pole.
 spec fn Storm.is_repaired_by(self, job: Job, reading: Reading) -> Bool {
-  reading.tells_of(job, true)
-    or (job.fault == :crossarm
-      and reading.tells_of(job.pole(), true)
-      and puts_crossarm_up(reading.report_of(job.pole(), true), @told, @lines))
+  reading.tells_of(job, true) or goes_up_with_pole(reading.report_of(job, true), @told, @lines)
 }
 
 // A job is open exactly if a text tells of the damage, and is known to be newer than each text that
@@ -109,6 +106,17 @@ pub proof fn the_texts_decide_what_is_open(storm: Storm, job: Job) {
 
   prove every reading in storm.readings {
     storm.reports.has(reading.report_of(job, true)) or not storm.is_repaired_by(job, reading)
+  }
+
+  prove every report in storm.reports {
+    report.job != job or any reading in storm.readings {
+      report == reading.report_of(job, report.is_repair)
+        and if report.is_repair {
+          storm.is_repaired_by(job, reading)
+        } else {
+          reading.tells_of(job, false)
+        }
+    }
   }
 }
 

@@ -1,5 +1,9 @@
 // The outstanding work on each line, and the materials that are still to load for it.
-import ./cover { Cover, alike_boards_give_the_same_fates, cover_for, in_order_left, is_cover_for }
+import ./cover {
+  Cover, alike_boards_give_the_same_fates, cover_for, in_order_left, is_cover_for,
+  same_items_have_the_same_crossarms,
+}
+import ./crossarms { is_on_marked_line, with_crossarms_up }
 import ./lines { Line }
 import ./replay { Board, has_closings_of, replay }
 import ./reports { Fault, Job, Report, is_closed_at, is_outstanding }
@@ -163,26 +167,42 @@ pub proof fn a_second_report_orders_nothing(
   all: [Report],
 ) {
   require all == reports + [again]
-  require not again.is_repair and replay(reports).status(again.job) == :open
+  require not again.is_repair
+    and replay(with_crossarms_up(reports, lines)).status(again.job) == :open
+
+  // It's from a text of its own, so it doesn't take back what another said of a crossarm.
+  require not is_on_marked_line(again.job, lines)
+    or every it in reports { it.message_id != again.message_id }
 
   // A report from before a repair may be of an earlier fall, on which a truck's pole was used.
-  require trucks.is_empty() or every repair in reports {
+  require trucks.is_empty() or every repair in with_crossarms_up(reports, lines) {
     if repair.job == again.job and repair.is_repair { repair.written < again.written }
   }
 
-  claim work_for(lines, all, trucks).total == work_for(lines, reports, trucks).total
+  claim work_for(lines, with_crossarms_up(all, lines), trucks).total
+    == work_for(lines, with_crossarms_up(reports, lines), trucks).total
 
-  (one, other) = (work_for(lines, all, trucks), work_for(lines, reports, trucks))
+  (more, fewer) = (with_crossarms_up(all, lines), with_crossarms_up(reports, lines))
+  (one, other) = (work_for(lines, more, trucks), work_for(lines, fewer, trucks))
   cargo = in_order_left(trucks, lines)
-  prove every job: Job { is_outstanding(all, job) == is_outstanding(reports, job) }
+
+  // An earlier fall may show that a crossarm went up. The pole is down again, so it needs one
+  // anyway.
+  may_add_repair =
+    trucks.is_empty() and again.job.fault == :down and is_on_marked_line(again.job, lines)
+  prove every report: Report {
+    more.has(report) == (fewer.has(report) or report == again)
+      or (may_add_repair and report.job == again.job.crossarm())
+  }
+
+  prove every job: Job {
+    is_outstanding(more, job) == is_outstanding(fewer, job)
+      or (may_add_repair and job == again.job.crossarm())
+  }
+
   prove one.cover.tracked == other.cover.tracked by {
     if not trucks.is_empty() {
-      prove every job: Job {
-        every minute: Int {
-          is_closed_at(all, job, minute) == is_closed_at(reports, job, minute)
-        }
-      }
-
+      later_damage_closes_nothing(fewer, again, more)
       alike_boards_give_the_same_fates(
         cargo, one.cover, one.board, other.cover, other.board, cargo.size,
       )
@@ -190,7 +210,29 @@ pub proof fn a_second_report_orders_nothing(
   }
 
   prove every job: Job { one.cover.covers(job) == other.cover.covers(job) }
+  proof same_items_have_the_same_crossarms(one.cover, other.cover)
+  prove every index, line in lines {
+    every at: Int {
+      place = Job { line: index, at, fault: :crossarm }
+      lacks_crossarm(more, one.cover, line, place)
+        == lacks_crossarm(fewer, other.cover, line, place)
+    }
+  }
+
   prove one.by_line == other.by_line
+}
+
+proof fn later_damage_closes_nothing(reports: [Report], again: Report, all: [Report]) {
+  require every report: Report { all.has(report) == (reports.has(report) or report == again) }
+  require not again.is_repair and every repair in reports {
+    if repair.job == again.job and repair.is_repair { repair.written < again.written }
+  }
+
+  claim every job: Job {
+    every minute: Int {
+      is_closed_at(all, job, minute) == is_closed_at(reports, job, minute)
+    }
+  }
 }
 
 // It's enough that the same things were said, with the same times. Which text said them, how often
@@ -347,10 +389,19 @@ proof fn jobs_count_as_the_board_does(
   if count > 0 {
     jobs_count_as_the_board_does(jobs, work, index, line, fault, count - 1)
     last = Job { line: index, at: count - 1, fault }
-    is_with_pole = fault == :crossarm and takes(last.pole(), line, work.cover, fault)
-    prove jobs.count(job => job.at < count and takes(job, line, work.cover, fault))
-      == jobs.count(job => job.at < count - 1 and takes(job, line, work.cover, fault))
-        + (if work.cover.covers(last) { 0 } else { jobs.count_of(last) })
-        + if is_with_pole { jobs.count_of(last.pole()) } else { 0 }
+    one_more_pole(jobs, line, work.cover, last)
   }
+}
+
+// Only a place's own job, or its pole's, can take the material for it.
+proof fn one_more_pole(jobs: [Job], line: Line, cover: Cover, last: Job) {
+  require every job in jobs { job.line == last.line }
+
+  spec is_with_pole = last.fault == :crossarm and takes(last.pole(), line, cover, :crossarm)
+  claim jobs.count(job => job.at < last.at + 1 and takes(job, line, cover, last.fault))
+    == jobs.count(job => job.at < last.at and takes(job, line, cover, last.fault))
+      + (if cover.covers(last) { 0 } else { jobs.count_of(last) })
+      + if is_with_pole { jobs.count_of(last.pole()) } else { 0 }
+
+  if jobs.size > 0 { one_more_pole(jobs[..jobs.size - 1], line, cover, last) }
 }
