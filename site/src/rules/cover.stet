@@ -241,8 +241,4 @@ pub proof fn alike_boards_give_the_same_fates(
 pub proof fn same_items_have_the_same_crossarms(one: Cover, other: Cover) {
   require one.tracked == other.tracked
   claim every pole: Job { one.crossarm_with(pole) == other.crossarm_with(pole) }
-
-  prove every pole: Job {
-    one.covers(pole) == any it in one.tracked { it.is_for(pole, :out) }
-  }
 }

@@ -108,7 +108,6 @@ pub proof fn a_new_pole_has_one_crossarm(work: Work, lines: [Line], pole: Job) {
   }
 
   if work.cover.crossarm_with(pole) == :sent_ahead and not has_one {
-    prove work.cover.tracked.count(it => it.is_for(pole, :out)) == 1
     prove any it in work.cover.tracked { it.is_for(pole, :out) and is_stranded(it, work, lines) }
   }
 }
