@@ -36,15 +36,18 @@ A *report* is what one text says of one pole, crossarm or span. The proofs follo
 |-|-|-|
 | No pasted text is lost. | A text is added to the inbox unless one there has the same sender, words and time of day, and the same date if the row gives one. Each piece in the inbox is in exactly one message, which has one sender and its parts in order. A piece goes unread only if it repeats one that's read. What's read is all of those parts' words, or else the clerk's correction. | Reading the pasted rows, and marks such as 1/2. That the right pieces are joined. |
 | Parts that arrived over an hour apart are one text only if the clerk joined them. | In each text that's read, either the clerk's links connect all of its parts, or they all arrived within an hour and none was taken out of a text. Repeats count as parts. | That parts within the hour are joined. The joins that a query offers, and the links that they save. That an unfinished text has one query, and that a text that's taken apart is queried. |
-| Every text counts, unless it's held. | The work comes from all the reports of the texts that aren't held, and from nothing else, except that a repair waits while its time is queried. A text is held if it's set aside, or if it's uncorrected and lacks a part. The only other cause is a word or a number that may have been cut in two. Unless it's set aside, a held text is queried. | Spotting what was cut. Finding the clerk's note on a text. |
-| Two reports of the same damage order materials once. | A line's load is one pole, crossarm or span of wire for each that's outstanding and not covered by a truck, and the total is the sum of the lines. Another report of open damage leaves the total as it was, if there's no truck or it's later than that job's repairs. An earlier one may be of another fall, which used a truck's pole. | That differently worded texts come to the same report. |
-| The orders and exports agree with the load. | Each open job has one row, with its place and its own materials, except that a pole to be replaced isn't also straightened. A covered row has its truck in place of materials. The rows add up to their line's load. The CSV reads back as those rows, with each subtotal and the total, and its columns add up. The copied text gives the same loads, and its runs such as 3-5 take in just those jobs. | "Since" and "Reported by". The count of open queries. The part of the copied text that says what's on each truck. |
+| Every text counts, unless it's held. | The work comes from all the reports of the texts that aren't held, and the crossarms that go up with their poles, and from nothing else, except that a repair waits while its time is queried. A text is held if it's set aside, or if it's uncorrected and lacks a part. The only other cause is a word or a number that may have been cut in two. Unless it's set aside, a held text is queried. | Spotting what was cut. Finding the clerk's note on a text. |
+| Two reports of the same damage order materials once. | A line's load is one pole, crossarm or span of wire for each that's outstanding and not covered by a truck, with crossarms for a marked line's new poles as below, and the total is the sum of the lines. Another report of open damage leaves the total as it was, if there's no truck or it's later than that job's repairs. On a marked line, it has to be in a text of its own. An earlier one may be of another fall, which used a truck's pole. | That differently worded texts come to the same report. |
+| The orders and exports agree with the load. | Each open job has one row, with its place and its own materials, except that a pole to be replaced isn't also straightened, and a broken crossarm has no row while a new pole brings one. A covered row has its truck in place of materials. The rows add up to their line's load. The CSV reads back as those rows, with each subtotal and the total, and its columns add up. The copied text gives the same loads, and its runs such as 3-5 take in just those jobs. | "Since" and "Reported by". The count of open queries. The part of the copied text that says what's on each truck. |
 | Every open job is to load, or covered by exactly one truck. | A job is covered exactly if it's open and some truck has it, with enough wire, unused and not taken off. Just one item then covers it, from the first such truck to leave. An item stays with its poles' numbers on its line. | Finding that line by its name. |
 | A truck never opens or closes a job, and what it carried is used at most once. | What's open comes from the reports alone. Each item is one of out, used, spare and taken off. It's used only by a repair that closed its open job after the truck left, and no repair uses two. Such a repair does use one, if any is left. | The Trucks screen, and a truck's text and load. |
 | What's covered, used or spare goes by when texts were written. | The same reports with the same times give each item the same state, in any order and however often they're repeated. | That the order of pasting doesn't change how the texts are read. |
-| A truck takes only what's still to load. | It's refused exactly if it has no such job, no crew or a time after now. Otherwise it gets the next number, and each ticked job that's to load, once, with its span's wire. Taking off marks just that item, and only if it's unused. Deleting leaves the other trucks as they were. | Ticking, the time that's typed, and two tabs at once. |
+| A truck takes only what's still to load. | It's refused exactly if it has no such job, no crew or a time after now. Otherwise it gets the next number, and each ticked job that's to load, once, with its span's wire or its pole's crossarm. Taking off marks just that item, and only if it's unused. Deleting leaves the other trucks as they were. | Ticking, the time that's typed, and two tabs at once. |
 | Spare materials are queried. | Each spare pole, crossarm or span is in its truck's one query, which has nothing that isn't spare. | The query's words and buttons. |
-| A late, older message never reopens a repair. | A job is open exactly if a text that counts tells of the damage, and either none tells of a repair, or its time is trusted and is later than every repair. So an older or untimed text leaves a repair finished, and the order of the reports doesn't matter. | Asking the clerk whether an untimed text is news. The proof goes by the times that the page gives the texts, and Limits says when those can be wrong. |
+| On a marked line, no pole is loaded without a crossarm to go on it. | A pole that's to load has exactly one crossarm: in its own row and item, or else already on a truck. None is to load for a pole that left with one. A pole that counted on another has one on a truck or to load, or is among those to query. A pole that left before the mark gets one only if a crew reported it broken. | Reading the mark. Adding up the ticks and a truck's load. Showing that query. |
+| The repair that puts a pole up puts its crossarm up. | A crossarm is given a repair exactly as "Lines with crossarms" says below, whatever the order of the reports. A late text that's older or untimed doesn't reopen it. | That a replay shows it. |
+| Lines that aren't marked are as they were. | Their loads, rows and items have a crossarm only for one that's reported broken, and a pole's repair adds no other report. | Opening a desk that was saved before lines could be marked. |
+| A late, older message never reopens a repair. | A job is open exactly if a text that counts tells of the damage, and either none tells of a repair, or its time is trusted and is later than every repair. A crossarm that goes up with its pole counts as repaired by that text. So an older or untimed text leaves a repair finished, and the order of the reports doesn't matter. | Asking the clerk whether an untimed text is news. The proof goes by the times that the page gives the texts, and Limits says when those can be wrong. |
 | No text arrives in the future. | No pasted row is given an arrival more than 15 minutes after now. Each row is either read or handed back. | Which day a row with no date is given. |
 | A time or day that a crew wrote is used or asked about. | Unless the clerk is asked or has answered, no day that was found is left without a time, and every time that was found gives the text's time, or its arrival if that's earlier. A time is trusted exactly as "A trusted time" says below, and such a time isn't asked about. A time that's in doubt is queried, and meanwhile its text closes and reopens nothing. | Finding the times and days, reading their figures, and pairing them. Spotting a time that may be a plan. Which minute an untrusted time gives. |
 | A time that could be am or pm never reopens a repair unasked. | Unless the clerk has given the time, it's trusted only if it has a day whose pm was still to come. Only a trusted time reopens a repair. | Which figures could be am or pm. Taking the latest reading, and asking whether it's news. |
@@ -57,7 +60,7 @@ A *report* is what one text says of one pole, crossarm or span. The proofs follo
 
 Where this says that something is queried, the clerk may have dismissed that query, or set the text aside. The proofs are about runs that don't panic. That a time of day is from 00:00 to 23:59 is checked as the page runs. Saving, and all that's drawn, are only tested.
 
-storms.tests makes up storms on three lines, and writes them out as late, split, repeated, untimed, badly timed and bilingual texts. It compares every job, query, CSV row and copied text with a plain model's. Three of those storms are also pasted into the page. truck_model.tests sends made-up trucks into such storms, with the texts and the pole lists in two orders, and compares each item with a model that follows the repairs one at a time.
+storms.tests makes up storms on three lines, one of them marked, and writes them out as late, split, repeated, untimed, badly timed and bilingual texts. It compares every job, query, CSV row and copied text with a plain model's. Three of those storms are also pasted into the page. truck_model.tests sends made-up trucks into such storms, with the texts and the pole lists in two orders, and compares each item with a model that follows the repairs one at a time.
 
 ## What the page decides
 
@@ -108,8 +111,8 @@ storms.tests makes up storms on three lines, and writes them out as late, split,
 - **The mark** is `with crossarms`, in any capitals, anywhere among a line's measures. None of the rest applies to a line without it.
 - **A pole that's to be replaced needs a crossarm too.** It's in the pole's row and goes with its tick. Straightening needs none.
 - **There's still one crossarm to a pole.** If it was also reported broken, that has no row or tick of its own while the new pole brings one. If it's already on a truck as a job of its own, it stays covered, and the pole is loaded without a second.
-- **A pole that counted on another crossarm** keeps that in its record. If that crossarm is taken off, it's to load again. If its job turns out to be closed, as when it went on the old pole before the fall, the pole is queried until it's put up or taken off. That query can't be dismissed.
-- **The repair that puts a pole up puts its crossarm up,** unless the same text says that the crossarm is broken. That's any repair of the pole that was written no earlier than a report of its fall. So "9 ayos na ang poste" or "8-10 naitayo na" leaves a broken crossarm open on a pole that never fell.
+- **A pole that counted on another crossarm** is never left without one silently. If that crossarm is taken off, it's to load again. If its job turns out to be closed, as when it went on the old pole before the fall, the pole is queried until it's put up or taken off. That query can't be dismissed.
+- **The repair that puts a pole up puts its crossarm up,** unless the same text says that the crossarm is broken. That's any repair of the pole that was written no earlier than a report of its fall, taking an untimed or queried fall at its arrival. So "9 ayos na ang poste" or "8-10 naitayo na" leaves a broken crossarm open on a pole that never fell.
 - **A crossarm that's sent with a pole** is used, spare or taken off with that pole.
 - **Marking a line or unmarking it changes no truck's load.** A pole that left bare before its line was marked still covers its job, and gets no crossarm afterwards, since the clerk will have added that by hand. If a crew has reported that crossarm broken, it stays a job of its own.
 
@@ -123,6 +126,8 @@ storms.tests makes up storms on three lines, and writes them out as late, split,
 - **An untimed repair counts from when it arrived.** So it uses a truck that had left by then, even if the work was really done before, and that truck's pole isn't queried as spare.
 - **A truck's time can't be changed.** Delete it and send it again. If it's given a time before an earlier repair of the same job, that repair uses it, and the job stays to load.
 - **Only what's reported is loaded.** A fallen pole doesn't also order wire, or a crossarm unless its line is marked. There's one crossarm to a pole, and no allowance for sag.
+- **On a marked line, any later repair of a pole that once fell closes its crossarm.** So a repeated "9 naitayo na" closes crossarm damage from after the pole was put up, as "9 ok" does on any line. If only the first repair counted, a late, older one could reopen a finished crossarm.
+- **Two crossarms can be out for one pole,** if one was sent while the line was unmarked, or a spare one's job reopens. The pole's repair then uses both, and neither is queried as spare.
 - **A branch is listed as its own line.** Each line is one row of poles, with one length of span.
 - **A line's name shouldn't be another's and a number.** With both Bato and Bato 2, "bato 2-5" is pole 5 on Bato 2.
 - **A part or a count can still be misread.** A part isn't carried past a full stop, so "wire 3-4 down. 6-7 down" orders poles 6 and 7. "Bato line 3-5 down" is about poles, and "5 - 3 poste tumba" is a range.
@@ -135,8 +140,8 @@ storms.tests makes up storms on three lines, and writes them out as late, split,
 
 ## The code
 
-site/src/rules has no vars or views. Start at pipeline.stet, which runs the stages: rejoin, reading and expand, then replay, cover and work. orders and spreadsheet write the work out. dispatch changes the saved trucks, whose jobs are named_jobs, cover works out what became of them, and manifests writes them out. In reading, days and asides take out the numbers that aren't poles, and timing dates the text. In expand, mentions and loose_ends hold back a sentence that may have been misread. site/src/state.stet saves what the clerk has entered, and site/src/views draws it.
+site/src/rules has no vars or views. Start at pipeline.stet, which runs the stages: rejoin, reading and expand, then crossarms, replay, cover and work. orders and spreadsheet write the work out. dispatch changes the saved trucks, whose jobs are named_jobs, cover works out what became of them, and manifests writes them out. In reading, days and asides take out the numbers that aren't poles, and timing dates the text. In expand, mentions and loose_ends hold back a sentence that may have been misread. site/src/state.stet saves what the clerk has entered, and site/src/views draws it.
 
 All the texts are read again after each change. With 1,800 poles and 1,500 texts, answering a query took up to half a second, and so did sending a truck. With 100 trucks and 1,500 jobs on them, the Trucks screen took two seconds to open. Each held part is offered all of its sender's others, so hundreds from one sender take seconds.
 
-It uses Stet's look, data_table, code_view, undo, icons, dialog, toasts, tabs, menus and tooltips. It leaves out sortable, since pole lists are pasted in order; uploads, since texts are pasted too; panes, since the two columns have to stack on a phone; and combobox and shortcuts, since the choices are few. The ticks in Work orders are plain checkboxes, since data_table's selection belongs to one table and offers every row, while a truck takes from all the lines and never a covered job.
+It uses Stet's look, data_table (restyled to wrap where its columns don't fit), code_view, undo, icons, dialog, toasts, tabs, menus and tooltips. It leaves out sortable, since pole lists are pasted in order; uploads, since texts are pasted too; panes, since the two columns have to stack on a phone; and combobox and shortcuts, since the choices are few. The ticks in Work orders are plain checkboxes, since data_table's selection belongs to one table and offers every row, while a truck takes from all the lines and never a covered job.
