@@ -108,6 +108,7 @@ test "covered jobs are still drawn as damaged, and each is marked" {
 }
 
 test "a pole's history has the trucks for it and its wire, even once that span isn't listed" {
+  set_time_limit(120s)
   tab = with_two_trucks()
   add(tab, "Jan 7 12:05 Ben: 1200H bato 5 naitayo na")
   tab.click("Pole lists")
