@@ -30,33 +30,41 @@ It opens on a made-up storm. Press **Replay**, or try the texts under the paste 
 
 ## The rules
 
-A *report* is what one text says of one pole, crossarm or span. The proofs follow a text from the inbox to the rows that are exported, with one gap: what a crew's words mean is only tested. That's which words are poles, ranges, lines, states and times, and which of them go together.
+A *report* is what one text says of one pole, crossarm or span. A *job* is one repair to make, and an *item* is a job's materials on a truck, which *covers* that job. A *held* text doesn't count for now. A *trusted* time is one that's sure enough to reopen a repair. A *marked* line is one that's listed `with crossarms`.
+
+**The proofs start from what the page has read, and the reading itself is only tested.** That goes for every rule below, and it takes in:
+
+- which of a crew's words are poles, ranges, lines, parts, states and times, and which of them go together
+- the pasted rows, and the numbers of a split text's parts, such as 1/2
+- the pole lists, with their span lengths and `with crossarms`
+
+So a text that's misread can open or close the wrong job with no query. REVIEWS.md has examples.
 
 | Rule | Proved | Only tested |
 |-|-|-|
-| No pasted text is lost. | A text is added to the inbox unless one there has the same sender, words and time of day, and the same date if the row gives one. Each piece in the inbox is in exactly one message, which has one sender and its parts in order. A piece goes unread only if it repeats one that's read. What's read is all of those parts' words, or else the clerk's correction. | Reading the pasted rows, and marks such as 1/2. That the right pieces are joined. |
+| No pasted text is lost. | A text is added to the inbox unless one there has the same sender, words and time of day, and the same date if the row gives one. Each part of a split text goes into exactly one joined text, in order, with parts from the same sender. A part goes unread only if it repeats one that's read. What's read is all of a text's words, or else the clerk's correction. | That the right parts are joined. |
 | Parts that arrived over an hour apart are one text only if the clerk joined them. | In each text that's read, either the clerk's links connect all of its parts, or they all arrived within an hour and none was taken out of a text. Repeats count as parts. | That parts within the hour are joined. The joins that a query offers, and the links that they save. That an unfinished text has one query, and that a text that's taken apart is queried. |
-| Every text counts, unless it's held. | The work comes from all the reports of the texts that aren't held, and the crossarms that go up with their poles, and from nothing else, except that a repair waits while its time is queried. A text is held if it's set aside, or if it's uncorrected and lacks a part. The only other cause is a word or a number that may have been cut in two. Unless it's set aside, a held text is queried. | Spotting what was cut. Finding the clerk's note on a text. |
-| Two reports of the same damage order materials once. | A line's load is one pole, crossarm or span of wire for each that's outstanding and not covered by a truck, with crossarms for a marked line's new poles as below, and the total is the sum of the lines. Another report of open damage leaves the total as it was, if there's no truck or it's later than that job's repairs. On a marked line, it has to be in a text of its own. An earlier one may be of another fall, which used a truck's pole. | That differently worded texts come to the same report. |
+| Every text counts, unless it's held. | Every report in a text that isn't held counts, though a repair waits while its time is queried. Nothing else counts, apart from the crossarms that go up with their poles. A text is held if it's set aside, or if it's uncorrected and lacks a part. The only other cause is a word or a number that may have been cut in two. Unless it's set aside, a held text is queried. | Which sentences of a text count, since one that can't be read gives no report. Spotting what was cut. Finding the clerk's answers about a text. |
+| Two reports of the same damage order materials once. | A line's load is one pole, crossarm or span of wire for each that's outstanding and not covered by a truck, with crossarms for a marked line's new poles as below, and the total is the sum of the lines. Another text's report of damage that's already open leaves the total as it was. Once a truck has been sent, that's proved only for a report that's newer than the job's repairs, since an older one may tell of an earlier fall that used the truck's pole. | That differently worded texts come to the same report. |
 | The orders and exports agree with the load. | Each open job has one row, with its place and its own materials, except that a pole to be replaced isn't also straightened, and a broken crossarm has no row while a new pole brings one. A covered row has its truck in place of materials. The rows add up to their line's load. The CSV reads back as those rows, with each subtotal and the total, and its columns add up. The copied text gives the same loads, and its runs such as 3-5 take in just those jobs. | "Since" and "Reported by". The count of open queries. The part of the copied text that says what's on each truck. |
 | Every open job is to load, or covered by exactly one truck. | A job is covered exactly if it's open and some truck has it, with enough wire, unused and not taken off. Just one item then covers it, from the first such truck to leave. An item stays with its poles' numbers on its line. | Finding that line by its name. |
 | A truck never opens or closes a job, and what it carried is used at most once. | What's open comes from the reports alone. Each item is one of out, used, spare and taken off. It's used only by a repair that closed its open job after the truck left, and no repair uses two. Such a repair does use one, if any is left. | The Trucks screen, and a truck's text and load. |
 | What's covered, used or spare goes by when texts were written. | The same reports with the same times give each item the same state, in any order and however often they're repeated. | That the order of pasting doesn't change how the texts are read. |
 | A truck takes only what's still to load. | It's refused exactly if it has no such job, no crew or a time after now. Otherwise it gets the next number, and each ticked job that's to load, once, with its span's wire or its pole's crossarm. Taking off marks just that item, and only if it's unused. Deleting leaves the other trucks as they were. | Ticking, the time that's typed, and two tabs at once. |
 | Spare materials are queried. | Each spare pole, crossarm or span is in its truck's one query, which has nothing that isn't spare. | The query's words and buttons. |
-| On a marked line, no pole is loaded without a crossarm to go on it. | A pole that's to load has exactly one crossarm: in its own row and item, or else already on a truck. None is to load for a pole that left with one. A pole that counted on another has one on a truck or to load, or is among those to query. A pole that left before the mark gets one only if a crew reported it broken. | Reading the mark. Adding up the ticks and a truck's load. Showing that query. |
-| The repair that puts a pole up puts its crossarm up. | A crossarm is given a repair exactly as "Lines with crossarms" says below, whatever the order of the reports. A late text that's older or untimed doesn't reopen it. | That a replay shows it. |
-| Lines that aren't marked are as they were. | Their loads, rows and items have a crossarm only for one that's reported broken, and a pole's repair adds no other report. | Opening a desk that was saved before lines could be marked. |
+| On a marked line, no pole is loaded without a crossarm to go on it. | A pole that's to load has exactly one crossarm: in its own row and item, or else already on a truck. None is to load for a pole that left with one. If a pole left bare because its crossarm had gone ahead, that crossarm is still on a truck, or is to load again, or the pole is queried. A pole that left before its line was marked gets one only if a crew reported it broken. | Adding up the ticks and a truck's load. Showing that query. |
+| The repair that puts a pole up puts its crossarm up. | On a marked line, a pole's repair is its crossarm's too, if the fall was reported by then and that text says nothing of the crossarm. A late text that's older or untimed then doesn't reopen the crossarm. But an untimed fall counts from when it arrived, so if that's after the repair, a broken crossarm stays to load. | That a replay shows it. |
+| Lines that aren't marked are as they were. | Their loads, rows and newly sent items have a crossarm only for one that's reported broken, and no crossarm goes up with its pole. | Opening a desk that was saved before lines could be marked. |
 | A late, older message never reopens a repair. | A job is open exactly if a text that counts tells of the damage, and either none tells of a repair, or its time is trusted and is later than every repair. A crossarm that goes up with its pole counts as repaired by that text. So an older or untimed text leaves a repair finished, and the order of the reports doesn't matter. | Asking the clerk whether an untimed text is news. The proof goes by the times that the page gives the texts, and Limits says when those can be wrong. |
-| No text arrives in the future. | No pasted row is given an arrival more than 15 minutes after now. Each row is either read or handed back. | Which day a row with no date is given. |
-| A time or day that a crew wrote is used or asked about. | Unless the clerk is asked or has answered, no day that was found is left without a time, and every time that was found gives the text's time, or its arrival if that's earlier. A time is trusted exactly as "A trusted time" says below, and such a time isn't asked about. A time that's in doubt is queried, and meanwhile its text closes and reopens nothing. | Finding the times and days, reading their figures, and pairing them. Spotting a time that may be a plan. Which minute an untrusted time gives. |
+| No text arrives in the future. | No pasted row is given an arrival more than 15 minutes after now. Each row is either read or handed back. | Where one row ends and the next begins. Which day a row with no date is given. |
+| A time or day that a crew wrote is used or asked about. | Each time and day that the page recognizes is used to date the text, or else the clerk is asked. No text is dated after its arrival. A time is trusted exactly as "A trusted time" says below, and such a time isn't asked about. While a text's time is queried, it closes and reopens nothing. | Recognizing them. One that's missed, such as 9.15 or 11-12, may be read as poles. Spotting a time that may be a plan. Which minute an untrusted time gives. |
 | A time that could be am or pm never reopens a repair unasked. | Unless the clerk has given the time, it's trusted only if it has a day whose pm was still to come. Only a trusted time reopens a repair. | Which figures could be am or pm. Taking the latest reading, and asking whether it's news. |
 | A fast watch is asked about. | If a time with no day could be 16 to 120 minutes after the arrival, and the clerk hasn't answered, the text's time is in doubt, and the arrival is one of the choices. | The query's buttons. |
 | Made-up texts don't pass for real. | Removing texts keeps each of the others, the pole lists and the words. | Which texts are made up, and saying so. That they go, and that the clerk's answers move with their texts. |
-| The clerk's time is the one used. | It's saved until another answer or Restore replaces it, unless the text is taken apart or removed. It's the text's time, or the arrival if that's earlier, for as long as the text's time words stay the same. | The times that the query offers, and their buttons. Which words are time words. |
+| The clerk's time is the one used. | It's saved until another answer or Restore replaces it, unless the text is taken apart, removed or joined to another part. It's the text's time, or the arrival if that's earlier, for as long as the text's time words stay the same. | The times that the query offers, and their buttons. Which words are time words. |
 | An address or a landmark never opens or closes a job. | Nothing. | All of it, on generated texts too. |
-| A range covers exactly the poles between its ends on that line. | It covers the poles from one end to the other in the list's order, whichever is named first, and for wire just the spans between them. A text opens and closes nothing beyond the poles and ranges that it names. On a named line, a fault that it names is reported for the whole range. | Reading the pole lists. Finding a range's ends, its line and its fault in a text. What a bare "OK" clears. |
-| Unknown pole numbers are queried. | In a sentence that counts, a pole that isn't on its line, or on any if none is named, has a query that names it. If both ends of a range are unknown, one is named. A text with a pole that no line has always has some query, even if that sentence couldn't be read. | Which words are pole numbers. The poles that the query suggests. |
+| A range covers exactly the poles between its ends on that line. | It covers the poles from one end to the other in the list's order, whichever is named first, and for wire just the spans between them. A text opens and closes jobs only at the poles that were read in it, and on the wire between them. On a named line, a fault that it names is reported for the whole range. | That the span between two ranges, as in "wire 3-4, 5-6", is left alone. Which line is meant if none is named. What a bare "OK" clears. |
+| Unknown pole numbers are queried. | In a sentence that counts, a pole that isn't on its line, or on any if none is named, has a query that names it. If both ends of a range are unknown, one is named. A text with a pole that no line has always has some query, even if that sentence couldn't be read. | The poles that the query suggests. |
 
 Where this says that something is queried, the clerk may have dismissed that query, or set the text aside. The proofs are about runs that don't panic. That a time of day is from 00:00 to 23:59 is checked as the page runs. Saving, and all that's drawn, are only tested.
 
