@@ -77,3 +77,64 @@ README.md names these, or they follow from what it says. I saw each one, and eac
 - README.md says that any change can be undone, but a reload ends that, even for "Start over". There's no way to save a copy of the desk.
 - If the saved desk is cut short, the page opens on the sample and doesn't say why. The next change writes over what was left.
 - If a tab hasn't heard of another's save, its next paste erases that tab's texts and trucks. I saw this only with a test's `store(…, is_heard: false)`. In Chromium, a frozen tab and one brought back with Back both caught up.
+
+## 2027-01-08, at b7979c9
+
+The code is as it was for the review above, so its bugs are still open, and I looked elsewhere. I tried about 150 cases on the page: the queries' buttons, "Add as just arrived", other forms of row, mark and pole list, four-digit poles, punctuation and progress reports.
+
+These were fine in Chromium, on Manila time:
+- Printing 1,419 jobs and a truck of 119 left out no row. The page opened with its server stopped.
+- The CSV defused a sender called `=1+1`. A truck's time was kept, and a half-typed one was refused.
+- 300 texts with ranges of up to 200 poles took under a second at each step.
+- 4,000 random texts, with odd characters and huge numbers, and 800 random answers gave no panic. I didn't check their loads.
+
+### Bugs, worst first
+
+Each was seen on the page. Unless it says otherwise, the pole list is `Bato, 60 m: 1-20`, each text is pasted as `Jan 7 10:05 Ben: 1000H …`, earlier damage is from 06:00, and **there's no query**. The numbers go on from those above.
+
+12. **"It's a quantity" applies a count to the whole range.** After `bato 1-10 tumba`, paste `bato 1-10, 3 poles erected`. The page asks "Is 3 a pole or a quantity?". Give the true answer, "It's a quantity".
+    - Right: the page can't know which three are up, so the poles stay to load, and the text stays queried.
+    - Seen: all ten are closed, and the load goes from 10 poles to 0.
+    - With the same answer, `bato 1-10 need 2 xarms` orders 10 crossarms, and `bato 1-10 2 poste tumba` orders 10 poles.
+13. **"Pole no damage" orders poles.** Paste `bato wire 3-5 cut, pole no damage`.
+    - Right: 120 m and no poles, or a query, as "poles no damage" gets.
+    - Seen: 120 m and 3 poles.
+    - After `bato 9 tumba` and `0900H bato 9 naitayo na`, the text `bato xarm 9 bali, poste no damage` reopens the finished pole. `pole no need replace` orders one too.
+14. **Once any line has four-digit poles, a bare time is read as a pole, on every line.** Add `Virac, 50 m: 1001-1040` to the lists. After `virac 1015 tumba`, paste `Jan 7 10:20 Ben: 1015 bato 5 ok`.
+    - Right: Virac 1015 stays to load, or a query. README.md says that bare figures at the very start are a time, and names no exception. The text doesn't mention Virac.
+    - Seen: Virac 1015 is closed. `1015 bato 5 tumba` orders it, as a second pole.
+    - The time is lost even if it's no pole's number. `Jan 7 13:00 Ben: 0800 bato 5 ok` closes a fall at 12:00, which it leaves open without Virac. The one query is "No line has a pole 800".
+15. **Work that's partly done closes all of it.** After `bato 3-5 tumba`, paste `bato 3-5, 2 of 3 erected`.
+    - Right: a query, since a pole is still down. README.md says that a number that may be a count is queried.
+    - Seen: all three are closed. So they are by `bato 3-5 1/3 done` and `bato 3-5 10% done`.
+    - `bato 3-5 50% done` closes them too, and only asks about pole 50. On a line of 1-120, it closes a fallen pole 50 as well, with no query.
+16. **Dots turn a question or a plan into a repair.** After `bato 5 tumba`, paste `bato 5 ok na...?`.
+    - Right: the pole stays, with a query, as for `bato 5 ok na?`.
+    - Seen: it's closed. So it is by `bato 5 ok na!?`, `bato 5 ok na.. yata` ("I think") and `bukas... bato 5 ayos na` ("tomorrow"). The last two are queried without their dots.
+17. **"Add as just arrived" takes a text's first word for its sender, if a colon follows.** Paste just `kawad: bato 3-5 bagsak`, and press that button.
+    - Right: 120 m, as the same words give with a sender or without the colon.
+    - Seen: 3 poles and no wire, reported by "kawad". `xarm: bato 5, 7 bali` orders 2 poles.
+    - With a fall at 07:00 today, `0600H: bato 5 ok` is from "0600H", has no time, and closes that newer fall. Without the colon, the pole stays.
+18. **A pole that's said to be still down is closed.** After `bato 3-5 tumba`, paste `bato all poles erected but 5`.
+    - Right: 5 stays to load. The others close, or the sentence is queried, as "except" is.
+    - Seen: 5 is closed, and 3 and 4 stay. `bato 5 pa-ayos po` ("please have 5 fixed") also closes 5.
+19. **A dash that belongs to something else makes a range.** Paste `bato P-3 P-7 tumba`.
+    - Right: poles 3 and 7, as with a comma between them, or a query.
+    - Seen: poles 3 to 7. After `bato 3-7 tumba`, `bato P-3 P-7 ok na` closes all five.
+    - The parts `1/2 - 1000H bato tumba 3` and `2/2 - 7 at 9` order 3 to 7, and 9.
+20. **A voltage or an angle opens a job.** Paste `bato tumba 5 sa 13.2kv line`.
+    - Right: pole 5 alone, or a query that holds 13.
+    - Seen: poles 5 and 13. The one query is about "2kv line", and says that it isn't counted. `bato tagilid 5 15°` has 15 straightened too.
+
+### For the owner to decide
+
+I saw each of these. They may be meant, but each can give a wrong load, or hide one.
+
+- **Made-up damage isn't marked in exports.** The screens say that the sample's texts count, but the CSV and the copied texts don't. A line's copied text also leaves out the warning about open queries.
+- **Unsure damage counts, with no query.** `tumba ba bato 5` ("is 5 down?") and `bato 5 baka bumagsak` ("may fall") order a pole, even one that's been repaired. `bato 5 almost fell` orders one too.
+- **A text with two times gets only one.** For `0800H bato 5 tumba. 1100H bato 7 naitayo na`, the answer 11:00 reopens a repair of 5 from 09:00. And `0800H bato 5 tumba. 1100H bato 5 naitayo na` still orders the pole after that answer.
+- **One answer settles another query.** Where two lines share numbers, `3 tumba. 7 tumba` asks about each pole. "On Bato" for 3 puts 7 there too.
+- **A misspelled second line's poles go on the first.** `bato 3 tumba, virak 7 tumba` orders Bato 7. The word is queried, but "Always ignore it" leaves that order.
+- **A line's name can swallow a word or a pole.** On a line called Bato Line, `bato line down 3-5` orders 3 poles, and not wire. With `Bato (B1): B1-B20`, `B1-B5 tumba` orders only B5.
+- **A line's row with no colon can join the line above.** The rows `F2` and `101-105`, below Bato's, are saved as six more poles of Bato. The only sign is the summary under the list.
+- **A paused replay prints as if it were now.** The browser's Print, on Lines, showed 3 poles to load when 1 was, and left out "Looking back".
