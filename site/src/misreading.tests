@@ -1,0 +1,32 @@
+// Texts that could be misread, so that work that's still to do would drop off the load.
+import test_tabs { BrowserTab }
+import ./page_helpers { add, empty_desk, questions, save_lists, totals }
+
+with test_tabs
+
+fn tab_with(rows: Str) -> BrowserTab {
+  tab = empty_desk()
+  save_lists(tab, "Bato, 60 m: 1-120")
+  tab.click("Lines")
+  add(tab, rows)
+  tab
+}
+
+fn tab_after(damage: Str, text: Str) -> BrowserTab {
+  tab_with("Jan 7 06:05 Ana: 0600H {damage}\nJan 7 10:05 Ben: 1000H {text}")
+}
+
+// The poles, crossarms and wire to load, and the number of queries.
+fn outcome(tab: BrowserTab) -> (Text, Int) { (totals(tab).join(" / "), questions(tab).size) }
+
+test "what's said to be left stays on the load" {
+  (text, load, queries) = each(
+    ("bato 3-5 ok na, kawad na lang", "3 / 0 / 120 m", 1),
+    ("bato 3-5 ayos na, kawad pa", "3 / 0 / 120 m", 1),
+    ("bato 3-5 ok na, poste na lang", "3 / 0 / 120 m", 1),
+    ("naitayo na bato 4, 5 naman", "3 / 0 / 120 m", 1),
+    ("bato 3-5 naitayo na, putol pa kawad", "0 / 0 / 120 m", 0),
+    ("bato 4 naitayo na, 5 naman naitayo na", "1 / 0 / 120 m", 0),
+  )
+  expect outcome(tab_after("bato putol kawad 3-5. bato 3-5 tumba", text)) == (load, queries)
+}
