@@ -1,0 +1,79 @@
+import ./desk { Desk }
+import ./helpers { asked, desk_after, ignoring }
+import ./pipeline { run }
+import ./reports { Fault, Job }
+import ./work { Load }
+
+const all_down = "Jan 8 09:05 Ben: 0900H bato 3-5 tumba. xarm 3-5 bali. putol kawad 3-5"
+
+// The clerk has said to ignore the spellings that the page doesn't know.
+fn desk_told(text: Str) -> Desk {
+  ignoring(desk_after(all_down, "1400H {text}"), "nalang nman")
+}
+
+fn is_open(desk: Desk, fault: Fault) -> Bool {
+  run(desk).work.board.status(Job { line: 0, at: 3, fault }) == :open
+}
+
+// Each of these takes in pole 4, its crossarm, or the span from there to 5.
+table Named   | words: Str   | fault: Fault | damage: Str | repair: Str {
+  pole        | "4"          | :down        | "tumba"     | "naitayo na"
+  called_pole | "poste 4"    | :down        | "bali"      | "napalitan na"
+  range       | "4-5"        | :down        | "tumba"     | "ok na"
+  on_line     | "4 sa bato"  | :down        | "tumba"     | "naitayo na"
+  poles       | "mga poste"  | :down        | "tumba"     | "naitayo na"
+  crossarm    | "xarm"       | :crossarm    | "bali"      | "napalitan na"
+  at_pole     | "xarm sa 4"  | :crossarm    | "sira"      | "ayos na"
+  wire        | "yung kawad" | :wire        | "putol"     | "naidugtong na"
+  line        | "line"       | :wire        | "lagot"     | "restrung"
+}
+
+const tails: List<Text> = [
+  "na lang", "nalang", "po na po lang", "pa", "pa rin po", "naman", "nmn", "nman", "na naman",
+]
+
+// In these, # stands for what's left.
+const sayings: List<Text> = [
+  "bato 3-5 ok na, #", "bato 3-5 ayos na #", "bato 3-5 napalitan na pero #", "naitayo na bato 3, #",
+  "ok na bato 3 at #", "bato #, 3-5 ok na", "bato 3-5 ok na, #, 9 tumba", "bato 3-5 bali, #",
+]
+
+test "a sentence that names something with just na lang, pa or naman is queried, and not counted" {
+  set_time_limit(120s)
+  text = each(sayings).replace("#", "{each(Named.all).words} {each(tails)}")
+  desk = desk_told(text)
+  expect (text, run(desk).readings[1].reports(), asked(desk).size) == (text, [], 1)
+}
+
+test "a repair of something else isn't taken for the state of a part that's left" {
+  (part, tail) = (each("kawad", "xarm", "poste"), each("na lang", "pa"))
+  text = each(
+    "bato {part} {tail} 3-5 ok na",
+    "bato 3-5 {part} {tail} {if part == "poste" { "xarm" } else { "poste" }} ok na",
+    "ayos na bato 3, {part} {tail} 4-5",
+    "ayos na bato 3, {part} naman sa 4-5",
+  )
+  desk = desk_told(text)
+  expect (run(desk).readings[1].reports(), asked(desk).size) == ([], 1)
+}
+
+test "what has a state of its own counts, with na lang, pa or naman before that state" {
+  (named, is_repair) = (each(Named.all.filter(it => it != :line)), each(false, true))
+  state = if is_repair { named.repair } else { named.damage }
+  opening = if named.words.contains("4") { "bato 3" } else { "bato 4-5" }
+  desk = desk_told("{opening} naituwid na, {named.words} {each("na lang", "pa", "naman")} {state}")
+  expect (is_open(desk, named.fault), asked(desk)) == (not is_repair, [])
+}
+
+test "a part's own poles may come before its state, and damage may come first" {
+  (text, load) = each(
+    ("bato 3-5 ok na, kawad na lang 3-4 ang putol", Load { wire_meters: 60 }),
+    ("bato 3-5 ok na, putol kawad pa", Load { wire_meters: 120 }),
+    ("bato 3-5 ok na, di pa ayos xarm pa", Load { crossarms: 3 }),
+    ("bato 3-5 ok na, tumba 4 naman", Load { poles: 1 }),
+    ("bato 3-5 ok na, xarm naman 3 at 4 bali", Load { crossarms: 2 }),
+    ("bato 3-5 naitayo na, xarm naman sa 4 napalitan na", Load { crossarms: 2, wire_meters: 120 }),
+  )
+  desk = desk_told(text)
+  expect (run(desk).work.total, asked(desk)) == (load, [])
+}
