@@ -92,7 +92,7 @@ storms.tests makes up storms on three lines, one of them marked, and writes them
 - **An address** is a number directly after brgy, barangay, sitio, purok or km, as in "brgy no. 7", "purok-2" or "km 45.5". It's never a pole, unless the pole lists give that very name to a line or a pole.
 - **A landmark** is a pole or range after near, malapit, tapat or tabi. Little words such as "sa", "ng" and "po" may come between, and so may "poste" or the line's name. Nothing is opened or closed there, though a reported range may still cover it. If the sentence names no other pole, it's queried. In "malapit sa simbahan 5 tumba", the landmark is the church, and 5 is down.
 - **If more may be about the landmark or the address,** the sentence is queried, and none of it counts meanwhile. That may be another number, as in "malapit sa 5 at 6", or a state, as in "4 tumba malapit sa 5 na naitayo".
-- **"5 na lang" or "5 pa"** may be the pole that's still to do. Unless its own state comes next, as in "5 na lang ang tumba", the sentence is queried, and none of it counts meanwhile.
+- **A pole or a part with na lang, pa or naman after it** may be what's still to do, as in "3-5 ok na, kawad na lang" or "naitayo na 4, 5 naman". Unless it has a state of its own, the sentence is queried, and none of it counts meanwhile. Its own state is one that comes next, as in "5 na lang ang tumba" or "5 naman naitayo na". A part's poles may come between, if the state is damage or the word is naman. Damage may also come first, as in "putol kawad pa" or "tumba 5 naman", though "tumba 5 pa" is queried. A repair that comes first is never its own.
 - **A strange word** is queried. Its sentence counts meanwhile only if it names its line and reports no repair.
 - **Split texts** need marks such as 1/2 or 1 of 2, at either end or in brackets. One sender's parts are joined as soon as those that have arrived within an hour of each other fit together in only one way. Otherwise they're held, and the clerk is asked. So too if a part says just what an earlier text's did, unless it came with the rest of its own text. A date such as 1/7, or two poles, can look like a mark, so that query also offers to keep it. Two different parts with the same number are never joined, even by the clerk. A split text arrived when the first copy of any of its parts did.
 - **Parts that belong together but lack another** share one query, if they came within the hour. A part that the clerk has already used, corrected or set aside keeps that answer until the text is whole.
@@ -144,7 +144,7 @@ storms.tests makes up storms on three lines, one of them marked, and writes them
 - **Other words for when,** such as Mon or "ng gabi", are strange words. They're queried, but don't move the time, so correct the text rather than ignore them. Kanina and ngayon are passed over.
 - **Other words for an address or a landmark,** such as zone or harap, are strange words too. The number after one is still read as a pole.
 - **An ignored word isn't strange any more.** So teach a word such as balik as "planned or unsure", or the time in "balik 0800H" will pass for when the text was written.
-- **"Na lang" and "pa"** count only directly after the pole, and hold only their own sentence. "1-10 ok. 5 na lang" closes 5, and queries the second sentence.
+- **Na lang, pa and naman** count only directly after the pole or the part, or with just "po" or the line's name between. They hold only their own sentence, so "1-10 ok. 5 na lang" closes 5, and queries the second sentence.
 
 ## The code
 

@@ -1,13 +1,13 @@
 // Texts that could be misread, so that work that's still to do would drop off the load.
-import test_tabs { BrowserTab }
-import ./page_helpers { add, empty_desk, questions, save_lists, totals }
+import test_tabs { BrowserTab, open_tab }
+import ./page_helpers { add, questions, totals }
 
 with test_tabs
 
 fn tab_with(rows: Str) -> BrowserTab {
-  tab = empty_desk()
-  save_lists(tab, "Bato, 60 m: 1-120")
-  tab.click("Lines")
+  tab = open_tab("/")
+  tab.store(:local, "desk", `{"pole_list":"Bato, 60 m: 1-120"}`)
+  tab.reload()
   add(tab, rows)
   tab
 }

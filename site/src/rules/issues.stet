@@ -12,7 +12,7 @@ pub table Muddle | reason: Str {
   two_lines      | "It isn't clear which line each pole is on. A full stop between them would settle it."
   open_range     | "One of its ranges doesn't have just two ends."
   negated        | "It has a “not” or an “except”."
-  left_over      | "A pole with “na lang” or “pa” after it may be one that's still to do."
+  left_over      | "A pole or a part with “na lang”, “pa” or “naman” after it may be still to do."
   mixed_aside    | "It isn't clear how much of it is about its landmark or address."
   split_time     | "One of its numbers may be a part of a time."
   loose_part     | "It isn't clear whether it's about the poles, or something on them, or both."

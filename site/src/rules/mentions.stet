@@ -1,11 +1,12 @@
-// Checks a sentence's clauses for a pole that may only have been mentioned, and for a state that
-// may have been said of a landmark or an address.
+// Checks a sentence's clauses for a pole or a part that may only have been mentioned, and for a
+// state that may have been said of a landmark or an address.
 import ./asides { is_number, means_but, means_near }
 import ./clauses { Clause }
 import ./clock { read_time }
 import ./issues { Muddle }
 import ./terms { Place, Sentence }
 import ./tokens { Token }
+import ./words { Extent }
 
 pub fn doubt_about(sentence: Sentence, clauses: [Clause]) -> Muddle? {
   tokens = sentence.as_written
@@ -14,14 +15,19 @@ pub fn doubt_about(sentence: Sentence, clauses: [Clause]) -> Muddle? {
   for clause in clauses {
     if clause.is_continued { continue }
     for place in clause.places {
-      after = tokens[tokens.partition_point(it => it.extent.start < place.extent.end)..]
-      if says_it_is_left(after) and not says_more(after, clause) { return :left_over }
+      if may_be_left(tokens, place.extent, clause, is_part: false) { return :left_over }
       if not has_aside { continue }
       at = tokens.partition_point(it => it.extent.start < place.extent.start)
       if may_continue_aside(tokens, at, place, clause) or straddles_aside(tokens[at..], place) {
         return :mixed_aside
       }
     }
+  }
+
+  for part in tokens.filter(may_be_part) {
+    clause =
+      clauses.first_where(it => part.extent.end <= it.extent.end) else clauses[clauses.size - 1]
+    if may_be_left(tokens, part.extent, clause, is_part: true) { return :left_over }
   }
 
   phrases = tokens.split_where(token => token.kind == :comma)
@@ -83,20 +89,53 @@ pub fn has_split_time(sentence: Sentence) -> Bool {
   })
 }
 
-fn says_it_is_left(after: [Token]) -> Bool {
-  keys = after.first_items(3).map(token => token.key).filter(key => key is not "po" | "ho")
-  keys is ["pa" | "parin" | "nalang" | "nalng" | "nlang" | "nlng", ..]
-    or keys is ["na" | "n", "lang" | "lng" | "lamang", ..]
+// "Na lang" and "pa" say that something is left, and "naman" that it's next.
+type Tail = left | next
+
+// It goes by spelling, since a clerk may once have told the page to ignore "nalang".
+fn tail_of(after: [Token]) -> Tail? {
+  words = after.filter(it => it.kind is not :line(_) and it.key is not "po" | "ho" | "sa" | "ng")
+  match words.first_items(2).map(token => token.key) {
+    ["pa" | "parin" | "nalang" | "nalng" | "nlang" | "nlng", ..] => :left
+    ["na" | "n", "lang" | "lng" | "lamang"] => :left
+    ["naman" | "nman" | "nmn", ..] | ["na" | "n", "naman" | "nman" | "nmn"] => :next
+    else => none
+  }
 }
 
-// "5 na lang ang tumba" goes on to say how 5 stands.
-fn says_more(after: [Token], clause: Clause) -> Bool {
-  for token in after {
+// Whether the pole or the part that's `named` has a tail, and no state of its own. A repair that
+// comes before it is never its own, as in "3-5 ok na kawad na lang".
+fn may_be_left(tokens: [Token], named: Extent, clause: Clause, is_part: Bool) -> Bool {
+  after = tokens[tokens.partition_point(it => it.extent.start < named.end)..]
+  tail = tail_of(after) else return false
+
+  // "Xarm naman sa 6 ok na" is about that crossarm, but "kawad na lang 3-5 ok na" is two reports.
+  skips_poles = is_part and (tail == :next or not clause.is_repair())
+  if comes_to_state(after, clause, is_part, skips_poles) { return false }
+
+  // "Putol kawad pa" and "tumba 5 naman" have their damage first.
+  if clause.is_repair() or (tail == :left and not is_part) { return true }
+  before = tokens[..tokens.partition_point(it => it.extent.start < named.start)]
+  not comes_to_state(before.reversed(), clause, is_part, skips_poles)
+}
+
+// Whether one of the clause's states is reached before anything else that it could be said of.
+fn comes_to_state(onward: [Token], clause: Clause, is_part: Bool, skips_poles: Bool) -> Bool {
+  last = clause.places[clause.places.size - 1]
+  poles = Extent { start: clause.places[0].extent.start, end: last.extent.end }
+  for token in onward {
+    if skips_poles and poles.has(token.extent) { continue }
     if token.kind is :comma | :pole(_) | :word(:also) or means_but(token) { return false }
-    if is_state(token) { return token.extent.end <= clause.extent.end }
+    if is_part and may_be_part(token) { return false }
+    if is_state(token) { return clause.extent.has(token.extent) }
   }
 
   false
+}
+
+// "Line" is usually passed over, but it may be the wire.
+fn may_be_part(token: Token) -> Bool {
+  token.key == "line" or (token.kind is :word(meaning) and meaning.role == :part)
 }
 
 fn is_state(token: Token) -> Bool {
