@@ -30,3 +30,27 @@ test "what's said to be left stays on the load" {
   )
   expect outcome(tab_after("bato putol kawad 3-5. bato 3-5 tumba", text)) == (load, queries)
 }
+
+test "a count that's smaller than its range stays queried, until the text is corrected" {
+  tab = tab_after("bato 1-10 tumba", each("bato 1-10, 3 poles erected", "bato 1-10 need 2 xarms"))
+  tab.click("It's a quantity")
+  for _ in 0..2 {
+    expect outcome(tab) == ("10 / 0 / 0 m", 1) and questions(tab)[0].starts_with("Which ones")
+    tab.reload()
+  }
+
+  tab.click("Correct it")
+  tab.type("What it should say", "1000H bato 2-4 erected")
+  tab.click("Save")
+  expect outcome(tab) == ("7 / 0 / 0 m", 0)
+}
+
+test "a count of the whole range is no longer queried, once it's called a quantity" {
+  (text, load) = each(
+    ("bato 1-3, 3 poles erected", "7 / 0 / 0 m"),
+    ("bato wire 3-5 cut 2 spans", "10 / 0 / 120 m"),
+  )
+  tab = tab_after("bato 1-10 tumba", text)
+  tab.click("It's a quantity")
+  expect outcome(tab) == (load, 0)
+}
