@@ -87,6 +87,7 @@ storms.tests makes up storms on three lines, one of them marked, and writes them
 - **A range** has its dash, hanggang or "to" directly between its ends. "3, hanggang 7" and "tumba hanggang 7" are queried.
 - **A line's name** goes before its poles, or after them as in "3 tumba sa Bato". A sentence is queried if it names a line that gets none of its poles, or if a pole just before "sa Bato" would be put on another line.
 - **A number that may be a count** is queried, as in "3 poste", "need 2 xarm" or "P12 - 2 xarms". So is the 1 in "feeder 1, 5 down", unless the pole lists give a line that name.
+- **"It's a quantity"** leaves the number in the text as "(qty 3)", though a feeder's number is just taken out. While that count is smaller than the number of poles or spans that it's about, as in "1-10, 3 poles erected", the clerk is asked which ones, and none of the sentence counts until it's corrected. Meters hold a sentence only if they're less than the wire that it would close.
 - **"5 down" or "5 bali"** is about the pole. The sentence is queried if it may be about another part, or both, as in "wire 3-4 down, 6-7 down", "3-5 line snapped" or "3-5 bagsak pati kawad".
 - **Damage and then a repair,** as in "yung tumba sa 5 naitayo na", is a repair. The sentence is queried instead if that repair wouldn't mend the damage, or if it has pa, still, pero or but.
 - **An address** is a number directly after brgy, barangay, sitio, purok or km, as in "brgy no. 7", "purok-2" or "km 45.5". It's never a pole, unless the pole lists give that very name to a line or a pole.
@@ -139,6 +140,7 @@ storms.tests makes up storms on three lines, one of them marked, and writes them
 - **A branch is listed as its own line.** Each line is one row of poles, with one length of span.
 - **A line's name shouldn't be another's and a number.** With both Bato and Bato 2, "bato 2-5" is pole 5 on Bato 2.
 - **A part or a count can still be misread.** A part isn't carried past a full stop, so "wire 3-4 down. 6-7 down" orders poles 6 and 7. "Bato line 3-5 down" is about poles, and "5 - 3 poste tumba" is a range.
+- **A count is checked only once it's called a quantity,** and only against its own sentence. In "1-10, 3 erected" or "1-10, 3 xarm bali", 3 is read as one of the poles, so all ten count. An answer that was saved before counts were checked took the number out, so restore that text to be asked again.
 - **A cut number is spotted only if it's a listed pole.** A mistyped 61 that the phone cuts in two is read as poles 6 and 1.
 - **The shorthand is unchecked** against real crews' texts, or by a Filipino speaker, and it has no regional languages.
 - **Other words for when,** such as Mon or "ng gabi", are strange words. They're queried, but don't move the time, so correct the text rather than ignore them. Kanina and ngayon are passed over.
@@ -148,7 +150,7 @@ storms.tests makes up storms on three lines, one of them marked, and writes them
 
 ## The code
 
-site/src/rules has no vars or views. Start at pipeline.stet, which runs the stages: rejoin, reading and expand, then crossarms, replay, cover and work. orders and spreadsheet write the work out. dispatch changes the saved trucks, whose jobs are named_jobs, cover works out what became of them, and manifests writes them out. In reading, days and asides take out the numbers that aren't poles, and timing dates the text. In expand, mentions and loose_ends hold back a sentence that may have been misread. site/src/state.stet saves what the clerk has entered, and site/src/views draws it.
+site/src/rules has no vars or views. Start at pipeline.stet, which runs the stages: rejoin, reading and expand, then crossarms, replay, cover and work. orders and spreadsheet write the work out. dispatch changes the saved trucks, whose jobs are named_jobs, cover works out what became of them, and manifests writes them out. In reading, counts, days and asides take out the numbers that aren't poles, and timing dates the text. In expand, mentions, loose_ends and counts hold back a sentence that may have been misread. site/src/state.stet saves what the clerk has entered, and site/src/views draws it.
 
 All the texts are read again after each change. With 1,800 poles and 1,500 texts, answering a query took up to half a second, and so did sending a truck. With 100 trucks and 1,500 jobs on them, the Trucks screen took two seconds to open. Each held part is offered all of its sender's others, so hundreds from one sender take seconds.
 

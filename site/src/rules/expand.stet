@@ -1,5 +1,6 @@
 // The second stage. It expands a message's shorthand and ranges into what it says of each job.
 import ./clauses { Clause, clauses_of }
+import ./counts { has_short_count }
 import ./issues { Issue }
 import ./lines { Line }
 import ./locate { Found, has_unknown_end, locate, names_unknown_end, takes_in }
@@ -238,6 +239,10 @@ fn Reader.read_clauses(edit self, sentence: Sentence) {
   clauses = clauses_of(terms) catch muddle { fail Issue.unclear(sentence.extent, muddle) }
   doubt = doubt_about(sentence, clauses) else loose_end_in(sentence.as_written, clauses)
   if doubt is some(muddle) { fail Issue.unclear(sentence.extent, muddle) }
+  if has_short_count(sentence.as_written, clauses, @lines) {
+    fail Issue.which_ones(sentence.extent)
+  }
+
   for clause in clauses { @read_clause(clause) }
 }
 

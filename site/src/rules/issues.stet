@@ -27,11 +27,12 @@ pub type Issue =
   | unknown_words(words: List<Text>, is_held: Bool)
   | unknown_pole(number: Extent, label: Text, line: Int?)
   | maybe_quantity(number: Extent)
+  | which_ones(sentence: Extent)
   | which_line(place: Extent, candidates: List<Int>)
   | which_part(clause: Extent)
   | which_span(from_pole: Job, is_repair: Bool)
 
 // Whether it tells the clerk that a whole sentence isn't counted.
 pub spec fn Issue.holds_sentence(self) -> Bool {
-  self is :unclear(_, _) | :maybe_quantity(_) | :unknown_words(_, true)
+  self is :unclear(_, _) | :maybe_quantity(_) | :which_ones(_) | :unknown_words(_, true)
 }

@@ -75,7 +75,8 @@ test "a number that counts something, or names a feeder, opens and closes nothin
   expect run(desk).reports.is_empty()
   expect asked(desk) == ["Is {count} a pole or a quantity?"]
   reports = copy run(answered(desk, "It's a quantity")).reports
-  expect not reports.is_empty() and reports.all(report => 11 <= report.job.at <= 13)
+  is_too_few = count < 3 and counting is :poles_from | :poles_at | :poles_plural
+  expect reports.is_empty() == is_too_few and reports.all(report => 11 <= report.job.at <= 13)
 }
 
 test "poles aren't loaded in place of wire, or left behind because wire was named too" {

@@ -1,6 +1,7 @@
 // Turns what the page couldn't be sure of into questions, each with the answers that are likely.
 import ./clauses { Clause }
 import ./clock { stamp_text }
+import ./counts { as_quantity }
 import ./desk { Decision }
 import ./history { Event, open_doubts }
 import ./issues { Issue }
@@ -275,6 +276,12 @@ fn ask_about(reading: Reading, issue: Issue, lines: [Line]) -> Question {
     :unknown_words(words, is_held) => ask_about_words(words, is_held)
     :unknown_pole(number, label, line) => ask_about_pole(reading, number, label, line, lines)
     :maybe_quantity(number) => ask_if_quantity(reading, number)
+    :which_ones(sentence) => Question {
+      title: "Which ones are meant in “{sentence.of(reading.body)}”?",
+      detail: "Its quantity is too small for all of its poles or spans, so it isn't counted yet. "
+        + "Check with the crew, and correct it.",
+      about: sentence,
+    }
     :which_line(place, candidates) =>
       ask_which_line(reading, place, candidates.map(i => lines[i].name))
     :which_part(clause) => ask_which_part(reading, clause)
@@ -334,7 +341,7 @@ fn ask_if_quantity(reading: Reading, number: Extent) -> Question {
     about: number,
     answers: [
       rewrite("It's pole {figures}", reading, number, "P{figures}"),
-      rewrite("It's a quantity", reading, number, ""),
+      rewrite("It's a quantity", reading, number, as_quantity(reading.expansion.tokens, number)),
     ],
   }
 }

@@ -2,6 +2,7 @@
 import unicode
 import ./asides { mark_asides }
 import ./clock { day_of, is_time_unit, is_yesterday, read_stamp, stamp_text }
+import ./counts { mark_counts }
 import ./days { mark_days }
 import ./desk { Note }
 import ./expand { Expansion, Finding, expand }
@@ -132,7 +133,8 @@ pub fn read_message(
   opening = read_stamp(text, day_of(arrived), allows_bare: not vocabulary.has_long_numbers)
   body = opening?.rest else text
   time_text = text.trim_suffix(body)
-  tokens = mark_days(vocabulary.tokens_of(body), day_of(arrived), vocabulary, opening is not none)
+  words = mark_counts(vocabulary.tokens_of(body))
+  tokens = mark_days(words, day_of(arrived), vocabulary, opening is not none)
   expansion = expand(body, mark_asides(tokens, vocabulary), lines)
   is_dated = note.dating?.time_words == time_words_of(time_text, expansion.tokens)
   dating = if is_dated { note.dating } else { none }

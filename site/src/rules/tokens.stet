@@ -11,6 +11,7 @@ pub type Kind =
   | word(Meaning)
   | line(Int)
   | pole(Text)
+  | count(Int)
   | address
   | landmark(line: Int?)
   | time(of_day: Int, lacks_half: Bool)
@@ -25,7 +26,7 @@ pub type Kind =
 pub fn Kind.tells_when(self) -> Bool { self is :time(_, _) | :day(_) | :maybe_day(_) }
 
 // Whether it can come between any two words of a report, and leave them as they were.
-pub fn Kind.is_idle(self) -> Bool { self == :word(:filler) or @tells_when() }
+pub fn Kind.is_idle(self) -> Bool { self is :word(:filler) | :count(_) or @tells_when() }
 
 pub fn Kind.is_aside(self) -> Bool { self is :address | :landmark(_) }
 

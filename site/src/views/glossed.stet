@@ -48,6 +48,7 @@ fn gloss_of(kind: Kind, reading: Reading) -> Text? {
     _ if kind.tells_when() => time_gloss(reading)
     :word(meaning) if meaning != :filler => "{meaning.gloss}"
     :line(line) => state.storm.lines.get(line)?.name
+    :count(_) => "a quantity"
     :address => "address"
     :landmark(_) => "landmark"
     :unknown => "?"
