@@ -54,3 +54,14 @@ test "a count of the whole range is no longer queried, once it's called a quanti
   tab.click("It's a quantity")
   expect outcome(tab) == (load, 0)
 }
+
+test "work that's partly done closes nothing, and is queried" {
+  (text, load, queries) = each(
+    ("bato 3-5, 2 of 3 erected", "4 / 0 / 0 m", 1),
+    ("bato 3-5 1/3 done", "4 / 0 / 0 m", 1),
+    ("bato 3-5 10% done", "4 / 0 / 0 m", 1),
+    ("bato 3-5 50% done", "4 / 0 / 0 m", 1),
+    ("bato 3/4 naitayo na", "2 / 0 / 0 m", 0),
+  )
+  expect outcome(tab_after("bato 3-5, 50 tumba", text)) == (load, queries)
+}
