@@ -88,6 +88,7 @@ storms.tests makes up storms on three lines, one of them marked, and writes them
 - **A line's name** goes before its poles, or after them as in "3 tumba sa Bato". A sentence is queried if it names a line that gets none of its poles, or if a pole just before "sa Bato" would be put on another line.
 - **A number that may be a count** is queried, as in "3 poste", "need 2 xarm" or "P12 - 2 xarms". So is the 1 in "feeder 1, 5 down", unless the pole lists give a line that name.
 - **"It's a quantity"** leaves the number in the text as "(qty 3)", though a feeder's number is just taken out. While that count is smaller than the number of poles or spans that it's about, as in "1-10, 3 poles erected", the clerk is asked which ones, and none of the sentence counts until it's corrected. Meters hold a sentence only if they're less than the wire that it would close.
+- **A percentage, a "2 of 3" or a fraction after a range** is queried, as in "3-5 50% done" or "3-5 1/3 done", and none of its sentence counts meanwhile. So is a share that comes before its range, as in "2 sa 3-5" or "1/3 ng 3-5". With no range before it, 3/4 is still two poles.
 - **"5 down" or "5 bali"** is about the pole. The sentence is queried if it may be about another part, or both, as in "wire 3-4 down, 6-7 down", "3-5 line snapped" or "3-5 bagsak pati kawad".
 - **Damage and then a repair,** as in "yung tumba sa 5 naitayo na", is a repair. The sentence is queried instead if that repair wouldn't mend the damage, or if it has pa, still, pero or but.
 - **An address** is a number directly after brgy, barangay, sitio, purok or km, as in "brgy no. 7", "purok-2" or "km 45.5". It's never a pole, unless the pole lists give that very name to a line or a pole.
@@ -141,6 +142,7 @@ storms.tests makes up storms on three lines, one of them marked, and writes them
 - **A line's name shouldn't be another's and a number.** With both Bato and Bato 2, "bato 2-5" is pole 5 on Bato 2.
 - **A part or a count can still be misread.** A part isn't carried past a full stop, so "wire 3-4 down. 6-7 down" orders poles 6 and 7. "Bato line 3-5 down" is about poles, and "5 - 3 poste tumba" is a range.
 - **A count is checked only once it's called a quantity,** and only against its own sentence. In "1-10, 3 erected" or "1-10, 3 xarm bali", 3 is read as one of the poles, so all ten count. An answer that was saved before counts were checked took the number out, so restore that text to be asked again.
+- **A fraction may pass for something else.** At either end of a text or in brackets, "2 of 3" or 2/3 is a split text's mark, and "Use what has arrived" leaves it out, so correct the text instead. Beside a time it may be a date, and after a list such as "3, 4, 5" it's two more poles. Half and kalahati are strange words. The other way round, "3-5, 7/8 tumba" is queried, though it may be five poles.
 - **A cut number is spotted only if it's a listed pole.** A mistyped 61 that the phone cuts in two is read as poles 6 and 1.
 - **The shorthand is unchecked** against real crews' texts, or by a Filipino speaker, and it has no regional languages.
 - **Other words for when,** such as Mon or "ng gabi", are strange words. They're queried, but don't move the time, so correct the text rather than ignore them. Kanina and ngayon are passed over.

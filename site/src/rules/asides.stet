@@ -79,7 +79,7 @@ fn landmark_at(tokens: [Token], start: Int) -> (Kind, Int)? {
   (:landmark(line), last + 1 - start)
 }
 
-fn leads_to_pole(kind: Kind) -> Bool {
+pub fn leads_to_pole(kind: Kind) -> Bool {
   kind is :line(_) | :word(:pole | :crossarm | :wire | :between | :through)
 }
 

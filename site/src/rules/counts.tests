@@ -104,9 +104,13 @@ const progress: List<Text> = [
 test "a share of a range opens and closes nothing, and no answer makes it" (
   done: Done,
   rest: Done,
+  layout: u8,
+  is_repair: Bool,
 ) {
   share = each(shares).replace("N", "{done}").replace("M", "{done + rest - 1}")
-  text = each(progress).replace("S", each("napalitan", "bali")).replace("#", share)
+  text = progress[layout % progress.size]
+    .replace("S", if is_repair { "napalitan" } else { "bali" })
+    .replace("#", share)
   desk = ignoring(desk_after("", text), "out percent porsyento")
   expect (text, run(desk).reports) == (text, [])
   expect open_queries(desk) is [first, ..] and first.question.answers.is_empty()

@@ -1,6 +1,6 @@
 // The second stage. It expands a message's shorthand and ranges into what it says of each job.
 import ./clauses { Clause, clauses_of }
-import ./counts { has_short_count }
+import ./counts { has_share, has_short_count }
 import ./issues { Issue }
 import ./lines { Line }
 import ./locate { Found, has_unknown_end, locate, names_unknown_end, takes_in }
@@ -235,6 +235,7 @@ fn Reader.read_clauses(edit self, sentence: Sentence) {
 
   if sentence.has_only_landmarks() { fail Issue.unclear(sentence.extent, :only_landmark) }
   if is_unsure(sentence) { fail Issue.unclear(sentence.extent, :unsure) }
+  if has_share(sentence) { fail Issue.unclear(sentence.extent, :share) }
   terms = put_on_lines(sentence.terms(), edit @current_line)
   clauses = clauses_of(terms) catch muddle { fail Issue.unclear(sentence.extent, muddle) }
   doubt = doubt_about(sentence, clauses) else loose_end_in(sentence.as_written, clauses)

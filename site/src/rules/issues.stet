@@ -17,6 +17,7 @@ pub table Muddle | reason: Str {
   split_time     | "One of its numbers may be a part of a time."
   loose_part     | "It isn't clear whether it's about the poles, or something on them, or both."
   half_mended    | "It tells of a repair, but its damage may still be there."
+  share          | "It gives a fraction or a percentage, and doesn't say which ones are meant."
   unsure         | "It sounds like a plan or a question."
   too_long       | "It's too long for one sentence."
 }

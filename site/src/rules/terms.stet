@@ -149,6 +149,19 @@ fn Sentence.starts_range(self, at: Int) -> Bool {
     or (@kind(at + 1) == :word(:also) and @kind(@lead_in(at)) == :word(:between))
 }
 
+// The far end of each range.
+pub fn Sentence.range_ends(self) -> List<Extent> {
+  var ends = List<Extent>()
+  for at, token in @tokens {
+    far = @next_pole(at)
+    if token.kind is :pole(_) and @starts_range(at) and @kind(far) is :pole(_) {
+      ends.push(@tokens[far].extent)
+    }
+  }
+
+  ends
+}
+
 // The "hanggang" in "3, hanggang 7", but not the "to" in "damage to pole 7".
 fn Sentence.leads_to_far_end(self, at: Int) -> Bool {
   if @spelling(at) == "to" and not @tokens[..at].any(it => it.kind is :pole(_)) { return false }

@@ -5,7 +5,7 @@ import ./lines { Line }
 import ./pole_list { names_of }
 import ./pole_numbers { PoleNumber, pole_label }
 import ./shorthand { Meaning }
-import ./words { Extent, Word, phrase_key, words_of }
+import ./words { Extent, Word, is_fraction_sign, phrase_key, words_of }
 
 pub type Kind =
   | word(Meaning)
@@ -156,6 +156,7 @@ fn Vocabulary.kind_of(self, key: Str) -> Kind {
     "." | ";" | "!" => :stop
     "?" => :question
     "/" | "&" | "+" => :word(:also)
+    _ if key == "%" or is_fraction_sign(key) => :word(:filler)
     else => pole_label(key).map(label => Kind.pole(label)) else :unknown
   }
 }

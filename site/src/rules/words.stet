@@ -51,7 +51,9 @@ fn is_dash(c: Char) -> Bool {
   c is '-' | '\u{2010}'..='\u{2015}' | '−' | '~' | '_' | '>' | '→'
 }
 
-fn is_mark(key: Str) -> Bool { ",/&+-.;!?".contains(key) }
+fn is_mark(key: Str) -> Bool { ",/&+-.;!?%".contains(key) or is_fraction_sign(key) }
+
+pub fn is_fraction_sign(key: Str) -> Bool { key is "½" | "⅓" | "⅔" | "¼" | "¾" }
 
 // The form in which names and phrases are compared, so that "Sto. Niño" is "sto nino".
 pub fn phrase_key(phrase: Str) -> Text {
