@@ -1,5 +1,5 @@
 // Texts that could be misread, so that work that's still to do would drop off the load.
-import test_tabs { BrowserTab, open_tab }
+import test_tabs { BrowserTab, css, open_tab }
 import ./page_helpers { add, questions, totals }
 
 with test_tabs
@@ -64,4 +64,25 @@ test "work that's partly done closes nothing, and is queried" {
     ("bato 3/4 naitayo na", "2 / 0 / 0 m", 0),
   )
   expect outcome(tab_after("bato 3-5, 50 tumba", text)) == (load, queries)
+}
+
+fn poles_to_load(tab: BrowserTab) -> List<Text> { tab.texts(css(".spot .down + span")) }
+
+test "a part's mark may follow the time" {
+  (first, second) = each(("1400H", ""), ("Nov 12 1400H", ""), ("1400H", "1400H"))
+  tab = tab_with("""
+    Nov 12 06:05 Ana: 0600H bato 1-7 tumba
+    Nov 12 14:05 Ana: {first} 1/2 bato 5-7 naitayo na,
+    """)
+  expect (totals(tab), questions(tab)) == (["7", "0", "0 m"], ["Where is part 2 of 2?"])
+  add(tab, "Nov 12 14:06 Ana: {second} 2/2 bato xarm 9 bali")
+  expect (outcome(tab), poles_to_load(tab)) == (("4 / 1 / 0 m", 0), ["1", "2", "3", "4"])
+}
+
+test "1/2 is two poles after the line's name, or after the time if the clerk says so" {
+  is_named_first = each(true, false)
+  text = if is_named_first { "bato 1/2 tumba" } else { "1/2 tumba sa bato" }
+  tab = tab_with("Nov 12 14:05 Ana: 1400H {text}")
+  if not is_named_first { tab.click("It's whole, and “1/2” is a date or poles") }
+  expect (outcome(tab), poles_to_load(tab)) == (("2 / 0 / 0 m", 0), ["1", "2"])
 }
