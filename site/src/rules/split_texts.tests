@@ -198,3 +198,55 @@ test "taking one of a day's texts apart queries each of its parts, and breaks up
     expect joined.all(other => other == message or kept.has(other))
   }
 }
+
+// These are all at 14:00, on the day that the texts arrive or the one before.
+const openings: List<Text> = [
+  "1400H", "1400", "14:00", "1400 hrs", "2 pm", "2:00 p.m.", "(1400H)", "1400H,", "1400H:",
+  "1400H -", "Nov 12 1400H", "12 Nov 2026, 1400", "Nov12 1400H", "11/12 1400H", "kahapon 1400H",
+  "1400H Nov 12", "2pm kahapon", "1400H 11/12", "1400H Wednesday",
+]
+
+const marks: List<Text> = ["N/T", "N of T", "N/T:", "part N/T", "(N/T)"]
+
+// Some of a text's three parts arrive. The first opens with the time, and the others may too.
+fn desk_of_parts(opening: Str, mark: Str, is_mark_first: Bool, seed: Int) -> Desk {
+  var rng = random.new(seed), rows = List<Text>()
+  for index, words in ["bato 5-7 naitayo na,", "xarm 9 bali, tumba 11", "13 at 15"] {
+    time = if index == 0 or rng.chance(0.3) { opening } else { "" }
+    figures = mark.replace("N", "{index + 1}").replace("T", "3")
+    lead = if is_mark_first { "{figures} {time.trim_suffix(" -")}" } else { "{time} {figures}" }
+    if rng.chance(0.8) { rows.push("Nov 12 14:0{index} Ana: {lead.trim()} {words}") }
+  }
+
+  plain_desk("Nov 12 06:05 Ana: 0600H bato 1-7 tumba\n{rows.join("\n")}")
+}
+
+test "a mark after the opening time does just what one at the very start does" (
+  seed: u32,
+  style: u8,
+) {
+  (opening, mark) = (each(openings), marks[style % marks.size])
+  after = desk_of_parts(opening, mark, false, seed)
+  first = desk_of_parts(opening, mark, true, seed)
+  expect (run(after).reports, asked(after)) == (run(first).reports, asked(first))
+  labels = [after, first].map(
+    desk => open_queries(desk).flat_map(it => it.question.answers.map(answer => answer.label))
+  )
+  expect labels[0] == labels[1]
+}
+
+test "a mark may follow the time with no space, or a date that looks like a mark itself" {
+  opening = each("1400H,", "1400H-", "(1400H)", "1/8 1400H ", "1400H 1/8 ", "1/7 1400H ")
+  desk = plain_desk("15:00 Ana: {opening}1/2 bato 5-7\n15:01 Ana: 2/2 tumba")
+  expect poles_down(desk) == [5, 6, 7] and asked(desk).all(it => it == "When was this written?")
+}
+
+test "figures aren't a mark if a word or another mark comes before them" {
+  (rows, poles) = each(
+    ("15:00 Ana: 1400H tumba 3/4 sa bato", [3, 4].list()),
+    ("15:00 Ana: 1400H may 3/4 tumba sa bato", [3, 4].list()),
+    ("15:00 Ana: 1/2 1400H 3/4 sa bato\n15:01 Ana: 2/2 tumba", [3, 4].list()),
+  )
+  desk = plain_desk(rows)
+  expect (poles_down(desk), asked(desk)) == (poles, [])
+}
