@@ -76,7 +76,7 @@ storms.tests makes up storms on three lines, one of them marked, and writes them
 - **A day in words** (kahapon, yesterday, Jan 7, 7 Jan) belongs to the time directly before or after it. A comma or a dash may come between them, but not a word or a full stop. This holds even if the page was once told to ignore the word.
 - **The clerk is asked when a text was written** if it has two different times, a day with no time beside it, a rough day (kagabi, last night, kamakalawa, Monday, Lunes), a date that was yet to come, or a time such as 1-2pm. So too if its time doesn't open it, and that sentence has a plan, a question or a strange word, since it may be when the crew will return. The query offers each possible time, and "No time given". For a day with no time, it offers the end of that day, as the latest that the text can be. Until it's answered, even if it's dismissed, the text may open a job that has no repair, but closes and reopens nothing. The answer stands until the words for the text's times and days are changed, or the text is restored, even if a strange word is explained meanwhile.
 - **A watch may be fast.** So the clerk is asked in the same way if a time with no day could be more than 15 minutes, and at most two hours, after the text arrived. That query offers the arrival too.
-- **"May 7", "Jun 7" and 1/7** may not be dates at all. Unless they open the text before its time, they're a date only if that's in the 30 days before it arrived. Even then the clerk is asked, unless "May 7" or "Jun 7" is followed by a line, a time or the end of the sentence. 1/7 is two poles if it follows a line's name or "poste", or isn't beside a time.
+- **"May 7", "Jun 7" and 1/7** may not be dates at all. Unless they open the text before its time, they're a date only if that's in the 30 days before it arrived. Even then the clerk is asked, unless "May 7" or "Jun 7" is followed by a line, a time or the end of the sentence. 1/7 is two poles if it follows a line's name or "poste", or isn't beside a time. Where it can be a split text's mark, it's taken for that first.
 - **A trusted time** is one that can reopen a repair. It's an exact time from the clerk, or else the one minute that all of the text's times give, if the clerk needn't be asked. It's never after the text arrived.
 - **A time that could be am or pm,** such as 8:00 or 12:30, is taken as the latest that it can be. It can open a job or close one, but reopens a repair only if the clerk says so. It's trusted only if it has a day, and that day's pm was still over 15 minutes away when the text arrived. 0800H, 08:00, 1100 and 8 am have one reading.
 - **A text with no time** was written no later than it arrived. It can open a job or close one, but reopens a repair only if the clerk says so. A late, untimed "OK" can therefore close damage that's really newer. "Old news" answers for just the jobs that were asked about. "New damage" dates the whole text by its arrival, so only a repair from then on closes it.
@@ -96,13 +96,13 @@ storms.tests makes up storms on three lines, one of them marked, and writes them
 - **If more may be about the landmark or the address,** the sentence is queried, and none of it counts meanwhile. That may be another number, as in "malapit sa 5 at 6", or a state, as in "4 tumba malapit sa 5 na naitayo".
 - **A pole or a part with na lang, pa or naman after it** may be what's still to do, as in "3-5 ok na, kawad na lang" or "naitayo na 4, 5 naman". Unless it has a state of its own, the sentence is queried, and none of it counts meanwhile. Its own state is one that comes next, as in "5 na lang ang tumba" or "5 naman naitayo na". A part's poles may come between, if the state is damage or the word is naman. Damage may also come first, as in "putol kawad pa" or "tumba 5 naman", though "tumba 5 pa" is queried. A repair that comes first is never its own.
 - **A strange word** is queried. Its sentence counts meanwhile only if it names its line and reports no repair.
-- **Split texts** need marks such as 1/2 or 1 of 2, at either end or in brackets. One sender's parts are joined as soon as those that have arrived within an hour of each other fit together in only one way. Otherwise they're held, and the clerk is asked. So too if a part says just what an earlier text's did, unless it came with the rest of its own text. A date such as 1/7, or two poles, can look like a mark, so that query also offers to keep it. Two different parts with the same number are never joined, even by the clerk. A split text arrived when the first copy of any of its parts did.
+- **Split texts** need marks such as 1/2 or 1 of 2, at either end, directly after the opening time, or in brackets. That time may have its day on either side, as in "Nov 12 1400H 1/2". Of two possible marks, the first outside brackets is used, unless it's the date of arrival or the day before, as in "1/7 1400H 1/2". One sender's parts are joined as soon as those that have arrived within an hour of each other fit together in only one way. Otherwise they're held, and the clerk is asked. So too if a part says just what an earlier text's did, unless it came with the rest of its own text. A date such as 1/7, or two poles, can look like a mark, so that query also offers to keep it. Two different parts with the same number are never joined, even by the clerk. A split text arrived when the first copy of any of its parts did.
 - **Parts that belong together but lack another** share one query, if they came within the hour. A part that the clerk has already used, corrected or set aside keeps that answer until the text is whole.
 - **A held part's query** shows how each possible join would read, with “…” for a part that's still missing. If a text of three or more parts can be finished in over 12 ways, the clerk joins it in steps.
 - **A text that's taken apart** loses the clerk's answers about it and its parts. Those parts are then held and queried, and only the clerk joins them to anything.
 - **A text that's pasted again** is skipped if its sender, its words and its time of day are all the same. If its row gives a date, or says “yesterday”, the day has to be the same too.
 - **Made-up texts** are the sample's, and those that are tried from under the paste box. While there's one on the desk, every screen and printout says so. Removing them keeps the pole lists, the words, and the clerk's own texts with their answers.
-- **A saved desk** keeps its texts and answers, and is read by today's rules. So parts that the page once joined across more than an hour are held again, and the clerk's answers about that text apply as soon as the clerk joins them.
+- **A saved desk** keeps its texts and answers, and is read by today's rules. So parts that the page once joined across more than an hour are held again, and the clerk's answers about that text apply as soon as the clerk joins them. A text that opens like "1400H 1/2" is now a part, and keeps its answers until it's joined.
 
 ## Trucks
 
@@ -138,11 +138,12 @@ storms.tests makes up storms on three lines, one of them marked, and writes them
 - **Only what's reported is loaded.** A fallen pole doesn't also order wire, or a crossarm unless its line is marked. There's one crossarm to a pole, and no allowance for sag.
 - **On a marked line, any later repair of a pole that once fell closes its crossarm.** So a repeated "9 naitayo na" closes crossarm damage from after the pole was put up, as "9 ok" does on any line. If only the first repair counted, a late, older one could reopen a finished crossarm.
 - **Two crossarms can be out for one pole,** if one was sent while the line was unmarked, or a spare one's job reopens. The pole's repair then uses both, and neither is queried as spare.
+- **A mark has to come directly after the time.** In "sir 1400H 1/2 bato 5" or "1400H po 1/2 bato 5", it's poles 1 and 2. A later part's time needs its H or its colon, since bare figures there are read as a pole.
 - **A branch is listed as its own line.** Each line is one row of poles, with one length of span.
 - **A line's name shouldn't be another's and a number.** With both Bato and Bato 2, "bato 2-5" is pole 5 on Bato 2.
 - **A part or a count can still be misread.** A part isn't carried past a full stop, so "wire 3-4 down. 6-7 down" orders poles 6 and 7. "Bato line 3-5 down" is about poles, and "5 - 3 poste tumba" is a range.
 - **A count is checked only once it's called a quantity,** and only against its own sentence. In "1-10, 3 erected" or "1-10, 3 xarm bali", 3 is read as one of the poles, so all ten count. An answer that was saved before counts were checked took the number out, so restore that text to be asked again.
-- **A fraction may pass for something else.** At either end of a text or in brackets, "2 of 3" or 2/3 is a split text's mark, and "Use what has arrived" leaves it out, so correct the text instead. Beside a time it may be a date, and after a list such as "3, 4, 5" it's two more poles. Half and kalahati are strange words. The other way round, "3-5, 7/8 tumba" is queried, though it may be five poles.
+- **A fraction may pass for something else.** At either end of a text, after its opening time or in brackets, "2 of 3" or 2/3 is a split text's mark, and "Use what has arrived" leaves it out, so correct the text instead. Beside a time it may be a date, and after a list such as "3, 4, 5" it's two more poles. Half and kalahati are strange words. The other way round, "3-5, 7/8 tumba" is queried, though it may be five poles.
 - **A cut number is spotted only if it's a listed pole.** A mistyped 61 that the phone cuts in two is read as poles 6 and 1.
 - **The shorthand is unchecked** against real crews' texts, or by a Filipino speaker, and it has no regional languages.
 - **Other words for when,** such as Mon or "ng gabi", are strange words. They're queried, but don't move the time, so correct the text rather than ignore them. Kanina and ngayon are passed over.

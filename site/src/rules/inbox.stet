@@ -4,7 +4,7 @@
 import json { Json }
 import unicode
 import ./clock { Stamp, clock_slack, day_of, minutes_a_day, read_stamp, stamp_text }
-import ./tokens { Vocabulary }
+import ./tokens { plain_vocabulary }
 
 // `paste` counts the times that the clerk had pasted before.
 pub data Sms { arrived: Int, sender: Text, text: Text, paste: Int = 0 }
@@ -92,8 +92,6 @@ fn split_sender(row: Str) -> (Str, Str)? {
   if is_in_time or sender.is_empty() or text.is_empty() or is_report(sender) { return none }
   (sender, text)
 }
-
-const plain_vocabulary = Vocabulary([], [])
 
 // In a row with no sender, what comes before a colon may be a pole and its state.
 fn is_report(name: Str) -> Bool {

@@ -1,7 +1,7 @@
 // The first stage. It puts together the pieces of texts that are marked "1/2", "(2/2)" and so on.
 import json { Json }
 import unicode
-import ./clock { minutes_a_day }
+import ./clock { day_of, minutes_a_day }
 import ./inbox { Sms }
 import ./marks { mark_in }
 
@@ -282,7 +282,8 @@ fn series_of(piece: Piece) -> (Text, Int) {
 fn read_piece(id: Int, sms: Sms) -> Piece {
   claim result.id == id and result.sms == sms and 1 <= result.number <= result.total
 
-  mark = mark_in(sms.text) else return Piece { id, sms, number: 1, total: 1, words: sms.text }
+  mark = mark_in(sms.text, day_of(sms.arrived))
+    else return Piece { id, sms, number: 1, total: 1, words: sms.text }
   Piece { id, sms, number: mark.number, total: mark.total, words: mark.words }
 }
 

@@ -256,7 +256,6 @@ test "poles aren't taken for a date" {
     ("1400H may 5 tumba sa bato", [5].list()),
     ("bato 1400H 5 may sira poste", [5].list()),
     ("tumba bato 1/7 1400H", [1, 7].list()),
-    ("1400H 5/6 tumba sa bato", [5, 6].list()),
     ("1400H tumba bato 5 Jun", [5].list()),
     ("1400H dec 20 tumba", [20].list()),
   )
@@ -264,8 +263,19 @@ test "poles aren't taken for a date" {
   expect (written(desk), poles_down(desk), asked(desk)) == ("Jan 8 14:00", poles, [])
 }
 
+test "poles that follow the time can be kept, though they look like part 5 of 6" {
+  desk = desk_after("", "1400H 5/6 tumba sa bato")
+  kept = answered(desk, "It's whole, and “5/6” is a date or poles")
+  expect (written(kept), poles_down(kept), asked(kept)) == ("Jan 8 14:00", [5, 6], [])
+}
+
 test "figures beside a time that may be a recent date are asked about" {
-  desk = desk_after(five_up, "1400H {each("1/7", "1/7/27")} bato 5 tumba")
+  date = each("1/7", "1/7/27")
+  var desk = desk_after(five_up, "1400H {date} bato 5 tumba")
+  if date == "1/7" {
+    desk = answered(desk, "It's whole, and “1/7” is a date or poles")
+  }
+
   expect (poles_down(desk), offered(desk)) == ([], ["Jan 7 14:00", "Jan 8 14:00", "No time given"])
 }
 

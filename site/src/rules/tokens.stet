@@ -100,6 +100,9 @@ pub fn Vocabulary.new(lines: [Line], taught: [Taught]) -> Vocabulary {
   vocabulary
 }
 
+// This has no lines, and none of the clerk's words.
+pub const plain_vocabulary = Vocabulary([], [])
+
 // A phrase is known with its punctuation, without it, and with hyphens.
 fn Vocabulary.add(edit self, phrase: Str, kind: Kind) {
   words = words_of(phrase)

@@ -47,7 +47,7 @@ fn is_dot_in_half(text: Str, at: Int) -> Bool {
 }
 
 // All of these are used to write a range.
-fn is_dash(c: Char) -> Bool {
+pub fn is_dash(c: Char) -> Bool {
   c is '-' | '\u{2010}'..='\u{2015}' | '−' | '~' | '_' | '>' | '→'
 }
 
