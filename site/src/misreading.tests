@@ -86,3 +86,14 @@ test "1/2 is two poles after the line's name, or after the time if the clerk say
   if not is_named_first { tab.click("It's whole, and “1/2” is a date or poles") }
   expect (outcome(tab), poles_to_load(tab)) == (("2 / 0 / 0 m", 0), ["1", "2"])
 }
+
+test "poles that are named after another part aren't ordered as that part" {
+  (text, load, queries) = each(
+    ("bato wire 3-5 and poles 7-9 down", "0 / 0 / 0 m", 1),
+    ("bato bali xarm 6 at poste 9", "0 / 0 / 0 m", 1),
+    ("bato wire between poles 3 and 5 down", "0 / 0 / 120 m", 0),
+    ("bato putol kawad poste 3-5", "0 / 0 / 120 m", 0),
+    ("bato xarm 6 at 9 bali", "0 / 2 / 0 m", 0),
+  )
+  expect outcome(tab_with("Jan 7 10:05 Ben: 1000H {text}")) == (load, queries)
+}
