@@ -90,6 +90,7 @@ storms.tests makes up storms on three lines, one of them marked, and writes them
 - **"It's a quantity"** leaves the number in the text as "(qty 3)", though a feeder's number is just taken out. While that count is smaller than the number of poles or spans that it's about, as in "1-10, 3 poles erected", the clerk is asked which ones, and none of the sentence counts until it's corrected. Meters hold a sentence only if they're less than the wire that it would close.
 - **A percentage, a "2 of 3" or a fraction after a range** is queried, as in "3-5 50% done" or "3-5 1/3 done", and none of its sentence counts meanwhile. So is a share that comes before its range, as in "2 sa 3-5" or "1/3 ng 3-5". With no range before it, 3/4 is still two poles.
 - **"5 down" or "5 bali"** is about the pole. The sentence is queried if it may be about another part, or both, as in "wire 3-4 down, 6-7 down", "3-5 line snapped" or "3-5 bagsak pati kawad".
+- **Wire or a crossarm that's followed by poles with numbers of their own** is queried, as in "wire 3-5 and poles 7-9 down" or "bali xarm 6 at poste 9". So is "wire and poles 7-9 down". A part that's given by its poles is just that part, as in "putol kawad poste 3-5" or "wire between poles 3 and 5".
 - **Damage and then a repair,** as in "yung tumba sa 5 naitayo na", is a repair. The sentence is queried instead if that repair wouldn't mend the damage, or if it has pa, still, pero or but.
 - **An address** is a number directly after brgy, barangay, sitio, purok or km, as in "brgy no. 7", "purok-2" or "km 45.5". It's never a pole, unless the pole lists give that very name to a line or a pole.
 - **A landmark** is a pole or range after near, malapit, tapat or tabi. Little words such as "sa", "ng" and "po" may come between, and so may "poste" or the line's name. Nothing is opened or closed there, though a reported range may still cover it. If the sentence names no other pole, it's queried. In "malapit sa simbahan 5 tumba", the landmark is the church, and 5 is down.
@@ -142,6 +143,7 @@ storms.tests makes up storms on three lines, one of them marked, and writes them
 - **A branch is listed as its own line.** Each line is one row of poles, with one length of span.
 - **A line's name shouldn't be another's and a number.** With both Bato and Bato 2, "bato 2-5" is pole 5 on Bato 2.
 - **A part or a count can still be misread.** A part isn't carried past a full stop, so "wire 3-4 down. 6-7 down" orders poles 6 and 7. "Bato line 3-5 down" is about poles, and "5 - 3 poste tumba" is a range.
+- **Poles may pass for where a part is.** If a part's first numbers are called poles, all of them are that part's, so "bali xarm ng poste 6 at poste 9" is two crossarms. So is "poste 9 at 6 xarm bali", where the part comes last, and "bali xarm 6 at P9".
 - **A count is checked only once it's called a quantity,** and only against its own sentence. In "1-10, 3 erected" or "1-10, 3 xarm bali", 3 is read as one of the poles, so all ten count. An answer that was saved before counts were checked took the number out, so restore that text to be asked again.
 - **A fraction may pass for something else.** At either end of a text, after its opening time or in brackets, "2 of 3" or 2/3 is a split text's mark, and "Use what has arrived" leaves it out, so correct the text instead. Beside a time it may be a date, and after a list such as "3, 4, 5" it's two more poles. Half and kalahati are strange words. The other way round, "3-5, 7/8 tumba" is queried, though it may be five poles.
 - **A cut number is spotted only if it's a listed pole.** A mistyped 61 that the phone cuts in two is read as poles 6 and 1.

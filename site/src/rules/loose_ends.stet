@@ -45,7 +45,7 @@ fn looks_back(tokens: [Token]) -> Bool {
 
 fn may_mistake_part(tokens: [Token], clauses: [Clause]) -> Bool {
   for at, clause in clauses {
-    if may_add_part(tokens, clause) { return true }
+    if may_add_part(tokens, clause) or may_change_part(tokens, clause) { return true }
     if not clause.fits_any_part() { continue }
     if at > 0 and may_share_part(tokens, clauses[at - 1], clause) { return true }
     faults = clause.faults()
@@ -69,6 +69,39 @@ fn may_add_part(tokens: [Token], clause: Clause) -> Bool {
   )
   first = words.find_where(is_part) else return false
   words.get(first - 1) is some(link) and (link.kind == :word(:also) or link.key == "with")
+}
+
+// In "wire 3-5 and poles 7-9 down", 7-9 aren't the wire's numbers. They are in "wire at poles 3-5
+// and poles 7-9 down", which gives all of its wire by the poles.
+fn may_change_part(tokens: [Token], clause: Clause) -> Bool {
+  if clause.is_continued { return false }
+  words = tokens.filter(
+    it => clause.extent.has(it.extent) and not it.kind.is_idle() and it.kind is not :line(_)
+  )
+  (first, last) = (clause.places[0], clause.places[clause.places.size - 1])
+  lead = words.filter(it => it.extent.start < first.extent.start)
+  if not lead.any(it => is_part(it) or it.kind == :word(:snapped)) { return false }
+
+  // So too in "wire 3-5 and 7-9 poles down".
+  if clause.places.size > 1
+      and words.first_where(it => it.extent.start >= last.extent.end) is some(next)
+      and next.kind is :word(:pole | :crossarm | :wire)
+      and not lead.any(it => it.kind == next.kind) {
+    return true
+  }
+
+  labels = words.filter(
+    it => it.kind == :word(:pole)
+      and clause.places.any(place => place.extent.start == it.extent.start)
+  )
+  label = labels.first() else return false
+  label.extent.start != first.extent.start or adds_poles(lead[lead.size - 1], label)
+}
+
+// "At" is "and" in "xarm at poste 9", but not in "xarm at pole 9".
+fn adds_poles(link: Token, label: Token) -> Bool {
+  is_english = label.key.starts_with("pole") or label.key is "post" | "posts"
+  link.kind == :word(:also) and not (link.key == "at" and is_english)
 }
 
 // In "wire 3-4 down, 6-7 down", the second report is of wire too.
