@@ -97,3 +97,42 @@ test "poles that are named after another part aren't ordered as that part" {
   )
   expect outcome(tab_with("Jan 7 10:05 Ben: 1000H {text}")) == (load, queries)
 }
+
+const is_it_new = "Is this new damage, or old news?"
+
+fn tab_after_repair(text: Str) -> BrowserTab {
+  tab_with("""
+    Jan 7 06:05 Ana: 0600H bato 5 tumba
+    Jan 7 09:05 Lito: 0900H bato 5 naitayo na
+    Jan 7 15:00 Jun: 1400H {text}
+    """)
+}
+
+test "a misspelled day reopens a repair only if the clerk says that it's new damage" {
+  tab = tab_after_repair("{each("khpon", "khpon.")} bato 5 tumba")
+  expect (totals(tab), questions(tab))
+    == (["0", "0", "0 m"], ["What's meant by “khpon”?", is_it_new])
+  tab.click("New damage")
+  for _ in 0..2 {
+    expect outcome(tab) == ("1 / 0 / 0 m", 1)
+    tab.reload()
+  }
+}
+
+test "a misspelled day that's corrected is old news" {
+  tab = tab_after_repair("khpon bato 5 tumba")
+  tab.click("More answers: What's meant by “khpon”?")
+  tab.click("Correct the text")
+  tab.type("What it should say", "1400H kahapon bato 5 tumba")
+  tab.click("Save")
+  expect outcome(tab) == ("0 / 0 / 0 m", 0)
+}
+
+test "a strange word holds back a reopening until it's ignored, and never a new job" {
+  tab = tab_after_repair("grabe bato 5 tumba")
+  expect outcome(tab) == ("0 / 0 / 0 m", 2)
+  tab.click("Always ignore it")
+  expect outcome(tab) == ("1 / 0 / 0 m", 0)
+  add(tab, "Jan 7 15:00 Jun: 1400H khpon bato 9 tumba")
+  expect (poles_to_load(tab), questions(tab)) == (["5", "9"], ["What's meant by “khpon”?"])
+}
