@@ -49,8 +49,12 @@ table wordings(news: News) -> Str {
 // One sentence. `to` may not be on the line.
 pub data Saying { feeder: Feeder, from: Text, to: Text, news: News }
 
-pub type Dated = timed | untimed | in_doubt | am_or_pm
+pub type Dated = timed | untimed | in_doubt | am_or_pm | with_strange_word
 pub type Fate = delivered | missing_end(parts: Int) | late_end(parts: Int, delay: Int)
+
+const datings: List<Dated> = [
+  :timed, :timed, :timed, :untimed, :untimed, :in_doubt, :am_or_pm, :with_strange_word,
+]
 
 // One text, and the `rows` in which it reaches the depot.
 pub data Told {
@@ -80,7 +84,7 @@ pub fn made_up_storm(seed: Int, size: StormSize) -> List<Told> {
       written,
       // Ten minutes between texts keeps one crew's split texts from being mixed up.
       arrived: written + 120 * rng.below(4) + 10 * index,
-      dated: [Dated.timed, :timed, :timed, :untimed, :untimed, :in_doubt, :am_or_pm][rng.below(7)],
+      dated: datings[rng.below(datings.size)],
       sayings: List.filled_by(rng.between(1, 2), _ => if is_one_pole {
         about_one_pole(edit rng)
       } else {
@@ -136,6 +140,7 @@ fn Told.words(self, edit rng: Rng) -> Text {
   time = pick(edit rng, "{military}|{clock}|{half}|{stamp_text(@written)}")
   match @dated {
     :timed => pick(edit rng, "{time} {body}|{body} {time}")
+    :with_strange_word => pick(edit rng, "{time} khpon. {body}|{body} {time}. khpon")
     :untimed => body
     :am_or_pm => "{(hour + 11) % 12 + 1}:00 {body}"
     :in_doubt => pick(edit rng, "{time} {body}. 1730H|{clock_text(@arrived + 45)}H {body}")

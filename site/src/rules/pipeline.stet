@@ -120,6 +120,23 @@ pub proof fn the_texts_decide_what_is_open(storm: Storm, job: Job) {
   }
 }
 
+// A word that the page doesn't know may be a misspelled day, so it can't be what undoes a repair.
+pub proof fn a_text_with_a_strange_word_reopens_no_repair_unasked(storm: Storm, job: Job) {
+  require storm.work.board.status(job) == :open
+  require any repair in storm.readings { storm.is_repaired_by(job, repair) }
+  claim any damage in storm.readings {
+    damage.tells_of(job, false)
+      and (every repair in storm.readings {
+        if storm.is_repaired_by(job, repair) { repair.written < damage.written }
+      })
+      and every token in damage.expansion.tokens {
+        token.kind != :unknown or damage.note.dating is not none
+      }
+  }
+
+  the_texts_decide_what_is_open(storm, job)
+}
+
 // So no job falls outside the lists that the load and the orders are worked out from.
 pub proof fn an_open_job_is_on_a_listed_line(storm: Storm, job: Job) {
   require storm.work.board.status(job) == :open

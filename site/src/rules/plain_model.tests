@@ -68,7 +68,7 @@ pub fn repairs(told: Told, spot: Spot, story: [Told]) -> Bool {
 
 pub fn time_of(told: Told) -> Int {
   // No made-up text is 12 hours late, so the latest that a time can be is the true one.
-  if told.dated is :timed | :am_or_pm { told.written } else { told.arrived }
+  if told.dated is :timed | :am_or_pm | :with_strange_word { told.written } else { told.arrived }
 }
 
 pub fn was_repaired(story: [Told], spot: Spot) -> Bool {
@@ -137,6 +137,7 @@ fn questions_on(told: Told, story: [Told]) -> List<Text> {
     }
   }
 
+  if told.dated == :with_strange_word { titles.add("What's meant by “khpon”?") }
   if told.dated == :in_doubt {
     titles.add("When was this written?")
   } else if all_spots().any(spot => standing(story, spot).has(told) and not is_open(story, spot)) {

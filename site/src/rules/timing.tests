@@ -442,3 +442,35 @@ test "a fast watch loses no report: the clerk is asked, and can give its arrival
   dated = answered(desk, stamp_text(arrived))
   expect (poles_down(dated), asked(dated)) == (if is_repair { [9] } else { [5, 9] }, [])
 }
+
+test "a strange word anywhere keeps a text from reopening a repair, even once its time is given" (
+  style: Style,
+  gap: Gap,
+  word_gap: Gap,
+  is_dismissed: Bool,
+) {
+  var words = report_with("#", gap, is_repair: false).words().list().map(word => "{word}")
+  words.insert(word_gap % (words.size + 1), "khpon")
+  var desk = desk_after(five_up, "{words.join(" ").replace("#", style.spell(14))}. bato 9 tumba")
+  if is_dismissed { desk.decide("1", :settle("What's meant by “khpon”?")) }
+  expect poles_down(desk) == [9]
+  if asked(desk).has(when_asked) { desk = answered(desk, "Jan 8 14:00") }
+  expect poles_down(desk) == [9] and asked(desk).has(news_asked)
+  for it in [answered(desk, "New damage"), ignoring(desk, "khpon")] {
+    expect poles_down(it) == [5, 9] and not asked(it).has(news_asked)
+  }
+}
+
+test "each strange word has to be explained, and the text's repairs count meanwhile" {
+  desk =
+    desk_after("{five_up}\n12:10 Ben: bato 6 tumba", "1400H grabe bato 5 tumba. talaga. bato 6 ok")
+  expect (written(desk), poles_down(ignoring(desk, each("", "grabe", "talaga"))))
+    == ("Jan 8 14:00", [])
+  expect poles_down(ignoring(desk, "grabe talaga")) == [5]
+}
+
+test "old news stays old once its strange word is ignored" {
+  desk = answered(desk_after(five_up, "1400H khpon bato 5 tumba"), "Old news")
+  ignored = answered(desk, "Always ignore it")
+  expect (poles_down(ignored), asked(ignored)) == ([], [])
+}
