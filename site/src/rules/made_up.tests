@@ -65,6 +65,8 @@ pub data Told {
   sayings: List<Saying>,
   fate: Fate = :delivered,
   rows: List<Text> = [],
+  // The mark and the words of each part that arrives.
+  parts: List<(Text, Text)> = [],
 }
 
 pub type StormSize = Int where 0 <= it <= 12
@@ -178,6 +180,7 @@ fn Told.send(edit self, edit rng: Rng, text: Str, index: Int) {
     + [words.size]
   for (number, delay) in delays {
     (mark, part) = ("{number}/{total}", words[cuts[number - 1]..cuts[number]].join(" "))
+    @parts.push((mark, part))
     marked = pick(edit rng, "{mark} {part}|({mark}){part}|{part} [{mark}]")
     @rows.push("{stamp_text(@arrived + delay)} {@sender}: {marked}")
   }
@@ -187,6 +190,11 @@ pub fn shuffled_rows(story: [Told], seed: Int) -> Text {
   var rng = random.new(seed), rows = story.flat_map(told => told.rows)
   rng.shuffle(edit rows)
   rows.join("\n")
+}
+
+// Texts are pasted in this order by `desk_for`.
+pub fn paste_order(told: Told, story: [Told]) -> (Bool, Int) {
+  (story[..story.size / 2].has(told), told.arrived)
 }
 
 // The clerk pastes half of the texts, and then all of them.

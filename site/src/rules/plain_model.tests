@@ -1,5 +1,5 @@
 // What a made-up storm should come to. It goes by README.md, and calls none of the page's rules.
-import ./made_up { Feeder, News, Saying, Told }
+import ./made_up { Feeder, News, Saying, Told, paste_order }
 
 pub table Task | title: Str {
   pole         | "Replace pole"
@@ -119,12 +119,26 @@ pub fn materials(spots: [Spot], covered: List<Spot> = []) -> List<Int> {
 pub fn queries_on(told: Told, story: [Told]) -> List<(Int, Text)> {
   match told.fate {
     :delivered => questions_on(told, story).map(title => (told.arrived, title))
+    :missing_end(3) if repeats_a_part(told, story) => [
+      (told.arrived, "Where is part 2 of 3?"),
+      (told.arrived, "Where is part 1 of 3?"),
+    ]
     :missing_end(parts) => [(told.arrived, "Where is part {parts} of {parts}?")]
     :late_end(parts, delay) => [
       (told.arrived, "Where is part {parts} of {parts}?"),
       (told.arrived + delay, "Where is part 1 of {parts}?"),
     ]
   }
+}
+
+// A part that says just what one of the crew's earlier texts did may only have come again.
+fn repeats_a_part(told: Told, story: [Told]) -> Bool {
+  story.any(
+    other => other.sender == told.sender
+      and paste_order(other, story) < paste_order(told, story)
+      and (other.fate == :delivered or (other.arrived - told.arrived).abs() > 60)
+      and other.parts.any(part => told.parts.has(part))
+  )
 }
 
 fn questions_on(told: Told, story: [Told]) -> List<Text> {
