@@ -56,6 +56,7 @@ So a text that's misread can open or close the wrong job with no query. REVIEWS.
 | The repair that puts a pole up puts its crossarm up. | On a marked line, a pole's repair is its crossarm's too, if the fall was reported by then and that text says nothing of the crossarm. A late text that's older or untimed then doesn't reopen the crossarm. But an untimed fall counts from when it arrived, so if that's after the repair, a broken crossarm stays to load. | That a replay shows it. |
 | Lines that aren't marked are as they were. | Their loads, rows and newly sent items have a crossarm only for one that's reported broken, and no crossarm goes up with its pole. | Opening a desk that was saved before lines could be marked. |
 | A late, older message never reopens a repair. | A job is open exactly if a text that counts tells of the damage, and either none tells of a repair, or its time is trusted and is later than every repair. A crossarm that goes up with its pole counts as repaired by that text. So an older or untimed text leaves a repair finished, and the order of the reports doesn't matter. | Asking the clerk whether an untimed text is news. The proof goes by the times that the page gives the texts, and Limits says when those can be wrong. |
+| A text with a strange word never reopens a repair unasked. | A repaired job is open only if a newer text tells of its damage, and that text has no strange word, or has the clerk's answer that it's new damage. | Which words are strange. Asking the clerk, and that only "New damage" saves that answer. That "Old news" stands once the word is ignored. |
 | No text arrives in the future. | No pasted row is given an arrival more than 15 minutes after now. Each row is either read or handed back. | Where one row ends and the next begins. Which day a row with no date is given. |
 | A time or day that a crew wrote is used or asked about. | Each time and day that the page recognizes is used to date the text, or else the clerk is asked. No text is dated after its arrival. A time is trusted exactly as "A trusted time" says below, and such a time isn't asked about. While a text's time is queried, it closes and reopens nothing. | Recognizing them. One that's missed, such as 9.15 or 11-12, may be read as poles. Spotting a time that may be a plan. Which minute an untrusted time gives. |
 | A time that could be am or pm never reopens a repair unasked. | Unless the clerk has given the time, it's trusted only if it has a day whose pm was still to come. Only a trusted time reopens a repair. | Which figures could be am or pm. Taking the latest reading, and asking whether it's news. |
@@ -63,6 +64,8 @@ So a text that's misread can open or close the wrong job with no query. REVIEWS.
 | Made-up texts don't pass for real. | Removing texts keeps each of the others, the pole lists and the words. | Which texts are made up, and saying so. That they go, and that the clerk's answers move with their texts. |
 | The clerk's time is the one used. | It's saved until another answer or Restore replaces it, unless the text is taken apart, removed or joined to another part. It's the text's time, or the arrival if that's earlier, for as long as the text's time words stay the same. | The times that the query offers, and their buttons. Which words are time words. |
 | An address or a landmark never opens or closes a job. | Nothing. | All of it, on generated texts too. |
+| A sentence never closes what it names with just na lang, pa or naman. | Nothing. | All of it, on generated texts too. |
+| A count, a fraction or a percentage of a range never stands for more than it says. | Nothing. | All of it, on generated texts too. Limits says which aren't spotted. |
 | A range covers exactly the poles between its ends on that line. | It covers the poles from one end to the other in the list's order, whichever is named first, and for wire just the spans between them. A text opens and closes jobs only at the poles that were read in it, and on the wire between them. On a named line, a fault that it names is reported for the whole range. | That the span between two ranges, as in "wire 3-4, 5-6", is left alone. Which line is meant if none is named. What a bare "OK" clears. |
 | Unknown pole numbers are queried. | In a sentence that counts, a pole that isn't on its line, or on any if none is named, has a query that names it. If both ends of a range are unknown, one is named. A text with a pole that no line has always has some query, even if that sentence couldn't be read. | The poles that the query suggests. |
 
@@ -77,7 +80,7 @@ storms.tests makes up storms on three lines, one of them marked, and writes them
 - **The clerk is asked when a text was written** if it has two different times, a day with no time beside it, a rough day (kagabi, last night, kamakalawa, Monday, Lunes), a date that was yet to come, or a time such as 1-2pm. So too if its time doesn't open it, and that sentence has a plan, a question or a strange word, since it may be when the crew will return. The query offers each possible time, and "No time given". For a day with no time, it offers the end of that day, as the latest that the text can be. Until it's answered, even if it's dismissed, the text may open a job that has no repair, but closes and reopens nothing. The answer stands until the words for the text's times and days are changed, or the text is restored, even if a strange word is explained meanwhile.
 - **A watch may be fast.** So the clerk is asked in the same way if a time with no day could be more than 15 minutes, and at most two hours, after the text arrived. That query offers the arrival too.
 - **"May 7", "Jun 7" and 1/7** may not be dates at all. Unless they open the text before its time, they're a date only if that's in the 30 days before it arrived. Even then the clerk is asked, unless "May 7" or "Jun 7" is followed by a line, a time or the end of the sentence. 1/7 is two poles if it follows a line's name or "poste", or isn't beside a time. Where it can be a split text's mark, it's taken for that first.
-- **A trusted time** is one that can reopen a repair. It's an exact time from the clerk, or else the one minute that all of the text's times give, if the clerk needn't be asked. It's never after the text arrived.
+- **A trusted time** is one that can reopen a repair. It's an exact time from the clerk, or else the one minute that all of the text's times give, if the clerk needn't be asked. It's never after the text arrived. While the text has a strange word, it also takes the answer "New damage".
 - **A time that could be am or pm,** such as 8:00 or 12:30, is taken as the latest that it can be. It can open a job or close one, but reopens a repair only if the clerk says so. It's trusted only if it has a day, and that day's pm was still over 15 minutes away when the text arrived. 0800H, 08:00, 1100 and 8 am have one reading.
 - **A text with no time** was written no later than it arrived. It can open a job or close one, but reopens a repair only if the clerk says so. A late, untimed "OK" can therefore close damage that's really newer. "Old news" answers for just the jobs that were asked about. "New damage" dates the whole text by its arrival, so only a repair from then on closes it.
 - **A time with no date** is taken to be within the day before the text arrived. In 11/12, the month is first.
@@ -96,14 +99,14 @@ storms.tests makes up storms on three lines, one of them marked, and writes them
 - **A landmark** is a pole or range after near, malapit, tapat or tabi. Little words such as "sa", "ng" and "po" may come between, and so may "poste" or the line's name. Nothing is opened or closed there, though a reported range may still cover it. If the sentence names no other pole, it's queried. In "malapit sa simbahan 5 tumba", the landmark is the church, and 5 is down.
 - **If more may be about the landmark or the address,** the sentence is queried, and none of it counts meanwhile. That may be another number, as in "malapit sa 5 at 6", or a state, as in "4 tumba malapit sa 5 na naitayo".
 - **A pole or a part with na lang, pa or naman after it** may be what's still to do, as in "3-5 ok na, kawad na lang" or "naitayo na 4, 5 naman". Unless it has a state of its own, the sentence is queried, and none of it counts meanwhile. Its own state is one that comes next, as in "5 na lang ang tumba" or "5 naman naitayo na". A part's poles may come between, if the state is damage or the word is naman. Damage may also come first, as in "putol kawad pa" or "tumba 5 naman", though "tumba 5 pa" is queried. A repair that comes first is never its own.
-- **A strange word** is queried. Its sentence counts meanwhile only if it names its line and reports no repair.
+- **A strange word** is queried. Its sentence counts meanwhile only if it names its line and reports no repair. Since it may be a misspelled day, a text that has one, in any sentence, reopens a repair only if the clerk says that it's new damage. That lasts until each strange word is taught, ignored or corrected. Dismissing the query doesn't end it, and nor does saying when the text was written. "Old news" stands even if the word is ignored later.
 - **Split texts** need marks such as 1/2 or 1 of 2, at either end, directly after the opening time, or in brackets. That time may have its day on either side, as in "Nov 12 1400H 1/2". Of two possible marks, the first outside brackets is used, unless it's the date of arrival or the day before, as in "1/7 1400H 1/2". One sender's parts are joined as soon as those that have arrived within an hour of each other fit together in only one way. Otherwise they're held, and the clerk is asked. So too if a part says just what an earlier text's did, unless it came with the rest of its own text. A date such as 1/7, or two poles, can look like a mark, so that query also offers to keep it. Two different parts with the same number are never joined, even by the clerk. A split text arrived when the first copy of any of its parts did.
 - **Parts that belong together but lack another** share one query, if they came within the hour. A part that the clerk has already used, corrected or set aside keeps that answer until the text is whole.
 - **A held part's query** shows how each possible join would read, with “…” for a part that's still missing. If a text of three or more parts can be finished in over 12 ways, the clerk joins it in steps.
 - **A text that's taken apart** loses the clerk's answers about it and its parts. Those parts are then held and queried, and only the clerk joins them to anything.
 - **A text that's pasted again** is skipped if its sender, its words and its time of day are all the same. If its row gives a date, or says “yesterday”, the day has to be the same too.
 - **Made-up texts** are the sample's, and those that are tried from under the paste box. While there's one on the desk, every screen and printout says so. Removing them keeps the pole lists, the words, and the clerk's own texts with their answers.
-- **A saved desk** keeps its texts and answers, and is read by today's rules. So parts that the page once joined across more than an hour are held again, and the clerk's answers about that text apply as soon as the clerk joins them. A text that opens like "1400H 1/2" is now a part, and keeps its answers until it's joined.
+- **A saved desk** keeps its texts and answers, and is read by today's rules. So parts that the page once joined across more than an hour are held again, and the clerk's answers about that text apply as soon as the clerk joins them. A text that opens like "1400H 1/2" is now a part, and keeps its answers until it's joined. One with a strange word that had reopened a repair is asked about, unless the clerk had given its time or called it new damage.
 
 ## Trucks
 
@@ -148,7 +151,7 @@ storms.tests makes up storms on three lines, one of them marked, and writes them
 - **A fraction may pass for something else.** At either end of a text, after its opening time or in brackets, "2 of 3" or 2/3 is a split text's mark, and "Use what has arrived" leaves it out, so correct the text instead. Beside a time it may be a date, and after a list such as "3, 4, 5" it's two more poles. Half and kalahati are strange words. The other way round, "3-5, 7/8 tumba" is queried, though it may be five poles.
 - **A cut number is spotted only if it's a listed pole.** A mistyped 61 that the phone cuts in two is read as poles 6 and 1.
 - **The shorthand is unchecked** against real crews' texts, or by a Filipino speaker, and it has no regional languages.
-- **Other words for when,** such as Mon or "ng gabi", are strange words. They're queried, but don't move the time, so correct the text rather than ignore them. Kanina and ngayon are passed over.
+- **Other words for when,** such as Mon, "ng gabi" or a misspelled khpon, are strange words. They're queried, but don't move the time, so correct the text rather than ignore them. Once one is ignored, its texts can reopen repairs. Even before that, an old "OK" in another of its sentences can close newer damage. Kanina and ngayon are passed over.
 - **Other words for an address or a landmark,** such as zone or harap, are strange words too. The number after one is still read as a pole.
 - **An ignored word isn't strange any more.** So teach a word such as balik as "planned or unsure", or the time in "balik 0800H" will pass for when the text was written.
 - **Na lang, pa and naman** count only directly after the pole or the part, or with just "po" or the line's name between. They hold only their own sentence, so "1-10 ok. 5 na lang" closes 5, and queries the second sentence.

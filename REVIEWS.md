@@ -1,5 +1,7 @@
 # Reviews
 
+Bugs 1, 2, 4, 12 and 15 below have since been fixed.
+
 ## 2027-01-08, at 676a7d8
 
 I read the rules, their claims and the views, and tried about 250 texts: mixed reports, lists, ranges, addresses, times and split texts. On the page I tried late and repeated texts, trucks, marking and relisting a line, Undo, starting over, two tabs, full storage, a damaged save and the CSV. No proved rule failed. In Chromium, 1,400 texts on 1,800 poles took about a second to paste. The bugs are nearly all in reading a crew's words, which isn't proved.

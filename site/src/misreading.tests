@@ -136,3 +136,16 @@ test "a strange word holds back a reopening until it's ignored, and never a new 
   add(tab, "Jan 7 15:00 Jun: 1400H khpon bato 9 tumba")
   expect (poles_to_load(tab), questions(tab)) == (["5", "9"], ["What's meant by “khpon”?"])
 }
+
+// The page saved this before strange words held anything back. Its clerk had pressed "New damage".
+const answered_desk = `{"pole_list":"Bato, 60 m: 1-120","inbox":[`
+  + `{"arrived":29988545,"sender":"Lito","text":"0900H bato 5 naitayo na","paste":0},`
+  + `{"arrived":29988900,"sender":"Jun","text":"grabe bato 5 tumba","paste":0}],`
+  + `"notes":{"1":{"dating":{"time_words":"","written":{"minute":29988900,"is_exact":true}}}}}`
+
+test "an old desk keeps the clerk's word that a text with a strange word is new damage" {
+  tab = open_tab("/")
+  tab.store(:local, "desk", answered_desk)
+  tab.reload()
+  expect (poles_to_load(tab), questions(tab)) == (["5"], ["What's meant by “grabe”?"])
+}

@@ -95,7 +95,7 @@ pub proof fn the_texts_decide_what_is_open(storm: Storm, job: Job) {
   claim (storm.work.board.status(job) == :open) == any damage in storm.readings {
     damage.tells_of(job, false) and every repair in storm.readings {
       if storm.is_repaired_by(job, repair) {
-        damage.timing == :exact and repair.written < damage.written
+        damage.is_trusted() and repair.written < damage.written
       }
     }
   }
@@ -130,7 +130,7 @@ pub proof fn a_text_with_a_strange_word_reopens_no_repair_unasked(storm: Storm, 
         if storm.is_repaired_by(job, repair) { repair.written < damage.written }
       })
       and every token in damage.expansion.tokens {
-        token.kind != :unknown or damage.note.dating is not none
+        token.kind != :unknown or (damage.note.dating is some(answer) and not answer.is_only_time)
       }
   }
 

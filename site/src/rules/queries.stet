@@ -106,7 +106,7 @@ fn add_doubts(edit questions: List<Question>, reading: Reading, reports: [Report
   unanswered = reports.filter(it => not reading.note.settled.has(old_news_key(it.job, lines)))
   if unanswered.is_empty() { return }
 
-  // To say when it was written is also to say whether it's news.
+  // Whether it's news waits on when it was written, which usually settles it.
   if not reading.note.settled.has(when_title)
       and edit questions.first_where(it => it.title == when_title) is some(question) {
     question.jobs = unanswered.map(report => report.job)
@@ -238,20 +238,22 @@ pub proof fn a_pole_that_no_line_has_never_passes_unasked(
 }
 
 fn ask_when(reading: Reading, choices: [Written]) -> Question {
-  times = choices.map(
-    it => date("{if it.is_exact { "" } else { "By " }}{stamp_text(it.minute)}", reading, it)
-  )
+  times = choices.map(it => Answer {
+    label: "{if it.is_exact { "" } else { "By " }}{stamp_text(it.minute)}",
+    decisions: [date(reading, it)],
+  })
+
   untimed = Written { minute: reading.message.arrived(), is_exact: false }
   Question {
     title: when_title,
     detail: "Until that's known, it can open a new job, but closes and reopens nothing.",
-    answers: times + [date("No time given", reading, untimed)],
+    answers: times + [Answer { label: "No time given", decisions: [date(reading, untimed)] }],
   }
 }
 
-// An answer that says when the text was written.
-fn date(label: Str, reading: Reading, written: Written) -> Answer {
-  Answer { label, decisions: [:date(Dating { time_words: reading.time_words(), written })] }
+// Says when the text was written.
+fn date(reading: Reading, written: Written, is_only_time: Bool = true) -> Decision {
+  :date(Dating { time_words: reading.time_words(), written, is_only_time })
 }
 
 spec fn unknown_title(label: Text, line: Int?, lines: [Line]) -> [u8] {
@@ -394,17 +396,23 @@ fn ask_if_new(reading: Reading, reports: [Report], lines: [Line]) -> Question {
   repaired = jobs
     .group_by(job => (job.line, job.fault))
     .map((kind, alike) => "{lines[kind.0].name} {places_of(lines[kind.0], alike)}")
+  written = Written { minute: reading.written, is_exact: true }
+  var old_news = jobs.map(job => Decision.settle(old_news_key(job, lines)))
+  var doubt = "it isn't clear when this was written"
+  if reading.timing == :exact {
+    doubt = "a strange word in this may be a day"
+
+    // Otherwise the text would reopen them after all, once that word is ignored.
+    old_news.push(date(reading, Written { ..written, is_exact: false }))
+  }
+
   Question {
     title: "Is this new damage, or old news?",
-    detail: "{repaired.join(" and ")} had been repaired, and it isn't clear when this was written. "
-      + "The repair stands for now.",
+    detail: "{repaired.join(" and ")} had been repaired, and {doubt}. The repair stands for now.",
     jobs,
     answers: [
-      date("New damage", reading, Written { minute: reading.written, is_exact: true }),
-      Answer {
-        label: "Old news",
-        decisions: jobs.map(job => Decision.settle(old_news_key(job, lines))),
-      },
+      Answer { label: "New damage", decisions: [date(reading, written, is_only_time: false)] },
+      Answer { label: "Old news", decisions: old_news },
     ],
   }
 }

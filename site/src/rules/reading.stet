@@ -44,6 +44,20 @@ pub fn Reading.written_text(self) -> Text {
   if @timing == :exact { stamp_text(@written) } else { "by {stamp_text(@written)}" }
 }
 
+// Whether its time is sure enough to reopen a repair. A strange word may be a misspelled day, so
+// then it takes the clerk's word that the damage is new.
+pub fn Reading.is_trusted(self) -> Bool {
+  // The claims about what's open go by this too, so a slip here would otherwise change both.
+  claim if result { @timing == :exact }
+  claim if @timing == :exact and not result {
+    (any token in @expansion.tokens { token.kind == :unknown })
+      and (@note.dating is none or @note.dating?.is_only_time == true)
+  }
+
+  has_strange_word = @expansion.tokens.any(token => token.kind == :unknown)
+  @timing == :exact and (not has_strange_word or @note.dating?.is_only_time == false)
+}
+
 // Whether the text counts toward this repair, or this damage. A repair waits on a query of its
 // time.
 pub spec fn Reading.tells_of(self, job: Job, is_repair: Bool) -> Bool {
@@ -53,7 +67,7 @@ pub spec fn Reading.tells_of(self, job: Job, is_repair: Bool) -> Bool {
 }
 
 pub spec fn Reading.report_of(self, job: Job, is_repair: Bool) -> Report {
-  Report { job, is_repair, written: @written, is_timed: @timing == :exact, message_id: @id }
+  Report { job, is_repair, written: @written, is_timed: @is_trusted(), message_id: @id }
 }
 
 pub spec fn Reading.makes(self, report: Report) -> Bool {
@@ -64,12 +78,13 @@ pub fn Reading.reports(self) -> List<Report> {
   claim every report: Report { result.has(report) == @makes(report) }
 
   if @hold is not none { return [] }
+  is_timed = @is_trusted()
   counted = @expansion.findings.filter(it => not it.is_repair or @timing is not :queried(_))
   counted.map(finding => Report {
     job: finding.job,
     is_repair: finding.is_repair,
     written: @written,
-    is_timed: @timing == :exact,
+    is_timed,
     message_id: @id,
   })
 }
@@ -121,7 +136,7 @@ pub fn read_message(
     == if note.dating?.time_words == result.time_words() { note.dating } else { none }
   claim if result.note.dating is some(dating) { result.is_dated_as(dating.written) }
 
-  // Either way, its time and whether that's trusted are those that `when_written` gives.
+  // Either way, its time and whether that's exact are those that `when_written` gives.
   claim when_written(arrived: message.arrived(), answer: result.note.dating?.written) returned (
     result.written,
     result.timing,

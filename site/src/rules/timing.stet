@@ -14,11 +14,13 @@ const most_fast = 120
 pub data Written { minute: Int, is_exact: Bool }
 pub Written is Json
 
-// While it's `queried`, all that's known is that the text was written by the time it arrived.
+// While it's `queried`, all that's known is that the text was written by the time it arrived. An
+// `exact` time is trusted, unless `Reading.is_trusted` holds it back for a strange word.
 pub type Timing = exact | latest | queried(choices: List<Written>)
 
-// The clerk's word on when a text was written. It lapses if the `time_words` are corrected.
-pub data Dating { time_words: Text, written: Written }
+// The clerk's word on when a text was written. It lapses if the `time_words` are corrected. Unless
+// it `is_only_time`, it also says that the text's damage is new.
+pub data Dating { time_words: Text, written: Written, is_only_time: Bool = false }
 pub Dating is Json
 
 // All that a text says of when it was written.
