@@ -56,7 +56,7 @@ So a text that's misread can open or close the wrong job with no query. REVIEWS.
 | The repair that puts a pole up puts its crossarm up. | On a marked line, a pole's repair is its crossarm's too, if the fall was reported by then and that text says nothing of the crossarm. A late text that's older or untimed then doesn't reopen the crossarm. But an untimed fall counts from when it arrived, so if that's after the repair, a broken crossarm stays to load. | That a replay shows it. |
 | Lines that aren't marked are as they were. | Their loads, rows and newly sent items have a crossarm only for one that's reported broken, and no crossarm goes up with its pole. | Opening a desk that was saved before lines could be marked. |
 | A late, older message never reopens a repair. | A job is open exactly if a text that counts tells of the damage, and either none tells of a repair, or its time is trusted and is later than every repair. A crossarm that goes up with its pole counts as repaired by that text. So an older or untimed text leaves a repair finished, and the order of the reports doesn't matter. | Asking the clerk whether an untimed text is news. The proof goes by the times that the page gives the texts, and Limits says when those can be wrong. |
-| A text with a strange word never reopens a repair unasked. | A repaired job is open only if a newer text tells of its damage, and that text has no strange word, or has the clerk's answer that it's new damage. | Which words are strange. Asking the clerk, and that only "New damage" saves that answer. That "Old news" stands once the word is ignored. |
+| A text with a strange word never reopens a repair unasked. | A repaired job is open only if a newer text tells of its damage, and that text has no strange word, or has the clerk's answer that it's new damage. A time that the clerk gave before this rule was added counts as that answer. | Which words are strange. Asking the clerk, and that only "New damage" saves that answer. That "Old news" stands once the word is ignored. |
 | No text arrives in the future. | No pasted row is given an arrival more than 15 minutes after now. Each row is either read or handed back. | Where one row ends and the next begins. Which day a row with no date is given. |
 | A time or day that a crew wrote is used or asked about. | Each time and day that the page recognizes is used to date the text, or else the clerk is asked. No text is dated after its arrival. A time is trusted exactly as "A trusted time" says below, and such a time isn't asked about. While a text's time is queried, it closes and reopens nothing. | Recognizing them. One that's missed, such as 9.15 or 11-12, may be read as poles. Spotting a time that may be a plan. Which minute an untrusted time gives. |
 | A time that could be am or pm never reopens a repair unasked. | Unless the clerk has given the time, it's trusted only if it has a day whose pm was still to come. Only a trusted time reopens a repair. | Which figures could be am or pm. Taking the latest reading, and asking whether it's news. |
@@ -71,7 +71,7 @@ So a text that's misread can open or close the wrong job with no query. REVIEWS.
 
 Where this says that something is queried, the clerk may have dismissed that query, or set the text aside. The proofs are about runs that don't panic. That a time of day is from 00:00 to 23:59 is checked as the page runs. Saving, and all that's drawn, are only tested.
 
-storms.tests makes up storms on three lines, one of them marked, and writes them out as late, split, repeated, untimed, badly timed and bilingual texts. It compares every job, query, CSV row and copied text with a plain model's. Three of those storms are also pasted into the page. truck_model.tests sends made-up trucks into such storms, with the texts and the pole lists in two orders, and compares each item with a model that follows the repairs one at a time.
+storms.tests makes up storms on three lines, one of them marked, and writes them out as late, split, repeated, untimed, badly timed, misspelled and bilingual texts. It compares every job, query, CSV row and copied text with a plain model's. Three of those storms are also pasted into the page. truck_model.tests sends made-up trucks into such storms, with the texts and the pole lists in two orders, and compares each item with a model that follows the repairs one at a time.
 
 ## What the page decides
 
@@ -90,7 +90,7 @@ storms.tests makes up storms on three lines, one of them marked, and writes them
 - **A range** has its dash, hanggang or "to" directly between its ends. "3, hanggang 7" and "tumba hanggang 7" are queried.
 - **A line's name** goes before its poles, or after them as in "3 tumba sa Bato". A sentence is queried if it names a line that gets none of its poles, or if a pole just before "sa Bato" would be put on another line.
 - **A number that may be a count** is queried, as in "3 poste", "need 2 xarm" or "P12 - 2 xarms". So is the 1 in "feeder 1, 5 down", unless the pole lists give a line that name.
-- **"It's a quantity"** leaves the number in the text as "(qty 3)", though a feeder's number is just taken out. While that count is smaller than the number of poles or spans that it's about, as in "1-10, 3 poles erected", the clerk is asked which ones, and none of the sentence counts until it's corrected. Meters hold a sentence only if they're less than the wire that it would close.
+- **"It's a quantity"** leaves the number in the text as "(qty 3)", which a crew may write too. A feeder's number is just taken out. While a count is smaller than the number of poles or spans that it's about, as in "1-10, 3 poles erected", the clerk is asked which ones, and none of the sentence counts until it's corrected. Meters hold a sentence only if they're less than the wire that it would close.
 - **A percentage, a "2 of 3" or a fraction after a range** is queried, as in "3-5 50% done" or "3-5 1/3 done", and none of its sentence counts meanwhile. So is a share that comes before its range, as in "2 sa 3-5" or "1/3 ng 3-5". With no range before it, 3/4 is still two poles.
 - **"5 down" or "5 bali"** is about the pole. The sentence is queried if it may be about another part, or both, as in "wire 3-4 down, 6-7 down", "3-5 line snapped" or "3-5 bagsak pati kawad".
 - **Wire or a crossarm that's followed by poles with numbers of their own** is queried, as in "wire 3-5 and poles 7-9 down" or "bali xarm 6 at poste 9". So is "wire and poles 7-9 down". A part that's given by its poles is just that part, as in "putol kawad poste 3-5" or "wire between poles 3 and 5".
