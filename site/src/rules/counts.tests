@@ -116,6 +116,11 @@ test "a share of a range opens and closes nothing, and no answer makes it" (
   expect open_queries(desk) is [first, ..] and first.question.answers.is_empty()
 }
 
+test "even a share that says it's all done is queried" {
+  desk = desk_after("", "bato 3-5 {each("1 of 1", "3/3", "100%")} napalitan")
+  expect (run(desk).reports, asked(desk).size) == ([], 1)
+}
+
 test "a share may come before its range, and a percentage needs none" {
   text = each(
     "bato 2 of 3-5 erected",
