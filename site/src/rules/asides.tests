@@ -1,25 +1,21 @@
 import ./desk { Desk }
-import ./helpers { asked, desk_after, five_down, ignoring, poles_down, poles_up }
-
-// The poles that are down, those that are up, and how many queries there are.
-fn outcome(desk: Desk) -> (List<Int>, List<Int>, Int) {
-  (poles_down(desk), poles_up(desk), asked(desk).size)
-}
+import ./helpers { asked, desk_after, five_down, ignoring, poles_and_queries }
 
 test "an address isn't ordered" {
   text = each("bato brgy 7 poste 3 tumba", "bato purok 2 p3 tumba", "bato km 45 poste 3 tumba")
-  expect outcome(desk_after("", text)) == ([3], [], 0)
+  expect poles_and_queries(desk_after("", text)) == ([3], [], 0)
 }
 
 test "a landmark isn't repaired or ordered" {
-  expect outcome(desk_after(five_down, "1450H naitayo na bato 4 malapit sa 5")) == ([5], [4], 0)
-  expect outcome(desk_after("", "bato tumba poste malapit sa 7")) == ([], [], 1)
+  expect poles_and_queries(desk_after(five_down, "1450H naitayo na bato 4 malapit sa 5"))
+    == ([5], [4], 0)
+  expect poles_and_queries(desk_after("", "bato tumba poste malapit sa 7")) == ([], [], 1)
 }
 
 test "the pole that's left isn't repaired" {
   text = each("naitayo na bato 4, 5 na lang", "naitayo na bato 4 pero 5 pa")
   desk = desk_after(five_down, "1450H {text}")
-  expect outcome(desk) == ([5], [], 1) and asked(desk) == ["What does “{text}” report?"]
+  expect poles_and_queries(desk) == ([5], [], 1) and asked(desk) == ["What does “{text}” report?"]
 }
 
 // The pole that's reported is never the number that's mentioned.
@@ -48,7 +44,7 @@ fn Told.desk(self, words: [Text]) -> Desk {
 fn Told.is_unchanged_by(self, aside: Str, gap: Gap) -> Bool {
   var words = @words()
   words.insert(gap, aside)
-  outcome(@desk(words)) == if @is_repair { ([], [@pole], 0) } else { ([@pole], [], 0) }
+  poles_and_queries(@desk(words)) == if @is_repair { ([], [@pole], 0) } else { ([@pole], [], 0) }
 }
 
 table Address | lead: Str {
@@ -96,7 +92,7 @@ fn Landmark.at(self, pole: Int) -> Text {
 test "a landmark opens and closes nothing" (told: Told, landmark: Landmark, gap: Gap) {
   expect told.is_unchanged_by(landmark.at(told.other), gap)
   alone = told.words().map(it => if it.starts_with("poste") { landmark.at(told.other) } else { it })
-  expect outcome(told.desk(alone)) == ([], [], 1)
+  expect poles_and_queries(told.desk(alone)) == ([], [], 1)
 }
 
 table Joint | word: Str {
@@ -124,7 +120,7 @@ test "a sentence that only says a pole is left is queried, and not counted" (
   left: Left,
 ) {
   desk = told.desk(told.words() + ["{joint.word} {told.other} {left.words}"])
-  expect outcome(desk) == ([], [], 1)
+  expect poles_and_queries(desk) == ([], [], 1)
 }
 
 test "a pole is still a pole, if it isn't what the word before it is about" {
@@ -140,7 +136,7 @@ test "a pole is still a pole, if it isn't what the word before it is about" {
     "bato brgy 7, 3 tumba",
     "d2 na kami sa brgy 7. bato 3 tumba",
   )
-  expect outcome(ignoring(desk_after("", text), "simbahan kalsada")) == ([3], [], 0)
+  expect poles_and_queries(ignoring(desk_after("", text), "simbahan kalsada")) == ([3], [], 0)
 }
 
 test "a landmark may be a span, or follow a shortened word" {
@@ -152,14 +148,16 @@ test "a landmark may be a span, or follow a shortened word" {
     "sa p.5",
     "sa may 5",
   )
-  expect outcome(ignoring(desk_after("", "tumba bato 4 malapit {aside}"), "s")) == ([4], [], 0)
-  expect outcome(desk_after("", "tumba bato 4 malapit s 5")) == ([4], [], 1)
-  expect outcome(desk_after("", "d2 kami malapit sa 5")) == ([], [], 1)
+  expect poles_and_queries(ignoring(desk_after("", "tumba bato 4 malapit {aside}"), "s"))
+    == ([4], [], 0)
+  expect poles_and_queries(desk_after("", "tumba bato 4 malapit s 5")) == ([4], [], 1)
+  expect poles_and_queries(desk_after("", "d2 kami malapit sa 5")) == ([], [], 1)
 }
 
 test "a landmark gives the line only if nothing else in its sentence does" {
   text = each("4 tumba malapit sa bato 5", "bato malapit sa sm 5 poste 4 tumba")
-  expect outcome(Desk { ..desk_after("", text), pole_list: "Bato: 1-9\nSM: 1-9" }) == ([4], [], 0)
+  expect poles_and_queries(Desk { ..desk_after("", text), pole_list: "Bato: 1-9\nSM: 1-9" })
+    == ([4], [], 0)
 }
 
 test "lines and poles keep names that look like addresses" {
@@ -168,20 +166,20 @@ test "lines and poles keep names that look like addresses" {
     ("Brgy 7: 1-9", "brgy 7 poste 3 tumba", 0),
     ("Bato: KM1-KM9", "bato km3, km45 tumba", 1),
   )
-  expect outcome(Desk { ..desk_after("", text), pole_list }) == ([3], [], queries)
+  expect poles_and_queries(Desk { ..desk_after("", text), pole_list }) == ([3], [], queries)
 }
 
 test "a pole that's left counts if its state comes next, and not if that's about something else" {
   said = each("5 na lang ang tumba", "5 pa di pa naitayo", "5 tumba pa")
-  expect outcome(desk_after("", "naitayo na bato 4, {said}")) == ([5], [4], 0)
+  expect poles_and_queries(desk_after("", "naitayo na bato 4, {said}")) == ([5], [4], 0)
   unsaid = each(
     "bato 5 na lang, 4 naitayo na",
     "bato 5 na lang at tapos na",
     "naitayo na bato 4, 5 na lang tumba 7",
     "naitayo na bato 4, 5-7 na lang",
   )
-  expect outcome(desk_after(five_down, unsaid)) == ([5], [], 1)
-  expect outcome(desk_after(five_down, "naitayo bato 5 kanina pa")) == ([], [5], 0)
+  expect poles_and_queries(desk_after(five_down, unsaid)) == ([5], [], 1)
+  expect poles_and_queries(desk_after(five_down, "naitayo bato 5 kanina pa")) == ([], [5], 0)
 }
 
 test "what may be said of a landmark or an address isn't put on another pole" {
@@ -192,7 +190,7 @@ test "what may be said of a landmark or an address isn't put on another pole" {
     "bato 4 tumba brgy 7 ok na",
     "bato 4 ok, brgy 7 tumba poste",
   )
-  expect outcome(desk_after("", text)) == ([], [], 1)
+  expect poles_and_queries(desk_after("", text)) == ([], [], 1)
 }
 
 test "a number that may be a second landmark or address is queried" {
@@ -206,7 +204,7 @@ test "a number that may be a second landmark or address is queried" {
     "bato purok 2 at 3 poste 4 tumba",
     "bato km 2-3 poste 4 tumba",
   )
-  expect outcome(ignoring(desk_after("", text), "bahay")) == ([], [], 1)
+  expect poles_and_queries(ignoring(desk_after("", text), "bahay")) == ([], [], 1)
 }
 
 test "a sentence can go on after a landmark or an address" {
@@ -217,10 +215,10 @@ test "a sentence can go on after a landmark or an address" {
     "bato 4 tumba at bali xarm sa brgy 5, 7 ok",
     "brgy 5 - bato 4 tumba brgy 6 poste 7 ok",
   )
-  expect outcome(desk_after("", text)) == ([4], [7], 0)
+  expect poles_and_queries(desk_after("", text)) == ([4], [7], 0)
 }
 
 test "leaving out a landmark or an address doesn't make a range" {
   text = each("bato 4 - brgy 5 poste 7 tumba", "naitayo bato 4 malapit sa 5-7-9")
-  expect outcome(desk_after("", text)) == ([], [], 1)
+  expect poles_and_queries(desk_after("", text)) == ([], [], 1)
 }

@@ -1,7 +1,7 @@
 import json
-import ./helpers { plain_desk, tonight }
+import ./helpers { pasted, plain_desk, tonight }
 import ./pipeline { run }
-import ./truck_helpers { first_text, job_at, pasted, sent, taken_off, to_load, with_first_truck }
+import ./truck_helpers { first_text, job_at, sent, taken_off, to_load, with_first_truck }
 
 test "a truck with no job, no crew or a time after now is refused" {
   var desk = with_first_truck()

@@ -1,16 +1,11 @@
-import ./desk { Desk }
-import ./helpers { answered, asked, desk_after, five_down, poles_down }
+import ./helpers { answered, asked, desk_after, five_down, is_open_at, poles_down }
 import ./pipeline { run }
-import ./reports { Fault, Job }
+import ./reports { Fault }
 import ./work { Load }
 
 test "a pole that's still down isn't closed because its wire was spliced" {
   desk = desk_after(five_down, "bato 4-6 tumba pa pero naidugtong na")
   expect (poles_down(desk), asked(desk).size) == ([5], 1)
-}
-
-fn is_open(desk: Desk, fault: Fault) -> Bool {
-  run(desk).work.board.status(Job { line: 0, at: 3, fault }) == :open
 }
 
 table Damage | word: Str | fault: Fault {
@@ -40,7 +35,7 @@ test "damage is closed only by a repair that mends it, and not if it's said to l
   text = pairing.words.replace("D", damage.word).replace("R", repair.word)
   desk = desk_after("Jan 8 09:00 Ben: bato 4-6 {damage.word}", text)
   is_mended = repair.mends.has(damage.fault) and not pairing.is_contrast
-  expect (is_open(desk, damage.fault), asked(desk).is_empty()) == (not is_mended, is_mended)
+  expect (is_open_at(desk, 4, damage.fault), asked(desk).is_empty()) == (not is_mended, is_mended)
 }
 
 test "a count of poles isn't ordered as one more pole, or as the end of a range" {

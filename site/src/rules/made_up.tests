@@ -2,8 +2,7 @@
 import random { Rng }
 import ./clock { clock_text, minutes_a_day, stamp_text }
 import ./desk { Desk }
-import ./helpers { tonight }
-import ./inbox { read_paste }
+import ./helpers { pasted, tonight }
 
 // Two of the lines share their numbers, in different orders.
 pub const pole_list = """
@@ -199,8 +198,6 @@ pub fn paste_order(told: Told, story: [Told]) -> (Bool, Int) {
 
 // The clerk pastes half of the texts, and then all of them.
 pub fn desk_for(story: [Told], seed: Int) -> Desk {
-  var desk = Desk { pole_list }
-  desk.receive(read_paste(shuffled_rows(story[story.size / 2..], seed), tonight).texts)
-  desk.receive(read_paste(shuffled_rows(story, seed), tonight).texts)
-  desk
+  desk = pasted(Desk { pole_list }, shuffled_rows(story[story.size / 2..], seed))
+  pasted(desk, shuffled_rows(story, seed))
 }

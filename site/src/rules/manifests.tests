@@ -1,6 +1,7 @@
 import ./desk { Desk }
+import ./helpers { pasted }
 import ./pipeline { run }
-import ./truck_helpers { job_at, pasted, sent, taken_off, with_first_truck }
+import ./truck_helpers { job_at, sent, taken_off, with_first_truck }
 
 fn manifests(desk: Desk) -> List<Manifest> { manifests_of(run(desk).work.cover) }
 

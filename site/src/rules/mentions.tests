@@ -1,7 +1,7 @@
 import ./desk { Desk }
-import ./helpers { asked, desk_after, ignoring }
+import ./helpers { asked, desk_after, ignoring, is_open_at }
 import ./pipeline { run }
-import ./reports { Fault, Job }
+import ./reports { Fault }
 import ./work { Load }
 
 const all_down = "Jan 8 09:05 Ben: 0900H bato 3-5 tumba. xarm 3-5 bali. putol kawad 3-5"
@@ -9,10 +9,6 @@ const all_down = "Jan 8 09:05 Ben: 0900H bato 3-5 tumba. xarm 3-5 bali. putol ka
 // The clerk has said to ignore the spellings that the page doesn't know.
 fn desk_told(text: Str) -> Desk {
   ignoring(desk_after(all_down, "1400H {text}"), "nalang nman")
-}
-
-fn is_open(desk: Desk, fault: Fault) -> Bool {
-  run(desk).work.board.status(Job { line: 0, at: 3, fault }) == :open
 }
 
 // Each of these takes in pole 4, its crossarm, or the span from there to 5.
@@ -62,7 +58,7 @@ test "what has a state of its own counts, with na lang, pa or naman before that 
   state = if is_repair { named.repair } else { named.damage }
   opening = if named.words.contains("4") { "bato 3" } else { "bato 4-5" }
   desk = desk_told("{opening} naituwid na, {named.words} {each("na lang", "pa", "naman")} {state}")
-  expect (is_open(desk, named.fault), asked(desk)) == (not is_repair, [])
+  expect (is_open_at(desk, 4, named.fault), asked(desk)) == (not is_repair, [])
 }
 
 test "a part's own poles may come before its state, and damage may come first" {

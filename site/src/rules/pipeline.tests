@@ -1,9 +1,9 @@
 import ./clock { clock_text, minutes_a_day, stamp_text }
-import ./helpers { desk_with, tonight }
+import ./helpers { desk_with, pasted, tonight }
 import ./inbox { read_paste }
 import ./work { Load }
 
-fn load_after(pasted: Str) -> Load { run(desk_with(pasted)).work.total }
+fn load_after(rows: Str) -> Load { run(desk_with(rows)).work.total }
 
 fn written(row: Str) -> (Text, Bool) {
   storm = run(desk_with(row))
@@ -33,7 +33,7 @@ test "a split text counts once it's whole, even if it was cut in a word or a ran
 
 test "a text that's pasted twice is kept once" {
   var desk = desk_with("09:00 Ben: bato 1 tumba")
-  desk.receive(read_paste("09:00 Ben: bato 1 tumba", tonight).texts)
+  desk = pasted(desk, "09:00 Ben: bato 1 tumba")
   expect desk.inbox.size == 1
 }
 
@@ -82,16 +82,14 @@ fn still_damaged(story: [Told], part: Part) -> Int {
 }
 
 test "split, late and repeated texts come to the load of a plain model" (story: List<Told>) {
-  var pasted = ""
+  var rows = ""
   for crew, told in story {
     heading = "Jan 8 {clock_text((told.hour + told.delay) * 60)} Crew {crew}"
     (start, rest) = told.words().cut(' ')
-    pasted.add(
-      "{heading}: 2/2 {rest else ""}\n{heading}: 1/2 {clock_text(told.hour * 60)} {start}\n"
-    )
+    rows.add("{heading}: 2/2 {rest else ""}\n{heading}: 1/2 {clock_text(told.hour * 60)} {start}\n")
   }
 
-  expect load_after(pasted) == Load {
+  expect load_after(rows) == Load {
     poles: still_damaged(story, :pole),
     crossarms: still_damaged(story, :crossarm),
     wire_meters: 60 * still_damaged(story, :wire),
@@ -146,7 +144,7 @@ test "a second repair isn't skipped for having the first one's words and time of
     """
   var desk = desk_with(rows)
   expect (desk.inbox.size, run(desk).work.total) == (3, Load {})
-  desk.receive(read_paste(each(rows, "12:00 Ben: bato 5 ok na"), tonight).texts)
+  desk = pasted(desk, each(rows, "12:00 Ben: bato 5 ok na"))
   expect desk.inbox.size == 3
 }
 
@@ -159,7 +157,7 @@ test "a dated row is kept once for each date, and an undated one only if it's th
   var desk = desk_with(""), expected = List<Text>()
   for day in days {
     date = day.map(it => "Jan {it} ") else ""
-    desk.receive(read_paste("{date}12:00 Ben: bato 5 ok", tonight).texts)
+    desk = pasted(desk, "{date}12:00 Ben: bato 5 ok")
     stamp = "Jan {day else 8} 12:00"
     is_new = if day is none { expected.is_empty() } else { not expected.has(stamp) }
     if is_new { expected.push(stamp) }

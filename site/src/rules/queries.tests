@@ -1,25 +1,16 @@
-import ./desk { Desk }
-import ./helpers { answered, asked, desk_with, five_up, tonight }
+import ./helpers { answered, asked, desk_with, five_up, news_asked, offered, open_queries, pasted }
 import ./history { history_of }
-import ./inbox { read_paste }
 import ./pipeline { run }
 import ./work { Load }
 
-fn queries(desk: Desk) -> List<Query> {
-  storm = run(desk)
-  queries_for(storm, history_of(storm))
-}
-
 // Expects just one query, answers it, and returns the load once nothing is left to ask.
-fn load_after(pasted: Str, title: Str, label: Str) -> Load {
-  var desk = desk_with(pasted)
-  expect queries(desk).map(it => it.question.title) == [title]
+fn load_after(rows: Str, title: Str, label: Str) -> Load {
+  desk = desk_with(rows)
+  expect asked(desk) == [title]
   expect run(desk).work.total == Load {}
-  query = copy queries(desk)[0]
-  answer = query.question.answers.first_where(it => it.label == label) else panic("no such answer")
-  for decision in answer.decisions { desk.decide(query.reading.message.key(), decision) }
-  expect queries(desk).is_empty()
-  run(desk).work.total
+  settled = answered(desk, label)
+  expect asked(settled).is_empty()
+  run(settled).work.total
 }
 
 test "an unknown pole can be put right" {
@@ -69,24 +60,21 @@ test "whatever is taken for a lone part's mark can be put back" {
   text = each("# 1400H bato 5 tumba", "bato 5 tumba 1400H #", "tumba bato 2, #", "tumba bato (#)")
     .replace("#", figures)
   desk = desk_with("Jan 8 15:00 Ben: {text}")
-  labels = queries(desk)[0].question.answers.map(answer => answer.label)
-  expect labels.any(label => run(answered(desk, label)).readings[0].text() == text)
+  expect offered(desk).any(label => run(answered(desk, label)).readings[0].text() == text)
 }
 
 test "a text with no time reopens a repair only if the clerk says so" {
-  pasted = "09:00 Ben: 0850 sm 1 naitayo\n11:00 Lito: sm 1 tumba"
-  expect load_after(pasted, "Is this new damage, or old news?", "New damage") == Load { poles: 1 }
-  expect load_after(pasted, "Is this new damage, or old news?", "Old news") == Load {}
-  expect queries(desk_with("{pasted}\n12:00 Ben: 1200 sm 1 naitayo")).is_empty()
+  rows = "09:00 Ben: 0850 sm 1 naitayo\n11:00 Lito: sm 1 tumba"
+  expect load_after(rows, news_asked, "New damage") == Load { poles: 1 }
+  expect load_after(rows, news_asked, "Old news") == Load {}
+  expect open_queries(desk_with("{rows}\n12:00 Ben: 1200 sm 1 naitayo")).is_empty()
 }
-
-const is_it_new = "Is this new damage, or old news?"
 
 test "calling one pole old news doesn't let another leave the load unasked" {
   var desk = answered(desk_with("{five_up}\nJan 8 15:00 Ana: bato 5, 9 tumba"), "Old news")
   expect (run(desk).work.total.poles, asked(desk)) == (1, [])
-  desk.receive(read_paste("Jan 8 16:00 Jun: 0600H bato 1-12 ok", tonight).texts)
-  expect asked(desk) == [is_it_new]
+  desk = pasted(desk, "Jan 8 16:00 Jun: 0600H bato 1-12 ok")
+  expect asked(desk) == [news_asked]
 }
 
 type Pole = Int where 1 <= it <= 4
@@ -94,8 +82,8 @@ type Pole = Int where 1 <= it <= 4
 test "the clerk is asked once about each pole that a repair puts in doubt" (repaired: List<Pole>) {
   var desk = desk_with("Jan 8 15:00 Ana: bato 1-4 tumba"), seen = List<Int>()
   for minute, pole in repaired.first_items(6) {
-    desk.receive(read_paste("Jan 8 16:0{minute} Ben: 0600H bato {pole} naitayo", tonight).texts)
-    expect queries(desk).flat_map(it => it.question.jobs).map(job => job.at + 1)
+    desk = pasted(desk, "Jan 8 16:0{minute} Ben: 0600H bato {pole} naitayo")
+    expect open_queries(desk).flat_map(it => it.question.jobs).map(job => job.at + 1)
       == if seen.has(pole) { [] } else { [pole] }
     if not seen.has(pole) { desk = answered(desk, "Old news") }
     seen.push(pole)
@@ -116,9 +104,9 @@ test "the history says what each report did" {
 }
 
 test "pairing up split texts never makes a part vanish" {
-  pasted = "09:00 Ben: 1/3 bato\n09:00 Ben: 2/3 1 tumba\n09:00 Ben: 2/3 2 tumba"
-  desk = answered(desk_with(pasted), "Join with Jan 8 09:00: “bato 1 tumba …”")
-  expect queries(desk).map(it => it.question.answers.map(answer => answer.label)) == [
+  rows = "09:00 Ben: 1/3 bato\n09:00 Ben: 2/3 1 tumba\n09:00 Ben: 2/3 2 tumba"
+  desk = answered(desk_with(rows), "Join with Jan 8 09:00: “bato 1 tumba …”")
+  expect open_queries(desk).map(it => it.question.answers.map(answer => answer.label)) == [
     ["Use what has arrived"],
     ["Use what has arrived", "It's whole, and “2/3” is a date or poles"],
   ]

@@ -1,6 +1,6 @@
 import random
 import ./desk { Note }
-import ./helpers { desk_with, open_queries, tonight }
+import ./helpers { desk_with, open_queries, pasted, tonight }
 import ./inbox { Row }
 import ./made_up
 import ./pipeline { run }
@@ -23,7 +23,7 @@ test "removing the made-up texts keeps the clerk's own, each with its answers" (
   rows = made_up.shuffled_rows(made_up.made_up_storm(seed, size), seed)
   for paste in read_paste(rows, tonight).texts.chunks(5) {
     desk.receive(paste.map(it => Row { ..it, sender: "Own {it.sender}" }))
-    desk.receive(read_paste("23:0{rng.below(9)} {Trial.all[rng.below(4)].row}", tonight).texts)
+    desk = pasted(desk, "23:0{rng.below(9)} {Trial.all[rng.below(4)].row}")
   }
 
   for _ in 0..2 {
@@ -46,7 +46,7 @@ test "removing the made-up texts keeps the clerk's own, each with its answers" (
 
 test "a text of the clerk's own outlasts the made-up part that it was joined to" {
   var desk = sample_desk(tonight)
-  desk.receive(read_paste("09:00 Lito: 2/2 at 9 tumba", tonight).texts)
+  desk = pasted(desk, "09:00 Lito: 2/2 at 9 tumba")
   desk.take_apart([1, 3])
   desk.decide("3", :link(Link { one: 3, other: 13 }))
   desk.decide("3+13", :set_aside)

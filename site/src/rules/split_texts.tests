@@ -2,8 +2,9 @@
 import random
 import ./clock { clock_text, minutes_a_day, stamp_text }
 import ./desk { Desk }
-import ./helpers { answered, asked, offered, open_queries, plain_desk, poles_down, tonight }
-import ./inbox { read_paste }
+import ./helpers {
+  answered, asked, offered, open_queries, pasted, plain_desk, poles_down, tonight, when_asked,
+}
 import ./pipeline { run }
 
 test "halves that arrive hours apart load nothing, and are queried" {
@@ -53,11 +54,9 @@ fn drawn_day(seed: Int) -> Day {
     if not is_prompt { day.has_late_part = true }
   }
 
-  pasted =
+  stamped =
     rows.sorted().map(row => "{stamp_text(tonight - 9 * minutes_a_day + row.0)} Ben: {row.1}")
-  for paste in pasted.chunks(rng.between(1, 18)) {
-    day.desk.receive(read_paste(paste.join("\n"), tonight).texts)
-  }
+  for paste in stamped.chunks(rng.between(1, 18)) { day.desk = pasted(day.desk, paste.join("\n")) }
 
   day
 }
@@ -96,7 +95,7 @@ test "a join is shown with its cut word mended, and with a gap where it isn't wh
 
 test "a part that was used as it arrived can still be given its late ending" {
   var desk = answered(plain_desk("08:00 Ben: 1/2 bato 3 tumba"), "Use what has arrived")
-  desk.receive(read_paste("11:00 Ben: 2/2 at 4 tumba", tonight).texts)
+  desk = pasted(desk, "11:00 Ben: 2/2 at 4 tumba")
   expect (poles_down(desk), asked(desk)) == ([3], ["Where is part 1 of 2?"])
   desk = answered(desk, "Join with Jan 8 08:00: “bato 3 tumba at 4 tumba”")
   expect (poles_down(desk), asked(desk)) == ([3, 4], [])
@@ -105,7 +104,7 @@ test "a part that was used as it arrived can still be given its late ending" {
 test "two parts of three share one query, for the part that hasn't come" {
   var desk = plain_desk("Jan 7 08:00 Ben: 1/3 0750H bato 3-5\nJan 7 08:01 Ben: 2/3 tumba.")
   expect (poles_down(desk), asked(desk)) == ([], ["Where is part 3 of 3?"])
-  desk.receive(read_paste("Jan 7 08:02 Ben: 3/3 bato 9 tumba", tonight).texts)
+  desk = pasted(desk, "Jan 7 08:02 Ben: 3/3 bato 9 tumba")
   expect (poles_down(desk), asked(desk)) == ([3, 4, 5, 9], [])
 }
 
@@ -118,9 +117,7 @@ test "an unfinished text has one query, for its first part that hasn't come" (se
   rows = (came + rng.sample(came, rng.below(3))).map(
     number => "{clock_text(480 + rng.between(0, 60))} Ben: {number}/{total} p{number}"
   )
-  for paste in rows.chunks(rng.between(1, 7)) {
-    desk.receive(read_paste(paste.join("\n"), tonight).texts)
-  }
+  for paste in rows.chunks(rng.between(1, 7)) { desk = pasted(desk, paste.join("\n")) }
 
   expect asked(desk) == ["Where is part {numbers.filter(it => not came.has(it))[0]} of {total}?"]
 }
@@ -129,7 +126,7 @@ test "parts that share a query are used together, or joined to a late ending in 
   var desk = plain_desk("08:00 Ben: 1/3 bato 3-5\n08:01 Ben: 2/3 tumba.")
   used = answered(desk, "Use what has arrived")
   expect (poles_down(used), asked(used)) == ([3, 4, 5], [])
-  desk.receive(read_paste("11:00 Ben: 3/3 bato 9 tumba", tonight).texts)
+  desk = pasted(desk, "11:00 Ben: 3/3 bato 9 tumba")
   for label in ["Jan 8 11:00", "Jan 8 08:00 and Jan 8 08:01"] {
     whole = answered(desk, "Join with {label}: “bato 3-5 tumba. bato 9 tumba”")
     expect (poles_down(whole), asked(whole)) == ([3, 4, 5, 9], [])
@@ -138,9 +135,9 @@ test "parts that share a query are used together, or joined to a late ending in 
 
 test "the answer about an unfinished text stands when the crew's next text starts to come" {
   var desk = plain_desk("08:00 Ben: 1/3 bato 3-5")
-  desk.receive(read_paste("08:01 Ben: 2/3 tumba", tonight).texts)
+  desk = pasted(desk, "08:01 Ben: 2/3 tumba")
   desk = answered(desk, "Use what has arrived")
-  desk.receive(read_paste("08:02 Ben: 1/3 bato 9", tonight).texts)
+  desk = pasted(desk, "08:02 Ben: 1/3 bato 9")
   expect (poles_down(desk), asked(desk)) == ([3, 4, 5], ["Where is part 2 of 3?"])
 }
 
@@ -168,7 +165,7 @@ fn taken_apart(take desk: Desk, key: Str) -> Desk {
 test "a text that's taken apart is held and queried, whatever was said of its parts before" {
   var desk = plain_desk("08:00 Ben: 1/2 bato 3 tumba")
   desk.decide("0", each(:reword("bato 3 tumba"), :set_aside, :settle("Where is part 2 of 2?")))
-  desk.receive(read_paste("08:30 Ben: 2/2 at 4 tumba", tonight).texts)
+  desk = pasted(desk, "08:30 Ben: 2/2 at 4 tumba")
   desk.decide("0+1", each(:reword("bato 9 tumba"), :set_aside))
   desk = taken_apart(desk, "0+1")
   expect (poles_down(desk), asked(desk)) == ([], ["Where is part 2 of 2?", "Where is part 1 of 2?"])
@@ -180,7 +177,7 @@ test "a text that's taken apart is held and queried, whatever was said of its pa
 test "a part that was taken out of a text waits for the clerk, and so does its repeat" {
   var desk = plain_desk("08:00 Ben: 1/2 bato 3\n08:01 Ben: 1/2 bato 3\n08:02 Ben: 2/2 ok")
   desk = taken_apart(desk, "0+2")
-  desk.receive(read_paste("08:10 Ben: 2/2 tumba", tonight).texts)
+  desk = pasted(desk, "08:10 Ben: 2/2 tumba")
   expect (poles_down(desk), asked(desk).size) == ([], 4)
   expect poles_down(answered(desk, "Join with Jan 8 08:10: “bato 3 tumba”")) == [3]
 }
@@ -238,7 +235,7 @@ test "a mark after the opening time does just what one at the very start does" (
 test "a mark may follow the time with no space, or a date that looks like a mark itself" {
   opening = each("1400H,", "1400H-", "(1400H)", "1/8 1400H ", "1400H 1/8 ", "1/7 1400H ")
   desk = plain_desk("15:00 Ana: {opening}1/2 bato 5-7\n15:01 Ana: 2/2 tumba")
-  expect poles_down(desk) == [5, 6, 7] and asked(desk).all(it => it == "When was this written?")
+  expect poles_down(desk) == [5, 6, 7] and asked(desk).all(it => it == when_asked)
 }
 
 test "figures aren't a mark if a word or another mark comes before them" {

@@ -1,8 +1,8 @@
 import ./clock { clock_text, stamp_text }
 import ./desk { Desk }
 import ./helpers {
-  answered, asked, desk_after, desk_with, five_down, five_up, five_up_early, ignoring, offered,
-  plain_desk, poles_down, tonight,
+  answered, asked, desk_after, desk_with, five_down, five_up, five_up_early, ignoring, news_asked,
+  offered, plain_desk, poles_down, tonight, when_asked,
 }
 import ./pipeline { run }
 
@@ -22,9 +22,6 @@ test "newer damage reopens a repair, though its time comes last" {
   desk = desk_after(five_up, "bato 5 tumba ulit 1400H")
   expect (poles_down(desk), asked(desk)) == ([5], [])
 }
-
-const when_asked = "When was this written?"
-const news_asked = "Is this new damage, or old news?"
 
 // These are all before the text arrives, and fall on both sides of the earlier reports.
 type Hour = Int where 1 <= it <= 14
@@ -102,7 +99,7 @@ test "the clerk chooses between two times" {
   expect (poles_down(early), asked(early)) == ([9], [])
 
   untimed = answered(desk, "No time given")
-  expect (poles_down(untimed), asked(untimed)) == ([9], ["Is this new damage, or old news?"])
+  expect (poles_down(untimed), asked(untimed)) == ([9], [news_asked])
   expect poles_down(answered(untimed, "New damage")) == [5, 9]
 }
 
@@ -123,7 +120,7 @@ test "one time that's written twice, or a plan in another sentence, leaves no do
 
 test "a time that isn't trusted reopens a repair only if the clerk says so" {
   desk = desk_after(five_up, "bato 5 tumba {each("2:30", "1505H")}")
-  expect (poles_down(desk), asked(desk)) == ([], ["Is this new damage, or old news?"])
+  expect (poles_down(desk), asked(desk)) == ([], [news_asked])
   news = answered(desk, "New damage")
   expect (poles_down(news), asked(news)) == ([5], [])
 }
@@ -139,7 +136,7 @@ test "the clerk's answer outlasts a correction, unless that changes the times" {
 test "dismissing the query doesn't let the text close or reopen anything" {
   var desk = desk_after("{five_up}\n12:10 Ben: bato 6 tumba", "1450H bato 5 tumba. 6 ok 1400H")
   desk.decide("2", :settle(when_asked))
-  expect (poles_down(desk), asked(desk)) == ([6], ["Is this new damage, or old news?"])
+  expect (poles_down(desk), asked(desk)) == ([6], [news_asked])
 }
 
 test "yesterday's news doesn't reopen today's repair" {
@@ -322,7 +319,7 @@ test "the clerk's answer stands once the strange word beside the time is ignored
   desk = answered(desk_after(five_up, "bato 5 tumba. balik 1400H"), "No time given")
   ignored = answered(desk, "Always ignore it")
   expect (written(ignored), poles_down(ignored)) == ("by Jan 8 15:00", [])
-  expect asked(ignored) == ["Is this new damage, or old news?"]
+  expect asked(ignored) == [news_asked]
 }
 
 type Choice = Int where 0 <= it < 3

@@ -1,8 +1,8 @@
 import ./clock { minutes_a_day }
 import ./desk { Desk }
 import ./dispatch { send, take_off }
-import ./helpers { plain_desk, tonight }
-import ./inbox { read_paste }
+import ./helpers { asked, plain_desk, tonight }
+import ./manifests { spare_queries_for, stranded_poles, stranded_title }
 import ./named_jobs { NamedJob }
 import ./pipeline { run }
 import ./reports { Fault }
@@ -32,11 +32,6 @@ pub fn with_first_truck() -> Desk {
   sent(plain_desk(first_text), [job_at(3), job_at(4), job_at(5), job_at(4, fault: :wire)], 8)
 }
 
-pub fn pasted(take desk: Desk, rows: Str) -> Desk {
-  desk.receive(read_paste(rows, tonight).texts)
-  desk
-}
-
 // Takes the job off the first truck that has it.
 pub fn taken_off(take desk: Desk, job: NamedJob, whereabouts: Whereabouts) -> Desk {
   storm = run(desk)
@@ -49,4 +44,17 @@ pub fn taken_off(take desk: Desk, job: NamedJob, whereabouts: Whereabouts) -> De
 pub fn to_load(desk: Desk) -> (Int, Int, Int) {
   total = run(desk).work.total
   (total.poles, total.crossarms, total.wire_meters)
+}
+
+// The load, and then every query, of all three kinds. One about spares is followed by their places.
+pub fn load_and_queries(desk: Desk) -> Text {
+  (poles, crossarms, wire) = to_load(desk)
+  storm = run(desk)
+  stranded = stranded_poles(storm.work, storm.lines).map(stranded_title)
+  spares = spare_queries_for(storm.work.cover).map(query => {
+    places = query.spares.map(it => it.cargo.item.job.place())
+    "{query.title()} at {places.join(", ")}"
+  })
+
+  (["{poles} / {crossarms} / {wire}"].list() + stranded + spares + asked(desk)).join("; ")
 }
