@@ -1,5 +1,5 @@
 import test_tabs { css, open_tab, role }
-import ./page_helpers { add, questions, totals }
+import ./page_helpers { add, leaning_poles, questions, totals }
 
 with test_tabs
 
@@ -15,7 +15,7 @@ test "each of the sample's queries is answered with a click or two" {
   tab.click("“hapay” means…")
   tab.click("Damage")
   tab.click("leaning")
-  expect tab.texts(css(".spot .leaning + span")) == ["18", "15", "114"]
+  expect leaning_poles(tab) == ["18", "15", "114"]
   tab.click("New damage")
   expect totals(tab) == ["6", "5", "915 m"] and tab.is_visible("0 open")
 }

@@ -1,5 +1,5 @@
 import test_tabs { css, open_tab }
-import ./page_helpers { totals }
+import ./page_helpers { broken_crossarms, cut_spans, fallen_poles, leaning_poles, totals }
 
 with test_tabs
 
@@ -16,12 +16,11 @@ test "the sample's totals are those worked out by hand" {
 
 test "each pole and span is drawn as it stands" {
   tab = open_tab("/")
-  expect tab.texts(css(".spot .down + span")) == ["12A", "13", "14", "4", "104"]
-  expect tab.texts(css(".spot .leaning + span")) == ["18", "15"]
+  expect fallen_poles(tab) == ["12A", "13", "14", "4", "104"]
+  expect leaning_poles(tab) == ["18", "15"]
   expect tab.texts(css(".spot .repaired + span")) == ["10", "11", "12", "2", "3", "6", "103"]
-  expect tab.texts(css(".spot:has(.snapped) span")) == ["3", "7", "24", "110"]
-  expect tab.texts(css(".spot:has(.onward .cut) span"))
-    == ["12", "12A", "13", "14", "22", "21", "102", "103", "104"]
+  expect broken_crossarms(tab) == ["3", "7", "24", "110"]
+  expect cut_spans(tab) == ["12", "12A", "13", "14", "22", "21", "102", "103", "104"]
   expect tab.texts(css(".spot:has(g:not(.onward) > .cut) span"))
     == ["12A", "13", "14", "15", "21", "10", "103", "104", "105"]
 }

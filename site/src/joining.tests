@@ -1,5 +1,5 @@
-import test_tabs { BrowserTab, css, open_tab, wait }
-import ./page_helpers { add, plain_tab, questions, totals }
+import test_tabs { BrowserTab, css, wait }
+import ./page_helpers { add, fallen_poles, open_saved_desk, plain_tab, questions, totals }
 
 with test_tabs
 
@@ -26,7 +26,7 @@ test "the clerk joins halves that came hours apart, having seen how each join wo
   join_first(tab, "Join with Jan 7 16:00: “1055H bato 9 ok na”")
   for _ in 0..2 {
     expect totals(tab) == ["3", "0", "0 m"] and questions(tab).is_empty()
-    expect tab.texts(css(".spot .down + span")) == ["3", "4", "5"]
+    expect fallen_poles(tab) == ["3", "4", "5"]
     expect tab.texts(css(".spot .repaired + span")) == ["9"]
     tab.reload()
   }
@@ -71,10 +71,8 @@ const slow_desk = `{"pole_list":"Bato, 60 m: 1-20","inbox":[`
   + `"taught":[],"is_sample":false}`
 
 test "an old desk keeps the clerk's join, and a slow one's correction once that's confirmed" {
-  tab = open_tab("/")
-  tab.store(:local, "desk", slow_desk)
-  tab.reload()
-  expect tab.texts(css(".spot .down + span")) == ["9"] and questions(tab).size == 2
+  tab = open_saved_desk(slow_desk)
+  expect fallen_poles(tab) == ["9"] and questions(tab).size == 2
   join_first(tab, "Join with Jan 7 11:00: “0755H bato 13 tumba”")
-  expect tab.texts(css(".spot .down + span")) == ["9", "13"] and questions(tab).is_empty()
+  expect fallen_poles(tab) == ["9", "13"] and questions(tab).is_empty()
 }

@@ -1,6 +1,8 @@
 import csv
-import test_tabs { BrowserTab, css, open_tab }
-import ./page_helpers { add, empty_desk, questions, save_lists, send_truck, tick_poles, totals }
+import test_tabs { BrowserTab, css }
+import ./page_helpers {
+  add, empty_desk, open_saved_desk, questions, save_lists, send_truck, tick_poles, totals,
+}
 import ./rules/truck_helpers { first_text, marked_lists }
 
 with test_tabs
@@ -104,9 +106,7 @@ const desk_with_truck = `{"pole_list":"Bato, 60 m: 1-20","inbox":[`
 
 test "an old desk's pole is bare, and stays so when its line is marked" {
   set_time_limit(120s)
-  tab = open_tab("/")
-  tab.store(:local, "desk", desk_with_truck)
-  tab.reload()
+  tab = open_saved_desk(desk_with_truck)
   expect totals(tab) == ["1", "0", "0 m"]
   tab.click("Pole lists")
   save_lists(tab, marked_lists)

@@ -1,23 +1,11 @@
 // Texts that could be misread, so that work that's still to do would drop off the load.
-import test_tabs { BrowserTab, css, open_tab }
-import ./page_helpers { add, questions, totals }
+import test_tabs { BrowserTab }
+import ./page_helpers {
+  add, fallen_poles, open_saved_desk, questions, tab_after, tab_with, tally, totals,
+}
+import ./rules/helpers { news_asked }
 
 with test_tabs
-
-fn tab_with(rows: Str) -> BrowserTab {
-  tab = open_tab("/")
-  tab.store(:local, "desk", `{"pole_list":"Bato, 60 m: 1-120"}`)
-  tab.reload()
-  add(tab, rows)
-  tab
-}
-
-fn tab_after(damage: Str, text: Str) -> BrowserTab {
-  tab_with("Jan 7 06:05 Ana: 0600H {damage}\nJan 7 10:05 Ben: 1000H {text}")
-}
-
-// The poles, crossarms and wire to load, and the number of queries.
-fn outcome(tab: BrowserTab) -> (Text, Int) { (totals(tab).join(" / "), questions(tab).size) }
 
 test "what's said to be left stays on the load" {
   (text, load, queries) = each(
@@ -28,21 +16,21 @@ test "what's said to be left stays on the load" {
     ("bato 3-5 naitayo na, putol pa kawad", "0 / 0 / 120 m", 0),
     ("bato 4 naitayo na, 5 naman naitayo na", "1 / 0 / 120 m", 0),
   )
-  expect outcome(tab_after("bato putol kawad 3-5. bato 3-5 tumba", text)) == (load, queries)
+  expect tally(tab_after("bato putol kawad 3-5. bato 3-5 tumba", text)) == (load, queries)
 }
 
 test "a count that's smaller than its range stays queried, until the text is corrected" {
   tab = tab_after("bato 1-10 tumba", each("bato 1-10, 3 poles erected", "bato 1-10 need 2 xarms"))
   tab.click("It's a quantity")
   for _ in 0..2 {
-    expect outcome(tab) == ("10 / 0 / 0 m", 1) and questions(tab)[0].starts_with("Which ones")
+    expect tally(tab) == ("10 / 0 / 0 m", 1) and questions(tab)[0].starts_with("Which ones")
     tab.reload()
   }
 
   tab.click("Correct it")
   tab.type("What it should say", "1000H bato 2-4 erected")
   tab.click("Save")
-  expect outcome(tab) == ("7 / 0 / 0 m", 0)
+  expect tally(tab) == ("7 / 0 / 0 m", 0)
 }
 
 test "a count of the whole range is no longer queried, once it's called a quantity" {
@@ -52,7 +40,7 @@ test "a count of the whole range is no longer queried, once it's called a quanti
   )
   tab = tab_after("bato 1-10 tumba", text)
   tab.click("It's a quantity")
-  expect outcome(tab) == (load, 0)
+  expect tally(tab) == (load, 0)
 }
 
 test "work that's partly done closes nothing, and is queried" {
@@ -63,10 +51,8 @@ test "work that's partly done closes nothing, and is queried" {
     ("bato 3-5 50% done", "4 / 0 / 0 m", 1),
     ("bato 3/4 naitayo na", "2 / 0 / 0 m", 0),
   )
-  expect outcome(tab_after("bato 3-5, 50 tumba", text)) == (load, queries)
+  expect tally(tab_after("bato 3-5, 50 tumba", text)) == (load, queries)
 }
-
-fn poles_to_load(tab: BrowserTab) -> List<Text> { tab.texts(css(".spot .down + span")) }
 
 test "a part's mark may follow the time" {
   (first, second) = each(("1400H", ""), ("Nov 12 1400H", ""), ("1400H", "1400H"))
@@ -76,7 +62,7 @@ test "a part's mark may follow the time" {
     """)
   expect (totals(tab), questions(tab)) == (["7", "0", "0 m"], ["Where is part 2 of 2?"])
   add(tab, "Nov 12 14:06 Ana: {second} 2/2 bato xarm 9 bali")
-  expect (outcome(tab), poles_to_load(tab)) == (("4 / 1 / 0 m", 0), ["1", "2", "3", "4"])
+  expect (tally(tab), fallen_poles(tab)) == (("4 / 1 / 0 m", 0), ["1", "2", "3", "4"])
 }
 
 test "1/2 is two poles after the line's name, or after the time if the clerk says so" {
@@ -84,7 +70,7 @@ test "1/2 is two poles after the line's name, or after the time if the clerk say
   text = if is_named_first { "bato 1/2 tumba" } else { "1/2 tumba sa bato" }
   tab = tab_with("Nov 12 14:05 Ana: 1400H {text}")
   if not is_named_first { tab.click("It's whole, and “1/2” is a date or poles") }
-  expect (outcome(tab), poles_to_load(tab)) == (("2 / 0 / 0 m", 0), ["1", "2"])
+  expect (tally(tab), fallen_poles(tab)) == (("2 / 0 / 0 m", 0), ["1", "2"])
 }
 
 test "poles that are named after another part aren't ordered as that part" {
@@ -95,10 +81,8 @@ test "poles that are named after another part aren't ordered as that part" {
     ("bato putol kawad poste 3-5", "0 / 0 / 120 m", 0),
     ("bato xarm 6 at 9 bali", "0 / 2 / 0 m", 0),
   )
-  expect outcome(tab_with("Jan 7 10:05 Ben: 1000H {text}")) == (load, queries)
+  expect tally(tab_with("Jan 7 10:05 Ben: 1000H {text}")) == (load, queries)
 }
-
-const is_it_new = "Is this new damage, or old news?"
 
 fn tab_after_repair(text: Str) -> BrowserTab {
   tab_with("""
@@ -111,10 +95,10 @@ fn tab_after_repair(text: Str) -> BrowserTab {
 test "a misspelled day reopens a repair only if the clerk says that it's new damage" {
   tab = tab_after_repair("{each("khpon", "khpon.")} bato 5 tumba")
   expect (totals(tab), questions(tab))
-    == (["0", "0", "0 m"], ["What's meant by “khpon”?", is_it_new])
+    == (["0", "0", "0 m"], ["What's meant by “khpon”?", news_asked])
   tab.click("New damage")
   for _ in 0..2 {
-    expect outcome(tab) == ("1 / 0 / 0 m", 1)
+    expect tally(tab) == ("1 / 0 / 0 m", 1)
     tab.reload()
   }
 }
@@ -125,16 +109,16 @@ test "a misspelled day that's corrected is old news" {
   tab.click("Correct the text")
   tab.type("What it should say", "1400H kahapon bato 5 tumba")
   tab.click("Save")
-  expect outcome(tab) == ("0 / 0 / 0 m", 0)
+  expect tally(tab) == ("0 / 0 / 0 m", 0)
 }
 
 test "a strange word holds back a reopening until it's ignored, and never a new job" {
   tab = tab_after_repair("grabe bato 5 tumba")
-  expect outcome(tab) == ("0 / 0 / 0 m", 2)
+  expect tally(tab) == ("0 / 0 / 0 m", 2)
   tab.click("Always ignore it")
-  expect outcome(tab) == ("1 / 0 / 0 m", 0)
+  expect tally(tab) == ("1 / 0 / 0 m", 0)
   add(tab, "Jan 7 15:00 Jun: 1400H khpon bato 9 tumba")
-  expect (poles_to_load(tab), questions(tab)) == (["5", "9"], ["What's meant by “khpon”?"])
+  expect (fallen_poles(tab), questions(tab)) == (["5", "9"], ["What's meant by “khpon”?"])
 }
 
 // The page saved this before strange words held anything back. Its clerk had pressed "New damage".
@@ -144,8 +128,6 @@ const answered_desk = `{"pole_list":"Bato, 60 m: 1-120","inbox":[`
   + `"notes":{"1":{"dating":{"time_words":"","written":{"minute":29988900,"is_exact":true}}}}}`
 
 test "an old desk keeps the clerk's word that a text with a strange word is new damage" {
-  tab = open_tab("/")
-  tab.store(:local, "desk", answered_desk)
-  tab.reload()
-  expect (poles_to_load(tab), questions(tab)) == (["5"], ["What's meant by “grabe”?"])
+  tab = open_saved_desk(answered_desk)
+  expect (fallen_poles(tab), questions(tab)) == (["5"], ["What's meant by “grabe”?"])
 }

@@ -11,6 +11,39 @@ pub fn add(tab: BrowserTab, rows: Str) {
 
 pub fn questions(tab: BrowserTab) -> List<Text> { tab.texts(css(".query h3")) }
 
+// The totals, and the number of queries.
+pub fn tally(tab: BrowserTab) -> (Text, Int) { (totals(tab).join(" / "), questions(tab).size) }
+
+// These four give the numbers of the poles that are drawn so. A span goes by its first pole.
+pub fn fallen_poles(tab: BrowserTab) -> List<Text> { tab.texts(css(".spot .down + span")) }
+
+pub fn leaning_poles(tab: BrowserTab) -> List<Text> { tab.texts(css(".spot .leaning + span")) }
+
+pub fn broken_crossarms(tab: BrowserTab) -> List<Text> {
+  tab.texts(css(".spot:has(.snapped) span"))
+}
+
+pub fn cut_spans(tab: BrowserTab) -> List<Text> { tab.texts(css(".spot:has(.onward .cut) span")) }
+
+pub fn open_saved_desk(saved: Str) -> BrowserTab {
+  tab = open_tab("/")
+  tab.store(:local, "desk", saved)
+  tab.reload()
+  tab
+}
+
+// A desk with one long line, and these rows.
+pub fn tab_with(rows: Str) -> BrowserTab {
+  tab = open_saved_desk(`{"pole_list":"Bato, 60 m: 1-120"}`)
+  add(tab, rows)
+  tab
+}
+
+// The same, with `damage` from 06:00 and `text` from 10:00.
+pub fn tab_after(damage: Str, text: Str) -> BrowserTab {
+  tab_with("Jan 7 06:05 Ana: 0600H {damage}\nJan 7 10:05 Ben: 1000H {text}")
+}
+
 pub const field = "Lines and their poles"
 
 pub fn empty_desk() -> BrowserTab {

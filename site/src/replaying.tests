@@ -1,9 +1,9 @@
 import test_tabs { BrowserTab, css, open_tab, wait }
-import ./page_helpers { add, tab_with_truck, totals }
+import ./page_helpers { add, fallen_poles, tab_with_truck, totals }
 
 with test_tabs
 
-fn fallen(tab: BrowserTab) -> Text { tab.texts(css(".spot .down + span")).join(" ") }
+fn fallen(tab: BrowserTab) -> Text { fallen_poles(tab).join(" ") }
 
 test "the slider winds back the drawings, but never the load" {
   tab = open_tab("/")

@@ -1,5 +1,8 @@
 import test_tabs { css, open_tab }
-import ./page_helpers { add, empty_desk, field, questions, save_lists, totals }
+import ./page_helpers {
+  add, broken_crossarms, cut_spans, empty_desk, fallen_poles, field, leaning_poles, open_saved_desk,
+  questions, save_lists, totals,
+}
 import ./rules/made_up { Feeder, made_up_storm, pole_list, shuffled_rows }
 import ./rules/plain_model { Task, materials, queries_on, to_do }
 
@@ -115,10 +118,8 @@ const first_desk = `{"pole_list":"Bato, 60 m: 1-20","inbox":[`
   + `"is_sample":false}`
 
 test "an old desk opens with its answers, and its ignored words hide no day or address" {
-  tab = open_tab("/")
-  tab.store(:local, "desk", first_desk)
-  tab.reload()
-  expect tab.texts(css(".spot .down + span")) == ["6"]
+  tab = open_saved_desk(first_desk)
+  expect fallen_poles(tab) == ["6"]
   expect totals(tab) == ["1", "0", "0 m"] and questions(tab).is_empty()
   tab.click("Trucks")
   expect tab.is_visible("Go to Work orders")
@@ -137,13 +138,12 @@ test "a made-up storm is drawn, queried and ordered as the plain model says" {
   jobs = Feeder.all.flat_map(feeder => to_do(story, feeder))
   tab.click("Lines")
   for (task, drawn) in [
-    (Task.pole, ".spot .down + span"),
-    (Task.lean, ".spot .leaning + span"),
-    (Task.arm, ".spot:has(.snapped) span"),
-    (Task.span, ".spot:has(.onward .cut) span"),
+    (Task.pole, fallen_poles(tab)),
+    (Task.lean, leaning_poles(tab)),
+    (Task.arm, broken_crossarms(tab)),
+    (Task.span, cut_spans(tab)),
   ] {
-    expect tab.texts(css(drawn))
-      == jobs.filter(job => job.task == task).map(job => job.feeder.poles()[job.at])
+    expect drawn == jobs.filter(job => job.task == task).map(job => job.feeder.poles()[job.at])
   }
 
   tab.click("Work orders")

@@ -1,5 +1,7 @@
 import test_tabs { BrowserTab, css }
-import ./page_helpers { add, questions, save_lists, send_truck, tab_with_truck, totals }
+import ./page_helpers {
+  add, fallen_poles, questions, save_lists, send_truck, tab_with_truck, totals,
+}
 
 with test_tabs
 
@@ -93,7 +95,7 @@ test "covered jobs are still drawn as damaged, and each is marked" {
   tab = with_two_trucks()
   add(tab, "Jan 7 10:05 Jun: 1000H bato 9 tumba. bato xarm 3 bali")
   tab.click("Lines")
-  expect tab.texts(css(".spot .down + span")) == ["3", "4", "5", "9"]
+  expect fallen_poles(tab) == ["3", "4", "5", "9"]
   expect tab.texts(css(".spot svg.covered + span")) == ["3", "4", "5"]
   expect tab.texts(css(".spot:has(.snapped.covered) span")) == ["9"]
   expect tab.texts(css(".spot:has(.onward .covered) span")) == ["4"]
