@@ -1,12 +1,9 @@
-import test_tabs { BrowserTab, css, wait }
-import ./page_helpers { add, fallen_poles, open_saved_desk, plain_tab, questions, totals }
+import test_tabs { css }
+import ./page_helpers {
+  add, fallen_poles, join_first, plain_tab, questions, tab_with, tally, totals,
+}
 
 with test_tabs
-
-fn join_first(tab: BrowserTab, label: Str) {
-  wait(1s)
-  tab.click(css(".query:first-child button", text: label))
-}
 
 test "the clerk joins halves that came hours apart, having seen how each join would read" {
   tab = plain_tab()
@@ -59,20 +56,21 @@ test "a text that's taken apart stays apart, until that's undone or the clerk jo
   expect totals(tab)[0] == "3" and questions(tab).is_empty()
 }
 
-// The page saved this when it joined parts up to a day apart. Its clerk had corrected one such
-// text, and had joined the last two parts by hand.
-const slow_desk = `{"pole_list":"Bato, 60 m: 1-20","inbox":[`
-  + `{"arrived":29988480,"sender":"Ben","text":"1/2 0755H bato 31","paste":0},`
-  + `{"arrived":29988660,"sender":"Ben","text":"2/2 tumba","paste":0},`
-  + `{"arrived":29988480,"sender":"Ana","text":"1/2 0750H bato 9","paste":0},`
-  + `{"arrived":29990100,"sender":"Ana","text":"2/2 tumba","paste":0}],`
-  + `"links":[{"one":2,"other":3}],`
-  + `"notes":{"0+1":{"wording":"0755H bato 13 tumba","settled":[],"is_set_aside":false}},`
-  + `"taught":[],"is_sample":false}`
+test "a part's mark may follow the time" {
+  (first, second) = each(("1400H", ""), ("Nov 12 1400H", ""), ("1400H", "1400H"))
+  tab = tab_with("""
+    Nov 12 06:05 Ana: 0600H bato 1-7 tumba
+    Nov 12 14:05 Ana: {first} 1/2 bato 5-7 naitayo na,
+    """)
+  expect (totals(tab), questions(tab)) == (["7", "0", "0 m"], ["Where is part 2 of 2?"])
+  add(tab, "Nov 12 14:06 Ana: {second} 2/2 bato xarm 9 bali")
+  expect (tally(tab), fallen_poles(tab)) == (("4 / 1 / 0 m", 0), ["1", "2", "3", "4"])
+}
 
-test "an old desk keeps the clerk's join, and a slow one's correction once that's confirmed" {
-  tab = open_saved_desk(slow_desk)
-  expect fallen_poles(tab) == ["9"] and questions(tab).size == 2
-  join_first(tab, "Join with Jan 7 11:00: “0755H bato 13 tumba”")
-  expect fallen_poles(tab) == ["9", "13"] and questions(tab).is_empty()
+test "1/2 is two poles after the line's name, or after the time if the clerk says so" {
+  is_named_first = each(true, false)
+  text = if is_named_first { "bato 1/2 tumba" } else { "1/2 tumba sa bato" }
+  tab = tab_with("Nov 12 14:05 Ana: 1400H {text}")
+  if not is_named_first { tab.click("It's whole, and “1/2” is a date or poles") }
+  expect (tally(tab), fallen_poles(tab)) == (("2 / 0 / 0 m", 0), ["1", "2"])
 }

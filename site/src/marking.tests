@@ -1,8 +1,6 @@
 import csv
 import test_tabs { BrowserTab, css }
-import ./page_helpers {
-  add, empty_desk, open_saved_desk, questions, save_lists, send_truck, tick_poles, totals,
-}
+import ./page_helpers { add, empty_desk, questions, save_lists, send_truck, tick_poles, totals }
 import ./rules/truck_helpers { first_text, marked_lists }
 
 with test_tabs
@@ -95,22 +93,4 @@ test "a replay puts a crossarm up with its pole" {
     tab.type("Messages replayed", "{step}")
     expect tab.is_visible("Bato 9: {pole}") and tab.is_visible("{load}, 120 m of wire")
   }
-}
-
-// The page saved this before a line could be marked.
-const desk_with_truck = `{"pole_list":"Bato, 60 m: 1-20","inbox":[`
-  + `{"arrived":29990165,"sender":"Ana","text":"1200H bato 3-4 tumba","paste":0}],`
-  + `"links":[],"apart":[],"notes":{},"taught":[],"is_sample":false,"trucks":[`
-  + `{"trip":{"number":1,"crew":"Ben","left":29990200},"items":[`
-  + `{"job":{"line":"Bato","pole":"3","fault":"down"},"wire_meters":0}]}],"trucks_sent":1}`
-
-test "an old desk's pole is bare, and stays so when its line is marked" {
-  set_time_limit(120s)
-  tab = open_saved_desk(desk_with_truck)
-  expect totals(tab) == ["1", "0", "0 m"]
-  tab.click("Pole lists")
-  save_lists(tab, marked_lists)
-  tab.click("Trucks")
-  expect totals(tab) == ["1", "1", "0 m"] and questions(tab).is_empty()
-  expect tab.is_visible("Left Jan 8 12:40 · 1 pole")
 }

@@ -1,4 +1,4 @@
-import test_tabs { BrowserTab, css, open_tab }
+import test_tabs { BrowserTab, css, open_tab, wait }
 import ./rules/truck_helpers { first_text }
 
 // The poles, crossarms and wire to load.
@@ -93,4 +93,10 @@ pub fn tab_with_truck() -> BrowserTab {
   tab.click("Restring wire: Bato 4–5")
   send_truck(tab, "Ben", left: "2027-01-07T08:00")
   tab
+}
+
+// Presses a button of the first query, since the other part's query may offer the same join.
+pub fn join_first(tab: BrowserTab, label: Str) {
+  wait(1s)
+  tab.click(css(".query:first-child button", text: label))
 }

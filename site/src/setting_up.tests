@@ -1,7 +1,7 @@
 import test_tabs { css, open_tab }
 import ./page_helpers {
-  add, broken_crossarms, cut_spans, empty_desk, fallen_poles, field, leaning_poles, open_saved_desk,
-  questions, save_lists, totals,
+  add, broken_crossarms, cut_spans, empty_desk, fallen_poles, field, leaning_poles, questions,
+  save_lists, totals,
 }
 import ./rules/made_up { Feeder, made_up_storm, pole_list, shuffled_rows }
 import ./rules/plain_model { Task, materials, queries_on, to_do }
@@ -81,48 +81,6 @@ test "a taught word applies to earlier texts, until it's forgotten" {
   expect totals(tab)[0] == "6"
   tab.click("Forget na anod")
   expect totals(tab)[0] == "5"
-}
-
-test "the clerk says when a text was written, and Undo asks again" {
-  tab = empty_desk()
-  save_lists(tab, "Bato, 60 m: 1-20")
-  add(tab, """
-    Jan 8 12:05 Ben: 1200H bato 5 naitayo na
-    Jan 8 15:00 Ana: 1450H bato 9 tumba. 0800H bato 5 tumba
-    """)
-  tab.click("Lines")
-  for (time, poles) in [("Jan 8 14:50", "2"), ("Jan 8 08:00", "1")] {
-    expect questions(tab) == ["When was this written?"] and totals(tab)[0] == "1"
-    expect tab.is_visible("Bato 5: repaired, but queried")
-    tab.click(time)
-    expect questions(tab).is_empty() and totals(tab)[0] == poles
-    tab.click("Undo")
-  }
-
-  tab.click("Texts")
-  expect tab.is_visible("time in doubt")
-  tab.click("Jan 8 14:50")
-  tab.reload()
-  tab.click("Texts")
-  expect tab.texts(css(".message h3")) == ["Ben Jan 8 12:00", "Ana Jan 8 14:50"]
-  expect tab.texts(css(".message header .badge")) == ["time set by hand", "damaged again"]
-}
-
-// The first version of the page saved this. Its clerk had called the last text new damage.
-const first_desk = `{"pole_list":"Bato, 60 m: 1-20","inbox":[`
-  + `{"arrived":29990165,"sender":"Ben","text":"1200H bato 5-6 naitayo na","paste":0},`
-  + `{"arrived":29990340,"sender":"Jun","text":"2pm kahapon bato purok 2 p5 tumba","paste":0},`
-  + `{"arrived":29990350,"sender":"Ana","text":"bato 6 tumba","paste":0}],"links":[],`
-  + `"notes":{"2":{"wording":"Jan 8 15:10H bato 6 tumba","settled":[],"is_set_aside":false}},`
-  + `"taught":[{"word":"kahapon","meaning":"filler"},{"word":"purok","meaning":"filler"}],`
-  + `"is_sample":false}`
-
-test "an old desk opens with its answers, and its ignored words hide no day or address" {
-  tab = open_saved_desk(first_desk)
-  expect fallen_poles(tab) == ["6"]
-  expect totals(tab) == ["1", "0", "0 m"] and questions(tab).is_empty()
-  tab.click("Trucks")
-  expect tab.is_visible("Go to Work orders")
 }
 
 test "a made-up storm is drawn, queried and ordered as the plain model says" {

@@ -1,0 +1,70 @@
+// Desks as earlier versions of the page saved them, oldest first.
+import test_tabs
+import ./page_helpers { fallen_poles, join_first, open_saved_desk, questions, save_lists, totals }
+import ./rules/truck_helpers { marked_lists }
+
+with test_tabs
+
+// The first version of the page saved this. Its clerk had called the last text new damage.
+const first_desk = `{"pole_list":"Bato, 60 m: 1-20","inbox":[`
+  + `{"arrived":29990165,"sender":"Ben","text":"1200H bato 5-6 naitayo na","paste":0},`
+  + `{"arrived":29990340,"sender":"Jun","text":"2pm kahapon bato purok 2 p5 tumba","paste":0},`
+  + `{"arrived":29990350,"sender":"Ana","text":"bato 6 tumba","paste":0}],"links":[],`
+  + `"notes":{"2":{"wording":"Jan 8 15:10H bato 6 tumba","settled":[],"is_set_aside":false}},`
+  + `"taught":[{"word":"kahapon","meaning":"filler"},{"word":"purok","meaning":"filler"}],`
+  + `"is_sample":false}`
+
+test "an old desk opens with its answers, and its ignored words hide no day or address" {
+  tab = open_saved_desk(first_desk)
+  expect fallen_poles(tab) == ["6"]
+  expect totals(tab) == ["1", "0", "0 m"] and questions(tab).is_empty()
+  tab.click("Trucks")
+  expect tab.is_visible("Go to Work orders")
+}
+
+// The page saved this when it joined parts up to a day apart. Its clerk had corrected one such
+// text, and had joined the last two parts by hand.
+const slow_desk = `{"pole_list":"Bato, 60 m: 1-20","inbox":[`
+  + `{"arrived":29988480,"sender":"Ben","text":"1/2 0755H bato 31","paste":0},`
+  + `{"arrived":29988660,"sender":"Ben","text":"2/2 tumba","paste":0},`
+  + `{"arrived":29988480,"sender":"Ana","text":"1/2 0750H bato 9","paste":0},`
+  + `{"arrived":29990100,"sender":"Ana","text":"2/2 tumba","paste":0}],`
+  + `"links":[{"one":2,"other":3}],`
+  + `"notes":{"0+1":{"wording":"0755H bato 13 tumba","settled":[],"is_set_aside":false}},`
+  + `"taught":[],"is_sample":false}`
+
+test "an old desk keeps the clerk's join, and a slow one's correction once that's confirmed" {
+  tab = open_saved_desk(slow_desk)
+  expect fallen_poles(tab) == ["9"] and questions(tab).size == 2
+  join_first(tab, "Join with Jan 7 11:00: “0755H bato 13 tumba”")
+  expect fallen_poles(tab) == ["9", "13"] and questions(tab).is_empty()
+}
+
+// The page saved this before a line could be marked.
+const desk_with_truck = `{"pole_list":"Bato, 60 m: 1-20","inbox":[`
+  + `{"arrived":29990165,"sender":"Ana","text":"1200H bato 3-4 tumba","paste":0}],`
+  + `"links":[],"apart":[],"notes":{},"taught":[],"is_sample":false,"trucks":[`
+  + `{"trip":{"number":1,"crew":"Ben","left":29990200},"items":[`
+  + `{"job":{"line":"Bato","pole":"3","fault":"down"},"wire_meters":0}]}],"trucks_sent":1}`
+
+test "an old desk's pole is bare, and stays so when its line is marked" {
+  set_time_limit(120s)
+  tab = open_saved_desk(desk_with_truck)
+  expect totals(tab) == ["1", "0", "0 m"]
+  tab.click("Pole lists")
+  save_lists(tab, marked_lists)
+  tab.click("Trucks")
+  expect totals(tab) == ["1", "1", "0 m"] and questions(tab).is_empty()
+  expect tab.is_visible("Left Jan 8 12:40 · 1 pole")
+}
+
+// The page saved this before strange words held anything back. Its clerk had pressed "New damage".
+const answered_desk = `{"pole_list":"Bato, 60 m: 1-120","inbox":[`
+  + `{"arrived":29988545,"sender":"Lito","text":"0900H bato 5 naitayo na","paste":0},`
+  + `{"arrived":29988900,"sender":"Jun","text":"grabe bato 5 tumba","paste":0}],`
+  + `"notes":{"1":{"dating":{"time_words":"","written":{"minute":29988900,"is_exact":true}}}}}`
+
+test "an old desk keeps the clerk's word that a text with a strange word is new damage" {
+  tab = open_saved_desk(answered_desk)
+  expect (fallen_poles(tab), questions(tab)) == (["5"], ["What's meant by “grabe”?"])
+}
