@@ -1,7 +1,8 @@
 import csv
 import test_tabs { BrowserTab, css }
 import ./page_helpers { add, empty_desk, questions, save_lists, send_truck, tick_poles, totals }
-import ./rules/truck_helpers { first_text, marked_lists }
+import ./rules/crossarm_helpers { marked_lists }
+import ./rules/truck_helpers { first_text }
 
 with test_tabs
 

@@ -1,7 +1,7 @@
 // Desks as earlier versions of the page saved them, oldest first.
 import test_tabs
 import ./page_helpers { fallen_poles, join_first, open_saved_desk, questions, save_lists, totals }
-import ./rules/truck_helpers { marked_lists }
+import ./rules/crossarm_helpers { marked_lists }
 
 with test_tabs
 

@@ -1,7 +1,9 @@
 import json
 import ./helpers { pasted, plain_desk, tonight }
 import ./pipeline { run }
-import ./truck_helpers { first_text, job_at, sent, taken_off, to_load, with_first_truck }
+import ./truck_helpers {
+  fates_of, first_text, job_at, load_and_queries, sent, taken_off, to_load, with_first_truck,
+}
 
 test "a truck with no job, no crew or a time after now is refused" {
   var desk = with_first_truck()
@@ -44,6 +46,13 @@ test "a job that's been used or taken off can't be taken off" {
   back = taken_off(with_first_truck(), job_at(4), :depot)
   expect back.trucks[0].items.map(it => it.taken_off) == [none, some(:depot), none, none]
   expect taken_off(back, job_at(4), :elsewhere) == back
+}
+
+test "a job is to load again once it's taken off, or its truck is deleted" {
+  var desk = taken_off(with_first_truck(), job_at(4), :depot)
+  expect load_and_queries(desk) == "1 / 1 / 60" and fates_of(desk, 4) == [:taken_off(:depot)]
+  delete_truck(edit desk, copy desk.trucks[0].trip)
+  expect load_and_queries(desk) == "3 / 1 / 120"
 }
 
 test "when a truck is deleted, the others keep their numbers, and its own isn't used again" {

@@ -1,4 +1,6 @@
+import ./desk { Desk }
 import ./pole_list { read_pole_list }
+import ./truck_helpers { load_and_queries, with_first_truck }
 
 // Where a job that was named on "Bato: 1-20" is under another list.
 fn moved(at: Int, fault: Fault, pole_list: Str) -> (Int, Int)? {
@@ -24,4 +26,15 @@ test "a job is nowhere once its line, its pole or its span isn't listed" {
 
   expect moved(3, :wire, "Bato: 1-4, 4A, 5-20") is none
   expect moved(3, :wire, "Bato: 1-4") is none
+}
+
+test "a truck's jobs stay with their poles when the lists change" {
+  for (pole_list, expected) in [
+    ("Virac, 50 m: 101-110\nBato Norte (Bato), 60 m: 20-1", "0 / 1 / 60"),
+    ("Bato, 60 m: 1-4, 4A, 5-20", "1 / 1 / 180; Truck 1 (Ben) has 60 m of wire spare at 4–5"),
+    ("Bato, 60 m, 2 wires: 1-20", "0 / 1 / 240; Truck 1 (Ben) has 60 m of wire spare at 4–5"),
+    ("Bato, 50 m: 1-20", "0 / 1 / 50"),
+  ] {
+    expect load_and_queries(Desk { ..with_first_truck(), pole_list }) == expected
+  }
 }

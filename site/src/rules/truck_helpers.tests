@@ -1,4 +1,5 @@
 import ./clock { minutes_a_day }
+import ./cover { Fate }
 import ./desk { Desk }
 import ./dispatch { send, take_off }
 import ./helpers { asked, plain_desk, tonight }
@@ -10,8 +11,6 @@ import ./trucks { Whereabouts }
 
 pub const first_text =
   "Jan 7 06:05 Ana: 0600H bato 3-5 tumba. bato xarm 9 bali. bato putol kawad 3-5. bato 12 tagilid"
-
-pub const marked_lists = "Bato, 60 m, with crossarms: 1-20\nVirac, 50 m: 101-110"
 
 pub fn on_jan_7(hour: Int) -> Int { tonight + 1 - 2 * minutes_a_day + hour * 60 }
 
@@ -57,4 +56,9 @@ pub fn load_and_queries(desk: Desk) -> Text {
   })
 
   (["{poles} / {crossarms} / {wire}"].list() + stranded + spares + asked(desk)).join("; ")
+}
+
+// What became of this pole on each truck that has it.
+pub fn fates_of(desk: Desk, pole: Int) -> List<Fate> {
+  run(desk).work.cover.tracked.filter(it => it.cargo.item.job == job_at(pole)).map(it => it.fate)
 }

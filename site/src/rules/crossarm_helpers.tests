@@ -1,0 +1,28 @@
+import ./desk { Desk }
+import ./helpers { plain_desk }
+import ./history { history_of }
+import ./orders { work_orders }
+import ./pipeline { run }
+import ./truck_helpers { first_text }
+import ./wording { load_text }
+
+pub const marked_lists = "Bato, 60 m, with crossarms: 1-20\nVirac, 50 m: 101-110"
+
+pub const nine_down = "Jan 7 07:05 Jun: 0700H bato 9 tumba"
+
+pub fn marked(take desk: Desk) -> Desk { Desk { ..desk, pole_list: marked_lists } }
+
+pub fn unmarked(take desk: Desk) -> Desk {
+  Desk { ..desk, pole_list: "Bato, 60 m: 1-20\nVirac, 50 m: 101-110" }
+}
+
+// Bato 3 to 5 and Virac 102 are down, and the crossarm of Bato 9 is broken.
+pub fn crossarm_desk() -> Desk { marked(plain_desk("{first_text}. virac 102 tumba")) }
+
+// Bato's rows in the work orders, at one pole.
+pub fn rows_at(desk: Desk, pole: Int) -> List<Text> {
+  storm = run(desk)
+  work_orders(storm, history_of(storm)).sheets[0].orders
+    .filter(it => it.at == pole - 1)
+    .map(it => "{it.job}: {if it.truck.is_empty() { load_text(it.load) } else { it.truck }}")
+}
