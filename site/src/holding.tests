@@ -1,6 +1,7 @@
 // What the clerk sees when a sentence is held back. Each check has its own tests among the rules.
-import test_tabs
-import ./page_helpers { questions, tab_after, tab_with, tally }
+import test_tabs { css }
+import ./page_helpers { add, details, questions, tab_after, tab_with, tally, totals }
+import ./rules/helpers { plain_list }
 
 with test_tabs
 
@@ -40,6 +41,21 @@ test "a count of the whole range is no longer queried, once it's called a quanti
   expect tally(tab) == (load, 0)
 }
 
+test "a crew's own qty is a quantity, and holds its sentence if it's too small" {
+  set_time_limit(120s)
+  tab = tab_with("Jan 7 06:05 Ana: 0600H bato 1-10 tumba", pole_list: plain_list)
+  add(tab, "Jan 7 10:05 Ben: 1000H bato 1-3 qty 3 poles erected")
+  expect tally(tab) == ("7 / 0 / 0 m", 0)
+  add(tab, "Jan 7 11:05 Ben: 1100H bato 4-10 qty 2 poles erected")
+  expect totals(tab) == ["7", "0", "0 m"]
+  expect questions(tab) == ["Which ones are meant in “bato 4-10 qty 2 poles erected”?"]
+  tab.click("Texts")
+  (words, glosses) = (tab.texts(css(".token:has(small) .typed")), tab.texts(css(".token small")))
+  for count in ["qty 3", "qty 2"] {
+    expect words.find(count) is some(at) and glosses[at] == "a quantity"
+  }
+}
+
 test "work that's partly done closes nothing, and is queried" {
   (text, load, queries) = each(
     ("bato 3-5, 2 of 3 erected", "4 / 0 / 0 m", 1),
@@ -49,6 +65,16 @@ test "work that's partly done closes nothing, and is queried" {
     ("bato 3/4 naitayo na", "2 / 0 / 0 m", 0),
   )
   expect tally(tab_after("bato 3-5, 50 tumba", text)) == (load, queries)
+}
+
+test "a share is asked about as a share, and not as a pole or a quantity" {
+  tab = tab_with("Jan 7 06:05 Ana: 0600H bato 3-5 tumba", pole_list: plain_list)
+  add(tab, "Jan 7 10:05 Ben: 1000H bato 3-5, 2 of 3 poles erected")
+  expect totals(tab) == ["3", "0", "0 m"]
+  expect questions(tab) == ["What does “bato 3-5, 2 of 3 poles erected” report?"]
+  expect details(tab) == [
+    "It gives a fraction or a percentage, and doesn't say which ones are meant. It isn't counted.",
+  ]
 }
 
 test "poles that are named after another part aren't ordered as that part" {

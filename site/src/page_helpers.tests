@@ -1,4 +1,6 @@
+import json
 import test_tabs { BrowserTab, css, open_tab, wait }
+import ./rules/helpers { plain_list }
 import ./rules/truck_helpers { first_text }
 
 // The poles, crossarms and wire to load.
@@ -10,6 +12,8 @@ pub fn add(tab: BrowserTab, rows: Str) {
 }
 
 pub fn questions(tab: BrowserTab) -> List<Text> { tab.texts(css(".query h3")) }
+
+pub fn details(tab: BrowserTab) -> List<Text> { tab.texts(css(".query .detail")) }
 
 // The totals, and the number of queries.
 pub fn tally(tab: BrowserTab) -> (Text, Int) { (totals(tab).join(" / "), questions(tab).size) }
@@ -32,9 +36,9 @@ pub fn open_saved_desk(saved: Str) -> BrowserTab {
   tab
 }
 
-// A desk with one long line, and these rows.
-pub fn tab_with(rows: Str) -> BrowserTab {
-  tab = open_saved_desk(`{"pole_list":"Bato, 60 m: 1-120"}`)
+// A desk of the clerk's own with these rows, on one long line unless another list is given.
+pub fn tab_with(rows: Str, pole_list: Str = "Bato, 60 m: 1-120") -> BrowserTab {
+  tab = open_saved_desk(json.fill(`{"pole_list":?}`, pole_list))
   add(tab, rows)
   tab
 }
@@ -61,7 +65,7 @@ pub fn save_lists(tab: BrowserTab, rows: Str) {
 // A desk with one plain line and no texts.
 pub fn plain_tab() -> BrowserTab {
   tab = empty_desk()
-  save_lists(tab, "Bato, 60 m: 1-20")
+  save_lists(tab, plain_list)
   tab.click("Lines")
   tab
 }

@@ -67,6 +67,12 @@ test "a made-up text that's still in the box goes with the sample" {
   expect tab.value("Texts to add") == own_text
 }
 
+test "removing the made-up texts says what that did to the load" {
+  tab = open_tab("/")
+  tab.click("Remove the made-up texts")
+  expect tab.is_visible("Removed. Poles 5 → 0. Crossarms 4 → 0. Meters of wire 915 → 0.")
+}
+
 test "one click removes just the made-up texts, and Undo brings them back" {
   tab = open_tab("/")
   tab.click("Pole lists")

@@ -1,7 +1,10 @@
 // Desks as earlier versions of the page saved them, oldest first.
-import test_tabs
-import ./page_helpers { fallen_poles, join_first, open_saved_desk, questions, save_lists, totals }
+import test_tabs { BrowserTab, css, role }
+import ./page_helpers {
+  fallen_poles, join_first, open_saved_desk, questions, save_lists, tab_with, tally, totals,
+}
 import ./rules/crossarm_helpers { marked_lists }
+import ./rules/helpers { plain_list }
 
 with test_tabs
 
@@ -67,4 +70,27 @@ const answered_desk = `{"pole_list":"Bato, 60 m: 1-120","inbox":[`
 test "an old desk keeps the clerk's word that a text with a strange word is new damage" {
   tab = open_saved_desk(answered_desk)
   expect (fallen_poles(tab), questions(tab)) == (["5"], ["What's meant by “grabe”?"])
+}
+
+// Its clerk had dismissed the query about pole 99.
+const dismissed_desk = `{"pole_list":"Bato, 60 m: 1-20","inbox":[`
+  + `{"arrived":29988605,"sender":"Ben","text":"1000H bato 3, 99 tumba","paste":0}],`
+  + `"links":[],"apart":[],"notes":{"0":{"settled":["Bato has no pole 99"],"is_set_aside":false}},`
+  + `"taught":[],"is_sample":false,"trucks":[],"trucks_sent":0}`
+
+fn dismissed_today() -> BrowserTab {
+  tab = tab_with("Jan 7 10:05 Ben: 1000H bato 3, 99 tumba", pole_list: plain_list)
+  expect questions(tab) == ["Bato has no pole 99"]
+  tab.click("More answers: Bato has no pole 99")
+  tab.click(role(:menuitem, "Dismiss"))
+  tab.reload()
+  tab
+}
+
+test "a dismissed query stays closed, on an old desk or a new one" {
+  set_time_limit(120s)
+  tab = if each(true, false) { open_saved_desk(dismissed_desk) } else { dismissed_today() }
+  expect tally(tab) == ("1 / 0 / 0 m", 0)
+  tab.click("Texts")
+  expect tab.texts(css(".message header .badge")) == ["query closed"]
 }

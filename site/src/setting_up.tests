@@ -1,8 +1,9 @@
 import test_tabs { css, open_tab }
 import ./page_helpers {
   add, broken_crossarms, cut_spans, empty_desk, fallen_poles, field, leaning_poles, questions,
-  save_lists, totals,
+  save_lists, tally, totals,
 }
+import ./rules/helpers { news_asked }
 import ./rules/made_up { Feeder, made_up_storm, pole_list, shuffled_rows }
 import ./rules/plain_model { Task, materials, queries_on, to_do }
 
@@ -52,6 +53,21 @@ test "a new storm keeps the pole lists, and can be called off or undone" {
   expect tab.count(css(".spot")) == 3
   tab.click("Undo")
   expect totals(tab)[0] == "1"
+}
+
+test "README.md's example gives its load, which Undo brings back from the sample" {
+  set_time_limit(120s)
+  tab = empty_desk()
+  save_lists(tab, "Bato (BT, F1), 60 m, 2 wires: 1-12, 12A, 13-20")
+  add(tab, "yesterday 14:05 Ben: 0930H bato 11-14 tumba, putol kawad 10-15")
+  expect tally(tab) == ("5 / 0 / 720 m", 0)
+  tab.click("Start over")
+  tab.click("With the sample")
+  tab.click("Clear")
+  expect totals(tab) == ["5", "4", "915 m"]
+  expect questions(tab) == ["Bato has no pole 61", "What's meant by “hapay”?", news_asked]
+  tab.click("Undo")
+  expect tally(tab) == ("5 / 0 / 720 m", 0)
 }
 
 test "each screen says when it has nothing to show" {

@@ -1,6 +1,7 @@
 import test_tabs { BrowserTab, css }
 import ./page_helpers {
-  add, fallen_poles, questions, save_lists, send_truck, tab_with_truck, totals,
+  add, damaged_tab, fallen_poles, questions, save_lists, send_truck, tab_with_truck, tick_poles,
+  totals,
 }
 
 with test_tabs
@@ -48,6 +49,23 @@ test "a job that's taken off is to load again, and so are a deleted truck's" {
   expect totals(tab) == ["3", "1", "120 m"] and fates(tab).is_empty()
   tab.click("Undo")
   expect totals(tab) == ["1", "1", "60 m"]
+}
+
+test "sending, taking off, deleting and saving a list each say what they did to the load" {
+  set_time_limit(120s)
+  tab = damaged_tab()
+  tick_poles(tab, [3, 4])
+  send_truck(tab, "Ben")
+  expect tab.is_visible("Truck 1 (Ben) has 2 jobs. Poles 3 → 1.")
+  tab.click("Trucks")
+  tab.click("Take off truck 1: Replace pole: Bato 4")
+  tab.click("Back at the depot")
+  expect tab.is_visible("Noted. Poles 1 → 2.")
+  tab.click("Delete Truck 1 (Ben)")
+  expect tab.is_visible("Truck 1 (Ben) is deleted. Poles 2 → 3.")
+  tab.click("Pole lists")
+  save_lists(tab, "Bato, 50 m, with crossarms: 1-20")
+  expect tab.is_visible("Saved. Crossarms 1 → 4. Meters of wire 120 → 100.")
 }
 
 test "one truck can be copied or printed by itself" {

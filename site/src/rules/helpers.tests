@@ -24,8 +24,10 @@ pub const five_down = "Jan 8 11:35 Ben: 1130H bato 5 tumba"
 pub const five_up = "Jan 8 12:05 Ben: 1200H bato 5 naitayo na"
 pub const five_up_early = "Jan 7 07:05 Ana: 0700H bato 5 naitayo na"
 
+pub const plain_list = "Bato, 60 m: 1-20"
+
 // A desk with one plain line.
-pub fn plain_desk(rows: Str) -> Desk { Desk { ..desk_with(rows), pole_list: "Bato, 60 m: 1-20" } }
+pub fn plain_desk(rows: Str) -> Desk { Desk { ..desk_with(rows), pole_list: plain_list } }
 
 // The same, where `text` arrives at 15:00, after the `earlier` rows.
 pub fn desk_after(earlier: Str, text: Str) -> Desk {
