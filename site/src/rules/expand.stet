@@ -1,13 +1,14 @@
 // The second stage. It expands a message's shorthand and ranges into what it says of each job.
-import ./clauses { Clause, clauses_of }
-import ./counts { has_share, has_short_count }
+import ./checks/asides { has_only_landmarks }
+import ./checks/in_order { checked_clauses }
+import ./checks/plans { may_time_a_plan }
+import ./checks/split_times { has_split_time }
+import ./clauses { Clause }
 import ./issues { Issue }
 import ./lines { Line }
 import ./locate { Found, has_unknown_end, locate, names_unknown_end, takes_in }
-import ./loose_ends { loose_end_in }
-import ./mentions { doubt_about, has_split_time }
 import ./reports { Fault, Job }
-import ./terms { Place, Sentence, put_on_lines }
+import ./terms { Place, Sentence }
 import ./tokens { Token, has_pole }
 
 pub data Finding { job: Job, is_repair: Bool }
@@ -136,11 +137,6 @@ fn without_overruled(found: Set<Finding>) -> List<Finding> {
   findings
 }
 
-fn may_time_a_plan(sentence: Sentence) -> Bool {
-  sentence.as_written.any(token => token.kind.tells_when())
-    and (sentence.has(:word(:hedge)) or sentence.has(:unknown) or is_unsure(sentence))
-}
-
 fn sole_line_in(tokens: [Token]) -> Int? {
   named = tokens.filter_map(token => if token.kind is :line(line) { some(line) } else { none })
   if named.min() == named.max() { named.min() } else { none }
@@ -194,28 +190,13 @@ fn Reader.read(edit self, sentence: Sentence) {
 }
 
 fn is_small_talk(sentence: Sentence) -> Bool {
-  if sentence.has_only_landmarks() { return false }
+  if has_only_landmarks(sentence) { return false }
   sentence.tokens.all(token => match token.kind {
     :pole(_) | :word(:negation) => false
     :word(:ok) => not sentence.names_line()
     :word(meaning) => meaning.role == :other
     else => true
   })
-}
-
-// Whether it asks something, or may tell of a repair that's yet to be made, as "needs fixed" does.
-fn is_unsure(sentence: Sentence) -> Bool {
-  var is_wanted = false
-  for token in sentence.tokens {
-    match token.kind {
-      :word(:needed) => is_wanted = true
-      :comma | :word(:negation) => is_wanted = false
-      :word(meaning) if meaning.role == :repair and is_wanted => return true
-      else => continue
-    }
-  }
-
-  sentence.has(:question) or (sentence.has(:word(:hedge)) and sentence.has_role(:repair))
 }
 
 // Even a sentence that isn't counted may change which line the next one is about.
@@ -233,17 +214,7 @@ fn Reader.read_clauses(edit self, sentence: Sentence) {
     }
   }
 
-  if sentence.has_only_landmarks() { fail Issue.unclear(sentence.extent, :only_landmark) }
-  if is_unsure(sentence) { fail Issue.unclear(sentence.extent, :unsure) }
-  if has_share(sentence) { fail Issue.unclear(sentence.extent, :share) }
-  terms = put_on_lines(sentence.terms(), edit @current_line)
-  clauses = clauses_of(terms) catch muddle { fail Issue.unclear(sentence.extent, muddle) }
-  doubt = doubt_about(sentence, clauses) else loose_end_in(sentence.as_written, clauses)
-  if doubt is some(muddle) { fail Issue.unclear(sentence.extent, muddle) }
-  if has_short_count(sentence.as_written, clauses, @lines) {
-    fail Issue.which_ones(sentence.extent)
-  }
-
+  clauses = checked_clauses(sentence, @lines, edit @current_line)
   for clause in clauses { @read_clause(clause) }
 }
 

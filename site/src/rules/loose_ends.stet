@@ -1,10 +1,9 @@
 // Checks a sentence's clauses for a state, a line or a part that they'd leave out, or that may
 // belong to other poles.
-import ./asides { means_but }
 import ./clauses { Clause }
 import ./issues { Muddle }
 import ./terms { Place }
-import ./tokens { Token, kind_at }
+import ./tokens { Token, kind_at, means_but }
 
 // `tokens` are the whole sentence's.
 pub fn loose_end_in(tokens: [Token], clauses: [Clause]) -> Muddle? {

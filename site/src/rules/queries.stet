@@ -1,7 +1,7 @@
 // Turns what the page couldn't be sure of into questions, each with the answers that are likely.
+import ./checks/counts { as_quantity }
 import ./clauses { Clause }
 import ./clock { stamp_text }
-import ./counts { as_quantity }
 import ./desk { Decision }
 import ./history { Event, open_doubts }
 import ./issues { Issue }

@@ -1,8 +1,8 @@
 // Reads one rejoined message: its whole text, when it was written, and what it reports.
 import unicode
-import ./asides { mark_asides }
+import ./checks/asides { mark_asides }
+import ./checks/counts { mark_counts }
 import ./clock { day_of, is_time_unit, is_yesterday, read_stamp, stamp_text }
-import ./counts { mark_counts }
 import ./days { mark_days }
 import ./desk { Note }
 import ./expand { Expansion, Finding, expand }

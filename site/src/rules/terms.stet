@@ -51,11 +51,6 @@ pub fn Sentence.has_role(self, role: Role) -> Bool {
 
 pub fn Sentence.names_line(self) -> Bool { @tokens.any(token => token.kind is :line(_)) }
 
-pub fn Sentence.has_only_landmarks(self) -> Bool {
-  @as_written.any(token => token.kind is :landmark(_))
-    and not @tokens.any(token => token.kind is :pole(_))
-}
-
 pub fn Sentence.unknown_words(self) -> List<Text> {
   unknown = @tokens.filter(token => token.kind == :unknown)
   unknown.group_by(token => phrase_key(token.extent.of(@text))).keys()

@@ -33,6 +33,20 @@ pub fn Kind.is_aside(self) -> Bool { self is :address | :landmark(_) }
 // `key` has the keys of the token's words, with spaces between them.
 pub data Token { kind: Kind, key: Text, extent: Extent }
 
+// Unlike "P7", which is always a pole.
+pub fn is_number(token: Token) -> Bool { token.kind is :pole(_) and token.key[0].is_digit() }
+
+pub fn means_but(token: Token) -> Bool { token.key is "pero" | "but" }
+
+pub fn is_state(token: Token) -> Bool {
+  token.kind is :word(meaning) and meaning.role is :damage | :repair
+}
+
+// Whether it may stand just before a pole, as part of saying which pole is meant.
+pub fn leads_to_pole(kind: Kind) -> Bool {
+  kind is :line(_) | :word(:pole | :crossarm | :wire | :between | :through)
+}
+
 pub spec fn has_pole(tokens: [Token], label: Text) -> Bool {
   any token in tokens { token.kind == :pole(label) }
 }

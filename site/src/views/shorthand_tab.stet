@@ -1,6 +1,6 @@
 // What the page understands, and the words that the clerk has taught it.
 import icons { Icon }
-import ../rules/asides { address_words, near_words }
+import ../rules/checks/asides { address_words, near_words }
 import ../rules/shorthand { Meaning }
 import ../rules/tokens { Taught, Vocabulary }
 import ../rules/words { phrase_key }

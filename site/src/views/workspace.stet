@@ -3,9 +3,9 @@ import widgets/tabs
 import ../state { Screen }
 import ./lines_tab { LinesTab }
 import ./orders_tab { OrdersTab }
-import ./texts_tab { TextsTab }
 import ./pole_lists_tab { PoleListsTab }
 import ./shorthand_tab { ShorthandTab }
+import ./texts_tab { TextsTab }
 import ./toolbar { Toolbar }
 import ./trucks_tab { TrucksTab }
 

@@ -1,7 +1,7 @@
-import ./desk { Desk }
-import ./helpers { answered, asked, desk_after, ignoring, open_queries, poles_down }
-import ./pipeline { run }
-import ./reports { Fault }
+import ../desk { Desk }
+import ../helpers { answered, asked, desk_after, ignoring, open_queries, poles_down }
+import ../pipeline { run }
+import ../reports { Fault }
 
 const quantity = "It's a quantity"
 

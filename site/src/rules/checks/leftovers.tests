@@ -1,8 +1,9 @@
-import ./desk { Desk }
-import ./helpers { asked, desk_after, ignoring, is_open_at }
-import ./pipeline { run }
-import ./reports { Fault }
-import ./work { Load }
+import ../desk { Desk }
+import ../helpers { asked, desk_after, five_down, ignoring, is_open_at, poles_and_queries }
+import ../pipeline { run }
+import ../reports { Fault }
+import ../work { Load }
+import ./one_report { Told }
 
 const all_down = "Jan 8 09:05 Ben: 0900H bato 3-5 tumba. xarm 3-5 bali. putol kawad 3-5"
 
@@ -72,4 +73,51 @@ test "a part's own poles may come before its state, and damage may come first" {
   )
   desk = desk_told(text)
   expect (run(desk).work.total, asked(desk)) == (load, [])
+}
+
+test "the pole that's left isn't repaired" {
+  text = each("naitayo na bato 4, 5 na lang", "naitayo na bato 4 pero 5 pa")
+  desk = desk_after(five_down, "1450H {text}")
+  expect poles_and_queries(desk) == ([5], [], 1) and asked(desk) == ["What does “{text}” report?"]
+}
+
+table Joint | word: Str {
+  bare      | ""
+  comma     | ","
+  pero      | "pero"
+  also      | "at"
+  labeled   | ", poste"
+}
+
+table Left  | words: Str {
+  na_lang   | "na lang"
+  shortened | "na lng"
+  stuck     | "nalang"
+  polite    | "na po lang"
+  pa        | "pa"
+  still     | "pa rin po"
+  with_part | "na lang poste"
+  with_more | "na lang, tagilid 20"
+}
+
+test "a sentence that only says a pole is left is queried, and not counted" (
+  told: Told,
+  joint: Joint,
+  left: Left,
+) {
+  desk = told.desk(told.words() + ["{joint.word} {told.other} {left.words}"])
+  expect poles_and_queries(desk) == ([], [], 1)
+}
+
+test "a pole that's left counts if its state comes next, and not if that's about something else" {
+  said = each("5 na lang ang tumba", "5 pa di pa naitayo", "5 tumba pa")
+  expect poles_and_queries(desk_after("", "naitayo na bato 4, {said}")) == ([5], [4], 0)
+  unsaid = each(
+    "bato 5 na lang, 4 naitayo na",
+    "bato 5 na lang at tapos na",
+    "naitayo na bato 4, 5 na lang tumba 7",
+    "naitayo na bato 4, 5-7 na lang",
+  )
+  expect poles_and_queries(desk_after(five_down, unsaid)) == ([5], [], 1)
+  expect poles_and_queries(desk_after(five_down, "naitayo bato 5 kanina pa")) == ([], [5], 0)
 }

@@ -1,13 +1,12 @@
 // Checks a sentence for figures that take in only some of the poles or spans that it names. The
 // page can't know which of them are meant.
-import ./asides { is_number, leads_to_pole }
-import ./clauses { Clause }
-import ./lines { Line }
-import ./locate { Found, locate }
-import ./reports { Fault, Job }
-import ./terms { Sentence }
-import ./tokens { Token, kind_at, merge_runs }
-import ./words { Extent, is_fraction_sign }
+import ../clauses { Clause }
+import ../lines { Line }
+import ../locate { Found, locate }
+import ../reports { Fault, Job }
+import ../terms { Sentence }
+import ../tokens { Token, is_number, kind_at, leads_to_pole, merge_runs }
+import ../words { Extent, is_fraction_sign }
 
 const digits = ascii_set_where(c => c is '0'..='9')
 const percent_words: List<Text> = ["%", "percent", "per cent", "pct", "porsyento", "porsiyento"]

@@ -1,5 +1,6 @@
-import ./desk { Desk }
-import ./helpers { asked, desk_after, five_down, ignoring, poles_and_queries }
+import ../desk { Desk }
+import ../helpers { desk_after, five_down, ignoring, poles_and_queries }
+import ./one_report { Told }
 
 test "an address isn't ordered" {
   text = each("bato brgy 7 poste 3 tumba", "bato purok 2 p3 tumba", "bato km 45 poste 3 tumba")
@@ -12,33 +13,7 @@ test "a landmark isn't repaired or ordered" {
   expect poles_and_queries(desk_after("", "bato tumba poste malapit sa 7")) == ([], [], 1)
 }
 
-test "the pole that's left isn't repaired" {
-  text = each("naitayo na bato 4, 5 na lang", "naitayo na bato 4 pero 5 pa")
-  desk = desk_after(five_down, "1450H {text}")
-  expect poles_and_queries(desk) == ([5], [], 1) and asked(desk) == ["What does “{text}” report?"]
-}
-
-// The pole that's reported is never the number that's mentioned.
-type Reported = Int where 1 <= it <= 9
-type Mentioned = Int where 10 <= it <= 18
 type Gap = Int where 0 <= it <= 3
-
-data Told {
-  pole: Reported,
-  other: Mentioned,
-  is_repair: Bool,
-  is_verb_first: Bool,
-  is_ignored: Bool,
-}
-
-fn Told.words(self) -> List<Text> {
-  verb: Text = if @is_repair { "naitayo na" } else { "tumba" }
-  if @is_verb_first { [verb, "bato", "poste {@pole}"] } else { ["bato", "poste {@pole}", verb] }
-}
-
-fn Told.desk(self, words: [Text]) -> Desk {
-  ignoring(desk_after("", words.join(" ")), if @is_ignored { "purok km nalang" } else { "" })
-}
 
 // Wherever the aside stands, the text reports its own pole and nothing else.
 fn Told.is_unchanged_by(self, aside: Str, gap: Gap) -> Bool {
@@ -95,34 +70,6 @@ test "a landmark opens and closes nothing" (told: Told, landmark: Landmark, gap:
   expect poles_and_queries(told.desk(alone)) == ([], [], 1)
 }
 
-table Joint | word: Str {
-  bare      | ""
-  comma     | ","
-  pero      | "pero"
-  also      | "at"
-  labeled   | ", poste"
-}
-
-table Left  | words: Str {
-  na_lang   | "na lang"
-  shortened | "na lng"
-  stuck     | "nalang"
-  polite    | "na po lang"
-  pa        | "pa"
-  still     | "pa rin po"
-  with_part | "na lang poste"
-  with_more | "na lang, tagilid 20"
-}
-
-test "a sentence that only says a pole is left is queried, and not counted" (
-  told: Told,
-  joint: Joint,
-  left: Left,
-) {
-  desk = told.desk(told.words() + ["{joint.word} {told.other} {left.words}"])
-  expect poles_and_queries(desk) == ([], [], 1)
-}
-
 test "a pole is still a pole, if it isn't what the word before it is about" {
   text = each(
     "bato malapit sa simbahan 3 tumba",
@@ -167,19 +114,6 @@ test "lines and poles keep names that look like addresses" {
     ("Bato: KM1-KM9", "bato km3, km45 tumba", 1),
   )
   expect poles_and_queries(Desk { ..desk_after("", text), pole_list }) == ([3], [], queries)
-}
-
-test "a pole that's left counts if its state comes next, and not if that's about something else" {
-  said = each("5 na lang ang tumba", "5 pa di pa naitayo", "5 tumba pa")
-  expect poles_and_queries(desk_after("", "naitayo na bato 4, {said}")) == ([5], [4], 0)
-  unsaid = each(
-    "bato 5 na lang, 4 naitayo na",
-    "bato 5 na lang at tapos na",
-    "naitayo na bato 4, 5 na lang tumba 7",
-    "naitayo na bato 4, 5-7 na lang",
-  )
-  expect poles_and_queries(desk_after(five_down, unsaid)) == ([5], [], 1)
-  expect poles_and_queries(desk_after(five_down, "naitayo bato 5 kanina pa")) == ([], [5], 0)
 }
 
 test "what may be said of a landmark or an address isn't put on another pole" {
