@@ -5,6 +5,42 @@ import ../reports { Fault }
 
 const quantity = "It's a quantity"
 
+test "a count of poles isn't ordered as one more pole, or as the end of a range" {
+  text = each(
+    "bato tumba 3 poste mula 5 hanggang 7",
+    "bato feeder 1 pole 5 down",
+    "bato p12 - 2 pcs xarm sira",
+  )
+  desk = desk_after("", text)
+  expect run(desk).reports.is_empty() and asked(desk).size == 1
+}
+
+type Digit = Int where 1 <= it <= 9
+
+// In these, N stands for a number that isn't a pole, and S for the state.
+table Counting | words: Str {
+  poles_from   | "bato S N poste mula 12 hanggang 14"
+  poles_at     | "bato N poste sa 12-14 S"
+  poles_plural | "bato N poles at 12-14 S"
+  pieces       | "bato p12 - N pcs xarm S"
+  bare_pieces  | "bato 12 - N pcs xarm S"
+  parts        | "bato p12 - N xarms S"
+  called_pole  | "bato pole 12 - N xarm S"
+  feeder       | "bato feeder N pole 12 S"
+  feeder_list  | "bato feeder N, 12 S"
+  line         | "bato line N 12-14 S"
+}
+
+test "a number that counts something, or names a feeder, opens and closes nothing" (count: Digit) {
+  (counting, state) = (each(Counting.all), each("bali", "napalitan"))
+  desk = desk_after("", counting.words.replace("N", "{count}").replace("S", state))
+  expect run(desk).reports.is_empty()
+  expect asked(desk) == ["Is {count} a pole or a quantity?"]
+  reports = copy run(answered(desk, quantity)).reports
+  is_too_few = count < 3 and counting is :poles_from | :poles_at | :poles_plural
+  expect reports.is_empty() == is_too_few and reports.all(report => 11 <= report.job.at <= 13)
+}
+
 type Count = Int where 0 <= it <= 7
 type Length = Int where 2 <= it <= 6
 

@@ -3,12 +3,14 @@
 import ../clauses { Clause, clauses_of }
 import ../issues { Issue, Muddle }
 import ../lines { Line }
-import ../loose_ends { loose_end_in }
 import ../terms { Sentence, put_on_lines }
 import ../tokens { Token, has_pole }
 import ./asides { has_aside, has_only_landmarks, may_belong_to_aside, may_report_on_aside }
 import ./counts { has_share, has_short_count }
+import ./half_mended { may_leave_damage }
 import ./leftovers { may_be_left_over, may_have_part_left_over }
+import ./mixed_lines { may_mix_lines }
+import ./mixed_parts { may_mistake_part }
 import ./plans { may_be_plan }
 import ./split_times { has_split_time }
 
@@ -52,7 +54,9 @@ fn first_muddle(sentence: Sentence, clauses: [Clause]) -> Muddle? {
   if first_muddled_place(tokens, clauses) is some(muddle) { return muddle }
   if may_have_part_left_over(tokens, clauses) { return :left_over }
   if may_report_on_aside(tokens) { return :mixed_aside }
-  loose_end_in(tokens, clauses)
+  if clauses.any(clause => may_leave_damage(tokens, clause)) { return :half_mended }
+  if may_mix_lines(tokens, clauses.flat_map(clause => clause.places)) { return :two_lines }
+  if may_mistake_part(tokens, clauses) { :loose_part } else { none }
 }
 
 // Both checks are tried on each place in turn, so the reason is that of the first place in doubt.

@@ -1,48 +1,9 @@
-// Checks a sentence's clauses for a state, a line or a part that they'd leave out, or that may
-// belong to other poles.
-import ./clauses { Clause }
-import ./issues { Muddle }
-import ./terms { Place }
-import ./tokens { Token, kind_at, means_but }
+// Checks a sentence for poles that may be taken for their wire or crossarms, or the other way
+// round.
+import ../clauses { Clause }
+import ../tokens { Token, kind_at }
 
-// `tokens` are the whole sentence's.
-pub fn loose_end_in(tokens: [Token], clauses: [Clause]) -> Muddle? {
-  if clauses.any(clause => may_leave_damage(tokens, clause)) { return :half_mended }
-  if may_mix_lines(tokens, clauses.flat_map(clause => clause.places)) { return :two_lines }
-  if may_mistake_part(tokens, clauses) { :loose_part } else { none }
-}
-
-// "Yung tumba sa 5 naitayo na" is a repair, and "5 tumba pa pero naidugtong na" isn't.
-fn may_leave_damage(tokens: [Token], clause: Clause) -> Bool {
-  if clause.damages.is_empty() or not clause.is_repair() { return false }
-  not clause.is_all_mended()
-    or tokens.any(
-      it => clause.extent.has(it.extent) and (means_but(it) or it.key is "pa" | "still")
-    )
-}
-
-// The sign of a pole on the wrong line is a name that got no pole, or a "sa SM" that didn't get the
-// pole before it.
-fn may_mix_lines(tokens: [Token], places: [Place]) -> Bool {
-  for at, token in tokens {
-    :line(line) = token.kind else continue
-    if not places.any(place => place.line == line) { return true }
-    last = places.last_where(place => place.extent.end <= token.extent.start) else continue
-    if last.line is some(other) and other != line and looks_back(tokens[..at]) { return true }
-  }
-
-  false
-}
-
-// Whether these end as in "5 tumba sa", and not as in "5 tumba, sa".
-fn looks_back(tokens: [Token]) -> Bool {
-  tokens is [.., before, link]
-    and link.key is "sa" | "ng" | "in" | "on" | "of"
-    and before.kind is not :comma | :word(:also)
-    and not means_but(before)
-}
-
-fn may_mistake_part(tokens: [Token], clauses: [Clause]) -> Bool {
+pub fn may_mistake_part(tokens: [Token], clauses: [Clause]) -> Bool {
   for at, clause in clauses {
     if may_add_part(tokens, clause) or may_change_part(tokens, clause) { return true }
     if not clause.fits_any_part() { continue }
@@ -66,7 +27,7 @@ fn may_add_part(tokens: [Token], clause: Clause) -> Bool {
   words = tokens.filter(
     it => clause.extent.has(it.extent) and (it.key == "with" or not it.kind.is_idle())
   )
-  first = words.find_where(is_part) else return false
+  first = words.find_where(is_crossarm_or_wire) else return false
   words.get(first - 1) is some(link) and (link.kind == :word(:also) or link.key == "with")
 }
 
@@ -79,7 +40,7 @@ fn may_change_part(tokens: [Token], clause: Clause) -> Bool {
   )
   (first, last) = (clause.places[0], clause.places[clause.places.size - 1])
   lead = words.filter(it => it.extent.start < first.extent.start)
-  if not lead.any(it => is_part(it) or it.kind == :word(:snapped)) { return false }
+  if not lead.any(it => is_crossarm_or_wire(it) or it.kind == :word(:snapped)) { return false }
 
   // So too in "wire 3-5 and 7-9 poles down".
   if clause.places.size > 1
@@ -112,7 +73,7 @@ fn may_share_part(tokens: [Token], before: Clause, clause: Clause) -> Bool {
   // The clerk is asked what's damaged in any case.
   if clause.faults().is_empty() and not clause.is_repair() { return false }
   is_heading = not before.is_continued
-    and tokens.any(it => it.extent.start == before.extent.start and is_part(it))
+    and tokens.any(it => it.extent.start == before.extent.start and is_crossarm_or_wire(it))
   before.parts.any(part => part != :pole) and (is_heading or before.states() == clause.states())
 }
 
@@ -126,4 +87,6 @@ fn may_call_wire_line(tokens: [Token]) -> Bool {
   }
 }
 
-fn is_part(token: Token) -> Bool { token.kind is :word(:crossarm | :wire) }
+// These checks tell the poles from what's on them, so unlike `may_name_any_part` in leftovers.stet,
+// this leaves out "poste". "Line" has its own check above.
+fn is_crossarm_or_wire(token: Token) -> Bool { token.kind is :word(:crossarm | :wire) }

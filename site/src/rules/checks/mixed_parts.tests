@@ -1,78 +1,7 @@
-import ./helpers { answered, asked, desk_after, five_down, is_open_at, poles_down }
-import ./pipeline { run }
-import ./reports { Fault }
-import ./work { Load }
-
-test "a pole that's still down isn't closed because its wire was spliced" {
-  desk = desk_after(five_down, "bato 4-6 tumba pa pero naidugtong na")
-  expect (poles_down(desk), asked(desk).size) == ([5], 1)
-}
-
-table Damage | word: Str | fault: Fault {
-  fallen     | "tumba"   | :down
-  leaning    | "tagilid" | :leaning
-  snapped    | "lagot"   | :wire
-}
-
-table Repair   | word: Str       | mends: List<Fault> {
-  erected      | "naitayo na"    | [:down, :leaning]
-  straightened | "naituwid"      | [:leaning]
-  restrung     | "naidugtong na" | [:wire]
-  fixed        | "ayos na"       | [:down, :leaning, :wire]
-}
-
-// In these, D stands for the damage, and R for the repair.
-table Pairing | words: Str               | is_contrast: Bool {
-  plain       | "bato 4-6 D R"           | false
-  described   | "yung D sa bato 4-6 R"   | false
-  contrasted  | "bato 4-6 D pero R"      | true
-  lasting     | "bato 4-6 D pa R"        | true
-  english     | "bato 4-6 still D but R" | true
-}
-
-test "damage is closed only by a repair that mends it, and not if it's said to last" {
-  (damage, repair, pairing) = (each(Damage.all), each(Repair.all), each(Pairing.all))
-  text = pairing.words.replace("D", damage.word).replace("R", repair.word)
-  desk = desk_after("Jan 8 09:00 Ben: bato 4-6 {damage.word}", text)
-  is_mended = repair.mends.has(damage.fault) and not pairing.is_contrast
-  expect (is_open_at(desk, 4, damage.fault), asked(desk).is_empty()) == (not is_mended, is_mended)
-}
-
-test "a count of poles isn't ordered as one more pole, or as the end of a range" {
-  text = each(
-    "bato tumba 3 poste mula 5 hanggang 7",
-    "bato feeder 1 pole 5 down",
-    "bato p12 - 2 pcs xarm sira",
-  )
-  desk = desk_after("", text)
-  expect run(desk).reports.is_empty() and asked(desk).size == 1
-}
-
-type Count = Int where 1 <= it <= 9
-
-// In these, N stands for a number that isn't a pole, and S for the state.
-table Counting | words: Str {
-  poles_from   | "bato S N poste mula 12 hanggang 14"
-  poles_at     | "bato N poste sa 12-14 S"
-  poles_plural | "bato N poles at 12-14 S"
-  pieces       | "bato p12 - N pcs xarm S"
-  bare_pieces  | "bato 12 - N pcs xarm S"
-  parts        | "bato p12 - N xarms S"
-  called_pole  | "bato pole 12 - N xarm S"
-  feeder       | "bato feeder N pole 12 S"
-  feeder_list  | "bato feeder N, 12 S"
-  line         | "bato line N 12-14 S"
-}
-
-test "a number that counts something, or names a feeder, opens and closes nothing" (count: Count) {
-  (counting, state) = (each(Counting.all), each("bali", "napalitan"))
-  desk = desk_after("", counting.words.replace("N", "{count}").replace("S", state))
-  expect run(desk).reports.is_empty()
-  expect asked(desk) == ["Is {count} a pole or a quantity?"]
-  reports = copy run(answered(desk, "It's a quantity")).reports
-  is_too_few = count < 3 and counting is :poles_from | :poles_at | :poles_plural
-  expect reports.is_empty() == is_too_few and reports.all(report => 11 <= report.job.at <= 13)
-}
+import ../helpers { asked, desk_after }
+import ../pipeline { run }
+import ../reports { Fault }
+import ../work { Load }
 
 test "poles aren't loaded in place of wire, or left behind because wire was named too" {
   (text, load) = each(
