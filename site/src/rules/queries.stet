@@ -1,5 +1,5 @@
 // Turns what the page couldn't be sure of into questions, each with the answers that are likely.
-import ./checks/counts { as_quantity }
+import ./checks/counts { surely_names_feeder }
 import ./clauses { Clause }
 import ./clock { stamp_text }
 import ./desk { Decision }
@@ -15,7 +15,7 @@ import ./reports { Job, Report }
 import ./slips { likely_poles }
 import ./terms { Place }
 import ./timing { Dating, Written }
-import ./tokens { Taught, has_pole }
+import ./tokens { Taught, Token, has_pole }
 import ./wording { place_of, places_of }
 import ./words { Extent }
 
@@ -346,6 +346,13 @@ fn ask_if_quantity(reading: Reading, number: Extent) -> Question {
       rewrite("It's a quantity", reading, number, as_quantity(reading.expansion.tokens, number)),
     ],
   }
+}
+
+// What the number becomes, once the clerk has said that it's a quantity. A count stays in the text,
+// since the poles that it's about may change with a later answer or another list.
+fn as_quantity(tokens: [Token], number: Extent) -> Text {
+  at = tokens.partition_point(token => token.extent.start < number.start)
+  if surely_names_feeder(tokens, at) { "" } else { "(qty {tokens[at].key})" }
 }
 
 fn ask_which_line(reading: Reading, place: Extent, names: [Text]) -> Question {

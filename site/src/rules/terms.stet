@@ -1,4 +1,5 @@
 // Boils a sentence down to the places, parts and states that it names.
+import ./checks/counts { may_be_count, may_end_in_count }
 import ./issues { Issue }
 import ./shorthand { Meaning, Role }
 import ./tokens { Kind, Token, extent_of, has_pole, kind_at }
@@ -41,7 +42,7 @@ pub fn Sentence.new(as_written: [Token], text: Str) -> Sentence {
   Sentence { as_written, tokens, extent: extent_of(as_written), text }
 }
 
-fn Sentence.kind(self, at: Int) -> Kind { kind_at(@tokens, at) }
+pub fn Sentence.kind(self, at: Int) -> Kind { kind_at(@tokens, at) }
 
 pub fn Sentence.has(self, kind: Kind) -> Bool { @tokens.any(token => token.kind == kind) }
 
@@ -116,7 +117,7 @@ fn Sentence.read_place(self, at: Int, label: Str) -> (List<Sense>, Int) {
   if @starts_range(at) and @kind(far) is :pole(far_label) {
     goes_on = @starts_range(far) and @kind(@next_pole(far)) is :pole(_)
     if goes_on { fail Issue.unclear(@extent, :open_range) }
-    if @may_end_in_quantity(at, far) { fail Issue.maybe_quantity(@tokens[far].extent) }
+    if may_end_in_count(self, at, far) { fail Issue.maybe_quantity(@tokens[far].extent) }
     place.to = End { label: far_label, extent: @tokens[far].extent }
     place.extent.end = place.to.extent.end
     return ([:place(place)], far - at + 1)
@@ -124,7 +125,7 @@ fn Sentence.read_place(self, at: Int, label: Str) -> (List<Sense>, Int) {
 
   leaves_line = @starts_range(at) and @kind(far) is :line(_) and @kind(far + 1) is :pole(_)
   if leaves_line or @kind(at + 1) == :word(:through) { fail Issue.unclear(@extent, :open_range) }
-  if @may_be_quantity(at) { fail Issue.maybe_quantity(from.extent) }
+  if may_be_count(self, at) { fail Issue.maybe_quantity(from.extent) }
   ([:place(place)], 1)
 }
 
@@ -166,48 +167,7 @@ fn Sentence.leads_to_far_end(self, at: Int) -> Bool {
   next?.kind is some(:pole(_))
 }
 
-// "3 poste tumba" may be three poles, and not pole 3.
-fn Sentence.may_be_quantity(self, at: Int) -> Bool {
-  if not @is_bare_number(at) { return false }
-  match @kind(at + 1) {
-    _ if @may_number_feeder(at) => true
-    :word(:unit | :pole) => true
-    :word(:crossarm | :wire) => @kind(at - 1) is :word(:needed) | :pole(_)
-      or @spelling(at + 1).ends_with("s")
-      or @has_lettered_pole()
-    else => false
-  }
-}
-
-// The dash in "P12 - 2 xarms" may only be a pause.
-fn Sentence.may_end_in_quantity(self, near: Int, far: Int) -> Bool {
-  if not @is_bare_number(far) { return false }
-  is_pause = @kind(near + 1) == :dash and @tokens[near + 1].extent.end < @tokens[far].extent.start
-  is_labeled = @kind(near - 1) == :word(:pole) or not @spelling(near)[0].is_digit()
-  match @kind(far + 1) {
-    :word(:unit) => true
-    :word(:pole | :crossarm | :wire) => is_pause and is_labeled
-    else => false
-  }
-}
-
-// The 1 in "feeder 1, 5 down".
-fn Sentence.may_number_feeder(self, at: Int) -> Bool {
-  before = @as_written.last_where(token => token.extent.end <= @tokens[at].extent.start)
-  before?.key is some("feeder" | "line") and @tokens.count(token => token.kind is :pole(_)) > 1
-}
-
-// Unlike "P3" and "poste 3", which are surely poles.
-fn Sentence.is_bare_number(self, at: Int) -> Bool {
-  @spelling(at).to_int() is not none and @kind(at - 1) != :word(:pole)
-}
-
-fn Sentence.spelling(self, at: Int) -> Text { @tokens[at].extent.of(@text).lower_ascii() }
-
-// Someone who writes "P12" wouldn't write the next pole as plain "2".
-fn Sentence.has_lettered_pole(self) -> Bool {
-  @tokens.any(token => token.kind is :pole(_) and not @text[token.extent.start].is_digit())
-}
+pub fn Sentence.spelling(self, at: Int) -> Text { @tokens[at].extent.of(@text).lower_ascii() }
 
 // In "pole 12 and xarm broken", the pole is broken too.
 fn Sentence.adds_to_pole(self, at: Int) -> Bool {

@@ -6,12 +6,13 @@ import ../lines { Line }
 import ../terms { Sentence, put_on_lines }
 import ../tokens { Token, has_pole }
 import ./asides { has_aside, has_only_landmarks, may_belong_to_aside, may_report_on_aside }
-import ./counts { has_share, has_short_count }
 import ./half_mended { may_leave_damage }
 import ./leftovers { may_be_left_over, may_have_part_left_over }
 import ./mixed_lines { may_mix_lines }
 import ./mixed_parts { may_mistake_part }
 import ./plans { may_be_plan }
+import ./shares { has_share }
+import ./short_counts { has_short_count }
 import ./split_times { has_split_time }
 
 // The clerk is asked only about the first check that fails, so moving one changes the query that a
@@ -37,7 +38,8 @@ pub fn checked_clauses(sentence: Sentence, lines: [Line], edit current_line: Int
   // would let "3-5, 2 of 3 poles erected" stand for all three.
   if has_share(sentence) { fail Issue.unclear(sentence.extent, :share) }
 
-  // These two steps fail if the sentence can't be read. The checks below need what they've read.
+  // These two steps fail if a number may be a count, or if the sentence can't be read. The checks
+  // below need what they've read.
   terms = put_on_lines(sentence.terms(), edit current_line)
   clauses = clauses_of(terms) catch muddle { fail Issue.unclear(sentence.extent, muddle) }
   if first_muddle(sentence, clauses) is some(muddle) { fail Issue.unclear(sentence.extent, muddle) }
