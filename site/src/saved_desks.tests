@@ -4,7 +4,7 @@ import ./page_helpers {
   fallen_poles, join_first, open_saved_desk, questions, save_lists, tab_with, tally, totals,
 }
 import ./rules/crossarm_helpers { marked_lists }
-import ./rules/helpers { plain_list }
+import ./rules/helpers { news_asked, plain_list }
 
 with test_tabs
 
@@ -70,6 +70,11 @@ const answered_desk = `{"pole_list":"Bato, 60 m: 1-120","inbox":[`
 test "an old desk keeps the clerk's word that a text with a strange word is new damage" {
   tab = open_saved_desk(answered_desk)
   expect (fallen_poles(tab), questions(tab)) == (["5"], ["What's meant by “grabe”?"])
+}
+
+test "a saved answer that gave only the time isn't taken for new damage" {
+  tab = open_saved_desk(answered_desk.replace(`"time_words"`, `"is_only_time":true,"time_words"`))
+  expect (fallen_poles(tab), questions(tab)) == ([], ["What's meant by “grabe”?", news_asked])
 }
 
 // Its clerk had dismissed the query about pole 99.

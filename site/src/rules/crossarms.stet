@@ -71,7 +71,7 @@ pub proof fn a_late_text_never_reopens_a_crossarm(
 
   require repair.is_repair and with_crossarms_up(told, lines).has(repair)
   require replay(with_crossarms_up(told, lines)).status(repair.job) != :open
-  require every report in late { report.written <= repair.written or not report.is_timed }
+  require every report in late { report.written <= repair.written or not report.is_trusted }
   claim replay(with_crossarms_up(all, lines)).status(repair.job) != :open
 
   (before, after) = (with_crossarms_up(told, lines), with_crossarms_up(all, lines))

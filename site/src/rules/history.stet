@@ -46,7 +46,7 @@ fn effect_of(report: Report, before: Status, was_overtaken: Bool) -> Effect {
   }
 }
 
-// The untimed reports of damage that no later report has made moot.
+// The untrusted reports of damage after a repair, unless a later report has made them moot.
 pub fn open_doubts(storm: Storm, history: [Event]) -> List<Report> {
   var doubts = List<Report>()
   for event in history {

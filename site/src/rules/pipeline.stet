@@ -130,7 +130,7 @@ pub proof fn a_text_with_a_strange_word_reopens_no_repair_unasked(storm: Storm, 
         if storm.is_repaired_by(job, repair) { repair.written < damage.written }
       })
       and every token in damage.expansion.tokens {
-        token.kind != :unknown or (damage.note.dating is some(answer) and not answer.is_only_time)
+        token.kind != :unknown or (damage.note.dating is some(answer) and answer.is_new_damage())
       }
   }
 

@@ -240,20 +240,19 @@ pub proof fn a_pole_that_no_line_has_never_passes_unasked(
 fn ask_when(reading: Reading, choices: [Written]) -> Question {
   times = choices.map(it => Answer {
     label: "{if it.is_exact { "" } else { "By " }}{stamp_text(it.minute)}",
-    decisions: [date(reading, it)],
+    decisions: [give_time(reading, it)],
   })
 
   untimed = Written { minute: reading.message.arrived(), is_exact: false }
   Question {
     title: when_title,
     detail: "Until that's known, it can open a new job, but closes and reopens nothing.",
-    answers: times + [Answer { label: "No time given", decisions: [date(reading, untimed)] }],
+    answers: times + [Answer { label: "No time given", decisions: [give_time(reading, untimed)] }],
   }
 }
 
-// Says when the text was written.
-fn date(reading: Reading, written: Written, is_only_time: Bool = true) -> Decision {
-  :date(Dating { time_words: reading.time_words(), written, is_only_time })
+fn give_time(reading: Reading, written: Written) -> Decision {
+  :date(Dating.time_only(reading.time_words(), written))
 }
 
 spec fn unknown_title(label: Text, line: Int?, lines: [Line]) -> [u8] {
@@ -404,13 +403,14 @@ fn ask_if_new(reading: Reading, reports: [Report], lines: [Line]) -> Question {
     .group_by(job => (job.line, job.fault))
     .map((kind, alike) => "{lines[kind.0].name} {places_of(lines[kind.0], alike)}")
   written = Written { minute: reading.written, is_exact: true }
+  news = Dating.new_damage(reading.time_words(), written)
   var old_news = jobs.map(job => Decision.settle(old_news_key(job, lines)))
   var doubt = "it isn't clear when this was written"
-  if reading.timing == :exact {
+  if reading.trust() == :strange_word {
     doubt = "a strange word in this may be a day"
 
     // Otherwise the text would reopen them after all, once that word is ignored.
-    old_news.push(date(reading, Written { ..written, is_exact: false }))
+    old_news.push(give_time(reading, Written { ..written, is_exact: false }))
   }
 
   Question {
@@ -418,7 +418,7 @@ fn ask_if_new(reading: Reading, reports: [Report], lines: [Line]) -> Question {
     detail: "{repaired.join(" and ")} had been repaired, and {doubt}. The repair stands for now.",
     jobs,
     answers: [
-      Answer { label: "New damage", decisions: [date(reading, written, is_only_time: false)] },
+      Answer { label: "New damage", decisions: [:date(news)] },
       Answer { label: "Old news", decisions: old_news },
     ],
   }

@@ -17,6 +17,9 @@ import ./tokens { Vocabulary }
 // made whole.
 pub type Hold = set_aside | missing_piece(Int) | split_word(word: Text, glued: Text)
 
+// Whether a text's time is sure enough to reopen a repair, or else why it isn't.
+pub type Trust = trusted | inexact_time | strange_word
+
 pub data Reading {
   key id: Int,
   message: Message,
@@ -44,18 +47,22 @@ pub fn Reading.written_text(self) -> Text {
   if @timing == :exact { stamp_text(@written) } else { "by {stamp_text(@written)}" }
 }
 
-// Whether its time is sure enough to reopen a repair. A strange word may be a misspelled day, so
-// then it takes the clerk's word that the damage is new.
+// A strange word may be a misspelled day, so then it takes the clerk's word that the damage is new.
+pub fn Reading.trust(self) -> Trust {
+  if @timing != :exact { return :inexact_time }
+  if @note.dating is some(answer) and answer.is_new_damage() { return :trusted }
+  if @expansion.tokens.any(token => token.kind == :unknown) { :strange_word } else { :trusted }
+}
+
 pub fn Reading.is_trusted(self) -> Bool {
   // The claims about what's open go by this too, so a slip here would otherwise change both.
   claim if result { @timing == :exact }
   claim if @timing == :exact and not result {
     (any token in @expansion.tokens { token.kind == :unknown })
-      and (@note.dating is none or @note.dating?.is_only_time == true)
+      and if @note.dating is some(answer) { not answer.is_new_damage() }
   }
 
-  has_strange_word = @expansion.tokens.any(token => token.kind == :unknown)
-  @timing == :exact and (not has_strange_word or @note.dating?.is_only_time == false)
+  @trust() == :trusted
 }
 
 // Whether the text counts toward this repair, or this damage. A repair waits on a query of its
@@ -67,7 +74,7 @@ pub spec fn Reading.tells_of(self, job: Job, is_repair: Bool) -> Bool {
 }
 
 pub spec fn Reading.report_of(self, job: Job, is_repair: Bool) -> Report {
-  Report { job, is_repair, written: @written, is_timed: @is_trusted(), message_id: @id }
+  Report { job, is_repair, written: @written, is_trusted: @is_trusted(), message_id: @id }
 }
 
 pub spec fn Reading.makes(self, report: Report) -> Bool {
@@ -78,13 +85,13 @@ pub fn Reading.reports(self) -> List<Report> {
   claim every report: Report { result.has(report) == @makes(report) }
 
   if @hold is not none { return [] }
-  is_timed = @is_trusted()
+  is_trusted = @is_trusted()
   counted = @expansion.findings.filter(it => not it.is_repair or @timing is not :queried(_))
   counted.map(finding => Report {
     job: finding.job,
     is_repair: finding.is_repair,
     written: @written,
-    is_timed,
+    is_trusted,
     message_id: @id,
   })
 }

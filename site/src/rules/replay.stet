@@ -1,13 +1,13 @@
 // Replays reports in the order in which they were written, to find how each job stands now.
 import ./reports { Job, Report, is_closed_at, is_outstanding }
 
-// A job is `doubted` if it was repaired, and then reported damaged by a text that gives no time.
+// A job is `doubted` if it was repaired, and then reported damaged by a text that isn't trusted.
 // That text may be old news, so the repair stands until the clerk says otherwise.
 pub type Status = unreported | open | repaired | doubted
 
 pub fn Status.after(self, report: Report) -> Status {
   if report.is_repair { return :repaired }
-  if @is_repaired() and not report.is_timed { :doubted } else { :open }
+  if @is_repaired() and not report.is_trusted { :doubted } else { :open }
 }
 
 pub fn Status.is_repaired(self) -> Bool { self is :repaired | :doubted }
@@ -84,7 +84,7 @@ pub proof fn a_late_text_never_reopens_a_repair(reports: [Report], late: Report,
   require any repair in reports {
     repair.job == late.job
       and repair.is_repair
-      and (late.written <= repair.written or not late.is_timed)
+      and (late.written <= repair.written or not late.is_trusted)
   }
 
   claim replay(all).status(late.job).is_repaired()

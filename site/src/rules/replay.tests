@@ -1,7 +1,7 @@
 const pole = Job { line: 0, at: 4, fault: :down }
 
-fn damage(written: Int, is_timed: Bool = true) -> Report {
-  Report { job: pole, is_repair: false, written, is_timed }
+fn damage(written: Int, is_trusted: Bool = true) -> Report {
+  Report { job: pole, is_repair: false, written, is_trusted }
 }
 
 fn repair(written: Int) -> Report { Report { job: pole, is_repair: true, written } }
@@ -18,9 +18,9 @@ test "a repair closes a job, whichever text arrives first" {
 
 test "only damage that's known to be newer reopens a repair" {
   expect status_after([damage(21), repair(20), damage(10)]) == :open
-  expect status_after([repair(20), damage(30, is_timed: false)]) == :doubted
-  expect status_after([repair(20), damage(30, is_timed: false), damage(25)]) == :open
-  expect status_after([repair(20), damage(30, is_timed: false), repair(40)]) == :repaired
+  expect status_after([repair(20), damage(30, is_trusted: false)]) == :doubted
+  expect status_after([repair(20), damage(30, is_trusted: false), damage(25)]) == :open
+  expect status_after([repair(20), damage(30, is_trusted: false), repair(40)]) == :repaired
 }
 
 test "a repair leaves the pole's other jobs alone" {
@@ -32,5 +32,5 @@ test "only a repair that finds the job open closes it" {
   reports = [repair(5), damage(10), repair(20), repair(20), repair(30), damage(40), repair(40)]
   expect replay(reports).closed_at(pole) == [20, 40]
   expect replay(reports.reversed()).closed_at(pole) == [20, 40]
-  expect replay([repair(20), damage(30, is_timed: false), repair(40)]).closed_at(pole).is_empty()
+  expect replay([repair(20), damage(30, is_trusted: false), repair(40)]).closed_at(pole).is_empty()
 }

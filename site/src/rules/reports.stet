@@ -32,9 +32,10 @@ pub spec fn Job.last_pole(self) -> Int {
 pub data Report {
   job: Job,
   is_repair: Bool,
-  // In minutes. If the text gave no time, this is the latest that it can have been written.
+  // In minutes. If the text's time isn't exact, this is the latest that it can have been written.
   written: Int,
-  is_timed: Bool = true,
+  // Whether that time is sure enough to reopen a repair. `Reading.trust` decides.
+  is_trusted: Bool = true,
   message_id: Int = 0,
 }
 
@@ -48,7 +49,7 @@ pub spec fn is_outstanding(reports: [Report], job: Job) -> Bool {
   any damage in reports {
     damage.job == job and not damage.is_repair and every repair in reports {
       if repair.job == job and repair.is_repair {
-        damage.is_timed and repair.written < damage.written
+        damage.is_trusted and repair.written < damage.written
       }
     }
   }
@@ -66,7 +67,7 @@ pub spec fn is_closed_at(reports: [Report], job: Job, minute: Int) -> Bool {
         and damage.written <= minute
         and every earlier in reports {
           if earlier.job == job and earlier.is_repair and earlier.written < minute {
-            damage.is_timed and earlier.written < damage.written
+            damage.is_trusted and earlier.written < damage.written
           }
         }
     }

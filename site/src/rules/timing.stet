@@ -15,13 +15,36 @@ pub data Written { minute: Int, is_exact: Bool }
 pub Written is Json
 
 // While it's `queried`, all that's known is that the text was written by the time it arrived. An
-// `exact` time is trusted, unless `Reading.is_trusted` holds it back for a strange word.
+// `exact` time is needed to reopen a repair, and `Reading.trust` says whether it's enough.
 pub type Timing = exact | latest | queried(choices: List<Written>)
 
-// The clerk's word on when a text was written. It lapses if the `time_words` are corrected. Unless
-// it `is_only_time`, it also says that the text's damage is new.
-pub data Dating { time_words: Text, written: Written, is_only_time: Bool = false }
+// The clerk's word on when a text was written. It lapses if the `time_words` are corrected.
+pub type Dating {
+  pub readonly time_words: Text,
+  pub readonly written: Written,
+  // Saved desks have this name. Its default is just for the answers that were saved without it,
+  // which could all reopen a repair, and so count as "New damage".
+  is_only_time: Bool = false,
+}
+
 pub Dating is Json
+
+// An answer that says when the text was written, and no more.
+pub fn Dating.time_only(take time_words: Text, written: Written) -> Dating {
+  Dating { time_words, written, is_only_time: true }
+}
+
+// The answer "New damage".
+pub fn Dating.new_damage(take time_words: Text, written: Written) -> Dating {
+  Dating { time_words, written, is_only_time: false }
+}
+
+pub fn Dating.is_new_damage(self) -> Bool {
+  // The claims about strange words go by this too, so a slip here would otherwise change both.
+  claim result != @is_only_time
+
+  not @is_only_time
+}
 
 // All that a text says of when it was written.
 pub fn time_words_of(time_text: Str, tokens: [Token]) -> Text {
@@ -64,10 +87,10 @@ pub fn clues_in(opening: Stamp?, time_text: Str, expansion: Expansion) -> Clues 
   Clues { stamps, stray_days: stray_days.group_by(day => day).keys(), has_unsure_time }
 }
 
-// Whether a stamp is trusted to mean `minute`, in a text that came at `arrived`. The clock showed
+// Whether a stamp can only mean `minute`, in a text that came at `arrived`. The clock showed
 // that time then, on the stamp's day or else in the last 22 hours. If it could be am or pm, it
 // needs a day, and that day's pm was still to come.
-spec fn is_trusted_as(stamp: Stamp, arrived: Int, minute: Int) -> Bool {
+spec fn means_exactly(stamp: Stamp, arrived: Int, minute: Int) -> Bool {
   limit = arrived + clock_slack
   of_day = minute.floor_mod(minutes_a_day)
   is_on_its_day = match stamp.day {
@@ -94,7 +117,7 @@ spec fn Clues.leave_no_doubt(self) -> Bool { @stray_days.is_empty() and not @has
 spec fn Clues.give_only(self, minute: Int, arrived: Int) -> Bool {
   @leave_no_doubt()
     and not @stamps.is_empty()
-    and every stamp in @stamps { is_trusted_as(stamp, arrived, minute) }
+    and every stamp in @stamps { means_exactly(stamp, arrived, minute) }
 }
 
 pub fn when_written(clues: Clues, arrived: Int, answer: Written?) -> (Int, Timing) {
@@ -108,20 +131,20 @@ pub fn when_written(clues: Clues, arrived: Int, answer: Written?) -> (Int, Timin
     }
   }
 
-  // The clerk's answer is the time used. It's trusted if it's exact, and not after the arrival.
+  // The clerk's answer is the time used. An exact one stays so, unless it's after the arrival.
   claim if answer is some(given) {
     result.0 == min(given.minute, arrived)
       and result.1 is not :queried(_)
       and (result.1 == :exact) == (given.is_exact and given.minute <= arrived)
   }
 
-  // Otherwise a time is trusted exactly if each time in the text is trusted as that minute.
+  // Otherwise a time is exact just when each time in the text can only mean that minute.
   claim if answer is none and result.1 == :exact { clues.give_only(result.0, arrived) }
   claim every minute: Int {
     if answer is none and clues.give_only(minute, arrived) { result == (minute, Timing.exact) }
   }
 
-  // However late a text is, a time that could be am or pm is trusted only if it has a day, and
+  // However late a text is, a time that could be am or pm is exact only if it has a day, and
   // the other half of that day was still to come.
   claim if answer is none and result.1 == :exact {
     every stamp in clues.stamps {
@@ -204,12 +227,12 @@ fn may_be_fast(stamp: Stamp, arrived: Int) -> Bool {
     and minutes_of(stamp, arrived).any(minute => minute + minutes_a_day <= arrived + most_fast)
 }
 
-// A time just after the text arrived isn't trusted. Either the crew's watch is fast, or the text is
+// A time just after the text arrived isn't exact. Either the crew's watch is fast, or the text is
 // nearly a day old. Nor is one that can mean two minutes, which is taken for the later. This is
 // none if the clerk has to be asked: for a date that was yet to come, or a watch that's well ahead.
 fn written_at(stamp: Stamp, arrived: Int) -> Written? {
   claim every minute: Int {
-    is_trusted_as(stamp, arrived, minute) == (result == Written { minute, is_exact: true })
+    means_exactly(stamp, arrived, minute) == (result == Written { minute, is_exact: true })
   }
 
   if may_be_fast(stamp, arrived) { return none }
