@@ -7,7 +7,8 @@ import ./named_jobs { NamedJob, name_job }
 import ./pipeline { Storm }
 import ./reports { Job }
 import ./trucks { Item, Trip, Truck, Whereabouts }
-import ./work { crossarm_for, faults_at, needs_doing }
+import ./work { crossarm_for, faults_at }
+import ./work_spec { needs_doing }
 
 pub table Refusal | reason: Str {
   no_job          | "Tick at least one job that's still to load."

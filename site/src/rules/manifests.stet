@@ -6,7 +6,8 @@ import ./lines { Line }
 import ./reports { Fault, Job }
 import ./trucks { Item, Trip }
 import ./wording { load_text }
-import ./work { Load, Work, needs_doing, takes }
+import ./work { Load, Work }
+import ./work_spec { needs_doing, takes }
 
 pub data Manifest { trip: Trip, jobs: List<Tracked> }
 

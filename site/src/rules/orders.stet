@@ -8,7 +8,9 @@ import ./pipeline { Storm, an_open_job_is_on_a_listed_line }
 import ./reports { Fault, Job, Report }
 import ./trucks { Trip }
 import ./wording { load_text, place_of, places_of }
-import ./work { Load, a_lines_jobs_take_its_load, count_with, crossarm_for, is_sum_of, jobs_on }
+import ./work { Load, crossarm_for, jobs_on }
+import ./work_proofs { a_lines_jobs_take_its_load }
+import ./work_spec { count_with, is_sum_of }
 
 // `truck` is empty if the job is to load.
 pub data Order {

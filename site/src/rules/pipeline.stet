@@ -10,7 +10,8 @@ import ./rejoin { Piece, is_pasted, key_if_joined, rejoin, times_among }
 import ./replay { has_closings_of }
 import ./reports { Job, Report }
 import ./tokens { Vocabulary }
-import ./work { Work, is_work_for, work_for }
+import ./work { Work, work_for }
+import ./work_spec { is_work_for }
 
 pub type Storm {
   pub readonly lines: List<Line>,
