@@ -3,7 +3,8 @@
 import json { Json }
 import ./clock { day_of, minutes_a_day }
 import ./inbox { Row, Sms }
-import ./rejoin { Choices, Link, ids_in_key, key_of }
+import ./messages { ids_in_key, key_of }
+import ./rejoin { Choices, Link }
 import ./timing { Dating }
 import ./tokens { Taught }
 import ./trucks { Truck }

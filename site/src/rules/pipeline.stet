@@ -4,9 +4,10 @@ import ./crossarms { adds_crossarms_to, goes_up_with_pole, with_crossarms_up }
 import ./desk { Desk, Note }
 import ./expand { Finding }
 import ./lines { Line }
+import ./messages { Piece, key_if_joined, times_among }
 import ./pole_list { read_pole_list }
 import ./reading { Reading, joined_text, read_message }
-import ./rejoin { Piece, is_pasted, key_if_joined, rejoin, times_among }
+import ./rejoin { is_pasted, may_be_one_text, rejoin }
 import ./replay { has_closings_of }
 import ./reports { Job, Report }
 import ./tokens { Vocabulary }
@@ -46,7 +47,10 @@ pub fn run(desk: Desk) -> Storm {
     times_among(result.readings.map(it => it.message), piece) == Int(is_pasted(piece, desk.inbox))
   }
 
-  claim every reading in result.readings { reading.message.may_be_one_text(desk.choices()) }
+  claim every reading in result.readings {
+    may_be_one_text(reading.message.pieces + reading.message.repeats, desk.choices())
+  }
+
   claim every reading in result.readings {
     note = desk.notes.get(reading.message.key()) else Note {}
     reading

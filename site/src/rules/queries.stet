@@ -7,10 +7,12 @@ import ./history { Event, open_doubts }
 import ./issues { Issue }
 import ./lines { Line }
 import ./locate { has_unknown_end, is_unknown_end, names_unknown_end }
+import ./messages { Message, Piece }
+import ./offered_joins { joins_for }
 import ./pipeline { Storm }
 import ./pole_numbers { pole_label }
 import ./reading { Hold, Reading }
-import ./rejoin { Link, Message, Piece }
+import ./rejoin { Link }
 import ./reports { Job, Report }
 import ./slips { likely_poles }
 import ./terms { Place }
@@ -141,7 +143,7 @@ fn ask_about_hold(reading: Reading, hold: Hold, strays: [Message], storm: Storm)
   match hold {
     :set_aside => []
     :missing_piece(number) => {
-      joins = reading.message.joins(strays).map(it => offer_join(reading.message, it, storm))
+      joins = joins_for(reading.message, strays).map(it => offer_join(reading.message, it, storm))
       [
         Question {
           title: missing_title(reading, number),

@@ -7,7 +7,7 @@ import ./days { mark_days }
 import ./desk { Note }
 import ./expand { Expansion, Finding, expand }
 import ./lines { Line }
-import ./rejoin { Message, Piece }
+import ./messages { Message, Piece }
 import ./replay { replay }
 import ./reports { Job, Report }
 import ./timing { Timing, Written, clues_in, time_words_of, when_written }

@@ -1,18 +1,18 @@
 // The first stage. It puts together the pieces of texts that are marked "1/2", "(2/2)" and so on.
 import json { Json }
-import unicode
 import ./clock { day_of, minutes_a_day }
 import ./inbox { Sms }
 import ./marks { mark_in }
+import ./messages {
+  Message, Piece, agree, first_gap, is_joinable, is_one_series, is_whole, messages_of, series_of,
+  times_among, times_in,
+}
 
 // Pieces that arrive within this many minutes of each other were probably sent together.
 const burst_minutes = 5
 
 // Pieces that arrive further apart than this are joined only by the clerk.
 const joining_minutes = 60
-
-// `id` is a position in the inbox. A text that wasn't split is piece 1 of 1.
-pub data Piece { key id: Int, sms: Sms, number: Int, total: Int, words: Text }
 
 // The clerk's word that two pieces belong together.
 pub data Link { one: Int, other: Int }
@@ -21,117 +21,6 @@ pub Link is Json
 // What the clerk has said about the pieces, by their ids. `apart` are from texts that were taken
 // apart, and `answered` has a list for each text that was corrected or set aside.
 pub data Choices { links: List<Link> = [], apart: List<Int> = [], answered: List<List<Int>> = [] }
-
-// The pieces of one message that have arrived, in order, and any that were delivered again.
-pub type Message { pub readonly pieces: List<Piece>, repeats: List<Piece> }
-  claim not @pieces.is_empty()
-  claim every later in 0..@pieces.size {
-    every earlier in 0..later { @pieces[earlier].number < @pieces[later].number }
-  }
-  // Nothing is lost by leaving a repeat unread.
-  claim every repeat in @repeats {
-    any piece in @pieces {
-      piece.number == repeat.number and piece.words == repeat.words
-    }
-  }
-  // One crew's words are never joined to another's.
-  claim is_one_series(@pieces + @repeats)
-
-spec fn is_one_series(pieces: [Piece]) -> Bool {
-  every a in pieces {
-    every b in pieces { series_of(a) == series_of(b) }
-  }
-}
-
-// How often the message has this piece.
-pub spec fn Message.count_of(self, piece: Piece) -> Int {
-  @pieces.count_of(piece) + @repeats.count_of(piece)
-}
-
-pub fn Message.with_repeats(self) -> List<Piece> { @pieces + @repeats }
-
-pub fn Message.id(self) -> Int { @pieces[0].id }
-pub fn Message.sender(self) -> Text { @pieces[0].sms.sender }
-
-// This changes when a missing piece turns up, so that answers about the fragment lapse.
-pub fn Message.key(self) -> Text { key_of(@pieces.map(piece => piece.id)) }
-
-pub fn key_of(ids: [Int]) -> Text { ids.map(id => "{id}").join("+") }
-
-// The key that these pieces would have as one message.
-pub fn key_if_joined(pieces: [Piece]) -> Text {
-  by_number = pieces.sorted_by(it => (it.number, it.id)).group_by(it => it.number)
-  key_of(by_number.map((_, copies) => copies[0].id))
-}
-
-pub fn ids_in_key(key: Str) -> List<Int> { key.split('+').list().filter_map(id => id.to_int()) }
-
-// All of it had been written by the time that any of it arrived.
-pub fn Message.arrived(self) -> Int {
-  claim every piece in @pieces + @repeats { result <= piece.sms.arrived }
-  claim any piece in @pieces + @repeats { result == piece.sms.arrived }
-
-  var first = @pieces[0].sms.arrived
-  for piece in @pieces { first = min(first, piece.sms.arrived) }
-  for piece in @repeats { first = min(first, piece.sms.arrived) }
-  first
-}
-
-pub fn Message.first_missing(self) -> Int? { first_gap(@pieces) }
-
-fn first_gap(pieces: [Piece]) -> Int? {
-  require not pieces.is_empty()
-  claim (result is none) == every number in 1..=pieces[0].total {
-    any piece in pieces { piece.number == number }
-  }
-
-  for number in 1..=pieces[0].total {
-    if not pieces.any(piece => piece.number == number) { return number }
-  }
-
-  none
-}
-
-// Long texts can be put together in very many ways. Past this many, the clerk goes a part at a
-// time.
-const most_joins = 12
-
-// The ways in which the clerk could join this message to other unfinished ones. Those that go as
-// far as they can come first, and then those that add just one. Each has this message's pieces too.
-pub fn Message.joins(self, messages: [Message]) -> List<List<Piece>> {
-  series = series_of(@pieces[0])
-  strays = messages
-    .filter(other => other.first_missing() is not none and series_of(other.pieces[0]) == series)
-    .map(other => other.with_repeats())
-  first_steps = with_one_more(@with_repeats(), strays) else return []
-  var fullest = first_steps
-  while fullest.size <= most_joins {
-    further = fullest.flat_map(group => with_one_more(group, strays) else [group])
-    if further == fullest or further.size > most_joins { break }
-    fullest = further
-  }
-
-  if fullest == first_steps {
-    fullest
-  } else {
-    fullest + first_steps.filter(it => not fullest.has(it))
-  }
-}
-
-// Each way of filling the first of a group's gaps that a stray can fill.
-fn with_one_more(group: [Piece], strays: [List<Piece>]) -> List<List<Piece>>? {
-  for number in 1..=group[0].total {
-    if group.any(piece => piece.number == number) { continue }
-    fillers = strays.filter(it => it.any(piece => piece.number == number) and agree(group, it))
-    if not fillers.is_empty() { return fillers.map(filler => group + filler) }
-  }
-
-  none
-}
-
-pub spec fn times_among(messages: [Message], piece: Piece) -> Int {
-  messages.sum(message => message.count_of(piece))
-}
 
 pub spec fn is_pasted(piece: Piece, inbox: [Sms]) -> Bool {
   0 <= piece.id < inbox.size and piece == read_piece(piece.id, inbox[piece.id])
@@ -151,21 +40,17 @@ spec fn is_linked(pieces: [Piece], links: [Link]) -> Bool {
 
 // Pieces that arrived over an hour apart, or that the clerk took apart, are one text only if the
 // clerk joined them.
-spec fn may_be_one_text(pieces: [Piece], choices: Choices) -> Bool {
+pub spec fn may_be_one_text(pieces: [Piece], choices: Choices) -> Bool {
   is_linked(pieces, choices.links) or every a in pieces {
     not choices.apart.has(a.id) and every b in pieces { a.sms.arrived - b.sms.arrived <= 60 }
   }
-}
-
-pub spec fn Message.may_be_one_text(self, choices: Choices) -> Bool {
-  may_be_one_text(@pieces + @repeats, choices)
 }
 
 pub fn rejoin(inbox: [Sms], choices: Choices) -> List<Message> {
   // Each pasted piece is in exactly one message, once, and the messages have nothing else.
   claim every piece: Piece { times_among(result, piece) == Int(is_pasted(piece, inbox)) }
   claim every i in 1..result.size { result[i - 1].id() <= result[i].id() }
-  claim every message in result { message.may_be_one_text(choices) }
+  claim every message in result { may_be_one_text(message.pieces + message.repeats, choices) }
 
   pieces = List.filled_by(inbox.size, id => read_piece(id, inbox[id]))
   prove every piece: Piece { pieces.count_of(piece) == Int(is_pasted(piece, inbox)) }
@@ -175,7 +60,10 @@ pub fn rejoin(inbox: [Sms], choices: Choices) -> List<Message> {
   var messages = messages_of(each_alone(unsplit))
   all_series = by_series(split)
   for at, series in all_series {
-    invariant every message in messages { message.may_be_one_text(choices) }
+    invariant every message in messages {
+      may_be_one_text(message.pieces + message.repeats, choices)
+    }
+
     invariant every piece: Piece {
       times_among(messages, piece) == unsplit.count_of(piece) + times_in(all_series[..at], piece)
     }
@@ -272,13 +160,6 @@ fn is_placed(group: [Piece], apart: [Int]) -> Bool {
   is_whole(group) or not is_prompt(group) or group.any(piece => apart.has(piece.id))
 }
 
-fn series_of(piece: Piece) -> (Text, Int) {
-  // Message's claim goes by this too, so a slip here would otherwise change both.
-  claim result.0 == unicode.lower(piece.sms.sender) and result.1 == piece.total
-
-  (unicode.lower(piece.sms.sender), piece.total)
-}
-
 fn read_piece(id: Int, sms: Sms) -> Piece {
   claim result.id == id and result.sms == sms and 1 <= result.number <= result.total
 
@@ -286,12 +167,6 @@ fn read_piece(id: Int, sms: Sms) -> Piece {
     else return Piece { id, sms, number: 1, total: 1, words: sms.text }
   Piece { id, sms, number: mark.number, total: mark.total, words: mark.words }
 }
-
-spec fn times_in(groups: [List<Piece>], piece: Piece) -> Int {
-  groups.sum(group => group.count_of(piece))
-}
-
-spec fn is_joinable(group: [Piece]) -> Bool { not group.is_empty() and agree(group, group) }
 
 fn linked(pieces: [Piece], links: [Link]) -> List<List<Piece>> {
   claim every piece: Piece { times_in(result, piece) == pieces.count_of(piece) }
@@ -464,44 +339,4 @@ fn minutes_apart(these: [Piece], those: [Piece]) -> Int {
 
 fn is_prompt(pieces: [Piece]) -> Bool {
   pieces.all(a => pieces.all(b => a.sms.arrived - b.sms.arrived <= joining_minutes))
-}
-
-fn is_whole(pieces: [Piece]) -> Bool { agree(pieces, pieces) and first_gap(pieces) is none }
-
-// A piece may have been delivered twice, as long as both copies say the same.
-fn agree(these: [Piece], those: [Piece]) -> Bool {
-  these.all(a => those.all(b => a.number != b.number or a.words == b.words))
-}
-
-spec fn is_made_of(message: Message, group: [Piece]) -> Bool {
-  every piece in message.pieces + message.repeats { group.has(piece) }
-}
-
-fn messages_of(groups: [List<Piece>]) -> List<Message> {
-  proved require every group in groups { is_joinable(group) and is_one_series(group) }
-  claim every piece: Piece { times_among(result, piece) == times_in(groups, piece) }
-  claim every message in result {
-    any group in groups { is_made_of(message, group) }
-  }
-
-  var messages = List<Message>()
-  for group in groups { messages.push(message_of(group)) }
-
-  messages
-}
-
-fn message_of(group: [Piece]) -> Message {
-  proved require is_joinable(group) and is_one_series(group)
-  claim every piece: Piece { result.count_of(piece) == group.count_of(piece) }
-  claim is_made_of(result, group)
-
-  var pieces = List<Piece>(), repeats = List<Piece>()
-  ordered = group.sorted_by(it => (it.number, it.id))
-  for at, piece in ordered {
-    invariant is_permutation(pieces + repeats, ordered[..at])
-
-    if pieces.last()?.number == piece.number { repeats.push(piece) } else { pieces.push(piece) }
-  }
-
-  Message { pieces, repeats }
 }

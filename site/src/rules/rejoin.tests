@@ -1,3 +1,5 @@
+import ./offered_joins { joins_for }
+
 fn sms(arrived: Int, text: Str, sender: Str = "Ben", paste: Int = 0) -> Sms {
   Sms { arrived, sender, text, paste }
 }
@@ -115,7 +117,7 @@ test "pieces that could go two ways wait for the clerk, and one answer settles b
   inbox = [sms(0, "1/2 a"), sms(0, "1/2 x"), sms(1, "2/2 y"), sms(1, "2/2 b")]
   messages = rejoin(inbox, Choices {})
   expect messages.map(message => message.first_missing()) == [some(2), some(2), some(1), some(1)]
-  expect messages[0].joins(messages).map(words_of) == ["a|y", "a|b"]
+  expect joins_for(messages[0], messages).map(words_of) == ["a|y", "a|b"]
   expect joined(inbox, [Link { one: 0, other: 3 }]) == ["a|b", "x|y"]
 }
 
@@ -137,13 +139,13 @@ test "a link never puts two different second parts in one message, which would l
   first = Link { one: 0, other: 1 }
   expect joined(inbox, [first, Link { one: 2, other: 0 }]) == ["a|x", "y"]
   messages = rejoin(inbox, Choices { links: [first] })
-  expect messages[1].joins(messages).is_empty()
+  expect joins_for(messages[1], messages).is_empty()
 }
 
 test "long texts that fit in very many ways are joined a part at a time" {
   inbox = List.filled_by(45, at => sms(100 * at, "{at / 5 + 1}/9 {at}"))
   messages = rejoin(inbox, Choices {})
-  expect messages[0].joins(messages).map(words_of) == ["0|5", "0|6", "0|7", "0|8", "0|9"]
+  expect joins_for(messages[0], messages).map(words_of) == ["0|5", "0|6", "0|7", "0|8", "0|9"]
 }
 
 type Part = Int where 0 <= it < 8
