@@ -1,3 +1,4 @@
+import ./clock { minutes_a_day }
 import ./offered_joins { joins_for }
 
 fn sms(arrived: Int, text: Str, sender: Str = "Ben", paste: Int = 0) -> Sms {
