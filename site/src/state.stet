@@ -33,11 +33,13 @@ pub live entered = @saved.value
 pub live made_up = made_up_in(@entered.inbox)
 pub live storm = pipeline.run(@entered)
 pub live events = history_of(@storm)
-pub live open_queries = queries_for(@storm, @events)
+
+// There are three kinds of open query.
+pub live text_queries = queries_for(@storm, @events)
 pub live spare_queries = spare_queries_for(@storm.work.cover)
 pub live stranded = stranded_poles(@storm.work, @storm.lines)
-pub live query_count = @open_queries.size + @spare_queries.size + @stranded.size
-pub live queried_jobs = @open_queries.flat_map(query => query.question.jobs)
+pub live query_count = @text_queries.size + @spare_queries.size + @stranded.size
+pub live queried_jobs = @text_queries.flat_map(query => query.question.jobs)
 
 pub fn show(next: Screen) { @screen = next }
 

@@ -53,12 +53,12 @@ pub fn is_open_at(desk: Desk, pole: Int, fault: Fault) -> Bool {
 pub const when_asked = "When was this written?"
 pub const news_asked = "Is this new damage, or old news?"
 
-pub fn open_queries(desk: Desk) -> List<Query> {
+pub fn text_queries(desk: Desk) -> List<Query> {
   storm = run(desk)
   queries_for(storm, history_of(storm))
 }
 
-pub fn asked(desk: Desk) -> List<Text> { open_queries(desk).map(query => query.question.title) }
+pub fn asked(desk: Desk) -> List<Text> { text_queries(desk).map(query => query.question.title) }
 
 // The poles that are down, those that are up, and how many queries there are.
 pub fn poles_and_queries(desk: Desk) -> (List<Int>, List<Int>, Int) {
@@ -67,12 +67,12 @@ pub fn poles_and_queries(desk: Desk) -> (List<Int>, List<Int>, Int) {
 
 // The answers to the first query.
 pub fn offered(desk: Desk) -> List<Text> {
-  open_queries(desk)[0].question.answers.map(it => it.label)
+  text_queries(desk)[0].question.answers.map(it => it.label)
 }
 
 // Presses the first answer that has this label.
 pub fn answered(take desk: Desk, label: Str) -> Desk {
-  for query in open_queries(desk) {
+  for query in text_queries(desk) {
     answer = query.question.answers.first_where(it => it.label == label) else continue
     for decision in answer.decisions { desk.decide(query.reading.message.key(), decision) }
     return desk

@@ -217,13 +217,13 @@ fn summary_of(line: Line, jobs: [Job], cover: Cover, load: Load) -> Text {
   text
 }
 
-pub fn caveat(open_queries: Int) -> Text? {
-  if open_queries == 0 { return none }
-  "{open_queries.with_noun("open query", "open queries")} may change this."
+pub fn caveat(query_count: Int) -> Text? {
+  if query_count == 0 { return none }
+  "{query_count.with_noun("open query", "open queries")} may change this."
 }
 
-pub fn as_text(orders: WorkOrders, open_queries: Int) -> Text {
-  spec warning = if caveat(open_queries) is some(words) { "\n\n{words}" } else { "" }
+pub fn as_text(orders: WorkOrders, query_count: Int) -> Text {
+  spec warning = if caveat(query_count) is some(words) { "\n\n{words}" } else { "" }
   claim result
     == orders.sheets.flat_map(sheet => sheet.summary + "\n\n")
       + "All lines: {load_text(orders.total)}{warning}"
@@ -231,6 +231,6 @@ pub fn as_text(orders: WorkOrders, open_queries: Int) -> Text {
   var text = ""
   for sheet in orders.sheets { text.add("{sheet.summary}\n\n") }
   text.add("All lines: {load_text(orders.total)}")
-  if caveat(open_queries) is some(words) { text.add("\n\n{words}") }
+  if caveat(query_count) is some(words) { text.add("\n\n{words}") }
   text
 }

@@ -1,4 +1,4 @@
-import ./helpers { answered, asked, desk_with, five_up, news_asked, offered, open_queries, pasted }
+import ./helpers { answered, asked, desk_with, five_up, news_asked, offered, pasted, text_queries }
 import ./history { history_of }
 import ./pipeline { run }
 import ./work { Load }
@@ -67,7 +67,7 @@ test "a text with no time reopens a repair only if the clerk says so" {
   rows = "09:00 Ben: 0850 sm 1 naitayo\n11:00 Lito: sm 1 tumba"
   expect load_after(rows, news_asked, "New damage") == Load { poles: 1 }
   expect load_after(rows, news_asked, "Old news") == Load {}
-  expect open_queries(desk_with("{rows}\n12:00 Ben: 1200 sm 1 naitayo")).is_empty()
+  expect text_queries(desk_with("{rows}\n12:00 Ben: 1200 sm 1 naitayo")).is_empty()
 }
 
 test "calling one pole old news doesn't let another leave the load unasked" {
@@ -83,7 +83,7 @@ test "the clerk is asked once about each pole that a repair puts in doubt" (repa
   var desk = desk_with("Jan 8 15:00 Ana: bato 1-4 tumba"), seen = List<Int>()
   for minute, pole in repaired.first_items(6) {
     desk = pasted(desk, "Jan 8 16:0{minute} Ben: 0600H bato {pole} naitayo")
-    expect open_queries(desk).flat_map(it => it.question.jobs).map(job => job.at + 1)
+    expect text_queries(desk).flat_map(it => it.question.jobs).map(job => job.at + 1)
       == if seen.has(pole) { [] } else { [pole] }
     if not seen.has(pole) { desk = answered(desk, "Old news") }
     seen.push(pole)
@@ -106,7 +106,7 @@ test "the history says what each report did" {
 test "pairing up split texts never makes a part vanish" {
   rows = "09:00 Ben: 1/3 bato\n09:00 Ben: 2/3 1 tumba\n09:00 Ben: 2/3 2 tumba"
   desk = answered(desk_with(rows), "Join with Jan 8 09:00: “bato 1 tumba …”")
-  expect open_queries(desk).map(it => it.question.answers.map(answer => answer.label)) == [
+  expect text_queries(desk).map(it => it.question.answers.map(answer => answer.label)) == [
     ["Use what has arrived"],
     ["Use what has arrived", "It's whole, and “2/3” is a date or poles"],
   ]

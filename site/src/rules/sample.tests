@@ -1,6 +1,6 @@
 import random
 import ./desk { Note }
-import ./helpers { desk_with, open_queries, pasted, tonight }
+import ./helpers { desk_with, pasted, text_queries, tonight }
 import ./inbox { Row }
 import ./made_up
 import ./pipeline { run }
@@ -32,7 +32,7 @@ test "removing the made-up texts keeps the clerk's own, each with its answers" (
   }
 
   for _ in 0..12 {
-    query = rng.choice(open_queries(desk)) else break
+    query = rng.choice(text_queries(desk)) else break
     answer = rng.choice(query.question.answers) else continue
     for decision in answer.decisions { desk.decide(query.reading.message.key(), decision) }
   }
@@ -51,7 +51,7 @@ test "a text of the clerk's own outlasts the made-up part that it was joined to"
   desk.decide("3", :link(Link { one: 3, other: 13 }))
   desk.decide("3+13", :set_aside)
   remove_made_up(edit desk)
-  expect open_queries(desk).map(it => (it.reading.text(), it.question.title))
+  expect text_queries(desk).map(it => (it.reading.text(), it.question.title))
     == [("at 9 tumba", "Where is part 1 of 2?")]
 }
 

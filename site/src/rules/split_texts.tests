@@ -3,7 +3,7 @@ import random
 import ./clock { clock_text, minutes_a_day, stamp_text }
 import ./desk { Desk }
 import ./helpers {
-  answered, asked, offered, open_queries, pasted, plain_desk, poles_down, tonight, when_asked,
+  answered, asked, offered, pasted, plain_desk, poles_down, text_queries, tonight, when_asked,
 }
 import ./pipeline { run }
 
@@ -76,7 +76,7 @@ test "each of a day's late texts is made whole in one click, and then the load i
   for pole in 1..=6 {
     (state, po) = (if day.down.has(pole) { "tumba" } else { "ok" }, " po".repeat(pole))
     wholes = ["“bato {pole}{po} {state}{po}”", "“bato{po} {pole}{po} {state}{po}”"]
-    labels = open_queries(desk).flat_map(query => query.question.answers.map(it => it.label))
+    labels = text_queries(desk).flat_map(query => query.question.answers.map(it => it.label))
     if labels.first_where(it => wholes.any(whole => it.ends_with(whole))) is some(label) {
       desk = answered(desk, label)
     }
@@ -189,7 +189,7 @@ test "taking one of a day's texts apart queries each of its parts, and breaks up
   joined = run(desk).readings.map(it => it.message).filter(it => it.pieces.size > 1)
   for message in joined {
     after = taken_apart(desk, message.key())
-    queried = open_queries(after).map(query => query.reading.message.key())
+    queried = text_queries(after).map(query => query.reading.message.key())
     expect message.pieces.all(piece => queried.has("{piece.id}"))
     kept = run(after).readings.map(it => it.message)
     expect joined.all(other => other == message or kept.has(other))
@@ -227,7 +227,7 @@ test "a mark after the opening time does just what one at the very start does" (
   first = desk_of_parts(opening, mark, true, seed)
   expect (run(after).reports, asked(after)) == (run(first).reports, asked(first))
   labels = [after, first].map(
-    desk => open_queries(desk).flat_map(it => it.question.answers.map(answer => answer.label))
+    desk => text_queries(desk).flat_map(it => it.question.answers.map(answer => answer.label))
   )
   expect labels[0] == labels[1]
 }

@@ -7,12 +7,12 @@ import ./work { Load }
 // Excel needs this mark to read the file as UTF-8.
 const byte_order_mark = "\u{feff}"
 
-pub fn as_csv(orders: WorkOrders, open_queries: Int) -> Text {
+pub fn as_csv(orders: WorkOrders, query_count: Int) -> Text {
   // The file reads back as these rows, whatever commas or quotes a name has.
   claim result.starts_with(byte_order_mark)
-    and csv.is_written_table(result.bytes[3..], rows_of(orders, open_queries), ',', true)
+    and csv.is_written_table(result.bytes[3..], rows_of(orders, query_count), ',', true)
 
-  rows = rows_of(orders, open_queries)
+  rows = rows_of(orders, query_count)
   var out = csv.Writer.for_people(',')
   for at, row in rows {
     spec before = out.pending_text()
@@ -48,13 +48,13 @@ spec fn adds_up_to(rows: [List<Text>], load: Load) -> Bool {
     and column_sum(rows, 5) == load.wire_meters
 }
 
-fn rows_of(orders: WorkOrders, open_queries: Int) -> List<List<Text>> {
+fn rows_of(orders: WorkOrders, query_count: Int) -> List<List<Text>> {
   claim every row in result { row.size == 9 }
   claim adds_up_to(result, orders.total)
 
   // Below the headings are each line's rows, the total, and a warning if any query is open.
   spec body = orders.sheets.flat_map(sheet => rows_for(sheet))
-  claim result.size == body.size + 2 + Int(open_queries != 0)
+  claim result.size == body.size + 2 + Int(query_count != 0)
   claim result[1..body.size + 1] == body
   claim shows(result[body.size + 1], "All lines", "", "Total", orders.total)
 
@@ -72,7 +72,7 @@ fn rows_of(orders: WorkOrders, open_queries: Int) -> List<List<Text>> {
   }
 
   rows.push(cells("All lines", "", "Total", orders.total, "", "", ""))
-  if caveat(open_queries) is some(warning) { rows.push([warning, "", "", "", "", "", "", "", ""]) }
+  if caveat(query_count) is some(warning) { rows.push([warning, "", "", "", "", "", "", "", ""]) }
   rows
 }
 

@@ -3,7 +3,7 @@ import csv
 import random
 import ./clock { stamp_text }
 import ./desk { Decision }
-import ./helpers { asked, open_queries }
+import ./helpers { asked, text_queries }
 import ./history { history_of }
 import ./made_up { Feeder, StormSize, Told, desk_for, made_up_storm }
 import ./orders { WorkOrders, work_orders }
@@ -28,7 +28,7 @@ test "each pole, crossarm and span stands as the model says" (seed: u32, size: S
 
 test "each text has just the queries that the model gives it" (seed: u32, size: StormSize) {
   story = made_up_storm(seed, size)
-  titles = open_queries(desk_for(story, seed))
+  titles = text_queries(desk_for(story, seed))
     .map(query => (stamp_text(query.reading.message.arrived()), query.question.title))
   expected = story.flat_map(told => queries_on(told, story).map(it => (stamp_text(it.0), it.1)))
   expect titles.sorted() == expected.sorted()
@@ -96,7 +96,7 @@ test "a copied text sends a crew to the model's jobs, and no others" (seed: u32,
 test "whichever answers the clerk presses, the queries run out" (seed: u32, size: StormSize) {
   var desk = desk_for(made_up_storm(seed, size), seed), rng = random.new(seed)
   for _ in 0..8 * size {
-    query = rng.choice(open_queries(desk)) else break
+    query = rng.choice(text_queries(desk)) else break
     dismissal: List<Decision> = [:settle(query.question.title)]
     for decision in rng.choice(query.question.answers)?.decisions else dismissal {
       desk.decide(query.reading.message.key(), decision)

@@ -1,13 +1,10 @@
 // Says that some of the load comes from the sample's texts, on paper too.
-import widgets/toasts
 import ../rules/sample { remove_made_up }
-import ../rules/wording { change_text }
 import ../state
+import ./announcing { announce }
 
 fn remove() {
-  before = state.storm.work.total
-  state.change(desk => remove_made_up(edit desk))
-  toasts.show("Removed. {change_text(before, state.storm.work.total)}")
+  announce("Removed.", () => state.change(desk => remove_made_up(edit desk)))
 }
 
 pub view MadeUpNotice() {

@@ -12,23 +12,24 @@ import ./sending { JobTick, LineTick, SendBar }
 
 pub view OrdersTab() {
   live orders = work_orders(state.storm, state.events)
-  live open_queries = state.query_count
 
   fn download() {
-    Files.download(File([as_csv(@orders, @open_queries)], "work-orders-{date_of(state.now())}.csv"))
+    Files.download(
+      File([as_csv(@orders, state.query_count)], "work-orders-{date_of(state.now())}.csv")
+    )
   }
 
   <div class="stack">
     <header class="row">
       <div class="overall">
         <h2>"All lines: {load_text(@orders.total)}"</h2>
-        if caveat(@open_queries) is some(warning) { <p class="warning">{warning}</p> }
+        if caveat(state.query_count) is some(warning) { <p class="warning">{warning}</p> }
       </div>
       <div class="row end screen-only">
         <button class="primary" on.click={download()}>
           <Icon name={icons.download}/>"Download CSV"
         </button>
-        <button on.click={clipboard.copy_text(as_text(@orders, @open_queries))}>
+        <button on.click={clipboard.copy_text(as_text(@orders, state.query_count))}>
           <Icon name={icons.copy_icon}/>"Copy all"
         </button>
         <button on.click={Window.print()}><Icon name={icons.printer}/>"Print"</button>

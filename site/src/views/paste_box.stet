@@ -3,8 +3,8 @@ import widgets/toasts
 import ../rules/clock { stamp_text }
 import ../rules/inbox { Row, read_paste, stamped }
 import ../rules/sample { Trial }
-import ../rules/wording { change_text }
 import ../state
+import ./announcing { effect_on_load }
 
 var draft = ""
 
@@ -21,14 +21,13 @@ fn add_texts() {
 // Adds the texts, and says what came of them.
 fn receive(texts: [Row]) {
   (size_before, queries_before) = (state.entered.inbox.size, state.query_count)
-  load_before = state.storm.work.total
-  state.change(desk => desk.receive(texts))
+  effect = effect_on_load(() => state.change(desk => desk.receive(texts)))
 
   added = state.entered.inbox.size - size_before
   queried = state.query_count - queries_before
   var news = "Added {added.with_noun("text", "texts")}"
   if added < texts.size { news.add(", and skipped {texts.size - added} already here") }
-  news.add(". {change_text(load_before, state.storm.work.total)}")
+  news.add(". {effect}")
   if queried > 0 {
     news.add(" {queried.with_noun("more query", "more queries")} to answer.")
   }

@@ -1,9 +1,8 @@
 // Where the clerk pastes each line's poles, in the order in which they stand.
 import extra/code_view
-import widgets/toasts
 import ../rules/pole_list { read_pole_list, usual_span_meters }
-import ../rules/wording { change_text }
 import ../state
+import ./announcing { announce }
 
 // This outlasts the tab, so that a look at another one doesn't lose a half-typed list.
 var draft = ""
@@ -15,9 +14,7 @@ task follow_saved_list {
 }
 
 fn save(text: Text) {
-  before = state.storm.work.total
-  state.change(desk => (desk.pole_list, desk.is_sample) = (text, false))
-  toasts.show("Saved. {change_text(before, state.storm.work.total)}")
+  announce("Saved.", () => state.change(desk => (desk.pole_list, desk.is_sample) = (text, false)))
 }
 
 pub view PoleListsTab() {

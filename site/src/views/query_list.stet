@@ -1,7 +1,6 @@
 // The questions that are waiting for the clerk.
 import icons { Icon }
 import widgets/menus
-import widgets/toasts
 import ../rules/clock { stamp_text }
 import ../rules/cover { Cargo }
 import ../rules/desk { Decision }
@@ -10,11 +9,10 @@ import ../rules/queries { Query }
 import ../rules/shorthand { Meaning, Role }
 import ../rules/tokens { Taught }
 import ../rules/trucks { Whereabouts }
-import ../rules/wording { change_text }
 import ../state
+import ./announcing { announce }
 import ./clipboard
 import ./text_editor
-import ./trucks_tab { take_off }
 
 pub view QueryList() {
   live count = state.query_count
@@ -32,7 +30,7 @@ pub view QueryList() {
           <StrandedCard pole={pole}/>
         }
         for query in state.spare_queries key query.trip.number { <SpareCard query={query}/> }
-        for query in state.open_queries { <QueryCard query={query}/> }
+        for query in state.text_queries { <QueryCard query={query}/> }
       </div>
     }
   </section>
@@ -62,7 +60,7 @@ view SpareCard(query: SpareQuery) {
           <button
             class="small"
             aria-label="{whereabouts.label}, from truck {query.trip.number}: {job}"
-            on.click={take_off(it.cargo, whereabouts)}
+            on.click={announce("Noted.", () => state.take_off(it.cargo, whereabouts))}
           >
             {whereabouts.label}
           </button>
@@ -74,9 +72,7 @@ view SpareCard(query: SpareQuery) {
 
 view QueryCard(query: Query) {
   fn decide(decisions: [Decision]) {
-    before = state.storm.work.total
-    state.decide(query.reading.message.key(), decisions)
-    toasts.show("Noted. {change_text(before, state.storm.work.total)}")
+    announce("Noted.", () => state.decide(query.reading.message.key(), decisions))
   }
 
   <article class="query">

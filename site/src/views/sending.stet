@@ -6,8 +6,9 @@ import ../rules/dispatch { Refusal, items_to_send }
 import ../rules/manifests { load_of }
 import ../rules/named_jobs { NamedJob }
 import ../rules/orders { Order, Sheet }
-import ../rules/wording { change_text, load_text }
+import ../rules/wording { load_text }
 import ../state
+import ./announcing { effect_on_load }
 
 // This outlasts the tab, so that the clerk can look at the drawings while choosing.
 var ticked = Set<NamedJob>()
@@ -82,17 +83,13 @@ view SendForm(on.done) {
   var refusal: Refusal? = none
 
   fn send() {
-    before = state.storm.work.total
-    state.send_truck(@ticked.keys(), @crew, @left) catch reason {
+    effect = effect_on_load(() => state.send_truck(@ticked.keys(), @crew, @left)) catch reason {
       @refusal = reason
       return
     }
 
     truck = state.entered.trucks.last() else panic("a truck was just sent")
-    toasts.show(
-      "{truck.trip.name()} has {truck.items.size.with_noun("job", "jobs")}. "
-        + change_text(before, state.storm.work.total)
-    )
+    toasts.show("{truck.trip.name()} has {truck.items.size.with_noun("job", "jobs")}. {effect}")
     @ticked = Set()
     on.done()
   }

@@ -21,12 +21,7 @@ action start_over(start: Start) {
 
   next = match start {
     :own => Desk {}
-    :next_storm => Desk {
-      pole_list: state.entered.pole_list,
-      taught: state.entered.taught,
-      trucks: [],
-      trucks_sent: 0,
-    }
+    :next_storm => Desk { pole_list: state.entered.pole_list, taught: state.entered.taught }
     :sample => sample_desk(state.now())
   }
 

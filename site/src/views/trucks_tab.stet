@@ -3,26 +3,18 @@ import fields
 import icons { Icon }
 import extra/data_table
 import widgets/menus
-import widgets/toasts
 import ../rules/clock { stamp_text }
 import ../rules/cover { Cargo, Tracked }
 import ../rules/dispatch { can_be_taken_off }
 import ../rules/manifests { Manifest, fate_text, job_text, load_of, manifests_of }
 import ../rules/trucks { Trip, Whereabouts }
-import ../rules/wording { change_text, load_text }
+import ../rules/wording { load_text }
 import ../state
+import ./announcing { announce }
 import ./clipboard
 
-pub fn take_off(cargo: Cargo, whereabouts: Whereabouts) {
-  before = state.storm.work.total
-  state.take_off(cargo, whereabouts)
-  toasts.show("Noted. {change_text(before, state.storm.work.total)}")
-}
-
 fn delete(trip: Trip) {
-  before = state.storm.work.total
-  state.delete_truck(trip)
-  toasts.show("{trip.name()} is deleted. {change_text(before, state.storm.work.total)}")
+  announce("{trip.name()} is deleted.", () => state.delete_truck(trip))
 }
 
 pub view TrucksTab() {
@@ -136,7 +128,9 @@ view TakeOffMenu(cargo: Cargo) {
   >
     view label() { "Take off" }
     for whereabouts in Whereabouts.all {
-      <menus.MenuItem on.click={take_off(cargo, whereabouts)}>{whereabouts.label}</menus.MenuItem>
+      <menus.MenuItem on.click={announce("Noted.", () => state.take_off(cargo, whereabouts))}>
+        {whereabouts.label}
+      </menus.MenuItem>
     }
   </menus.Menu>
 }

@@ -1,4 +1,4 @@
-import ../helpers { asked, desk_after, ignoring, open_queries, poles_down }
+import ../helpers { asked, desk_after, ignoring, poles_down, text_queries }
 import ../pipeline { run }
 
 type Done = Int where 1 <= it <= 9
@@ -27,7 +27,7 @@ test "a share of a range opens and closes nothing, and no answer makes it" (
     .replace("#", share)
   desk = ignoring(desk_after("", text), "out percent porsyento")
   expect (text, run(desk).reports) == (text, [])
-  expect open_queries(desk) is [first, ..] and first.question.answers.is_empty()
+  expect text_queries(desk) is [first, ..] and first.question.answers.is_empty()
 }
 
 test "even a share that says it's all done is queried" {
