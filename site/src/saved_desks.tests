@@ -3,7 +3,7 @@ import test_tabs { BrowserTab, css, role }
 import ./page_helpers {
   fallen_poles, join_first, open_saved_desk, questions, save_lists, tab_with, tally, totals,
 }
-import ./rules/crossarm_helpers { marked_lists }
+import ./rules/crossarm_helpers { crossarm_lists }
 import ./rules/helpers { news_asked, plain_list }
 
 with test_tabs
@@ -43,19 +43,19 @@ test "an old desk keeps the clerk's join, and a slow one's correction once that'
   expect fallen_poles(tab) == ["9", "13"] and questions(tab).is_empty()
 }
 
-// The page saved this before a line could be marked.
+// The page saved this before a line could be listed with crossarms.
 const desk_with_truck = `{"pole_list":"Bato, 60 m: 1-20","inbox":[`
   + `{"arrived":29990165,"sender":"Ana","text":"1200H bato 3-4 tumba","paste":0}],`
   + `"links":[],"apart":[],"notes":{},"taught":[],"is_sample":false,"trucks":[`
   + `{"trip":{"number":1,"crew":"Ben","left":29990200},"items":[`
   + `{"job":{"line":"Bato","pole":"3","fault":"down"},"wire_meters":0}]}],"trucks_sent":1}`
 
-test "an old desk's pole is bare, and stays so when its line is marked" {
+test "an old desk's pole is bare, and stays so when its line is listed with crossarms" {
   set_time_limit(120s)
   tab = open_saved_desk(desk_with_truck)
   expect totals(tab) == ["1", "0", "0 m"]
   tab.click("Pole lists")
-  save_lists(tab, marked_lists)
+  save_lists(tab, crossarm_lists)
   tab.click("Trucks")
   expect totals(tab) == ["1", "1", "0 m"] and questions(tab).is_empty()
   expect tab.is_visible("Left Jan 8 12:40 · 1 pole")

@@ -4,8 +4,8 @@ import ./page_helpers {
   save_lists, tally, totals,
 }
 import ./rules/helpers { news_asked }
-import ./rules/made_up { Feeder, made_up_storm, pole_list, shuffled_rows }
 import ./rules/plain_model { Task, materials, queries_on, to_do }
+import ./rules/random_storms { Feeder, pole_list, random_storm, shuffled_rows }
 
 with test_tabs
 
@@ -21,7 +21,7 @@ test "texts are read again whenever the pole lists change" {
   expect questions(tab).is_empty() and totals(tab) == ["4", "0", "240 m"]
 }
 
-test "the pole lists show which lines are marked" {
+test "the pole lists show which lines have crossarms" {
   tab = empty_desk()
   save_lists(tab, "Virac: 1-3\nBato, WITH CROSSARMS: 1-20")
   expect tab.texts(css(".listed :is(h2, .badge)")) == ["Virac", "Bato", "with crossarms"]
@@ -99,10 +99,10 @@ test "a taught word applies to earlier texts, until it's forgotten" {
   expect totals(tab)[0] == "5"
 }
 
-test "a made-up storm is drawn, queried and ordered as the plain model says" {
+test "a random storm is drawn, queried and ordered as the plain model says" {
   set_time_limit(120s)
   seed = each(1, 2, 3)
-  story = made_up_storm(seed, 12)
+  story = random_storm(seed, 12)
   tab = empty_desk()
   save_lists(tab, pole_list)
   add(tab, shuffled_rows(story, seed))

@@ -25,8 +25,8 @@ pub spec fn Clause.names_pole(self, label: Text) -> Bool {
   any place in @places { place.ends_at(label) }
 }
 
-// The best way to read a sentence up to some term, and where its last clause starts.
-type Reading { strain: Int, last_start: Int, is_tied: Bool }
+// The best way to cut a sentence into clauses up to some term, and where the last of them starts.
+type Cutting { strain: Int, last_start: Int, is_tied: Bool }
 
 pub fn clauses_of(terms: [Term]) -> List<Clause> fails Muddle {
   claim if succeeds {
@@ -41,7 +41,7 @@ pub fn clauses_of(terms: [Term]) -> List<Clause> fails Muddle {
   if not terms.any(term => term.is_place()) { fail Muddle.no_pole }
   if not terms.any(term => term.sense is :state(_)) { fail Muddle.no_state }
 
-  readings = best_readings(terms)
+  cuttings = best_cuttings(terms)
   var clauses = List<Clause>(), end = terms.size
   while end > 0 {
     invariant end <= terms.size
@@ -52,10 +52,10 @@ pub fn clauses_of(terms: [Term]) -> List<Clause> fails Muddle {
       }
     }
 
-    reading = readings.get(end) else fail Muddle.tangled
-    if reading.is_tied { fail Muddle.two_ways }
-    clauses.insert(0, gather(terms[reading.last_start..end]))
-    end = reading.last_start
+    cutting = cuttings.get(end) else fail Muddle.tangled
+    if cutting.is_tied { fail Muddle.two_ways }
+    clauses.insert(0, gather(terms[cutting.last_start..end]))
+    end = cutting.last_start
   }
 
   spec gathered = clauses
@@ -69,9 +69,9 @@ pub fn clauses_of(terms: [Term]) -> List<Clause> fails Muddle {
   clauses
 }
 
-fn best_readings(terms: [Term]) -> Map<Int, Reading> {
-  var best = Map<Int, Reading>()
-  best[0] = Reading { strain: 0, last_start: 0, is_tied: false }
+fn best_cuttings(terms: [Term]) -> Map<Int, Cutting> {
+  var best = Map<Int, Cutting>()
+  best[0] = Cutting { strain: 0, last_start: 0, is_tied: false }
   for end in 1..=terms.size {
     for start in 0..end {
       before = copy (best.get(start) else continue)
@@ -79,7 +79,7 @@ fn best_readings(terms: [Term]) -> Map<Int, Reading> {
       if edit best.get(end) is some(rival) and rival.strain <= strain {
         rival.is_tied = rival.is_tied or rival.strain == strain
       } else {
-        best[end] = Reading { strain, last_start: start, is_tied: before.is_tied }
+        best[end] = Cutting { strain, last_start: start, is_tied: before.is_tied }
       }
     }
   }

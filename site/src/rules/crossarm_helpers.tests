@@ -6,18 +6,18 @@ import ./pipeline { run }
 import ./truck_helpers { first_text }
 import ./wording { load_text }
 
-pub const marked_lists = "Bato, 60 m, with crossarms: 1-20\nVirac, 50 m: 101-110"
+pub const crossarm_lists = "Bato, 60 m, with crossarms: 1-20\nVirac, 50 m: 101-110"
 
 pub const nine_down = "Jan 7 07:05 Jun: 0700H bato 9 tumba"
 
-pub fn marked(take desk: Desk) -> Desk { Desk { ..desk, pole_list: marked_lists } }
+pub fn with_crossarms(take desk: Desk) -> Desk { Desk { ..desk, pole_list: crossarm_lists } }
 
-pub fn unmarked(take desk: Desk) -> Desk {
+pub fn without_crossarms(take desk: Desk) -> Desk {
   Desk { ..desk, pole_list: "Bato, 60 m: 1-20\nVirac, 50 m: 101-110" }
 }
 
 // Bato 3 to 5 and Virac 102 are down, and the crossarm of Bato 9 is broken.
-pub fn crossarm_desk() -> Desk { marked(plain_desk("{first_text}. virac 102 tumba")) }
+pub fn crossarm_desk() -> Desk { with_crossarms(plain_desk("{first_text}. virac 102 tumba")) }
 
 // Bato's rows in the work orders, at one pole.
 pub fn rows_at(desk: Desk, pole: Int) -> List<Text> {

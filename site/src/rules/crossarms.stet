@@ -3,7 +3,7 @@ import ./lines { Line }
 import ./replay { replay }
 import ./reports { Job, Report }
 
-pub fn is_on_marked_line(job: Job, lines: [Line]) -> Bool {
+pub fn is_on_line_with_crossarms(job: Job, lines: [Line]) -> Bool {
   lines.get(job.line) is some(line) and line.has_crossarms
 }
 
@@ -33,7 +33,7 @@ pub spec fn adds_crossarms_to(all: [Report], told: [Report], lines: [Line]) -> B
 pub fn with_crossarms_up(told: [Report], lines: [Line]) -> List<Report> {
   claim adds_crossarms_to(result, told, lines)
 
-  by_job = told.filter(it => is_on_marked_line(it.job, lines)).group_by(it => it.job)
+  by_job = told.filter(it => is_on_line_with_crossarms(it.job, lines)).group_by(it => it.job)
   var all = told.list()
   for at, report in told {
     invariant every it: Report {

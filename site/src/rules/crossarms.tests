@@ -1,4 +1,4 @@
-import ./crossarm_helpers { crossarm_desk, nine_down, rows_at, unmarked }
+import ./crossarm_helpers { crossarm_desk, nine_down, rows_at, without_crossarms }
 import ./helpers { pasted }
 import ./truck_helpers { load_and_queries }
 
@@ -10,7 +10,7 @@ test "the repair that puts a pole up puts its broken crossarm up, in either orde
     pasted(pasted(crossarm_desk(), repair), nine_down),
   ] {
     expect load_and_queries(desk) == "4 / 3 / 120" and rows_at(desk, 9).is_empty()
-    expect rows_at(unmarked(desk), 9).size == Int(words != "bato 9 ok")
+    expect rows_at(without_crossarms(desk), 9).size == Int(words != "bato 9 ok")
   }
 }
 

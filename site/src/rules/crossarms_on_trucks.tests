@@ -1,6 +1,6 @@
 // How a new pole's crossarm is sent, used, spare and taken off, on a line with crossarms.
 import ./cover { Fate }
-import ./crossarm_helpers { crossarm_desk, marked, nine_down, rows_at, unmarked }
+import ./crossarm_helpers { crossarm_desk, nine_down, rows_at, with_crossarms, without_crossarms }
 import ./desk { Desk }
 import ./helpers { pasted }
 import ./manifests { manifests_of }
@@ -31,20 +31,21 @@ test "a crossarm is spare and taken off with its pole" {
   expect load_and_queries(taken_off(desk, job_at(4), :depot)) == "3 / 3 / 120; {query}"
 }
 
-test "marking a line or unmarking it changes no truck's load" {
-  bare = sent(unmarked(crossarm_desk()), [job_at(3), job_at(4)], 8)
+test "listing a line with crossarms, or without them, changes no truck's load" {
+  bare = sent(without_crossarms(crossarm_desk()), [job_at(3), job_at(4)], 8)
   expect load_and_queries(bare) == "2 / 1 / 120"
-  expect load_and_queries(marked(bare)) == "2 / 2 / 120"
-    and truck_loads(marked(bare)) == ["2 poles"]
-  expect load_and_queries(unmarked(with_truck())) == "2 / 1 / 120"
-  expect truck_loads(unmarked(with_truck())) == ["2 poles, 2 crossarms"]
+  expect load_and_queries(with_crossarms(bare)) == "2 / 2 / 120"
+    and truck_loads(with_crossarms(bare)) == ["2 poles"]
+  expect load_and_queries(without_crossarms(with_truck())) == "2 / 1 / 120"
+  expect truck_loads(without_crossarms(with_truck())) == ["2 poles, 2 crossarms"]
 }
 
 test "a fallen pole whose crossarm is also reported broken gets one crossarm" {
   var desk = pasted(crossarm_desk(), nine_down)
   expect load_and_queries(desk) == "5 / 4 / 120"
     and rows_at(desk, 9) == ["Replace pole: 1 pole, 1 crossarm"]
-  expect rows_at(unmarked(desk), 9) == ["Replace pole: 1 pole", "Replace crossarm: 1 crossarm"]
+  expect rows_at(without_crossarms(desk), 9)
+    == ["Replace pole: 1 pole", "Replace crossarm: 1 crossarm"]
   desk = sent(desk, [job_at(9), job_at(9, fault: :crossarm)], 8)
   expect load_and_queries(desk) == "4 / 3 / 120" and truck_loads(desk) == ["1 pole, 1 crossarm"]
   expect rows_at(desk, 9) == ["Replace pole: Truck 1 (Ben)"]
@@ -65,7 +66,7 @@ test "a crossarm that's already on a truck isn't loaded again, unless it's taken
 }
 
 test "a broken crossarm stays a job of its own if its pole left bare" {
-  desk = marked(sent(unmarked(pasted(crossarm_desk(), nine_down)), [job_at(9)], 8))
+  desk = with_crossarms(sent(without_crossarms(pasted(crossarm_desk(), nine_down)), [job_at(9)], 8))
   expect rows_at(desk, 9) == ["Replace pole: Truck 1 (Ben)", "Replace crossarm: 1 crossarm"]
 }
 
@@ -85,7 +86,7 @@ test "a pole is queried if the crossarm that it counted on had gone on the old p
   expect load_and_queries(pasted(fallen, late)) == "5 / 4 / 120"
   desk = pasted(sent(fallen, [job_at(9)], 10), late)
   expect load_and_queries(desk) == "4 / 3 / 120; Truck 2 (Ben) may have no crossarm for Bato 9"
-  expect load_and_queries(unmarked(desk)) == "4 / 0 / 120"
+  expect load_and_queries(without_crossarms(desk)) == "4 / 0 / 120"
   expect load_and_queries(taken_off(desk, job_at(9), :depot)) == "5 / 4 / 120"
   expect load_and_queries(pasted(desk, "Jan 7 13:05 Ben: 1300H bato 9 naitayo na")) == "4 / 3 / 120"
 }

@@ -19,7 +19,7 @@ const filipino_weekdays: List<Text> = [
 ]
 
 // `today` is when the text arrived, and `has_opening` says that a time came before these tokens.
-pub fn mark_days(
+pub fn tag_days(
   tokens: [Token],
   today: Int,
   vocabulary: Vocabulary,

@@ -73,8 +73,8 @@ pub fn Desk.receive(edit self, rows: [Row]) {
       seen.has(fingerprint(kept, true)) and seen.has(fingerprint(kept, false))
     }
 
-    invariant every mark in seen {
-      any kept in @inbox { fingerprint(kept, mark.0 is not none) == mark }
+    invariant every known in seen {
+      any kept in @inbox { fingerprint(kept, known.0 is not none) == known }
     }
 
     invariant every earlier in rows[..at] {

@@ -109,7 +109,7 @@ pub fn can_be_taken_off(it: Tracked) -> Bool { it.fate is :out | :spare }
 pub fn take_off(edit desk: Desk, storm: Storm, cargo: Cargo, whereabouts: Whereabouts) {
   claim identical(desk, Desk { ..old desk, trucks: desk.trucks })
 
-  // Just that item is marked, and every truck keeps all that was sent on it.
+  // Just that item is taken off, and every truck keeps all that was sent on it.
   spec is_unused = any it in storm.work.cover.tracked {
     it.cargo == cargo and it.fate is :out | :spare
   }
@@ -119,8 +119,9 @@ pub fn take_off(edit desk: Desk, storm: Storm, cargo: Cargo, whereabouts: Wherea
     after.trip == before.trip
       and after.items.size == before.items.size
       and every slot, item in before.items {
-        is_marked = is_unused and before.trip == cargo.trip and slot == cargo.slot
-        after.items[slot] == if is_marked { Item { ..item, taken_off: whereabouts } } else { item }
+        is_taken_off = is_unused and before.trip == cargo.trip and slot == cargo.slot
+        after.items[slot]
+          == if is_taken_off { Item { ..item, taken_off: whereabouts } } else { item }
       }
   }
 

@@ -1,7 +1,7 @@
 // Each truck's record: what was sent on it, what became of that, and its queries.
 import ./clock { stamp_text }
 import ./cover { Cargo, Cover, Fate, Tracked }
-import ./crossarms { is_on_marked_line }
+import ./crossarms { is_on_line_with_crossarms }
 import ./lines { Line }
 import ./reports { Fault, Job }
 import ./trucks { Item, Trip }
@@ -85,12 +85,12 @@ fn is_stranded(it: Tracked, work: Work, lines: [Line]) -> Bool {
   it.fate == :out
     and it.cargo.item.crossarm == :sent_ahead
     and it.cargo.job is some(pole)
-    and is_on_marked_line(pole, lines)
+    and is_on_line_with_crossarms(pole, lines)
     and work.board.status(pole.crossarm()) != :open
 }
 
-// A fallen pole on a marked line gets neither no crossarm nor two, unless it left before the line
-// was marked, or the clerk is asked.
+// A fallen pole on a line with crossarms gets neither no crossarm nor two, unless it left before
+// the line was listed so, or the clerk is asked.
 pub proof fn a_new_pole_has_one_crossarm(work: Work, lines: [Line], pole: Job) {
   require 0 <= pole.line < lines.size and lines[pole.line].has_crossarms
   require pole.fault == :down and work.board.status(pole) == :open

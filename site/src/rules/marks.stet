@@ -1,7 +1,7 @@
 // Finds the mark that says which part of a split text this is, such as "1/2" or "(part 2 of 3)".
 import unicode
 import ./clock { read_stamp }
-import ./days { mark_days }
+import ./days { tag_days }
 import ./tokens { plain_vocabulary }
 import ./words { is_dash }
 
@@ -64,7 +64,7 @@ fn days_if_time(words: Str, today: Int) -> List<Int>? {
   rest = plain_vocabulary.tokens_of(opening?.rest else words)
   var days = List<Int>(), has_time = opening is not none
   if opening?.day is some(day) { days.push(day) }
-  for token in mark_days(rest, today, plain_vocabulary, opening is not none) {
+  for token in tag_days(rest, today, plain_vocabulary, opening is not none) {
     match token.kind {
       :time(_, _) => has_time = true
       :day(day) | :maybe_day(day) => days.push(day)

@@ -1,5 +1,5 @@
-// What a made-up storm should come to. It goes by README.md, and calls none of the page's rules.
-import ./made_up { Feeder, News, Saying, Told, paste_order }
+// What a random storm should come to. It goes by README.md, and calls none of the page's rules.
+import ./random_storms { Feeder, News, Saying, Told, paste_order }
 
 pub table Task | title: Str {
   pole         | "Replace pole"
@@ -55,19 +55,19 @@ fn says_repaired(told: Told, spot: Spot) -> Bool {
     and told.sayings.any(it => is_about(it, spot))
 }
 
-// On a marked line, a fallen pole's repair is its crossarm's too.
+// On a line with crossarms, a fallen pole's repair is its crossarm's too.
 pub fn repairs(told: Told, spot: Spot, story: [Told]) -> Bool {
   if says_repaired(told, spot) { return true }
   pole = Spot { ..spot, task: :pole }
   spot.task == :arm
-    and spot.feeder.is_marked()
+    and spot.feeder.has_crossarms()
     and says_repaired(told, pole)
     and not damages(told, spot)
     and story.any(fall => damages(fall, pole) and time_of(fall) <= time_of(told))
 }
 
 pub fn time_of(told: Told) -> Int {
-  // No made-up text is 12 hours late, so the latest that a time can be is the true one.
+  // No text here is 12 hours late, so the latest that a time can be is the true one.
   if told.dated is :timed | :am_or_pm | :with_strange_word { told.written } else { told.arrived }
 }
 
@@ -97,7 +97,10 @@ pub fn to_do(
   spots_on(feeder).filter(spot => {
     pole = Spot { ..spot, task: :pole }
     is_part_of_pole = spot.task == :lean
-      or (spot.task == :arm and feeder.is_marked() and not covered.has(spot) and not bare.has(pole))
+      or (spot.task == :arm
+        and feeder.has_crossarms()
+        and not covered.has(spot)
+        and not bare.has(pole))
     is_open(story, spot) and not (is_part_of_pole and is_open(story, pole))
   })
 }
@@ -108,7 +111,7 @@ pub fn materials(spots: [Spot], covered: List<Spot> = []) -> List<Int> {
     spots.count(spot => spot.task == :pole),
     spots.count(spot => spot.task == :arm) + spots.count(
       spot => spot.task == :pole
-        and spot.feeder.is_marked()
+        and spot.feeder.has_crossarms()
         and not covered.has(Spot { ..spot, task: :arm })
     ),
     spots.sum(spot => if spot.task == :span { spot.feeder.meters } else { 0 }),

@@ -86,16 +86,16 @@ fn read_heading(heading: Str) -> Line {
   rest = "{before},{after else ""}"
   (name, listed) = rest.cut(',')
   measures = items_of(listed else "")
-  wire_per_span = read_wire_per_span(measures.filter(it => not is_crossarm_mark(it)))
+  wire_per_span = read_wire_per_span(measures.filter(it => not says_with_crossarms(it)))
   Line(
     unicode.trim(name),
     items_of(aliases),
     wire_per_span,
-    measures.any(it => is_crossarm_mark(it)),
+    measures.any(it => says_with_crossarms(it)),
   )
 }
 
-fn is_crossarm_mark(measure: Str) -> Bool {
+fn says_with_crossarms(measure: Str) -> Bool {
   unicode.words(measure.lower_ascii()).join(" ") == "with crossarms"
 }
 

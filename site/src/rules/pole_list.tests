@@ -11,7 +11,7 @@ test "a row gives a line its names, its wire and its poles in order" {
   expect list.lines.map(line => Int(line.wire_per_span)) == [180, 50]
 }
 
-test "a line is marked in any capitals, anywhere among its measures" {
+test "a line is listed with crossarms in any capitals, anywhere among its measures" {
   (heading, is_marked) = each(
     ("Bato, 60 m, with crossarms", true),
     ("Bato (BT), WITH CROSSARMS, 60 m", true),

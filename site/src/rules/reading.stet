@@ -1,9 +1,9 @@
 // Reads one rejoined message: its whole text, when it was written, and what it reports.
 import unicode
-import ./checks/asides { mark_asides }
-import ./checks/counts { mark_counts }
+import ./checks/asides { tag_asides }
+import ./checks/counts { tag_counts }
 import ./clock { day_of, is_time_unit, is_yesterday, read_stamp, stamp_text }
-import ./days { mark_days }
+import ./days { tag_days }
 import ./desk { Note }
 import ./expand { Expansion, Finding, expand }
 import ./lines { Line }
@@ -155,9 +155,9 @@ pub fn read_message(
   opening = read_stamp(text, day_of(arrived), allows_bare: not vocabulary.has_long_numbers)
   body = opening?.rest else text
   time_text = text.trim_suffix(body)
-  words = mark_counts(vocabulary.tokens_of(body))
-  tokens = mark_days(words, day_of(arrived), vocabulary, opening is not none)
-  expansion = expand(body, mark_asides(tokens, vocabulary), lines)
+  words = tag_counts(vocabulary.tokens_of(body))
+  tokens = tag_days(words, day_of(arrived), vocabulary, opening is not none)
+  expansion = expand(body, tag_asides(tokens, vocabulary), lines)
   is_dated = note.dating?.time_words == time_words_of(time_text, expansion.tokens)
   dating = if is_dated { note.dating } else { none }
   clues = clues_in(opening, time_text, expansion)

@@ -2,8 +2,8 @@ import random
 import ./desk { Note }
 import ./helpers { desk_with, pasted, text_queries, tonight }
 import ./inbox { Row }
-import ./made_up
 import ./pipeline { run }
+import ./random_storms
 import ./rejoin { Link }
 
 fn is_own(sms: Sms) -> Bool { sms.sender.starts_with("Own ") }
@@ -17,10 +17,11 @@ fn own_texts(desk: Desk) -> List<(List<Sms>, Note)> {
 
 test "removing the made-up texts keeps the clerk's own, each with its answers" (
   seed: u32,
-  size: made_up.StormSize,
+  size: random_storms.StormSize,
 ) {
-  var rng = random.new(seed), desk = Desk { ..sample_desk(tonight), pole_list: made_up.pole_list }
-  rows = made_up.shuffled_rows(made_up.made_up_storm(seed, size), seed)
+  var rng = random.new(seed)
+  var desk = Desk { ..sample_desk(tonight), pole_list: random_storms.pole_list }
+  rows = random_storms.shuffled_rows(random_storms.random_storm(seed, size), seed)
   for paste in read_paste(rows, tonight).texts.chunks(5) {
     desk.receive(paste.map(it => Row { ..it, sender: "Own {it.sender}" }))
     desk = pasted(desk, "23:0{rng.below(9)} {Trial.all[rng.below(4)].row}")

@@ -22,7 +22,7 @@ test "halves that arrive hours apart load nothing, and are queried" {
 // late. The parts of different texts never come within an hour of each other.
 data Day { desk: Desk, down: List<Int>, down_and_prompt: List<Int>, has_late_part: Bool }
 
-fn drawn_day(seed: Int) -> Day {
+fn random_day(seed: Int) -> Day {
   var rng = random.new(seed), rows = List<(Int, Text)>()
   var day = Day { desk: plain_desk(""), down: [], down_and_prompt: [], has_late_part: false }
   for pole in 1..=6 {
@@ -62,7 +62,7 @@ fn drawn_day(seed: Int) -> Day {
 }
 
 test "a day's late parts are queried, and only its prompt texts are loaded" (seed: u32) {
-  day = drawn_day(seed)
+  day = random_day(seed)
   expect poles_down(day.desk).all(pole => day.down_and_prompt.has(pole))
   expect asked(day.desk).is_empty() == not day.has_late_part
   if not day.has_late_part { expect poles_down(day.desk) == day.down }
@@ -71,7 +71,7 @@ test "a day's late parts are queried, and only its prompt texts are loaded" (see
 test "each of a day's late texts is made whole in one click, and then the load is right" (
   seed: u32,
 ) {
-  day = drawn_day(seed)
+  day = random_day(seed)
   var desk = day.desk
   for pole in 1..=6 {
     (state, po) = (if day.down.has(pole) { "tumba" } else { "ok" }, " po".repeat(pole))
@@ -185,7 +185,7 @@ test "a part that was taken out of a text waits for the clerk, and so does its r
 test "taking one of a day's texts apart queries each of its parts, and breaks up no other" (
   seed: u32,
 ) {
-  desk = drawn_day(seed).desk
+  desk = random_day(seed).desk
   joined = run(desk).readings.map(it => it.message).filter(it => it.pieces.size > 1)
   for message in joined {
     after = taken_apart(desk, message.key())

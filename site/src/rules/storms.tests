@@ -1,21 +1,21 @@
-// Runs made-up storms through every stage, and compares each pole, row and query with the model's.
+// Runs random storms through every stage, and compares each pole, row and query with the model's.
 import csv
 import random
 import ./clock { stamp_text }
 import ./desk { Decision }
 import ./helpers { asked, text_queries }
 import ./history { history_of }
-import ./made_up { Feeder, StormSize, Told, desk_for, made_up_storm }
 import ./orders { WorkOrders, work_orders }
 import ./pipeline { run }
 import ./plain_model {
   Spot, Task, all_spots, is_open, materials, queries_on, standing, time_of, to_do, was_repaired,
 }
+import ./random_storms { Feeder, StormSize, Told, desk_for, random_storm }
 import ./reports { Fault, Job }
 import ./spreadsheet { as_csv }
 
 test "each pole, crossarm and span stands as the model says" (seed: u32, size: StormSize) {
-  story = made_up_storm(seed, size)
+  story = random_storm(seed, size)
   board = copy run(desk_for(story, seed)).work.board
   for spot in all_spots() {
     status =
@@ -27,7 +27,7 @@ test "each pole, crossarm and span stands as the model says" (seed: u32, size: S
 }
 
 test "each text has just the queries that the model gives it" (seed: u32, size: StormSize) {
-  story = made_up_storm(seed, size)
+  story = random_storm(seed, size)
   titles = text_queries(desk_for(story, seed))
     .map(query => (stamp_text(query.reading.message.arrived()), query.question.title))
   expected = story.flat_map(told => queries_on(told, story).map(it => (stamp_text(it.0), it.1)))
@@ -42,7 +42,7 @@ fn orders_for(story: [Told], seed: Int) -> WorkOrders {
 fn amounts(spots: [Spot]) -> Text { materials(spots).map(amount => "{amount}").join("|") }
 
 test "the CSV has the model's rows, each with its time and its crews" (seed: u32, size: StormSize) {
-  story = made_up_storm(seed, size)
+  story = random_storm(seed, size)
   var expected = List<Text>()
   for feeder in Feeder.all {
     for spot in to_do(story, feeder) {
@@ -83,7 +83,7 @@ fn spots_in(row: Str, feeder: Feeder) -> List<Spot> {
 }
 
 test "a copied text sends a crew to the model's jobs, and no others" (seed: u32, size: StormSize) {
-  story = made_up_storm(seed, size)
+  story = random_storm(seed, size)
   orders = orders_for(story, seed)
   for feeder in Feeder.all {
     rows = orders.sheets[Int(feeder)].summary.lines()
@@ -94,7 +94,7 @@ test "a copied text sends a crew to the model's jobs, and no others" (seed: u32,
 }
 
 test "whichever answers the clerk presses, the queries run out" (seed: u32, size: StormSize) {
-  var desk = desk_for(made_up_storm(seed, size), seed), rng = random.new(seed)
+  var desk = desk_for(random_storm(seed, size), seed), rng = random.new(seed)
   for _ in 0..8 * size {
     query = rng.choice(text_queries(desk)) else break
     dismissal: List<Decision> = [:settle(query.question.title)]

@@ -1,4 +1,4 @@
-// Sends made-up trucks into made-up storms. The model follows README.md one repair at a time, and
+// Sends random trucks into random storms. The model follows README.md one repair at a time, and
 // calls none of the page's rules.
 import csv
 import random
@@ -6,12 +6,12 @@ import ./cover { Fate }
 import ./desk { Desk }
 import ./dispatch { items_to_send }
 import ./history { history_of }
-import ./made_up { Feeder, StormSize, Told, desk_for, evening, made_up_storm, pole_list }
 import ./manifests { load_of }
 import ./named_jobs { NamedJob }
 import ./orders { work_orders }
 import ./pipeline { run }
 import ./plain_model { Spot, all_spots, is_open, materials, repairs, standing, time_of, to_do }
+import ./random_storms { Feeder, StormSize, Told, desk_for, evening, pole_list, random_storm }
 import ./reports { Fault }
 import ./spreadsheet { as_csv }
 import ./trucks { Crossarm, Item, Trip, Truck }
@@ -28,7 +28,7 @@ data Parcel {
 
 // Most parcels are for something that was damaged at some time, and trucks leave on the hours at
 // which texts are written, so that ties are common.
-fn made_up_parcels(story: [Told], seed: Int) -> List<Parcel> {
+fn random_parcels(story: [Told], seed: Int) -> List<Parcel> {
   var rng = random.new(seed), parcels = List<Parcel>()
   damaged = all_spots().filter(spot => story.any(told => not standing([told], spot).is_empty()))
   for truck in 1..=rng.between(1, 4) {
@@ -37,7 +37,7 @@ fn made_up_parcels(story: [Told], seed: Int) -> List<Parcel> {
       if not rng.chance(if damaged.has(spot) { 0.6 } else { 0.02 }) { continue }
       extra = [-1, 0, 0, 0, 10][rng.below(5)]
 
-      // Any line may have been marked when the truck left.
+      // Any line may have been listed with crossarms when the truck left.
       crossarm = Crossarm.all[if spot.task == :pole { rng.below(3) } else { 0 }]
       parcels.push(Parcel { truck, left, spot, extra, is_taken_off: rng.chance(0.1), crossarm })
     }
@@ -109,8 +109,8 @@ test "each job on a truck fares as the model says, in any order of texts or pole
   seed: u32,
   size: StormSize,
 ) {
-  story = made_up_storm(seed, size)
-  parcels = made_up_parcels(story, seed)
+  story = random_storm(seed, size)
+  parcels = random_parcels(story, seed)
   for shuffle, list in [pole_list, relisted] {
     desk = Desk { ..desk_for(story, seed + shuffle), pole_list: list, trucks: trucks_of(parcels) }
     tracked = run(desk).work.cover.tracked.sorted_by(it => (it.cargo.trip.number, it.cargo.slot))
@@ -119,8 +119,8 @@ test "each job on a truck fares as the model says, in any order of texts or pole
 }
 
 test "each open job is on the model's truck, or else to load" (seed: u32, size: StormSize) {
-  story = made_up_storm(seed, size)
-  parcels = made_up_parcels(story, seed)
+  story = random_storm(seed, size)
+  parcels = random_parcels(story, seed)
   fates = modeled_fates(story, parcels)
   var covering = Map<Spot, Text>(), bare = List<Spot>()
   for at, it in parcels {

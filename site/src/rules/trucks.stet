@@ -15,8 +15,8 @@ pub table Whereabouts | label: Str {
 
 pub Whereabouts is Json
 
-// How a pole for a marked line was to get its crossarm: with it, or from a job that was already on
-// a truck. Every other item's is `not_needed`.
+// How a pole for a line with crossarms was to get one: with it, or from a job that was already on a
+// truck. Every other item's is `not_needed`.
 pub type Crossarm = not_needed | included | sent_ahead
 pub Crossarm is Json
 

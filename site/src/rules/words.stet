@@ -26,7 +26,7 @@ pub fn words_of(text: Str) -> List<Word> {
     if is_letter and is_in_word and edit words.last() is some(word) {
       word.key.add(folded)
       word.extent.end = end
-    } else if is_letter or is_mark(folded) {
+    } else if is_letter or is_punctuation(folded) {
       words.push(Word { key: folded, extent: Extent { start, end } })
     }
 
@@ -51,13 +51,13 @@ pub fn is_dash(c: Char) -> Bool {
   c is '-' | '\u{2010}'..='\u{2015}' | '−' | '~' | '_' | '>' | '→'
 }
 
-fn is_mark(key: Str) -> Bool { ",/&+-.;!?%".contains(key) or is_fraction_sign(key) }
+fn is_punctuation(key: Str) -> Bool { ",/&+-.;!?%".contains(key) or is_fraction_sign(key) }
 
 pub fn is_fraction_sign(key: Str) -> Bool { key is "½" | "⅓" | "⅔" | "¼" | "¾" }
 
 // The form in which names and phrases are compared, so that "Sto. Niño" is "sto nino".
 pub fn phrase_key(phrase: Str) -> Text {
-  words_of(phrase).map(word => word.key).filter(key => not is_mark(key)).join(" ")
+  words_of(phrase).map(word => word.key).filter(key => not is_punctuation(key)).join(" ")
 }
 
 expect words_of("Isn't P1-2 @9:30").map(word => word.key) == ["isnt", "p1", "-", "2", "9:30"]

@@ -1,4 +1,4 @@
-import ./crossarm_helpers { crossarm_desk, rows_at, unmarked }
+import ./crossarm_helpers { crossarm_desk, rows_at, without_crossarms }
 import ./desk { Desk }
 import ./helpers { pasted }
 import ./pole_list { read_pole_list }
@@ -36,9 +36,9 @@ test "jobs go along the line, and a fallen pole isn't also straightened" {
     == [reports[2].job, reports[0].job]
 }
 
-test "only a marked line's new poles need crossarms" {
+test "a new pole needs a crossarm only on a line with crossarms" {
   expect load_and_queries(crossarm_desk()) == "4 / 4 / 120"
-    and load_and_queries(unmarked(crossarm_desk())) == "4 / 1 / 120"
+    and load_and_queries(without_crossarms(crossarm_desk())) == "4 / 1 / 120"
   pole_list = "Bato (BT), WITH CROSSARMS, 60 m: 1-20\nVirac, 50 m: 101-110"
   expect load_and_queries(Desk { ..crossarm_desk(), pole_list }) == "4 / 4 / 120"
   expect rows_at(crossarm_desk(), 5) == ["Replace pole: 1 pole, 1 crossarm"]

@@ -2,7 +2,7 @@
 import ./cover {
   Cover, alike_boards_give_the_same_fates, in_order_left, same_items_have_the_same_crossarms,
 }
-import ./crossarms { is_on_marked_line, with_crossarms_up }
+import ./crossarms { is_on_line_with_crossarms, with_crossarms_up }
 import ./lines { Line }
 import ./replay { Board, replay }
 import ./reports { Fault, Job, Report, is_closed_at, is_outstanding }
@@ -25,7 +25,7 @@ pub proof fn a_second_report_orders_nothing(
     and replay(with_crossarms_up(reports, lines)).status(again.job) == :open
 
   // It's from a text of its own, so it doesn't take back what another said of a crossarm.
-  require not is_on_marked_line(again.job, lines)
+  require not is_on_line_with_crossarms(again.job, lines)
     or every it in reports { it.message_id != again.message_id }
 
   // A report from before a repair may be of an earlier fall, on which a truck's pole was used.
@@ -43,7 +43,7 @@ pub proof fn a_second_report_orders_nothing(
   // An earlier fall may show that a crossarm went up. The pole is down again, so it needs one
   // anyway.
   may_add_repair =
-    trucks.is_empty() and again.job.fault == :down and is_on_marked_line(again.job, lines)
+    trucks.is_empty() and again.job.fault == :down and is_on_line_with_crossarms(again.job, lines)
   prove every report: Report {
     more.has(report) == (fewer.has(report) or report == again)
       or (may_add_repair and report.job == again.job.crossarm())

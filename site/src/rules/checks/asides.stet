@@ -16,7 +16,7 @@ const little_words: List<Text> = Meaning.filler.spellings()
 
 fn means_near(token: Token) -> Bool { near_words.has(token.key) }
 
-pub fn mark_asides(tokens: [Token], vocabulary: Vocabulary) -> List<Token> {
+pub fn tag_asides(tokens: [Token], vocabulary: Vocabulary) -> List<Token> {
   addressed = merge_runs(tokens, at => address_at(tokens[at..], vocabulary))
   if not addressed.any(means_near) { return addressed }
   merge_runs(addressed, at => landmark_at(addressed, at))
@@ -27,10 +27,10 @@ fn address_at(tokens: [Token], vocabulary: Vocabulary) -> (Kind, Int)? {
   word = try address_word(tokens[0], vocabulary)
   size = if tokens[0].kind is :pole(_) { 1 } else { try size_with_number(tokens, word) }
   has_fraction = word == "km"
-    and tokens[size..] is [mark, fraction, ..]
-    and mark.key is "." | "+"
+    and tokens[size..] is [point, fraction, ..]
+    and point.key is "." | "+"
     and is_number(fraction)
-    and are_joined(mark, fraction)
+    and are_joined(point, fraction)
   (:address, if has_fraction { size + 2 } else { size })
 }
 

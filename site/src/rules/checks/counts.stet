@@ -4,7 +4,7 @@ import ../terms { Sentence }
 import ../tokens { Token, kind_at, merge_runs }
 
 // Makes one token of each "qty 3", whether the crew wrote that or the clerk's answer did.
-pub fn mark_counts(tokens: [Token]) -> List<Token> {
+pub fn tag_counts(tokens: [Token]) -> List<Token> {
   merge_runs(tokens, at => {
     [word, number, ..] = tokens[at..] else return none
     if word.key == "qty" { (:count(try number.key.to_int()), 2) } else { none }

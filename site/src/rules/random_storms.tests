@@ -1,4 +1,4 @@
-// Makes up storms: what the crews mean to say, and the texts in which that arrives.
+// Generates storms for the tests: what the crews mean to say, and the texts in which that arrives.
 import random { Rng }
 import ./clock { clock_text, minutes_a_day, stamp_text }
 import ./desk { Desk }
@@ -17,7 +17,7 @@ pub table Feeder | title: Str   | alias: Str | meters: Int | row: Str {
   baras          | "Baras"      | "br"       | 45          | "101 102 103 104"
 }
 
-pub fn Feeder.is_marked(self) -> Bool { self == :san_miguel }
+pub fn Feeder.has_crossarms(self) -> Bool { self == :san_miguel }
 
 pub fn Feeder.poles(self) -> List<Text> { @row.words().list().map(pole => "{pole}") }
 
@@ -73,7 +73,7 @@ pub type StormSize = Int where 0 <= it <= 12
 // The storms run past midnight. Their times fall on few hours, so that ties are common.
 pub const evening = tonight + 1 - minutes_a_day - 4 * 60
 
-pub fn made_up_storm(seed: Int, size: StormSize) -> List<Told> {
+pub fn random_storm(seed: Int, size: StormSize) -> List<Told> {
   var rng = random.new(seed), story = List<Told>()
 
   // It takes many texts about one pole for it to be repaired, doubted and repaired again.
@@ -89,7 +89,7 @@ pub fn made_up_storm(seed: Int, size: StormSize) -> List<Told> {
       sayings: List.filled_by(rng.between(1, 2), _ => if is_one_pole {
         about_one_pole(edit rng)
       } else {
-        made_up_saying(edit rng)
+        random_saying(edit rng)
       }),
     }
 
@@ -114,7 +114,7 @@ fn about_one_pole(edit rng: Rng) -> Saying {
   }
 }
 
-fn made_up_saying(edit rng: Rng) -> Saying {
+fn random_saying(edit rng: Rng) -> Saying {
   feeder = [Feeder.bato, :bato, :san_miguel, :san_miguel, :baras][rng.below(5)]
   poles = feeder.poles().join("|")
   Saying {

@@ -1,22 +1,22 @@
 import csv
 import test_tabs { BrowserTab, css }
 import ./page_helpers { add, empty_desk, questions, save_lists, send_truck, tick_poles, totals }
-import ./rules/crossarm_helpers { marked_lists }
+import ./rules/crossarm_helpers { crossarm_lists }
 import ./rules/truck_helpers { first_text }
 
 with test_tabs
 
-fn marked_tab() -> BrowserTab {
+fn crossarm_tab() -> BrowserTab {
   tab = empty_desk()
-  save_lists(tab, marked_lists)
+  save_lists(tab, crossarm_lists)
   add(tab, "{first_text}. virac 102 tumba")
   tab.click("Work orders")
   tab
 }
 
-test "a marked line's crossarms are in the load, the rows, the CSV and the copied text" {
+test "new poles' crossarms are in the load, the rows, the CSV and the copied text" {
   set_time_limit(120s)
-  tab = marked_tab()
+  tab = crossarm_tab()
   tab.reload()
   expect totals(tab) == ["4", "4", "120 m"] and questions(tab).is_empty()
   expect tab.texts(css(".line .end")) == ["3 poles, 4 crossarms, 120 m of wire", "1 pole"]
@@ -50,7 +50,7 @@ test "a marked line's crossarms are in the load, the rows, the CSV and the copie
 
 test "a pole's crossarm is ticked, sent, saved and queried with it" {
   set_time_limit(120s)
-  tab = marked_tab()
+  tab = crossarm_tab()
   tick_poles(tab, [3, 4])
   expect tab.texts(css(".send-bar p")) == ["2 jobs ticked: 2 poles, 2 crossarms"]
   send_truck(tab, "Ben", left: "2027-01-07T08:00")
@@ -65,7 +65,7 @@ test "a pole's crossarm is ticked, sent, saved and queried with it" {
 
 test "a pole that's left without the crossarm that it counted on is queried" {
   set_time_limit(120s)
-  tab = marked_tab()
+  tab = crossarm_tab()
   tab.click("Replace crossarm: Bato 9")
   send_truck(tab, "Ben", left: "2027-01-07T07:00")
   add(tab, "Jan 7 09:05 Jun: 0900H bato 9 tumba")
@@ -79,7 +79,7 @@ test "a pole that's left without the crossarm that it counted on is queried" {
 
 test "a replay puts a crossarm up with its pole" {
   set_time_limit(120s)
-  tab = marked_tab()
+  tab = crossarm_tab()
   add(tab, """
     Jan 7 07:05 Jun: 0700H bato 9 tumba
     Jan 7 11:05 Ben: 1100H bato 9 naitayo na
