@@ -26,9 +26,11 @@ pub data Desk {
 
 pub Desk is Json
 
-// What the clerk has decided about one message. `settled` has the questions not to ask again.
+// What the clerk has decided about one message.
 pub data Note {
   wording: Text? = none,
+  // What not to ask again: queries' titles, and an `old_news_key` for each job that was called old
+  // news. They're saved word for word, so rewording either brings those queries back on old desks.
   settled: List<Text> = [],
   is_set_aside: Bool = false,
   dating: Dating? = none,

@@ -26,6 +26,8 @@ const when_title = "When was this written?"
 pub data Answer { label: Text, decisions: List<Decision> }
 
 pub data Question {
+  // A dismissed query is saved by its title, in `Note.settled`. So if a title is reworded, the
+  // query comes back on every desk that had dismissed it. The `detail` is safe to reword.
   title: Text,
   detail: Text,
   // The part of the message's body to point at.
@@ -394,7 +396,9 @@ fn ask_which_span(reading: Reading, line: Line, job: Job, is_repair: Bool) -> Qu
   Question { title, detail: "Wire goes by the span, so it isn't counted yet.", answers }
 }
 
-// This answer is kept job by job, since a later repair may put more of the text in doubt.
+// This answer is kept job by job, since a later repair may put more of the text in doubt. It's
+// saved in `Note.settled` beside the titles, so these words mustn't change, though they're never
+// shown.
 fn old_news_key(job: Job, lines: [Line]) -> Text {
   "Old news: {lines[job.line].name} {place_of(lines[job.line], job)} {job.fault.name}"
 }

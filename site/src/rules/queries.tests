@@ -111,3 +111,29 @@ test "pairing up split texts never makes a part vanish" {
     ["Use what has arrived", "It's whole, and “2/3” is a date or poles"],
   ]
 }
+
+// Saved desks have these very words. If this fails, put the title back, and don't change them here.
+test "each kind of query stays closed by the words that a desk has saved for it" {
+  (text, saved) = each(
+    ("bato 3 ok?", "What does “bato 3 ok?” report?"),
+    ("bato 3 hapay", "What's meant by “hapay”?"),
+    ("bato 99 tumba", "Bato has no pole 99"),
+    ("99 tumba", "No line has a pole 99"),
+    ("bato 3 poste tumba", "Is 3 a pole or a quantity?"),
+    ("bato 1-3 qty 2 tumba", "Which ones are meant in “bato 1-3 qty 2 tumba”?"),
+    ("3 tumba", "Which line is 3 on?"),
+    ("bato 3 sira", "What's damaged in “3 sira”?"),
+    ("bato 3 lagot", "Which side of Bato 3 is the wire on?"),
+    ("kagabi bato 3 tumba", "When was this written?"),
+    ("1/2 bato 3", "Where is part 2 of 2?"),
+    ("1/2 bato 1\n15:00 Ana: 2/2 2 tumba", "Was pole 12 cut in two?"),
+    ("1/2 bato 3 na\n15:00 Ana: 2/2 palitan", "Was “napalitan” cut in two?"),
+    ("bato 5 tumba", "Is this new damage, or old news?"),
+    ("bato 5 tumba", "Old news: Bato 5 down"),
+  )
+  var desk = desk_with("{five_up}\nJan 8 15:00 Ana: {text}")
+  expect asked(desk).size == 1
+  key = text_queries(desk)[0].reading.message.key()
+  desk.decide(key, :settle(saved))
+  expect asked(desk) == []
+}

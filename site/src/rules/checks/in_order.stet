@@ -16,7 +16,7 @@ import ./short_counts { has_short_count }
 import ./split_times { has_split_time }
 
 // The clerk is asked only about the first check that fails, so moving one changes the query that a
-// sentence gets. `current_line` is the line that was named last.
+// sentence gets, and may bring back one that was dismissed. `current_line` was named last.
 pub fn checked_clauses(sentence: Sentence, lines: [Line], edit current_line: Int?) -> List<Clause>
     fails Issue {
   claim if fails issue { issue.holds_sentence() }
