@@ -73,6 +73,12 @@ pub proof fn a_second_report_orders_nothing(
     }
   }
 
+  prove every index, line in lines {
+    crossarms_lacking(more, one.cover, index, line)
+      == crossarms_lacking(fewer, other.cover, index, line)
+  }
+
+  prove every index in 0..lines.size { one.by_line[index] == other.by_line[index] }
   prove one.by_line == other.by_line
 }
 
